@@ -1,0 +1,25 @@
+# Notes
+
+## Open questions
+
+SPEC.md leaves these to the owner. Each says what the program does until it's answered.
+
+- **Is priority strict?** It is: a kilogram at priority 1 counts for more than any amount at 2. So a
+  truck may spend its day on one small, urgent and remote village.
+- **May a truck reload and go out again?** It may, as often as daylight allows. Drivers' breaks and
+  fuel aren't planned, any number of trucks can load at once, and the depot never runs out.
+- **May a need be split?** It may, at any whole kilogram and between any trucks. Part of a need is
+  taken to be better than none, however small.
+- **How is a weak bridge given?** As a link that's `closed` to a class. A truck's class doesn't
+  change as it empties.
+
+## Rules that must always hold
+
+1. No truck is loaded with more than it can carry.
+2. No truck is sent over a link that's closed to its class, or that nobody listed.
+3. Every truck is back at the depot by the deadline, counting loading and unloading.
+4. For each village, delivered and unmet kilograms add up exactly to its need.
+5. The rounds are exactly those that the plain version chooses.
+6. A need isn't left unmet while a truck could still add it to a round, or make a new round for it,
+   and the reason that's given for it is true.
+7. The most urgent villages never get less in all because less urgent ones are waiting too.
