@@ -1,0 +1,151 @@
+// Reads the planners' three CSV files. Anything doubtful is refused, and never guessed at.
+import csv
+import ./problem { Class, Day, Place, Problem, Truck, depot, max_kg, minutes_per_day }
+
+pub data BadInput { file: Text, line: Int, message: Text }
+
+pub fn parse(villages: Str, trucks: Str, links: Str, day: Day) -> Problem {
+  places = parse_places(villages)
+  (fleet, class_names) = parse_trucks(trucks)
+  Problem { places, classes: parse_links(links, places, class_names), trucks: fleet, day }
+}
+
+fn parse_places(text: Str) -> List<Place> {
+  var rows = Rows("villages.csv", text)
+  name_column = rows.column("village")
+  need_column = rows.column("need_kg")
+  priority_column = rows.column("priority")
+  unloading_column = rows.column("unload_minutes")
+  var places: List<Place> = [Place { name: "depot", need: 0, priority: 1, unloading: 0 }]
+  var names = Set<Text>()
+  while rows.next() {
+    name = rows.unique_name(name_column, edit names)
+    if name == places[depot].name { fail rows.bad("a village can't be named depot") }
+    places.push(Place {
+      name,
+      need: rows.number(need_column, 0, max_kg),
+      priority: rows.number(priority_column, 1, Int.max_value()),
+      // If a stop could take no time, there would be no end to the rounds that fit in a day.
+      unloading: rows.number(unloading_column, 1, minutes_per_day),
+    })
+  }
+
+  places
+}
+
+// Returns the trucks, and the names of their classes.
+fn parse_trucks(text: Str) -> (List<Truck>, List<Text>) {
+  var rows = Rows("trucks.csv", text)
+  name_column = rows.column("truck")
+  driver_column = rows.column("driver")
+  class_column = rows.column("class")
+  capacity_column = rows.column("capacity_kg")
+  var trucks = List<Truck>(), names = Set<Text>(), drivers = Set<Text>()
+  var classes = Map<Text, Size>()
+  while rows.next() {
+    class = classes.get_or_insert(rows.name(class_column), classes.size)
+    trucks.push(Truck {
+      name: rows.unique_name(name_column, edit names),
+      driver: rows.unique_name(driver_column, edit drivers),
+      class,
+      capacity: rows.number(capacity_column, 1, max_kg),
+    })
+  }
+
+  (trucks, classes.keys())
+}
+
+// A row serves both directions, unless the way back has a row of its own.
+fn parse_links(text: Str, places: [Place], class_names: [Text]) -> List<Class> {
+  var rows = Rows("links.csv", text)
+  from_column = rows.column("from")
+  to_column = rows.column("to")
+  class_columns = class_names.map(name => rows.column(name))
+  var numbers = Map<Text, Size>()
+  for number, place in places { numbers[place.name] = number }
+  no_link: u16? = none
+  var classes = class_names.map(name => Class { name, links: square(places.size, no_link) })
+  var has_row = square(places.size, false)
+  while rows.next() {
+    from = rows.place(from_column, numbers)
+    to = rows.place(to_column, numbers)
+    if has_row[from][to] {
+      fail rows.bad("the link from {places[from].name} to {places[to].name} is listed twice")
+    }
+
+    has_row[from][to] = true
+    for class, column in class_columns {
+      minutes = rows.link_minutes(column)
+      classes[class].links[from][to] = minutes
+      if not has_row[to][from] { classes[class].links[to][from] = minutes }
+    }
+  }
+
+  classes
+}
+
+fn square<T: Copy>(size: Size, item: T) -> List<List<T>> {
+  List.filled(size, List.filled(size, item))
+}
+
+// A CSV file whose failures name the file and the line.
+type Rows { file: Str, reader: csv.Reader }
+
+fn Rows.new(file: Str, text: Str) -> Rows {
+  reader = csv.named_reader(text, ',') catch e { fail not_csv(file, e) }
+  Rows { file, reader }
+}
+
+fn Rows.next(edit self) -> Bool {
+  @reader.next() catch e { fail not_csv(@file, e) }
+}
+
+fn not_csv(file: Str, error: csv.ParseError) -> BadInput {
+  BadInput { file, line: error.line, message: "{error.kind.message()}" }
+}
+
+fn Rows.bad(self, message: Str) -> BadInput {
+  BadInput { file: @file, line: @reader.line, message }
+}
+
+fn Rows.column(self, name: Str) -> Size {
+  column = @reader.names.find_where(heading => heading.trim() == name)
+    else fail @bad("there's no column named {name}")
+  if @reader.names[column + 1..].any(heading => heading.trim() == name) {
+    fail @bad("two columns are named {name}")
+  }
+
+  column
+}
+
+fn Rows.heading(self, column: Size) -> Str { @reader.names[column].trim() }
+fn Rows.cell(self, column: Size) -> Str { @reader.row[column].trim() }
+
+fn Rows.name(self, column: Size) -> Text {
+  if @cell(column).is_empty() { fail @bad("{@heading(column)} is blank") }
+  @cell(column)
+}
+
+fn Rows.unique_name(self, column: Size, edit seen: Set<Text>) -> Text {
+  name = @name(column)
+  if seen.has(name) { fail @bad("{@heading(column)} {name} is listed twice") }
+  seen.add(name)
+  name
+}
+
+fn Rows.number(self, column: Size, low: Int, high: Int) -> Int {
+  if @cell(column).to_int() is some(number) and low <= number <= high { return number }
+  range = if high == Int.max_value() { "{low} up" } else { "{low} to {high.with_commas()}" }
+  fail @bad("{@heading(column)} must be a whole number from {range}")
+}
+
+fn Rows.place(self, column: Size, numbers: Map<Text, Size>) -> Size {
+  numbers.get(@cell(column))
+    else fail @bad("\"{@cell(column)}\" is neither depot nor a village in villages.csv")
+}
+
+fn Rows.link_minutes(self, column: Size) -> u16? {
+  if @cell(column).equals_no_case_ascii("closed") { return none }
+  if @cell(column).to_int() is some(number) and u16.of(number) is some(minutes) { return minutes }
+  fail @bad("{@heading(column)} must be closed, or whole minutes from 0 to 65,535")
+}

@@ -1,0 +1,79 @@
+const day = Day { start: 360, deadline: 1080, loading: 30 }
+const villages = "village,need_kg,priority,unload_minutes\nAsha,900,1,10\nBori,0,2,5\n"
+const trucks = "truck,driver,class,capacity_kg\nT1,Ann,heavy,5000\nT2,Bo,light,800\n"
+const links = "from,to,light,heavy\ndepot,Asha,20,30\nAsha,Bori,7,closed\n"
+
+fn complaint(village_text: Str, truck_text: Str, link_text: Str) -> Text {
+  _ = parse(village_text, truck_text, link_text, day) catch e {
+    return "{e.file}:{e.line}: {e.message}"
+  }
+
+  "accepted"
+}
+
+test "reads villages, trucks and each class's links" {
+  problem = parse(villages, trucks, links, day)
+  expect problem.places[1] == Place { name: "Asha", need: 900, priority: 1, unloading: 10 }
+  expect problem.trucks[1] == Truck { name: "T2", driver: "Bo", class: 1, capacity: 800 }
+  expect problem.classes[0].links == [[none, 30, none], [30, none, none], [none, none, none]]
+  expect problem.classes[1].links == [[none, 20, none], [20, none, 7], [none, 7, none]]
+}
+
+test "the way back can have its own row, before or after" {
+  rows = each("depot,Asha,20,30\nAsha,depot,25,closed", "Asha,depot,25,closed\ndepot,Asha,20,30")
+  classes = parse(villages, trucks, "from,to,light,heavy\n{rows}", day).classes
+  expect classes[0].links[0][1] == 30 and classes[0].links[1][0] is none
+  expect classes[1].links[0][1] == 20 and classes[1].links[1][0] == 25
+}
+
+test "takes a spreadsheet's marks, spaces, quotes and extra columns" {
+  exported = "\u{feff}note,heavy, to,from,light\r\n\"wet, slow\", 30 ,Asha,depot,20\r\n"
+    + "bridge,Closed,\"Bori\", Asha,7\r\n"
+  expect parse(villages, trucks, exported, day) == parse(villages, trucks, links, day)
+}
+
+fn with_village(row: Str) -> Text { complaint(villages + row, trucks, links) }
+fn with_truck(row: Str) -> Text { complaint(villages, trucks + row, links) }
+fn with_link(row: Str) -> Text { complaint(villages, trucks, links + row) }
+
+test with_village {
+  "Cole,1000000000,99,1440" => "accepted"
+  "Asha,1,1,1"              => "villages.csv:4: village Asha is listed twice"
+  "depot,1,1,1"             => "villages.csv:4: a village can't be named depot"
+  " ,1,1,1"                 => "villages.csv:4: village is blank"
+  "Cole,-1,1,1"             => "villages.csv:4: need_kg must be a whole number from 0 to 1,000,000,000"
+  "Cole,1.5,1,1"            => "villages.csv:4: need_kg must be a whole number from 0 to 1,000,000,000"
+  "Cole,1,0,1"              => "villages.csv:4: priority must be a whole number from 1 up"
+  "Cole,1,1,0"              => "villages.csv:4: unload_minutes must be a whole number from 1 to 1,440"
+}
+
+test with_truck {
+  "T1,Cy,light,1"  => "trucks.csv:4: truck T1 is listed twice"
+  "T3,Ann,light,1" => "trucks.csv:4: driver Ann is listed twice"
+  "T3,Cy,light,0"  => "trucks.csv:4: capacity_kg must be a whole number from 1 to 1,000,000,000"
+  "T3,Cy,tanker,1" => "links.csv:1: there's no column named tanker"
+}
+
+test with_link {
+  "depot,Bori,0,65535" => "accepted"
+  "depot,Asha,1,1"     => "links.csv:4: the link from depot to Asha is listed twice"
+  "depot,asha,1,1"     => "links.csv:4: \"asha\" is neither depot nor a village in villages.csv"
+  "depot,Bori,1,"      => "links.csv:4: heavy must be closed, or whole minutes from 0 to 65,535"
+  "depot,Bori,-1,1"    => "links.csv:4: light must be closed, or whole minutes from 0 to 65,535"
+}
+
+test "refuses a file that's empty, ragged or has two columns for one class" {
+  expect complaint("", trucks, links) == "villages.csv:1: there's no column named village"
+  expect with_link("depot,Bori,1").starts_with("links.csv:4: ")
+  expect complaint(villages, trucks, "from,to,light,heavy, heavy\n")
+    == "links.csv:1: two columns are named heavy"
+}
+
+test "damaged input is read or refused, and never panics" (position: u8, byte: u8?) {
+  var files = [villages, trucks, links].map(text => copy text.bytes)
+  edit damaged = files[each(0..3)]
+  at = Int(position) % damaged.size
+  if byte is some(new) { damaged[at] = new } else { damaged.truncate(at) }
+  expect not complaint(files[0].utf8_lossy(), files[1].utf8_lossy(), files[2].utf8_lossy())
+    .is_empty()
+}

@@ -1,0 +1,57 @@
+// convoy FOLDER --start HH:MM --deadline HH:MM [--loading MINUTES]
+import cli
+import io
+import system
+import ./clock { ClockTime }
+import ./input
+import ./problem { Day, Minutes, Problem }
+
+// Plans a day's relief rounds, and prints a sheet for each driver and a list of unmet needs.
+data Options {
+  folder: cli.File,       // holds villages.csv, trucks.csv and links.csv
+  start: ClockTime,       // when the first loading begins
+  deadline: ClockTime,    // when every truck has to be back at the depot
+  loading: Minutes = 30,  // how long loading takes, before each round
+} where start.minutes < deadline.minutes, "--deadline must be later than --start"
+
+Options is cli.Cli {
+  folder as "FOLDER",
+  start as "--start HH:MM",
+  deadline as "--deadline HH:MM",
+  loading as "--loading MINUTES"
+}
+
+fn read_problem(options: Options) -> Problem {
+  folder = options.folder.path()
+  input.parse(
+    io.read_text("{folder}/villages.csv"),
+    io.read_text("{folder}/trucks.csv"),
+    io.read_text("{folder}/links.csv"),
+    Day {
+      start: options.start.minutes,
+      deadline: options.deadline.minutes,
+      loading: options.loading,
+    },
+  )
+}
+
+fn report_error(exit_code: u8, message: Str) -> u8 {
+  io.report(exit_code, "convoy: {system.unquoted_line(message)}")
+}
+
+fn main() -> u8 {
+  options = cli.read<Options>("convoy") catch e { return cli.report(e) }
+  problem = read_problem(options) catch e {
+    return match e {
+      input.BadInput(bad) => report_error(2, "{bad.file}, line {bad.line}: {bad.message}")
+      io.Error(unreadable) => report_error(2, "{unreadable}")
+    }
+  }
+
+  output = "{problem.places.size - 1} villages and {problem.trucks.size} trucks\n"
+  io.with_stdout(add => add(output)) catch e {
+    return report_error(3, "the output is incomplete: {e}")
+  }
+
+  0
+}
