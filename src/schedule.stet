@@ -1,0 +1,146 @@
+// The check that stands between the planner and the drivers. It reads the links as they were given,
+// and trusts nothing that the planner worked out. Only `approve` can make a Schedule.
+import ./problem { Kg, Minutes, Problem, Truck, depot }
+
+// One link of a journey. The truck leaves `kg` at `to`, or drives on if that's 0.
+pub data Leg { from: Size, to: Size, departs: Minutes, arrives: Minutes, kg: Kg }
+
+// One round, as it's driven.
+pub data Journey { loads_at: Minutes, legs: List<Leg> }
+
+pub type Schedule {
+  pub readonly sheets: List<List<Journey>>,  // for each truck
+  pub readonly unmet: List<Int>,             // for each place, in kilograms
+}
+
+pub type Breach = wrong_trucks | overloaded | closed_link | bad_timing | oversupplied
+
+pub fn approve(problem: Problem, take sheets: List<List<Journey>>) -> Schedule {
+  claim if succeeds {
+    result.sheets == old sheets and result.sheets.size == problem.trucks.size
+  }
+
+  // No truck exceeds its load, uses a link that's closed to its class or returns late.
+  claim if succeeds {
+    every number, sheet in result.sheets {
+      is_within_load(problem.trucks[number], sheet)
+        and is_on_open_links(problem, problem.trucks[number], sheet)
+        and is_home_in_time(problem, sheet)
+    }
+  }
+
+  // Delivered and unmet kilograms add up to each need, and no village gets more than it needs.
+  claim if succeeds {
+    result.unmet.size == problem.places.size and every number, place in problem.places {
+      result.unmet[number] >= 0
+        and delivered(result.sheets, number) + result.unmet[number] == place.need
+    }
+  }
+
+  if sheets.size != problem.trucks.size { fail Breach.wrong_trucks }
+  for number, sheet in sheets { check_sheet(problem, problem.trucks[number], sheet) }
+  unmet = List.filled_by(problem.places.size, place => {
+    problem.places[place].need - sheets.sum(sheet => sheet.sum(journey => journey.kg_for(place)))
+  })
+
+  if unmet.any(kg => kg < 0) { fail Breach.oversupplied }
+  Schedule { sheets, unmet }
+}
+
+spec fn is_within_load(truck: Truck, sheet: [Journey]) -> Bool {
+  every journey in sheet { journey.legs.sum(leg => leg.kg) <= truck.capacity }
+}
+
+// Each leg is a link that's open to the truck's class, and is given the time that it takes.
+spec fn is_on_open_links(problem: Problem, truck: Truck, sheet: [Journey]) -> Bool {
+  every journey in sheet {
+    every leg in journey.legs {
+      problem.classes.get(truck.class) is some(class)
+        and class.links.get(leg.from) is some(row)
+        and row.get(leg.to) is some(some(minutes))
+        and leg.arrives == leg.departs + minutes
+    }
+  }
+}
+
+// Each journey runs unbroken from the depot to the depot within the day, begins after the one
+// before it has ended, and leaves time to load and unload.
+spec fn is_home_in_time(problem: Problem, sheet: [Journey]) -> Bool {
+  (every journey in sheet { is_round_trip(problem, journey) }) and every at in 1..sheet.size {
+    sheet[at - 1].legs.last() is some(last) and last.arrives <= sheet[at].loads_at
+  }
+}
+
+spec fn is_round_trip(problem: Problem, journey: Journey) -> Bool {
+  legs = journey.legs
+  legs.first() is some(first)
+    and legs.last() is some(last)
+    and first.from == depot
+    and last.to == depot
+    and journey.loads_at >= problem.day.start
+    and first.departs >= journey.loads_at + problem.day.loading
+    and last.arrives <= problem.day.deadline
+    and every at in 1..legs.size {
+      legs[at].from == legs[at - 1].to
+        and problem.places.get(legs[at].from) is some(place)
+        and legs[at].departs
+          >= legs[at - 1].arrives + if legs[at - 1].kg > 0 { place.unloading } else { 0 }
+    }
+}
+
+spec fn delivered(sheets: [List<Journey>], place: Int) -> Int {
+  sheets.sum(sheet => sheet.sum(journey => {
+    journey.legs.sum(leg => if leg.to == place { leg.kg } else { 0 })
+  }))
+}
+
+pub fn Journey.load(self) -> Int { @legs.sum(leg => leg.kg) }
+
+fn Journey.kg_for(self, place: Int) -> Int {
+  @legs.sum(leg => if leg.to == place { leg.kg } else { 0 })
+}
+
+fn check_sheet(problem: Problem, truck: Truck, sheet: [Journey]) {
+  claim if succeeds {
+    is_within_load(truck, sheet)
+      and is_on_open_links(problem, truck, sheet)
+      and is_home_in_time(problem, sheet)
+  }
+
+  for journey in sheet {
+    if journey.load() > truck.capacity { fail Breach.overloaded }
+    for leg in journey.legs {
+      minutes = problem.classes[truck.class].links[leg.from][leg.to] else fail Breach.closed_link
+      if leg.arrives != leg.departs + minutes { fail Breach.bad_timing }
+    }
+
+    check_round_trip(problem, journey)
+  }
+
+  for at in 1..sheet.size {
+    legs = sheet[at - 1].legs
+    if sheet[at].loads_at < legs[legs.size - 1].arrives { fail Breach.bad_timing }
+  }
+}
+
+fn check_round_trip(problem: Problem, journey: Journey) {
+  claim succeeds == is_round_trip(problem, journey)
+
+  if journey.loads_at < problem.day.start { fail Breach.bad_timing }
+  legs = journey.legs
+  first = legs.first() else fail Breach.bad_timing
+  last = legs[legs.size - 1]
+  if first.from != depot or first.departs < journey.loads_at + problem.day.loading {
+    fail Breach.bad_timing
+  }
+
+  if last.to != depot or last.arrives > problem.day.deadline { fail Breach.bad_timing }
+  for at in 1..legs.size {
+    before = legs[at - 1]
+    place = problem.places[before.to]
+    unloading = if before.kg > 0 { place.unloading } else { 0 }
+    if legs[at].from != before.to or legs[at].departs < before.arrives + unloading {
+      fail Breach.bad_timing
+    }
+  }
+}

@@ -1,0 +1,77 @@
+import ./input
+import ./problem { Day }
+
+// The bridge between the depot and Bori won't take the truck, so it goes through Asha.
+fn district() -> Problem {
+  input.parse(
+    "village,need_kg,priority,unload_minutes\nAsha,300,1,10\nBori,1500,1,5\n",
+    "truck,driver,class,capacity_kg\nT1,Ann,heavy,1000\n",
+    "from,to,heavy\ndepot,Asha,20\nAsha,Bori,7\ndepot,Bori,closed\n",
+    Day { start: 100, deadline: 269, loading: 30 },
+  )
+}
+
+// These meet every limit exactly.
+fn good_sheet() -> List<Journey> {
+  [
+    Journey {
+      loads_at: 100,
+      legs: [
+        Leg { from: 0, to: 1, departs: 130, arrives: 150, kg: 0 },
+        Leg { from: 1, to: 2, departs: 150, arrives: 157, kg: 1000 },
+        Leg { from: 2, to: 1, departs: 162, arrives: 169, kg: 0 },
+        Leg { from: 1, to: 0, departs: 169, arrives: 189, kg: 0 },
+      ],
+    },
+    Journey {
+      loads_at: 189,
+      legs: [
+        Leg { from: 0, to: 1, departs: 219, arrives: 239, kg: 300 },
+        Leg { from: 1, to: 0, departs: 249, arrives: 269, kg: 0 },
+      ],
+    },
+  ]
+}
+
+fn breach_after(change: fn(edit Problem, edit List<Journey>)) -> Breach? {
+  var problem = district(), sheet = good_sheet()
+  change(edit problem, edit sheet)
+  _ = approve(problem, [sheet]) catch breach { return breach }
+  none
+}
+
+test "a schedule that meets every limit exactly is approved" {
+  expect approve(district(), [good_sheet()]).unmet == [0, 0, 500]
+  expect approve(district(), [[]]).unmet == [0, 300, 1500]
+}
+
+test "a kilogram too many is refused" {
+  expect breach_after((edit _, edit sheet) => { sheet[0].legs[1].kg += 1 }) == :overloaded
+  expect breach_after((edit _, edit sheet) => { sheet[1].legs[0].kg += 1 }) == :oversupplied
+}
+
+test "a closed link is refused, even in one direction" {
+  expect breach_after((edit problem, edit _) => { problem.classes[0].links[2][1] = none })
+    == :closed_link
+}
+
+test "a minute too few is refused" {
+  shortfall = each(0..6)
+  expect breach_after((edit problem, edit sheet) => {
+    match shortfall {
+      0 => problem.day.deadline -= 1
+      1 => problem.day.start += 1
+      2 => problem.day.loading += 1
+      3 => problem.places[2].unloading += 1
+      4 => problem.classes[0].links[1][2] = 8
+      else => sheet[1].loads_at -= 1
+    }
+  }) == :bad_timing
+}
+
+test "a journey with a leg missing is refused" {
+  missing = each(0..4)
+  expect breach_after((edit _, edit sheet) => { _ = sheet[0].legs.remove(missing) }) == :bad_timing
+}
+
+test "there's a sheet for each truck" { expect approve(district(), []) fails :wrong_trucks }
