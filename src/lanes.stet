@@ -1,6 +1,42 @@
 // Small vector loops that the searches share.
+import masks
 
 // The number of candidates in a tile. Every row of lanes is padded to a whole number of tiles.
 pub const tile = 16
 
 pub fn padded(size: Size) -> Size { size.round_up(tile) }
+
+pub inline fn load(row: [i32], at: Size) -> [i32; tile] {
+  require at + tile <= row.size
+
+  var lanes = [i32(0); tile]
+  for k in 0..tile { lanes[k] = row[at + k] }
+  lanes
+}
+
+pub data Best { lane: Size, saving: i32 }
+
+// The first lane with the largest saving, or none if no lane saves anything.
+pub simd fn best(savings: [i32]) -> Best? {
+  require savings.size % tile == 0
+
+  var saving: i32 = 0
+  for each in savings { saving = max(saving, each) }
+  if saving == 0 { return none }
+  var at: Size = 0
+  while at + tile <= savings.size {
+    matches = masks.bitmask_x16(k => savings[at + k] == saving)
+    if matches != 0 { return Best { lane: at + matches.trailing_zeros(), saving } }
+    at += tile
+  }
+
+  panic("the largest saving is in some lane")
+}
+
+test "finds the first of the largest savings" (values: List<i32>) {
+  var savings = values + values
+  savings.grow_to(padded(savings.size), 0)
+  largest = values.max() else 0
+  expected = if largest > 0 { values.find(largest) } else { none }
+  expect best(savings).map(found => Int(found.lane)) == expected
+}

@@ -1,0 +1,42 @@
+import ./input
+import ./problem { Day, Truck }
+import /test/districts
+import /test/plain
+
+// Asha and Bori are neighbors, as are Cole and Dara, but Dara to Cole is the quicker way round.
+fn joined(capacity: Capacity, minutes: Minutes) -> List<List<Int>> {
+  problem = input.parse(
+    "village,need_kg,priority,unload_minutes\nAsha,1,1,5\nBori,1,1,5\nCole,1,1,5\nDara,1,1,5\n",
+    "truck,driver,class,capacity_kg\nT1,Ann,any,9\n",
+    "from,to,any\ndepot,Asha,30\ndepot,Bori,30\nAsha,Bori,10\n"
+      + "depot,Cole,50\ndepot,Dara,50\nCole,Dara,10\nDara,Cole,8\n",
+    Day { start: 0, deadline: 600, loading: 10 },
+  )
+
+  loads = [1, 2, 3, 4].map(place => Stop { place, kg: 1 })
+  join(problem, Travel(problem), Limits { class: 0, capacity, minutes }, loads)
+    .map(trip => trip.map(stop => Int(stop.place)))
+}
+
+test joined {
+  1, 600 => [[1], [2], [3], [4]]
+  3, 600 => [[1, 2], [4, 3]]
+  4, 207 => [[1, 2], [4, 3]]
+  4, 208 => [[2, 1, 4, 3]]
+  4, 127 => [[1, 2], [3], [4]]
+}
+
+test "the joins are the plain version's" (seed: u64, size: u8) {
+  problem = districts.awkward(seed, size % 40)
+  model = plain.Planner(problem)
+  Truck { class, capacity, .. } = problem.trucks[0]
+  minutes = problem.day.length()
+  loads = List
+    .filled_by(problem.places.size, place => {
+      Stop { place, kg: min(problem.places[place].need, capacity) }
+    })
+    .filter(stop => stop.kg > 0 and model.minutes(class, [stop]) <= minutes)
+
+  expect join(problem, Travel(problem), Limits { class, capacity, minutes }, loads)
+    == model.join(class, capacity, minutes, loads)
+}
