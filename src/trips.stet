@@ -16,3 +16,8 @@ pub fn minutes_of(problem: Problem, travel: Travel, class: Size, stops: [Stop]) 
 
   minutes + travel.minutes(class, at, depot)
 }
+
+// A trip is as urgent as its most urgent stop.
+pub fn priority_of(problem: Problem, stops: [Stop]) -> Int {
+  stops.map(stop => problem.places[stop.place].priority).min() else panic("a trip has a stop")
+}

@@ -1,5 +1,6 @@
 // The plain version of the planner, which the tests compare the real one with. It's slow and
 // obvious on purpose, and calls none of the real one's code.
+import /src/plan { Round }
 import /src/problem { Class, Problem }
 import /src/trips { Stop }
 
@@ -23,7 +24,7 @@ pub fn quickest_from(class: Class, start: Size) -> List<Int?> {
   times
 }
 
-pub type Planner { problem: Problem, times: List<List<List<Int?>>> }
+pub type Planner { problem: Problem, times: List<List<List<Int?>>>, rounds: List<Round> = [] }
 
 pub fn Planner.new(problem: Problem) -> Planner {
   times = problem.classes.map(class => {
@@ -90,4 +91,76 @@ pub fn Planner.join(
     trips[chosen.first] = chosen.stops
     _ = trips.remove(chosen.second)
   }
+}
+
+fn Planner.waiting(self, place: Size) -> Int {
+  delivered =
+    @rounds.sum(round => round.stops.sum(stop => if stop.place == place { stop.kg } else { 0 }))
+  @problem.places[place].need - delivered
+}
+
+fn Planner.time_left(self, truck: Size) -> Int {
+  var left = @problem.day.deadline - @problem.day.start
+  for round in @rounds {
+    if round.truck == truck { left -= @minutes(@problem.trucks[truck].class, round.stops) }
+  }
+
+  left
+}
+
+// Of the trucks that are just like this one, the first that has the most time left.
+fn Planner.free_first(self, like: Size) -> Size {
+  var best = like
+  for number in like..@problem.trucks.size {
+    if @are_alike(number, like) and @time_left(number) > @time_left(best) { best = number }
+  }
+
+  best
+}
+
+fn Planner.are_alike(self, a: Size, b: Size) -> Bool {
+  (one, other) = (@problem.trucks[a], @problem.trucks[b])
+  one.class == other.class and one.capacity == other.capacity
+}
+
+fn Planner.add_rounds(edit self, like: Size, lowest: Int) {
+  (class, capacity) = (@problem.trucks[like].class, @problem.trucks[like].capacity)
+  loop {
+    time_limit = @time_left(@free_first(like))
+    var loads = List<Stop>()
+    for place, village in @problem.places {
+      stop = Stop { place, kg: min(@waiting(place), capacity) }
+      if stop.kg > 0 and village.priority <= lowest and @minutes(class, [stop]) <= time_limit {
+        loads.push(stop)
+      }
+    }
+
+    if loads.is_empty() { return }
+    trips = @join(class, capacity, time_limit, loads).sorted_by(stops => {
+      priority = stops.map(stop => @problem.places[stop.place].priority).sorted()[0]
+      (priority, -F64(weight(stops)) / F64(@minutes(class, stops)))
+    })
+
+    for stops in trips {
+      truck = @free_first(like)
+      if @minutes(class, stops) <= @time_left(truck) { @rounds.push(Round { truck, stops }) }
+    }
+  }
+}
+
+pub fn rounds(problem: Problem) -> List<Round> {
+  var planner = Planner(problem), first_of_kinds = List<Size>()
+  for truck in 0..problem.trucks.size {
+    if not first_of_kinds.any(first => planner.are_alike(first, truck)) {
+      first_of_kinds.push(truck)
+    }
+  }
+
+  first_of_kinds.sort_by(truck => -problem.trucks[truck].capacity)
+  needy = problem.places.filter(place => place.need > 0)
+  for lowest in Set.of(needy.map(place => place.priority)).keys().sorted() {
+    for first in first_of_kinds { planner.add_rounds(first, lowest) }
+  }
+
+  planner.rounds
 }

@@ -1,0 +1,54 @@
+import ./input
+import ./problem { Day }
+import ./schedule
+import ./timetable
+import /test/districts
+import /test/plain
+
+// Every village is an hour from the depot, by a road of its own, and loading takes no time.
+fn rounds_for(villages: Str, trucks: Str, hours: Int) -> List<Text> {
+  problem = input.parse(
+    "village,need_kg,priority,unload_minutes\n{villages}",
+    "truck,driver,class,capacity_kg\n{trucks}",
+    "from,to,heavy,light\ndepot,Asha,55,55\ndepot,Bori,closed,55\n",
+    Day { start: 0, deadline: 60 * hours, loading: 0 },
+  )
+
+  plan(problem, Travel(problem)).rounds.map(round => {
+    stops = round.stops.map(stop => "{problem.places[stop.place].name} {stop.kg}")
+    "{problem.trucks[round.truck].name}: {stops.join(", ")}"
+  })
+}
+
+test "a large need is split between rounds, and the trucks take turns" {
+  expect rounds_for("Asha,250,1,10\nBori,0,1,10", "L1,Ann,light,100\nL2,Bo,light,100", 4)
+    == ["L1: Asha 100", "L2: Asha 100", "L1: Asha 50"]
+}
+
+test "when time is short, the urgent village gets it, however little it needs" {
+  expect rounds_for("Asha,100,2,10\nBori,1,1,10", "L1,Ann,light,100", 2) == ["L1: Bori 1"]
+}
+
+test "the light truck is kept for the village behind the weak bridge" {
+  expect rounds_for("Asha,100,1,10\nBori,50,1,10", "L1,Ann,light,100\nH1,Bo,heavy,900", 2)
+    == ["H1: Asha 100", "L1: Bori 50"]
+}
+
+test "there may be no trucks, no needs or no time" {
+  expect rounds_for("Asha,1,1,10\nBori,1,1,10", "", 9) == []
+  expect rounds_for("Asha,0,1,10\nBori,0,1,10", "L1,Ann,light,100", 9) == []
+  expect rounds_for("Asha,1,1,10\nBori,1,1,10", "L1,Ann,light,100", 1) == []
+}
+
+test "the rounds are the plain version's" (seed: u64, size: u8) {
+  problem = districts.awkward(seed, size % 24)
+  expect plan(problem, Travel(problem)).rounds == plain.rounds(problem)
+}
+
+test "every plan passes the check" (seed: u64, size: u8) {
+  problem = districts.awkward(seed, size % 50)
+  travel = Travel(problem)
+  chosen = plan(problem, travel)
+  approved = schedule.approve(problem, timetable.sheets(problem, travel, chosen.rounds))
+  expect approved.unmet == chosen.waiting.map(kg => Int(kg))
+}
