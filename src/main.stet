@@ -4,7 +4,12 @@ import io
 import system
 import ./clock { ClockTime }
 import ./input
+import ./planner
 import ./problem { Day, Minutes, Problem }
+import ./report
+import ./schedule
+import ./timetable
+import ./travel { Travel }
 
 // Plans a day's relief rounds, and prints a sheet for each driver and a list of unmet needs.
 data Options {
@@ -35,6 +40,16 @@ fn read_problem(options: Options) -> Problem {
   )
 }
 
+fn plan_the_day(problem: Problem) -> Text {
+  travel = Travel(problem)
+  sheets = timetable.sheets(problem, travel, planner.plan(problem, travel).rounds)
+  approved = schedule.approve(problem, sheets) catch breach {
+    panic("the planner has a bug, and its rounds were refused: {breach}")
+  }
+
+  report.text(problem, approved)
+}
+
 fn report_error(exit_code: u8, message: Str) -> u8 {
   io.report(exit_code, "convoy: {system.unquoted_line(message)}")
 }
@@ -48,7 +63,7 @@ fn main() -> u8 {
     }
   }
 
-  output = "{problem.places.size - 1} villages and {problem.trucks.size} trucks\n"
+  output = plan_the_day(problem)
   io.with_stdout(add => add(output)) catch e {
     return report_error(3, "the output is incomplete: {e}")
   }

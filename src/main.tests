@@ -8,17 +8,63 @@ fn with_tool(scene: fn()) {
     main,
     autostart: false,
     files: [
-      ("in/villages.csv", "village,need_kg,priority,unload_minutes\nAsha,900,1,10\n"),
-      ("in/trucks.csv", "truck,driver,class,capacity_kg\nT1,Ann,light,1000\n"),
-      ("in/links.csv", "from,to,light\ndepot,Asha,20\n"),
+      (
+        "in/villages.csv",
+        "village,need_kg,priority,unload_minutes\nAsha,900,2,10\nBori,1000,1,20\nCole,40,3,5\n",
+      ),
+      ("in/trucks.csv", "truck,driver,class,capacity_kg\nT1,Ann,light,1000\nT2,Bo,heavy,5000\n"),
+      ("in/links.csv", "from,to,light,heavy\ndepot,Asha,20,closed\nAsha,Bori,15,25\n"),
     ],
     scene,
   )
 }
 
-test "reads the folder" with scenarios {
+test "prints a sheet for each driver, the unmet needs and the totals" with scenarios {
+  expected = """
+    == Ann: truck T1, light, 1,000 kg ==
+
+    Round 1: load 1,000 kg at 06:00
+    Arrive  Leave    Unload  Place
+            06:30            depot
+    06:50                      via Asha
+    07:05   07:25  1,000 kg  Bori
+    07:40                      via Asha
+    08:00                    depot
+
+    Round 2: load 900 kg at 08:00
+    Arrive  Leave  Unload  Place
+            08:30          depot
+    08:50   09:00  900 kg  Asha
+    09:20                  depot
+
+    == Bo: truck T2, heavy, 5,000 kg ==
+
+    No rounds today.
+
+    == Unmet needs ==
+
+    Village  Priority  Need kg  Unmet kg
+    Cole            3       40        40
+
+    == Totals ==
+
+    Needed kg      1,940
+    Delivered kg   1,900
+    Unmet kg          40
+    Rounds             2
+    Truck minutes    200
+
+    """
+
   with_tool(() => {
-    expect run_command("in {hours}") == CommandResult { stdout: "1 villages and 1 trucks\n" }
+    expect run_command("in {hours}") == CommandResult { stdout: expected }
+  })
+}
+
+test "a name can't send control characters to the terminal" with scenarios {
+  with_tool(() => {
+    write_file("in/trucks.csv", "truck,driver,class,capacity_kg\nT1,\"A\u{1b}\nn\",light,1000\n")
+    expect run_command("in {hours}").stdout.starts_with("== A\u{fffd}\u{fffd}n: truck T1")
   })
 }
 
@@ -29,7 +75,7 @@ fn refused(message: Str) -> CommandResult {
 test "a missing or mistaken file gives 2, and no sheets" with scenarios {
   with_tool(() => {
     expect run_command("x {hours}") == refused("\"x/villages.csv\": no such file or folder")
-    write_file("in/links.csv", "from,to,light\ndepot,Asha,soon\n")
+    write_file("in/links.csv", "from,to,light,heavy\ndepot,Asha,soon,1\n")
     expect run_command("in {hours}")
       == refused("links.csv, line 2: light must be closed, or whole minutes from 0 to 65,535")
   })
