@@ -141,7 +141,7 @@ simd fn Ends.score(
       saving[k] = if fits { own_whole +% other_whole[k] -% joined } else { 0 }
     }
 
-    for k in 0..tile { savings[at + k] = saving[k] }
+    lanes.store(edit savings, at, saving)
     at += tile
   }
 

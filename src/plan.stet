@@ -21,14 +21,46 @@ pub fn Plan.new(problem: Problem) -> Plan {
 }
 
 pub fn Plan.add_round(edit self, problem: Problem, travel: Travel, take round: Round) {
-  @time_left[round.truck] -= minutes_of(
-    problem,
-    travel,
-    problem.trucks[round.truck].class,
-    round.stops,
-  )
-  for stop in round.stops { @waiting[stop.place] -= stop.kg }
-  @rounds.push(round)
+  @rounds.push(Round { truck: round.truck, stops: [] })
+  @change(problem, travel, [Change { round: @rounds.size - 1, stops: take round.stops }])
+}
+
+pub data Change { round: Size, stops: List<Stop> }
+
+// Gives rounds new stops. A second stop at one place is folded into the first, which never takes
+// longer, and a round that's left with no stops is dropped.
+pub fn Plan.change(edit self, problem: Problem, travel: Travel, changes: [Change]) {
+  for change in changes {
+    edit round = @rounds[change.round]
+    @time_left[round.truck] += round.minutes(problem, travel)
+    for stop in round.stops { @waiting[stop.place] += stop.kg }
+    round.stops.clear()
+  }
+
+  for change in changes {
+    edit round = @rounds[change.round]
+    for stop in change.stops {
+      @waiting[stop.place] -= stop.kg
+      match round.stops.find_where(earlier => earlier.place == stop.place) {
+        some(at) => round.stops[at].kg += stop.kg
+        none => round.stops.push(stop)
+      }
+    }
+
+    @time_left[round.truck] -= round.minutes(problem, travel)
+  }
+
+  if changes.any(change => change.stops.is_empty()) {
+    @rounds.retain(round => not round.stops.is_empty())
+  }
+}
+
+fn Round.minutes(self, problem: Problem, travel: Travel) -> Int {
+  if @stops.is_empty() {
+    0
+  } else {
+    minutes_of(problem, travel, problem.trucks[@truck].class, @stops)
+  }
 }
 
 // The places that still need something, leaving out those that are less urgent than `lowest`.

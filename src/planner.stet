@@ -1,4 +1,5 @@
 // Chooses the rounds, one priority after another.
+import ./exchanges
 import ./joins
 import ./plan { Plan, Round }
 import ./problem { Minutes, Priority, Problem, Truck }
@@ -9,12 +10,29 @@ pub fn plan(problem: Problem, travel: Travel) -> Plan {
   var plan = Plan(problem)
   kinds = kinds_of_truck(problem)
   for lowest in priorities(problem) {
-    for kind in kinds {
-      while add_rounds(problem, travel, kind, lowest, edit plan) {}
+    // Exchanges save time, which may be enough to deliver more.
+    while deliver_more(problem, travel, kinds, lowest, edit plan) {
+      exchanges.improve(problem, travel, edit plan)
     }
   }
 
   plan
+}
+
+// Returns false if nothing more could be delivered.
+fn deliver_more(
+  problem: Problem,
+  travel: Travel,
+  kinds: [List<Size>],
+  lowest: Priority,
+  edit plan: Plan,
+) -> Bool {
+  round_count = plan.rounds.size
+  for kind in kinds {
+    while add_rounds(problem, travel, kind, lowest, edit plan) {}
+  }
+
+  plan.rounds.size > round_count
 }
 
 // The priorities of the villages that need anything, most urgent first.

@@ -51,6 +51,17 @@ pub fn Travel.to(self, class: Size, place: Size) -> [i32] {
   @inward[at..at + @stride]
 }
 
+// These have every class's times side by side, for lanes whose trucks differ. `key` finds one.
+pub fn Travel.all_from(self, place: Size) -> [i32] {
+  @outward[place * @class_count * @stride..(place + 1) * @class_count * @stride]
+}
+
+pub fn Travel.all_to(self, place: Size) -> [i32] {
+  @inward[place * @class_count * @stride..(place + 1) * @class_count * @stride]
+}
+
+pub fn Travel.key(self, class: Size, place: Size) -> i32 { i32(class * @stride + place) }
+
 // The places after `from` on the quickest way to `to`. Of equally quick ways, it has fewest links.
 pub fn Travel.way(self, problem: Problem, class: Size, from: Size, to: Size) -> List<Size> {
   require @minutes(class, from, to) < over_a_day

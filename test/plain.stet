@@ -148,6 +148,93 @@ fn Planner.add_rounds(edit self, like: Size, lowest: Int) {
   }
 }
 
+// Every position in every round, including the one after its last stop.
+fn Planner.positions(self) -> List<(Int, Int)> {
+  var positions = List<(Int, Int)>()
+  for number, round in @rounds {
+    for position in 0..=round.stops.size { positions.push((number, position)) }
+  }
+
+  positions
+}
+
+// New stops for one or two rounds, by their numbers.
+type Proposal = List<(Int, List<Stop>)>
+
+fn Planner.moved(self, from: (Int, Int), to: (Int, Int)) -> Proposal {
+  var source = copy @rounds[from.0].stops, target = copy @rounds[to.0].stops
+  stop = source.remove(from.1)
+  if from.0 == to.0 {
+    source.insert(if to.1 > from.1 { to.1 - 1 } else { to.1 }, stop)
+    return [(from.0, source)]
+  }
+
+  target.insert(to.1, stop)
+  [(from.0, source), (to.0, target)]
+}
+
+// Neighbors aren't swapped, since that's one of the moves.
+fn Planner.swapped(self, a: (Int, Int), b: (Int, Int)) -> Proposal {
+  var one = copy @rounds[a.0].stops, other = copy @rounds[b.0].stops
+  if b.1 == other.size or (a.0 == b.0 and (a.1 - b.1).abs() <= 1) { return [] }
+  if a.0 == b.0 {
+    one.swap(a.1, b.1)
+    return [(a.0, one)]
+  }
+
+  swap(edit one[a.1], edit other[b.1])
+  [(a.0, one), (b.0, other)]
+}
+
+// The minutes that a proposal saves, or 0 if it overloads a truck or brings one home late.
+fn Planner.saving(self, proposal: Proposal) -> Int {
+  var savings = List<(Int, Int)>()
+  for (number, stops) in proposal {
+    round = @rounds[number]
+    truck = @problem.trucks[round.truck]
+    if weight(stops) > truck.capacity { return 0 }
+    savings.push((round.truck, @minutes(truck.class, round.stops) - @minutes(truck.class, stops)))
+  }
+
+  total = savings.sum(((_, saved)) => saved)
+  if total <= 0 { return 0 }
+  for (truck, _) in savings {
+    if @time_left(truck) + savings.sum(((by, saved)) => if by == truck { saved } else { 0 }) < 0 {
+      return 0
+    }
+  }
+
+  total
+}
+
+fn Planner.accept(edit self, proposal: Proposal) {
+  for (number, stops) in proposal {
+    var kg_by_place = Map<Int, Int>()
+    for stop in stops { kg_by_place.get_or_insert(stop.place, 0) += stop.kg }
+    @rounds[number].stops = kg_by_place.map((place, kg) => Stop { place, kg })
+  }
+
+  @rounds.retain(round => not round.stops.is_empty())
+}
+
+// Goes along the positions, making the best exchange for the stop at each, until none is left.
+pub fn Planner.improve(edit self) {
+  loop {
+    before = copy @rounds
+    var at = 0
+    while @positions().get(at) is some(here) {
+      at += 1
+      if here.1 == @rounds[here.0].stops.size { continue }
+      proposals = @positions().map(there => @moved(here, there))
+        + @positions().map(there => @swapped(here, there))
+      best = proposals.min_by(proposal => -@saving(proposal)) else panic("there's a position")
+      if @saving(best) > 0 { @accept(best) }
+    }
+
+    if @rounds == before { return }
+  }
+}
+
 pub fn rounds(problem: Problem) -> List<Round> {
   var planner = Planner(problem), first_of_kinds = List<Size>()
   for truck in 0..problem.trucks.size {
@@ -159,7 +246,12 @@ pub fn rounds(problem: Problem) -> List<Round> {
   first_of_kinds.sort_by(truck => -problem.trucks[truck].capacity)
   needy = problem.places.filter(place => place.need > 0)
   for lowest in Set.of(needy.map(place => place.priority)).keys().sorted() {
-    for first in first_of_kinds { planner.add_rounds(first, lowest) }
+    loop {
+      before = copy planner.rounds
+      for first in first_of_kinds { planner.add_rounds(first, lowest) }
+      if planner.rounds == before { break }
+      planner.improve()
+    }
   }
 
   planner.rounds

@@ -1,0 +1,47 @@
+import ./input
+import ./plan { Round }
+import ./problem { Day }
+import ./trips { Stop }
+
+// Two valleys, with Asha and Bori in one and Cole and Dara in the other. Each stop is for 10 kg.
+// The road up to Dara is closed to the heavy truck.
+fn improved(trucks: Str, rounds: [List<Size>], deadline: Int = 600) -> List<List<Int>> {
+  problem = input.parse(
+    "village,need_kg,priority,unload_minutes\nAsha,20,1,5\nBori,20,1,5\nCole,20,1,5\nDara,20,1,5\n",
+    "truck,driver,class,capacity_kg\n{trucks}",
+    "from,to,light,heavy\ndepot,Asha,30,30\nAsha,Bori,10,10\ndepot,Cole,50,50\nCole,Dara,10,closed\n",
+    Day { start: 0, deadline, loading: 10 },
+  )
+
+  travel = Travel(problem)
+  var plan = Plan(problem)
+  for truck, places in rounds {
+    plan.add_round(problem, travel, Round {
+      truck,
+      stops: places.map(place => Stop { place, kg: 10 }),
+    })
+  }
+
+  waiting = copy plan.waiting
+  improve(problem, travel, edit plan)
+  expect plan.waiting == waiting
+  plan.rounds.map(round => round.stops.map(stop => Int(stop.place)).sorted())
+}
+
+test "two full trucks swap stops, so that each keeps to one valley" {
+  expect improved("T1,Ann,light,20\nT2,Bo,light,20", [[1, 3], [4, 2]]) == [[3, 4], [1, 2]]
+}
+
+test "a swap doesn't send a truck over a closed link" {
+  expect improved("T1,Ann,heavy,20\nT2,Bo,light,20", [[1, 3], [4, 2]]) == [[1, 2], [3, 4]]
+}
+
+test "a round is dropped if its stop fits another's load and time exactly" {
+  expect improved("T1,Ann,light,10\nT2,Bo,light,20", [[1], [2]], 100) == [[1, 2]]
+  expect improved("T1,Ann,light,10\nT2,Bo,light,20", [[1], [2]], 99) == [[1], [2]]
+  expect improved("T1,Ann,light,10\nT2,Bo,light,19", [[1], [2]], 100) == [[1], [2]]
+}
+
+test "two stops at one village become one" {
+  expect improved("T1,Ann,light,10\nT2,Bo,light,20", [[1], [1]]) == [[1]]
+}
