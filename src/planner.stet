@@ -3,6 +3,7 @@ import ./exchanges
 import ./joins
 import ./plan { Plan, Round }
 import ./problem { Minutes, Priority, Problem, Truck }
+import ./top_ups
 import ./travel { Travel }
 import ./trips { Stop, load_of, minutes_of, priority_of }
 
@@ -32,7 +33,8 @@ fn deliver_more(
     while add_rounds(problem, travel, kind, lowest, edit plan) {}
   }
 
-  plan.rounds.size > round_count
+  // Topping up splits needs and leaves no room for exchanges, so it's the last resort.
+  plan.rounds.size > round_count or top_ups.top_up(problem, travel, lowest, edit plan)
 }
 
 // The priorities of the villages that need anything, most urgent first.

@@ -5,13 +5,13 @@ import ./timetable
 import /test/districts
 import /test/plain
 
-// Every village is an hour from the depot, by a road of its own, and loading takes no time.
-fn rounds_for(villages: Str, trucks: Str, hours: Int) -> List<Text> {
+// Every village is an hour from the depot, by a road of its own, counting half of its unloading.
+fn rounds_for(villages: Str, trucks: Str, hours: Int, loading: Minutes = 0) -> List<Text> {
   problem = input.parse(
     "village,need_kg,priority,unload_minutes\n{villages}",
     "truck,driver,class,capacity_kg\n{trucks}",
     "from,to,heavy,light\ndepot,Asha,55,55\ndepot,Bori,closed,55\n",
-    Day { start: 0, deadline: 60 * hours, loading: 0 },
+    Day { start: 0, deadline: 60 * hours, loading },
   )
 
   plan(problem, Travel(problem)).rounds.map(round => {
@@ -34,6 +34,12 @@ test "the light truck is kept for the village behind the weak bridge" {
     == ["H1: Asha 100", "L1: Bori 50"]
 }
 
+test "room that's left goes to part of a less urgent need, if there's time" {
+  villages = "Asha,30,1,10\nBori,100,2,10"
+  expect rounds_for(villages, "L1,Ann,light,100", 3, loading: 60) == ["L1: Asha 30"]
+  expect rounds_for(villages, "L1,Ann,light,100", 5, loading: 60) == ["L1: Bori 70, Asha 30"]
+}
+
 test "there may be no trucks, no needs or no time" {
   expect rounds_for("Asha,1,1,10\nBori,1,1,10", "", 9) == []
   expect rounds_for("Asha,0,1,10\nBori,0,1,10", "L1,Ann,light,100", 9) == []
@@ -51,4 +57,25 @@ test "every plan passes the check" (seed: u64, size: u8) {
   chosen = plan(problem, travel)
   approved = schedule.approve(problem, timetable.sheets(problem, travel, chosen.rounds))
   expect approved.unmet == chosen.waiting.map(kg => Int(kg))
+}
+
+test "nothing is left waiting that a truck could still take" (seed: u64, size: u8) {
+  problem = districts.awkward(seed, size % 30)
+  chosen = plan(problem, Travel(problem))
+  clock = plain.Planner(problem)
+  for place, kg in chosen.waiting {
+    if kg == 0 { continue }
+    for number, truck in problem.trucks {
+      rounds = chosen.rounds.filter(round => round.truck == number)
+      left = problem.day.length() - rounds.sum(round => clock.minutes(truck.class, round.stops))
+      expect clock.minutes(truck.class, [Stop { place, kg: 1 }]) > left
+      for round in rounds.filter(round => load_of(round.stops) < truck.capacity) {
+        expect round.stops.all(stop => stop.place != place)
+        for at in 0..=round.stops.size {
+          longer = round.stops[..at] + [Stop { place, kg: 1 }] + round.stops[at..]
+          expect clock.minutes(truck.class, longer) - clock.minutes(truck.class, round.stops) > left
+        }
+      }
+    }
+  }
 }

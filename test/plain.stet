@@ -218,7 +218,7 @@ fn Planner.accept(edit self, proposal: Proposal) {
 }
 
 // Goes along the positions, making the best exchange for the stop at each, until none is left.
-pub fn Planner.improve(edit self) {
+fn Planner.improve(edit self) {
   loop {
     before = copy @rounds
     var at = 0
@@ -232,6 +232,40 @@ pub fn Planner.improve(edit self) {
     }
 
     if @rounds == before { return }
+  }
+}
+
+// Every way of adding a waiting village to a round that has the room and the time, with the
+// village's priority and the minutes that it adds.
+fn Planner.top_ups(self, number: Size) -> List<((Int, Int), List<Stop>)> {
+  round = @rounds[number]
+  truck = @problem.trucks[round.truck]
+  room = truck.capacity - weight(round.stops)
+  var options = List<((Int, Int), List<Stop>)>()
+  if room == 0 { return options }
+  time_left = @time_left(round.truck)
+  for place, village in @problem.places {
+    kg = min(room, @waiting(place))
+    if kg == 0 { continue }
+    for position in 0..=round.stops.size {
+      var stops = copy round.stops
+      match stops.find_where(stop => stop.place == place) {
+        some(at) => stops[at].kg += kg
+        none => stops.insert(position, Stop { place, kg })
+      }
+
+      added = @minutes(truck.class, stops) - @minutes(truck.class, round.stops)
+      if added <= time_left { options.push(((village.priority, added), stops)) }
+    }
+  }
+
+  options
+}
+
+fn Planner.top_up(edit self, number: Size, lowest: Int) {
+  while @top_ups(number).min_by(((rank, _)) => rank) is some(((priority, _), stops))
+      and priority <= lowest {
+    @rounds[number].stops = stops
   }
 }
 
@@ -249,6 +283,10 @@ pub fn rounds(problem: Problem) -> List<Round> {
     loop {
       before = copy planner.rounds
       for first in first_of_kinds { planner.add_rounds(first, lowest) }
+      if planner.rounds == before {
+        for number in 0..planner.rounds.size { planner.top_up(number, lowest) }
+      }
+
       if planner.rounds == before { break }
       planner.improve()
     }
