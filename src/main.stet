@@ -6,6 +6,7 @@ import ./clock { ClockTime }
 import ./input
 import ./planner
 import ./problem { Day, Minutes, Problem }
+import ./reasons
 import ./report
 import ./schedule
 import ./timetable
@@ -42,12 +43,13 @@ fn read_problem(options: Options) -> Problem {
 
 fn plan_the_day(problem: Problem) -> Text {
   travel = Travel(problem)
-  sheets = timetable.sheets(problem, travel, planner.plan(problem, travel).rounds)
+  plan = planner.plan(problem, travel)
+  sheets = timetable.sheets(problem, travel, plan.rounds)
   approved = schedule.approve(problem, sheets) catch breach {
     panic("the planner has a bug, and its rounds were refused: {breach}")
   }
 
-  report.text(problem, approved)
+  report.text(problem, approved, reasons.explain(problem, travel, plan))
 }
 
 fn report_error(exit_code: u8, message: Str) -> u8 {

@@ -43,8 +43,8 @@ test "prints a sheet for each driver, the unmet needs and the totals" with scena
 
     == Unmet needs ==
 
-    Village  Priority  Need kg  Unmet kg
-    Cole            3       40        40
+    Village  Priority  Need kg  Unmet kg  Reason
+    Cole            3       40        40  no road: no truck has open links there and back
 
     == Totals ==
 

@@ -3,12 +3,13 @@ import printf { replace_control_chars }
 import unicode
 import ./clock { ClockTime }
 import ./problem { Minutes, Problem, Truck }
+import ./reasons { Reason }
 import ./schedule { Journey, Schedule }
 
-pub fn text(problem: Problem, schedule: Schedule) -> Text {
+pub fn text(problem: Problem, schedule: Schedule, reasons: [Reason?]) -> Text {
   var out = ""
   for number, truck in problem.trucks { out.add(sheet(problem, truck, schedule.sheets[number])) }
-  out + unmet_needs(problem, schedule) + totals(problem, schedule)
+  out + unmet_needs(problem, schedule, reasons) + totals(problem, schedule)
 }
 
 fn heading(title: Str) -> Text { "== {replace_control_chars(title)} ==\n\n" }
@@ -53,13 +54,20 @@ fn route(problem: Problem, journey: Journey) -> Text {
   unicode.format_table(rows, [:left, :left, :right])
 }
 
-fn unmet_needs(problem: Problem, schedule: Schedule) -> Text {
-  var rows: List<List<Text>> = [["Village", "Priority", "Need kg", "Unmet kg"]]
+fn unmet_needs(problem: Problem, schedule: Schedule, reasons: [Reason?]) -> Text {
+  var rows: List<List<Text>> = [["Village", "Priority", "Need kg", "Unmet kg", "Reason"]]
   numbers = List.filled_by(problem.places.size, number => number)
   for number in numbers.sorted_by(number => problem.places[number].priority) {
     (place, unmet) = (problem.places[number], schedule.unmet[number])
     if unmet == 0 { continue }
-    rows.push([place.name, "{place.priority}", place.need.with_commas(), unmet.with_commas()])
+    reason = reasons[number] else panic("every unmet need has a reason")
+    rows.push([
+      place.name,
+      "{place.priority}",
+      place.need.with_commas(),
+      unmet.with_commas(),
+      reason.words,
+    ])
   }
 
   list = if rows.size == 1 {

@@ -35,7 +35,7 @@ pub fn Planner.new(problem: Problem) -> Planner {
 }
 
 // Stands for the time that it takes to drive where there's no road.
-const endless = 1_000_000
+pub const endless = 1_000_000
 
 pub fn Planner.minutes(self, class: Size, stops: [Stop]) -> Int {
   if stops.is_empty() { return 0 }
