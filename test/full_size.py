@@ -1,0 +1,131 @@
+#!/usr/bin/env python3
+"""Runs the built program on 900 villages, and drives the printed sheets against the input files."""
+import csv
+import math
+import os
+import random
+import re
+import subprocess
+import time
+from collections import Counter
+
+START, DEADLINE, LOADING = 6 * 60, 18 * 60, 30
+CLASSES = {"heavy": (9000, 1.3), "medium": (4000, 1.1), "light": (1200, 1.0)}  # kg, slowness
+
+
+def write(path, header, rows):
+    with open(path, "w", newline="") as file:
+        csv.writer(file).writerows([header] + rows)
+
+
+def read(path):
+    with open(path, newline="") as file:
+        return list(csv.DictReader(file))
+
+
+def make_district(folder, villages, trucks, neighbors, priorities=3, seed=1):
+    """Each place has links to its nearest neighbors. Rivers cut off the east and the far north."""
+    rng = random.Random(seed)
+    names = ["depot"] + [f"V{n}" for n in range(villages)]
+    spots = [(0, 0)] + [(rng.uniform(-90, 90), rng.uniform(-90, 90)) for _ in range(villages)]
+    pairs = set()
+    for a, spot in enumerate(spots):
+        nearest = sorted(range(len(spots)), key=lambda b: math.dist(spot, spots[b]))
+        for b in nearest[1:neighbors + 1]:
+            pairs |= {(a, b), (b, a)}
+
+    links = []
+    for a, b in sorted(pairs):
+        (ax, ay), (bx, by) = spots[a], spots[b]
+        closed = {"heavy": (ax > 50) != (bx > 50), "medium": False, "light": False}
+        if (ay > 75) != (by > 75):
+            closed.update(heavy=True, medium=True)
+        minutes = math.dist(spots[a], spots[b]) * rng.uniform(1.0, 1.2)
+        cells = ["closed" if closed[c] else math.ceil(minutes * CLASSES[c][1]) for c in CLASSES]
+        links.append([names[a], names[b]] + cells)
+
+    os.makedirs(folder)
+    write(f"{folder}/links.csv", ["from", "to", *CLASSES], links)
+    write(f"{folder}/villages.csv", ["village", "need_kg", "priority", "unload_minutes"], [
+        [name, int(rng.lognormvariate(6, 0.9)), rng.randint(1, priorities), rng.randint(5, 15)]
+        for name in names[1:]
+    ])
+    fleet = [list(CLASSES)[n % 3] for n in range(trucks)]
+    write(f"{folder}/trucks.csv", ["truck", "driver", "class", "capacity_kg"], [
+        [f"T{n}", f"D{n}", kind, CLASSES[kind][0]] for n, kind in enumerate(fleet)
+    ])
+
+
+def minutes(clock):
+    return int(clock[:2]) * 60 + int(clock[3:])
+
+
+def number(text):
+    return int(text.replace(",", ""))
+
+
+def drive(text, truck, links, villages, free_at, delivered):
+    """Follows one printed round, and returns when it ends."""
+    title, _, first, *rows, last = text.split("\n")
+    load, loads_at = re.fullmatch(r"Round \d+: load (\S+) kg at (\S+)", title).groups()
+    assert number(load) <= int(truck["capacity_kg"]) and minutes(loads_at) >= free_at, text
+    leaves, at = first.split()
+    now, on_board = minutes(leaves), number(load)
+    assert at == "depot" and now == minutes(loads_at) + LOADING, text
+    for row in rows + [last]:
+        arrives, *middle, place = row.split()
+        link = links[at, place][truck["class"]]
+        assert link != "closed" and minutes(arrives) == now + int(link), text
+        at, now = place, minutes(arrives)
+        if middle not in ([], ["via"]):
+            leaves, kg, _ = middle
+            now += int(villages[place]["unload_minutes"])
+            assert minutes(leaves) == now, text
+            delivered[place] += number(kg)
+            on_board -= number(kg)
+
+    assert at == "depot" and now <= DEADLINE and on_board == 0, text
+    return now
+
+
+def audit(folder, output):
+    """Returns the unmet kilograms."""
+    villages = {row["village"]: row for row in read(f"{folder}/villages.csv")}
+    links = {(row["from"], row["to"]): row for row in read(f"{folder}/links.csv")}
+    trucks = read(f"{folder}/trucks.csv")
+    *sheets, unmet_list, totals = re.split(r"^== ", output, flags=re.M)[1:]
+    assert len(sheets) == len(trucks)
+    delivered, unmet = Counter(), Counter()
+    for truck, sheet in zip(trucks, sheets):
+        heading, *rounds = sheet.strip().split("\n\n")
+        assert heading.startswith(f"{truck['driver']}: truck {truck['truck']},")
+        free_at = START
+        for text in rounds if rounds != ["No rounds today."] else []:
+            free_at = drive(text, truck, links, villages, free_at, delivered)
+
+    for row in unmet_list.strip().split("\n")[3:]:
+        name, _, _, kg, _reason = row.split(maxsplit=4)
+        unmet[name] += number(kg)
+
+    for name, village in villages.items():
+        assert delivered[name] + unmet[name] == int(village["need_kg"]), name
+
+    expected = [sum(kgs.values()) for kgs in (delivered + unmet, delivered, unmet)]
+    assert [number(kg) for kg in re.findall(r" kg +(\S+)", totals)] == expected, totals
+    return expected[2]
+
+
+def run(folder, **shape):
+    make_district(folder, villages=900, **shape)
+    command = [os.environ["PROGRAM"], folder, "--start", "06:00", "--deadline", "18:00"]
+    began = time.monotonic()
+    output = subprocess.run(command, check=True, capture_output=True, text=True).stdout
+    print(f"{folder}: {time.monotonic() - began:.2f} s")
+    return audit(folder, output)
+
+
+if __name__ == "__main__":
+    assert run("enough-trucks", trucks=120, neighbors=8) == 0
+    assert run("too-few-trucks", trucks=30, neighbors=8) > 0
+    assert run("ranked-one-by-one", trucks=45, neighbors=8, priorities=10**6) > 0
+    assert run("every-pair-listed", trucks=45, neighbors=900) > 0
