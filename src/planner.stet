@@ -1,4 +1,5 @@
-// Chooses the rounds, one priority after another.
+// Chooses the rounds. It plans the day in a few ways, and keeps the plan that leaves least unmet.
+import parallel
 import ./exchanges
 import ./joins
 import ./plan { Plan, Round }
@@ -7,34 +8,59 @@ import ./top_ups
 import ./travel { Travel }
 import ./trips { Stop, load_of, minutes_of, priority_of }
 
+// - `is_staged` plans each priority before it looks at the next. Otherwise they share trips from
+//   the start, which is quicker if there are trucks enough for everyone.
+// - `small_first` has the small trucks choose first, so that a parcel can't tie up a large one.
+// - `long_first` hands out long trips first, which packs the day better. Otherwise it's those that
+//   deliver the most in a minute.
+table Approach      | is_staged: Bool | small_first: Bool | long_first: Bool {
+  short_of_time     | true            | false             | false
+  just_enough_time  | true            | false             | true
+  short_of_capacity | true            | true              | false
+  plenty            | false           | false             | true
+}
+
+// Of equally good plans, the earlier approach's is kept.
 pub fn plan(problem: Problem, travel: Travel) -> Plan {
+  parallel
+      .map(Approach.all, approach => plan_by(approach, problem, travel))
+      .min_by(plan => shortcomings(problem, plan))
+    else panic("there's an approach")
+}
+
+// The unmet kilograms at each priority, most urgent first, and then the minutes that are worked.
+fn shortcomings(problem: Problem, plan: Plan) -> (List<Int>, Int) {
+  var unmet = Map.of(priorities(problem), priority => (priority, 0))
+  for number, place in problem.places {
+    if place.need > 0 {
+      unmet.get_or_insert(place.priority, 0) += plan.waiting[number]
+    }
+  }
+
+  (unmet.values(), plan.time_left.sum(left => problem.day.length() - left))
+}
+
+fn plan_by(approach: Approach, problem: Problem, travel: Travel) -> Plan {
   var plan = Plan(problem)
-  kinds = kinds_of_truck(problem)
-  for lowest in priorities(problem) {
+  kinds = kinds_of_truck(approach, problem)
+  stages = priorities(problem)
+  for lowest in stages.last_items(if approach.is_staged { stages.size } else { 1 }) {
     // Exchanges save time, which may be enough to deliver more.
-    while deliver_more(problem, travel, kinds, lowest, edit plan) {
+    loop {
+      round_count = plan.rounds.size
+      for kind in kinds {
+        while add_rounds(approach, problem, travel, kind, lowest, edit plan) {}
+      }
+
+      // Topping up splits needs and leaves no room for exchanges, so it's the last resort.
+      has_added =
+        plan.rounds.size > round_count or top_ups.top_up(problem, travel, lowest, edit plan)
+      if not has_added { break }
       exchanges.improve(problem, travel, edit plan)
     }
   }
 
   plan
-}
-
-// Returns false if nothing more could be delivered.
-fn deliver_more(
-  problem: Problem,
-  travel: Travel,
-  kinds: [List<Size>],
-  lowest: Priority,
-  edit plan: Plan,
-) -> Bool {
-  round_count = plan.rounds.size
-  for kind in kinds {
-    while add_rounds(problem, travel, kind, lowest, edit plan) {}
-  }
-
-  // Topping up splits needs and leaves no room for exchanges, so it's the last resort.
-  plan.rounds.size > round_count or top_ups.top_up(problem, travel, lowest, edit plan)
 }
 
 // The priorities of the villages that need anything, most urgent first.
@@ -45,19 +71,21 @@ fn priorities(problem: Problem) -> List<Priority> {
   priorities
 }
 
-// Groups the trucks that have the same class and capacity, largest first.
-fn kinds_of_truck(problem: Problem) -> List<List<Size>> {
+// Groups the trucks that have the same class and capacity, in the order in which they choose trips.
+fn kinds_of_truck(approach: Approach, problem: Problem) -> List<List<Size>> {
   var kinds = Map<(Int, Int), List<Size>>()
   for number, truck in problem.trucks {
     kinds.get_or_insert((truck.class, truck.capacity), []).push(number)
   }
 
-  kinds.values().sorted_by(kind => -problem.trucks[kind[0]].capacity)
+  direction = if approach.small_first { 1 } else { -1 }
+  kinds.values().sorted_by(kind => direction * problem.trucks[kind[0]].capacity)
 }
 
 // Joins what's waiting into trips for one kind of truck, and hands out those that there's time for.
 // Each goes to the truck that's free first. Returns false if there were none.
 fn add_rounds(
+  approach: Approach,
   problem: Problem,
   travel: Travel,
   kind: [Size],
@@ -74,8 +102,9 @@ fn add_rounds(
   var trips =
     joins.join(problem, travel, joins.Limits { class, capacity, minutes: time_limit }, loads)
   trips.sort_by(stops => {
-    kg_per_minute = F64(load_of(stops)) / F64(minutes_of(problem, travel, class, stops))
-    (priority_of(problem, stops), -kg_per_minute)
+    minutes = F64(minutes_of(problem, travel, class, stops))
+    merit = if approach.long_first { minutes } else { F64(load_of(stops)) / minutes }
+    (priority_of(problem, stops), -merit)
   })
 
   for stops in take trips {

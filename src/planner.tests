@@ -34,6 +34,11 @@ test "the light truck is kept for the village behind the weak bridge" {
     == ["H1: Asha 100", "L1: Bori 50"]
 }
 
+test "an urgent parcel doesn't tie up the only truck that can carry the bulk" {
+  expect rounds_for("Asha,5,1,10\nBori,900,2,10", "L1,Ann,light,100\nL2,Bo,light,900", 2)
+    == ["L1: Asha 5", "L2: Bori 900"]
+}
+
 test "room that's left goes to part of a less urgent need, if there's time" {
   villages = "Asha,30,1,10\nBori,100,2,10"
   expect rounds_for(villages, "L1,Ann,light,100", 3, loading: 60) == ["L1: Asha 30"]
@@ -57,6 +62,23 @@ test "every plan passes the check" (seed: u64, size: u8) {
   chosen = plan(problem, travel)
   approved = schedule.approve(problem, timetable.sheets(problem, travel, chosen.rounds))
   expect approved.unmet == chosen.waiting.map(kg => Int(kg))
+}
+
+test "less urgent needs never take from the most urgent" (seed: u64, size: u8) {
+  problem = districts.awkward(seed, size % 40)
+  top = priorities(problem).first() else return
+  var urgent_only = copy problem
+  for edit place in urgent_only.places {
+    if place.priority != top { place.need = 0 }
+  }
+
+  travel = Travel(problem)
+  var unmet = 0
+  for place, kg in plan(problem, travel).waiting {
+    if problem.places[place].priority == top { unmet += kg }
+  }
+
+  expect unmet <= plan(urgent_only, travel).waiting.sum()
 }
 
 test "nothing is left waiting that a truck could still take" (seed: u64, size: u8) {

@@ -123,7 +123,7 @@ fn Planner.are_alike(self, a: Size, b: Size) -> Bool {
   one.class == other.class and one.capacity == other.capacity
 }
 
-fn Planner.add_rounds(edit self, like: Size, lowest: Int) {
+fn Planner.add_rounds(edit self, like: Size, lowest: Int, long_first: Bool) {
   (class, capacity) = (@problem.trucks[like].class, @problem.trucks[like].capacity)
   loop {
     time_limit = @time_left(@free_first(like))
@@ -138,6 +138,7 @@ fn Planner.add_rounds(edit self, like: Size, lowest: Int) {
     if loads.is_empty() { return }
     trips = @join(class, capacity, time_limit, loads).sorted_by(stops => {
       priority = stops.map(stop => @problem.places[stop.place].priority).sorted()[0]
+      if long_first { return (priority, -F64(@minutes(class, stops))) }
       (priority, -F64(weight(stops)) / F64(@minutes(class, stops)))
     })
 
@@ -269,20 +270,20 @@ fn Planner.top_up(edit self, number: Size, lowest: Int) {
   }
 }
 
-pub fn rounds(problem: Problem) -> List<Round> {
-  var planner = Planner(problem), first_of_kinds = List<Size>()
+fn attempt(take planner: Planner, stages: [Int], small_first: Bool, long_first: Bool) -> Planner {
+  problem = copy planner.problem
+  var first_of_kinds = List<Size>()
   for truck in 0..problem.trucks.size {
     if not first_of_kinds.any(first => planner.are_alike(first, truck)) {
       first_of_kinds.push(truck)
     }
   }
 
-  first_of_kinds.sort_by(truck => -problem.trucks[truck].capacity)
-  needy = problem.places.filter(place => place.need > 0)
-  for lowest in Set.of(needy.map(place => place.priority)).keys().sorted() {
+  first_of_kinds.sort_by(truck => problem.trucks[truck].capacity * if small_first { 1 } else { -1 })
+  for lowest in stages {
     loop {
       before = copy planner.rounds
-      for first in first_of_kinds { planner.add_rounds(first, lowest) }
+      for first in first_of_kinds { planner.add_rounds(first, lowest, long_first) }
       if planner.rounds == before {
         for number in 0..planner.rounds.size { planner.top_up(number, lowest) }
       }
@@ -292,5 +293,34 @@ pub fn rounds(problem: Problem) -> List<Round> {
     }
   }
 
-  planner.rounds
+  planner
+}
+
+fn Planner.unmet_at(self, priority: Int) -> Int {
+  var unmet = 0
+  for place, village in @problem.places {
+    if village.priority == priority { unmet += @waiting(place) }
+  }
+
+  unmet
+}
+
+fn Planner.minutes_worked(self) -> Int {
+  @rounds.sum(round => @minutes(@problem.trucks[round.truck].class, round.stops))
+}
+
+pub fn rounds(problem: Problem) -> List<Round> {
+  empty = Planner(problem)
+  needy = problem.places.filter(place => place.need > 0)
+  priorities = Set.of(needy.map(place => Int(place.priority))).keys().sorted()
+  attempts = [
+    attempt(empty, priorities, small_first: false, long_first: false),
+    attempt(empty, priorities, small_first: false, long_first: true),
+    attempt(empty, priorities, small_first: true, long_first: false),
+    attempt(empty, [Int.max_value()], small_first: false, long_first: true),
+  ]
+
+  attempts.sorted_by(planner => {
+    priorities.map(priority => planner.unmet_at(priority)) + [planner.minutes_worked()]
+  })[0].rounds
 }
