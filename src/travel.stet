@@ -66,31 +66,37 @@ pub fn Travel.key(self, class: Size, place: Size) -> i32 { i32(class * @stride +
 pub fn Travel.way(self, problem: Problem, class: Size, from: Size, to: Size) -> List<Size> {
   require @minutes(class, from, to) < over_a_day
 
-  // This is a breadth-first search, backward from `to`, over the links that lose no time.
+  // This is a breadth-first search over the links that lose no time.
   links = problem.classes[class].links
-  remaining = @to(class, to)
-  var next = List<Size?>.filled(links.size, none)
-  var queue: List<Size> = [to], head = 0
-  while from != to and next[from] is none {
+  (so_far, remaining) = (@from(class, from), @to(class, to))
+  var unvisited = List<Size>()
+  for place in 0..links.size {
+    if place != from and so_far[place] + remaining[place] == so_far[to] { unvisited.push(place) }
+  }
+
+  var previous = List<Size?>.filled(links.size, none)
+  var queue: List<Size> = [from], head = 0
+  while queue[head] != to {
     reached = queue[head]
     head += 1
-    for place in 0..links.size {
-      if place == to or next[place] is not none or remaining[place] > remaining[from] { continue }
-      minutes = links[place][reached] else continue
-      if Int(minutes) + remaining[reached] == remaining[place] {
-        next[place] = reached
+    for place in unvisited {
+      minutes = links[reached][place] else continue
+      if so_far[reached] + Int(minutes) == so_far[place] {
+        previous[place] = reached
         queue.push(place)
       }
     }
+
+    unvisited.retain(place => previous[place] is none)
   }
 
-  var places = List<Size>(), at = from
-  while next[at] is some(place) {
-    places.push(place)
+  var places = List<Size>(), at = to
+  while previous[at] is some(place) {
+    places.push(at)
     at = place
   }
 
-  places
+  places.reversed()
 }
 
 // Floyd and Warshall's algorithm, in 16-bit lanes. Returns a row of `stride` times for each place.
