@@ -20,14 +20,21 @@ type Board {
   key_after: List<i32> = [],
   kg: List<i32> = [],  // 0 for a return
   unloading: List<i32> = [],
-  drive_in: List<i32> = [],   // minutes from the place before to here
-  visit: List<i32> = [],      // minutes from the place before to the place after
-  room: List<i32> = [],       // kilograms more that the round could take
-  time_left: List<i32> = [],  // minutes more that the truck could work
+  drive_in: List<i32> = [],    // minutes from the place before to here
+  visit: List<i32> = [],       // minutes from the place before to the place after
+  room: List<i32> = [],        // kilograms more that the round could take
+  time_left: List<i32> = [],   // minutes more that the truck could work
+  nth: List<Size> = [],        // counts the lanes of each truck
+  changed_in: List<Int> = [],  // for each tile, the last version that changed one of its trucks
 }
 
 // Of exchanges that save the same, a move wins over a swap, and then the earliest lane.
-pub fn improve(problem: Problem, travel: Travel, edit plan: Plan) {
+//
+// An exchange's score depends only on its two trucks. So once a stop has been found to have no
+// exchange, it's only scored against trucks that have changed since, until its own truck changes.
+// `settled` is a version of the plan in which no stop had one, such as 0.
+pub fn improve(problem: Problem, travel: Travel, settled: Int, edit plan: Plan) {
+  var scored_in = List.filled(problem.trucks.size, List<Int>())  // by truck, and its nth lane
   var board = Board {}
   board.lay_out(problem, travel, plan)
   var moves = List.filled(board.round.size, i32(0)), swaps = copy moves
@@ -35,8 +42,12 @@ pub fn improve(problem: Problem, travel: Travel, edit plan: Plan) {
   while unimproved < board.count {
     unimproved += 1
     if board.kg[lane] > 0 {
-      board.score(lane, problem, travel, plan, edit moves, edit swaps)
-      if best_exchange(board, plan, lane, moves, swaps) is some(changes) {
+      truck = board.truck[lane]
+      scored_in[truck].grow_to(max(scored_in[truck].size, board.nth[lane] + 1), settled)
+      last_scored = replace(edit scored_in[truck][board.nth[lane]], plan.version)
+      since = if plan.changed_in[truck] > last_scored { 0 } else { last_scored }
+      could_save = board.score(lane, since, problem, travel, plan, edit moves, edit swaps)
+      if could_save and best_exchange(board, plan, lane, moves, swaps) is some(changes) {
         plan.change(problem, travel, changes)
         board.lay_out(problem, travel, plan)
         moves.truncate(board.round.size)
@@ -111,9 +122,11 @@ fn Board.lay_out(edit self, problem: Problem, travel: Travel, plan: Plan) {
     visit: blank,
     room: blank,
     time_left: blank,
+    nth: List.filled(blank.size, 0),
+    changed_in: List.filled(blank.size / tile, 0),
   }
 
-  var lane: Size = 0
+  var lane: Size = 0, lane_counts = List<Size>.filled(problem.trucks.size, 0)
   for number, round in plan.rounds {
     truck = problem.trucks[round.truck]
     room = i32(truck.capacity - load_of(round.stops))
@@ -135,6 +148,9 @@ fn Board.lay_out(edit self, problem: Problem, travel: Travel, plan: Plan) {
         @drive_in[lane] + @unloading[lane] + i32(travel.minutes(truck.class, here, after))
       @room[lane] = room
       @time_left[lane] = i32(plan.time_left[round.truck])
+      @nth[lane] = lane_counts[round.truck]
+      @changed_in[lane / tile] = max(@changed_in[lane / tile], plan.changed_in[round.truck])
+      lane_counts[round.truck] += 1
       before = here
       lane += 1
     }
@@ -146,12 +162,13 @@ fn Board.lay_out(edit self, problem: Problem, travel: Travel, plan: Plan) {
 simd fn Board.score(
   self,
   own: Size,
+  since: Int,
   problem: Problem,
   travel: Travel,
   plan: Plan,
   edit moves: [i32],
   edit swaps: [i32],
-) {
+) -> Bool {
   simd.enable_gathers()
   (round, truck, kg, unloading) = (@round[own], @truck[own], @kg[own], @unloading[own])
   (visit, room, time_left) = (@visit[own], @room[own], @time_left[own])
@@ -163,8 +180,15 @@ simd fn Board.score(
   (to_stop, from_stop) = (travel.all_to(@place[own]), travel.all_from(@place[own]))
   (from_before, to_after) = (travel.from(class, before), travel.to(class, after))
 
-  var at: Size = 0
-  while at + tile <= moves.size {
+  var highest = [i32(0); tile]
+  for number, changed_in in @changed_in {
+    at = number * tile
+    if changed_in <= since {
+      lanes.store(edit moves, at, [i32(0); tile])
+      lanes.store(edit swaps, at, [i32(0); tile])
+      continue
+    }
+
     // This stop, in the other round.
     arrive = gather(to_stop, @key_before, at)
     leave_if_moved = gather(from_stop, @key_here, at)
@@ -198,10 +222,13 @@ simd fn Board.score(
 
     lanes.store(edit moves, at, if_moved)
     lanes.store(edit swaps, at, if_swapped)
-    at += tile
+    for k in 0..tile {
+      highest[k] = max(highest[k], max(if_moved[k], if_swapped[k]))
+    }
   }
 
   // The sums above don't hold beside the stop itself. A swap with a neighbor is one of the moves.
   moves[own..=own + 1].fill(0)
   swaps[max(own - 1, 0)..=own + 1].fill(0)
+  highest.any(saving => saving > 0)
 }

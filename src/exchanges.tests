@@ -23,7 +23,7 @@ fn improved(trucks: Str, rounds: [List<Size>], deadline: Int = 600) -> List<List
   }
 
   waiting = copy plan.waiting
-  improve(problem, travel, edit plan)
+  improve(problem, travel, 0, edit plan)
   expect plan.waiting == waiting
   plan.rounds.map(round => round.stops.map(stop => Int(stop.place)).sorted())
 }

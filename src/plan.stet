@@ -8,8 +8,10 @@ pub data Round { truck: Size, stops: List<Stop> }
 
 pub type Plan {
   pub readonly rounds: List<Round>,
-  pub readonly waiting: List<Kg>,     // for each place
-  pub readonly time_left: List<Int>,  // for each truck
+  pub readonly waiting: List<Kg>,      // for each place
+  pub readonly time_left: List<Int>,   // for each truck
+  pub readonly version: Int,           // counts the changes
+  pub readonly changed_in: List<Int>,  // for each truck, the last version that changed its rounds
 }
 
 pub fn Plan.new(problem: Problem) -> Plan {
@@ -17,6 +19,8 @@ pub fn Plan.new(problem: Problem) -> Plan {
     rounds: [],
     waiting: problem.places.map(place => place.need),
     time_left: List.filled(problem.trucks.size, problem.day.length()),
+    version: 0,
+    changed_in: List.filled(problem.trucks.size, 0),
   }
 }
 
@@ -30,8 +34,10 @@ pub data Change { round: Size, stops: List<Stop> }
 // Gives rounds new stops. A second stop at one place is folded into the first, which never takes
 // longer, and a round that's left with no stops is dropped.
 pub fn Plan.change(edit self, problem: Problem, travel: Travel, changes: [Change]) {
+  @version += 1
   for change in changes {
     edit round = @rounds[change.round]
+    @changed_in[round.truck] = @version
     @time_left[round.truck] += round.minutes(problem, travel)
     for stop in round.stops { @waiting[stop.place] += stop.kg }
     round.stops.clear()

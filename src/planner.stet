@@ -47,7 +47,7 @@ fn plan_by(approach: Approach, problem: Problem, travel: Travel) -> Plan {
   for lowest in stages.last_items(if approach.is_staged { stages.size } else { 1 }) {
     // Exchanges save time, which may be enough to deliver more.
     loop {
-      round_count = plan.rounds.size
+      (settled, round_count) = (plan.version, plan.rounds.size)
       for kind in kinds {
         while add_rounds(approach, problem, travel, kind, lowest, edit plan) {}
       }
@@ -56,7 +56,7 @@ fn plan_by(approach: Approach, problem: Problem, travel: Travel) -> Plan {
       has_added =
         plan.rounds.size > round_count or top_ups.top_up(problem, travel, lowest, edit plan)
       if not has_added { break }
-      exchanges.improve(problem, travel, edit plan)
+      exchanges.improve(problem, travel, settled, edit plan)
     }
   }
 
