@@ -180,6 +180,14 @@ simd fn Board.score(
   (to_stop, from_stop) = (travel.all_to(@place[own]), travel.all_from(@place[own]))
   (from_before, to_after) = (travel.from(class, before), travel.to(class, after))
 
+  // A gather waits for each cache miss in turn, so ask for these rows ahead of it.
+  if since == 0 {
+    for at in 0..to_stop.size by tile {
+      to_stop.prefetch(at)
+      from_stop.prefetch(at)
+    }
+  }
+
   var highest = [i32(0); tile]
   for number, changed_in in @changed_in {
     at = number * tile
