@@ -51,3 +51,38 @@ fn awkward_links(edit rng: random.Rng, size: Size) -> List<List<u16?>> {
 
   links
 }
+
+// Villages scattered around the depot, with a river in the east that heavy trucks can't cross.
+pub fn scattered(seed: u64, village_count: Size, truck_count: Size) -> Problem {
+  var rng = random.new(seed)
+  var places: List<Place> = [Place { name: "depot", need: 0, priority: 1, unloading: 0 }]
+  var spots: List<(Int, Int)> = [(0, 0)]
+  for number in 1..=village_count {
+    (need, priority, unloading) = (rng.between(50, 1500), rng.between(1, 3), rng.between(5, 15))
+    places.push(Place { name: "V{number}", need, priority, unloading })
+    spots.push((rng.between(-90, 90), rng.between(-90, 90)))
+  }
+
+  var classes = List<Class>()
+  for name in ["heavy", "light"] {
+    var links = List.filled(spots.size, List<u16?>.filled(spots.size, none))
+    for from, (x, y) in spots {
+      for to, (to_x, to_y) in spots {
+        distance = ((x - to_x).pow(2) + (y - to_y).pow(2)).isqrt()
+        if distance > 45 or (name == "heavy" and (x > 50) != (to_x > 50)) { continue }
+        links[from][to] = u16(distance + rng.between(1, 5))
+      }
+    }
+
+    classes.push(Class { name, links })
+  }
+
+  trucks = List.filled_by(truck_count, number => Truck {
+    name: "T{number}",
+    driver: "D{number}",
+    class: Int(number % 3 > 0),
+    capacity: [9000, 4000, 1200][number % 3],
+  })
+
+  Problem { places, classes, trucks, day: Day { start: 360, deadline: 1080, loading: 30 } }
+}

@@ -1,0 +1,21 @@
+// Compares the compiled vector code's rounds with the plain version's. The other tests run that
+// code a lane at a time, and on districts of only a few tiles.
+import /src/planner
+import /src/problem { Problem }
+import /src/travel { Travel }
+import ./districts
+import ./plain
+
+fn compare(name: Str, problem: Problem) {
+  if planner.plan(problem, Travel(problem)).rounds != plain.rounds(problem) {
+    panic("the rounds differ for {name}")
+  }
+}
+
+fn main() {
+  compare("500 villages and too few trucks", districts.scattered(1, 500, 21))
+  compare("300 villages and plenty of trucks", districts.scattered(2, 300, 45))
+  for seed in 0..300 {
+    compare("awkward district {seed}", districts.awkward(u64(seed), seed % 70))
+  }
+}
