@@ -1,0 +1,33 @@
+import ./input
+import ./problem { Day }
+import ./trips { Stop }
+
+// The only road to Bori runs through Asha.
+fn journeys(rounds: [Round]) -> List<Journey> {
+  problem = input.parse(
+    "village,need_kg,priority,unload_minutes\nAsha,9,2,10\nBori,9,1,20\n",
+    "truck,driver,class,capacity_kg\nT1,Ann,light,100\n",
+    "from,to,light\ndepot,Asha,30\nAsha,Bori,5\n",
+    Day { start: 0, deadline: 600, loading: 0 },
+  )
+
+  sheets(problem, Travel(problem), rounds)[0]
+}
+
+const asha = Stop { place: 1, kg: 3 }
+const bori = Stop { place: 2, kg: 4 }
+
+test "a truck unloads the first time that it passes a stop" {
+  stops: List<Stop> = each([asha, bori], [bori, asha])
+  expect journeys([Round { truck: 0, stops }])[0].legs == [
+    Leg { from: 0, to: 1, departs: 0, arrives: 30, kg: 3 },
+    Leg { from: 1, to: 2, departs: 40, arrives: 45, kg: 4 },
+    Leg { from: 2, to: 1, departs: 65, arrives: 70, kg: 0 },
+    Leg { from: 1, to: 0, departs: 70, arrives: 100, kg: 0 },
+  ]
+}
+
+test "a truck makes its more urgent round first" {
+  sheet = journeys([Round { truck: 0, stops: [asha] }, Round { truck: 0, stops: [bori] }])
+  expect sheet.map(journey => (Int(journey.loads_at), journey.load())) == [(0, 4), (90, 3)]
+}
