@@ -10,22 +10,22 @@ import ./trips { load_of }
 // The rounds laid end to end, with a lane for each stop and one for each return to the depot. A
 // stop can be moved to just before any lane's place. The padding has no room for anything.
 type Board {
-  count: Size = 0,
-  round: List<i32> = [],
-  truck: List<i32> = [],
-  position: List<i32> = [],
-  place: List<i32> = [],
-  key_before: List<i32> = [],  // Travel's keys, in this truck's class, for three places in a row
-  key_here: List<i32> = [],
-  key_after: List<i32> = [],
-  kg: List<i32> = [],  // 0 for a return
-  unloading: List<i32> = [],
-  drive_in: List<i32> = [],    // minutes from the place before to here
-  visit: List<i32> = [],       // minutes from the place before to the place after
-  room: List<i32> = [],        // kilograms more that the round could take
-  time_left: List<i32> = [],   // minutes more that the truck could work
-  nth: List<Size> = [],        // counts the lanes of each truck
-  changed_in: List<Int> = [],  // for each tile, the last version that changed one of its trucks
+  count: Size,
+  round: List<i32>,
+  truck: List<i32>,
+  position: List<i32>,
+  place: List<i32>,
+  key_before: List<i32>,  // Travel's keys, in this truck's class, for three places in a row
+  key_here: List<i32>,
+  key_after: List<i32>,
+  kg: List<i32>,  // 0 for a return
+  unloading: List<i32>,
+  drive_in: List<i32>,    // minutes from the place before to here
+  visit: List<i32>,       // minutes from the place before to the place after
+  room: List<i32>,        // kilograms more that the round could take
+  time_left: List<i32>,   // minutes more that the truck could work
+  nth: List<Size>,        // counts the lanes of each truck
+  changed_in: List<Int>,  // for each tile, the last version that changed one of its trucks
 }
 
 // Of exchanges that save the same, a move wins over a swap, and then the earliest lane.
@@ -35,8 +35,7 @@ type Board {
 // `settled` is a version of the plan in which no stop had one, such as 0.
 pub fn improve(problem: Problem, travel: Travel, settled: Int, edit plan: Plan) {
   var scored_in = List.filled(problem.trucks.size, List<Int>())  // by truck, and its nth lane
-  var board = Board {}
-  board.lay_out(problem, travel, plan)
+  var board = Board(problem, travel, plan)
   var moves = List.filled(board.round.size, i32(0)), swaps = copy moves
   var lane: Size = 0, unimproved = 0
   while unimproved < board.count {
@@ -49,7 +48,7 @@ pub fn improve(problem: Problem, travel: Travel, settled: Int, edit plan: Plan) 
       could_save = board.score(lane, since, problem, travel, plan, edit moves, edit swaps)
       if could_save and best_exchange(board, plan, lane, moves, swaps) is some(changes) {
         plan.change(problem, travel, changes)
-        board.lay_out(problem, travel, plan)
+        board = Board(problem, travel, plan)
         moves.truncate(board.round.size)
         swaps.truncate(board.round.size)
         unimproved = 0
@@ -104,10 +103,10 @@ fn Board.swapped(self, plan: Plan, a: Size, b: Size) -> List<Change> {
   [one, other]
 }
 
-fn Board.lay_out(edit self, problem: Problem, travel: Travel, plan: Plan) {
+fn Board.new(problem: Problem, travel: Travel, plan: Plan) -> Board {
   count = plan.rounds.sum(round => round.stops.size + 1)
   blank = List.filled(padded(count), i32(0))
-  self = Board {
+  var board = Board {
     count,
     round: List.filled(blank.size, i32(-1)),
     truck: blank,
@@ -134,30 +133,34 @@ fn Board.lay_out(edit self, problem: Problem, travel: Travel, plan: Plan) {
     for position in 0..=round.stops.size {
       here = round.stops.get(position)?.place else depot
       after = round.stops.get(position + 1)?.place else depot
-      @round[lane] = i32(number)
-      @truck[lane] = i32(round.truck)
-      @position[lane] = i32(position)
-      @place[lane] = i32(here)
-      @key_before[lane] = travel.key(truck.class, before)
-      @key_here[lane] = travel.key(truck.class, here)
-      @key_after[lane] = travel.key(truck.class, after)
-      @kg[lane] = i32(round.stops.get(position)?.kg else 0)
-      @unloading[lane] = i32(problem.places[here].unloading)
-      @drive_in[lane] = i32(travel.minutes(truck.class, before, here))
-      @visit[lane] =
-        @drive_in[lane] + @unloading[lane] + i32(travel.minutes(truck.class, here, after))
-      @room[lane] = room
-      @time_left[lane] = i32(plan.time_left[round.truck])
-      @nth[lane] = lane_counts[round.truck]
-      @changed_in[lane / tile] = max(@changed_in[lane / tile], plan.changed_in[round.truck])
+      board.round[lane] = i32(number)
+      board.truck[lane] = i32(round.truck)
+      board.position[lane] = i32(position)
+      board.place[lane] = i32(here)
+      board.key_before[lane] = travel.key(truck.class, before)
+      board.key_here[lane] = travel.key(truck.class, here)
+      board.key_after[lane] = travel.key(truck.class, after)
+      board.kg[lane] = i32(round.stops.get(position)?.kg else 0)
+      board.unloading[lane] = i32(problem.places[here].unloading)
+      board.drive_in[lane] = i32(travel.minutes(truck.class, before, here))
+      board.visit[lane] =
+        board.drive_in[lane] + board.unloading[lane] + i32(travel.minutes(truck.class, here, after))
+      board.room[lane] = room
+      board.time_left[lane] = i32(plan.time_left[round.truck])
+      board.nth[lane] = lane_counts[round.truck]
+      board.changed_in[lane / tile] =
+        max(board.changed_in[lane / tile], plan.changed_in[round.truck])
       lane_counts[round.truck] += 1
       before = here
       lane += 1
     }
   }
+
+  board
 }
 
 // Scores moving one stop to each lane, and swapping it with each, with 0 for what doesn't fit.
+// Tiles that haven't changed after version `since` get 0 too. Returns false if nothing can save.
 // Times are at most a few days and loads at most `max_kg`, so nothing here wraps.
 simd fn Board.score(
   self,

@@ -47,14 +47,10 @@ pub fn join(problem: Problem, travel: Travel, limits: Limits, loads: [Stop]) -> 
       ends.add(problem, travel, limits.class, joined)
       for end in [joined[0].place, joined[joined.size - 1].place] {
         bounds[end] = ends.best_from(end, travel, limits, edit savings)?.saving else 0
-        ends.score(
-          end,
-          ends.tail[end],
-          travel.to(limits.class, end),
-          ends.head,
-          limits,
-          edit savings,
-        )
+
+        // Every other trip has a new join, to this end.
+        drives = travel.to(limits.class, end)
+        ends.score(end, ends.tail[end], drives, ends.head, limits, edit savings)
         raise(edit bounds, savings)
       }
     }

@@ -22,10 +22,8 @@ table Approach      | is_staged: Bool | small_first: Bool | long_first: Bool {
 
 // Of equally good plans, the earlier approach's is kept.
 pub fn plan(problem: Problem, travel: Travel) -> Plan {
-  parallel
-      .map(Approach.all, approach => plan_by(approach, problem, travel))
-      .min_by(plan => shortcomings(problem, plan))
-    else panic("there's an approach")
+  plans = parallel.map(Approach.all, approach => plan_by(approach, problem, travel))
+  plans.min_by(plan => shortcomings(problem, plan)) else panic("there's an approach")
 }
 
 // The unmet kilograms at each priority, most urgent first, and then the minutes that are worked.
