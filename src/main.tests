@@ -61,6 +61,16 @@ test "prints a sheet for each driver, the unmet needs and the totals" with scena
   })
 }
 
+test "says so when nothing is unmet" with scenarios {
+  with_tool(() => {
+    write_file(
+      "in/links.csv",
+      "from,to,light,heavy\ndepot,Asha,1,1\ndepot,Bori,1,1\ndepot,Cole,1,1\n",
+    )
+    expect run_command("in {hours}").stdout.contains("== Unmet needs ==\n\nNone.\n")
+  })
+}
+
 test "a name can't send control characters to the terminal" with scenarios {
   with_tool(() => {
     write_file("in/trucks.csv", "truck,driver,class,capacity_kg\nT1,\"A\u{1b}\nn\",light,1000\n")

@@ -74,4 +74,8 @@ test "a journey with a leg missing is refused" {
   expect breach_after((edit _, edit sheet) => { _ = sheet[0].legs.remove(missing) }) == :bad_timing
 }
 
+test "a journey with no legs is refused" {
+  expect breach_after((edit _, edit sheet) => sheet[1].legs.clear()) == :bad_timing
+}
+
 test "there's a sheet for each truck" { expect approve(district(), []) fails :wrong_trucks }
