@@ -23,3 +23,20 @@ SPEC.md leaves these to the owner. Each says what the program does until it's an
 6. A need isn't left unmet while a truck could still add it to a round, or make a new round for it,
    and the reason that's given for it is true.
 7. The most urgent villages never get less in all because less urgent ones are waiting too.
+
+## Other rules that a user would notice
+
+- Within a priority, kilograms count and villages don't, so one village may get everything while its
+  neighbor gets nothing.
+- Priority decides who is served, and the order of one truck's rounds. It doesn't promise that an
+  urgent village is reached before every less urgent one.
+- A truck unloads at a stop the first time that it passes it. Driving through a place takes no time.
+- The first loading begins at `--start`. The day can't run past 24:00, and a truck that's back exactly
+  at the deadline is on time.
+- The same files always give the same sheets. Ties are settled by the order of the rows.
+- Names are compared exactly, apart from spaces around them. A repeated village, truck, driver or
+  link is refused, and so is a blank cell or a link to an unknown place. A link from a place to
+  itself is ignored.
+- A need or a capacity is at most 1,000,000,000 kg, and a link at most 65,535 minutes. Unloading takes
+  at least a minute.
+- Unmet needs are listed by priority, and then in the order of villages.csv.
