@@ -112,3 +112,111 @@ test "a reader that goes away ends the tool with 141" with scenarios {
     expect process.wait_for_exit(1m) == 141
   })
 }
+
+// Plans a district's day from 06:00, and expects exactly this output.
+fn expect_sheets(villages: Str, trucks: Str, links: Str, deadline: Str, expected: Str) {
+  with_tool(() => {
+    write_file("in/villages.csv", "village,need_kg,priority,unload_minutes\n{villages}")
+    write_file("in/trucks.csv", "truck,driver,class,capacity_kg\n{trucks}")
+    write_file("in/links.csv", links)
+    expect run_command("in --start 06:00 --deadline {deadline} --loading 30")
+      == CommandResult { stdout: expected }
+  })
+}
+
+// Bori lies beyond Asha. A call at Dara adds 15 minutes between Bori and Cole, and more elsewhere.
+const loop_villages = "Asha,200,1,10\nBori,200,1,10\nCole,200,1,10\nDara,1500,2,10\n"
+const loop_links = "from,to,light\ndepot,Asha,30\nAsha,Bori,20\nAsha,Cole,20\ndepot,Cole,30\nCole,depot,25\nBori,Dara,20\nDara,Cole,25\n"
+
+test "a village is served if the call fits between two stops as they're printed" with scenarios {
+  expected = """
+    == Ann: truck L1, light, 1,000 kg ==
+
+    Round 1: load 1,000 kg at 06:00
+    Arrive  Leave  Unload  Place
+            06:30          depot
+    07:00   07:10  200 kg  Asha
+    07:30   07:40  200 kg  Bori
+    08:00   08:10  400 kg  Dara
+    08:35   08:45  200 kg  Cole
+    09:10                  depot
+
+    == Unmet needs ==
+
+    Village  Priority  Need kg  Unmet kg  Reason
+    Dara            2    1,500     1,100  load: the rounds that have time to call are full
+
+    == Totals ==
+
+    Needed kg      2,100
+    Delivered kg   1,000
+    Unmet kg       1,100
+    Rounds             1
+    Truck minutes    190
+
+    """
+
+  expect_sheets(loop_villages, "L1,Ann,light,1000", loop_links, "09:10", expected)
+}
+
+test "the reason is daylight if the call is a minute too long" with scenarios {
+  expected = """
+    == Ann: truck L1, light, 1,000 kg ==
+
+    Round 1: load 600 kg at 06:00
+    Arrive  Leave  Unload  Place
+            06:30          depot
+    07:00   07:10  200 kg  Asha
+    07:30   07:40  200 kg  Bori
+    08:00                    via Asha
+    08:20   08:30  200 kg  Cole
+    08:55                  depot
+
+    == Unmet needs ==
+
+    Village  Priority  Need kg  Unmet kg  Reason
+    Dara            2    1,500     1,500  daylight: no truck that can get there has the time left
+
+    == Totals ==
+
+    Needed kg      2,100
+    Delivered kg     600
+    Unmet kg       1,500
+    Rounds             1
+    Truck minutes    175
+
+    """
+
+  expect_sheets(loop_villages, "L1,Ann,light,1000", loop_links, "09:09", expected)
+}
+
+test "the reason is load if the call fits the printed sheet of a full truck" with scenarios {
+  expected = """
+    == Ann: truck L1, light, 600 kg ==
+
+    Round 1: load 600 kg at 06:00
+    Arrive  Leave  Unload  Place
+            06:30          depot
+    07:00   07:10  200 kg  Asha
+    07:30   07:40  200 kg  Bori
+    08:00                    via Asha
+    08:20   08:30  200 kg  Cole
+    08:55                  depot
+
+    == Unmet needs ==
+
+    Village  Priority  Need kg  Unmet kg  Reason
+    Dara            2    1,500     1,500  load: the rounds that have time to call are full
+
+    == Totals ==
+
+    Needed kg      2,100
+    Delivered kg     600
+    Unmet kg       1,500
+    Rounds             1
+    Truck minutes    175
+
+    """
+
+  expect_sheets(loop_villages, "L1,Ann,light,600", loop_links, "09:10", expected)
+}
