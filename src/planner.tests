@@ -2,6 +2,7 @@ import ./input
 import ./problem { Day }
 import ./schedule
 import ./timetable
+import /test/audit { Audit }
 import /test/districts
 import /test/plain
 
@@ -81,23 +82,7 @@ test "less urgent needs never take from the most urgent" (seed: u64, size: u8) {
   expect unmet <= plan(urgent_only, travel).waiting.sum()
 }
 
-test "nothing is left waiting that a truck could still take" (seed: u64, size: u8) {
-  problem = districts.awkward(seed, size % 30)
-  chosen = plan(problem, Travel(problem))
-  clock = plain.Planner(problem)
-  for place, kg in chosen.waiting {
-    if kg == 0 { continue }
-    for number, truck in problem.trucks {
-      rounds = chosen.rounds.filter(round => round.truck == number)
-      left = problem.day.length() - rounds.sum(round => clock.minutes(truck.class, round.stops))
-      expect clock.minutes(truck.class, [Stop { place, kg: 1 }]) > left
-      for round in rounds.filter(round => load_of(round.stops) < truck.capacity) {
-        expect round.stops.all(stop => stop.place != place)
-        for at in 0..=round.stops.size {
-          longer = round.stops[..at] + [Stop { place, kg: 1 }] + round.stops[at..]
-          expect clock.minutes(truck.class, longer) - clock.minutes(truck.class, round.stops) > left
-        }
-      }
-    }
-  }
+test "no village is left short while a truck's sheet could take more" (seed: u64, size: u8) {
+  expect Audit(districts.awkward(seed, size % 30)).missed_village() == none
+  expect Audit(districts.road_map(seed, size % 30)).missed_village() == none
 }

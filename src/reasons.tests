@@ -1,8 +1,8 @@
 import ./input
 import ./planner
 import ./problem { Day }
+import /test/audit { Audit }
 import /test/districts
-import /test/plain
 
 // A trip to Asha takes 70 minutes. A weak bridge keeps the heavy truck from Bori, which takes 130.
 // There's a way down to Cole, but none back up.
@@ -29,37 +29,7 @@ test reasons_for {
   "H,Ann,heavy,999\nL,Bo,light,40", 200 => [none, :closed_links, :no_road]
 }
 
-test "each unmet need has a reason, and its words are true" (seed: u64, size: u8) {
-  problem = districts.awkward(seed, size % 24)
-  travel = Travel(problem)
-  plan = planner.plan(problem, travel)
-  clock = plain.Planner(problem)
-  for place, given in explain(problem, travel, plan) {
-    expect (given is none) == (plan.waiting[place] == 0)
-    stop = Stop { place, kg: 1 }
-    alone = problem.trucks.map(truck => clock.minutes(truck.class, [stop]))
-    quickest = alone.min() else panic("these districts have trucks")
-    calling = plan.rounds.filter(round => {
-      class = problem.trucks[round.truck].class
-      limit = clock.minutes(class, round.stops) + plan.time_left[round.truck]
-      round.stops.any(other => other.place == place) or any at in 0..=round.stops.size {
-        clock.minutes(class, round.stops[..at] + [stop] + round.stops[at..]) <= limit
-      }
-    })
-
-    expect match given else continue {
-      :no_trucks => false
-      :no_road => quickest >= plain.endless
-      :too_far => problem.day.length() < quickest < plain.endless
-      :closed_links => any truck, minutes in alone {
-        minutes >= plain.endless and plan.time_left[truck] >= quickest
-      }
-      :load => not calling.is_empty() and calling.all(round => {
-        round.stops.sum(each => each.kg) == problem.trucks[round.truck].capacity
-      })
-      :daylight => quickest <= problem.day.length()
-        and calling.is_empty()
-        and every truck, minutes in alone { minutes > plan.time_left[truck] }
-    }
-  }
+test "each unmet need has a reason, and its words are true of the sheets" (seed: u64, size: u8) {
+  expect Audit(districts.awkward(seed, size % 24)).misreported_village() == none
+  expect Audit(districts.road_map(seed, size % 24)).misreported_village() == none
 }

@@ -86,3 +86,42 @@ pub fn scattered(seed: u64, village_count: Size, truck_count: Size) -> Problem {
 
   Problem { places, classes, trucks, day: Day { start: 360, deadline: 1080, loading: 30 } }
 }
+
+// Few roads, so that a round passes through its own stops, and too few trucks. Each village is
+// linked to the nearest earlier place, and some to the next nearest too, which makes a loop.
+pub fn road_map(seed: u64, village_count: Size) -> Problem {
+  var rng = random.new(seed)
+  lowest_priority = one_of(edit rng, [1, 2, 3, 5, 100])
+  var places: List<Place> = [Place { name: "depot", need: 0, priority: 1, unloading: 0 }]
+  var spots: List<(Int, Int)> = [(0, 0)]
+  var light = List.filled(village_count + 1, List<u16?>.filled(village_count + 1, none))
+  var heavy = copy light
+  for number in 1..=village_count {
+    (need, priority) = (rng.between(50, 900), rng.between(1, lowest_priority))
+    places.push(Place { name: "V{number}", need, priority, unloading: rng.between(1, 10) })
+    (x, y) = (rng.between(-40, 40), rng.between(-40, 40))
+    distances = spots.map(((to_x, to_y)) => ((x - to_x).pow(2) + (y - to_y).pow(2)).isqrt())
+    nearest = List.filled_by(number, place => place).sorted_by(place => distances[place])
+    for to in nearest.first_items(rng.between(1, 2)) {
+      minutes = u16(distances[to])
+      (light[number][to], light[to][number]) = (minutes, minutes)
+      if rng.below(10) > 0 { (heavy[number][to], heavy[to][number]) = (minutes, minutes) }
+    }
+
+    spots.push((x, y))
+  }
+
+  trucks = List.filled_by(rng.between(1, 2) + village_count / 20, number => Truck {
+    name: "T{number}",
+    driver: "D{number}",
+    class: number % 2,
+    capacity: one_of(edit rng, [1000, 3000, 9000]),
+  })
+
+  Problem {
+    places,
+    classes: [Class { name: "light", links: light }, Class { name: "heavy", links: heavy }],
+    trucks,
+    day: Day { start: 360, deadline: rng.between(480, 720), loading: 30 },
+  }
+}

@@ -1,0 +1,105 @@
+// Plans a district, and then reads the sheets as a planner would, looking for a broken promise. It
+// goes by the sheets and the plain version's travel times, and trusts none of the real one's sums.
+import /src/planner
+import /src/problem { Problem, Truck }
+import /src/reasons { Reason }
+import /src/schedule { Journey }
+import /src/timetable
+import /src/travel { Travel }
+import /src/trips { Stop }
+import ./plain
+
+// Each round's drops, in their printed order.
+type Sheet { truck: Truck, rounds: List<List<Stop>>, time_left: Int }
+
+fn Sheet.new(problem: Problem, truck: Truck, journeys: [Journey]) -> Sheet {
+  rounds = journeys.map(journey => {
+    journey.legs.filter(leg => leg.kg > 0).map(leg => Stop { place: leg.to, kg: leg.kg })
+  })
+
+  back_at = journeys.last()?.legs.last()?.arrives else problem.day.start
+  Sheet { truck, rounds, time_left: problem.day.deadline - back_at }
+}
+
+fn Sheet.has_room(self, round: [Stop]) -> Bool { round.sum(stop => stop.kg) < @truck.capacity }
+
+pub type Audit {
+  problem: Problem,
+  clock: plain.Planner,
+  sheets: List<Sheet>,
+  unmet: List<Int>,
+  reasons: List<Reason?>,
+}
+
+pub fn Audit.new(problem: Problem) -> Audit {
+  travel = Travel(problem)
+  plan = planner.plan(problem, travel)
+  approved = schedule.approve(problem, timetable.sheets(problem, travel, plan.rounds))
+  Audit {
+    problem,
+    clock: plain.Planner(problem),
+    sheets: List.filled_by(problem.trucks.size, number => {
+      Sheet(problem, problem.trucks[number], approved.sheets[number])
+    }),
+    unmet: approved.unmet,
+    reasons: reasons.explain(problem, travel, plan),
+  }
+}
+
+// The first village that's left short though a truck could bring it more.
+pub fn Audit.missed_village(self) -> Text? {
+  @first_village(place => {
+    @unmet[place] > 0 and @sheets.any(sheet => @could_bring_more(sheet, place))
+  })
+}
+
+// The first village whose reason is untrue, or that has a reason and no unmet need or the reverse.
+pub fn Audit.misreported_village(self) -> Text? {
+  @first_village(place => match @reasons[place] {
+    some(reason) => @unmet[place] == 0 or not @is_true(reason, place)
+    none => @unmet[place] > 0
+  })
+}
+
+fn Audit.first_village(self, is_wronged: fn(Size) -> Bool) -> Text? {
+  for place, village in @problem.places {
+    if is_wronged(place) { return village.name }
+  }
+
+  none
+}
+
+fn Audit.minutes_alone(self, sheet: Sheet, place: Size) -> Int {
+  @clock.minutes(sheet.truck.class, [Stop { place, kg: 1 }])
+}
+
+fn Audit.has_time_to_call(self, sheet: Sheet, round: [Stop], place: Size) -> Bool {
+  class = sheet.truck.class
+  limit = @clock.minutes(class, round) + sheet.time_left
+  round.any(stop => stop.place == place) or any at in 0..=round.size {
+    @clock.minutes(class, round[..at] + [Stop { place, kg: 1 }] + round[at..]) <= limit
+  }
+}
+
+fn Audit.could_bring_more(self, sheet: Sheet, place: Size) -> Bool {
+  @minutes_alone(sheet, place) <= sheet.time_left
+    or sheet.rounds.any(round => sheet.has_room(round) and @has_time_to_call(sheet, round, place))
+}
+
+fn Audit.is_true(self, reason: Reason, place: Size) -> Bool {
+  quickest =
+    @sheets.map(sheet => @minutes_alone(sheet, place)).min() else return reason == :no_trucks
+  could_be_called_at =
+    @sheets.any(sheet => sheet.rounds.any(round => @has_time_to_call(sheet, round, place)))
+  could_get_more = @sheets.any(sheet => @could_bring_more(sheet, place))
+  match reason {
+    :no_trucks => false
+    :no_road => quickest >= plain.endless
+    :too_far => @problem.day.length() < quickest < plain.endless
+    :closed_links => @sheets.any(sheet => {
+      @minutes_alone(sheet, place) >= plain.endless and sheet.time_left >= quickest
+    })
+    :load => could_be_called_at and not could_get_more
+    :daylight => quickest <= @problem.day.length() and not could_be_called_at and not could_get_more
+  }
+}
