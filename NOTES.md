@@ -20,8 +20,11 @@ SPEC.md leaves these to the owner. Each says what the program does until it's an
 3. Every truck is back at the depot by the deadline, counting loading and unloading.
 4. For each village, delivered and unmet kilograms add up exactly to its need.
 5. The rounds are exactly those that the plain version chooses.
-6. A need isn't left unmet while a truck could still add it to a round, or make a new round for it,
-   and the reason that's given for it is true.
+6. No village is left short while a truck, going by its printed sheet, could bring it more, on one of
+   its rounds or a new one. The reason that's given is true of the printed sheets. A round has time
+   to call at a village if it unloads there already, or if the call fits the truck's time left
+   between two of its stops in their printed order, counting the depot at each end, by the quickest
+   open ways.
 7. The most urgent villages never get less in all because less urgent ones are waiting too.
 
 ## Other rules that a user would notice

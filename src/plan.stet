@@ -1,7 +1,7 @@
 // The rounds that are planned so far, and the time and needs that they leave.
 import ./problem { Kg, Priority, Problem }
 import ./travel { Travel }
-import ./trips { Stop, minutes_of }
+import ./trips { Stop, in_passing_order, minutes_of }
 
 // A trip that has been given to a truck.
 pub data Round { truck: Size, stops: List<Stop> }
@@ -27,6 +27,32 @@ pub fn Plan.new(problem: Problem) -> Plan {
 pub fn Plan.add_round(edit self, problem: Problem, travel: Travel, take round: Round) {
   @rounds.push(Round { truck: round.truck, stops: [] })
   @change(problem, travel, [Change { round: @rounds.size - 1, stops: take round.stops }])
+}
+
+pub fn Plan.replace_rounds(
+  edit self,
+  problem: Problem,
+  travel: Travel,
+  truck: Size,
+  trips: [List<Stop>],
+) {
+  var dropped = List<Change>()
+  for number, round in @rounds {
+    if round.truck == truck { dropped.push(Change { round: number, stops: [] }) }
+  }
+
+  @change(problem, travel, dropped)
+  for stops in trips { @add_round(problem, travel, Round { truck, stops }) }
+}
+
+pub fn Plan.put_in_passing_order(edit self, problem: Problem, travel: Travel) {
+  changes = List.filled_by(@rounds.size, number => {
+    round = @rounds[number]
+    class = problem.trucks[round.truck].class
+    Change { round: number, stops: in_passing_order(problem, travel, class, round.stops) }
+  })
+
+  @change(problem, travel, changes)
 }
 
 pub data Change { round: Size, stops: List<Stop> }

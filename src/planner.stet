@@ -4,6 +4,7 @@ import ./exchanges
 import ./joins
 import ./plan { Plan, Round }
 import ./problem { Minutes, Priority, Problem, Truck }
+import ./shortfalls
 import ./top_ups
 import ./travel { Travel }
 import ./trips { Stop, load_of, minutes_of, priority_of }
@@ -20,7 +21,7 @@ table Approach      | is_staged: Bool | small_first: Bool | long_first: Bool {
   plenty            | false           | false             | true
 }
 
-// Of equally good plans, the earlier approach's is kept.
+// Of equally good plans, the earlier approach's is kept. Its stops are in their printed order.
 pub fn plan(problem: Problem, travel: Travel) -> Plan {
   plans = parallel.map(Approach.all, approach => plan_by(approach, problem, travel))
   plans.min_by(plan => shortcomings(problem, plan)) else panic("there's an approach")
@@ -56,8 +57,14 @@ fn plan_by(approach: Approach, problem: Problem, travel: Travel) -> Plan {
       if not has_added { break }
       exchanges.improve(problem, travel, settled, edit plan)
     }
+
+    // The first stage needs this too, or the most urgent could get less than they would alone.
+    if lowest == stages[0] or lowest == stages[stages.size - 1] {
+      shortfalls.make_up(problem, travel, lowest, edit plan)
+    }
   }
 
+  plan.put_in_passing_order(problem, travel)
   plan
 }
 

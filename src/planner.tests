@@ -53,8 +53,9 @@ test "there may be no trucks, no needs or no time" {
 }
 
 test "the rounds are the plain version's" (seed: u64, size: u8) {
-  problem = districts.awkward(seed, size % 24)
-  expect plan(problem, Travel(problem)).rounds == plain.rounds(problem)
+  for problem in [districts.awkward(seed, size % 24), districts.road_map(seed, size % 24)] {
+    expect plan(problem, Travel(problem)).rounds == plain.rounds(problem)
+  }
 }
 
 test "every plan passes the check" (seed: u64, size: u8) {

@@ -3,7 +3,7 @@ import ./plan { Round }
 import ./problem { Problem, depot }
 import ./schedule { Journey, Leg }
 import ./travel { Travel }
-import ./trips { priority_of }
+import ./trips { Stop, priority_of }
 
 // Returns each truck's journeys. A truck makes its most urgent rounds first, with no pauses.
 pub fn sheets(problem: Problem, travel: Travel, rounds: [Round]) -> List<List<Journey>> {
@@ -16,16 +16,14 @@ pub fn sheets(problem: Problem, travel: Travel, rounds: [Round]) -> List<List<Jo
   sheets
 }
 
-// A round may pass one of its stops on the way to another. It unloads there the first time, which
-// takes no longer in all, and doesn't leave a village watching its supplies go by.
+// The drops keep the round's order, since that's the order by which needs and reasons were judged.
 fn journey(problem: Problem, travel: Travel, round: Round, loads_at: Int) -> Journey {
   class = problem.trucks[round.truck].class
-  var on_board = Map.of(round.stops, stop => (stop.place, stop.kg))
   var legs = List<Leg>(), at: Size = depot, now = loads_at + problem.day.loading
-  for target in round.stops.map(stop => stop.place) + [depot] {
-    for to in travel.way(problem, class, at, target) {
+  for stop in round.stops + [Stop { place: depot, kg: 0 }] {
+    for to in travel.way(problem, class, at, stop.place) {
       arrives = now + travel.minutes(class, at, to)
-      kg = on_board.swap_remove(to) else 0
+      kg = if to == stop.place { stop.kg } else { 0 }
       legs.push(Leg { from: at, to, departs: now, arrives, kg })
       (at, now) = (to, arrives + if kg > 0 { problem.places[to].unloading } else { 0 })
     }

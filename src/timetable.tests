@@ -1,6 +1,8 @@
 import ./input
+import ./plan { Plan }
+import ./planner
 import ./problem { Day }
-import ./trips { Stop }
+import /test/districts
 
 // The only road to Bori runs through Asha.
 fn journeys(rounds: [Round]) -> List<Journey> {
@@ -11,7 +13,11 @@ fn journeys(rounds: [Round]) -> List<Journey> {
     Day { start: 0, deadline: 600, loading: 0 },
   )
 
-  sheets(problem, Travel(problem), rounds)[0]
+  travel = Travel(problem)
+  var plan = Plan(problem)
+  for round in rounds { plan.add_round(problem, travel, round) }
+  plan.put_in_passing_order(problem, travel)
+  sheets(problem, travel, plan.rounds)[0]
 }
 
 const asha = Stop { place: 1, kg: 3 }
@@ -30,4 +36,15 @@ test "a truck unloads the first time that it passes a stop" {
 test "a truck makes its more urgent round first" {
   sheet = journeys([Round { truck: 0, stops: [asha] }, Round { truck: 0, stops: [bori] }])
   expect sheet.map(journey => (Int(journey.loads_at), journey.load())) == [(0, 4), (90, 3)]
+}
+
+test "no sheet has a truck drive through a village that it unloads at later" (seed: u64, size: u8) {
+  for problem in [districts.awkward(seed, size % 30), districts.road_map(seed, size % 30)] {
+    travel = Travel(problem)
+    for journey in sheets(problem, travel, planner.plan(problem, travel).rounds).join([]) {
+      for at, leg in journey.legs {
+        expect leg.kg == 0 or journey.legs[..at].all(earlier => earlier.to != leg.to)
+      }
+    }
+  }
 }

@@ -6,7 +6,7 @@ import ./trips { Stop, load_of }
 
 // For each place, the fewest minutes that a stop there would add to a round, and the
 // earliest position that does so.
-pub type Detours { pub readonly minutes: List<i32>, position: List<i32> }
+pub type Detours { pub readonly minutes: List<i32>, pub readonly position: List<i32> }
 
 // Each round in turn takes the most urgent village that it has time for, and of those the one that
 // adds the least time, until it's full. Returns false if nothing was added.

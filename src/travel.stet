@@ -62,16 +62,21 @@ pub fn Travel.all_to(self, place: Size) -> [i32] {
 
 pub fn Travel.key(self, class: Size, place: Size) -> i32 { i32(class * @stride + place) }
 
+// Whether some quickest way from `from` to `to` runs through `place`.
+pub inline fn Travel.is_between(self, class: Size, from: Size, place: Size, to: Size) -> Bool {
+  @from(class, from)[place] + @to(class, to)[place] == @minutes(class, from, to)
+}
+
 // The places after `from` on the quickest way to `to`. Of equally quick ways, it has fewest links.
 pub fn Travel.way(self, problem: Problem, class: Size, from: Size, to: Size) -> List<Size> {
   require @minutes(class, from, to) < over_a_day
 
   // This is a breadth-first search over the links that lose no time.
   links = problem.classes[class].links
-  (so_far, remaining) = (@from(class, from), @to(class, to))
+  so_far = @from(class, from)
   var unvisited = List<Size>()
   for place in 0..links.size {
-    if place != from and so_far[place] + remaining[place] == so_far[to] { unvisited.push(place) }
+    if place != from and @is_between(class, from, place, to) { unvisited.push(place) }
   }
 
   var previous = List<Size?>.filled(links.size, none)

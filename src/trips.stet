@@ -21,3 +21,28 @@ pub fn minutes_of(problem: Problem, travel: Travel, class: Size, stops: [Stop]) 
 pub fn priority_of(problem: Problem, stops: [Stop]) -> Int {
   stops.map(stop => problem.places[stop.place].priority).min() else panic("a trip has a stop")
 }
+
+// The order in which the stops are printed. A trip may pass one of its stops on the way to another.
+// It unloads there the first time, which takes no longer in all, and doesn't leave a village
+// watching its supplies go by.
+pub fn in_passing_order(
+  problem: Problem,
+  travel: Travel,
+  class: Size,
+  take stops: List<Stop>,
+) -> List<Stop> {
+  var ordered = List<Stop>(), at: Size = depot
+  while stops.first()?.place is some(target) {
+    // Finding the way is slow, and seldom needed.
+    var next: Size = 0
+    if stops[1..].any(later => travel.is_between(class, at, later.place, target)) {
+      way = travel.way(problem, class, at, target)
+      next = way.filter_map(place => stops.find_where(stop => stop.place == place))[0]
+    }
+
+    at = stops[next].place
+    ordered.push(stops.remove(next))
+  }
+
+  ordered
+}

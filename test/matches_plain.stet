@@ -15,7 +15,9 @@ fn compare(name: Str, problem: Problem) {
 fn main() {
   compare("500 villages and too few trucks", districts.scattered(1, 500, 21))
   compare("300 villages and plenty of trucks", districts.scattered(2, 300, 45))
+  compare("a road map of 300 villages", districts.road_map(3, 300))
   for seed in 0..300 {
+    compare("road map {seed}", districts.road_map(u64(seed), seed % 70))
     compare("awkward district {seed}", districts.awkward(u64(seed), seed % 70))
   }
 }

@@ -1,7 +1,7 @@
 // The plain version of the planner, which the tests compare the real one with. It's slow and
 // obvious on purpose, and calls none of the real one's code.
 import /src/plan { Round }
-import /src/problem { Class, Problem }
+import /src/problem { Class, Problem, Truck }
 import /src/trips { Stop }
 
 // The quickest times from one place to each other, or none where there's no way.
@@ -236,6 +236,16 @@ fn Planner.improve(edit self) {
   }
 }
 
+// If the round stops at that village already, it unloads more there instead.
+fn with_stop(take stops: List<Stop>, position: Size, added: Stop) -> List<Stop> {
+  match stops.find_where(stop => stop.place == added.place) {
+    some(at) => stops[at].kg += added.kg
+    none => stops.insert(position, added)
+  }
+
+  stops
+}
+
 // Every way of adding a waiting village to a round that has the room and the time, with the
 // village's priority and the minutes that it adds.
 fn Planner.top_ups(self, number: Size) -> List<((Int, Int), List<Stop>)> {
@@ -249,12 +259,7 @@ fn Planner.top_ups(self, number: Size) -> List<((Int, Int), List<Stop>)> {
     kg = min(room, @waiting(place))
     if kg == 0 { continue }
     for position in 0..=round.stops.size {
-      var stops = copy round.stops
-      match stops.find_where(stop => stop.place == place) {
-        some(at) => stops[at].kg += kg
-        none => stops.insert(position, Stop { place, kg })
-      }
-
+      stops = with_stop(round.stops, position, Stop { place, kg })
       added = @minutes(truck.class, stops) - @minutes(truck.class, round.stops)
       if added <= time_left { options.push(((village.priority, added), stops)) }
     }
@@ -268,6 +273,95 @@ fn Planner.top_up(edit self, number: Size, lowest: Int) {
       and priority <= lowest {
     @rounds[number].stops = stops
   }
+}
+
+// The places after `from` on the quickest way that has the fewest links, and then the earliest
+// rows.
+fn Planner.way(self, class: Size, from: Size, to: Size) -> List<Size> {
+  times = @times[class]
+  var ways: List<List<Size>> = [[]], reached = Set.of([from])
+  loop {
+    way = ways.remove(0)
+    at = way.last() else from
+    if at == to { return way }
+    for next, link in @problem.classes[class].links[at] {
+      minutes = link else continue
+      if minutes + (times[next][to] else endless) == times[at][to] and not reached.has(next) {
+        reached.add(next)
+        ways.push(way + [next])
+      }
+    }
+  }
+}
+
+// Sets off for the first stop that's left, and unloads at whichever one it comes to first.
+fn Planner.as_printed(self, round: Round) -> List<Stop> {
+  var printed = List<Stop>(), left = copy round.stops
+  while not left.is_empty() {
+    way = @way(@problem.trucks[round.truck].class, printed.last()?.place else 0, left[0].place)
+    next = left.find_min_by(stop => way.find(stop.place) else endless) else panic("a stop is left")
+    printed.push(left.remove(next))
+  }
+
+  printed
+}
+
+// Every way of bringing more to a village of this priority, on one of a truck's rounds or a new
+// one. Each is the truck's rounds as they would be, with the minutes that they'd take.
+fn Planner.calls(
+  self,
+  truck: Truck,
+  sheet: [List<Stop>],
+  priority: Int,
+) -> List<(Int, List<List<Stop>>)> {
+  var options = List<(Int, List<List<Stop>>)>()
+  for number in 0..=sheet.size {
+    stops: List<Stop> = sheet.get(number) else []
+    for place, village in @problem.places {
+      if village.priority != priority { continue }
+      kg = min(truck.capacity - weight(stops), @waiting(place))
+      if kg == 0 { continue }
+      for position in 0..=stops.size {
+        longer = with_stop(stops, position, Stop { place, kg })
+        rounds = sheet[..number] + [longer] + sheet[min(number + 1, sheet.size)..]
+        minutes = rounds.sum(each => @minutes(truck.class, each))
+        if minutes <= @problem.day.deadline - @problem.day.start { options.push((minutes, rounds)) }
+      }
+    }
+  }
+
+  options
+}
+
+// Makes the quickest call at the most urgent village that this truck could bring more to, if any.
+fn Planner.add_call(edit self, truck: Size, priorities: [Int]) -> Bool {
+  sheet = @rounds.filter(round => round.truck == truck).map(round => @as_printed(round))
+  for priority in priorities {
+    options = @calls(@problem.trucks[truck], sheet, priority)
+    (_, rounds) = options.min_by(((minutes, _)) => minutes) else continue
+    @rounds.retain(round => round.truck != truck)
+    for stops in rounds { @rounds.push(Round { truck, stops }) }
+    return true
+  }
+
+  false
+}
+
+fn Planner.make_up_shortfalls(edit self, priorities: [Int]) {
+  loop {
+    before = copy @rounds
+    for truck in 0..@problem.trucks.size {
+      while @add_call(truck, priorities) {}
+    }
+
+    if @rounds == before { return }
+    @improve()
+  }
+}
+
+fn priorities_in(problem: Problem) -> List<Int> {
+  needy = problem.places.filter(place => place.need > 0)
+  Set.of(needy.map(place => Int(place.priority))).keys().sorted()
 }
 
 fn attempt(take planner: Planner, stages: [Int], small_first: Bool, long_first: Bool) -> Planner {
@@ -291,8 +385,13 @@ fn attempt(take planner: Planner, stages: [Int], small_first: Bool, long_first: 
       if planner.rounds == before { break }
       planner.improve()
     }
+
+    if lowest == stages[0] or lowest == stages[stages.size - 1] {
+      planner.make_up_shortfalls(priorities_in(problem).filter(priority => priority <= lowest))
+    }
   }
 
+  planner.rounds = planner.rounds.map(round => Round { ..round, stops: planner.as_printed(round) })
   planner
 }
 
@@ -311,8 +410,7 @@ fn Planner.minutes_worked(self) -> Int {
 
 pub fn rounds(problem: Problem) -> List<Round> {
   empty = Planner(problem)
-  needy = problem.places.filter(place => place.need > 0)
-  priorities = Set.of(needy.map(place => Int(place.priority))).keys().sorted()
+  priorities = priorities_in(problem)
   attempts = [
     attempt(empty, priorities, small_first: false, long_first: false),
     attempt(empty, priorities, small_first: false, long_first: true),

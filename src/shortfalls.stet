@@ -1,0 +1,83 @@
+// Has the last word on who is left short. The searches keep a round's stops in whichever order they
+// found, but this goes by each truck's sheet as it will be printed.
+import ./exchanges
+import ./plan { Plan }
+import ./problem { Priority, Problem, Truck }
+import ./top_ups { Detours }
+import ./travel { Travel }
+import ./trips { Stop, in_passing_order, load_of, minutes_of }
+
+// One truck's rounds, each with its stops in their printed order.
+type Sheet = List<List<Stop>>
+
+// Adds calls until no truck could bring more to any village that's as urgent as `lowest`. The plan
+// must have no exchange left to make, and is left with none.
+pub fn make_up(problem: Problem, travel: Travel, lowest: Priority, edit plan: Plan) {
+  loop {
+    settled = plan.version
+    for truck in 0..problem.trucks.size {
+      while better_sheet(problem, travel, lowest, plan, truck) is some(sheet) {
+        plan.replace_rounds(problem, travel, truck, sheet)
+      }
+    }
+
+    if plan.version == settled { return }
+    exchanges.improve(problem, travel, settled, edit plan)
+  }
+}
+
+fn better_sheet(
+  problem: Problem,
+  travel: Travel,
+  lowest: Priority,
+  plan: Plan,
+  number: Size,
+) -> Sheet? {
+  waiting = plan.waiting_places(problem, lowest)
+  if waiting.is_empty() { return none }
+
+  truck = problem.trucks[number]
+  var sheet = List<List<Stop>>()
+  for round in plan.rounds {
+    if round.truck == number {
+      sheet.push(in_passing_order(problem, travel, truck.class, round.stops))
+    }
+  }
+
+  with_call(problem, travel, plan, truck, sheet, waiting)
+}
+
+data Call { round: Size, position: Size, stop: Stop, minutes: Int }
+
+// Adds a call at the most urgent of `waiting` that the truck has room and time for, on one of these
+// rounds or a new one. Of such calls, it's the quickest, and then the one on the earliest round.
+fn with_call(
+  problem: Problem,
+  travel: Travel,
+  plan: Plan,
+  truck: Truck,
+  take sheet: Sheet,
+  waiting: [Size],
+) -> Sheet? {
+  time_left =
+    problem.day.length() - sheet.sum(stops => minutes_of(problem, travel, truck.class, stops))
+  sheet.push([])
+  var calls = List<Call>()
+  for round, stops in sheet {
+    room = truck.capacity - load_of(stops)
+    if room == 0 { continue }
+    loading = if stops.is_empty() { problem.day.loading } else { 0 }
+    detours = Detours(problem, travel, truck.class, stops)
+    for place in waiting {
+      minutes = loading + detours.minutes[place]
+      if minutes > time_left { continue }
+      stop = Stop { place, kg: min(room, plan.waiting[place]) }
+      calls.push(Call { round, position: detours.position[place], stop, minutes })
+    }
+  }
+
+  call = try calls.min_by(call => (problem.places[call.stop.place].priority, call.minutes))
+  sheet[call.round].insert(call.position, call.stop)
+  sheet.retain(stops => not stops.is_empty())
+  sheet
+}
