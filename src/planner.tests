@@ -87,3 +87,8 @@ test "no village is left short while a truck's sheet could take more" (seed: u64
   expect Audit(districts.awkward(seed, size % 30)).missed_village() == none
   expect Audit(districts.road_map(seed, size % 30)).missed_village() == none
 }
+
+test "no truck could bring a village more by striking less urgent drops" (seed: u64, size: u8) {
+  expect Audit(districts.awkward(seed, size % 30)).passed_over_village() == none
+  expect Audit(districts.road_map(seed, size % 30)).passed_over_village() == none
+}

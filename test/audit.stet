@@ -53,6 +53,23 @@ pub fn Audit.missed_village(self) -> Text? {
   })
 }
 
+// The first village that's left short though a truck could bring it more, if it struck every less
+// urgent drop from its sheet.
+pub fn Audit.passed_over_village(self) -> Text? {
+  @first_village(place => {
+    priority = @problem.places[place].priority
+    @unmet[place] > 0 and @sheets.any(sheet => @could_bring_more(@struck(sheet, priority), place))
+  })
+}
+
+fn Audit.struck(self, sheet: Sheet, priority: Int) -> Sheet {
+  rounds = sheet.rounds
+    .map(round => round.filter(stop => @problem.places[stop.place].priority <= priority))
+    .filter(round => not round.is_empty())
+  minutes = rounds.sum(round => @clock.minutes(sheet.truck.class, round))
+  Sheet { truck: sheet.truck, rounds, time_left: @problem.day.length() - minutes }
+}
+
 // The first village whose reason is untrue, or that has a reason and no unmet need or the reverse.
 pub fn Audit.misreported_village(self) -> Text? {
   @first_village(place => match @reasons[place] {

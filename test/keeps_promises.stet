@@ -10,6 +10,10 @@ fn check(name: Str, problem: Problem) {
     panic("in {name}, a truck could bring {village} more")
   }
 
+  if audit.passed_over_village() is some(village) {
+    panic("in {name}, less urgent villages take what {village} needs")
+  }
+
   if audit.misreported_village() is some(village) {
     panic("in {name}, the reason for {village} is wrong")
   }
