@@ -26,6 +26,10 @@ SPEC.md leaves these to the owner. Each says what the program does until it's an
    between two of its stops in their printed order, counting the depot at each end, by the quickest
    open ways.
 7. The most urgent villages never get less in all because less urgent ones are waiting too.
+8. Priority is strict at every level. Take any village that's left short, and any one truck. Strike
+   from its sheet every drop at a less urgent village, and any round that this empties, and keep the
+   other stops in their printed order, by the quickest open ways. The truck is still unable to bring
+   that village more. Room and time that the more urgent can't use go to the less urgent.
 
 ## Other rules that a user would notice
 

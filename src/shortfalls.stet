@@ -10,8 +10,10 @@ import ./trips { Stop, in_passing_order, load_of, minutes_of }
 // One truck's rounds, each with its stops in their printed order.
 type Sheet = List<List<Stop>>
 
-// Adds calls until no truck could bring more to any village that's as urgent as `lowest`. The plan
-// must have no exchange left to make, and is left with none.
+// Adds calls until no truck could bring more to any village that's as urgent as `lowest`, even by
+// striking its less urgent drops. The plan must have no exchange left to make, and is left with
+// none. This ends, since each call delivers more at some priority, and no less at a more urgent
+// one.
 pub fn make_up(problem: Problem, travel: Travel, lowest: Priority, edit plan: Plan) {
   loop {
     settled = plan.version
@@ -26,6 +28,8 @@ pub fn make_up(problem: Problem, travel: Travel, lowest: Priority, edit plan: Pl
   }
 }
 
+// The truck's sheet with one more call, at the most urgent village that it can serve, and with no
+// drop that's less urgent than that. Later calls fill whatever room and time this leaves.
 fn better_sheet(
   problem: Problem,
   travel: Travel,
@@ -33,7 +37,7 @@ fn better_sheet(
   plan: Plan,
   number: Size,
 ) -> Sheet? {
-  waiting = plan.waiting_places(problem, lowest)
+  waiting = plan.waiting_places(problem, lowest).sorted_by(place => problem.places[place].priority)
   if waiting.is_empty() { return none }
 
   truck = problem.trucks[number]
@@ -44,7 +48,24 @@ fn better_sheet(
     }
   }
 
-  with_call(problem, travel, plan, truck, sheet, waiting)
+  // Villages that would strike the same drops are tried together.
+  served = sheet.flat_map(stops => stops.map(stop => problem.places[stop.place].priority)).sorted()
+  groups = waiting.chunks_by(place => {
+    served.partition_point(priority => priority <= problem.places[place].priority)
+  })
+
+  for group in groups {
+    kept = without_less_urgent(problem, sheet, problem.places[group[0]].priority)
+    if with_call(problem, travel, plan, truck, kept, group) is some(better) { return better }
+  }
+
+  none
+}
+
+fn without_less_urgent(problem: Problem, sheet: Sheet, priority: Priority) -> Sheet {
+  sheet
+    .map(stops => stops.filter(stop => problem.places[stop.place].priority <= priority))
+    .filter(stops => not stops.is_empty())
 }
 
 data Call { round: Size, position: Size, stop: Stop, minutes: Int }

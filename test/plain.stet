@@ -333,11 +333,18 @@ fn Planner.calls(
   options
 }
 
-// Makes the quickest call at the most urgent village that this truck could bring more to, if any.
+// Finds the most urgent village that this truck could bring more to if it struck every less urgent
+// drop, and any round that this empties. If there is one, it does that, by the quickest call.
 fn Planner.add_call(edit self, truck: Size, priorities: [Int]) -> Bool {
   sheet = @rounds.filter(round => round.truck == truck).map(round => @as_printed(round))
   for priority in priorities {
-    options = @calls(@problem.trucks[truck], sheet, priority)
+    var kept = copy sheet
+    for edit stops in kept {
+      stops.retain(stop => @problem.places[stop.place].priority <= priority)
+    }
+
+    kept.retain(stops => not stops.is_empty())
+    options = @calls(@problem.trucks[truck], kept, priority)
     (_, rounds) = options.min_by(((minutes, _)) => minutes) else continue
     @rounds.retain(round => round.truck != truck)
     for stops in rounds { @rounds.push(Round { truck, stops }) }
