@@ -67,7 +67,16 @@ test "every plan passes the check" (seed: u64, size: u8) {
 }
 
 test "less urgent needs never take from the most urgent" (seed: u64, size: u8) {
-  problem = districts.awkward(seed, size % 40)
+  expect_no_loss_to_most_urgent(districts.awkward(seed, size % 40))
+  expect_no_loss_to_most_urgent(districts.road_map(seed, size % 40))
+}
+
+// Such districts are rare. This one fails if only the last stage makes up shortfalls.
+test "the most urgent get their last call before the less urgent are planned" {
+  expect_no_loss_to_most_urgent(districts.road_map(110_434, 34))
+}
+
+fn expect_no_loss_to_most_urgent(problem: Problem) {
   top = priorities(problem).first() else return
   var urgent_only = copy problem
   for edit place in urgent_only.places {

@@ -12,8 +12,7 @@ type Sheet = List<List<Stop>>
 
 // Adds calls until no truck could bring more to any village that's as urgent as `lowest`, even by
 // striking its less urgent drops. The plan must have no exchange left to make, and is left with
-// none. This ends, since each call delivers more at some priority, and no less at a more urgent
-// one.
+// none. This ends, since each call delivers more at some priority and no less at those above it.
 pub fn make_up(problem: Problem, travel: Travel, lowest: Priority, edit plan: Plan) {
   loop {
     settled = plan.version
