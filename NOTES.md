@@ -2,16 +2,7 @@
 
 ## Open questions
 
-SPEC.md leaves these to the owner. Each says what the program does until it's answered.
-
-- **Is priority strict?** It is: a kilogram at priority 1 counts for more than any amount at 2. So a
-  truck may spend its day on one small, urgent and remote village.
-- **May a truck reload and go out again?** It may, as often as daylight allows. Drivers' breaks and
-  fuel aren't planned, any number of trucks can load at once, and the depot never runs out.
-- **May a need be split?** It may, at any whole kilogram and between any trucks. Part of a need is
-  taken to be better than none, however small.
-- **How is a weak bridge given?** As a link that's `closed` to a class. A truck's class doesn't
-  change as it empties.
+There are none.
 
 ## Rules that must always hold
 
@@ -33,6 +24,13 @@ SPEC.md leaves these to the owner. Each says what the program does until it's an
 
 ## Other rules that a user would notice
 
+- Priority is strict: a kilogram at priority 1 counts for more than any amount at 2. So a truck may
+  spend its day on one small, urgent and remote village.
+- A truck may reload and go out again, as often as daylight allows. Drivers' breaks and fuel aren't
+  planned, any number of trucks can load at once, and the depot never runs out.
+- A need may be split at any whole kilogram, and between any trucks. Part of a need is taken to be
+  better than none, however small.
+- A weak bridge is a link that's `closed` to a class. A truck's class doesn't change as it empties.
 - Within a priority, kilograms count and villages don't, so one village may get everything while its
   neighbor gets nothing.
 - Priority decides who is served, and the order of one truck's rounds. It doesn't promise that an

@@ -52,13 +52,21 @@ The first of these that applies is given.
 | load | A round stops there or has time to, but it's full, and no truck has time for another. |
 | daylight | No truck that can get there has time for a detour or another round. |
 
+Time is judged by the sheets as they're printed. A round has time to call at a village if the call
+fits the truck's time left between two of its stops in their printed order, counting the depot at
+each end, by the quickest open ways.
+
 ## How it plans
 
 It joins trips where that saves the most time (src/joins.stet), hands them to trucks
 (src/planner.stet), moves and swaps stops while that saves time (src/exchanges.stet), and fills the
-room that's left (src/top_ups.stet). Joins and exchanges are scored in SIMD tiles of 16. It plans the
-day in four ways and keeps the one that leaves the fewest kilograms unmet, most urgent first, and
-then the one with the fewest truck minutes. That's a good plan, but not always the best possible.
+room that's left (src/top_ups.stet). Joins and exchanges are scored in SIMD tiles of 16. Last, it
+goes over each truck's sheet as it will be printed, and adds any call that still fits, striking less
+urgent drops to make way for a more urgent village (src/shortfalls.stet).
+
+It plans the day in four ways and keeps the one that leaves the fewest kilograms unmet, most urgent
+first, and then the one with the fewest truck minutes. That's a good plan, but not always the best
+possible.
 
 On four cores with AVX-512, 900 villages take 0.15 to 0.4 s, even with every pair listed, and about
 1 s if each has its own priority. 3,000 villages take about 13 s and 370 MB.
@@ -79,7 +87,9 @@ schedule passes, and any schedule that passes keeps these rules:
 - That the planner's rounds pass that check. If they didn't, the program would stop with no sheets.
 - That they're exactly the rounds of the plain version in test/plain.stet, on generated districts of
   up to 500 villages.
-- That no truck could add an unmet need to a round or make a new round for it, that each reason is
-  true, and that less urgent needs don't reduce the most urgent villages' total.
+- That no truck, going by its sheet, could bring more to a village that's left short, even by
+  striking its less urgent drops, and that each reason is true of the sheets. test/audit.stet reads
+  the sheets of about 7,000 generated districts of up to 400 villages.
+- That less urgent needs don't reduce the most urgent villages' total.
 - Reading the files and printing the sheets. test/full_size.py follows the printed sheets for 900
   villages, line by line, against the input files.
