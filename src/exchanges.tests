@@ -23,9 +23,10 @@ fn improved(trucks: Str, rounds: [List<Size>], deadline: Int = 600) -> List<List
   }
 
   waiting = copy plan.waiting
-  improve(problem, travel, 0, edit plan)
+  var board = Board(problem)
+  board.improve(problem, travel, Hubs(problem, travel), edit plan)
   expect plan.waiting == waiting
-  plan.rounds.map(round => round.stops.map(stop => Int(stop.place)).sorted())
+  plan.rounds().map(round => round.stops.map(stop => Int(stop.place)).sorted())
 }
 
 test "two full trucks swap stops, so that each keeps to one valley" {

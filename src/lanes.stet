@@ -20,24 +20,6 @@ pub inline fn store(edit row: [i32], at: Size, lanes: [i32; tile]) {
   for k in 0..tile { row[at + k] = lanes[k] }
 }
 
-// Looks up a tile of keys. Their range is tested once, so that the lookups are one instruction.
-pub inline fn gather(table: [i32], keys: [i32], at: Size) -> [i32; tile] {
-  require at + tile <= keys.size, table.size <= i32.max_value()
-
-  var indexes = [u32(0); tile], highest: u32 = 0
-  for k in 0..tile { indexes[k] = u32.wrap(keys[at + k]) }
-  for k in 0..tile {
-    invariant every done in 0..k { indexes[done] <= highest }
-
-    highest = max(highest, indexes[k])
-  }
-
-  if highest >= table.size { panic("a key is in its table") }
-  var lanes = [i32(0); tile]
-  for k in 0..tile { lanes[k] = table[Int(indexes[k])] }
-  lanes
-}
-
 pub data Best { lane: Size, saving: i32 }
 
 // The first lane with the largest saving, or none if no lane saves anything.

@@ -44,7 +44,7 @@ fn read_problem(options: Options) -> Problem {
 fn plan_the_day(problem: Problem) -> Text {
   travel = Travel(problem)
   plan = planner.plan(problem, travel)
-  sheets = timetable.sheets(problem, travel, plan.rounds)
+  sheets = timetable.sheets(problem, travel, plan.rounds())
   approved = schedule.approve(problem, sheets) catch breach {
     panic("the planner has a bug, and its rounds were refused: {breach}")
   }

@@ -6,17 +6,27 @@ import ./trips { Stop, in_passing_order, minutes_of }
 // A trip that has been given to a truck.
 pub data Round { truck: Size, stops: List<Stop> }
 
+// A position among the stops of the round with this number.
+pub data Spot { round: Size, position: Size }
+
+// Rounds are numbered as they're added, and keep their numbers when others are dropped.
 pub type Plan {
-  pub readonly rounds: List<Round>,
-  pub readonly waiting: List<Kg>,      // for each place
-  pub readonly time_left: List<Int>,   // for each truck
-  pub readonly version: Int,           // counts the changes
+  pub readonly by_number: List<Round>,  // a round that was dropped has no stops
+  minutes: List<Int>,  // for each number
+  pub readonly numbers: List<Size>,  // those that weren't dropped, in order
+  pub readonly numbers_of: List<List<Size>>,  // the same, for each truck
+  pub readonly waiting: List<Kg>,  // for each place
+  pub readonly time_left: List<Int>,  // for each truck
+  pub readonly version: Int,  // counts the changes
   pub readonly changed_in: List<Int>,  // for each truck, the last version that changed its rounds
 }
 
 pub fn Plan.new(problem: Problem) -> Plan {
   Plan {
-    rounds: [],
+    by_number: [],
+    minutes: [],
+    numbers: [],
+    numbers_of: List.filled(problem.trucks.size, List<Size>()),
     waiting: problem.places.map(place => place.need),
     time_left: List.filled(problem.trucks.size, problem.day.length()),
     version: 0,
@@ -24,9 +34,16 @@ pub fn Plan.new(problem: Problem) -> Plan {
   }
 }
 
+pub fn Plan.rounds(self) -> List<Round> { @numbers.map(number => copy @by_number[number]) }
+
 pub fn Plan.add_round(edit self, problem: Problem, travel: Travel, take round: Round) {
-  @rounds.push(Round { truck: round.truck, stops: [] })
-  @change(problem, travel, [Change { round: @rounds.size - 1, stops: take round.stops }])
+  number = @by_number.size
+  for stop in round.stops { @waiting[stop.place] -= stop.kg }
+  @numbers.push(number)
+  @numbers_of[round.truck].push(number)
+  @by_number.push(round)
+  @minutes.push(0)
+  @retime(problem, travel, number)
 }
 
 pub fn Plan.replace_rounds(
@@ -34,65 +51,73 @@ pub fn Plan.replace_rounds(
   problem: Problem,
   travel: Travel,
   truck: Size,
-  trips: [List<Stop>],
+  take trips: List<List<Stop>>,
 ) {
-  var dropped = List<Change>()
-  for number, round in @rounds {
-    if round.truck == truck { dropped.push(Change { round: number, stops: [] }) }
+  while @numbers_of[truck].last() is some(number) {
+    for stop in replace(edit @by_number[number].stops, []) { @waiting[stop.place] += stop.kg }
+    @retime(problem, travel, number)
   }
 
-  @change(problem, travel, dropped)
-  for stops in trips { @add_round(problem, travel, Round { truck, stops }) }
+  for stops in take trips { @add_round(problem, travel, Round { truck, stops }) }
 }
 
 pub fn Plan.put_in_passing_order(edit self, problem: Problem, travel: Travel) {
-  changes = List.filled_by(@rounds.size, number => {
-    round = @rounds[number]
+  for number in copy @numbers {
+    edit round = @by_number[number]
     class = problem.trucks[round.truck].class
-    Change { round: number, stops: in_passing_order(problem, travel, class, round.stops) }
-  })
-
-  @change(problem, travel, changes)
-}
-
-pub data Change { round: Size, stops: List<Stop> }
-
-// Gives rounds new stops. A second stop at one place is folded into the first, which never takes
-// longer, and a round that's left with no stops is dropped.
-pub fn Plan.change(edit self, problem: Problem, travel: Travel, changes: [Change]) {
-  @version += 1
-  for change in changes {
-    edit round = @rounds[change.round]
-    @changed_in[round.truck] = @version
-    @time_left[round.truck] += round.minutes(problem, travel)
-    for stop in round.stops { @waiting[stop.place] += stop.kg }
-    round.stops.clear()
-  }
-
-  for change in changes {
-    edit round = @rounds[change.round]
-    for stop in change.stops {
-      @waiting[stop.place] -= stop.kg
-      match round.stops.find_where(earlier => earlier.place == stop.place) {
-        some(at) => round.stops[at].kg += stop.kg
-        none => round.stops.push(stop)
-      }
-    }
-
-    @time_left[round.truck] -= round.minutes(problem, travel)
-  }
-
-  if changes.any(change => change.stops.is_empty()) {
-    @rounds.retain(round => not round.stops.is_empty())
+    round.stops = in_passing_order(problem, travel, class, round.stops.take())
+    @retime(problem, travel, number)
   }
 }
 
-fn Round.minutes(self, problem: Problem, travel: Travel) -> Int {
-  if @stops.is_empty() {
-    0
+pub fn Plan.add_stop(edit self, problem: Problem, travel: Travel, at: Spot, stop: Stop) {
+  @waiting[stop.place] -= stop.kg
+  @by_number[at.round].stops.insert(at.position, stop)
+  fold(edit @by_number[at.round].stops, stop.place)
+  @retime(problem, travel, at.round)
+}
+
+// Moves a stop to just before whatever is at `to` now.
+pub fn Plan.move_stop(edit self, problem: Problem, travel: Travel, from: Spot, to: Spot) {
+  stop = @by_number[from.round].stops.remove(from.position)
+  has_shifted = to.round == from.round and to.position > from.position
+  @by_number[to.round].stops.insert(to.position - Int(has_shifted), stop)
+  fold(edit @by_number[to.round].stops, stop.place)
+  for spot in [from, to] { @retime(problem, travel, spot.round) }
+}
+
+pub fn Plan.swap_stops(edit self, problem: Problem, travel: Travel, a: Spot, b: Spot) {
+  (one, other) = (@by_number[a.round].stops[a.position], @by_number[b.round].stops[b.position])
+  @by_number[a.round].stops[a.position] = other
+  @by_number[b.round].stops[b.position] = one
+  fold(edit @by_number[a.round].stops, other.place)
+  fold(edit @by_number[b.round].stops, one.place)
+  for spot in [a, b] { @retime(problem, travel, spot.round) }
+}
+
+// A second stop at one place is folded into the first, which never takes longer.
+pub fn fold(edit stops: List<Stop>, place: Size) {
+  first = stops.find_where(stop => stop.place == place) else return
+  if stops.find_last_where(stop => stop.place == place) is some(last) and last != first {
+    second = stops.remove(last)
+    stops[first].kg += second.kg
+  }
+}
+
+// Follows each change to a round's stops. A round that's left with none is dropped.
+fn Plan.retime(edit self, problem: Problem, travel: Travel, number: Size) {
+  Round { truck, stops } = @by_number[number]
+  var minutes = 0
+  if stops.is_empty() {
+    _ = @numbers.remove(@numbers.partition_point(other => other < number))
+    @numbers_of[truck].retain(other => other != number)
   } else {
-    minutes_of(problem, travel, problem.trucks[@truck].class, @stops)
+    minutes = minutes_of(problem, travel, problem.trucks[truck].class, stops)
   }
+
+  @time_left[truck] += replace(edit @minutes[number], minutes) - minutes
+  @version += 1
+  @changed_in[truck] = @version
 }
 
 // The places that still need something, leaving out those that are less urgent than `lowest`.

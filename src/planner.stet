@@ -1,6 +1,7 @@
 // Chooses the rounds. It plans the day in a few ways, and keeps the plan that leaves least unmet.
 import parallel
-import ./exchanges
+import ./exchanges { Board }
+import ./hubs { Hubs }
 import ./joins
 import ./plan { Plan, Round }
 import ./problem { Minutes, Priority, Problem, Truck }
@@ -23,7 +24,8 @@ table Approach      | is_staged: Bool | small_first: Bool | long_first: Bool {
 
 // Of equally good plans, the earlier approach's is kept. Its stops are in their printed order.
 pub fn plan(problem: Problem, travel: Travel) -> Plan {
-  plans = parallel.map(Approach.all, approach => plan_by(approach, problem, travel))
+  hubs = Hubs(problem, travel)
+  plans = parallel.map(Approach.all, approach => plan_by(approach, problem, travel, hubs))
   plans.min_by(plan => shortcomings(problem, plan)) else panic("there's an approach")
 }
 
@@ -39,28 +41,30 @@ fn shortcomings(problem: Problem, plan: Plan) -> (List<Int>, Int) {
   (unmet.values(), plan.time_left.sum(left => problem.day.length() - left))
 }
 
-fn plan_by(approach: Approach, problem: Problem, travel: Travel) -> Plan {
-  var plan = Plan(problem)
+fn plan_by(approach: Approach, problem: Problem, travel: Travel, hubs: Hubs) -> Plan {
+  var plan = Plan(problem), board = Board(problem)
   kinds = kinds_of_truck(approach, problem)
   stages = priorities(problem)
   for lowest in stages.last_items(if approach.is_staged { stages.size } else { 1 }) {
     // Exchanges save time, which may be enough to deliver more.
     loop {
-      (settled, round_count) = (plan.version, plan.rounds.size)
+      round_count = plan.numbers.size
       for kind in kinds {
         while add_rounds(approach, problem, travel, kind, lowest, edit plan) {}
       }
 
       // Topping up splits needs and leaves no room for exchanges, so it's the last resort.
       has_added =
-        plan.rounds.size > round_count or top_ups.top_up(problem, travel, lowest, edit plan)
+        plan.numbers.size > round_count or top_ups.top_up(problem, travel, lowest, edit plan)
       if not has_added { break }
-      exchanges.improve(problem, travel, settled, edit plan)
+      board.improve(problem, travel, hubs, edit plan)
     }
 
     // The first stage needs this too, or the most urgent could get less than they would alone.
     if lowest == stages[0] or lowest == stages[stages.size - 1] {
-      shortfalls.make_up(problem, travel, lowest, edit plan)
+      while shortfalls.make_up(problem, travel, lowest, edit plan) {
+        board.improve(problem, travel, hubs, edit plan)
+      }
     }
   }
 

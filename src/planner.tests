@@ -15,7 +15,7 @@ fn rounds_for(villages: Str, trucks: Str, hours: Int, loading: Minutes = 0) -> L
     Day { start: 0, deadline: 60 * hours, loading },
   )
 
-  plan(problem, Travel(problem)).rounds.map(round => {
+  plan(problem, Travel(problem)).rounds().map(round => {
     stops = round.stops.map(stop => "{problem.places[stop.place].name} {stop.kg}")
     "{problem.trucks[round.truck].name}: {stops.join(", ")}"
   })
@@ -54,7 +54,7 @@ test "there may be no trucks, no needs or no time" {
 
 test "the rounds are the plain version's" (seed: u64, size: u8) {
   for problem in [districts.awkward(seed, size % 24), districts.road_map(seed, size % 24)] {
-    expect plan(problem, Travel(problem)).rounds == plain.rounds(problem)
+    expect plan(problem, Travel(problem)).rounds() == plain.rounds(problem)
   }
 }
 
@@ -62,7 +62,7 @@ test "every plan passes the check" (seed: u64, size: u8) {
   problem = districts.awkward(seed, size % 50)
   travel = Travel(problem)
   chosen = plan(problem, travel)
-  approved = schedule.approve(problem, timetable.sheets(problem, travel, chosen.rounds))
+  approved = schedule.approve(problem, timetable.sheets(problem, travel, chosen.rounds()))
   expect approved.unmet == chosen.waiting.map(kg => Int(kg))
 }
 

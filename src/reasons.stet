@@ -18,7 +18,7 @@ pub table Reason | words: Str {
 // Returns a reason for each place that's still waiting, and none for the others.
 pub fn explain(problem: Problem, travel: Travel, plan: Plan) -> List<Reason?> {
   var could_be_called_at = List.filled(problem.places.size, false)
-  for round in plan.rounds {
+  for round in plan.rounds() {
     detours = Detours(problem, travel, problem.trucks[round.truck].class, round.stops)
     for place, edit could in could_be_called_at {
       if detours.minutes[place] <= plan.time_left[round.truck] { could = true }

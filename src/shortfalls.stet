@@ -1,7 +1,6 @@
 // Has the last word on who is left short. The searches keep a round's stops in whichever order they
 // found, but this goes by each truck's sheet as it will be printed.
-import ./exchanges
-import ./plan { Plan }
+import ./plan { Plan, fold }
 import ./problem { Priority, Problem, Truck }
 import ./top_ups { Detours }
 import ./travel { Travel }
@@ -10,21 +9,18 @@ import ./trips { Stop, in_passing_order, load_of, minutes_of }
 // One truck's rounds, each with its stops in their printed order.
 type Sheet = List<List<Stop>>
 
-// Adds calls until no truck could bring more to any village that's as urgent as `lowest`, even by
-// striking its less urgent drops. The plan must have no exchange left to make, and is left with
-// none. This ends, since each call delivers more at some priority and no less at those above it.
-pub fn make_up(problem: Problem, travel: Travel, lowest: Priority, edit plan: Plan) {
-  loop {
-    settled = plan.version
-    for truck in 0..problem.trucks.size {
-      while better_sheet(problem, travel, lowest, plan, truck) is some(sheet) {
-        plan.replace_rounds(problem, travel, truck, sheet)
-      }
+// Gives each truck in turn more calls, until it could bring no more to any village that's as urgent
+// as `lowest`, even by striking its less urgent drops. Returns false if there were none. That comes
+// in the end, since each call delivers more at some priority and no less at those above it.
+pub fn make_up(problem: Problem, travel: Travel, lowest: Priority, edit plan: Plan) -> Bool {
+  before = plan.version
+  for truck in 0..problem.trucks.size {
+    while better_sheet(problem, travel, lowest, plan, truck) is some(sheet) {
+      plan.replace_rounds(problem, travel, truck, sheet)
     }
-
-    if plan.version == settled { return }
-    exchanges.improve(problem, travel, settled, edit plan)
   }
+
+  plan.version > before
 }
 
 // The truck's sheet with one more call, at the most urgent village that it can serve, and with no
@@ -40,12 +36,9 @@ fn better_sheet(
   if waiting.is_empty() { return none }
 
   truck = problem.trucks[number]
-  var sheet = List<List<Stop>>()
-  for round in plan.rounds {
-    if round.truck == number {
-      sheet.push(in_passing_order(problem, travel, truck.class, round.stops))
-    }
-  }
+  sheet = plan.numbers_of[number].map(round => {
+    in_passing_order(problem, travel, truck.class, plan.by_number[round].stops)
+  })
 
   // Villages that would strike the same drops are tried together.
   served = sheet.flat_map(stops => stops.map(stop => problem.places[stop.place].priority)).sorted()
@@ -98,6 +91,7 @@ fn with_call(
 
   call = try calls.min_by(call => (problem.places[call.stop.place].priority, call.minutes))
   sheet[call.round].insert(call.position, call.stop)
+  fold(edit sheet[call.round], call.stop.place)
   sheet.retain(stops => not stops.is_empty())
   sheet
 }

@@ -17,7 +17,7 @@ fn journeys(rounds: [Round]) -> List<Journey> {
   var plan = Plan(problem)
   for round in rounds { plan.add_round(problem, travel, round) }
   plan.put_in_passing_order(problem, travel)
-  sheets(problem, travel, plan.rounds)[0]
+  sheets(problem, travel, plan.rounds())[0]
 }
 
 const asha = Stop { place: 1, kg: 3 }
@@ -41,7 +41,7 @@ test "a truck makes its more urgent round first" {
 test "no sheet has a truck drive through a village that it unloads at later" (seed: u64, size: u8) {
   for problem in [districts.awkward(seed, size % 30), districts.road_map(seed, size % 30)] {
     travel = Travel(problem)
-    for journey in sheets(problem, travel, planner.plan(problem, travel).rounds).join([]) {
+    for journey in sheets(problem, travel, planner.plan(problem, travel).rounds()).join([]) {
       for at, leg in journey.legs {
         expect leg.kg == 0 or journey.legs[..at].all(earlier => earlier.to != leg.to)
       }

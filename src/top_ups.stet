@@ -1,5 +1,5 @@
 // Fills the room that's left on a round with all or part of what other villages are waiting for.
-import ./plan { Change, Plan }
+import ./plan { Plan, Spot }
 import ./problem { Priority, Problem, depot }
 import ./travel { Travel }
 import ./trips { Stop, load_of }
@@ -12,9 +12,9 @@ pub type Detours { pub readonly minutes: List<i32>, pub readonly position: List<
 // adds the least time, until it's full. Returns false if nothing was added.
 pub fn top_up(problem: Problem, travel: Travel, lowest: Priority, edit plan: Plan) -> Bool {
   var has_added = false, waiting = plan.waiting_places(problem, lowest)
-  for number in 0..plan.rounds.size {
-    while topped_up(problem, travel, plan, number, waiting) is some(stops) {
-      plan.change(problem, travel, [Change { round: number, stops }])
+  for number in copy plan.numbers {
+    while topped_up(problem, travel, plan, number, waiting) is some((position, stop)) {
+      plan.add_stop(problem, travel, Spot { round: number, position }, stop)
       waiting.retain(place => plan.waiting[place] > 0)
       has_added = true
     }
@@ -29,8 +29,8 @@ fn topped_up(
   plan: Plan,
   number: Size,
   waiting: [Size],
-) -> List<Stop>? {
-  round = plan.rounds[number]
+) -> (Size, Stop)? {
+  round = plan.by_number[number]
   truck = problem.trucks[round.truck]
   room = truck.capacity - load_of(round.stops)
   if room == 0 or waiting.is_empty() { return none }
@@ -39,9 +39,8 @@ fn topped_up(
   place = try waiting
     .filter(place => detours.minutes[place] <= plan.time_left[round.truck])
     .min_by(place => (problem.places[place].priority, detours.minutes[place]))
-  var stops = copy round.stops
-  stops.insert(detours.position[place], Stop { place, kg: min(room, plan.waiting[place]) })
-  stops
+  position: Size = detours.position[place]
+  (position, Stop { place, kg: min(room, plan.waiting[place]) })
 }
 
 pub fn Detours.new(problem: Problem, travel: Travel, class: Size, stops: [Stop]) -> Detours {

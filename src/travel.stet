@@ -51,16 +51,11 @@ pub fn Travel.to(self, class: Size, place: Size) -> [i32] {
   @inward[at..at + @stride]
 }
 
-// These have every class's times side by side, for lanes whose trucks differ. `key` finds one.
-pub fn Travel.all_from(self, place: Size) -> [i32] {
-  @outward[place * @class_count * @stride..(place + 1) * @class_count * @stride]
+// The drives from `before` to `place` and on to `after`. It reads only the rows of `place`.
+pub inline fn Travel.through(self, class: Size, before: Size, place: Size, after: Size) -> Int {
+  at = (place * @class_count + class) * @stride
+  Int(@inward[at + before]) + Int(@outward[at + after])
 }
-
-pub fn Travel.all_to(self, place: Size) -> [i32] {
-  @inward[place * @class_count * @stride..(place + 1) * @class_count * @stride]
-}
-
-pub fn Travel.key(self, class: Size, place: Size) -> i32 { i32(class * @stride + place) }
 
 // Whether some quickest way from `from` to `to` runs through `place`.
 pub inline fn Travel.is_between(self, class: Size, from: Size, place: Size, to: Size) -> Bool {

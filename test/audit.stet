@@ -34,7 +34,7 @@ pub type Audit {
 pub fn Audit.new(problem: Problem) -> Audit {
   travel = Travel(problem)
   plan = planner.plan(problem, travel)
-  approved = schedule.approve(problem, timetable.sheets(problem, travel, plan.rounds))
+  approved = schedule.approve(problem, timetable.sheets(problem, travel, plan.rounds()))
   Audit {
     problem,
     clock: plain.Planner(problem),

@@ -7,7 +7,7 @@ import ./districts
 import ./plain
 
 fn compare(name: Str, problem: Problem) {
-  if planner.plan(problem, Travel(problem)).rounds != plain.rounds(problem) {
+  if planner.plan(problem, Travel(problem)).rounds() != plain.rounds(problem) {
     panic("the rounds differ for {name}")
   }
 }
