@@ -1,13 +1,14 @@
 // Reads the planners' three CSV files. Anything doubtful is refused, and never guessed at.
 import csv
+import ./links { Batch, Pairs, Run, no_road, over_a_day }
 import ./problem { Class, Day, Place, Problem, Truck, depot, max_kg, minutes_per_day }
 
 pub data BadInput { file: Text, line: Int, message: Text }
 
-pub fn parse(villages: Str, trucks: Str, links: Str, day: Day) -> Problem {
+pub fn parse(villages: Str, trucks: Str, link_text: Str, day: Day) -> Problem {
   places = parse_places(villages)
   (fleet, class_names) = parse_trucks(trucks)
-  Problem { places, classes: parse_links(links, places, class_names), trucks: fleet, day }
+  Problem { places, classes: parse_links(link_text, places, class_names), trucks: fleet, day }
 }
 
 fn parse_places(text: Str) -> List<Place> {
@@ -55,7 +56,6 @@ fn parse_trucks(text: Str) -> (List<Truck>, List<Text>) {
   (trucks, classes.keys())
 }
 
-// A row serves both directions, unless the way back has a row of its own.
 fn parse_links(text: Str, places: [Place], class_names: [Text]) -> List<Class> {
   var rows = Rows("links.csv", text)
   from_column = rows.column("from")
@@ -63,29 +63,20 @@ fn parse_links(text: Str, places: [Place], class_names: [Text]) -> List<Class> {
   class_columns = class_names.map(name => rows.column(name))
   var numbers = Map<Text, Size>()
   for number, place in places { numbers[place.name] = number }
-  no_link: u16? = none
-  var classes = class_names.map(name => Class { name, links: square(places.size, no_link) })
-  var has_row = square(places.size, false)
+  var batch = Batch(class_names.size), listed = Pairs(places.size)
   while rows.next() {
-    from = rows.place(from_column, numbers)
-    to = rows.place(to_column, numbers)
-    if has_row[from][to] {
+    from = u32(rows.place(from_column, numbers))
+    to = u32(rows.place(to_column, numbers))
+    if not listed.add(Run { from, to, count: 1 }) {
       fail rows.bad("the link from {places[from].name} to {places[to].name} is listed twice")
     }
 
-    has_row[from][to] = true
-    for class, column in class_columns {
-      minutes = rows.link_minutes(column)
-      classes[class].links[from][to] = minutes
-      if not has_row[to][from] { classes[class].links[to][from] = minutes }
-    }
+    batch.add_row(from, to)
+    for class, column in class_columns { batch.minutes[class].push(rows.link_minutes(column)) }
   }
 
-  classes
-}
-
-fn square<T: Copy>(size: Size, item: T) -> List<List<T>> {
-  List.filled(size, List.filled(size, item))
+  var all = links.from_rows(places.size, class_names.size, [batch]) else panic("none is repeated")
+  class_names.map(name => Class { name, links: all.remove(0) })
 }
 
 // A CSV file whose failures name the file and the line.
@@ -144,8 +135,11 @@ fn Rows.place(self, column: Size, numbers: Map<Text, Size>) -> Size {
     else fail @bad("\"{@cell(column)}\" is neither depot nor a village in villages.csv")
 }
 
-fn Rows.link_minutes(self, column: Size) -> u16? {
-  if @cell(column).equals_no_case_ascii("closed") { return none }
-  if @cell(column).to_int() is some(number) and u16.of(number) is some(minutes) { return minutes }
+fn Rows.link_minutes(self, column: Size) -> i16 {
+  if @cell(column).equals_no_case_ascii("closed") { return no_road }
+  if @cell(column).to_int() is some(number) and u16.of(number) is some(minutes) {
+    return i16(min(minutes, over_a_day))
+  }
+
   fail @bad("{@heading(column)} must be closed, or whole minutes from 0 to 65,535")
 }

@@ -1,7 +1,9 @@
+import /test/grids
+
 const day = Day { start: 360, deadline: 1080, loading: 30 }
 const villages = "village,need_kg,priority,unload_minutes\nAsha,900,1,10\nBori,0,2,5\n"
 const trucks = "truck,driver,class,capacity_kg\nT1,Ann,heavy,5000\nT2,Bo,light,800\n"
-const links = "from,to,light,heavy\ndepot,Asha,20,30\nAsha,Bori,7,closed\n"
+const link_rows = "from,to,light,heavy\ndepot,Asha,20,30\nAsha,Bori,7,closed\n"
 
 fn complaint(village_text: Str, truck_text: Str, link_text: Str) -> Text {
   _ = parse(village_text, truck_text, link_text, day) catch e {
@@ -12,29 +14,30 @@ fn complaint(village_text: Str, truck_text: Str, link_text: Str) -> Text {
 }
 
 test "reads villages, trucks and each class's links" {
-  problem = parse(villages, trucks, links, day)
+  problem = parse(villages, trucks, link_rows, day)
   expect problem.places[1] == Place { name: "Asha", need: 900, priority: 1, unloading: 10 }
   expect problem.trucks[1] == Truck { name: "T2", driver: "Bo", class: 1, capacity: 800 }
-  expect problem.classes[0].links == [[none, 30, none], [30, none, none], [none, none, none]]
-  expect problem.classes[1].links == [[none, 20, none], [20, none, 7], [none, 7, none]]
+  expect grids.of(problem.classes[0].links)
+    == [[none, 30, none], [30, none, none], [none, none, none]]
+  expect grids.of(problem.classes[1].links) == [[none, 20, none], [20, none, 7], [none, 7, none]]
 }
 
 test "the way back can have its own row, before or after" {
   rows = each("depot,Asha,20,30\nAsha,depot,25,closed", "Asha,depot,25,closed\ndepot,Asha,20,30")
   classes = parse(villages, trucks, "from,to,light,heavy\n{rows}", day).classes
-  expect classes[0].links[0][1] == 30 and classes[0].links[1][0] is none
-  expect classes[1].links[0][1] == 20 and classes[1].links[1][0] == 25
+  expect grids.of(classes[0].links)[0][1] == 30 and grids.of(classes[0].links)[1][0] is none
+  expect grids.of(classes[1].links)[0][1] == 20 and grids.of(classes[1].links)[1][0] == 25
 }
 
 test "takes a spreadsheet's marks, spaces, quotes and extra columns" {
   exported = "\u{feff}note,heavy, to,from,light\r\n\"wet, slow\", 30 ,Asha,depot,20\r\n"
     + "bridge,Closed,\"Bori\", Asha,7\r\n"
-  expect parse(villages, trucks, exported, day) == parse(villages, trucks, links, day)
+  expect parse(villages, trucks, exported, day) == parse(villages, trucks, link_rows, day)
 }
 
-fn with_village(row: Str) -> Text { complaint(villages + row, trucks, links) }
-fn with_truck(row: Str) -> Text { complaint(villages, trucks + row, links) }
-fn with_link(row: Str) -> Text { complaint(villages, trucks, links + row) }
+fn with_village(row: Str) -> Text { complaint(villages + row, trucks, link_rows) }
+fn with_truck(row: Str) -> Text { complaint(villages, trucks + row, link_rows) }
+fn with_link(row: Str) -> Text { complaint(villages, trucks, link_rows + row) }
 
 test with_village {
   "Cole,1000000000,99,1440" => "accepted"
@@ -63,14 +66,14 @@ test with_link {
 }
 
 test "refuses a file that's empty, ragged or has two columns for one class" {
-  expect complaint("", trucks, links) == "villages.csv:1: there's no column named village"
+  expect complaint("", trucks, link_rows) == "villages.csv:1: there's no column named village"
   expect with_link("depot,Bori,1").starts_with("links.csv:4: ")
   expect complaint(villages, trucks, "from,to,light,heavy, heavy\n")
     == "links.csv:1: two columns are named heavy"
 }
 
 test "damaged input is read or refused, and never panics" (position: u8, byte: u8?) {
-  var files = [villages, trucks, links].map(text => copy text.bytes)
+  var files = [villages, trucks, link_rows].map(text => copy text.bytes)
   edit damaged = files[each(0..3)]
   at = Int(position) % damaged.size
   if byte is some(new) { damaged[at] = new } else { damaged.truncate(at) }

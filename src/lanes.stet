@@ -1,10 +1,10 @@
 // Small vector loops that the searches share.
 import masks
 
-// The number of candidates in a tile. Every row of lanes is padded to a whole number of tiles.
-pub const tile = 16
+// The number of candidates in a tile. Every row of lanes is padded to a whole number of pairs.
+pub const tile = 32
 
-pub fn padded(size: Size) -> Size { size.round_up(tile) }
+pub fn padded(size: Size) -> Size { size.round_up(2 * tile) }
 
 pub inline fn load(row: [i32], at: Size) -> [i32; tile] {
   require at + tile <= row.size
@@ -20,6 +20,35 @@ pub inline fn store(edit row: [i32], at: Size, lanes: [i32; tile]) {
   for k in 0..tile { row[at + k] = lanes[k] }
 }
 
+// Part of a table whose rows are `stride` apart.
+pub type Square = [[i16; tile]; tile]
+
+pub inline fn load_square(table: [i16], stride: Size, top: Size, left: Size) -> Square {
+  var square: Square = [[0; tile]; tile]
+  for y in 0..tile {
+    row = table[(top + y) * stride + left..][..tile]
+    for x in 0..tile { square[y][x] = row[x] }
+  }
+
+  square
+}
+
+pub inline fn store_square(edit table: [i16], stride: Size, top: Size, left: Size, square: Square) {
+  for y in 0..tile {
+    edit row = table[(top + y) * stride + left..][..tile]
+    for x in 0..tile { row[x] = square[y][x] }
+  }
+}
+
+pub inline fn transposed(square: Square) -> Square {
+  var turned: Square = [[0; tile]; tile]
+  for y in 0..tile {
+    for x in 0..tile { turned[y][x] = square[x][y] }
+  }
+
+  turned
+}
+
 pub data Best { lane: Size, saving: i32 }
 
 // The first lane with the largest saving, or none if no lane saves anything.
@@ -31,7 +60,7 @@ pub simd fn best(savings: [i32]) -> Best? {
   if saving == 0 { return none }
   var at: Size = 0
   while at + tile <= savings.size {
-    matches = masks.bitmask_x16(k => savings[at + k] == saving)
+    matches = masks.bitmask_x32(k => savings[at + k] == saving)
     if matches != 0 { return Best { lane: at + matches.trailing_zeros(), saving } }
     at += tile
   }

@@ -1,4 +1,5 @@
 // What the planners provide: places, trucks, links and the hours of daylight.
+import ./links { Links }
 
 // A thousand times more than any truck carries. The sum of two still fits a 32-bit lane.
 pub const max_kg = 1_000_000_000
@@ -14,8 +15,7 @@ pub const depot = 0
 
 pub data Place { name: Text, need: Kg, priority: Priority, unloading: Minutes }
 
-// `links[from][to]` is the minutes that this class takes, or none if it can't drive there directly.
-pub data Class { name: Text, links: List<List<u16?>> }
+pub data Class { name: Text, links: Links }
 
 pub data Truck { name: Text, driver: Text, class: Size, capacity: Capacity }
 

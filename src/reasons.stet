@@ -1,8 +1,9 @@
 // Why a need is unmet, once the planner has found nothing more to deliver.
+import ./links { no_road }
 import ./plan { Plan }
 import ./problem { Problem, depot }
 import ./top_ups { Detours }
-import ./travel { Travel, no_road }
+import ./travel { Travel }
 import ./trips { Stop, minutes_of }
 
 // The first that applies is the one that's given.

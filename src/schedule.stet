@@ -1,5 +1,6 @@
 // The check that stands between the planner and the drivers. It reads the links as they were given,
 // and trusts nothing that the planner worked out. Only `approve` can make a Schedule.
+import ./links { Links, over_a_day }
 import ./problem { Kg, Minutes, Problem, Truck, depot }
 
 // One link of a journey. The truck leaves `kg` at `to`, or drives on if that's 0.
@@ -39,9 +40,12 @@ pub fn approve(problem: Problem, take sheets: List<List<Journey>>) -> Schedule {
 
   if sheets.size != problem.trucks.size { fail Breach.wrong_trucks }
   for number, sheet in sheets { check_sheet(problem, problem.trucks[number], sheet) }
-  unmet = List.filled_by(problem.places.size, place => {
-    problem.places[place].need - sheets.sum(sheet => sheet.sum(journey => journey.kg_for(place)))
-  })
+  var unmet = problem.places.map(place => Int(place.need))
+  for sheet in sheets {
+    for journey in sheet {
+      for leg in journey.legs { unmet[leg.to] -= leg.kg }
+    }
+  }
 
   if unmet.any(kg => kg < 0) { fail Breach.oversupplied }
   Schedule { sheets, unmet }
@@ -56,10 +60,21 @@ spec fn is_on_open_links(problem: Problem, truck: Truck, sheet: [Journey]) -> Bo
   every journey in sheet {
     every leg in journey.legs {
       problem.classes.get(truck.class) is some(class)
-        and class.links.get(leg.from) is some(row)
-        and row.get(leg.to) is some(some(minutes))
-        and leg.arrives == leg.departs + minutes
+        and has_link(class.links, leg.from, leg.to, leg.arrives - leg.departs)
     }
+  }
+}
+
+spec fn has_link(links: Links, from: Int, to: Int, minutes: Int) -> Bool {
+  minutes < over_a_day and match links.form {
+    :few(lists) => lists.starts.get(from) is some(start)
+      and lists.starts.get(from + 1) is some(end)
+      and any at in start..end {
+        lists.links.get(at) is some(link) and link.to == to and link.minutes == minutes
+      }
+    :many(table) => to < table.stride
+      and table.minutes.get(from * table.stride + to) is some(listed)
+      and listed == minutes
   }
 }
 
@@ -96,8 +111,15 @@ spec fn delivered(sheets: [List<Journey>], place: Int) -> Int {
 
 pub fn Journey.load(self) -> Int { @legs.sum(leg => leg.kg) }
 
-fn Journey.kg_for(self, place: Int) -> Int {
-  @legs.sum(leg => if leg.to == place { leg.kg } else { 0 })
+fn link_minutes(links: Links, from: Size, to: Size) -> Int? {
+  claim if result is some(minutes) { has_link(links, from, to, minutes) }
+
+  minutes = match links.form {
+    :few(lists) => (try lists.from(from).first_where(link => link.to == to)).minutes
+    :many(table) => table.from(from)[to]
+  }
+
+  if minutes < over_a_day { minutes } else { none }
 }
 
 fn check_sheet(problem: Problem, truck: Truck, sheet: [Journey]) {
@@ -110,7 +132,8 @@ fn check_sheet(problem: Problem, truck: Truck, sheet: [Journey]) {
   for journey in sheet {
     if journey.load() > truck.capacity { fail Breach.overloaded }
     for leg in journey.legs {
-      minutes = problem.classes[truck.class].links[leg.from][leg.to] else fail Breach.closed_link
+      minutes = link_minutes(problem.classes[truck.class].links, leg.from, leg.to)
+        else fail Breach.closed_link
       if leg.arrives != leg.departs + minutes { fail Breach.bad_timing }
     }
 

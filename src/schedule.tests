@@ -1,5 +1,6 @@
 import ./input
 import ./problem { Day }
+import /test/grids
 
 // The bridge between the depot and Bori won't take the truck, so it goes through Asha.
 fn district() -> Problem {
@@ -33,6 +34,12 @@ fn good_sheet() -> List<Journey> {
   ]
 }
 
+fn relink(edit problem: Problem, from: Size, to: Size, minutes: u16?) {
+  var grid = grids.of(problem.classes[0].links)
+  grid[from][to] = minutes
+  problem.classes[0].links = grids.to_links(grid)
+}
+
 fn breach_after(change: fn(edit Problem, edit List<Journey>)) -> Breach? {
   var problem = district(), sheet = good_sheet()
   change(edit problem, edit sheet)
@@ -51,8 +58,7 @@ test "a kilogram too many is refused" {
 }
 
 test "a closed link is refused, even in one direction" {
-  expect breach_after((edit problem, edit _) => { problem.classes[0].links[2][1] = none })
-    == :closed_link
+  expect breach_after((edit problem, edit _) => relink(edit problem, 2, 1, none)) == :closed_link
 }
 
 test "a minute too few is refused" {
@@ -63,7 +69,7 @@ test "a minute too few is refused" {
       1 => problem.day.start += 1
       2 => problem.day.loading += 1
       3 => problem.places[2].unloading += 1
-      4 => problem.classes[0].links[1][2] = 8
+      4 => relink(edit problem, 1, 2, 8)
       else => sheet[1].loads_at -= 1
     }
   }) == :bad_timing

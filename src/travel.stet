@@ -1,11 +1,9 @@
 // The quickest way between any two places for each class, over the links that are open to it.
+import masks
 import parallel
 import ./lanes { padded, tile }
-import ./problem { Class, Problem, minutes_per_day }
-
-// A journey of more than a day can't be driven, so its exact length isn't kept.
-pub const over_a_day = minutes_per_day + 1
-pub const no_road = minutes_per_day + 2
+import ./links { Links, no_road, over_a_day }
+import ./problem { Problem }
 
 // Both tables are laid out as [place][class][other place], so that the times from or to one place
 // are side by side. `stride` is the number of places, padded with ones that have no road.
@@ -19,7 +17,7 @@ pub type Travel {
 pub fn Travel.new(problem: Problem) -> Travel {
   count = problem.places.size
   stride = padded(count)
-  tables = parallel.map(problem.classes, class => quickest_times(class, stride))
+  tables = parallel.map(problem.classes, class => quickest_times(class.links, count, stride))
   var outward = List.filled(count * tables.size * stride, i32(no_road))
   var inward = copy outward
   for class, times in tables {
@@ -66,46 +64,76 @@ pub inline fn Travel.is_between(self, class: Size, from: Size, place: Size, to: 
 pub fn Travel.way(self, problem: Problem, class: Size, from: Size, to: Size) -> List<Size> {
   require @minutes(class, from, to) < over_a_day
 
-  // This is a breadth-first search over the links that lose no time.
-  links = problem.classes[class].links
-  so_far = @from(class, from)
-  var unvisited = List<Size>()
-  for place in 0..links.size {
-    if place != from and @is_between(class, from, place, to) { unvisited.push(place) }
-  }
-
-  var previous = List<Size?>.filled(links.size, none)
-  var queue: List<Size> = [from], head = 0
-  while queue[head] != to {
-    reached = queue[head]
-    head += 1
-    for place in unvisited {
-      minutes = links[reached][place] else continue
-      if so_far[reached] + Int(minutes) == so_far[place] {
-        previous[place] = reached
-        queue.push(place)
+  (so_far, to_go) = (@from(class, from), @to(class, to))
+  match problem.classes[class].links.form {
+    :few(lists) => search(from, to, (place, edit next) => {
+      for link in lists.from(place) {
+        if Int(link.minutes) + Int(to_go[link.to]) == to_go[place] { next.push(link.to) }
       }
+    })
+    :many(table) => {
+      if from != to and table.from(from)[to] == so_far[to] { return [to] }
+      between = places_between(so_far, to_go, to_go[from])
+      search(from, to, (place, edit next) => {
+        row = table.from(place)
+        for other in between {
+          if Int(row[other]) + Int(to_go[other]) == to_go[place] { next.push(other) }
+        }
+      })
+    }
+  }
+}
+
+simd fn places_between(so_far: [i32], to_go: [i32], minutes: i32) -> List<u32> {
+  require so_far.size == to_go.size
+
+  var places = List<u32>(), at: Size = 0
+  while at + tile <= so_far.size {
+    var found = u64(masks.bitmask_x32(k => so_far[at + k] +% to_go[at + k] == minutes))
+    while found != 0 {
+      places.push(u32(at + masks.first_set_bit(found)))
+      found = masks.clear_first_set_bit(found)
     }
 
-    unvisited.retain(place => previous[place] is none)
+    at += tile
   }
 
-  var places = List<Size>(), at = to
-  while previous[at] is some(place) {
-    places.push(at)
-    at = place
+  places
+}
+
+// A breadth-first search. `add_next` pushes the ends of a place's links that lose no time.
+inline fn search(from: Size, to: Size, add_next: fn(Size, edit List<u32>)) -> List<Size> {
+  var queue: List<u32> = [u32(from)], came_from: List<u32> = [0], next = List<u32>()
+  var head: Size = 0
+  while queue[head] != to {
+    add_next(queue[head], edit next)
+    for place in next {
+      if queue.has(place) { continue }
+      queue.push(place)
+      came_from.push(u32(head))
+    }
+
+    next.clear()
+    head += 1
   }
 
-  places.reversed()
+  var places = List<Size>()
+  while head != 0 {
+    places.push(queue[head])
+    head = came_from[head]
+  }
+
+  places.reverse()
+  places
 }
 
 // Floyd and Warshall's algorithm, in 16-bit lanes. Returns a row of `stride` times for each place.
-simd fn quickest_times(class: Class, stride: Size) -> List<i16> {
-  count = class.links.size
+simd fn quickest_times(links: Links, count: Size, stride: Size) -> List<i16> {
   var times = List.filled(count * stride, i16(no_road))
-  for from, row in class.links {
-    for to, link in row {
-      if link is some(minutes) { times[from * stride + to] = i16(min(minutes, over_a_day)) }
+  for from in 0..count {
+    match links.form {
+      :few(lists) => for link in lists.from(from) { times[from * stride + link.to] = link.minutes }
+      :many(table) => times.chunk(from, stride).copy_from(table.from(from))
     }
 
     times[from * stride + from] = 0

@@ -1,12 +1,14 @@
 import /test/districts
+import /test/grids
 import /test/plain
 
 test "the times are the plain version's" (seed: u64, size: u8) {
   problem = districts.awkward(seed, size % 36)
   travel = Travel(problem)
   for number, class in problem.classes {
+    grid = grids.of(class.links)
     for from in 0..problem.places.size {
-      for to, quickest in plain.quickest_from(class, from) {
+      for to, quickest in plain.quickest_from(grid, from) {
         expected = quickest.map(minutes => min(minutes, over_a_day)) else no_road
         expect travel.minutes(number, from, to) == expected
         expect travel.from(number, from)[to] == expected and travel.to(number, to)[from] == expected
@@ -17,13 +19,14 @@ test "the times are the plain version's" (seed: u64, size: u8) {
 
 test "a way keeps to open links, and takes the quickest time" (seed: u64, size: u8) {
   problem = districts.awkward(seed, size % 12)
+  grid = grids.of(problem.classes[0].links)
   travel = Travel(problem)
   for from in 0..problem.places.size {
     for to in 0..problem.places.size {
       if travel.minutes(0, from, to) >= over_a_day { continue }
       var at = from, total = 0
       for place in travel.way(problem, 0, from, to) {
-        total += problem.classes[0].links[at][place] else panic("that link is closed")
+        total += grid[at][place] else panic("that link is closed")
         at = place
       }
 
@@ -34,7 +37,7 @@ test "a way keeps to open links, and takes the quickest time" (seed: u64, size: 
 
 test "a direct link is preferred to a way that's just as quick" {
   var problem = districts.awkward(0, 2)
-  problem.classes[0].links = [[none, 4, 10], [11, none, 6], [20, 6, none]]
+  problem.classes[0].links = grids.to_links([[none, 4, 10], [11, none, 6], [20, 6, none]])
   travel = Travel(problem)
   expect travel.way(problem, 0, 0, 2) == [2]
   expect travel.way(problem, 0, 2, 0) == [1, 0]

@@ -1,6 +1,7 @@
 // Problems for the tests to plan.
 import random
 import /src/problem { Class, Day, Place, Problem, Truck, max_kg }
+import ./grids
 
 fn one_of(edit rng: random.Rng, choices: [Int]) -> Int { choices[rng.below(choices.size)] }
 
@@ -18,7 +19,7 @@ pub fn awkward(seed: u64, village_count: Size) -> Problem {
   }
 
   classes = List.filled_by(rng.between(1, 3), number => {
-    Class { name: "C{number}", links: awkward_links(edit rng, places.size) }
+    Class { name: "C{number}", links: grids.to_links(awkward_links(edit rng, places.size)) }
   })
 
   trucks = List.filled_by(rng.between(1, 6), number => Truck {
@@ -74,7 +75,7 @@ pub fn scattered(seed: u64, village_count: Size, truck_count: Size) -> Problem {
       }
     }
 
-    classes.push(Class { name, links })
+    classes.push(Class { name, links: grids.to_links(links) })
   }
 
   trucks = List.filled_by(truck_count, number => Truck {
@@ -120,7 +121,10 @@ pub fn road_map(seed: u64, village_count: Size) -> Problem {
 
   Problem {
     places,
-    classes: [Class { name: "light", links: light }, Class { name: "heavy", links: heavy }],
+    classes: [
+      Class { name: "light", links: grids.to_links(light) },
+      Class { name: "heavy", links: grids.to_links(heavy) },
+    ],
     trucks,
     day: Day { start: 360, deadline: rng.between(480, 720), loading: 30 },
   }

@@ -1,16 +1,17 @@
 // The plain version of the planner, which the tests compare the real one with. It's slow and
 // obvious on purpose, and calls none of the real one's code.
 import /src/plan { Round }
-import /src/problem { Class, Problem, Truck }
+import /src/problem { Problem, Truck }
 import /src/trips { Stop }
+import ./grids { Grid }
 
 // The quickest times from one place to each other, or none where there's no way.
-pub fn quickest_from(class: Class, start: Size) -> List<Int?> {
-  var times = List<Int?>.filled(class.links.size, none), has_changed = true
+pub fn quickest_from(links: Grid, start: Size) -> List<Int?> {
+  var times = List<Int?>.filled(links.size, none), has_changed = true
   times[start] = 0
   while has_changed {
     has_changed = false
-    for from, row in class.links {
+    for from, row in links {
       so_far = times[from] else continue
       for to, link in row {
         minutes = link else continue
@@ -24,14 +25,17 @@ pub fn quickest_from(class: Class, start: Size) -> List<Int?> {
   times
 }
 
-pub type Planner { problem: Problem, times: List<List<List<Int?>>>, rounds: List<Round> = [] }
+pub type Planner {
+  problem: Problem,
+  links: List<Grid>,
+  times: List<List<List<Int?>>>,
+  rounds: List<Round> = [],
+}
 
 pub fn Planner.new(problem: Problem) -> Planner {
-  times = problem.classes.map(class => {
-    List.filled_by(problem.places.size, from => quickest_from(class, from))
-  })
-
-  Planner { problem, times }
+  links = problem.classes.map(class => grids.of(class.links))
+  times = links.map(grid => List.filled_by(grid.size, from => quickest_from(grid, from)))
+  Planner { problem, links, times }
 }
 
 // Stands for the time that it takes to drive where there's no road.
@@ -284,7 +288,7 @@ fn Planner.way(self, class: Size, from: Size, to: Size) -> List<Size> {
     way = ways.remove(0)
     at = way.last() else from
     if at == to { return way }
-    for next, link in @problem.classes[class].links[at] {
+    for next, link in @links[class][at] {
       minutes = link else continue
       if minutes + (times[next][to] else endless) == times[at][to] and not reached.has(next) {
         reached.add(next)
