@@ -74,7 +74,7 @@ simd fn choose(problem: Problem, travel: Travel, class: Size) -> Choice {
   for place in 0..count {
     (there, back) = (travel.from(class, depot)[place], travel.to(class, depot)[place])
     if Int(there) + Int(back) <= problem.day.length() {
-      offsets[place] = i16(max(there, back))
+      offsets[place] = max(there, back)
       longest_trip = max(longest_trip, Int(there) + Int(back))
     }
   }
@@ -87,7 +87,7 @@ simd fn choose(problem: Problem, travel: Travel, class: Size) -> Choice {
     (from, to, number) =
       (travel.from(class, hub)[..count], travel.to(class, hub)[..count], u8(hubs.size))
     for place in 0..count {
-      offset = i16(max(from[place], to[place]))
+      offset = max(from[place], to[place])
       hub_of[place] = if offset < offsets[place] { number } else { hub_of[place] }
       offsets[place] = min(offsets[place], offset)
     }

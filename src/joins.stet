@@ -114,7 +114,7 @@ simd fn Ends.score(
   self,
   end: Size,
   part: i32,
-  drives: [i32],
+  drives: [i16],
   other_parts: [i32],
   limits: Limits,
   edit savings: [i32],
@@ -132,7 +132,7 @@ simd fn Ends.score(
     (other_kg, other_whole) = (load(kg, at), load(whole, at))
     var saving = [i32(0); tile]
     for k in 0..tile {
-      joined = part +% drive[k] +% other_part[k]
+      joined = part +% i32(drive[k]) +% other_part[k]
       fits = (joined <= time_limit) & (other_kg[k] <= room)
       saving[k] = if fits { own_whole +% other_whole[k] -% joined } else { 0 }
     }

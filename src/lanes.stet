@@ -6,10 +6,10 @@ pub const tile = 32
 
 pub fn padded(size: Size) -> Size { size.round_up(2 * tile) }
 
-pub inline fn load(row: [i32], at: Size) -> [i32; tile] {
+pub inline fn load<T: Plain>(row: [T], at: Size) -> [T; tile] {
   require at + tile <= row.size
 
-  var lanes = [i32(0); tile]
+  var lanes = [row[at]; tile]
   for k in 0..tile { lanes[k] = row[at + k] }
   lanes
 }

@@ -73,8 +73,8 @@ pub fn Detours.new(problem: Problem, travel: Travel, class: Size, stops: [Stop])
 
 // Travel's times are at most a little over a day, so nothing here wraps.
 simd fn try_gap(
-  arrive: [i32],
-  leave: [i32],
+  arrive: [i16],
+  leave: [i16],
   direct: i32,
   at: i32,
   edit minutes: [i32],
@@ -83,7 +83,7 @@ simd fn try_gap(
   require arrive.size == minutes.size, leave.size == minutes.size, position.size == minutes.size
 
   for k in 0..minutes.size {
-    added = arrive[k] +% leave[k] -% direct
+    added = i32(arrive[k]) +% i32(leave[k]) -% direct
     position[k] = if added < minutes[k] { at } else { position[k] }
     minutes[k] = min(minutes[k], added)
   }

@@ -1,58 +1,56 @@
 // The quickest way between any two places for each class, over the links that are open to it.
 import masks
 import parallel
+import ./dense_times
 import ./lanes { padded, tile }
-import ./links { Links, no_road, over_a_day }
+import ./links { over_a_day }
 import ./problem { Problem }
+import ./time_rows { Shape }
 
-// Both tables are laid out as [place][class][other place], so that the times from or to one place
-// are side by side. `stride` is the number of places, padded with ones that have no road.
-pub type Travel {
-  pub readonly stride: Size,
-  class_count: Size,
-  outward: List<i32>,
-  inward: List<i32>,
-}
+// Where a class's rows of times from and to each place begin. They're the same rows if it can.
+data Sides { outward: Size, inward: Size }
+
+// `stride` is the number of places, padded with ones that have no road.
+pub type Travel { pub readonly stride: Size, sides: List<Sides>, times: List<i16> }
 
 pub fn Travel.new(problem: Problem) -> Travel {
-  count = problem.places.size
-  stride = padded(count)
-  tables = parallel.map(problem.classes, class => quickest_times(class.links, count, stride))
-  var outward = List.filled(count * tables.size * stride, i32(no_road))
-  var inward = copy outward
-  for class, times in tables {
-    for from in 0..count {
-      for to in 0..count {
-        minutes = times[from * stride + to]
-        outward[(from * tables.size + class) * stride + to] = minutes
-        inward[(to * tables.size + class) * stride + from] = minutes
-      }
-    }
+  shapes = problem.classes.map(class => Shape(problem.places.size, class.links.is_two_way))
+  var sides = List<Sides>(), bounds: List<Int> = [0]
+  for class, shape in shapes {
+    sides.push(Sides {
+      outward: bounds[class],
+      inward: bounds[class] + shape.row(shape.other(0), 0),
+    })
+
+    bounds.push(bounds[class] + shape.size())
   }
 
-  Travel { stride, class_count: tables.size, outward, inward }
+  var times = List.filled(bounds[shapes.size], i16(0))
+  parallel.parts(edit times, bounds, (class, edit table) => {
+    dense_times.fill(edit table, shapes[class], problem.classes[class].links)
+  })
+
+  Travel { stride: padded(problem.places.size), sides, times }
 }
 
 pub inline fn Travel.minutes(self, class: Size, from: Size, to: Size) -> Int {
-  @outward[(from * @class_count + class) * @stride + to]
+  @times[@sides[class].outward + from * @stride + to]
 }
 
 // The times from `place` to every place.
-pub fn Travel.from(self, class: Size, place: Size) -> [i32] {
-  at = (place * @class_count + class) * @stride
-  @outward[at..at + @stride]
+pub inline fn Travel.from(self, class: Size, place: Size) -> [i16] {
+  @times[@sides[class].outward + place * @stride..][..@stride]
 }
 
 // The times from every place to `place`.
-pub fn Travel.to(self, class: Size, place: Size) -> [i32] {
-  at = (place * @class_count + class) * @stride
-  @inward[at..at + @stride]
+pub inline fn Travel.to(self, class: Size, place: Size) -> [i16] {
+  @times[@sides[class].inward + place * @stride..][..@stride]
 }
 
 // The drives from `before` to `place` and on to `after`. It reads only the rows of `place`.
 pub inline fn Travel.through(self, class: Size, before: Size, place: Size, after: Size) -> Int {
-  at = (place * @class_count + class) * @stride
-  Int(@inward[at + before]) + Int(@outward[at + after])
+  Sides { outward, inward } = @sides[class]
+  Int(@times[inward + place * @stride + before]) + Int(@times[outward + place * @stride + after])
 }
 
 // Whether some quickest way from `from` to `to` runs through `place`.
@@ -84,7 +82,7 @@ pub fn Travel.way(self, problem: Problem, class: Size, from: Size, to: Size) -> 
   }
 }
 
-simd fn places_between(so_far: [i32], to_go: [i32], minutes: i32) -> List<u32> {
+simd fn places_between(so_far: [i16], to_go: [i16], minutes: i16) -> List<u32> {
   require so_far.size == to_go.size
 
   var places = List<u32>(), at: Size = 0
@@ -125,47 +123,4 @@ inline fn search(from: Size, to: Size, add_next: fn(Size, edit List<u32>)) -> Li
 
   places.reverse()
   places
-}
-
-// Floyd and Warshall's algorithm, in 16-bit lanes. Returns a row of `stride` times for each place.
-simd fn quickest_times(links: Links, count: Size, stride: Size) -> List<i16> {
-  var times = List.filled(count * stride, i16(no_road))
-  for from in 0..count {
-    match links.form {
-      :few(lists) => for link in lists.from(from) { times[from * stride + link.to] = link.minutes }
-      :many(table) => times.chunk(from, stride).copy_from(table.from(from))
-    }
-
-    times[from * stride + from] = 0
-  }
-
-  var onward = List.filled(stride, i16(0))
-  for via in 0..count {
-    onward.copy_from(times[via * stride..(via + 1) * stride])
-    for from in 0..count {
-      first = times[from * stride + via]
-      if first != no_road {
-        shorten(edit times[from * stride..(from + 1) * stride], first, onward)
-      }
-    }
-  }
-
-  times
-}
-
-// Lowers each time to `first` and then `onward`, if that's quicker. No time is above `no_road`, so
-// the sum can't wrap, and the `max` keeps a missing road missing.
-inline fn shorten(edit times: [i16], first: i16, onward: [i16]) {
-  require times.size == onward.size
-
-  var at: Size = 0
-  while at + tile <= times.size {
-    var through = [i16(0); tile]
-    for k in 0..tile {
-      through[k] = max(min(first +% onward[at + k], over_a_day), onward[at + k])
-    }
-
-    for k in 0..tile { times[at + k] = min(times[at + k], through[k]) }
-    at += tile
-  }
 }

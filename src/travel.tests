@@ -1,9 +1,10 @@
+import ./links { no_road }
 import /test/districts
 import /test/grids
 import /test/plain
 
 test "the times are the plain version's" (seed: u64, size: u8) {
-  problem = districts.awkward(seed, size % 36)
+  problem = districts.awkward(seed, size % 70)
   travel = Travel(problem)
   for number, class in problem.classes {
     grid = grids.of(class.links)
