@@ -5,6 +5,7 @@ import ./dense_times
 import ./lanes { padded, tile }
 import ./links { over_a_day }
 import ./problem { Problem }
+import ./sparse_times
 import ./time_rows { Shape }
 
 // Where a class's rows of times from and to each place begin. They're the same rows if it can.
@@ -27,7 +28,9 @@ pub fn Travel.new(problem: Problem) -> Travel {
 
   var times = List.filled(bounds[shapes.size], i16(0))
   parallel.parts(edit times, bounds, (class, edit table) => {
-    dense_times.fill(edit table, shapes[class], problem.classes[class].links)
+    open = problem.classes[class].links
+    if open.form is :few(lists) and sparse_times.fill(edit table, shapes[class], lists) { return }
+    dense_times.fill(edit table, shapes[class], open)
   })
 
   Travel { stride: padded(problem.places.size), sides, times }

@@ -1,10 +1,28 @@
+import random
 import ./links { no_road }
 import /test/districts
 import /test/grids
 import /test/plain
 
 test "the times are the plain version's" (seed: u64, size: u8) {
-  problem = districts.awkward(seed, size % 70)
+  expect_plain_times(districts.awkward(seed, size % 70))
+}
+
+test "so are a road map's, with links that are one-way, instant or endless" (seed: u64, size: u8) {
+  var rng = random.new(seed), problem = districts.road_map(seed, size % 40)
+  var grid = grids.of(problem.classes[1].links)
+  for edit row in grid {
+    for edit link in row {
+      if link is none or rng.below(3) > 0 { continue }
+      link = if rng.below(4) == 0 { none } else { some(u16([0, 700, 65_535][rng.below(3)])) }
+    }
+  }
+
+  problem.classes[1].links = grids.to_links(grid)
+  expect_plain_times(problem)
+}
+
+fn expect_plain_times(problem: Problem) {
   travel = Travel(problem)
   for number, class in problem.classes {
     grid = grids.of(class.links)
