@@ -1,7 +1,6 @@
 // Scores a stop against a tile of 64 lanes at once, in bytes, and keeps the few lanes with which an
 // exchange might fit and save time. Every rounding is in the exchange's favor, so none is missed.
 import masks
-import cpu/simd512
 import ./hubs { Hubs, Times, max_hubs }
 import ./problem { Problem, depot }
 
@@ -20,6 +19,7 @@ pub data Lane {
   drive_in: i16,   // minutes from the place before to here
   visit: i16,      // minutes from the place before to the place after
   time_left: i16,  // minutes more that the truck could work
+  freed: i16,      // minutes that the truck saves if this stop is moved away
 }
 
 pub inline fn Lane.is_only_stop(self) -> Bool { (@before | @after) == depot }
@@ -44,6 +44,9 @@ data Tile {
 // The places of a tile's lanes, as a truck of any one class would find them.
 data Sites { hub: Row, offset: Row, from_depot: Row }
 
+// What a stop brings to a sifting. The allowances are its share of the limits for saving time.
+data Probe { kg: u8, kg_and_room: u8, move_allowance: u8, swap_allowance: u8 }
+
 // Each mask has a bit for each of a tile's lanes.
 data Summary { class: Size, changed_in: Int, used: u64, stops: u64, only_stops: u64 }
 
@@ -51,14 +54,13 @@ data Summary { class: Size, changed_in: Int, used: u64, stops: u64, only_stops: 
 // their class at a time, so that the recent changes lie in few tiles.
 pub type Sieve {
   pub readonly lanes: List<Lane> = [],
+  probes: List<Probe> = [],  // for each slot
   tiles: List<Tile> = [],
   summaries: List<Summary> = [],
   sites: List<Sites> = [],        // laid out as [tile][class]
   newest_first: List<Size> = [],  // the tiles
   filling: List<Size?>,           // a tile for each class
   dropped_bits: Int where 0 <= it <= 18,
-  pub moves: Slots = Slots {},
-  pub swaps: Slots = Slots {},
 }
 
 pub fn Sieve.new(problem: Problem) -> Sieve {
@@ -81,7 +83,7 @@ pub inline fn Sieve.remove(edit self, slot: u32) {
 }
 
 // Returns the lane's slot. Versions never go down.
-pub inline fn Sieve.add(edit self, hubs: Hubs, version: Int, lane: Lane) -> u32 {
+pub inline fn Sieve.add(edit self, problem: Problem, hubs: Hubs, version: Int, lane: Lane) -> u32 {
   number = match @filling[lane.class] {
     some(open) if ~@summaries[open].used != 0 => open
     else => @open_tile(lane.class)
@@ -120,6 +122,13 @@ pub inline fn Sieve.add(edit self, hubs: Hubs, version: Int, lane: Lane) -> u32 
   tile.swap_saves[k] = hubs.down(swap_limit - Int(lane.unloading))
   tile.swap_fits[k] = hubs.down(swap_limit + Int(lane.time_left))
   (tile.kg[k], tile.room[k], tile.kg_and_room[k]) = grades
+  @probes[number * width + k] = Probe {
+    kg: grades.0,
+    kg_and_room: grades.2,
+    move_allowance: hubs.up(max(Int(lane.freed) - 1, 0)),
+    swap_allowance: hubs.up(max(Int(lane.visit) + problem.places[lane.after].unloading - 1, 0)),
+  }
+
   @lanes[number * width + k] = lane
   u32(number * width + k)
 }
@@ -170,20 +179,25 @@ fn Sieve.add_tile(edit self, class: Size) {
     drive_in: 0,
     visit: 0,
     time_left: 0,
+    freed: 0,
   })
 
-  @moves.found.push(Found { first: 0, mask: 0 })
-  @swaps.found.push(Found { first: 0, mask: 0 })
+  @probes.grow_by(width, Probe { kg: 0, kg_and_room: 0, move_allowance: 0, swap_allowance: 0 })
 }
 
-// Sets `moves` and `swaps` for one stop, from the tiles that have changed after version `since`.
-// `freed` is the time that its truck saves if it's moved. Its own truck's lanes may be left out.
-pub simd fn Sieve.sift(edit self, problem: Problem, hubs: Hubs, own: Lane, freed: Int, since: Int) {
-  simd512.enable()
+// Adds the lanes that one stop might move to or swap with, from the tiles that have changed after
+// version `since`. Those of its own truck may be left out.
+pub inline fn Sieve.sift(
+  self,
+  hubs: Hubs,
+  slot: u32,
+  since: Int,
+  edit moves: Finds,
+  edit swaps: Finds,
+) {
+  own = @lanes[slot]
   times = hubs.times_of(own.place)
-  (kg, kg_and_room) = (@grade(own.kg), @grade(own.kg + own.room))
-  move_allowance = hubs.up(freed - 1)
-  swap_allowance = hubs.up(Int(own.visit) + problem.places[own.after].unloading - 1)
+  Probe { kg, kg_and_room, move_allowance, swap_allowance } = @probes[slot]
 
   // The other stop's drives in this round are exact at the depot, and otherwise go by its hub.
   (is_first, is_last) = (all_or_none(own.before == depot), all_or_none(own.after == depot))
@@ -196,9 +210,11 @@ pub simd fn Sieve.sift(edit self, problem: Problem, hubs: Hubs, own: Lane, freed
 
   (one_end, both_ends) = (is_first | is_last, is_first & is_last)
   (tiles, summaries, all_sites) = (@tiles[..], @summaries[..], @sites[..])
-  edit moves = @moves.found[..]
-  edit swaps = @swaps.found[..]
-  var move_count: Size = 0, swap_count: Size = 0
+  moves.make_room(tiles.size)
+  swaps.make_room(tiles.size)
+  edit found_moves = moves.found[..]
+  edit found_swaps = swaps.found[..]
+  var move_count = moves.count, swap_count = swaps.count
   for number in @newest_first {
     summary = summaries[number]
     if summary.changed_in <= since { break }
@@ -234,13 +250,13 @@ pub simd fn Sieve.sift(edit self, problem: Problem, hubs: Hubs, own: Lane, freed
         & (if_swapped[k] <= swap_limit[k])
     })
 
-    moves[move_count] = Found { first: number * width, mask: can_move }
-    swaps[swap_count] = Found { first: number * width, mask: can_swap }
+    found_moves[move_count] = Found { own: slot, first: u32(number * width), mask: can_move }
+    found_swaps[swap_count] = Found { own: slot, first: u32(number * width), mask: can_swap }
     move_count += Int(can_move != 0)
     swap_count += Int(can_swap != 0)
   }
 
-  (@moves.count, @swaps.count) = (move_count, swap_count)
+  (moves.count, swaps.count) = (move_count, swap_count)
 }
 
 inline fn all_or_none(is_all: Bool) -> u8 {
@@ -249,20 +265,26 @@ inline fn all_or_none(is_all: Bool) -> u8 {
 
 inline fn hub(number: u8) -> Int { Int(number % max_hubs) }
 
-data Found { first: Size, mask: u64 }
+data Found { own: u32, first: u32, mask: u64 }
 
-// The slots that were kept. There's room for a mask from each tile, and none that counts is 0.
-pub type Slots { found: List<Found> = [], count: Size = 0 }
+// Pairs of slots that were kept, a tile at a time. No mask that counts is 0.
+pub type Finds { found: List<Found> = [], pub readonly count: Size = 0 }
 
-// One loop serves all the masks, so that the processor has only its end to guess.
-pub inline fn Slots.each(edit self, visit: fn(Size)) {
-  edit found = @found[..@count]
+pub fn Finds.new() -> Finds { Finds {} }
+
+inline fn Finds.make_room(edit self, more: Size) {
+  if @found.size < @count + more { @found.grow_by(more, Found { own: 0, first: 0, mask: 0 }) }
+}
+
+// Takes out each pair. One loop serves all the masks, so the processor has only its end to guess.
+pub inline fn Finds.drain(edit self, visit: fn(u32, u32)) {
+  edit found = @found[..replace(edit @count, 0)]
   var at: Size = 0
   while at < found.size {
-    Found { first, mask } = found[at]
+    Found { own, first, mask } = found[at]
     rest = masks.clear_first_set_bit(mask)
     found[at].mask = rest
     at += Int(rest == 0)
-    visit(first + masks.first_set_bit(mask))
+    visit(own, first + u32(masks.first_set_bit(mask)))
   }
 }

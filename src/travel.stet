@@ -56,6 +56,19 @@ pub inline fn Travel.through(self, class: Size, before: Size, place: Size, after
   Int(@times[inward + place * @stride + before]) + Int(@times[outward + place * @stride + after])
 }
 
+// These ask for the memory that `through` will read, and the same times in the outer places' rows.
+pub inline fn Travel.prefetch_through(self, class: Size, before: Size, place: Size, after: Size) {
+  Sides { outward, inward } = @sides[class]
+  @times.prefetch(inward + place * @stride + before)
+  @times.prefetch(outward + place * @stride + after)
+}
+
+pub inline fn Travel.prefetch_around(self, class: Size, before: Size, place: Size, after: Size) {
+  Sides { outward, inward } = @sides[class]
+  @times.prefetch(outward + before * @stride + place)
+  @times.prefetch(inward + after * @stride + place)
+}
+
 // Whether some quickest way from `from` to `to` runs through `place`.
 pub inline fn Travel.is_between(self, class: Size, from: Size, place: Size, to: Size) -> Bool {
   @from(class, from)[place] + @to(class, to)[place] == @minutes(class, from, to)
