@@ -3,151 +3,325 @@
 //
 // A join drives from an end of one trip to an end of another, and turns either around if it must.
 // There's a lane for each place, so all the joins from one end are scored from one row of times.
-import ./lanes { load, tile }
+import masks
+import cpu/simd512
+import ./lanes { Best, tile }
+import ./links { over_a_day }
 import ./problem { Capacity, Minutes, Problem, depot, max_kg }
 import ./travel { Travel }
-import ./trips { Stop, load_of, minutes_of }
+import ./trips { Stop }
 
 // What every trip has to fit.
 pub data Limits { class: Size, capacity: Capacity, minutes: Minutes }
 
+// A joined trip, whose stops are those that lead back from `last`.
+pub data Trip { last: Size, kg: Int, minutes: Int, priority: Int }
+
 // The load in a lane that isn't the end of a trip, which is too much for any join.
 const not_an_end = i32(max_kg + 1)
 
-// The trips, by the places at their ends. `stops[end]` is the trip, turned to finish at `end`.
-type Ends {
-  stops: List<List<Stop>>,
-  kg: List<i32>,
-  whole: List<i32>,  // the trip's minutes, in the direction that it's driven now
-  head: List<i32>,   // from the start of loading until it leaves here, if this end is last
-  tail: List<i32>,   // from arriving here until it's home, if this end is first
-  is_last: List<Bool>,
+// For each place that's the end of a trip, that trip. Times of over a day aren't exact.
+data Tile {
+  kg: [i32; tile],
+  whole: [i16; tile],  // its minutes, in the direction that it's driven now
+  head: [i16; tile],   // from the start of loading until it leaves here, if this end is last
+  tail: [i16; tile],   // from arriving here until it's home, if this end is first
 }
 
-// Each load has to be for a different place, and to fit the limits by itself. Of joins that save
-// the same, the one from the earliest place wins, and then the one to the earliest place.
-pub fn join(problem: Problem, travel: Travel, limits: Limits, loads: [Stop]) -> List<List<Stop>> {
-  var ends = Ends(travel.stride)
-  for stop in loads { ends.add(problem, travel, limits.class, [stop]) }
+// A load. All but the first two fields count only while it's the end of a trip.
+data Node {
+  kg: i32,
+  neighbors: u32,  // the places on either side of it, xored, which gives either from the other
+  other_end: u32,
+  is_last: Bool,
+  finishing_here: Int,  // the trip's minutes, if it's turned to finish at this end
+  priority: Int,
+  best: Best?,  // its best join when it was last scored
+}
 
-  // No join from a place saves more than its bound. A bound goes stale as other trips are joined,
-  // and is only put right when it's the highest, so a join takes a few rows and not all of them.
-  var bounds = List.filled(travel.stride, i32(0)), savings = copy bounds
+// Space for joining, which is used again and again.
+pub type Joiner {
+  tiles: List<Tile>,
+  nodes: List<Node>,
+  in_use: List<u32> = [],  // the tiles that have a load
+  limits: Limits = Limits { class: 0, capacity: 1, minutes: 0 },
+  lightest: Int = 0,
+}
+
+pub fn Joiner.new(problem: Problem) -> Joiner {
+  blank = [i16(0); tile]
+  unused = Tile { kg: [not_an_end; tile], whole: blank, head: blank, tail: blank }
+  Joiner {
+    tiles: List.filled(problem.places.size.ceil_div(tile), unused),
+    nodes: List.filled(problem.places.size, lone_node(0, 0, 0, 0)),
+  }
+}
+
+inline fn lone_node(place: Size, kg: Int, minutes: Int, priority: Int) -> Node {
+  Node {
+    kg: i32(kg),
+    neighbors: 0,
+    other_end: u32(place),
+    is_last: true,
+    finishing_here: minutes,
+    priority,
+    best: Best { lane: depot, saving: i16.max_value() },
+  }
+}
+
+// The loads have to be in the order of their places, and each has to fit the limits by itself. Of
+// joins that save the same, the one from the earliest place wins, and then the one to the earliest
+// place. Returns the trips in the order of their last places.
+pub fn Joiner.join(
+  edit self,
+  problem: Problem,
+  travel: Travel,
+  limits: Limits,
+  loads: [Stop],
+) -> List<Trip> {
+  (@limits, @lightest) = (limits, max_kg)
+  @in_use.clear()
   for stop in loads {
-    bounds[stop.place] = ends.best_from(stop.place, travel, limits, edit savings)?.saving else 0
+    place = problem.places[stop.place]
+    minutes = problem.day.loading + place.unloading + travel.round_trip(limits.class, stop.place)
+    @nodes[stop.place] = lone_node(stop.place, stop.kg, minutes, place.priority)
+    @set_end(problem, travel, stop.place, i32(stop.kg), minutes)
+    @lightest = min(@lightest, stop.kg)
+    if @in_use.last() != u32(stop.place / tile) { @in_use.push(u32(stop.place / tile)) }
   }
 
-  while lanes.best(bounds) is some(highest) {
-    from = highest.lane
-    found = ends.best_from(from, travel, limits, edit savings)
-    bounds[from] = found?.saving else 0
-    if found is some(to) and to.saving == highest.saving {
-      joined = ends.remove(from) + ends.remove(to.lane).reversed()
-      (bounds[from], bounds[to.lane]) = (0, 0)
-      ends.add(problem, travel, limits.class, joined)
-      for end in [joined[0].place, joined[joined.size - 1].place] {
-        bounds[end] = ends.best_from(end, travel, limits, edit savings)?.saving else 0
+  if problem.classes[limits.class].links.is_two_way {
+    @join_mutual_bests(problem, travel, loads)
+  } else {
+    @join_best_first(problem, travel, loads)
+  }
 
-        // Every other trip has a new join, to this end.
-        drives = travel.to(limits.class, end)
-        ends.score(end, ends.tail[end], drives, ends.head, limits, edit savings)
-        raise(edit bounds, savings)
-      }
+  var trips = List<Trip>()
+  for stop in loads {
+    Node { is_last, finishing_here, priority, .. } = @nodes[stop.place]
+    kg = replace(edit @tiles[stop.place / tile].kg[stop.place % tile], not_an_end)
+    if kg != not_an_end and is_last {
+      trips.push(Trip { last: stop.place, kg, minutes: finishing_here, priority })
     }
   }
 
-  loads.filter(stop => ends.is_last[stop.place]).map(stop => copy ends.stops[stop.place])
+  trips
 }
 
-fn Ends.new(lane_count: Size) -> Ends {
-  Ends {
-    stops: List.filled(lane_count, List<Stop>()),
-    kg: List.filled(lane_count, not_an_end),
-    whole: List.filled(lane_count, i32(0)),
-    head: List.filled(lane_count, i32(0)),
-    tail: List.filled(lane_count, i32(0)),
-    is_last: List.filled(lane_count, false),
-  }
-}
-
-fn Ends.add(edit self, problem: Problem, travel: Travel, class: Size, stops: [Stop]) {
-  whole = i32(minutes_of(problem, travel, class, stops))
-  for turned in [stops.reversed(), copy stops] {
-    minutes = minutes_of(problem, travel, class, turned)
-    (first, last) = (turned[0].place, turned[turned.size - 1].place)
-    @kg[last] = i32(load_of(stops))
-    @whole[last] = whole
-    @head[last] = i32(minutes - travel.minutes(class, last, depot))
-    @tail[first] = i32(minutes - problem.day.loading - travel.minutes(class, depot, first))
-    @stops[last] = turned
-  }
-
-  @is_last[stops[stops.size - 1].place] = true
-}
-
-// Takes out the trip that has this end, and returns it turned to finish there.
-fn Ends.remove(edit self, end: Size) -> List<Stop> {
-  stops = replace(edit @stops[end], [])
-  for place in [stops[0].place, end] {
-    @kg[place] = not_an_end
-    @is_last[place] = false
+// The trip has to be from the latest joining.
+pub fn Joiner.stops_of(self, trip: Trip) -> List<Stop> {
+  var stops = List<Stop>(), before: u32 = depot, here = @nodes[trip.last].other_end
+  while here != depot {
+    stops.push(Stop { place: here, kg: @nodes[here].kg })
+    (before, here) = (here, @nodes[here].neighbors ^ before)
   }
 
   stops
 }
 
-fn Ends.best_from(
-  self,
-  end: Size,
-  travel: Travel,
-  limits: Limits,
-  edit savings: [i32],
-) -> lanes.Best? {
-  @score(end, @head[end], travel.from(limits.class, end), @tail, limits, edit savings)
-  lanes.best(savings)
+// With two-way links a join's saving never changes, and a join that doesn't fit never will. So two
+// trips that are each other's best are joined sooner or later, and that may as well be now. Going
+// from any trip to its best, and on to that one's best, leads to such a pair.
+fn Joiner.join_mutual_bests(edit self, problem: Problem, travel: Travel, loads: [Stop]) {
+  var chain = List<Size>()  // an end of each trip
+  for number, stop in loads {
+    if loads.get(number + 1) is some(next) { travel.prefetch_from(@limits.class, next.place) }
+    if @kg(stop.place) != not_an_end { chain.push(stop.place) }
+    while chain.last() is some(end) {
+      if @best_of_trip(travel, end) is some((from, to)) {
+        if chain.size < 2 or not @is_one_trip(to, chain[chain.size - 2]) {
+          chain.push(to)
+          continue
+        }
+
+        // The trips before these lead on as they did. The first is followed until it's finished.
+        chain.truncate(chain.size - 2)
+        if chain.is_empty() { chain.push(@nodes[to].other_end) }
+        @link(problem, travel, min(from, to), max(from, to))
+      } else {
+        _ = chain.pop()
+      }
+    }
+  }
 }
 
-// Scores the joins between `end` and every other place, with 0 for one that doesn't fit. A joined
-// trip takes this end's part, the drive between them and the other end's part. One part is a head
-// and the other a tail. Each is a sum of at most a day's stops, so nothing here wraps.
-simd fn Ends.score(
-  self,
-  end: Size,
-  part: i32,
-  drives: [i16],
-  other_parts: [i32],
-  limits: Limits,
-  edit savings: [i32],
-) {
-  (kg, whole) = (@kg[..], @whole[..])
-  count = savings.size
-  if drives.size != count or other_parts.size != count or kg.size != count or whole.size != count {
-    panic("every row has a lane for each place")
+inline fn Joiner.is_one_trip(self, a: Size, b: Size) -> Bool { a == b or @nodes[a].other_end == b }
+inline fn Joiner.kg(self, end: Size) -> i32 { @tiles[end / tile].kg[end % tile] }
+
+// The ends that the trip's best join links, its own first. An end is scored again only if the join
+// that it had is gone, and was the better of the two.
+simd fn Joiner.best_of_trip(edit self, travel: Travel, end: Size) -> (Size, Size)? {
+  simd512.enable()
+  other_end: Size = @nodes[end].other_end
+  loop {
+    from = if @rank(other_end) < @rank(end) { other_end } else { end }
+    best = try @nodes[from].best
+    if @still_fits(from, best) { return (from, best.lane) }
+    @nodes[from].best = @best_from(travel, from)
+  }
+}
+
+inline fn Joiner.rank(self, end: Size) -> (Int, Int, Int) {
+  best = @nodes[end].best else return (0, 0, 0)
+  (-Int(best.saving), min(end, best.lane), max(end, best.lane))
+}
+
+inline fn Joiner.still_fits(self, end: Size, best: Best) -> Bool {
+  together = @nodes[end].finishing_here + @nodes[best.lane].finishing_here - Int(best.saving)
+  @kg(end) + @kg(best.lane) <= @limits.capacity
+    and together <= @limits.minutes
+    and not @is_one_trip(end, best.lane)
+}
+
+// No join from a place saves more than its bound. A bound goes stale as other trips are joined, and
+// is only put right when it's the highest, so a join takes a few rows and not all of them.
+simd fn Joiner.join_best_first(edit self, problem: Problem, travel: Travel, loads: [Stop]) {
+  simd512.enable()
+  var bounds = List.filled(@tiles.size * tile, i16(0))
+  for stop in loads {
+    bounds[stop.place] = @best_from(travel, stop.place)?.saving else 0
   }
 
-  (room, time_limit, own_whole) = (i32(limits.capacity) - kg[end], i32(limits.minutes), whole[end])
-  var at: Size = 0
-  while at + tile <= count {
-    (drive, other_part) = (load(drives, at), load(other_parts, at))
-    (other_kg, other_whole) = (load(kg, at), load(whole, at))
-    var saving = [i32(0); tile]
-    for k in 0..tile {
-      joined = part +% i32(drive[k]) +% other_part[k]
-      fits = (joined <= time_limit) & (other_kg[k] <= room)
-      saving[k] = if fits { own_whole +% other_whole[k] -% joined } else { 0 }
+  while lanes.best(bounds) is some(highest) {
+    from = highest.lane
+    found = @best_from(travel, from)
+    bounds[from] = found?.saving else 0
+    if found is some(to) and to.saving == highest.saving {
+      ends: [Size; 2] = [@nodes[from].other_end, @nodes[to.lane].other_end]
+      @link(problem, travel, from, to.lane)
+      (bounds[from], bounds[to.lane]) = (0, 0)
+      for end in ends {
+        bounds[end] = @best_from(travel, end)?.saving else 0
+        @raise_for_joins_to(travel, end, edit bounds)
+      }
+    }
+  }
+}
+
+// Makes one trip, which comes to the end `from` and goes on from the end `to`.
+fn Joiner.link(edit self, problem: Problem, travel: Travel, from: Size, to: Size) {
+  (first, last) = (@nodes[from].other_end, @nodes[to].other_end)
+  forward =
+    @nodes[from].finishing_here + @nodes[last].finishing_here - @saved_by(problem, travel, from, to)
+  backward =
+    @nodes[to].finishing_here + @nodes[first].finishing_here - @saved_by(problem, travel, to, from)
+  kg = @kg(from) + @kg(to)
+  priority = min(@nodes[from].priority, @nodes[to].priority)
+  for (inner, beside) in [(from, to), (to, from)] {
+    @nodes[inner].neighbors ^= u32(beside)
+    @tiles[inner / tile].kg[inner % tile] = not_an_end
+  }
+
+  @nodes[first] = Node {
+    ..@nodes[first],
+    other_end: last,
+    is_last: false,
+    finishing_here: backward,
+    priority,
+  }
+
+  @nodes[last] = Node {
+    ..@nodes[last],
+    other_end: first,
+    is_last: true,
+    finishing_here: forward,
+    priority,
+  }
+
+  for end in [first, last] { @set_end(problem, travel, end, kg, forward) }
+}
+
+inline fn Joiner.saved_by(self, problem: Problem, travel: Travel, from: Size, to: Size) -> Int {
+  class = @limits.class
+  problem.day.loading
+    + Int(travel.to(class, depot)[from])
+    + Int(travel.from(class, depot)[to])
+    - travel.minutes(class, from, to)
+}
+
+inline fn Joiner.set_end(
+  edit self,
+  problem: Problem,
+  travel: Travel,
+  end: Size,
+  kg: i32,
+  whole: Int,
+) {
+  class = @limits.class
+  head = @nodes[end].finishing_here - Int(travel.to(class, depot)[end])
+  tail = @nodes[@nodes[end].other_end].finishing_here
+    - problem.day.loading
+    - Int(travel.from(class, depot)[end])
+  edit ends = @tiles[end / tile]
+  k = end % tile
+  (ends.kg[k], ends.whole[k]) = (kg, i16(whole))
+  (ends.head[k], ends.tail[k]) = (i16(min(head, over_a_day)), i16(min(tail, over_a_day)))
+}
+
+// A trip can't be joined to itself, so its ends look too heavy while `score` runs. That's given the
+// kilograms that the trip has room for.
+inline fn Joiner.with_trip_hidden(edit self, end: Size, score: fn(Joiner, i32)) {
+  (kg, ends) = (@kg(end), [end, @nodes[end].other_end])
+  room = i32(@limits.capacity) - kg
+  if room < @lightest { return }
+  for place in ends { @tiles[place / tile].kg[place % tile] = not_an_end }
+  score(self, room)
+  for place in ends { @tiles[place / tile].kg[place % tile] = kg }
+}
+
+// A joined trip takes one trip's head, the drive between them and the other's tail. None of those
+// is more than `no_road`, so nothing here wraps.
+inline fn Joiner.best_from(edit self, travel: Travel, end: Size) -> Best? {
+  (head, whole) = (@tiles[end / tile].head[end % tile], @tiles[end / tile].whole[end % tile])
+  (drives, time_left) = (travel.from(@limits.class, end), i16(@limits.minutes) - head)
+  var found: Best? = none
+  @with_trip_hidden(end, (joiner, room) => {
+    // Each of the 32 columns keeps its best gain, and the first tile that has it.
+    no_gain = head - whole
+    var gains = [no_gain; tile], found_in = [u16(0); tile]
+    tiles = joiner.tiles[..]
+    for number in joiner.in_use {
+      (others, drive, label) = (tiles[number], drives[Int(number) * tile..][..tile], u16(number))
+      for k in 0..tile {
+        rest = drive[k] +% others.tail[k]
+        gain = others.whole[k] -% rest
+        is_better = (others.kg[k] <= room) & (rest <= time_left) & (gain > gains[k])
+        gains[k] = if is_better { gain } else { gains[k] }
+        found_in[k] = if is_better { label } else { found_in[k] }
+      }
     }
 
-    lanes.store(edit savings, at, saving)
-    at += tile
-  }
+    var most = no_gain, first = u16.max_value()
+    for k in 0..tile { most = max(most, gains[k]) }
+    if most == no_gain { return }
+    for k in 0..tile {
+      found_in[k] = if gains[k] == most { found_in[k] } else { u16.max_value() }
+    }
 
-  // A trip can't be joined to itself.
-  savings[end] = 0
-  savings[@stops[end][0].place] = 0
+    for k in 0..tile { first = min(first, found_in[k]) }
+    column = masks.bitmask_x32(k => found_in[k] == first).trailing_zeros()
+    found = Best { lane: Int(first) * tile + column, saving: most - no_gain }
+  })
+
+  found
 }
 
-simd fn raise(edit bounds: [i32], savings: [i32]) {
-  require bounds.size == savings.size
+// Every other trip has a new join, to this end.
+inline fn Joiner.raise_for_joins_to(edit self, travel: Travel, end: Size, edit bounds: [i16]) {
+  (tail, whole) = (@tiles[end / tile].tail[end % tile], @tiles[end / tile].whole[end % tile])
+  (drives, time_limit) = (travel.to(@limits.class, end), i16(@limits.minutes))
+  @with_trip_hidden(end, (joiner, room) => {
+    for number in joiner.in_use {
+      (others, drive) = (joiner.tiles[number], drives[Int(number) * tile..][..tile])
+      edit bound = bounds[Int(number) * tile..][..tile]
+      var savings = [i16(0); tile]
+      for k in 0..tile {
+        joined = others.head[k] +% drive[k] +% tail
+        fits = (others.kg[k] <= room) & (joined <= time_limit)
+        savings[k] = if fits { whole +% others.whole[k] -% joined } else { 0 }
+      }
 
-  for k in 0..bounds.size { bounds[k] = max(bounds[k], savings[k]) }
+      for k in 0..tile { bound[k] = max(bound[k], savings[k]) }
+    }
+  })
 }

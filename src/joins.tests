@@ -3,6 +3,12 @@ import ./problem { Day, Truck }
 import /test/districts
 import /test/plain
 
+fn join(problem: Problem, travel: Travel, limits: Limits, loads: [Stop]) -> List<List<Stop>> {
+  var joiner = Joiner(problem)
+  trips = joiner.join(problem, travel, limits, loads)
+  trips.map(trip => joiner.stops_of(trip))
+}
+
 // Asha and Bori are neighbors, as are Cole and Dara, but Dara to Cole is the quicker way round.
 fn joined(capacity: Capacity, minutes: Minutes) -> List<List<Int>> {
   problem = input.parse(
@@ -27,7 +33,11 @@ test joined {
 }
 
 test "the joins are the plain version's" (seed: u64, size: u8) {
-  problem = districts.awkward(seed, size % 40)
+  expect_plain_joins(districts.awkward(seed, size % 40))
+  expect_plain_joins(districts.road_map(seed, size % 40))
+}
+
+fn expect_plain_joins(problem: Problem) {
   model = plain.Planner(problem)
   Truck { class, capacity, .. } = problem.trucks[0]
   minutes = problem.day.length()

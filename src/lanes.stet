@@ -6,20 +6,6 @@ pub const tile = 32
 
 pub fn padded(size: Size) -> Size { size.round_up(2 * tile) }
 
-pub inline fn load<T: Plain>(row: [T], at: Size) -> [T; tile] {
-  require at + tile <= row.size
-
-  var lanes = [row[at]; tile]
-  for k in 0..tile { lanes[k] = row[at + k] }
-  lanes
-}
-
-pub inline fn store(edit row: [i32], at: Size, lanes: [i32; tile]) {
-  require at + tile <= row.size
-
-  for k in 0..tile { row[at + k] = lanes[k] }
-}
-
 // Part of a table whose rows are `stride` apart.
 pub type Square = [[i16; tile]; tile]
 
@@ -49,13 +35,13 @@ pub inline fn transposed(square: Square) -> Square {
   turned
 }
 
-pub data Best { lane: Size, saving: i32 }
+pub data Best { lane: Size, saving: i16 }
 
 // The first lane with the largest saving, or none if no lane saves anything.
-pub simd fn best(savings: [i32]) -> Best? {
+pub inline fn best(savings: [i16]) -> Best? {
   require savings.size % tile == 0
 
-  var saving: i32 = 0
+  var saving: i16 = 0
   for each in savings { saving = max(saving, each) }
   if saving == 0 { return none }
   var at: Size = 0
@@ -68,7 +54,7 @@ pub simd fn best(savings: [i32]) -> Best? {
   panic("the largest saving is in some lane")
 }
 
-test "finds the first of the largest savings" (values: List<i32>) {
+test "finds the first of the largest savings" (values: List<i16>) {
   var savings = values + values
   savings.grow_to(padded(savings.size), 0)
   largest = values.max() else 0

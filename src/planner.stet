@@ -2,13 +2,13 @@
 import parallel
 import ./exchanges { Board }
 import ./hubs { Hubs }
-import ./joins
+import ./joins { Joiner }
 import ./plan { Plan, Round }
 import ./problem { Minutes, Priority, Problem, Truck }
 import ./shortfalls
 import ./top_ups
 import ./travel { Travel }
-import ./trips { Stop, load_of, minutes_of, priority_of }
+import ./trips { Stop, minutes_of }
 
 // - `is_staged` plans each priority before it looks at the next. Otherwise they share trips from
 //   the start, which is quicker if there are trucks enough for everyone.
@@ -42,7 +42,7 @@ fn shortcomings(problem: Problem, plan: Plan) -> (List<Int>, Int) {
 }
 
 fn plan_by(approach: Approach, problem: Problem, travel: Travel, hubs: Hubs) -> Plan {
-  var plan = Plan(problem), board = Board(problem)
+  var plan = Plan(problem), board = Board(problem), joiner = Joiner(problem)
   kinds = kinds_of_truck(approach, problem)
   stages = priorities(problem)
   for lowest in stages.last_items(if approach.is_staged { stages.size } else { 1 }) {
@@ -50,7 +50,7 @@ fn plan_by(approach: Approach, problem: Problem, travel: Travel, hubs: Hubs) -> 
     loop {
       round_count = plan.numbers.size
       for kind in kinds {
-        while add_rounds(approach, problem, travel, kind, lowest, edit plan) {}
+        while add_rounds(approach, problem, travel, kind, lowest, edit joiner, edit plan) {}
       }
 
       // Topping up splits needs and leaves no room for exchanges, so it's the last resort.
@@ -99,28 +99,28 @@ fn add_rounds(
   travel: Travel,
   kind: [Size],
   lowest: Priority,
+  edit joiner: Joiner,
   edit plan: Plan,
 ) -> Bool {
   Truck { class, capacity, .. } = problem.trucks[kind[0]]
-  time_limit: Minutes = plan.time_left[free_first(kind, plan)]
+  var truck = free_first(kind, plan)
+  time_limit: Minutes = plan.time_left[truck]
   loads = plan.waiting_places(problem, lowest)
     .map(place => Stop { place, kg: min(plan.waiting[place], capacity) })
     .filter(stop => minutes_of(problem, travel, class, [stop]) <= time_limit)
   if loads.is_empty() { return false }
 
   var trips =
-    joins.join(problem, travel, joins.Limits { class, capacity, minutes: time_limit }, loads)
-  trips.sort_by(stops => {
-    minutes = F64(minutes_of(problem, travel, class, stops))
-    merit = if approach.long_first { minutes } else { F64(load_of(stops)) / minutes }
-    (priority_of(problem, stops), -merit)
+    joiner.join(problem, travel, joins.Limits { class, capacity, minutes: time_limit }, loads)
+  trips.sort_by(trip => {
+    merit = if approach.long_first { F64(trip.minutes) } else { F64(trip.kg) / F64(trip.minutes) }
+    (trip.priority, -merit)
   })
 
-  for stops in take trips {
+  for trip in trips {
+    if trip.minutes > plan.time_left[truck] { continue }
+    plan.add_round(problem, travel, Round { truck, stops: joiner.stops_of(trip) })
     truck = free_first(kind, plan)
-    if minutes_of(problem, travel, class, stops) <= plan.time_left[truck] {
-      plan.add_round(problem, travel, Round { truck, stops })
-    }
   }
 
   true

@@ -4,7 +4,7 @@ import parallel
 import ./dense_times
 import ./lanes { padded, tile }
 import ./links { over_a_day }
-import ./problem { Problem }
+import ./problem { Problem, depot }
 import ./sparse_times
 import ./time_rows { Shape }
 
@@ -56,6 +56,11 @@ pub inline fn Travel.through(self, class: Size, before: Size, place: Size, after
   Int(@times[inward + place * @stride + before]) + Int(@times[outward + place * @stride + after])
 }
 
+// The drives from the depot and back.
+pub inline fn Travel.round_trip(self, class: Size, place: Size) -> Int {
+  Int(@from(class, depot)[place]) + Int(@to(class, depot)[place])
+}
+
 // These ask for the memory that `through` will read, and the same times in the outer places' rows.
 pub inline fn Travel.prefetch_through(self, class: Size, before: Size, place: Size, after: Size) {
   Sides { outward, inward } = @sides[class]
@@ -67,6 +72,11 @@ pub inline fn Travel.prefetch_around(self, class: Size, before: Size, place: Siz
   Sides { outward, inward } = @sides[class]
   @times.prefetch(outward + before * @stride + place)
   @times.prefetch(inward + after * @stride + place)
+}
+
+pub inline fn Travel.prefetch_from(self, class: Size, place: Size) {
+  row = @from(class, place)
+  for at in 0..min(row.size, 8 * tile) by tile { row.prefetch(at) }
 }
 
 // Whether some quickest way from `from` to `to` runs through `place`.
