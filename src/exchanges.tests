@@ -1,3 +1,4 @@
+import ./demand { Demand }
 import ./input
 import ./plan { Round }
 import ./problem { Day }
@@ -14,7 +15,7 @@ fn improved(trucks: Str, rounds: [List<Size>], deadline: Int = 600) -> List<List
   )
 
   travel = Travel(problem)
-  var plan = Plan(problem)
+  var plan = Plan(problem, Demand(problem))
   for truck, places in rounds {
     plan.add_round(problem, travel, Round {
       truck,
@@ -22,10 +23,10 @@ fn improved(trucks: Str, rounds: [List<Size>], deadline: Int = 600) -> List<List
     })
   }
 
-  waiting = copy plan.waiting
+  waiting = copy plan.demand.waiting
   var board = Board(problem)
   board.improve(problem, travel, Hubs(problem, travel), edit plan)
-  expect plan.waiting == waiting
+  expect plan.demand.waiting == waiting
   plan.rounds().map(round => round.stops.map(stop => Int(stop.place)).sorted())
 }
 

@@ -284,10 +284,10 @@ inline fn Joiner.best_from(edit self, travel: Travel, end: Size) -> Best? {
       (others, drive, label) = (tiles[number], drives[Int(number) * tile..][..tile], u16(number))
       for k in 0..tile {
         rest = drive[k] +% others.tail[k]
-        gain = others.whole[k] -% rest
-        is_better = (others.kg[k] <= room) & (rest <= time_left) & (gain > gains[k])
-        gains[k] = if is_better { gain } else { gains[k] }
-        found_in[k] = if is_better { label } else { found_in[k] }
+        fits = (others.kg[k] <= room) & (rest <= time_left)
+        gain = if fits { others.whole[k] -% rest } else { no_gain }
+        found_in[k] = if gain > gains[k] { label } else { found_in[k] }
+        gains[k] = max(gains[k], gain)
       }
     }
 

@@ -1,5 +1,6 @@
 // The rounds that are planned so far, and the time and needs that they leave.
-import ./problem { Kg, Priority, Problem }
+import ./demand { Demand }
+import ./problem { Problem }
 import ./travel { Travel }
 import ./trips { Stop, in_passing_order, minutes_of }
 
@@ -11,23 +12,23 @@ pub data Spot { round: Size, position: Size }
 
 // Rounds are numbered as they're added, and keep their numbers when others are dropped.
 pub type Plan {
-  pub readonly by_number: List<Round>,  // a round that was dropped has no stops
-  minutes: List<Int>,  // for each number
-  pub readonly numbers: List<Size>,  // those that weren't dropped, in order
+  pub readonly by_number: List<Round>,        // a round that was dropped has no stops
+  minutes: List<Int>,                         // for each number
+  pub readonly numbers: List<Size>,           // those that weren't dropped, in order
   pub readonly numbers_of: List<List<Size>>,  // the same, for each truck
-  pub readonly waiting: List<Kg>,  // for each place
-  pub readonly time_left: List<Int>,  // for each truck
-  pub readonly version: Int,  // counts the changes
+  pub readonly demand: Demand,
+  pub readonly time_left: List<Int>,   // for each truck
+  pub readonly version: Int,           // counts the changes
   pub readonly changed_in: List<Int>,  // for each truck, the last version that changed its rounds
 }
 
-pub fn Plan.new(problem: Problem) -> Plan {
+pub fn Plan.new(problem: Problem, take demand: Demand) -> Plan {
   Plan {
     by_number: [],
     minutes: [],
     numbers: [],
     numbers_of: List.filled(problem.trucks.size, List<Size>()),
-    waiting: problem.places.map(place => place.need),
+    demand,
     time_left: List.filled(problem.trucks.size, problem.day.length()),
     version: 0,
     changed_in: List.filled(problem.trucks.size, 0),
@@ -36,9 +37,13 @@ pub fn Plan.new(problem: Problem) -> Plan {
 
 pub fn Plan.rounds(self) -> List<Round> { @numbers.map(number => copy @by_number[number]) }
 
+pub fn Plan.admit(edit self, problem: Problem, rank_count: Size) {
+  @demand.admit(problem, rank_count)
+}
+
 pub fn Plan.add_round(edit self, problem: Problem, travel: Travel, take round: Round) {
   number = @by_number.size
-  for stop in round.stops { @waiting[stop.place] -= stop.kg }
+  for stop in round.stops { @demand.deliver(problem, stop.place, stop.kg) }
   @numbers.push(number)
   @numbers_of[round.truck].push(number)
   @by_number.push(round)
@@ -54,7 +59,10 @@ pub fn Plan.replace_rounds(
   take trips: List<List<Stop>>,
 ) {
   while @numbers_of[truck].last() is some(number) {
-    for stop in replace(edit @by_number[number].stops, []) { @waiting[stop.place] += stop.kg }
+    for stop in replace(edit @by_number[number].stops, []) {
+      @demand.deliver(problem, stop.place, -stop.kg)
+    }
+
     @retime(problem, travel, number)
   }
 
@@ -71,7 +79,7 @@ pub fn Plan.put_in_passing_order(edit self, problem: Problem, travel: Travel) {
 }
 
 pub fn Plan.add_stop(edit self, problem: Problem, travel: Travel, at: Spot, stop: Stop) {
-  @waiting[stop.place] -= stop.kg
+  @demand.deliver(problem, stop.place, stop.kg)
   @by_number[at.round].stops.insert(at.position, stop)
   fold(edit @by_number[at.round].stops, stop.place)
   @retime(problem, travel, at.round)
@@ -118,14 +126,4 @@ fn Plan.retime(edit self, problem: Problem, travel: Travel, number: Size) {
   @time_left[truck] += replace(edit @minutes[number], minutes) - minutes
   @version += 1
   @changed_in[truck] = @version
-}
-
-// The places that still need something, leaving out those that are less urgent than `lowest`.
-pub fn Plan.waiting_places(self, problem: Problem, lowest: Priority) -> List<Size> {
-  var places = List<Size>()
-  for place, kg in @waiting {
-    if kg > 0 and problem.places[place].priority <= lowest { places.push(place) }
-  }
-
-  places
 }

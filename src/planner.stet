@@ -1,14 +1,16 @@
 // Chooses the rounds. It plans the day in a few ways, and keeps the plan that leaves least unmet.
 import parallel
+import ./calls
+import ./demand { Demand }
 import ./exchanges { Board }
 import ./hubs { Hubs }
 import ./joins { Joiner }
 import ./plan { Plan, Round }
-import ./problem { Minutes, Priority, Problem, Truck }
+import ./problem { Minutes, Problem, Truck }
 import ./shortfalls
 import ./top_ups
 import ./travel { Travel }
-import ./trips { Stop, minutes_of }
+import ./trips { Stop }
 
 // - `is_staged` plans each priority before it looks at the next. Otherwise they share trips from
 //   the start, which is quicker if there are trucks enough for everyone.
@@ -24,45 +26,48 @@ table Approach      | is_staged: Bool | small_first: Bool | long_first: Bool {
 
 // Of equally good plans, the earlier approach's is kept. Its stops are in their printed order.
 pub fn plan(problem: Problem, travel: Travel) -> Plan {
-  hubs = Hubs(problem, travel)
-  plans = parallel.map(Approach.all, approach => plan_by(approach, problem, travel, hubs))
-  plans.min_by(plan => shortcomings(problem, plan)) else panic("there's an approach")
+  (hubs, needs) = (Hubs(problem, travel), Demand(problem))
+  var plans =
+    parallel.map(Approach.all, approach => plan_by(approach, problem, travel, hubs, needs))
+  best = plans.find_min_by(plan => shortcomings(problem, plan)) else panic("there's an approach")
+  plans.swap_remove(best)
 }
 
 // The unmet kilograms at each priority, most urgent first, and then the minutes that are worked.
 fn shortcomings(problem: Problem, plan: Plan) -> (List<Int>, Int) {
-  var unmet = Map.of(priorities(problem), priority => (priority, 0))
-  for number, place in problem.places {
-    if place.need > 0 {
-      unmet.get_or_insert(place.priority, 0) += plan.waiting[number]
-    }
-  }
-
-  (unmet.values(), plan.time_left.sum(left => problem.day.length() - left))
+  (plan.demand.unmet(), plan.time_left.sum(left => problem.day.length() - left))
 }
 
-fn plan_by(approach: Approach, problem: Problem, travel: Travel, hubs: Hubs) -> Plan {
-  var plan = Plan(problem), board = Board(problem), joiner = Joiner(problem)
+fn plan_by(
+  approach: Approach,
+  problem: Problem,
+  travel: Travel,
+  hubs: Hubs,
+  needs: Demand,
+) -> Plan {
+  var plan = Plan(problem, needs), board = Board(problem), joiner = Joiner(problem)
   kinds = kinds_of_truck(approach, problem)
-  stages = priorities(problem)
-  for lowest in stages.last_items(if approach.is_staged { stages.size } else { 1 }) {
+  last_stage = needs.rank_count()
+  for stage in 1..=last_stage {
+    if stage < last_stage and not approach.is_staged { continue }
+    plan.admit(problem, stage)
+
     // Exchanges save time, which may be enough to deliver more.
     loop {
       round_count = plan.numbers.size
       for kind in kinds {
-        while add_rounds(approach, problem, travel, kind, lowest, edit joiner, edit plan) {}
+        while add_rounds(approach, problem, travel, kind, edit joiner, edit plan) {}
       }
 
       // Topping up splits needs and leaves no room for exchanges, so it's the last resort.
-      has_added =
-        plan.numbers.size > round_count or top_ups.top_up(problem, travel, lowest, edit plan)
+      has_added = plan.numbers.size > round_count or top_ups.top_up(problem, travel, edit plan)
       if not has_added { break }
       board.improve(problem, travel, hubs, edit plan)
     }
 
     // The first stage needs this too, or the most urgent could get less than they would alone.
-    if lowest == stages[0] or lowest == stages[stages.size - 1] {
-      while shortfalls.make_up(problem, travel, lowest, edit plan) {
+    if stage == 1 or stage == last_stage {
+      while shortfalls.make_up(problem, travel, edit plan) {
         board.improve(problem, travel, hubs, edit plan)
       }
     }
@@ -70,14 +75,6 @@ fn plan_by(approach: Approach, problem: Problem, travel: Travel, hubs: Hubs) -> 
 
   plan.put_in_passing_order(problem, travel)
   plan
-}
-
-// The priorities of the villages that need anything, most urgent first.
-fn priorities(problem: Problem) -> List<Priority> {
-  var priorities = problem.places.filter(place => place.need > 0).map(place => place.priority)
-  priorities.sort()
-  priorities.dedup()
-  priorities
 }
 
 // Groups the trucks that have the same class and capacity, in the order in which they choose trips.
@@ -98,16 +95,19 @@ fn add_rounds(
   problem: Problem,
   travel: Travel,
   kind: [Size],
-  lowest: Priority,
   edit joiner: Joiner,
   edit plan: Plan,
 ) -> Bool {
   Truck { class, capacity, .. } = problem.trucks[kind[0]]
   var truck = free_first(kind, plan)
   time_limit: Minutes = plan.time_left[truck]
-  loads = plan.waiting_places(problem, lowest)
-    .map(place => Stop { place, kg: min(plan.waiting[place], capacity) })
-    .filter(stop => minutes_of(problem, travel, class, [stop]) <= time_limit)
+  loads = calls.places_within(
+    travel,
+    class,
+    [],
+    time_limit - problem.day.loading,
+    plan.demand.unloading,
+  ).map(place => Stop { place, kg: min(plan.demand.waiting[place], capacity) })
   if loads.is_empty() { return false }
 
   var trips =

@@ -63,7 +63,7 @@ test "every plan passes the check" (seed: u64, size: u8) {
   travel = Travel(problem)
   chosen = plan(problem, travel)
   approved = schedule.approve(problem, timetable.sheets(problem, travel, chosen.rounds()))
-  expect approved.unmet == chosen.waiting.map(kg => Int(kg))
+  expect approved.unmet == chosen.demand.waiting.map(kg => Int(kg))
 }
 
 test "less urgent needs never take from the most urgent" (seed: u64, size: u8) {
@@ -77,7 +77,8 @@ test "the most urgent get their last call before the less urgent are planned" {
 }
 
 fn expect_no_loss_to_most_urgent(problem: Problem) {
-  top = priorities(problem).first() else return
+  top = problem.places.filter(place => place.need > 0).map(place => place.priority).min()
+    else return
   var urgent_only = copy problem
   for edit place in urgent_only.places {
     if place.priority != top { place.need = 0 }
@@ -85,11 +86,11 @@ fn expect_no_loss_to_most_urgent(problem: Problem) {
 
   travel = Travel(problem)
   var unmet = 0
-  for place, kg in plan(problem, travel).waiting {
+  for place, kg in plan(problem, travel).demand.waiting {
     if problem.places[place].priority == top { unmet += kg }
   }
 
-  expect unmet <= plan(urgent_only, travel).waiting.sum()
+  expect unmet <= plan(urgent_only, travel).demand.waiting.sum()
 }
 
 test "no village is left short while a truck's sheet could take more" (seed: u64, size: u8) {

@@ -1,10 +1,10 @@
 // Why a need is unmet, once the planner has found nothing more to deliver.
+import ./calls
+import ./demand { not_wanted }
 import ./links { no_road }
-import ./plan { Plan }
+import ./plan { Plan, Round }
 import ./problem { Problem, depot }
-import ./top_ups { Detours }
 import ./travel { Travel }
-import ./trips { Stop, minutes_of }
 
 // The first that applies is the one that's given.
 pub table Reason | words: Str {
@@ -18,44 +18,56 @@ pub table Reason | words: Str {
 
 // Returns a reason for each place that's still waiting, and none for the others.
 pub fn explain(problem: Problem, travel: Travel, plan: Plan) -> List<Reason?> {
-  var could_be_called_at = List.filled(problem.places.size, false)
-  for round in plan.rounds() {
-    detours = Detours(problem, travel, problem.trucks[round.truck].class, round.stops)
-    for place, edit could in could_be_called_at {
-      if detours.minutes[place] <= plan.time_left[round.truck] { could = true }
+  // A village is struck from `unloading` once some round is found to have time to call there.
+  var unloading = copy plan.demand.unloading
+  for number in plan.numbers {
+    Round { truck, stops } = plan.by_number[number]
+    for stop in stops { unloading[stop.place] = not_wanted }
+    class = problem.trucks[truck].class
+    for place in calls.places_within(travel, class, stops, plan.time_left[truck], unloading) {
+      unloading[place] = not_wanted
     }
   }
 
+  var most_left = List<Int?>.filled(problem.classes.size, none)
+  for number, truck in problem.trucks {
+    most_left[truck.class] = max(most_left[truck.class] else 0, plan.time_left[number])
+  }
+
   List.filled_by(problem.places.size, place => {
-    if plan.waiting[place] == 0 { return none }
-    reason(problem, travel, plan, place, could_be_called_at[place])
+    if plan.demand.waiting[place] == 0 { return none }
+    reason(problem, travel, most_left, place, could_be_called_at: unloading[place] == not_wanted)
   })
 }
 
+// `most_left` has the most time that a truck of each class has left, if there is such a truck.
 fn reason(
   problem: Problem,
   travel: Travel,
-  plan: Plan,
+  most_left: [Int?],
   place: Size,
   could_be_called_at: Bool,
 ) -> Reason {
   if problem.trucks.is_empty() { return :no_trucks }
 
-  var trip_minutes = List<Int>(), spare_minutes = List<Int>()
-  for number, truck in problem.trucks {
-    if has_road(travel, truck.class, place) {
-      trip_minutes.push(minutes_of(problem, travel, truck.class, [Stop { place, kg: 0 }]))
+  var least_driving: Int? = none, most_spare = 0
+  for class, time_left in most_left {
+    left = time_left else continue
+    if has_road(travel, class, place) {
+      driving = travel.round_trip(class, place)
+      least_driving = min(least_driving else driving, driving)
     } else {
-      spare_minutes.push(plan.time_left[number])
+      most_spare = max(most_spare, left)
     }
   }
 
-  quickest = trip_minutes.min() else return :no_road
+  driving = least_driving else return :no_road
+  quickest = problem.day.loading + driving + problem.places[place].unloading
   if quickest > problem.day.length() { return :too_far }
-  if spare_minutes.any(spare => spare >= quickest) { return :closed_links }
+  if most_spare >= quickest { return :closed_links }
   if could_be_called_at { :load } else { :daylight }
 }
 
 fn has_road(travel: Travel, class: Size, place: Size) -> Bool {
-  travel.minutes(class, depot, place) != no_road and travel.minutes(class, place, depot) != no_road
+  travel.minutes(class, depot, place) != no_road and travel.to(class, depot)[place] != no_road
 }

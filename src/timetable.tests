@@ -1,3 +1,4 @@
+import ./demand { Demand }
 import ./input
 import ./plan { Plan }
 import ./planner
@@ -14,7 +15,7 @@ fn journeys(rounds: [Round]) -> List<Journey> {
   )
 
   travel = Travel(problem)
-  var plan = Plan(problem)
+  var plan = Plan(problem, Demand(problem))
   for round in rounds { plan.add_round(problem, travel, round) }
   plan.put_in_passing_order(problem, travel)
   sheets(problem, travel, plan.rounds())[0]

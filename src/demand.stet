@@ -1,0 +1,67 @@
+// What the villages are still waiting for.
+import ./lanes { padded }
+import ./problem { Kg, Problem }
+
+// Stands for the unloading at a village that isn't wanted, and is too long for any day.
+pub const not_wanted = 8000
+
+// A village is wanted while it's waiting for something, once its rank has been admitted. Ranks
+// number the priorities of the villages that need anything, from 0 for the most urgent.
+pub type Demand {
+  pub readonly waiting: List<Kg>,      // for each place
+  pub readonly ranks: List<i32>,       // a lane for each place
+  pub readonly unloading: List<i16>,   // a lane for each place, which is `not_wanted` if it isn't
+  pub readonly wanted_at: List<Size>,  // for each rank, the number of villages that are wanted
+  pub readonly admitted: Size,         // the number of ranks
+}
+
+pub fn Demand.new(problem: Problem) -> Demand {
+  var needy = List.filled_by(problem.places.size, place => place)
+  needy.retain(place => problem.places[place].need > 0)
+  needy.sort_by_int(place => problem.places[place].priority)
+  groups = needy.chunks_by(place => problem.places[place].priority)
+  var ranks = List.filled(padded(problem.places.size), i32(0))
+  for rank, group in groups {
+    for place in group { ranks[place] = i32(rank) }
+  }
+
+  Demand {
+    waiting: problem.places.map(place => place.need),
+    ranks,
+    unloading: List.filled(ranks.size, i16(not_wanted)),
+    wanted_at: List.filled(groups.size, 0),
+    admitted: 0,
+  }
+}
+
+pub fn Demand.rank_count(self) -> Size { @wanted_at.size }
+pub inline fn Demand.is_wanted(self, place: Size) -> Bool { @unloading[place] != not_wanted }
+
+// Admits the ranks below `count`.
+pub fn Demand.admit(edit self, problem: Problem, count: Size) {
+  before = replace(edit @admitted, count)
+  for place, rank in @ranks[..@waiting.size] {
+    if before <= rank < count and @waiting[place] > 0 {
+      @unloading[place] = i16(problem.places[place].unloading)
+      @wanted_at[rank] += 1
+    }
+  }
+}
+
+// `kg` is less than 0 for a drop that's taken back.
+pub inline fn Demand.deliver(edit self, problem: Problem, place: Size, kg: Int) {
+  @waiting[place] -= kg
+  is_wanted = @waiting[place] > 0 and @ranks[place] < @admitted
+  @wanted_at[@ranks[place]] += Int(is_wanted) - Int(@is_wanted(place))
+  @unloading[place] = i16(if is_wanted { problem.places[place].unloading } else { not_wanted })
+}
+
+// For each rank, the kilograms that are unmet.
+pub fn Demand.unmet(self) -> List<Int> {
+  var unmet = List.filled(@rank_count(), 0)
+  for place, kg in @waiting {
+    if kg > 0 { unmet[@ranks[place]] += kg }
+  }
+
+  unmet
+}
