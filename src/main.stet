@@ -41,7 +41,7 @@ fn read_problem(options: Options) -> Problem {
   )
 }
 
-fn plan_the_day(problem: Problem) -> Text {
+fn plan_the_day(problem: Problem) -> List<List<u8>> {
   travel = Travel(problem)
   plan = planner.plan(problem, travel)
   sheets = timetable.sheets(problem, travel, plan.rounds())
@@ -49,7 +49,7 @@ fn plan_the_day(problem: Problem) -> Text {
     panic("the planner has a bug, and its rounds were refused: {breach}")
   }
 
-  report.text(problem, approved, reasons.explain(problem, travel, plan))
+  report.pieces(problem, approved, reasons.explain(problem, travel, plan))
 }
 
 fn report_error(exit_code: u8, message: Str) -> u8 {
@@ -66,7 +66,7 @@ fn main() -> u8 {
   }
 
   output = plan_the_day(problem)
-  io.with_stdout(add => add(output)) catch e {
+  io.with_stdout(add => for piece in output { add(piece) }) catch e {
     return report_error(3, "the output is incomplete: {e}")
   }
 

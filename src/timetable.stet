@@ -1,4 +1,5 @@
 // Spells a plan out as the links to drive and the times to drive them.
+import parallel
 import ./plan { Round }
 import ./problem { Problem, depot }
 import ./schedule { Journey, Leg }
@@ -7,13 +8,17 @@ import ./trips { Stop, priority_of }
 
 // Returns each truck's journeys. A truck makes its most urgent rounds first, with no pauses.
 pub fn sheets(problem: Problem, travel: Travel, rounds: [Round]) -> List<List<Journey>> {
-  var sheets = List.filled(problem.trucks.size, List<Journey>())
-  for round in rounds.sorted_by(round => priority_of(problem, round.stops)) {
-    loads_at = sheets[round.truck].last()?.legs.last()?.arrives else problem.day.start
-    sheets[round.truck].push(journey(problem, travel, round, loads_at))
-  }
+  var numbers_of = List.filled(problem.trucks.size, List<Size>())
+  for number, round in rounds { numbers_of[round.truck].push(number) }
+  parallel.map(numbers_of, numbers => {
+    var sheet = List<Journey>()
+    for number in numbers.sorted_by(number => priority_of(problem, rounds[number].stops)) {
+      loads_at = sheet.last()?.legs.last()?.arrives else problem.day.start
+      sheet.push(journey(problem, travel, rounds[number], loads_at))
+    }
 
-  sheets
+    sheet
+  })
 }
 
 // The drops keep the round's order, since that's the order by which needs and reasons were judged.
