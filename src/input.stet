@@ -1,6 +1,7 @@
 // Reads the planners' three CSV files. Anything doubtful is refused, and never guessed at.
 import csv
-import ./links { Batch, Pairs, Run, no_road, over_a_day }
+import ./link_scan { Layout, Names }
+import ./links { Batch, Pairs, Run }
 import ./problem { Class, Day, Place, Problem, Truck, depot, max_kg, minutes_per_day }
 
 pub data BadInput { file: Text, line: Int, message: Text }
@@ -8,10 +9,13 @@ pub data BadInput { file: Text, line: Int, message: Text }
 pub fn parse(villages: Str, trucks: Str, link_text: Str, day: Day) -> Problem {
   places = parse_places(villages)
   (fleet, class_names) = parse_trucks(trucks)
-  Problem { places, classes: parse_links(link_text, places, class_names), trucks: fleet, day }
+  names = Names(places)
+  classes = scan_links(link_text, names, places.size, class_names, piece_size)
+    else parse_links(link_text, names, places, class_names)
+  Problem { places, classes, trucks: fleet, day }
 }
 
-fn parse_places(text: Str) -> List<Place> {
+pub fn parse_places(text: Str) -> List<Place> {
   var rows = Rows("villages.csv", text)
   name_column = rows.column("village")
   need_column = rows.column("need_kg")
@@ -35,7 +39,7 @@ fn parse_places(text: Str) -> List<Place> {
 }
 
 // Returns the trucks, and the names of their classes.
-fn parse_trucks(text: Str) -> (List<Truck>, List<Text>) {
+pub fn parse_trucks(text: Str) -> (List<Truck>, List<Text>) {
   var rows = Rows("trucks.csv", text)
   name_column = rows.column("truck")
   driver_column = rows.column("driver")
@@ -56,17 +60,63 @@ fn parse_trucks(text: Str) -> (List<Truck>, List<Text>) {
   (trucks, classes.keys())
 }
 
-fn parse_links(text: Str, places: [Place], class_names: [Text]) -> List<Class> {
+// How much of links.csv is scanned at a time.
+pub const piece_size = 32 * 1024
+
+fn scan_links(
+  text: [u8],
+  names: Names,
+  place_count: Size,
+  class_names: [Text],
+  piece_bytes: Size,
+) -> List<Class>? {
+  layout = try layout_of(text, class_names)
+  batch = try link_scan.scan(
+    layout,
+    names,
+    text.size,
+    layout.start,
+    text.size,
+    piece_bytes,
+    (at, edit buffer) => { buffer.copy_from(text[at..at + buffer.size]) },
+  )
+
+  classes_of(place_count, class_names, [batch])
+}
+
+// Returns none unless the first line of `opening` is a good header for links.csv.
+pub fn layout_of(opening: [u8], class_names: [Text]) -> Layout? {
+  header = try opening[..(try opening.find('\n')) + 1].utf8()
+  {
+    rows = Rows("links.csv", header)
+    Layout {
+      start: header.size,
+      ending: if header.ends_with("\r\n") { "\r\n" } else { "\n" },
+      columns: rows.reader.names.size,
+      from: rows.column("from"),
+      to: rows.column("to"),
+      classes: class_names.map(name => rows.column(name)),
+    }
+  } catch _ {
+    return none
+  }
+}
+
+// Returns none if a link is listed twice.
+pub fn classes_of(place_count: Size, class_names: [Text], batches: [Batch]) -> List<Class>? {
+  var all = try links.from_rows(place_count, class_names.size, batches)
+  class_names.map(name => Class { name, links: all.remove(0) })
+}
+
+fn parse_links(text: Str, names: Names, places: [Place], class_names: [Text]) -> List<Class> {
   var rows = Rows("links.csv", text)
   from_column = rows.column("from")
   to_column = rows.column("to")
   class_columns = class_names.map(name => rows.column(name))
-  var numbers = Map<Text, Size>()
-  for number, place in places { numbers[place.name] = number }
   var batch = Batch(class_names.size), listed = Pairs(places.size)
   while rows.next() {
-    from = u32(rows.place(from_column, numbers))
-    to = u32(rows.place(to_column, numbers))
+    from = rows.place(from_column, names)
+    to = rows.place(to_column, names)
     if not listed.add(Run { from, to, count: 1 }) {
       fail rows.bad("the link from {places[from].name} to {places[to].name} is listed twice")
     }
@@ -75,8 +125,7 @@ fn parse_links(text: Str, places: [Place], class_names: [Text]) -> List<Class> {
     for class, column in class_columns { batch.minutes[class].push(rows.link_minutes(column)) }
   }
 
-  var all = links.from_rows(places.size, class_names.size, [batch]) else panic("none is repeated")
-  class_names.map(name => Class { name, links: all.remove(0) })
+  classes_of(places.size, class_names, [batch]) else panic("no link is listed twice")
 }
 
 // A CSV file whose failures name the file and the line.
@@ -130,16 +179,12 @@ fn Rows.number(self, column: Size, low: Int, high: Int) -> Int {
   fail @bad("{@heading(column)} must be a whole number from {range}")
 }
 
-fn Rows.place(self, column: Size, numbers: Map<Text, Size>) -> Size {
-  numbers.get(@cell(column))
+fn Rows.place(self, column: Size, names: Names) -> u32 {
+  names.find(@cell(column))
     else fail @bad("\"{@cell(column)}\" is neither depot nor a village in villages.csv")
 }
 
 fn Rows.link_minutes(self, column: Size) -> i16 {
-  if @cell(column).equals_no_case_ascii("closed") { return no_road }
-  if @cell(column).to_int() is some(number) and u16.of(number) is some(minutes) {
-    return i16(min(minutes, over_a_day))
-  }
-
-  fail @bad("{@heading(column)} must be closed, or whole minutes from 0 to 65,535")
+  link_scan.minutes_in(@cell(column))
+    else fail @bad("{@heading(column)} must be closed, or whole minutes from 0 to 65,535")
 }

@@ -43,6 +43,20 @@ pub inline fn Batch.add_row(edit self, from: u32, to: u32) {
   }
 }
 
+pub inline fn Batch.add_rows(edit self, froms: [u32], tos: [u32]) {
+  require froms.size == tos.size
+
+  var first: Size = 0
+  for row in 1..=froms.size {
+    if row < froms.size and froms[row] == froms[row - 1] and tos[row] == tos[row - 1] +% 1 {
+      continue
+    }
+
+    @runs.push(Run { from: froms[first], to: tos[first], count: u32(row - first) })
+    first = row
+  }
+}
+
 // Returns each class's links, or none if a link is listed twice. A row serves both directions,
 // unless the way back has a row of its own.
 pub fn from_rows(place_count: Size, class_count: Size, batches: [Batch]) -> List<Links>? {

@@ -3,6 +3,7 @@ import cli
 import io
 import system
 import ./clock { ClockTime }
+import ./folder
 import ./input
 import ./planner
 import ./problem { Day, Minutes, Problem }
@@ -28,17 +29,11 @@ Options is cli.Cli {
 }
 
 fn read_problem(options: Options) -> Problem {
-  folder = options.folder.path()
-  input.parse(
-    io.read_text("{folder}/villages.csv"),
-    io.read_text("{folder}/trucks.csv"),
-    io.read_text("{folder}/links.csv"),
-    Day {
-      start: options.start.minutes,
-      deadline: options.deadline.minutes,
-      loading: options.loading,
-    },
-  )
+  folder.read(options.folder.path(), Day {
+    start: options.start.minutes,
+    deadline: options.deadline.minutes,
+    loading: options.loading,
+  })
 }
 
 fn plan_the_day(problem: Problem) -> List<List<u8>> {

@@ -115,13 +115,34 @@ def audit(folder, output):
     return expected[2]
 
 
+def plan(folder):
+    command = [os.environ["PROGRAM"], folder, "--start", "06:00", "--deadline", "18:00"]
+    done = subprocess.run(command, capture_output=True, text=True)
+    return done.returncode, done.stdout, done.stderr
+
+
 def run(folder, **shape):
     make_district(folder, villages=900, **shape)
-    command = [os.environ["PROGRAM"], folder, "--start", "06:00", "--deadline", "18:00"]
     began = time.monotonic()
-    output = subprocess.run(command, check=True, capture_output=True, text=True).stdout
+    code, output, errors = plan(folder)
     print(f"{folder}: {time.monotonic() - began:.2f} s")
+    assert code == 0, errors
     return audit(folder, output)
+
+
+def check_last_row(folder):
+    """A large links.csv is scanned in parts. A quote or a mistake sends it to the general reader."""
+    with open(f"{folder}/links.csv", "rb") as file:
+        lines = file.readlines()
+
+    def plan_with(last_row):
+        with open(f"{folder}/links.csv", "wb") as file:
+            file.writelines(lines[:-1] + [last_row])
+        return plan(folder)
+
+    assert plan_with(lines[-1]) == plan_with(b'"' + lines[-1].replace(b",", b'",', 1))
+    repeated = f"convoy: links.csv, line {len(lines)}: the link from depot to V0 is listed twice\n"
+    assert plan_with(lines[1]) == (2, "", repeated)
 
 
 if __name__ == "__main__":
@@ -129,3 +150,4 @@ if __name__ == "__main__":
     assert run("too-few-trucks", trucks=30, neighbors=8) > 0
     assert run("ranked-one-by-one", trucks=45, neighbors=8, priorities=10**6) > 0
     assert run("every-pair-listed", trucks=45, neighbors=900) > 0
+    check_last_row("every-pair-listed")
