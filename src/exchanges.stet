@@ -2,48 +2,27 @@
 // against every position in every round, and makes the exchange that saves the most time.
 import hint
 import cpu/simd512
+import ./board { Board, Drives, Pair }
 import ./hubs { Hubs }
 import ./plan { Plan, Round, Spot }
 import ./problem { Problem, depot }
-import ./sieve { Finds, Lane, Sieve }
+import ./sieve { Finds, Lane }
 import ./travel { Travel }
-import ./trips { load_of }
 
-// The plan, with a lane for each stop and one for each return to the depot. A stop can be moved to
-// just before any lane's place. It's kept from one search to the next, and catches up with the
-// plan.
-pub type Board {
-  sieve: Sieve,
-  slots_of: List<List<u32>>,  // for each truck, where the sieve has its lanes, in order
-  first_of: List<Size>,       // for each round, where its lanes begin among its truck's
-  scored_in: List<Int>,       // for each slot, the plan's version when it last had no exchange
-  version: Int,
-}
+// A stop that has been found to have no exchange is only scored against lanes that are new since.
+pub fn improve(problem: Problem, travel: Travel, hubs: Hubs, edit board: Board, edit plan: Plan) {
+  board.catch_up(problem, travel, hubs, plan)
+  var cursor = Cursor {}, batch = Batch { found_moves: Finds(), found_swaps: Finds() }
+  while batch.score(travel, hubs, board, plan, edit cursor) is some(best) {
+    for turn in batch.turns.first_items(best.turn) { board.scored_in[turn.slot] = plan.version }
+    if best.saving == 0 {
+      batch.turns.remove_range(0, batch.scored)
+      continue
+    }
 
-pub fn Board.new(problem: Problem) -> Board {
-  Board {
-    sieve: Sieve(problem),
-    slots_of: List.filled(problem.trucks.size, List<u32>()),
-    first_of: [],
-    scored_in: [],
-    version: 0,
-  }
-}
-
-// An exchange's score depends only on its two trucks. So once a stop has been found to have no
-// exchange, it's only scored against trucks that have changed since, until its own truck changes.
-pub fn Board.improve(edit self, problem: Problem, travel: Travel, hubs: Hubs, edit plan: Plan) {
-  @first_of.grow_to(plan.by_number.size, 0)
-  for truck, version in plan.changed_in {
-    if version > @version { @lay_out(problem, travel, hubs, plan, truck) }
-  }
-
-  var cursor = Cursor {}, batch = Batch.new()
-  while @fill_batch(travel, hubs, plan, edit cursor, edit batch) {
-    best = batch.best_exchange(travel, @sieve.lanes)
-    for turn in batch.turns.first_items(best.turn) { @scored_in[turn.slot] = plan.version }
-    turn = batch.turns.get(best.turn) else continue
-    own = @sieve.lanes[turn.slot]
+    turn = batch.turns[best.turn]
+    batch.turns.clear()
+    own = board.lanes[turn.slot]
     from = Spot { round: own.round, position: own.position }
     size_before = plan.by_number[best.spot.round].stops.size
     if best.is_swap {
@@ -56,143 +35,70 @@ pub fn Board.improve(edit self, problem: Problem, travel: Travel, hubs: Hubs, ed
     other = plan.by_number[best.spot.round]
     shift = if best.spot.round < from.round { size_before - other.stops.size } else { 0 }
     cursor = Cursor { nth: turn.nth, position: from.position + 1 + shift }
-    @lay_out(problem, travel, hubs, plan, own.truck)
-    if other.truck != own.truck { @lay_out(problem, travel, hubs, plan, other.truck) }
+    board.lay_out(problem, travel, hubs, plan, own.truck)
+    if other.truck != own.truck { board.lay_out(problem, travel, hubs, plan, other.truck) }
   }
-
-  @version = plan.version
 }
 
 // The next stop to score. A position past a round's return counts on into the next round.
 type Cursor { nth: Size = 0, position: Size = 0, rounds_passed: Int = 0 }
 
-// Most stops have no exchange, and scoring one mostly waits for memory. So a few are scored at
-// once, and if one has an exchange, those after it are scored again.
-type Batch {
-  turns: List<Turn> = [],
-  moves: List<Pair> = [],
-  swaps: List<Pair> = [],
-  found_moves: Finds,
-  found_swaps: Finds,
-}
-
-fn Batch.new() -> Batch { Batch { found_moves: Finds(), found_swaps: Finds() } }
-
-data Turn { slot: u32, nth: Size }
-data Pair { own: u32, other: u32 }
-
-// A batch takes more stops until it has about this many pairs.
-const batch_pairs = 24
-const batch_turns = 16
-
-// Returns false if every stop has had its turn since the last exchange. The cursor may have begun
-// partway through its second round, so that takes two rounds more than there are.
-simd fn Board.fill_batch(
-  self,
-  travel: Travel,
-  hubs: Hubs,
-  plan: Plan,
-  edit cursor: Cursor,
-  edit batch: Batch,
-) -> Bool {
-  simd512.enable()
-  batch.turns.clear()
-  batch.moves.clear()
-  batch.swaps.clear()
-  lanes = @sieve.lanes[..]
-  while cursor.rounds_passed < plan.numbers.size + 2
-      and batch.turns.size < batch_turns
-      and batch.moves.size + batch.swaps.size < batch_pairs {
-    if cursor.nth == plan.numbers.size { (cursor.nth, cursor.position) = (0, 0) }
-    number = plan.numbers.get(cursor.nth) else break
+// Returns none if every stop has had its turn since the last exchange. The cursor may have begun
+// partway through its second round, so it passes two more than there are.
+inline fn Cursor.next(edit self, board: Board, plan: Plan) -> Turn? {
+  while @rounds_passed < plan.numbers.size + 2 {
+    if @nth == plan.numbers.size { (@nth, @position) = (0, 0) }
+    number = try plan.numbers.get(@nth)
     Round { truck, stops } = plan.by_number[number]
-    if cursor.position >= stops.size {
-      (cursor.nth, cursor.position) = (cursor.nth + 1, max(cursor.position - stops.size - 1, 0))
-      cursor.rounds_passed += 1
+    if @position >= stops.size {
+      (@nth, @position) = (@nth + 1, max(@position - stops.size - 1, 0))
+      @rounds_passed += 1
       continue
     }
 
-    slot = @slots_of[truck][@first_of[number] + cursor.position]
-    cursor.position += 1
-    since = @scored_in[slot]
-    if since == plan.version { continue }
-    batch.turns.push(Turn { slot, nth: cursor.nth })
-    @sieve.sift(hubs, slot, since, edit batch.found_moves, edit batch.found_swaps)
-
-    own = lanes[slot]
-    batch.found_moves.drain((_, other) => {
-      lane = lanes[other]
-      travel.prefetch_through(lane.class, lane.before, own.place, lane.place)
-      batch.moves.push(Pair { own: slot, other })
-    })
-
-    batch.found_swaps.drain((_, other) => {
-      lane = lanes[other]
-      travel.prefetch_through(lane.class, lane.before, own.place, lane.after)
-      travel.prefetch_around(own.class, own.before, lane.place, own.after)
-      batch.swaps.push(Pair { own: slot, other })
-    })
-
-    // The sieve tests room and time, which may not matter within the stop's own truck.
-    if since == unscored {
-      for other in @slots_of[truck] {
-        lane = lanes[other]
-        travel.prefetch_through(lane.class, lane.before, own.place, lane.place)
-        travel.prefetch_around(own.class, own.before, lane.place, own.after)
-        batch.moves.push(Pair { own: slot, other })
-        batch.swaps.push(Pair { own: slot, other })
+    (index, place) = (board.first_of[number] + @position, u32(stops[@position].place))
+    slot = board.slots_of[truck][index]
+    @position += 1
+    since = board.scored_in[slot]
+    if since < plan.version {
+      return Turn {
+        slot,
+        place,
+        index,
+        nth: @nth,
+        since,
+        has_truck_changed: plan.changed_in[truck] > since,
       }
     }
   }
 
-  not batch.turns.is_empty()
+  none
 }
 
-// Stands for the version in which a new lane was scored.
-const unscored = -1
-
-// Replaces one truck's lanes.
-fn Board.lay_out(edit self, problem: Problem, travel: Travel, hubs: Hubs, plan: Plan, truck: Size) {
-  edit slots = @slots_of[truck]
-  for slot in slots { @sieve.remove(slot) }
-  slots.clear()
-  (class, capacity) = (problem.trucks[truck].class, problem.trucks[truck].capacity)
-  for number in plan.numbers_of[truck] {
-    stops = plan.by_number[number].stops
-    room = i32(capacity - load_of(stops))
-    @first_of[number] = slots.size
-    var before: Size = depot, here = stops[0].place
-    var drive_in = travel.minutes(class, depot, here)
-    for position in 0..=stops.size {
-      after = stops.get(position + 1)?.place else depot
-      drive_out = travel.minutes(class, here, after)
-      unloading = problem.places[here].unloading
-      visit = drive_in + unloading + drive_out
-      freed_loading = if stops.size == 1 { problem.day.loading } else { 0 }
-      slot = @sieve.add(problem, hubs, plan.version, Lane {
-        class: u32(class),
-        truck: u32(truck),
-        round: u32(number),
-        position: u32(position),
-        before: u32(before),
-        place: u32(here),
-        after: u32(after),
-        kg: i32(stops.get(position)?.kg else 0),
-        room,
-        unloading: i16(unloading),
-        drive_in: i16(drive_in),
-        visit: i16(visit),
-        time_left: i16(plan.time_left[truck]),
-        freed: i16(visit + freed_loading - travel.minutes(class, before, after)),
-      })
-
-      slots.push(slot)
-      if slot >= @scored_in.size { @scored_in.grow_to(@sieve.lanes.size, unscored) }
-      @scored_in[slot] = unscored
-      (before, here, drive_in) = (here, after, drive_out)
-    }
-  }
+// Most stops have no exchange, and working one out mostly waits for memory. So a few are scored at
+// once, and if one has an exchange, those after it are scored again.
+type Batch {
+  turns: List<Turn> = [],
+  scored: Size = 0,
+  found_moves: Finds,
+  found_swaps: Finds,
+  moves: List<Move> = [],
+  swaps: List<Swap> = [],
 }
+
+// An exchange that the sieve has kept. It shortens the driving if its drives take less than
+// `limit`.
+data Move { moved: Pair, limit: Int, own: u32, other: u32 }
+data Swap { there: Pair, here: Pair, limit: Int, own: u32, other: u32 }
+
+// `index` is the stop's among its truck's slots, and `nth` is its round's among all.
+data Turn { slot: u32, place: u32, index: Int, nth: Size, since: Int, has_truck_changed: Bool }
+
+// A batch takes more stops until it has this many, or the sieve has kept lanes of this many tiles.
+const batch_turns = 12
+const batch_finds = 1
+const look_ahead = 3
+const batch_trials = 12
 
 data Exchange { turn: Size, saving: Int, is_swap: Bool, spot: Spot }
 
@@ -201,40 +107,129 @@ fn Exchange.rank(self) -> (Int, Int, Bool, Int, Int) {
   (@turn, -@saving, @is_swap, @spot.round, @spot.position)
 }
 
-// The best exchange of the first stop that has one. If none has, its turn is past the last.
-fn Batch.best_exchange(self, travel: Travel, lanes: [Lane]) -> Exchange {
+// Scores the next few stops, and returns the best exchange of the first that has one. If none has,
+// its turn is past the last. Returns none if every stop has had its turn since the last exchange.
+simd fn Batch.score(
+  edit self,
+  travel: Travel,
+  hubs: Hubs,
+  board: Board,
+  plan: Plan,
+  edit cursor: Cursor,
+) -> Exchange? {
+  simd512.enable()
+  var scored: Size = 0
+  @moves.clear()
+  @swaps.clear()
+  (times, drives) = (travel.times[..], board.drives[..])
+
+  while scored < batch_turns and @moves.size + @swaps.size < batch_trials {
+    while @turns.size < scored + look_ahead and cursor.next(board, plan) is some(turn) {
+      hubs.prefetch(turn.place)
+      board.lanes.prefetch(turn.slot)
+      drives.prefetch(turn.slot)
+      @turns.push(turn)
+    }
+
+    Turn { slot, since, has_truck_changed, .. } = @turns.get(scored) else break
+    scored += 1
+    own = board.lanes[slot]
+    if has_truck_changed {
+      for other in board.slots_of[own.truck] {
+        times.prefetch(drives[slot].moved(drives[other]).second)
+        times.prefetch(drives[slot].here(drives[other]).second)
+      }
+    }
+
+    board.sieve.sift(hubs, slot, own, since, edit @found_moves, edit @found_swaps)
+    if @found_moves.count + @found_swaps.count >= batch_finds { @add_trials(times, drives) }
+  }
+
+  if @turns.is_empty() { return none }
+  @add_trials(times, drives)
+  @scored = scored
+  @best_exchange(travel, board)
+}
+
+// Asks for the times that each trial will need. A stop's own truck is tried separately, so its
+// lanes get a limit of 0 here.
+inline fn Batch.add_trials(edit self, times: [i16], drives: [Drives]) {
+  edit moves = @moves
+  @found_moves.drain((own, other) => {
+    (a, b) = (drives[own], drives[other])
+    moved = a.moved(b)
+    moved.prefetch(times)
+    moves.push(Move { moved, limit: a.move_limit(b) * Int(a.truck != b.truck), own, other })
+  })
+
+  edit swaps = @swaps
+  @found_swaps.drain((own, other) => {
+    (a, b) = (drives[own], drives[other])
+    (there, here) = (a.there(b), a.here(b))
+    there.prefetch(times)
+    here.prefetch(times)
+    swaps.push(Swap { there, here, limit: a.swap_limit(b) * Int(a.truck != b.truck), own, other })
+  })
+}
+
+fn Batch.best_exchange(self, travel: Travel, board: Board) -> Exchange {
   hint.no_inline()
+  (turns, times, drives) = (@turns[..@scored], travel.times[..], board.drives[..])
   var best = Exchange {
-    turn: @turns.size,
+    turn: turns.size,
     saving: 0,
     is_swap: false,
     spot: Spot { round: 0, position: 0 },
   }
 
-  for pair in @moves {
-    saving = move_saving(travel, lanes[pair.own], lanes[pair.other])
-    if saving > 0 { @consider(edit best, pair, lanes, saving, is_swap: false) }
+  // The sieve tests room and time, which may not matter within a stop's own truck.
+  for turn in turns {
+    if not turn.has_truck_changed { continue }
+    a = drives[turn.slot]
+    for index, other in board.slots_of[a.truck] {
+      (b, ahead) = (drives[other], index - turn.index)
+      if a.moved(b).minutes(times) < a.move_limit(b) * Int((ahead < 0) | (ahead > 1)) {
+        consider(edit best, turns, travel, board, turn.slot, other, is_swap: false)
+      }
+
+      can_swap = (ahead.abs() > 1) & (b.place != depot)
+      if a.there(b).minutes(times) + a.here(b).minutes(times) < a.swap_limit(b) * Int(can_swap) {
+        consider(edit best, turns, travel, board, turn.slot, other, is_swap: true)
+      }
+    }
   }
 
-  for pair in @swaps {
-    saving = swap_saving(travel, lanes[pair.own], lanes[pair.other])
-    if saving > 0 { @consider(edit best, pair, lanes, saving, is_swap: true) }
+  for move in @moves {
+    if move.moved.minutes(times) < move.limit {
+      consider(edit best, turns, travel, board, move.own, move.other, is_swap: false)
+    }
+  }
+
+  for trial in @swaps {
+    if trial.there.minutes(times) + trial.here.minutes(times) < trial.limit {
+      consider(edit best, turns, travel, board, trial.own, trial.other, is_swap: true)
+    }
   }
 
   best
 }
 
-fn Batch.consider(
-  self,
+// Keeps an exchange that shortens the driving, if it fits and is the best so far.
+fn consider(
   edit best: Exchange,
-  pair: Pair,
-  lanes: [Lane],
-  saving: Int,
+  turns: [Turn],
+  travel: Travel,
+  board: Board,
+  own_slot: u32,
+  other_slot: u32,
   is_swap: Bool,
 ) {
   hint.no_inline()
-  turn = @turns.find_where(turn => turn.slot == pair.own) else panic("a pair is from some turn")
-  spot = Spot { round: lanes[pair.other].round, position: lanes[pair.other].position }
+  (own, other) = (board.lanes[own_slot], board.lanes[other_slot])
+  saving = if is_swap { swap_saving(travel, own, other) } else { move_saving(travel, own, other) }
+  if saving <= 0 { return }
+  turn = turns.find_where(turn => turn.slot == own_slot) else panic("a pair is from some turn")
+  spot = Spot { round: other.round, position: other.position }
   exchange = Exchange { turn, saving, is_swap, spot }
   if exchange.rank() < best.rank() { best = exchange }
 }
@@ -244,17 +239,14 @@ inline fn move_saving(travel: Travel, own: Lane, other: Lane) -> Int {
   added = travel.through(other.class, other.before, own.place, other.place)
     + Int(own.unloading)
     - Int(other.drive_in)
-  apart = Int(other.position) - Int(own.position)
-  is_same_round = other.round == own.round
-  is_in_place = is_same_round & (apart >= 0) & (apart <= 1)
 
   // A saving within one truck's day can't make it late.
-  has_room = is_same_round | (own.kg <= other.room)
+  has_room = (other.round == own.round) | (own.kg <= other.room)
   has_time = (other.truck == own.truck) | (added <= other.time_left)
-  (Int(own.freed) - added) * Int(has_room & has_time & (not is_in_place))
+  (Int(own.freed) - added) * Int(has_room & has_time)
 }
 
-// The same for a swap. A swap with a neighbor is one of the moves.
+// The same for a swap of two stops that aren't neighbors. A swap with a neighbor is a move.
 inline fn swap_saving(travel: Travel, own: Lane, other: Lane) -> Int {
   added_there = travel.through(other.class, other.before, own.place, other.after)
     + Int(own.unloading)
@@ -263,11 +255,9 @@ inline fn swap_saving(travel: Travel, own: Lane, other: Lane) -> Int {
     + Int(travel.to(own.class, own.after)[other.place])
     + Int(other.unloading)
     - Int(own.visit)
-  is_same_round = other.round == own.round
-  is_apart = (not is_same_round) | ((Int(other.position) - Int(own.position)).abs() > 1)
   heavier_by = Int(own.kg) - Int(other.kg)
-  has_room = is_same_round | ((heavier_by <= other.room) & (-heavier_by <= own.room))
+  has_room = (other.round == own.round) | ((heavier_by <= other.room) & (-heavier_by <= own.room))
   has_time =
     (other.truck == own.truck) | ((added_there <= other.time_left) & (added_here <= own.time_left))
-  -(added_there + added_here) * Int((other.kg > 0) & is_apart & has_room & has_time)
+  -(added_there + added_here) * Int(has_room & has_time)
 }

@@ -25,7 +25,7 @@ fn improved(trucks: Str, rounds: [List<Size>], deadline: Int = 600) -> List<List
 
   waiting = copy plan.demand.waiting
   var board = Board(problem)
-  board.improve(problem, travel, Hubs(problem, travel), edit plan)
+  improve(problem, travel, Hubs(problem, travel), edit board, edit plan)
   expect plan.demand.waiting == waiting
   plan.rounds().map(round => round.stops.map(stop => Int(stop.place)).sorted())
 }

@@ -13,9 +13,9 @@ pub data Times { arrive: [u8; max_hubs], leave: [u8; max_hubs] }
 // Where one place lies, for one class. The depot is a hub, so its own times are exact.
 pub data Site {
   hub: u8,
-  offset: i16,       // minutes from or to the hub, whichever is more
-  offset_ticks: u8,  // rounded up
-  depot_ticks: u8,   // from or to the depot, whichever is less, rounded down
+  offset: i16,            // minutes from or to the hub, whichever is more
+  offset_ticks: [u8; 2],  // once and twice that, rounded up
+  depot_ticks: [u8; 2],   // the shorter of the drives from and to the depot, and both, rounded down
 }
 
 // Both lists are laid out as [place][class].
@@ -28,7 +28,7 @@ pub fn Hubs.new(problem: Problem, travel: Travel) -> Hubs {
   class_count = problem.classes.size
   choices = parallel.filled_by(class_count, class => choose(problem, travel, class))
   longest_trip = choices.map(choice => choice.longest_trip).max() else 0
-  tick: Tick = (longest_trip / 160).bit_width()
+  tick: Tick = (longest_trip / 256).bit_width()
   blank = Times { arrive: [0; max_hubs], leave: [0; max_hubs] }
   var times = List.filled(problem.places.size * class_count, blank)
   times.parallel_chunks(max(batch * class_count, 1), (start, edit chunk) => {
@@ -44,8 +44,11 @@ pub fn Hubs.new(problem: Problem, travel: Travel) -> Hubs {
       sites.push(Site {
         hub: choice.hub_of[place],
         offset,
-        offset_ticks: ticks_up(offset, tick),
-        depot_ticks: ticks_down(to_depot, tick),
+        offset_ticks: [ticks_up(offset, tick), ticks_up(2 * offset, tick)],
+        depot_ticks: [
+          ticks_down(to_depot, tick),
+          ticks_down(travel.round_trip(class, place), tick),
+        ],
       })
     }
   }
@@ -56,6 +59,13 @@ pub fn Hubs.new(problem: Problem, travel: Travel) -> Hubs {
 // Each of these has an item for each class.
 pub inline fn Hubs.times_of(self, place: Size) -> [Times] { @times.chunk(place, @class_count) }
 pub inline fn Hubs.sites_of(self, place: Size) -> [Site] { @sites.chunk(place, @class_count) }
+
+pub inline fn Hubs.prefetch(self, place: Size) {
+  for times in @times_of(place) {
+    times.arrive.prefetch(0)
+    times.leave.prefetch(0)
+  }
+}
 
 // 255 stands for that many ticks or more.
 pub inline fn Hubs.down(self, minutes: Size) -> u8 { ticks_down(minutes, @tick) }

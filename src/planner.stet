@@ -1,8 +1,9 @@
 // Chooses the rounds. It plans the day in a few ways, and keeps the plan that leaves least unmet.
 import parallel
+import ./board { Board }
 import ./calls
 import ./demand { Demand }
-import ./exchanges { Board }
+import ./exchanges
 import ./hubs { Hubs }
 import ./joins { Joiner }
 import ./plan { Plan, Round }
@@ -62,13 +63,13 @@ fn plan_by(
       // Topping up splits needs and leaves no room for exchanges, so it's the last resort.
       has_added = plan.numbers.size > round_count or top_ups.top_up(problem, travel, edit plan)
       if not has_added { break }
-      board.improve(problem, travel, hubs, edit plan)
+      exchanges.improve(problem, travel, hubs, edit board, edit plan)
     }
 
     // The first stage needs this too, or the most urgent could get less than they would alone.
     if stage == 1 or stage == last_stage {
       while shortfalls.make_up(problem, travel, edit plan) {
-        board.improve(problem, travel, hubs, edit plan)
+        exchanges.improve(problem, travel, hubs, edit board, edit plan)
       }
     }
   }

@@ -41,80 +41,89 @@ data Tile {
   kg_and_room: Row,
 }
 
-// The places of a tile's lanes, as a truck of any one class would find them.
-data Sites { hub: Row, offset: Row, from_depot: Row }
+// The places of a tile's lanes, as a truck of any one class would find them. Its drives to and from
+// one are exact at the depot, and otherwise go by the hub. Both arrays have a row for each number
+// of those two drives that are at the depot.
+data Sites { hub: Row, depot_ticks: [Row; 3], offset_ticks: [Row; 3] }
 
 // What a stop brings to a sifting. The allowances are its share of the limits for saving time.
 data Probe { kg: u8, kg_and_room: u8, move_allowance: u8, swap_allowance: u8 }
 
-// Each mask has a bit for each of a tile's lanes.
-data Summary { class: Size, changed_in: Int, used: u64, stops: u64, only_stops: u64 }
+data Usage { class: Size, used: u64 }  // a bit for each lane
+data Change { tile: u32, class: u32, version: Int }
 
-// A lane's slot is its place in `lanes`, which has 64 for each tile. New lanes fill one tile of
-// their class at a time, so that the recent changes lie in few tiles.
+// There are 64 slots for each tile. New lanes fill one tile of their class at a time, so that the
+// recent changes lie in few tiles.
 pub type Sieve {
-  pub readonly lanes: List<Lane> = [],
   probes: List<Probe> = [],  // for each slot
   tiles: List<Tile> = [],
-  summaries: List<Summary> = [],
-  sites: List<Sites> = [],        // laid out as [tile][class]
-  newest_first: List<Size> = [],  // the tiles
-  filling: List<Size?>,           // a tile for each class
+  usage: List<Usage> = [],
+  sites: List<List<Sites>>,         // by class, and then by tile
+  newest_first: List<Change> = [],  // each tile's last
+  filling: List<Size?>,             // a tile for each class
   dropped_bits: Int where 0 <= it <= 18,
 }
 
 pub fn Sieve.new(problem: Problem) -> Sieve {
   largest = problem.trucks.map(truck => Int(truck.capacity)).max() else 0
   Sieve {
+    sites: List.filled(problem.classes.size, List<Sites>()),
     filling: List<Size?>.filled(problem.classes.size, none),
     dropped_bits: max(largest.bit_width() - 12, 0),
   }
 }
 
-// Grades up to a truckload on a scale whose steps are about 3%. More never gets a lower grade.
+// Grades up to a truckload on a scale whose steps are about 3%. More never gets a lower grade, and
+// only nothing gets 0.
 inline fn Sieve.grade(self, kg: i32) -> u8 {
-  units = Int(kg) >> @dropped_bits
+  units = max(Int(kg) >> @dropped_bits, Int(kg > 0))
   exponent = (units | 63).bit_width() - 6
   u8(32 * exponent + (units >> exponent))
 }
 
+pub fn Sieve.slot_count(self) -> Size { @probes.size }
+
+// A lane that's not in use has no room for anything.
 pub inline fn Sieve.remove(edit self, slot: u32) {
-  @summaries[slot / width].used &= ~(u64(1) << Int(slot % width))
+  (number, k) = (slot / width, Int(slot % width))
+  @usage[number].used &= ~(u64(1) << k)
+  (@tiles[number].room[k], @tiles[number].kg_and_room[k]) = (0, 0)
 }
 
 // Returns the lane's slot. Versions never go down.
 pub inline fn Sieve.add(edit self, problem: Problem, hubs: Hubs, version: Int, lane: Lane) -> u32 {
   number = match @filling[lane.class] {
-    some(open) if ~@summaries[open].used != 0 => open
+    some(open) if ~@usage[open].used != 0 => open
     else => @open_tile(lane.class)
   }
 
-  if @newest_first[0] != number {
-    at = @newest_first.find(number) else panic("every tile is listed")
+  if @newest_first[0].tile != number {
+    at = @newest_first.find_where(change => change.tile == number)
+      else panic("every tile is listed")
     @newest_first.copy_items(0, 1, at)
-    @newest_first[0] = number
   }
 
-  edit summary = @summaries[number]
-  k = (~summary.used).trailing_zeros()
-  bit = u64(1) << k
-  summary.changed_in = version
-  summary.used |= bit
-  summary.stops = (summary.stops & ~bit) | (u64(lane.kg > 0) << k)
-  summary.only_stops = (summary.only_stops & ~bit) | (u64(lane.is_only_stop()) << k)
+  @newest_first[0] = Change { tile: u32(number), class: lane.class, version }
+  k = (~@usage[number].used).trailing_zeros()
+  @usage[number].used |= u64(1) << k
 
   sites = hubs.sites_of(lane.place)
-  for class, edit seen in @sites.chunk(number, sites.size) {
-    site = sites[class]
-    (seen.hub[k], seen.offset[k], seen.from_depot[k]) =
-      (site.hub, site.offset_ticks, site.depot_ticks)
+  for class, site in sites {
+    edit seen = @sites[class][number]
+    seen.hub[k] = site.hub
+    (seen.depot_ticks[1][k], seen.depot_ticks[2][k]) = (site.depot_ticks[0], site.depot_ticks[1])
+    (seen.offset_ticks[1][k], seen.offset_ticks[0][k]) =
+      (site.offset_ticks[0], site.offset_ticks[1])
   }
+
+  // Two rounds of one stop and one class save exactly nothing by a swap.
+  if lane.is_only_stop() { @sites[lane.class][number].depot_ticks[2][k] = 255 }
 
   (before, after) = (hubs.sites_of(lane.before)[lane.class], hubs.sites_of(lane.after)[lane.class])
   here = sites[lane.class]
   move_limit = Int(before.offset) + Int(here.offset) + Int(lane.drive_in)
   swap_limit = Int(before.offset) + Int(after.offset) + Int(lane.visit)
-  grades = (@grade(lane.kg), @grade(lane.room), @grade(lane.kg + lane.room))
+  grades = (@grade(lane.kg), @grade(lane.room), @grade((lane.kg + lane.room) * i32(lane.kg > 0)))
   edit tile = @tiles[number]
   (tile.hub_before[k], tile.hub_here[k], tile.hub_after[k]) = (before.hub, here.hub, after.hub)
   tile.move_saves[k] = hubs.down(move_limit)
@@ -129,16 +138,15 @@ pub inline fn Sieve.add(edit self, problem: Problem, hubs: Hubs, version: Int, l
     swap_allowance: hubs.up(max(Int(lane.visit) + problem.places[lane.after].unloading - 1, 0)),
   }
 
-  @lanes[number * width + k] = lane
   u32(number * width + k)
 }
 
 // Goes on to the class's emptiest tile, or to a new one if none has a fair share of room.
 fn Sieve.open_tile(edit self, class: Size) -> Size {
-  var emptiest = @tiles.size, fewest = width * 5 / 8
-  for number, summary in @summaries {
-    if summary.class == class and summary.used.count_ones() < fewest {
-      (emptiest, fewest) = (number, summary.used.count_ones())
+  var emptiest = @tiles.size, fewest = width * 3 / 4
+  for number, usage in @usage {
+    if usage.class == class and usage.used.count_ones() < fewest {
+      (emptiest, fewest) = (number, usage.used.count_ones())
     }
   }
 
@@ -149,8 +157,8 @@ fn Sieve.open_tile(edit self, class: Size) -> Size {
 
 fn Sieve.add_tile(edit self, class: Size) {
   blank: Row = [0; width]
-  @newest_first.push(@tiles.size)
-  @summaries.push(Summary { class, changed_in: 0, used: 0, stops: 0, only_stops: 0 })
+  @newest_first.push(Change { tile: u32(@tiles.size), class: u32(class), version: 0 })
+  @usage.push(Usage { class, used: 0 })
   @tiles.push(Tile {
     hub_before: blank,
     hub_here: blank,
@@ -164,23 +172,9 @@ fn Sieve.add_tile(edit self, class: Size) {
     kg_and_room: blank,
   })
 
-  @sites.grow_by(@filling.size, Sites { hub: blank, offset: blank, from_depot: blank })
-  @lanes.grow_by(width, Lane {
-    class: 0,
-    truck: 0,
-    round: 0,
-    position: 0,
-    before: 0,
-    place: 0,
-    after: 0,
-    kg: 0,
-    room: 0,
-    unloading: 0,
-    drive_in: 0,
-    visit: 0,
-    time_left: 0,
-    freed: 0,
-  })
+  for edit sites in @sites {
+    sites.push(Sites { hub: blank, depot_ticks: [blank; 3], offset_ticks: [blank; 3] })
+  }
 
   @probes.grow_by(width, Probe { kg: 0, kg_and_room: 0, move_allowance: 0, swap_allowance: 0 })
 }
@@ -191,36 +185,35 @@ pub inline fn Sieve.sift(
   self,
   hubs: Hubs,
   slot: u32,
+  own: Lane,
   since: Int,
   edit moves: Finds,
   edit swaps: Finds,
 ) {
-  own = @lanes[slot]
   times = hubs.times_of(own.place)
   Probe { kg, kg_and_room, move_allowance, swap_allowance } = @probes[slot]
 
-  // The other stop's drives in this round are exact at the depot, and otherwise go by its hub.
-  (is_first, is_last) = (all_or_none(own.before == depot), all_or_none(own.after == depot))
+  (is_first, is_last) = (own.before == depot, own.after == depot)
+  at_depot = Int(is_first) + Int(is_last)
   leave_before = hubs.times_of(own.before)[own.class].leave
   arrive_after = hubs.times_of(own.after)[own.class].arrive
+  (keep_leave, keep_arrive) = (u8(is_first) -% 1, u8(is_last) -% 1)
   var via_hub: Row = [0; width]
   for k in 0..width {
-    via_hub[k] = (leave_before[k] & ~is_first).saturating_add(arrive_after[k] & ~is_last)
+    via_hub[k] = (leave_before[k] & keep_leave).saturating_add(arrive_after[k] & keep_arrive)
   }
 
-  (one_end, both_ends) = (is_first | is_last, is_first & is_last)
-  (tiles, summaries, all_sites) = (@tiles[..], @summaries[..], @sites[..])
+  tiles = @tiles[..]
+  all_sites = @sites[own.class][..tiles.size]
   moves.make_room(tiles.size)
   swaps.make_room(tiles.size)
   edit found_moves = moves.found[..]
   edit found_swaps = swaps.found[..]
   var move_count = moves.count, swap_count = swaps.count
-  for number in @newest_first {
-    summary = summaries[number]
-    if summary.changed_in <= since { break }
-    tile = tiles[number]
-    sites = all_sites[number * times.size + own.class]
-    Times { arrive, leave } = times[summary.class]
+  for change in @newest_first {
+    if change.version <= since { break }
+    (tile, sites) = (tiles[change.tile], all_sites[change.tile])
+    Times { arrive, leave } = times[change.class]
     var if_moved: Row = [0; width], move_limit: Row = [0; width], there: Row = [0; width]
     var if_swapped: Row = [0; width], swap_limit: Row = [0; width]
     for k in 0..width {
@@ -230,28 +223,22 @@ pub inline fn Sieve.sift(
       there[k] = arriving.saturating_add(leave[hub(tile.hub_after[k])])
       if_swapped[k] = there[k]
         .saturating_add(via_hub[hub(sites.hub[k])])
-        .saturating_add(sites.from_depot[k] & one_end)
-        .saturating_add(sites.from_depot[k] & both_ends)
+        .saturating_add(sites.depot_ticks[at_depot][k])
       swap_limit[k] = tile.swap_saves[k]
         .saturating_add(swap_allowance)
-        .saturating_add(sites.offset[k] & ~one_end)
-        .saturating_add(sites.offset[k] & ~both_ends)
+        .saturating_add(sites.offset_ticks[at_depot][k])
     }
 
-    can_move =
-      summary.used & masks.bitmask_x64(k => (kg <= tile.room[k]) & (if_moved[k] <= move_limit[k]))
-
-    // Two rounds of one stop and one class save exactly nothing by a swap.
-    alike = summary.only_stops * u64((both_ends != 0) & (summary.class == own.class))
-    can_swap = summary.used & summary.stops & ~alike & masks.bitmask_x64(k => {
+    can_move = masks.bitmask_x64(k => (kg <= tile.room[k]) & (if_moved[k] <= move_limit[k]))
+    can_swap = masks.bitmask_x64(k => {
       (kg <= tile.kg_and_room[k])
         & (tile.kg[k] <= kg_and_room)
         & (there[k] <= tile.swap_fits[k])
         & (if_swapped[k] <= swap_limit[k])
     })
 
-    found_moves[move_count] = Found { own: slot, first: u32(number * width), mask: can_move }
-    found_swaps[swap_count] = Found { own: slot, first: u32(number * width), mask: can_swap }
+    found_moves[move_count] = Found { own: slot, tile: change.tile, mask: can_move }
+    found_swaps[swap_count] = Found { own: slot, tile: change.tile, mask: can_swap }
     move_count += Int(can_move != 0)
     swap_count += Int(can_swap != 0)
   }
@@ -259,13 +246,9 @@ pub inline fn Sieve.sift(
   (moves.count, swaps.count) = (move_count, swap_count)
 }
 
-inline fn all_or_none(is_all: Bool) -> u8 {
-  if is_all { 255 } else { 0 }
-}
-
 inline fn hub(number: u8) -> Int { Int(number % max_hubs) }
 
-data Found { own: u32, first: u32, mask: u64 }
+data Found { own: u32, tile: u32, mask: u64 }
 
 // Pairs of slots that were kept, a tile at a time. No mask that counts is 0.
 pub type Finds { found: List<Found> = [], pub readonly count: Size = 0 }
@@ -273,7 +256,7 @@ pub type Finds { found: List<Found> = [], pub readonly count: Size = 0 }
 pub fn Finds.new() -> Finds { Finds {} }
 
 inline fn Finds.make_room(edit self, more: Size) {
-  if @found.size < @count + more { @found.grow_by(more, Found { own: 0, first: 0, mask: 0 }) }
+  if @found.size < @count + more { @found.grow_by(more, Found { own: 0, tile: 0, mask: 0 }) }
 }
 
 // Takes out each pair. One loop serves all the masks, so the processor has only its end to guess.
@@ -281,10 +264,10 @@ pub inline fn Finds.drain(edit self, visit: fn(u32, u32)) {
   edit found = @found[..replace(edit @count, 0)]
   var at: Size = 0
   while at < found.size {
-    Found { own, first, mask } = found[at]
+    Found { own, tile, mask } = found[at]
     rest = masks.clear_first_set_bit(mask)
     found[at].mask = rest
     at += Int(rest == 0)
-    visit(own, first + u32(masks.first_set_bit(mask)))
+    visit(own, tile * width + u32(masks.first_set_bit(mask)))
   }
 }

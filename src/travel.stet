@@ -8,11 +8,18 @@ import ./problem { Problem, depot }
 import ./sparse_times
 import ./time_rows { Shape }
 
+// A position in the times, or a part of one.
+pub type Offset = Size
+
 // Where a class's rows of times from and to each place begin. They're the same rows if it can.
-data Sides { outward: Size, inward: Size }
+pub data Sides { outward: Offset, inward: Offset }
 
 // `stride` is the number of places, padded with ones that have no road.
-pub type Travel { pub readonly stride: Size, sides: List<Sides>, times: List<i16> }
+pub type Travel {
+  pub readonly stride: Size,
+  pub readonly sides: List<Sides>,
+  pub readonly times: List<i16>,
+}
 
 pub fn Travel.new(problem: Problem) -> Travel {
   shapes = problem.classes.map(class => Shape(problem.places.size, class.links.is_two_way))
@@ -59,19 +66,6 @@ pub inline fn Travel.through(self, class: Size, before: Size, place: Size, after
 // The drives from the depot and back.
 pub inline fn Travel.round_trip(self, class: Size, place: Size) -> Int {
   Int(@from(class, depot)[place]) + Int(@to(class, depot)[place])
-}
-
-// These ask for the memory that `through` will read, and the same times in the outer places' rows.
-pub inline fn Travel.prefetch_through(self, class: Size, before: Size, place: Size, after: Size) {
-  Sides { outward, inward } = @sides[class]
-  @times.prefetch(inward + place * @stride + before)
-  @times.prefetch(outward + place * @stride + after)
-}
-
-pub inline fn Travel.prefetch_around(self, class: Size, before: Size, place: Size, after: Size) {
-  Sides { outward, inward } = @sides[class]
-  @times.prefetch(outward + before * @stride + place)
-  @times.prefetch(inward + after * @stride + place)
 }
 
 pub inline fn Travel.prefetch_from(self, class: Size, place: Size) {
