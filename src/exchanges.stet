@@ -2,12 +2,12 @@
 // against every position in every round, and makes the exchange that saves the most time.
 import hint
 import cpu/simd512
-import ./board { Board, Drives, Pair }
+import ./board { Board }
 import ./hubs { Hubs }
 import ./plan { Plan, Round, Spot }
 import ./problem { Problem, depot }
 import ./sieve { Finds, Lane }
-import ./travel { Travel }
+import ./travel { Drives, Travel }
 
 // A stop that has been found to have no exchange is only scored against lanes that are new since.
 pub fn improve(problem: Problem, travel: Travel, hubs: Hubs, edit board: Board, edit plan: Plan) {
@@ -75,30 +75,41 @@ inline fn Cursor.next(edit self, board: Board, plan: Plan) -> Turn? {
   none
 }
 
+// A stop to be scored. `index` is its own among its truck's slots, and `nth` is its round's among
+// all.
+data Turn { slot: u32, place: u32, index: Int, nth: Size, since: Int, has_truck_changed: Bool }
+
+// Exchanges that the sieve has kept. One is worth working out if its drives take less than its
+// limits. `there` is the stop's drives in the other round, and `here` is the other stop's in this.
+data Move { there: Drives, limit: Int, turn: u32, other: u32 }
+
+data Swap {
+  there: Drives,
+  here: Drives,
+  limit: Int,
+  there_limit: Int,
+  here_limit: Int,
+  turn: u32,
+  other: u32,
+}
+
 // Most stops have no exchange, and working one out mostly waits for memory. So a few are scored at
 // once, and if one has an exchange, those after it are scored again.
 type Batch {
-  turns: List<Turn> = [],
+  turns: List<Turn> = [],  // the first `scored` of these are the batch, and the rest come next
   scored: Size = 0,
-  found_moves: Finds,
-  found_swaps: Finds,
   moves: List<Move> = [],
   swaps: List<Swap> = [],
+  found_moves: Finds,
+  found_swaps: Finds,
 }
 
-// An exchange that the sieve has kept. It shortens the driving if its drives take less than
-// `limit`.
-data Move { moved: Pair, limit: Int, own: u32, other: u32 }
-data Swap { there: Pair, here: Pair, limit: Int, own: u32, other: u32 }
-
-// `index` is the stop's among its truck's slots, and `nth` is its round's among all.
-data Turn { slot: u32, place: u32, index: Int, nth: Size, since: Int, has_truck_changed: Bool }
-
-// A batch takes more stops until it has this many, or the sieve has kept lanes of this many tiles.
+// A batch takes more stops until it has this many, or this many exchanges to try.
 const batch_turns = 12
-const batch_finds = 1
-const look_ahead = 3
 const batch_trials = 12
+
+// How many turns ahead a stop's memory is asked for.
+const look_ahead = 3
 
 data Exchange { turn: Size, saving: Int, is_swap: Bool, spot: Spot }
 
@@ -107,8 +118,15 @@ fn Exchange.rank(self) -> (Int, Int, Bool, Int, Int) {
   (@turn, -@saving, @is_swap, @spot.round, @spot.position)
 }
 
+fn Exchange.consider(edit self, turn: Size, saving: Int, is_swap: Bool, other: Lane) {
+  hint.no_inline()
+  spot = Spot { round: other.round, position: other.position }
+  exchange = Exchange { turn, saving, is_swap, spot }
+  if exchange.rank() < @rank() { self = exchange }
+}
+
 // Scores the next few stops, and returns the best exchange of the first that has one. If none has,
-// its turn is past the last. Returns none if every stop has had its turn since the last exchange.
+// it saves 0. Returns none if every stop has had its turn since the last exchange.
 simd fn Batch.score(
   edit self,
   travel: Travel,
@@ -118,146 +136,139 @@ simd fn Batch.score(
   edit cursor: Cursor,
 ) -> Exchange? {
   simd512.enable()
-  var scored: Size = 0
   @moves.clear()
   @swaps.clear()
-  (times, drives) = (travel.times[..], board.drives[..])
-
+  lanes = board.lanes[..]
+  var scored: Size = 0
   while scored < batch_turns and @moves.size + @swaps.size < batch_trials {
     while @turns.size < scored + look_ahead and cursor.next(board, plan) is some(turn) {
       hubs.prefetch(turn.place)
-      board.lanes.prefetch(turn.slot)
-      drives.prefetch(turn.slot)
+      lanes.prefetch(turn.slot)
       @turns.push(turn)
     }
 
     Turn { slot, since, has_truck_changed, .. } = @turns.get(scored) else break
-    scored += 1
-    own = board.lanes[slot]
+    own = lanes[slot]
     if has_truck_changed {
       for other in board.slots_of[own.truck] {
-        times.prefetch(drives[slot].moved(drives[other]).second)
-        times.prefetch(drives[slot].here(drives[other]).second)
+        travel.prefetch(travel.between(own.class, own.place, lanes[other].place, own.after))
       }
     }
 
     board.sieve.sift(hubs, slot, own, since, edit @found_moves, edit @found_swaps)
-    if @found_moves.count + @found_swaps.count >= batch_finds { @add_trials(times, drives) }
+    @add_trials(travel, lanes, own, u32(scored))
+    scored += 1
   }
 
-  if @turns.is_empty() { return none }
-  @add_trials(times, drives)
   @scored = scored
-  @best_exchange(travel, board)
+  if scored == 0 { none } else { @best_exchange(travel, board) }
 }
 
-// Asks for the times that each trial will need. A stop's own truck is tried separately, so its
+// Asks for the times that each trial will need. The stop's own truck is tried separately, so its
 // lanes get a limit of 0 here.
-inline fn Batch.add_trials(edit self, times: [i16], drives: [Drives]) {
+inline fn Batch.add_trials(edit self, travel: Travel, lanes: [Lane], own: Lane, turn: u32) {
   edit moves = @moves
-  @found_moves.drain((own, other) => {
-    (a, b) = (drives[own], drives[other])
-    moved = a.moved(b)
-    moved.prefetch(times)
-    moves.push(Move { moved, limit: a.move_limit(b) * Int(a.truck != b.truck), own, other })
+  @found_moves.drain(slot => {
+    other = lanes[slot]
+    there = travel.through(other.class, other.before, own.place, other.place)
+    travel.prefetch(there)
+    limit = Int(other.drive_in) - Int(own.unloading) + min(Int(own.freed), Int(other.time_left) + 1)
+    moves.push(Move { there, limit: limit * Int(other.truck != own.truck), turn, other: slot })
   })
 
   edit swaps = @swaps
-  @found_swaps.drain((own, other) => {
-    (a, b) = (drives[own], drives[other])
-    (there, here) = (a.there(b), a.here(b))
-    there.prefetch(times)
-    here.prefetch(times)
-    swaps.push(Swap { there, here, limit: a.swap_limit(b) * Int(a.truck != b.truck), own, other })
+  @found_swaps.drain(slot => {
+    other = lanes[slot]
+    there = travel.through(other.class, other.before, own.place, other.after)
+    here = travel.between(own.class, own.before, other.place, own.after)
+    travel.prefetch(there)
+    travel.prefetch(here)
+    (as_there, as_here) =
+      (Int(other.visit) - Int(own.unloading), Int(own.visit) - Int(other.unloading))
+    swaps.push(Swap {
+      there,
+      here,
+      limit: (as_there + as_here) * Int(other.truck != own.truck),
+      there_limit: as_there + Int(other.time_left) + 1,
+      here_limit: as_here + Int(own.time_left) + 1,
+      turn,
+      other: slot,
+    })
   })
 }
 
 fn Batch.best_exchange(self, travel: Travel, board: Board) -> Exchange {
   hint.no_inline()
-  (turns, times, drives) = (@turns[..@scored], travel.times[..], board.drives[..])
+  lanes = board.lanes[..]
   var best = Exchange {
-    turn: turns.size,
+    turn: @scored,
     saving: 0,
     is_swap: false,
     spot: Spot { round: 0, position: 0 },
   }
 
-  // The sieve tests room and time, which may not matter within a stop's own truck.
-  for turn in turns {
-    if not turn.has_truck_changed { continue }
-    a = drives[turn.slot]
-    for index, other in board.slots_of[a.truck] {
-      (b, ahead) = (drives[other], index - turn.index)
-      if a.moved(b).minutes(times) < a.move_limit(b) * Int((ahead < 0) | (ahead > 1)) {
-        consider(edit best, turns, travel, board, turn.slot, other, is_swap: false)
-      }
-
-      can_swap = (ahead.abs() > 1) & (b.place != depot)
-      if a.there(b).minutes(times) + a.here(b).minutes(times) < a.swap_limit(b) * Int(can_swap) {
-        consider(edit best, turns, travel, board, turn.slot, other, is_swap: true)
-      }
-    }
+  for number, turn in @turns[..@scored] {
+    if turn.has_truck_changed { try_own_truck(travel, board, number, turn, edit best) }
   }
 
   for move in @moves {
-    if move.moved.minutes(times) < move.limit {
-      consider(edit best, turns, travel, board, move.own, move.other, is_swap: false)
+    there = travel.minutes_of(move.there)
+    if there >= move.limit { continue }
+    (own, other) = (lanes[@turns[move.turn].slot], lanes[move.other])
+    if own.kg <= other.room {
+      best.consider(move.turn, move_saving(own, other, there), is_swap: false, other)
     }
   }
 
   for trial in @swaps {
-    if trial.there.minutes(times) + trial.here.minutes(times) < trial.limit {
-      consider(edit best, turns, travel, board, trial.own, trial.other, is_swap: true)
+    (there, here) = (travel.minutes_of(trial.there), travel.minutes_of(trial.here))
+    if (there + here < trial.limit) & (there < trial.there_limit) & (here < trial.here_limit) {
+      (own, other) = (lanes[@turns[trial.turn].slot], lanes[trial.other])
+      if have_room_to_swap(own, other) {
+        best.consider(trial.turn, trial.limit - there - here, is_swap: true, other)
+      }
     }
   }
 
   best
 }
 
-// Keeps an exchange that shortens the driving, if it fits and is the best so far.
-fn consider(
-  edit best: Exchange,
-  turns: [Turn],
+// A saving within one truck's day can't make it late, nor can one within a round overload it. A
+// stop isn't moved to where it is, and a swap with a neighbor is one of the moves.
+inline fn try_own_truck(
   travel: Travel,
   board: Board,
-  own_slot: u32,
-  other_slot: u32,
-  is_swap: Bool,
+  number: Size,
+  turn: Turn,
+  edit best: Exchange,
 ) {
-  hint.no_inline()
-  (own, other) = (board.lanes[own_slot], board.lanes[other_slot])
-  saving = if is_swap { swap_saving(travel, own, other) } else { move_saving(travel, own, other) }
-  if saving <= 0 { return }
-  turn = turns.find_where(turn => turn.slot == own_slot) else panic("a pair is from some turn")
-  spot = Spot { round: other.round, position: other.position }
-  exchange = Exchange { turn, saving, is_swap, spot }
-  if exchange.rank() < best.rank() { best = exchange }
+  own = board.lanes[turn.slot]
+  for index, slot in board.slots_of[own.truck] {
+    (other, ahead) = (board.lanes[slot], index - turn.index)
+    is_same_round = other.round == own.round
+    moved = travel.minutes_of(travel.through(own.class, other.before, own.place, other.place))
+    can_move = ((ahead < 0) | (ahead > 1)) & (is_same_round | (own.kg <= other.room))
+    if can_move & (move_saving(own, other, moved) > 0) {
+      best.consider(number, move_saving(own, other, moved), is_swap: false, other)
+    }
+
+    there = travel.minutes_of(travel.through(own.class, other.before, own.place, other.after))
+    here = travel.minutes_of(travel.between(own.class, own.before, other.place, own.after))
+    saving =
+      Int(own.visit) + Int(other.visit) - Int(own.unloading) - Int(other.unloading) - there - here
+    if (saving > 0) & (ahead.abs() > 1) & (other.place != depot)
+        and (is_same_round or have_room_to_swap(own, other)) {
+      best.consider(number, saving, is_swap: true, other)
+    }
+  }
 }
 
-// The minutes that it saves to move a stop to just before the other lane, or 0 if it doesn't fit.
-inline fn move_saving(travel: Travel, own: Lane, other: Lane) -> Int {
-  added = travel.through(other.class, other.before, own.place, other.place)
-    + Int(own.unloading)
-    - Int(other.drive_in)
-
-  // A saving within one truck's day can't make it late.
-  has_room = (other.round == own.round) | (own.kg <= other.room)
-  has_time = (other.truck == own.truck) | (added <= other.time_left)
-  (Int(own.freed) - added) * Int(has_room & has_time)
+// The minutes that it saves to move a stop to just before the other lane, by these drives.
+inline fn move_saving(own: Lane, other: Lane, drives: Int) -> Int {
+  Int(own.freed) + Int(other.drive_in) - Int(own.unloading) - drives
 }
 
-// The same for a swap of two stops that aren't neighbors. A swap with a neighbor is a move.
-inline fn swap_saving(travel: Travel, own: Lane, other: Lane) -> Int {
-  added_there = travel.through(other.class, other.before, own.place, other.after)
-    + Int(own.unloading)
-    - Int(other.visit)
-  added_here = Int(travel.from(own.class, own.before)[other.place])
-    + Int(travel.to(own.class, own.after)[other.place])
-    + Int(other.unloading)
-    - Int(own.visit)
-  heavier_by = Int(own.kg) - Int(other.kg)
-  has_room = (other.round == own.round) | ((heavier_by <= other.room) & (-heavier_by <= own.room))
-  has_time =
-    (other.truck == own.truck) | ((added_there <= other.time_left) & (added_here <= own.time_left))
-  -(added_there + added_here) * Int(has_room & has_time)
+inline fn have_room_to_swap(a: Lane, b: Lane) -> Bool {
+  heavier_by = Int(a.kg) - Int(b.kg)
+  (heavier_by <= b.room) & (-heavier_by <= a.room)
 }

@@ -280,6 +280,7 @@ inline fn Joiner.best_from(edit self, travel: Travel, end: Size) -> Best? {
     no_gain = head - whole
     var gains = [no_gain; tile], found_in = [u16(0); tile]
     tiles = joiner.tiles[..]
+    for number in joiner.in_use { drives.prefetch(Int(number) * tile) }
     for number in joiner.in_use {
       (others, drive, label) = (tiles[number], drives[Int(number) * tile..][..tile], u16(number))
       for k in 0..tile {

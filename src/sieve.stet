@@ -6,20 +6,20 @@ import ./problem { Problem, depot }
 
 // A stop, or a round's return to the depot.
 pub data Lane {
-  class: u32,
-  truck: u32,
-  round: u32,
-  position: u32,
-  before: u32,  // three places in a row
-  place: u32,
-  after: u32,
-  kg: i32,    // 0 for a return
-  room: i32,  // kilograms more that the round could take
-  unloading: i16,
-  drive_in: i16,   // minutes from the place before to here
-  visit: i16,      // minutes from the place before to the place after
-  time_left: i16,  // minutes more that the truck could work
-  freed: i16,      // minutes that the truck saves if this stop is moved away
+  class: u32 = 0,
+  truck: u32 = 0,
+  round: u32 = 0,
+  position: u32 = 0,
+  before: u32 = 0,  // three places in a row
+  place: u32 = 0,
+  after: u32 = 0,
+  kg: i32 = 0,    // 0 for a return
+  room: i32 = 0,  // kilograms more that the round could take
+  unloading: i16 = 0,
+  drive_in: i16 = 0,   // minutes from the place before to here
+  visit: i16 = 0,      // minutes from the place before to the place after
+  time_left: i16 = 0,  // minutes more that the truck could work
+  freed: i16 = 0,      // minutes that the truck saves if this stop is moved away
 }
 
 pub inline fn Lane.is_only_stop(self) -> Bool { (@before | @after) == depot }
@@ -90,11 +90,11 @@ pub inline fn Sieve.remove(edit self, slot: u32) {
   (@tiles[number].room[k], @tiles[number].kg_and_room[k]) = (0, 0)
 }
 
-// Returns the lane's slot. Versions never go down.
-pub inline fn Sieve.add(edit self, problem: Problem, hubs: Hubs, version: Int, lane: Lane) -> u32 {
-  number = match @filling[lane.class] {
+// The caller has to `set` it. Versions never go down.
+pub inline fn Sieve.new_slot(edit self, class: Size, version: Int) -> u32 {
+  number = match @filling[class] {
     some(open) if ~@usage[open].used != 0 => open
-    else => @open_tile(lane.class)
+    else => @open_tile(class)
   }
 
   if @newest_first[0].tile != number {
@@ -103,10 +103,14 @@ pub inline fn Sieve.add(edit self, problem: Problem, hubs: Hubs, version: Int, l
     @newest_first.copy_items(0, 1, at)
   }
 
-  @newest_first[0] = Change { tile: u32(number), class: lane.class, version }
+  @newest_first[0] = Change { tile: u32(number), class: u32(class), version }
   k = (~@usage[number].used).trailing_zeros()
   @usage[number].used |= u64(1) << k
+  u32(number * width + k)
+}
 
+pub inline fn Sieve.set(edit self, problem: Problem, hubs: Hubs, slot: u32, lane: Lane) {
+  (number, k) = (slot / width, Int(slot % width))
   sites = hubs.sites_of(lane.place)
   for class, site in sites {
     edit seen = @sites[class][number]
@@ -131,14 +135,12 @@ pub inline fn Sieve.add(edit self, problem: Problem, hubs: Hubs, version: Int, l
   tile.swap_saves[k] = hubs.down(swap_limit - Int(lane.unloading))
   tile.swap_fits[k] = hubs.down(swap_limit + Int(lane.time_left))
   (tile.kg[k], tile.room[k], tile.kg_and_room[k]) = grades
-  @probes[number * width + k] = Probe {
+  @probes[slot] = Probe {
     kg: grades.0,
     kg_and_room: grades.2,
     move_allowance: hubs.up(max(Int(lane.freed) - 1, 0)),
     swap_allowance: hubs.up(max(Int(lane.visit) + problem.places[lane.after].unloading - 1, 0)),
   }
-
-  u32(number * width + k)
 }
 
 // Goes on to the class's emptiest tile, or to a new one if none has a fair share of room.
@@ -179,7 +181,7 @@ fn Sieve.add_tile(edit self, class: Size) {
   @probes.grow_by(width, Probe { kg: 0, kg_and_room: 0, move_allowance: 0, swap_allowance: 0 })
 }
 
-// Adds the lanes that one stop might move to or swap with, from the tiles that have changed after
+// Finds the lanes that one stop might move to or swap with, from the tiles that have changed after
 // version `since`. Those of its own truck may be left out.
 pub inline fn Sieve.sift(
   self,
@@ -209,7 +211,7 @@ pub inline fn Sieve.sift(
   swaps.make_room(tiles.size)
   edit found_moves = moves.found[..]
   edit found_swaps = swaps.found[..]
-  var move_count = moves.count, swap_count = swaps.count
+  var move_count: Size = 0, swap_count: Size = 0
   for change in @newest_first {
     if change.version <= since { break }
     (tile, sites) = (tiles[change.tile], all_sites[change.tile])
@@ -237,8 +239,8 @@ pub inline fn Sieve.sift(
         & (if_swapped[k] <= swap_limit[k])
     })
 
-    found_moves[move_count] = Found { own: slot, tile: change.tile, mask: can_move }
-    found_swaps[swap_count] = Found { own: slot, tile: change.tile, mask: can_swap }
+    found_moves[move_count] = Found { tile: change.tile, mask: can_move }
+    found_swaps[swap_count] = Found { tile: change.tile, mask: can_swap }
     move_count += Int(can_move != 0)
     swap_count += Int(can_swap != 0)
   }
@@ -248,26 +250,26 @@ pub inline fn Sieve.sift(
 
 inline fn hub(number: u8) -> Int { Int(number % max_hubs) }
 
-data Found { own: u32, tile: u32, mask: u64 }
+data Found { tile: u32, mask: u64 }
 
-// Pairs of slots that were kept, a tile at a time. No mask that counts is 0.
-pub type Finds { found: List<Found> = [], pub readonly count: Size = 0 }
+// The slots that were kept, a tile at a time. No mask that counts is 0.
+pub type Finds { found: List<Found> = [], count: Size = 0 }
 
 pub fn Finds.new() -> Finds { Finds {} }
 
-inline fn Finds.make_room(edit self, more: Size) {
-  if @found.size < @count + more { @found.grow_by(more, Found { own: 0, tile: 0, mask: 0 }) }
+inline fn Finds.make_room(edit self, size: Size) {
+  if @found.size < size { @found.grow_to(size, Found { tile: 0, mask: 0 }) }
 }
 
-// Takes out each pair. One loop serves all the masks, so the processor has only its end to guess.
-pub inline fn Finds.drain(edit self, visit: fn(u32, u32)) {
+// Takes out each slot. One loop serves all the masks, so the processor has only its end to guess.
+pub inline fn Finds.drain(edit self, visit: fn(u32)) {
   edit found = @found[..replace(edit @count, 0)]
   var at: Size = 0
   while at < found.size {
-    Found { own, tile, mask } = found[at]
+    Found { tile, mask } = found[at]
     rest = masks.clear_first_set_bit(mask)
     found[at].mask = rest
     at += Int(rest == 0)
-    visit(own, tile * width + u32(masks.first_set_bit(mask)))
+    visit(tile * width + u32(masks.first_set_bit(mask)))
   }
 }

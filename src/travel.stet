@@ -8,18 +8,13 @@ import ./problem { Problem, depot }
 import ./sparse_times
 import ./time_rows { Shape }
 
-// A position in the times, or a part of one.
-pub type Offset = Size
-
 // Where a class's rows of times from and to each place begin. They're the same rows if it can.
-pub data Sides { outward: Offset, inward: Offset }
+data Sides { outward: Size, inward: Size }
 
-// `stride` is the number of places, padded with ones that have no road.
-pub type Travel {
-  pub readonly stride: Size,
-  pub readonly sides: List<Sides>,
-  pub readonly times: List<i16>,
-}
+// The number of places, padded with ones that have no road. No memory holds the square of more.
+type Stride = Int where 0 <= it < 1 << 28
+
+pub type Travel { stride: Stride, sides: List<Sides>, times: List<i16> }
 
 pub fn Travel.new(problem: Problem) -> Travel {
   shapes = problem.classes.map(class => Shape(problem.places.size, class.links.is_two_way))
@@ -57,10 +52,31 @@ pub inline fn Travel.to(self, class: Size, place: Size) -> [i16] {
   @times[@sides[class].inward + place * @stride..][..@stride]
 }
 
-// The drives from `before` to `place` and on to `after`. It reads only the rows of `place`.
-pub inline fn Travel.through(self, class: Size, before: Size, place: Size, after: Size) -> Int {
-  Sides { outward, inward } = @sides[class]
-  Int(@times[inward + place * @stride + before]) + Int(@times[outward + place * @stride + after])
+// Two drives by way of one place, as positions in the times, so that they can be fetched ahead.
+pub type Drives { there: Int, onward: Int }
+
+// From `before` to `place` and on to `after`, in the rows of `place`.
+pub inline fn Travel.through(self, class: Size, before: u32, place: u32, after: u32) -> Drives {
+  (sides, row) = (@sides[class], Int(place) * @stride)
+  Drives { there: sides.inward + row + before, onward: sides.outward + row + after }
+}
+
+// The same drives, in the rows of `before` and `after`.
+pub inline fn Travel.between(self, class: Size, before: u32, place: u32, after: u32) -> Drives {
+  sides = @sides[class]
+  Drives {
+    there: sides.outward + Int(before) * @stride + place,
+    onward: sides.inward + Int(after) * @stride + place,
+  }
+}
+
+pub inline fn Travel.minutes_of(self, drives: Drives) -> Int {
+  Int(@times[drives.there]) + Int(@times[drives.onward])
+}
+
+pub inline fn Travel.prefetch(self, drives: Drives) {
+  @times.prefetch(drives.there)
+  @times.prefetch(drives.onward)
 }
 
 // The drives from the depot and back.
