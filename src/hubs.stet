@@ -1,6 +1,8 @@
 // A coarse map that's small enough for vector registers. Each place belongs to the nearest of up to
 // 64 hubs, and no drive to it is shorter than the drive to its hub less its offset from that hub.
 import parallel
+import cpu/simd512
+import ./lanes { Square, tile }
 import ./problem { Problem, depot }
 import ./travel { Travel }
 
@@ -30,28 +32,15 @@ pub fn Hubs.new(problem: Problem, travel: Travel) -> Hubs {
   longest_trip = choices.map(choice => choice.longest_trip).max() else 0
   tick: Tick = (longest_trip / 256).bit_width()
   blank = Times { arrive: [0; max_hubs], leave: [0; max_hubs] }
-  var times = List.filled(problem.places.size * class_count, blank)
-  times.parallel_chunks(max(batch * class_count, 1), (start, edit chunk) => {
-    fill_times(problem, travel, choices, tick, start / class_count, edit chunk)
+  count = problem.places.size * class_count
+  var times = List.filled(count, blank)
+  var sites =
+    List.filled(count, Site { hub: 0, offset: 0, offset_ticks: [0; 2], depot_ticks: [0; 2] })
+  parallel.each_index(problem.places.size.ceil_div(tile), number => {
+    edit own_times = times.chunk_up_to(number, tile * class_count)
+    edit own_sites = sites.chunk_up_to(number, tile * class_count)
+    fill(problem, travel, choices, tick, number * tile, edit own_times, edit own_sites)
   })
-
-  var sites = List<Site>()
-  sites.reserve(times.size)
-  for place in 0..problem.places.size {
-    for class, choice in choices {
-      offset = max(choice.offsets[place], 0)
-      to_depot = min(travel.from(class, depot)[place], travel.to(class, depot)[place])
-      sites.push(Site {
-        hub: choice.hub_of[place],
-        offset,
-        offset_ticks: [ticks_up(offset, tick), ticks_up(2 * offset, tick)],
-        depot_ticks: [
-          ticks_down(to_depot, tick),
-          ticks_down(travel.round_trip(class, place), tick),
-        ],
-      })
-    }
-  }
 
   Hubs { tick, class_count, times, sites }
 }
@@ -108,25 +97,55 @@ simd fn choose(problem: Problem, travel: Travel, class: Size) -> Choice {
   Choice { hubs, hub_of, offsets, longest_trip }
 }
 
-// The number of places whose times are filled in together.
-const batch = 64
-
-fn fill_times(
+// Fills in the tile of places that begins at `first`.
+simd fn fill(
   problem: Problem,
   travel: Travel,
   choices: [Choice],
   tick: Tick,
   first: Size,
   edit times: [Times],
+  edit sites: [Site],
 ) {
-  places = problem.places[first..first + times.size / choices.size]
+  simd512.enable()
+  places = problem.places[first..].first_items(tile)
+  var unloading = [i16(0); tile]
+  for at, place in places { unloading[at] = i16(place.unloading) }
   for class, choice in choices {
-    for number, hub in choice.hubs {
-      (from, to) = (travel.from(class, hub)[first..], travel.to(class, hub)[first..])
-      for at, place in places {
-        edit row = times[at * choices.size + class]
-        row.arrive[number] = ticks_down(Int(from[at]) + place.unloading, tick)
-        row.leave[number] = ticks_down(to[at], tick)
+    for half in 0..max_hubs / tile {
+      // These have a row for each hub, and are turned to have one for each place.
+      var arrive: Square = [[0; tile]; tile], leave: Square = [[0; tile]; tile]
+      for y, hub in choice.hubs.last_items(max(choice.hubs.size - half * tile, 0))
+          .first_items(tile) {
+        (from, to) =
+          (travel.from(class, hub)[first..][..tile], travel.to(class, hub)[first..][..tile])
+        for x in 0..tile {
+          arrive[y][x] = min((from[x] +% unloading[x]) >> tick, 255)
+          leave[y][x] = min(to[x] >> tick, 255)
+        }
+      }
+
+      (arrive, leave) = (lanes.transposed(arrive), lanes.transposed(leave))
+      for at in 0..places.size {
+        edit own = times[at * choices.size + class]
+        for x in 0..tile {
+          own.arrive[half * tile + x] = u8.wrap(arrive[at][x])
+          own.leave[half * tile + x] = u8.wrap(leave[at][x])
+        }
+      }
+    }
+
+    (there, back) = (travel.from(class, depot)[first..], travel.to(class, depot)[first..])
+    for at in 0..places.size {
+      offset = max(choice.offsets[first + at], 0)
+      sites[at * choices.size + class] = Site {
+        hub: choice.hub_of[first + at],
+        offset,
+        offset_ticks: [ticks_up(offset, tick), ticks_up(2 * offset, tick)],
+        depot_ticks: [
+          ticks_down(min(there[at], back[at]), tick),
+          ticks_down(there[at] + back[at], tick),
+        ],
       }
     }
   }

@@ -1,6 +1,8 @@
 // convoy FOLDER --start HH:MM --deadline HH:MM [--loading MINUTES]
 import cli
+import cores
 import io
+import parallel
 import system
 import ./clock { ClockTime }
 import ./folder
@@ -47,12 +49,20 @@ fn plan_the_day(problem: Problem) -> List<List<u8>> {
   report.pieces(problem, approved, reasons.explain(problem, travel, plan))
 }
 
+// A run is over in some milliseconds, of which starting threads and touching new pages take their
+// share. So the threads start while the files are read, and the pages are large.
+fn warm_up() {
+  cores.use_huge_pages()
+  _ = parallel.filled_by(planner.approach_count(), number => number)
+}
+
 fn report_error(exit_code: u8, message: Str) -> u8 {
   io.report(exit_code, "convoy: {system.unquoted_line(message)}")
 }
 
 fn main() -> u8 {
   options = cli.read<Options>("convoy") catch e { return cli.report(e) }
+  warm_up()
   problem = read_problem(options) catch e {
     return match e {
       input.BadInput(bad) => report_error(2, "{bad.file}, line {bad.line}: {bad.message}")

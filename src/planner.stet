@@ -5,7 +5,7 @@ import ./calls
 import ./demand { Demand }
 import ./exchanges
 import ./hubs { Hubs }
-import ./joins { Joiner }
+import ./joins { Joiner, Trip }
 import ./plan { Plan, Round }
 import ./problem { Minutes, Problem, Truck }
 import ./shortfalls
@@ -24,6 +24,8 @@ table Approach      | is_staged: Bool | small_first: Bool | long_first: Bool {
   short_of_capacity | true            | true              | false
   plenty            | false           | false             | true
 }
+
+pub fn approach_count() -> Size { Approach.all.size }
 
 // Of equally good plans, the earlier approach's is kept. Its stops are in their printed order.
 pub fn plan(problem: Problem, travel: Travel) -> Plan {
@@ -113,11 +115,8 @@ fn add_rounds(
 
   var trips =
     joiner.join(problem, travel, joins.Limits { class, capacity, minutes: time_limit }, loads)
-  trips.sort_by(trip => {
-    merit = if approach.long_first { F64(trip.minutes) } else { F64(trip.kg) / F64(trip.minutes) }
-    (trip.priority, -merit)
-  })
-
+  trips.sort_by_int(trip => -merit(approach, trip))
+  trips.sort_by_int(trip => trip.priority)
   for trip in trips {
     if trip.minutes > plan.time_left[truck] { continue }
     plan.add_round(problem, travel, Round { truck, stops: joiner.stops_of(trip) })
@@ -125,6 +124,14 @@ fn add_rounds(
   }
 
   true
+}
+
+// Two different rates of kilograms a minute are more than 1 in 1,440 squared apart, so this many
+// parts of a kilogram tell them apart.
+const parts_of_a_kg = 1 << 21
+
+fn merit(approach: Approach, trip: Trip) -> Int {
+  if approach.long_first { trip.minutes } else { trip.kg * parts_of_a_kg / trip.minutes }
 }
 
 fn free_first(kind: [Size], plan: Plan) -> Size {

@@ -100,11 +100,15 @@ pub fn Travel.way(self, problem: Problem, class: Size, from: Size, to: Size) -> 
 
   (so_far, to_go) = (@from(class, from), @to(class, to))
   match problem.classes[class].links.form {
-    :few(lists) => search(from, to, (place, edit next) => {
-      for link in lists.from(place) {
-        if Int(link.minutes) + Int(to_go[link.to]) == to_go[place] { next.push(link.to) }
-      }
-    })
+    :few(lists) => {
+      // Each step would wait for the one before it to come from memory.
+      for at in 0..to_go.size by tile { to_go.prefetch(at) }
+      search(from, to, (place, edit next) => {
+        for link in lists.from(place) {
+          if Int(link.minutes) + Int(to_go[link.to]) == to_go[place] { next.push(link.to) }
+        }
+      })
+    }
     :many(table) => {
       if from != to and table.from(from)[to] == so_far[to] { return [to] }
       between = places_between(so_far, to_go, to_go[from])
