@@ -41,10 +41,12 @@ pub fn approve(problem: Problem, take sheets: List<List<Journey>>) -> Schedule {
   if sheets.size != problem.trucks.size { fail Breach.wrong_trucks }
   for number, sheet in sheets { check_sheet(problem, problem.trucks[number], sheet) }
   var unmet = problem.places.map(place => Int(place.need))
-  for sheet in sheets {
-    for journey in sheet {
-      for leg in journey.legs { unmet[leg.to] -= leg.kg }
+  for number, sheet in sheets {
+    invariant unmet.size == problem.places.size and every place, kg in unmet {
+      delivered(sheets[..number], place) + kg == problem.places[place].need
     }
+
+    deduct_sheet(sheet, edit unmet)
   }
 
   if unmet.any(kg => kg < 0) { fail Breach.oversupplied }
@@ -104,9 +106,35 @@ spec fn is_round_trip(problem: Problem, journey: Journey) -> Bool {
 }
 
 spec fn delivered(sheets: [List<Journey>], place: Int) -> Int {
-  sheets.sum(sheet => sheet.sum(journey => {
-    journey.legs.sum(leg => if leg.to == place { leg.kg } else { 0 })
-  }))
+  sheets.sum(sheet => sheet.sum(journey => left_at(journey.legs, place)))
+}
+
+spec fn left_at(legs: [Leg], place: Int) -> Int {
+  legs.sum(leg => if leg.to == place { leg.kg } else { 0 })
+}
+
+fn deduct_sheet(sheet: [Journey], edit unmet: [Int]) {
+  claim every place, kg in unmet {
+    sheet.sum(journey => left_at(journey.legs, place)) + kg == (old unmet)[place]
+  }
+
+  for number, journey in sheet {
+    invariant every place, kg in unmet {
+      sheet[..number].sum(done => left_at(done.legs, place)) + kg == (old unmet)[place]
+    }
+
+    deduct_legs(journey.legs, edit unmet)
+  }
+}
+
+fn deduct_legs(legs: [Leg], edit unmet: [Int]) {
+  claim every place, kg in unmet { left_at(legs, place) + kg == (old unmet)[place] }
+
+  for number, leg in legs {
+    invariant every place, kg in unmet { left_at(legs[..number], place) + kg == (old unmet)[place] }
+
+    unmet[leg.to] -= leg.kg
+  }
 }
 
 pub fn Journey.load(self) -> Int { @legs.sum(leg => leg.kg) }

@@ -1,4 +1,5 @@
 import ./input
+import ./links { Table, no_road }
 import ./problem { Day }
 import /test/grids
 
@@ -40,6 +41,14 @@ fn relink(edit problem: Problem, from: Size, to: Size, minutes: u16?) {
   problem.classes[0].links = grids.to_links(grid)
 }
 
+// Keeps the links as they're kept for a district that lists most pairs.
+fn make_table(edit problem: Problem) {
+  grid = grids.of(problem.classes[0].links)
+  var minutes = List<i16>()
+  for row in grid { minutes.extend(row.map(link => i16(link else no_road))) }
+  problem.classes[0].links.form = :many(Table { stride: grid.size, minutes })
+}
+
 fn breach_after(change: fn(edit Problem, edit List<Journey>)) -> Breach? {
   var problem = district(), sheet = good_sheet()
   change(edit problem, edit sheet)
@@ -59,6 +68,16 @@ test "a kilogram too many is refused" {
 
 test "a closed link is refused, even in one direction" {
   expect breach_after((edit problem, edit _) => relink(edit problem, 2, 1, none)) == :closed_link
+}
+
+test "a table of links is checked just as lists are" {
+  cases: List<(u16?, Breach?)> = [(7, none), (8, :bad_timing), (none, :closed_link)]
+  for (minutes, breach) in cases {
+    expect breach_after((edit problem, edit _) => {
+      relink(edit problem, 2, 1, minutes)
+      make_table(edit problem)
+    }) == breach
+  }
 }
 
 test "a minute too few is refused" {
