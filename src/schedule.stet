@@ -118,23 +118,13 @@ fn deduct_sheet(sheet: [Journey], edit unmet: [Int]) {
     sheet.sum(journey => left_at(journey.legs, place)) + kg == (old unmet)[place]
   }
 
-  for number, journey in sheet {
-    invariant every place, kg in unmet {
-      sheet[..number].sum(done => left_at(done.legs, place)) + kg == (old unmet)[place]
-    }
-
-    deduct_legs(journey.legs, edit unmet)
-  }
+  for journey in sheet { deduct_legs(journey.legs, edit unmet) }
 }
 
 fn deduct_legs(legs: [Leg], edit unmet: [Int]) {
   claim every place, kg in unmet { left_at(legs, place) + kg == (old unmet)[place] }
 
-  for number, leg in legs {
-    invariant every place, kg in unmet { left_at(legs[..number], place) + kg == (old unmet)[place] }
-
-    unmet[leg.to] -= leg.kg
-  }
+  for leg in legs { unmet[leg.to] -= leg.kg }
 }
 
 pub fn Journey.load(self) -> Int { @legs.sum(leg => leg.kg) }
