@@ -10,7 +10,8 @@ import ./trips { Stop }
 // A call adds `minutes` to its round, if it comes just before the stop that's now at `position`.
 pub data Call { place: Size, position: Size, rank: Int, minutes: Int }
 
-// Orders calls by rank and then by minutes.
+// Orders calls by rank and then by minutes. A key would wrap only with a million and a half ranks,
+// and no memory holds the times between that many villages.
 const rank_weight = minutes_per_day + 1
 
 // The most urgent call that adds at most `spare` minutes. Of those it's the quickest, and then the

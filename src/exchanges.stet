@@ -1,6 +1,5 @@
 // Improves the rounds by moving a stop elsewhere, or by swapping two. Each stop in turn is scored
 // against every position in every round, and makes the exchange that saves the most time.
-import hint
 import cpu/simd512
 import ./board { Board }
 import ./hubs { Hubs }
@@ -119,7 +118,6 @@ fn Exchange.rank(self) -> (Int, Int, Bool, Int, Int) {
 }
 
 fn Exchange.consider(edit self, turn: Size, saving: Int, is_swap: Bool, other: Lane) {
-  hint.no_inline()
   spot = Spot { round: other.round, position: other.position }
   exchange = Exchange { turn, saving, is_swap, spot }
   if exchange.rank() < @rank() { self = exchange }
@@ -198,7 +196,6 @@ inline fn Batch.add_trials(edit self, travel: Travel, lanes: [Lane], own: Lane, 
 }
 
 fn Batch.best_exchange(self, travel: Travel, board: Board) -> Exchange {
-  hint.no_inline()
   lanes = board.lanes[..]
   var best = Exchange {
     turn: @scored,

@@ -97,7 +97,7 @@ simd fn choose(problem: Problem, travel: Travel, class: Size) -> Choice {
   Choice { hubs, hub_of, offsets, longest_trip }
 }
 
-// Fills in the tile of places that begins at `first`.
+// Fills in the tile of places that begins at `first`. A time and an unloading don't wrap.
 simd fn fill(
   problem: Problem,
   travel: Travel,
@@ -115,8 +115,8 @@ simd fn fill(
     for half in 0..max_hubs / tile {
       // These have a row for each hub, and are turned to have one for each place.
       var arrive: Square = [[0; tile]; tile], leave: Square = [[0; tile]; tile]
-      for y, hub in choice.hubs.last_items(max(choice.hubs.size - half * tile, 0))
-          .first_items(tile) {
+      skipped = min(half * tile, choice.hubs.size)
+      for y, hub in choice.hubs[skipped..].first_items(tile) {
         (from, to) =
           (travel.from(class, hub)[first..][..tile], travel.to(class, hub)[first..][..tile])
         for x in 0..tile {
@@ -129,8 +129,8 @@ simd fn fill(
       for at in 0..places.size {
         edit own = times[at * choices.size + class]
         for x in 0..tile {
-          own.arrive[half * tile + x] = u8.wrap(arrive[at][x])
-          own.leave[half * tile + x] = u8.wrap(leave[at][x])
+          own.arrive[half * tile + x] = u8(arrive[at][x])
+          own.leave[half * tile + x] = u8(leave[at][x])
         }
       }
     }

@@ -1,4 +1,4 @@
-// Small vector loops that the searches share.
+// Tiles and squares of 16-bit lanes, and the small vector loops over them that the searches share.
 import masks
 
 // The number of candidates in a tile. Every row of lanes is padded to a whole number of pairs.

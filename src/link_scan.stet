@@ -176,12 +176,12 @@ inline fn find_cells(
     // Most blocks have no more cells than this, and a fixed number spares a wrong guess.
     base = u32(at)
     for k in 0..12 {
-      out[k] = base +% u32(masks.first_set_bit(marks))
+      out[k] = base + u32(masks.first_set_bit(marks))
       marks = masks.clear_first_set_bit(marks)
     }
 
     for k in 12..found {
-      out[k] = base +% u32(masks.first_set_bit(marks))
+      out[k] = base + u32(masks.first_set_bit(marks))
       marks = masks.clear_first_set_bit(marks)
     }
 
@@ -236,7 +236,8 @@ inline fn Cells.read_places(self, column: Size, names: Names, edit places: [u32]
   are_known
 }
 
-// Numbers of up to four digits are worked out in lanes, from each cell's last four bytes.
+// Numbers of up to four digits are worked out in lanes, from each cell's last four bytes. Bits are
+// meant to fall off the top there. Any other cell is marked with -1, and then read by itself.
 inline fn Cells.read_minutes(
   self,
   column: Size,

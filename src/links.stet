@@ -48,7 +48,7 @@ pub inline fn Batch.add_rows(edit self, froms: [u32], tos: [u32]) {
 
   var first: Size = 0
   for row in 1..=froms.size {
-    if row < froms.size and froms[row] == froms[row - 1] and tos[row] == tos[row - 1] +% 1 {
+    if row < froms.size and froms[row] == froms[row - 1] and tos[row] == tos[row - 1] + 1 {
       continue
     }
 

@@ -163,7 +163,7 @@ simd fn fill_side(edit times: [i16], shape: Shape, side: Size, tree: Tree) {
     for neighbor in tree.above[place] {
       // A shortcut can't help if going by way of another is just as quick.
       minutes = neighbor.minutes[side]
-      if vias.any(via => via.minutes +% times[via.row + neighbor.place] <= minutes) { continue }
+      if vias.any(via => via.minutes + times[via.row + neighbor.place] <= minutes) { continue }
       vias.push(Via { minutes, row: shape.row(side, neighbor.place) })
     }
 

@@ -122,6 +122,7 @@ pub fn Travel.way(self, problem: Problem, class: Size, from: Size, to: Size) -> 
   }
 }
 
+// The places on any way that takes just `minutes`. No sum of two times wraps.
 simd fn places_between(so_far: [i16], to_go: [i16], minutes: i16) -> List<u32> {
   require so_far.size == to_go.size
 
