@@ -36,7 +36,8 @@ pub fn Hubs.new(problem: Problem, travel: Travel) -> Hubs {
   var times = List.filled(count, blank)
   var sites =
     List.filled(count, Site { hub: 0, offset: 0, offset_ticks: [0; 2], depot_ticks: [0; 2] })
-  parallel.each_index(problem.places.size.ceil_div(tile), number => {
+  tile_count = if class_count == 0 { 0 } else { problem.places.size.ceil_div(tile) }
+  parallel.each_index(tile_count, number => {
     edit own_times = times.chunk_up_to(number, tile * class_count)
     edit own_sites = sites.chunk_up_to(number, tile * class_count)
     fill(problem, travel, choices, tick, number * tile, edit own_times, edit own_sites)

@@ -52,6 +52,12 @@ test "there may be no trucks, no needs or no time" {
   expect rounds_for("Asha,1,1,10\nBori,1,1,10", "L1,Ann,light,100", 1) == []
 }
 
+test "a district of several tiles may have no trucks, and so no classes" {
+  var problem = districts.road_map(1, 100)
+  (problem.trucks, problem.classes) = ([], [])
+  expect plan(problem, Travel(problem)).rounds() == []
+}
+
 test "the rounds are the plain version's" (seed: u64, size: u8) {
   for problem in [districts.awkward(seed, size % 24), districts.road_map(seed, size % 24)] {
     expect plan(problem, Travel(problem)).rounds() == plain.rounds(problem)
