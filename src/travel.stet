@@ -103,20 +103,24 @@ pub fn Travel.way(self, problem: Problem, class: Size, from: Size, to: Size) -> 
     :few(lists) => {
       // Each step would wait for the one before it to come from memory.
       for at in 0..to_go.size by tile { to_go.prefetch(at) }
-      search(from, to, (place, edit next) => {
+      search(from, to, (place, edit queue) => {
         for link in lists.from(place) {
-          if Int(link.minutes) + Int(to_go[link.to]) == to_go[place] { next.push(link.to) }
+          loses_no_time = Int(link.minutes) + Int(to_go[link.to]) == to_go[place]
+          if loses_no_time and not queue.has(link.to) { queue.push(link.to) }
         }
       })
     }
     :many(table) => {
       if from != to and table.from(from)[to] == so_far[to] { return [to] }
-      between = places_between(so_far, to_go, to_go[from])
-      search(from, to, (place, edit next) => {
+      var unseen = places_between(so_far, to_go, to_go[from])
+      unseen.retain(other => other != from)
+      search(from, to, (place, edit queue) => {
         row = table.from(place)
-        for other in between {
-          if Int(row[other]) + Int(to_go[other]) == to_go[place] { next.push(other) }
-        }
+        unseen.retain(other => {
+          loses_no_time = Int(row[other]) + Int(to_go[other]) == to_go[place]
+          if loses_no_time { queue.push(other) }
+          not loses_no_time
+        })
       })
     }
   }
@@ -140,19 +144,14 @@ simd fn places_between(so_far: [i16], to_go: [i16], minutes: i16) -> List<u32> {
   places
 }
 
-// A breadth-first search. `add_next` pushes the ends of a place's links that lose no time.
+// A breadth-first search. `add_next` queues the new places that a place's links reach with no time
+// lost.
 inline fn search(from: Size, to: Size, add_next: fn(Size, edit List<u32>)) -> List<Size> {
-  var queue: List<u32> = [u32(from)], came_from: List<u32> = [0], next = List<u32>()
-  var head: Size = 0
+  var queue: List<u32> = [u32(from)], came_from: List<u32> = [0], head: Size = 0
   while queue[head] != to {
-    add_next(queue[head], edit next)
-    for place in next {
-      if queue.has(place) { continue }
-      queue.push(place)
-      came_from.push(u32(head))
-    }
-
-    next.clear()
+    place = queue[head]
+    add_next(place, edit queue)
+    came_from.grow_to(queue.size, u32(head))
     head += 1
   }
 
