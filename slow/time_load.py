@@ -44,10 +44,10 @@ def roads(rng, spots):
 
 
 def make_district(folder, seed, villages, per_truck, every_pair=False, ways_back=0.0,
-                  winding=(1.0, 1.2), priorities=3, odd_capacities=False):
+                  winding=(1.0, 1.2), priorities=3, odd_capacities=False, name="Village {}"):
     """`ways_back` is the share of links whose way back has a row of its own."""
     rng = random.Random(seed)
-    names = ["depot"] + [f"Village {n}" for n in range(1, villages + 1)]
+    names = ["depot"] + [name.format(n) for n in range(1, villages + 1)]
     polar = [(130 * math.sqrt(rng.random()), rng.uniform(0, math.tau)) for _ in range(villages)]
     spots = [(0, 0)] + [(radius * math.cos(angle), radius * math.sin(angle)) for radius, angle in polar]
     pairs = [(a, b) for b in range(len(spots)) for a in range(b)] if every_pair else roads(rng, spots)
@@ -67,7 +67,7 @@ def make_district(folder, seed, villages, per_truck, every_pair=False, ways_back
     os.makedirs(folder)
     write(f"{folder}/links.csv", ["from", "to", *CLASSES], links)
     write(f"{folder}/villages.csv", ["village", "need_kg", "priority", "unload_minutes"], [
-        [name, need(), rng.randint(1, priorities), rng.randint(10, 25)] for name in names[1:]
+        [village, need(), rng.randint(1, priorities), rng.randint(10, 25)] for village in names[1:]
     ])
     write(f"{folder}/trucks.csv", ["truck", "driver", "class", "capacity_kg"], [
         [f"T{n}", f"Driver {n}", kind, capacity(kind)] for n, kind in enumerate(fleet)
@@ -90,6 +90,7 @@ def districts():
     yield "(uneven ways back)", dict(villages=900, per_truck=5, ways_back=0.5)
     yield "(8 villages)", dict(villages=8, per_truck=4)
     yield "(no two trucks alike)", dict(villages=900, per_truck=5, odd_capacities=True)
+    yield "(quoted, every pair)", dict(villages=750, per_truck=10, every_pair=True, name='"Village, {}"')
 
 
 def measure(command):

@@ -1,5 +1,5 @@
 #!/usr/bin/env python3
-"""Runs the built program on 900 villages, and drives the printed sheets against the input files."""
+"""Runs the built program on large districts, and drives the printed sheets against the input files."""
 import csv
 import math
 import os
@@ -121,8 +121,8 @@ def plan(folder):
     return done.returncode, done.stdout, done.stderr
 
 
-def run(folder, **shape):
-    make_district(folder, villages=900, **shape)
+def run(folder, villages=900, **shape):
+    make_district(folder, villages, **shape)
     began = time.monotonic()
     code, output, errors = plan(folder)
     print(f"{folder}: {time.monotonic() - began:.2f} s")
@@ -149,5 +149,6 @@ if __name__ == "__main__":
     assert run("enough-trucks", trucks=120, neighbors=8) == 0
     assert run("too-few-trucks", trucks=30, neighbors=8) > 0
     assert run("ranked-one-by-one", trucks=45, neighbors=8, priorities=10**6) > 0
+    assert run("3000-villages", villages=3000, trucks=100, neighbors=4) > 0
     assert run("every-pair-listed", trucks=45, neighbors=900) > 0
     check_last_row("every-pair-listed")
