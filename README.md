@@ -60,16 +60,38 @@ each end, by the quickest open ways.
 
 It joins trips where that saves the most time (src/joins.stet), hands them to trucks
 (src/planner.stet), moves and swaps stops while that saves time (src/exchanges.stet), and fills the
-room that's left (src/top_ups.stet). Joins and exchanges are scored in SIMD tiles of 16. Last, it
-goes over each truck's sheet as it will be printed, and adds any call that still fits, striking less
-urgent drops to make way for a more urgent village (src/shortfalls.stet).
+room that's left (src/top_ups.stet). Last, it goes over each truck's sheet as it will be printed, and
+adds any call that still fits, striking less urgent drops to make way for a more urgent village
+(src/shortfalls.stet).
 
 It plans the day in four ways and keeps the one that leaves the fewest kilograms unmet, most urgent
 first, and then the one with the fewest truck minutes. That's a good plan, but not always the best
 possible.
 
-On four cores with AVX-512, 900 villages take 0.15 to 0.4 s, even with every pair listed, and about
-1 s if each has its own priority. 3,000 villages take about 13 s and 370 MB.
+## Speed
+
+On four cores with AVX-512, a day from 06:00 to 18:00 takes about this much. With only AVX2, it takes
+up to twice as long.
+
+| District | Time | Memory |
+|-|-|-|
+| 8 villages | 1.3 ms | 3 MB |
+| 600 to 900 villages on a road map | 11 ms | 13 MB |
+| The same, with every pair listed | 20 ms | 22 MB |
+| 900 villages, each with its own priority | 70 ms | 14 MB |
+| 3,000 villages on a road map | 100 ms | 70 MB |
+
+- Each class's quickest times are one table of 16-bit minutes, which is most of the memory. It's
+  filled by taking places out and putting them back (src/sparse_times.stet, src/dense_times.stet).
+- Joins and top-ups are scored in SIMD tiles of 32. Exchanges are sifted in tiles of 64, on a coarse
+  map that errs only in their favor, and the few that are left are worked out exactly
+  (src/hubs.stet, src/sieve.stet).
+- links.csv is scanned with vectors (src/link_scan.stet). One with quotes or blank lines among its
+  rows goes to the general reader, and then a list of every pair takes about 50 ms.
+
+`slow/time_load.py tmp/old tmp/main` times builds side by side, and checks that they print the same.
+Builds use the profile in src/main.counts. After rewriting the busiest code, take it again with
+`stet build --profile -- slow/time_load.py tmp/main`, which needs several minutes.
 
 ## What's proved, checked and tested
 
@@ -77,7 +99,8 @@ On four cores with AVX-512, 900 villages take 0.15 to 0.4 s, even with every pai
 schedule passes, and any schedule that passes keeps these rules:
 
 - No round carries more than its truck's capacity.
-- Every leg is a link that's open to the truck's class, and is given that link's minutes.
+- Every leg is a link that's open to the truck's class, and is given that link's minutes. The check
+  goes by the links as they were read, and not by the planner's quickest times.
 - A truck's rounds don't overlap, run unbroken from the depot to the depot, leave time to load and
   unload, and end by the deadline.
 - For each village, delivered and unmet kilograms add up to its need, and neither is negative.
@@ -86,10 +109,11 @@ schedule passes, and any schedule that passes keeps these rules:
 
 - That the planner's rounds pass that check. If they didn't, the program would stop with no sheets.
 - That they're exactly the rounds of the plain version in test/plain.stet, on generated districts of
-  up to 500 villages.
+  up to 500 villages. The quickest times are compared with its own too.
 - That no truck, going by its sheet, could bring more to a village that's left short, even by
   striking its less urgent drops, and that each reason is true of the sheets. test/audit.stet reads
   the sheets of about 7,000 generated districts of up to 400 villages.
 - That less urgent needs don't reduce the most urgent villages' total.
-- Reading the files and printing the sheets. test/full_size.py follows the printed sheets for 900
-  villages, line by line, against the input files.
+- Reading the files and printing the sheets. The vector scan is compared with the general reader, and
+  the report with test/plain_report.stet. test/full_size.py follows the printed sheets for 900 and
+  3,000 villages, line by line, against the input files.
