@@ -103,10 +103,12 @@ pub fn Travel.way(self, problem: Problem, class: Size, from: Size, to: Size) -> 
     :few(lists) => {
       // Each step would wait for the one before it to come from memory.
       for at in 0..to_go.size by tile { to_go.prefetch(at) }
+      var is_seen = List.filled(to_go.size, false)
+      is_seen[from] = true
       search(from, to, (place, edit queue) => {
         for link in lists.from(place) {
           loses_no_time = Int(link.minutes) + Int(to_go[link.to]) == to_go[place]
-          if loses_no_time and not queue.has(link.to) { queue.push(link.to) }
+          if loses_no_time and not replace(edit is_seen[link.to], true) { queue.push(link.to) }
         }
       })
     }
