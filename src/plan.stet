@@ -10,7 +10,8 @@ pub data Round { truck: Size, stops: List<Stop> }
 // A position among the stops of the round with this number.
 pub data Spot { round: Size, position: Size }
 
-// Rounds are numbered as they're added, and keep their numbers when others are dropped.
+// Rounds are numbered as they're added, and keep their numbers when others are dropped. Adding one
+// may number them all afresh, which counts as a change to every truck.
 pub type Plan {
   pub readonly by_number: List<Round>,        // a round that was dropped has no stops
   minutes: List<Int>,                         // for each number
@@ -42,6 +43,7 @@ pub fn Plan.admit(edit self, problem: Problem, rank_count: Size) {
 }
 
 pub fn Plan.add_round(edit self, problem: Problem, travel: Travel, take round: Round) {
+  if @by_number.size > 8 * (@numbers.size + 8) { @forget_dropped_rounds() }
   number = @by_number.size
   for stop in round.stops { @demand.deliver(problem, stop.place, stop.kg) }
   @numbers.push(number)
@@ -49,6 +51,17 @@ pub fn Plan.add_round(edit self, problem: Problem, travel: Travel, take round: R
   @by_number.push(round)
   @minutes.push(0)
   @retime(problem, travel, number)
+}
+
+// A long search can drop millions of rounds, and they mustn't fill the memory.
+fn Plan.forget_dropped_rounds(edit self) {
+  for edit own in @numbers_of { own.clear() }
+  @minutes = @numbers.map(number => @minutes[number])
+  @by_number.retain(round => not round.stops.is_empty())
+  @numbers = List.filled_by(@by_number.size, number => number)
+  for number, round in @by_number { @numbers_of[round.truck].push(number) }
+  @version += 1
+  @changed_in.fill(@version)
 }
 
 pub fn Plan.replace_rounds(
