@@ -1,7 +1,7 @@
 // The check that stands between the planner and the drivers. It reads the links as they were given,
 // and trusts nothing that the planner worked out. Only `approve` can make a Schedule.
 import ./links { Links, over_a_day }
-import ./problem { Kg, Minutes, Problem, Truck, depot }
+import ./problem { Day, Kg, Minutes, Problem, Truck, depot }
 
 // One link of a journey. The truck leaves `kg` at `to`, or drives on if that's 0.
 pub data Leg { from: Size, to: Size, departs: Minutes, arrives: Minutes, kg: Kg }
@@ -27,6 +27,13 @@ pub fn approve(problem: Problem, take sheets: List<List<Journey>>) -> Schedule {
       is_within_load(problem.trucks[number], sheet)
         and is_on_open_links(problem, problem.trucks[number], sheet)
         and is_home_in_time(problem, sheet)
+    }
+  }
+
+  // No sheet runs backward in time, or has a truck on the road outside the day's hours.
+  claim if succeeds {
+    every sheet in result.sheets {
+      every journey in sheet { runs_forward(problem.day, journey) }
     }
   }
 
@@ -68,7 +75,7 @@ spec fn is_on_open_links(problem: Problem, truck: Truck, sheet: [Journey]) -> Bo
 }
 
 spec fn has_link(links: Links, from: Int, to: Int, minutes: Int) -> Bool {
-  minutes < over_a_day and match links.form {
+  0 <= minutes < over_a_day and match links.form {
     :few(lists) => lists.starts.get(from) is some(start)
       and lists.starts.get(from + 1) is some(end)
       and any at in start..end {
@@ -105,6 +112,24 @@ spec fn is_round_trip(problem: Problem, journey: Journey) -> Bool {
     }
 }
 
+spec fn runs_forward(day: Day, journey: Journey) -> Bool {
+  every leg in journey.legs {
+    day.start <= journey.loads_at <= leg.departs <= leg.arrives <= day.deadline
+  }
+}
+
+proof fn round_trips_run_forward(problem: Problem, journey: Journey) {
+  require is_round_trip(problem, journey), every leg in journey.legs { leg.departs <= leg.arrives }
+  claim runs_forward(problem.day, journey)
+
+  legs = journey.legs
+  prove every at in 0..legs.size { journey.loads_at <= legs[at].departs }
+  prove every back in 0..legs.size { legs[legs.size - 1 - back].arrives <= problem.day.deadline }
+  prove every at in 0..legs.size {
+    legs[legs.size - 1 - (legs.size - 1 - at)].arrives <= problem.day.deadline
+  }
+}
+
 spec fn delivered(sheets: [List<Journey>], place: Int) -> Int {
   sheets.sum(sheet => sheet.sum(journey => left_at(journey.legs, place)))
 }
@@ -137,7 +162,7 @@ fn link_minutes(links: Links, from: Size, to: Size) -> Int? {
     :many(table) => table.from(from)[to]
   }
 
-  if minutes < over_a_day { minutes } else { none }
+  if 0 <= minutes < over_a_day { minutes } else { none }
 }
 
 fn check_sheet(problem: Problem, truck: Truck, sheet: [Journey]) {
@@ -145,6 +170,7 @@ fn check_sheet(problem: Problem, truck: Truck, sheet: [Journey]) {
     is_within_load(truck, sheet)
       and is_on_open_links(problem, truck, sheet)
       and is_home_in_time(problem, sheet)
+      and every journey in sheet { runs_forward(problem.day, journey) }
   }
 
   for journey in sheet {
@@ -156,6 +182,7 @@ fn check_sheet(problem: Problem, truck: Truck, sheet: [Journey]) {
     }
 
     check_round_trip(problem, journey)
+    proof round_trips_run_forward(problem, journey)
   }
 
   for at in 1..sheet.size {

@@ -80,6 +80,14 @@ test "a table of links is checked just as lists are" {
   }
 }
 
+test "a leg can't arrive before it departs, whatever the links say" {
+  expect breach_after((edit problem, edit sheet) => {
+    make_table(edit problem)
+    if edit problem.classes[0].links.form is :many(table) { table.minutes[2 * 3 + 1] = -7 }
+    sheet[0].legs[2].arrives = 155
+  }) == :closed_link
+}
+
 test "a minute too few is refused" {
   shortfall = each(0..6)
   expect breach_after((edit problem, edit sheet) => {
