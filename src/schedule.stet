@@ -30,6 +30,9 @@ pub fn approve(problem: Problem, take sheets: List<List<Journey>>) -> Schedule {
     }
   }
 
+  // A schedule that keeps the rules is never refused.
+  claim if keeps_the_rules(problem, old sheets) { succeeds }
+
   // No sheet runs backward in time, or has a truck on the road outside the day's hours.
   claim if succeeds {
     every sheet in result.sheets {
@@ -58,6 +61,18 @@ pub fn approve(problem: Problem, take sheets: List<List<Journey>>) -> Schedule {
 
   if unmet.any(kg => kg < 0) { fail Breach.oversupplied }
   Schedule { sheets, unmet }
+}
+
+spec fn keeps_the_rules(problem: Problem, sheets: [List<Journey>]) -> Bool {
+  sheets.size == problem.trucks.size
+    and (every number, sheet in sheets { can_be_driven(problem, problem.trucks[number], sheet) })
+    and every number, place in problem.places { delivered(sheets, number) <= place.need }
+}
+
+spec fn can_be_driven(problem: Problem, truck: Truck, sheet: [Journey]) -> Bool {
+  is_within_load(truck, sheet)
+    and is_on_open_links(problem, truck, sheet)
+    and is_home_in_time(problem, sheet)
 }
 
 spec fn is_within_load(truck: Truck, sheet: [Journey]) -> Bool {
@@ -154,31 +169,32 @@ fn deduct_legs(legs: [Leg], edit unmet: [Int]) {
 
 pub fn Journey.load(self) -> Int { @legs.sum(leg => leg.kg) }
 
-fn link_minutes(links: Links, from: Size, to: Size) -> Int? {
-  claim if result is some(minutes) { has_link(links, from, to, minutes) }
+// Only says which breach a bad leg is.
+fn is_open(links: Links, from: Size, to: Size) -> Bool {
+  any minutes in 0..over_a_day { is_link(links, from, to, minutes) }
+}
 
-  minutes = match links.form {
-    :few(lists) => (try lists.from(from).first_where(link => link.to == to)).minutes
-    :many(table) => table.from(from)[to]
+fn is_link(links: Links, from: Size, to: Size, minutes: Int) -> Bool {
+  claim result == has_link(links, from, to, minutes)
+
+  0 <= minutes < over_a_day and match links.form {
+    :few(lists) => lists.from(from).any(link => link.to == to and link.minutes == minutes)
+    :many(table) => table.from(from)[to] == minutes
   }
-
-  if 0 <= minutes < over_a_day { minutes } else { none }
 }
 
 fn check_sheet(problem: Problem, truck: Truck, sheet: [Journey]) {
+  claim succeeds == can_be_driven(problem, truck, sheet)
   claim if succeeds {
-    is_within_load(truck, sheet)
-      and is_on_open_links(problem, truck, sheet)
-      and is_home_in_time(problem, sheet)
-      and every journey in sheet { runs_forward(problem.day, journey) }
+    every journey in sheet { runs_forward(problem.day, journey) }
   }
 
   for journey in sheet {
     if journey.load() > truck.capacity { fail Breach.overloaded }
     for leg in journey.legs {
-      minutes = link_minutes(problem.classes[truck.class].links, leg.from, leg.to)
-        else fail Breach.closed_link
-      if leg.arrives != leg.departs + minutes { fail Breach.bad_timing }
+      links = problem.classes[truck.class].links
+      if is_link(links, leg.from, leg.to, leg.arrives - leg.departs) { continue }
+      fail if is_open(links, leg.from, leg.to) { Breach.bad_timing } else { Breach.closed_link }
     }
 
     check_round_trip(problem, journey)
