@@ -41,6 +41,11 @@ fn shortcomings(problem: Problem, plan: Plan) -> (List<Int>, Int) {
   (plan.demand.unmet(), plan.time_left.sum(left => problem.day.length() - left))
 }
 
+// A search for exchanges can move a tiny truck's load onto a large one, which frees the tiny one to
+// fetch as little again. That could go on a billion times, so a stage makes only this many searches
+// and then just fills the room that's left. Ordinary districts need fewer than 20.
+const max_searches = 200
+
 fn plan_by(
   approach: Approach,
   problem: Problem,
@@ -54,6 +59,7 @@ fn plan_by(
   for stage in 1..=last_stage {
     if stage < last_stage and not approach.is_staged { continue }
     plan.admit(problem, stage)
+    var searches = 0
 
     // Exchanges save time, which may be enough to deliver more.
     loop {
@@ -65,13 +71,19 @@ fn plan_by(
       // Topping up splits needs and leaves no room for exchanges, so it's the last resort.
       has_added = plan.numbers.size > round_count or top_ups.top_up(problem, travel, edit plan)
       if not has_added { break }
-      exchanges.improve(problem, travel, hubs, edit board, edit plan)
+      searches += 1
+      if searches <= max_searches {
+        exchanges.improve(problem, travel, hubs, edit board, edit plan)
+      }
     }
 
     // The first stage needs this too, or the most urgent could get less than they would alone.
     if stage == 1 or stage == last_stage {
       while shortfalls.make_up(problem, travel, edit plan) {
-        exchanges.improve(problem, travel, hubs, edit board, edit plan)
+        searches += 1
+        if searches <= max_searches {
+          exchanges.improve(problem, travel, hubs, edit board, edit plan)
+        }
       }
     }
   }

@@ -7,14 +7,17 @@ import /test/districts
 import /test/plain
 
 // Every village is an hour from the depot, by a road of its own, counting half of its unloading.
-fn rounds_for(villages: Str, trucks: Str, hours: Int, loading: Minutes = 0) -> List<Text> {
-  problem = input.parse(
+fn two_roads(villages: Str, trucks: Str, hours: Int, loading: Minutes) -> Problem {
+  input.parse(
     "village,need_kg,priority,unload_minutes\n{villages}",
     "truck,driver,class,capacity_kg\n{trucks}",
     "from,to,heavy,light\ndepot,Asha,55,55\ndepot,Bori,closed,55\n",
     Day { start: 0, deadline: 60 * hours, loading },
   )
+}
 
+fn rounds_for(villages: Str, trucks: Str, hours: Int, loading: Minutes = 0) -> List<Text> {
+  problem = two_roads(villages, trucks, hours, loading)
   plan(problem, Travel(problem)).rounds().map(round => {
     stops = round.stops.map(stop => "{problem.places[stop.place].name} {stop.kg}")
     "{problem.trucks[round.truck].name}: {stops.join(", ")}"
@@ -44,6 +47,16 @@ test "room that's left goes to part of a less urgent need, if there's time" {
   villages = "Asha,30,1,10\nBori,100,2,10"
   expect rounds_for(villages, "L1,Ann,light,100", 3, loading: 60) == ["L1: Asha 30"]
   expect rounds_for(villages, "L1,Ann,light,100", 5, loading: 60) == ["L1: Bori 70, Asha 30"]
+}
+
+// Each kilogram that L2 is given for Bori is moved onto L1's round, which frees L2 for the next.
+test "a tiny truck doesn't fill a huge one a kilogram at a time" {
+  (villages, trucks) =
+    ("Asha,1,1,10\nBori,1000000000,2,10", "L1,Ann,light,1000000000\nL2,Bo,light,1")
+  problem = two_roads(villages, trucks, 5, loading: 60)
+  chosen = plan(problem, Travel(problem))
+  expect chosen.demand.waiting == [0, 0, 0]
+  expect chosen.rounds() == plain.rounds(problem)
 }
 
 test "there may be no trucks, no needs or no time" {

@@ -10,6 +10,7 @@ import time
 from collections import Counter
 
 START, DEADLINE, LOADING = 6 * 60, 18 * 60, 30
+PATIENCE = 20  # seconds, where no district here takes more than 1
 CLASSES = {"heavy": (9000, 1.3), "medium": (4000, 1.1), "light": (1200, 1.0)}  # kg, slowness
 
 
@@ -117,17 +118,33 @@ def audit(folder, output):
 
 def plan(folder):
     command = [os.environ["PROGRAM"], folder, "--start", "06:00", "--deadline", "18:00"]
-    done = subprocess.run(command, capture_output=True, text=True)
+    done = subprocess.run(command, capture_output=True, text=True, timeout=PATIENCE)
     return done.returncode, done.stdout, done.stderr
 
 
-def run(folder, villages=900, **shape):
-    make_district(folder, villages, **shape)
+def unmet_in(folder):
     began = time.monotonic()
     code, output, errors = plan(folder)
     print(f"{folder}: {time.monotonic() - began:.2f} s")
     assert code == 0, errors
     return audit(folder, output)
+
+
+def run(folder, villages=900, **shape):
+    make_district(folder, villages, **shape)
+    return unmet_in(folder)
+
+
+def check_lopsided_fleet(folder):
+    """Trucks of 1 kg could fill those of a million tonnes by way of exchanges, a kilogram at a time."""
+    make_district(folder, villages=200, trucks=0, neighbors=4)
+    write(f"{folder}/villages.csv", ["village", "need_kg", "priority", "unload_minutes"], [
+        [f"V{n}", 1 if n % 2 else 10**9 - n, 2 - n % 2, 5] for n in range(200)
+    ])
+    write(f"{folder}/trucks.csv", ["truck", "driver", "class", "capacity_kg"], [
+        [f"T{n}", f"D{n}", "light", 1 if n % 2 else 10**9] for n in range(6)
+    ])
+    assert unmet_in(folder) > 0
 
 
 def check_last_row(folder):
@@ -152,3 +169,4 @@ if __name__ == "__main__":
     assert run("3000-villages", villages=3000, trucks=100, neighbors=4) > 0
     assert run("every-pair-listed", trucks=45, neighbors=900) > 0
     check_last_row("every-pair-listed")
+    check_lopsided_fleet("lopsided-fleet")

@@ -30,6 +30,7 @@ pub type Planner {
   links: List<Grid>,
   times: List<List<List<Int?>>>,
   rounds: List<Round> = [],
+  searches: Int = 0,  // for exchanges, in this stage
 }
 
 pub fn Planner.new(problem: Problem) -> Planner {
@@ -223,7 +224,10 @@ fn Planner.accept(edit self, proposal: Proposal) {
 }
 
 // Goes along the positions, making the best exchange for the stop at each, until none is left.
+// A stage does that at most 200 times.
 fn Planner.improve(edit self) {
+  @searches += 1
+  if @searches > 200 { return }
   loop {
     before = copy @rounds
     var at = 0
@@ -386,6 +390,7 @@ fn attempt(take planner: Planner, stages: [Int], small_first: Bool, long_first: 
 
   first_of_kinds.sort_by(truck => problem.trucks[truck].capacity * if small_first { 1 } else { -1 })
   for lowest in stages {
+    planner.searches = 0
     loop {
       before = copy planner.rounds
       for first in first_of_kinds { planner.add_rounds(first, lowest, long_first) }
