@@ -1,6 +1,7 @@
 import ./input
 import ./problem { Day, Truck }
 import /test/districts
+import /test/extremes
 import /test/plain
 
 fn join(problem: Problem, travel: Travel, limits: Limits, loads: [Stop]) -> List<List<Stop>> {
@@ -35,11 +36,12 @@ test joined {
 test "the joins are the plain version's" (seed: u64, size: u8) {
   expect_plain_joins(districts.awkward(seed, size % 40))
   expect_plain_joins(districts.road_map(seed, size % 40))
+  expect_plain_joins(extremes.district(seed, size % 40))
 }
 
 fn expect_plain_joins(problem: Problem) {
   model = plain.Planner(problem)
-  Truck { class, capacity, .. } = problem.trucks[0]
+  Truck { class, capacity, .. } = problem.trucks.first() else return
   minutes = problem.day.length()
   loads = List
     .filled_by(problem.places.size, place => {

@@ -86,30 +86,13 @@ test "every plan passes the check" (seed: u64, size: u8) {
 }
 
 test "less urgent needs never take from the most urgent" (seed: u64, size: u8) {
-  expect_no_loss_to_most_urgent(districts.awkward(seed, size % 40))
-  expect_no_loss_to_most_urgent(districts.road_map(seed, size % 40))
+  expect audit.loss_to_most_urgent(districts.awkward(seed, size % 40)) == 0
+  expect audit.loss_to_most_urgent(districts.road_map(seed, size % 40)) == 0
 }
 
 // Such districts are rare. This one fails if only the last stage makes up shortfalls.
 test "the most urgent get their last call before the less urgent are planned" {
-  expect_no_loss_to_most_urgent(districts.road_map(110_434, 34))
-}
-
-fn expect_no_loss_to_most_urgent(problem: Problem) {
-  top = problem.places.filter(place => place.need > 0).map(place => place.priority).min()
-    else return
-  var urgent_only = copy problem
-  for edit place in urgent_only.places {
-    if place.priority != top { place.need = 0 }
-  }
-
-  travel = Travel(problem)
-  var unmet = 0
-  for place, kg in plan(problem, travel).demand.waiting {
-    if problem.places[place].priority == top { unmet += kg }
-  }
-
-  expect unmet <= plan(urgent_only, travel).demand.waiting.sum()
+  expect audit.loss_to_most_urgent(districts.road_map(110_434, 34)) == 0
 }
 
 test "no village is left short while a truck's sheet could take more" (seed: u64, size: u8) {

@@ -1,11 +1,13 @@
 import random
 import ./links { no_road }
 import /test/districts
+import /test/extremes
 import /test/grids
 import /test/plain
 
 test "the times are the plain version's" (seed: u64, size: u8) {
   expect_plain_times(districts.awkward(seed, size % 70))
+  expect_plain_times(extremes.district(seed, size % 40))
 }
 
 test "so are a road map's, with links that are one-way, instant or endless" (seed: u64, size: u8) {

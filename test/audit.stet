@@ -70,6 +70,24 @@ fn Audit.struck(self, sheet: Sheet, priority: Int) -> Sheet {
   Sheet { truck: sheet.truck, rounds, time_left: @problem.day.length() - minutes }
 }
 
+// The kilograms that the most urgent villages would gain in all, if nobody else were waiting.
+pub fn loss_to_most_urgent(problem: Problem) -> Int {
+  top = problem.places.filter(place => place.need > 0).map(place => place.priority).min()
+    else return 0
+  var urgent_only = copy problem
+  for edit place in urgent_only.places {
+    if place.priority != top { place.need = 0 }
+  }
+
+  travel = Travel(problem)
+  var unmet = 0
+  for place, kg in planner.plan(problem, travel).demand.waiting {
+    if problem.places[place].priority == top { unmet += kg }
+  }
+
+  max(unmet - planner.plan(urgent_only, travel).demand.waiting.sum(), 0)
+}
+
 // The first village whose reason is untrue, or that has a reason and no unmet need or the reverse.
 pub fn Audit.misreported_village(self) -> Text? {
   @first_village(place => match @reasons[place] {

@@ -3,7 +3,7 @@ import random
 import /src/problem { Class, Day, Place, Problem, Truck, max_kg }
 import ./grids
 
-fn one_of(edit rng: random.Rng, choices: [Int]) -> Int { choices[rng.below(choices.size)] }
+pub fn one_of(edit rng: random.Rng, choices: [Int]) -> Int { choices[rng.below(choices.size)] }
 
 // A district that's full of ties, one-way and closed links, and numbers at the ends of their
 // ranges.

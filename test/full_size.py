@@ -168,5 +168,6 @@ if __name__ == "__main__":
     assert run("ranked-one-by-one", trucks=45, neighbors=8, priorities=10**6) > 0
     assert run("3000-villages", villages=3000, trucks=100, neighbors=4) > 0
     assert run("every-pair-listed", trucks=45, neighbors=900) > 0
+    assert run("every-pair-and-no-trucks", villages=300, trucks=0, neighbors=300) > 0
     check_last_row("every-pair-listed")
     check_lopsided_fleet("lopsided-fleet")

@@ -3,18 +3,28 @@
 import /src/problem { Problem }
 import ./audit { Audit }
 import ./districts
+import ./extremes
+
+// The slowest of these districts takes a few seconds.
+const patience = 60s
 
 fn check(name: Str, problem: Problem) {
-  audit = Audit(problem)
-  if audit.missed_village() is some(village) {
+  began = Clock.monotonic()
+  sheets = Audit(problem)
+  if Clock.monotonic() - began > patience { panic("in {name}, the search takes too long") }
+  if audit.loss_to_most_urgent(problem) > 0 {
+    panic("in {name}, the most urgent get less because others are waiting")
+  }
+
+  if sheets.missed_village() is some(village) {
     panic("in {name}, a truck could bring {village} more")
   }
 
-  if audit.passed_over_village() is some(village) {
+  if sheets.passed_over_village() is some(village) {
     panic("in {name}, less urgent villages take what {village} needs")
   }
 
-  if audit.misreported_village() is some(village) {
+  if sheets.misreported_village() is some(village) {
     panic("in {name}, the reason for {village} is wrong")
   }
 }
@@ -26,6 +36,10 @@ fn main() {
 
   for seed in 0..2000 {
     check("awkward district {seed}", districts.awkward(u64(seed), seed % 40))
+  }
+
+  for seed in 0..700 {
+    check("extreme district {seed}", extremes.district(u64(seed), extremes.size_for(seed)))
   }
 
   for seed in 0..10 {
