@@ -1,5 +1,6 @@
 // Plans a district, and then reads the sheets as a planner would, looking for a broken promise. It
 // goes by the sheets and the plain version's travel times, and trusts none of the real one's sums.
+import /src/links { no_road, over_a_day }
 import /src/planner
 import /src/problem { Problem, Truck }
 import /src/reasons { Reason }
@@ -25,6 +26,7 @@ fn Sheet.has_room(self, round: [Stop]) -> Bool { round.sum(stop => stop.kg) < @t
 
 pub type Audit {
   problem: Problem,
+  travel: Travel,
   clock: plain.Planner,
   sheets: List<Sheet>,
   unmet: List<Int>,
@@ -37,13 +39,24 @@ pub fn Audit.new(problem: Problem) -> Audit {
   approved = schedule.approve(problem, timetable.sheets(problem, travel, plan.rounds()))
   Audit {
     problem,
-    clock: plain.Planner(problem),
+    clock: plain.Planner(problem, :brisk),
     sheets: List.filled_by(problem.trucks.size, number => {
       Sheet(problem, problem.trucks[number], approved.sheets[number])
     }),
     unmet: approved.unmet,
     reasons: reasons.explain(problem, travel, plan),
+    travel,
   }
+}
+
+// The first place from which one of the real version's quickest times is wrong.
+pub fn Audit.mistimed_place(self) -> Text? {
+  @first_village(from => any class in 0..@problem.classes.size {
+    any to in 0..@problem.places.size {
+      expected = @clock.quickest(class, from, to).map(time => min(time, over_a_day)) else no_road
+      @travel.from(class, from)[to] != expected or @travel.to(class, to)[from] != expected
+    }
+  })
 }
 
 // The first village that's left short though a truck could bring it more.

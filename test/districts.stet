@@ -129,3 +129,10 @@ pub fn road_map(seed: u64, village_count: Size) -> Problem {
     day: Day { start: 360, deadline: rng.between(480, 720), loading: 30 },
   }
 }
+
+// The same roads and needs, with a longer day and enough trucks to serve nearly everyone.
+pub fn well_served(take problem: Problem) -> Problem {
+  problem.trucks = problem.trucks.repeat(2)
+  problem.day.deadline = 1080
+  problem
+}

@@ -1,15 +1,13 @@
 // Compares the compiled vector code's rounds with the plain version's. The other tests run that
 // code a lane at a time, and on districts of only a few tiles.
-import /src/planner
 import /src/problem { Problem }
-import /src/travel { Travel }
 import ./districts
-import ./plain
+import ./verdicts { check_rounds }
 
+// This also shows that the plain version's two paces agree.
 fn compare(name: Str, problem: Problem) {
-  if planner.plan(problem, Travel(problem)).rounds() != plain.rounds(problem) {
-    panic("the rounds differ for {name}")
-  }
+  check_rounds(name, problem, :obvious)
+  check_rounds(name, problem, :brisk)
 }
 
 fn main() {

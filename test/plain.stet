@@ -1,5 +1,8 @@
 // The plain version of the planner, which the tests compare the real one with. It's slow and
 // obvious on purpose, and calls none of the real one's code.
+part brisk
+
+import parallel
 import /src/plan { Round }
 import /src/problem { Problem, Truck }
 import /src/trips { Stop }
@@ -25,19 +28,30 @@ pub fn quickest_from(links: Grid, start: Size) -> List<Int?> {
   times
 }
 
+// The obvious way would take days on thousands of villages. At a brisk pace, four of its steps are
+// replaced by those in brisk.stet.
+pub type Pace = obvious | brisk
+
 pub type Planner {
   problem: Problem,
-  links: List<Grid>,
-  times: List<List<List<Int?>>>,
+  pace: Pace,
+  links: Frozen<List<Grid>>,
+  times: Frozen<List<List<List<Int?>>>>,
   rounds: List<Round> = [],
   searches: Int = 0,  // for exchanges, in this stage
 }
 
-pub fn Planner.new(problem: Problem) -> Planner {
+pub fn Planner.new(problem: Problem, pace: Pace = :obvious) -> Planner {
   links = problem.classes.map(class => grids.of(class.links))
-  times = links.map(grid => List.filled_by(grid.size, from => quickest_from(grid, from)))
-  Planner { problem, links, times }
+  times = links.map(grid => match pace {
+    :obvious => List.filled_by(grid.size, from => quickest_from(grid, from))
+    :brisk => brisk_times(grid)
+  })
+
+  Planner { problem, pace, links: Frozen.of(links), times: Frozen.of(times) }
 }
+
+pub fn Planner.quickest(self, class: Size, from: Size, to: Size) -> Int? { @times[class][from][to] }
 
 // Stands for the time that it takes to drive where there's no road.
 pub const endless = 1_000_000
@@ -70,6 +84,7 @@ pub fn Planner.join(
   time_limit: Int,
   loads: [Stop],
 ) -> List<List<Stop>> {
+  if @pace is :brisk { return @join_briskly(class, capacity, time_limit, loads) }
   var trips = List<List<Stop>>()
   for stop in loads { trips.push([stop]) }
   loop {
@@ -98,10 +113,14 @@ pub fn Planner.join(
   }
 }
 
-fn Planner.waiting(self, place: Size) -> Int {
-  delivered =
-    @rounds.sum(round => round.stops.sum(stop => if stop.place == place { stop.kg } else { 0 }))
-  @problem.places[place].need - delivered
+// The kilograms that each place is still waiting for.
+fn Planner.waiting(self) -> List<Int> {
+  var waiting = @problem.places.map(place => Int(place.need))
+  for round in @rounds {
+    for stop in round.stops { waiting[stop.place] -= stop.kg }
+  }
+
+  waiting
 }
 
 fn Planner.time_left(self, truck: Size) -> Int {
@@ -132,9 +151,10 @@ fn Planner.add_rounds(edit self, like: Size, lowest: Int, long_first: Bool) {
   (class, capacity) = (@problem.trucks[like].class, @problem.trucks[like].capacity)
   loop {
     time_limit = @time_left(@free_first(like))
+    waiting = @waiting()
     var loads = List<Stop>()
     for place, village in @problem.places {
-      stop = Stop { place, kg: min(@waiting(place), capacity) }
+      stop = Stop { place, kg: min(waiting[place], capacity) }
       if stop.kg > 0 and village.priority <= lowest and @minutes(class, [stop]) <= time_limit {
         loads.push(stop)
       }
@@ -228,6 +248,7 @@ fn Planner.accept(edit self, proposal: Proposal) {
 fn Planner.improve(edit self) {
   @searches += 1
   if @searches > 200 { return }
+  if @pace is :brisk { return @improve_briskly() }
   loop {
     before = copy @rounds
     var at = 0
@@ -262,10 +283,10 @@ fn Planner.top_ups(self, number: Size) -> List<((Int, Int), List<Stop>)> {
   room = truck.capacity - weight(round.stops)
   var options = List<((Int, Int), List<Stop>)>()
   if room == 0 { return options }
-  time_left = @time_left(round.truck)
+  (time_left, waiting) = (@time_left(round.truck), @waiting())
   for place, village in @problem.places {
-    kg = min(room, @waiting(place))
-    if kg == 0 { continue }
+    kg = min(room, waiting[place])
+    if kg == 0 or @is_out_of_reach(truck.class, round.stops, place, time_left) { continue }
     for position in 0..=round.stops.size {
       stops = with_stop(round.stops, position, Stop { place, kg })
       added = @minutes(truck.class, stops) - @minutes(truck.class, round.stops)
@@ -322,13 +343,15 @@ fn Planner.calls(
   sheet: [List<Stop>],
   priority: Int,
 ) -> List<(Int, List<List<Stop>>)> {
+  waiting = @waiting()
   var options = List<(Int, List<List<Stop>>)>()
+  time_left = @problem.day.length() - sheet.sum(each => @minutes(truck.class, each))
   for number in 0..=sheet.size {
     stops: List<Stop> = sheet.get(number) else []
     for place, village in @problem.places {
       if village.priority != priority { continue }
-      kg = min(truck.capacity - weight(stops), @waiting(place))
-      if kg == 0 { continue }
+      kg = min(truck.capacity - weight(stops), waiting[place])
+      if kg == 0 or @is_out_of_reach(truck.class, stops, place, time_left) { continue }
       for position in 0..=stops.size {
         longer = with_stop(stops, position, Stop { place, kg })
         rounds = sheet[..number] + [longer] + sheet[min(number + 1, sheet.size)..]
@@ -412,9 +435,10 @@ fn attempt(take planner: Planner, stages: [Int], small_first: Bool, long_first: 
 }
 
 fn Planner.unmet_at(self, priority: Int) -> Int {
+  waiting = @waiting()
   var unmet = 0
   for place, village in @problem.places {
-    if village.priority == priority { unmet += @waiting(place) }
+    if village.priority == priority { unmet += waiting[place] }
   }
 
   unmet
@@ -424,15 +448,15 @@ fn Planner.minutes_worked(self) -> Int {
   @rounds.sum(round => @minutes(@problem.trucks[round.truck].class, round.stops))
 }
 
-pub fn rounds(problem: Problem) -> List<Round> {
-  empty = Planner(problem)
+pub fn rounds(problem: Problem, pace: Pace = :obvious) -> List<Round> {
+  empty = Planner(problem, pace)
   priorities = priorities_in(problem)
-  attempts = [
-    attempt(empty, priorities, small_first: false, long_first: false),
-    attempt(empty, priorities, small_first: false, long_first: true),
-    attempt(empty, priorities, small_first: true, long_first: false),
-    attempt(empty, [Int.max_value()], small_first: false, long_first: true),
-  ]
+  attempts = parallel.filled_by(4, number => match number {
+    0 => attempt(empty, priorities, small_first: false, long_first: false)
+    1 => attempt(empty, priorities, small_first: false, long_first: true)
+    2 => attempt(empty, priorities, small_first: true, long_first: false)
+    else => attempt(empty, [Int.max_value()], small_first: false, long_first: true)
+  })
 
   attempts.sorted_by(planner => {
     priorities.map(priority => planner.unmet_at(priority)) + [planner.minutes_worked()]

@@ -1,0 +1,24 @@
+// More and larger districts than the gate has time for. Run it by
+// `stet run slow/many_districts.stet`.
+import /test/districts
+import /test/extremes
+import /test/verdicts { check_all, check_promises, check_rounds }
+
+fn main() {
+  check_rounds("a road map of 900, by the obvious way", districts.road_map(1, 900), :obvious)
+  check_all("3,000 scattered villages and plenty of trucks", districts.scattered(1, 3000, 500))
+  check_all("3,000 scattered villages and too few trucks", districts.scattered(2, 3000, 120))
+  for seed in 0..5 {
+    problem = districts.road_map(u64(seed), 600 * (seed + 1))
+    check_all("large road map {seed}", problem)
+    check_all("well served road map {seed}", districts.well_served(problem))
+  }
+
+  for seed in 0..40 {
+    check_promises("large extreme district {seed}", extremes.district(u64(seed), 600 + 10 * seed))
+  }
+
+  for seed in 700..4000 {
+    check_promises("extreme district {seed}", extremes.district(u64(seed), extremes.size_for(seed)))
+  }
+}

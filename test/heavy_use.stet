@@ -1,0 +1,11 @@
+// Audits districts of 600 to 3,000 villages, and compares their rounds with the plain version's.
+import ./districts
+import ./verdicts { check_all }
+
+fn main() {
+  check_all("600 awkward villages", districts.awkward(1, 600))
+  check_all("700 scattered villages and too few trucks", districts.scattered(3, 700, 30))
+  check_all("900 scattered villages and plenty of trucks", districts.scattered(1, 900, 150))
+  check_all("a well served road map of 900", districts.well_served(districts.road_map(1, 900)))
+  check_all("a road map of 3,000 villages", districts.road_map(2, 3000))
+}

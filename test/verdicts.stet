@@ -1,0 +1,42 @@
+// What the scripts check of each district. A failure stops the script, and names the district.
+import /src/planner
+import /src/problem { Problem }
+import /src/travel { Travel }
+import ./audit { Audit }
+import ./plain { Pace }
+
+pub fn check_rounds(name: Str, problem: Problem, pace: Pace) {
+  if planner.plan(problem, Travel(problem)).rounds() != plain.rounds(problem, pace) {
+    panic("the rounds differ for {name}, at the {pace} pace")
+  }
+}
+
+// The slowest district takes a few seconds to plan and audit.
+const patience = 120s
+
+pub fn check_promises(name: Str, problem: Problem) {
+  began = Clock.monotonic()
+  sheets = Audit(problem)
+  if Clock.monotonic() - began > patience { panic("in {name}, the search takes too long") }
+  if sheets.mistimed_place() is some(place) { panic("in {name}, a time from {place} is wrong") }
+  if sheets.missed_village() is some(village) {
+    panic("in {name}, a truck could bring {village} more")
+  }
+
+  if sheets.passed_over_village() is some(village) {
+    panic("in {name}, less urgent villages take what {village} needs")
+  }
+
+  if sheets.misreported_village() is some(village) {
+    panic("in {name}, the reason for {village} is wrong")
+  }
+
+  if audit.loss_to_most_urgent(problem) > 0 {
+    panic("in {name}, the most urgent get less because others are waiting")
+  }
+}
+
+pub fn check_all(name: Str, problem: Problem) {
+  check_promises(name, problem)
+  check_rounds(name, problem, :brisk)
+}
