@@ -1,8 +1,9 @@
 // Finds the villages at which a round has time for one more call, a tile of villages at once.
 import masks
 import cpu/simd512
-import ./demand { Demand }
+import ./demand { Demand, Unloading }
 import ./lanes { tile }
+import ./links { Time, no_road }
 import ./problem { depot, minutes_per_day }
 import ./travel { Travel }
 import ./trips { Stop }
@@ -10,8 +11,7 @@ import ./trips { Stop }
 // A call adds `minutes` to its round, if it comes just before the stop that's now at `position`.
 pub data Call { place: Size, position: Size, rank: Int, minutes: Int }
 
-// Orders calls by rank and then by minutes. A key would wrap only with a million and a half ranks,
-// and no memory holds the times between that many villages.
+// Orders calls by rank and then by minutes.
 const rank_weight = minutes_per_day + 1
 
 // The most urgent call that adds at most `spare` minutes. Of those it's the quickest, and then the
@@ -34,7 +34,7 @@ pub simd fn best(travel: Travel, class: Size, stops: [Stop], spare: Int, demand:
     ranks = demand.ranks[at..][..tile]
     var keys = [i32(0); tile], lowest = i32.max_value()
     for k in 0..tile {
-      key = ranks[k] *% rank_weight +% i32(minutes[k])
+      key = ranks[k] * rank_weight + i32(minutes[k])
       keys[k] = if minutes[k] <= i16(spare) { key } else { i32.max_value() }
     }
 
@@ -70,7 +70,7 @@ pub simd fn places_within(
   class: Size,
   stops: [Stop],
   spare: Int,
-  unloading: [i16],
+  unloading: [Unloading],
 ) -> List<u32> {
   simd512.enable()
   var places = List<u32>()
@@ -85,17 +85,20 @@ pub simd fn places_within(
   places
 }
 
+// Two drives, less the one that they replace.
+type Detour = i16 where -no_road <= it <= 2 * no_road
+
 // Between two stops: the times from the first, the times to the second, and the drive as it is.
-data Gap { from: [i16], to: [i16], direct: i16 }
+data Gap { from: [Time], to: [Time], direct: Time }
 
 // Visits each tile in which some new stop fits, with its first place, the minutes that a stop adds
-// at each, and a mask of those that fit. Two drives and `not_wanted` don't wrap.
+// at each, and a mask of those that fit.
 inline fn each_tile_within(
   travel: Travel,
   class: Size,
   stops: [Stop],
   spare: Int,
-  unloading: [i16],
+  unloading: [Unloading],
   visit: fn(Size, [i16; tile], u32),
 ) {
   limit = i16(spare)
@@ -103,13 +106,14 @@ inline fn each_tile_within(
   while at + tile <= unloading.size {
     if masks.bitmask_x32(k => unloading[at + k] <= limit) != 0 {
       if gaps.is_empty() { gaps = gaps_of(travel, class, stops) }
-      var minutes = [i16.max_value(); tile]
+      var detours: [Detour; tile] = [2 * no_road; tile]
       for gap in gaps {
         (from, to) = (gap.from[at..][..tile], gap.to[at..][..tile])
-        for k in 0..tile { minutes[k] = min(minutes[k], from[k] +% to[k] -% gap.direct) }
+        for k in 0..tile { detours[k] = min(detours[k], from[k] + to[k] - gap.direct) }
       }
 
-      for k in 0..tile { minutes[k] = minutes[k] +% unloading[at + k] }
+      var minutes = [i16(0); tile]
+      for k in 0..tile { minutes[k] = detours[k] + unloading[at + k] }
       fitting = masks.bitmask_x32(k => minutes[k] <= limit)
       if fitting != 0 { visit(at, minutes, fitting) }
     }

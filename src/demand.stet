@@ -5,12 +5,19 @@ import ./problem { Kg, Problem }
 // Stands for the unloading at a village that isn't wanted, and is too long for any day.
 pub const not_wanted = 8000
 
+pub type Unloading = i16 where 0 <= it <= not_wanted
+
+// Calls are ordered by rank and minutes in one 32-bit lane. No memory holds the times between more
+// villages than this.
+pub type Rank = i32 where 0 <= it < 1 << 20
+
 // A village is wanted while it's waiting for something, once its rank has been admitted. Ranks
 // number the priorities of the villages that need anything, from 0 for the most urgent.
 pub type Demand {
-  pub readonly waiting: List<Kg>,      // for each place
-  pub readonly ranks: List<i32>,       // a lane for each place
-  pub readonly unloading: List<i16>,   // a lane for each place, which is `not_wanted` if it isn't
+  pub readonly waiting: List<Kg>,  // for each place
+  pub readonly ranks: List<Rank>,  // a lane for each place
+  // a lane for each place, which is `not_wanted` if it isn't
+  pub readonly unloading: List<Unloading>,
   pub readonly wanted_at: List<Size>,  // for each rank, the number of villages that are wanted
   pub readonly admitted: Size,         // the number of ranks
 }
@@ -20,7 +27,7 @@ pub fn Demand.new(problem: Problem) -> Demand {
   needy.retain(place => problem.places[place].need > 0)
   needy.sort_by_int(place => problem.places[place].priority)
   groups = needy.chunks_by(place => problem.places[place].priority)
-  var ranks = List.filled(padded(problem.places.size), i32(0))
+  var ranks = List<Rank>.filled(padded(problem.places.size), 0)
   for rank, group in groups {
     for place in group { ranks[place] = i32(rank) }
   }
@@ -28,7 +35,7 @@ pub fn Demand.new(problem: Problem) -> Demand {
   Demand {
     waiting: problem.places.map(place => place.need),
     ranks,
-    unloading: List.filled(ranks.size, i16(not_wanted)),
+    unloading: List<Unloading>.filled(ranks.size, not_wanted),
     wanted_at: List.filled(groups.size, 0),
     admitted: 0,
   }

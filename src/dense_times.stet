@@ -4,16 +4,16 @@
 import masks
 import cpu/simd512
 import ./lanes { tile }
-import ./links { Links, no_road }
+import ./links { Links, Time, no_road }
 import ./time_rows { Shape, Via, combine, combine_columns }
 
-pub fn fill(edit times: [i16], shape: Shape, open: Links) {
+pub fn fill(edit times: [Time], shape: Shape, open: Links) {
   copy_links(edit times, shape, open)
   take_out(edit times, shape)
   for top in 0..shape.count by tile { put_back(edit times, shape, top) }
 }
 
-simd fn copy_links(edit times: [i16], shape: Shape, open: Links) {
+simd fn copy_links(edit times: [Time], shape: Shape, open: Links) {
   simd512.enable()
   for from in 0..shape.count {
     edit row = times.chunk(from, shape.stride)
@@ -22,7 +22,7 @@ simd fn copy_links(edit times: [i16], shape: Shape, open: Links) {
         row.fill(no_road)
         for link in lists.from(from) { row[link.to] = link.minutes }
       }
-      :many(table) => row.copy_from(table.from(from))
+      :many(table) => for to, minutes in table.from(from) { row[to] = minutes }
     }
 
     row[from] = 0
@@ -37,7 +37,7 @@ simd fn copy_links(edit times: [i16], shape: Shape, open: Links) {
 }
 
 // Copies a square of times to where the other side has the same drives.
-inline fn mirror(edit times: [i16], shape: Shape, side: Size, top: Size, left: Size) {
+inline fn mirror(edit times: [Time], shape: Shape, side: Size, top: Size, left: Size) {
   square = lanes.transposed(lanes.load_square(times, shape.stride, side * shape.height + top, left))
   lanes.store_square(edit times, shape.stride, shape.other(side) * shape.height + left, top, square)
 }
@@ -46,10 +46,10 @@ inline fn mirror(edit times: [i16], shape: Shape, side: Size, top: Size, left: S
 const group = 4
 
 // A later place: the group's times to it, and where its row begins.
-data GroupVia { minutes: [i16; group], row: Size }
+data GroupVia { minutes: [Time; group], row: Size }
 
 // Leaves each row with the quickest times to earlier places that go only through later ones.
-simd fn take_out(edit times: [i16], shape: Shape) {
+simd fn take_out(edit times: [Time], shape: Shape) {
   simd512.enable()
   var vias = List<GroupVia>()
   for number in reverse 0..shape.count.ceil_div(group) {
@@ -59,7 +59,7 @@ simd fn take_out(edit times: [i16], shape: Shape) {
       vias.clear()
       for later in top + group..shape.count {
         drives = times[shape.row(shape.other(side), later) + top..][..group]
-        minutes = [drives[0], drives[1], drives[2], drives[3]]
+        minutes: [Time; group] = [drives[0], drives[1], drives[2], drives[3]]
         if min(min(minutes[0], minutes[1]), min(minutes[2], minutes[3])) < no_road {
           vias.push(GroupVia { minutes, row: shape.row(side, later) })
         }
@@ -90,13 +90,13 @@ simd fn take_out(edit times: [i16], shape: Shape) {
 }
 
 inline fn shorten_group<n>(
-  edit times: [i16],
+  edit times: [Time],
   row: Size,
   stride: Size,
   left: Size,
   vias: [GroupVia],
 ) {
-  var least = [[i16(0); n]; group]
+  var least: [[Time; n]; group] = [[0; n]; group]
   for y in 0..group {
     known = times[row + y * stride + left..][..n]
     for k in 0..n { least[y][k] = known[k] }
@@ -105,7 +105,7 @@ inline fn shorten_group<n>(
   for via in vias {
     onward = times[via.row + left..][..n]
     for y in 0..group {
-      for k in 0..n { least[y][k] = min(least[y][k], via.minutes[y] +% onward[k]) }
+      for k in 0..n { least[y][k] = min(least[y][k], via.minutes[y] + onward[k]) }
     }
   }
 
@@ -116,10 +116,10 @@ inline fn shorten_group<n>(
 }
 
 // Puts back a tile of places, once the times between all those before `top` are known.
-simd fn put_back(edit times: [i16], shape: Shape, top: Size) {
+simd fn put_back(edit times: [Time], shape: Shape, top: Size) {
   simd512.enable()
   places = min(tile, shape.count - top)
-  var vias = List<Via>(), starts: List<Size> = [0], direct = List.filled(top + tile, i16(0))
+  var vias = List<Via>(), starts: List<Size> = [0], direct = List<Time>.filled(top + tile, 0)
   for place in top..top + places {
     for side in 0..shape.side_count {
       row = shape.row(side, place)
@@ -166,7 +166,13 @@ simd fn put_back(edit times: [i16], shape: Shape, top: Size) {
 }
 
 // Of the direct drives that are quicker than the best so far, adds the shortest few.
-inline fn add_shortest(direct: [i16], best: [i16], shape: Shape, side: Size, edit vias: List<Via>) {
+inline fn add_shortest(
+  direct: [Time],
+  best: [Time],
+  shape: Shape,
+  side: Size,
+  edit vias: List<Via>,
+) {
   require direct.size == best.size
 
   var shortest = [i16(no_road); tile], at: Size = 0

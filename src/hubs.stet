@@ -3,6 +3,7 @@
 import parallel
 import cpu/simd512
 import ./lanes { Square, tile }
+import ./links { Time }
 import ./problem { Problem, depot }
 import ./travel { Travel }
 
@@ -98,7 +99,7 @@ simd fn choose(problem: Problem, travel: Travel, class: Size) -> Choice {
   Choice { hubs, hub_of, offsets, longest_trip }
 }
 
-// Fills in the tile of places that begins at `first`. A time and an unloading don't wrap.
+// Fills in the tile of places that begins at `first`.
 simd fn fill(
   problem: Problem,
   travel: Travel,
@@ -110,18 +111,18 @@ simd fn fill(
 ) {
   simd512.enable()
   places = problem.places[first..].first_items(tile)
-  var unloading = [i16(0); tile]
+  var unloading: [Time; tile] = [0; tile]
   for at, place in places { unloading[at] = i16(place.unloading) }
   for class, choice in choices {
     for half in 0..max_hubs / tile {
       // These have a row for each hub, and are turned to have one for each place.
-      var arrive: Square = [[0; tile]; tile], leave: Square = [[0; tile]; tile]
+      var arrive: Square<i16> = [[0; tile]; tile], leave: Square<i16> = [[0; tile]; tile]
       skipped = min(half * tile, choice.hubs.size)
       for y, hub in choice.hubs[skipped..].first_items(tile) {
         (from, to) =
           (travel.from(class, hub)[first..][..tile], travel.to(class, hub)[first..][..tile])
         for x in 0..tile {
-          arrive[y][x] = min((from[x] +% unloading[x]) >> tick, 255)
+          arrive[y][x] = min((from[x] + unloading[x]) >> tick, 255)
           leave[y][x] = min(to[x] >> tick, 255)
         }
       }

@@ -1,7 +1,7 @@
 // Reads the planners' three CSV files. Anything doubtful is refused, and never guessed at.
 import csv
 import ./link_scan { Layout, Names }
-import ./links { Batch, Pairs, Run }
+import ./links { Batch, Pairs, Run, Time }
 import ./problem { Class, Day, Place, Problem, Truck, depot, max_kg, minutes_per_day }
 
 pub data BadInput { file: Text, line: Int, message: Text }
@@ -184,7 +184,7 @@ fn Rows.place(self, column: Size, names: Names) -> u32 {
     else fail @bad("\"{@cell(column)}\" is neither depot nor a village in villages.csv")
 }
 
-fn Rows.link_minutes(self, column: Size) -> i16 {
+fn Rows.link_minutes(self, column: Size) -> Time {
   link_scan.minutes_in(@cell(column))
     else fail @bad("{@heading(column)} must be closed, or whole minutes from 0 to 65,535")
 }

@@ -6,7 +6,7 @@
 import masks
 import cpu/simd512
 import ./lanes { Best, tile }
-import ./links { over_a_day }
+import ./links { Time, over_a_day }
 import ./problem { Capacity, Minutes, Problem, depot, max_kg }
 import ./travel { Travel }
 import ./trips { Stop }
@@ -23,9 +23,9 @@ const not_an_end = i32(max_kg + 1)
 // For each place that's the end of a trip, that trip. Times of over a day aren't exact.
 data Tile {
   kg: [i32; tile],
-  whole: [i16; tile],  // its minutes, in the direction that it's driven now
-  head: [i16; tile],   // from the start of loading until it leaves here, if this end is last
-  tail: [i16; tile],   // from arriving here until it's home, if this end is first
+  whole: [Time; tile],  // its minutes, in the direction that it's driven now
+  head: [Time; tile],   // from the start of loading until it leaves here, if this end is last
+  tail: [Time; tile],   // from arriving here until it's home, if this end is first
 }
 
 // A load. All but the first two fields count only while it's the end of a trip.
@@ -49,7 +49,7 @@ pub type Joiner {
 }
 
 pub fn Joiner.new(problem: Problem) -> Joiner {
-  blank = [i16(0); tile]
+  blank: [Time; tile] = [0; tile]
   unused = Tile { kg: [not_an_end; tile], whole: blank, head: blank, tail: blank }
   Joiner {
     tiles: List.filled(problem.places.size.ceil_div(tile), unused),
@@ -269,8 +269,7 @@ inline fn Joiner.with_trip_hidden(edit self, end: Size, score: fn(Joiner, i32)) 
   for place in ends { @tiles[place / tile].kg[place % tile] = kg }
 }
 
-// A joined trip takes one trip's head, the drive between them and the other's tail. None of those
-// is more than `no_road`, so nothing here wraps.
+// A joined trip takes one trip's head, the drive between them and the other's tail.
 inline fn Joiner.best_from(edit self, travel: Travel, end: Size) -> Best? {
   (head, whole) = (@tiles[end / tile].head[end % tile], @tiles[end / tile].whole[end % tile])
   (drives, time_left) = (travel.from(@limits.class, end), i16(@limits.minutes) - head)
@@ -284,9 +283,9 @@ inline fn Joiner.best_from(edit self, travel: Travel, end: Size) -> Best? {
     for number in joiner.in_use {
       (others, drive, label) = (tiles[number], drives[Int(number) * tile..][..tile], u16(number))
       for k in 0..tile {
-        rest = drive[k] +% others.tail[k]
+        rest = drive[k] + others.tail[k]
         fits = (others.kg[k] <= room) & (rest <= time_left)
-        gain = if fits { others.whole[k] -% rest } else { no_gain }
+        gain = if fits { others.whole[k] - rest } else { no_gain }
         found_in[k] = if gain > gains[k] { label } else { found_in[k] }
         gains[k] = max(gains[k], gain)
       }
@@ -317,9 +316,9 @@ inline fn Joiner.raise_for_joins_to(edit self, travel: Travel, end: Size, edit b
       edit bound = bounds[Int(number) * tile..][..tile]
       var savings = [i16(0); tile]
       for k in 0..tile {
-        joined = others.head[k] +% drive[k] +% tail
+        joined = others.head[k] + drive[k] + tail
         fits = (others.kg[k] <= room) & (joined <= time_limit)
-        savings[k] = if fits { whole +% others.whole[k] -% joined } else { 0 }
+        savings[k] = if fits { whole + others.whole[k] - joined } else { 0 }
       }
 
       for k in 0..tile { bound[k] = max(bound[k], savings[k]) }

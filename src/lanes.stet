@@ -7,10 +7,10 @@ pub const tile = 32
 pub fn padded(size: Size) -> Size { size.round_up(2 * tile) }
 
 // Part of a table whose rows are `stride` apart.
-pub type Square = [[i16; tile]; tile]
+pub type Square<T> = [[T; tile]; tile]
 
-pub inline fn load_square(table: [i16], stride: Size, top: Size, left: Size) -> Square {
-  var square: Square = [[0; tile]; tile]
+pub inline fn load_square<T: Plain>(table: [T], stride: Size, top: Size, left: Size) -> Square<T> {
+  var square = [[table[0]; tile]; tile]
   for y in 0..tile {
     row = table[(top + y) * stride + left..][..tile]
     for x in 0..tile { square[y][x] = row[x] }
@@ -19,15 +19,21 @@ pub inline fn load_square(table: [i16], stride: Size, top: Size, left: Size) -> 
   square
 }
 
-pub inline fn store_square(edit table: [i16], stride: Size, top: Size, left: Size, square: Square) {
+pub inline fn store_square<T: Plain>(
+  edit table: [T],
+  stride: Size,
+  top: Size,
+  left: Size,
+  square: Square<T>,
+) {
   for y in 0..tile {
     edit row = table[(top + y) * stride + left..][..tile]
     for x in 0..tile { row[x] = square[y][x] }
   }
 }
 
-pub inline fn transposed(square: Square) -> Square {
-  var turned: Square = [[0; tile]; tile]
+pub inline fn transposed<T: Plain>(square: Square<T>) -> Square<T> {
+  var turned = square
   for y in 0..tile {
     for x in 0..tile { turned[y][x] = square[x][y] }
   }

@@ -3,7 +3,7 @@
 // none, and the file is left to the general reader, which also words the errors.
 import masks
 import cpu/simd512
-import ./links { Batch, no_road, over_a_day }
+import ./links { Batch, Time, no_road, over_a_day }
 import ./problem { Place }
 
 // What the header says. The rows begin at the offset `start`.
@@ -52,7 +52,7 @@ inline fn key_of(text: [u8], start: Size, end: Size) -> Key {
 }
 
 // Returns none if the cell isn't the word closed or a link's minutes.
-pub fn minutes_in(cell: [u8]) -> i16? {
+pub fn minutes_in(cell: [u8]) -> Time? {
   if cell.equals_no_case_ascii("closed") { return i16(no_road) }
   i16(min(try u16.of(try cell.to_int()), over_a_day))
 }
@@ -237,13 +237,13 @@ inline fn Cells.read_places(self, column: Size, names: Names, edit places: [u32]
 }
 
 // Numbers of up to four digits are worked out in lanes, from each cell's last four bytes. Bits are
-// meant to fall off the top there. Any other cell is marked with -1, and then read by itself.
+// meant to fall off the top there. Any other cell is marked as closed, and then read by itself.
 inline fn Cells.read_minutes(
   self,
   column: Size,
   edit words: [u32],
   edit sizes: [u32],
-  edit minutes: [i16],
+  edit minutes: [Time],
 ) -> Bool {
   require words.size == minutes.size, sizes.size == minutes.size
 
@@ -260,16 +260,16 @@ inline fn Cells.read_minutes(
     minutes[row] = if are_digits & (sizes[row] -% 1 < 4) {
       i16(min(number, over_a_day))
     } else {
-      -1
+      no_road
     }
   }
 
   for first in 0..minutes.size by 64 {
     var others: u64 = 0
     if first + 64 <= minutes.size {
-      others = masks.bitmask_x64(k => minutes[first + k] < 0)
+      others = masks.bitmask_x64(k => minutes[first + k] == no_road)
     } else {
-      for k, each in minutes[first..] { others |= u64(each < 0) << k }
+      for k, each in minutes[first..] { others |= u64(each == no_road) << k }
     }
 
     while others != 0 {

@@ -8,7 +8,11 @@ import ./lanes { padded }
 pub const over_a_day = 1441
 pub const no_road = 2 * over_a_day + 1
 
-pub data Link { to: u32, minutes: i16 }
+// Minutes of driving. The range is what lets vector loops add times up in 16 bits, with no
+// wrapping.
+pub type Time = i16 where 0 <= it <= no_road
+
+pub data Link { to: u32, minutes: Time }
 
 // The links from a place are `links[starts[place]..starts[place + 1]]`, in the order of the places.
 pub data Lists { starts: List<u32>, links: List<Link> }
@@ -25,13 +29,13 @@ pub inline fn Lists.from(self, place: Size) -> [Link] { @links[@starts[place]..@
 pub inline fn Table.from(self, place: Size) -> [i16] { @minutes.chunk(place, @stride) }
 
 // Rows of links.csv. `minutes` has a list for each class, with `no_road` where it says closed.
-pub data Batch { runs: List<Run>, minutes: List<List<i16>> }
+pub data Batch { runs: List<Run>, minutes: List<List<Time>> }
 
 // Rows that lead from one place to `count` places in a row, as those in a list of every pair do.
 pub data Run { from: u32, to: u32, count: u32 }
 
 pub fn Batch.new(class_count: Size) -> Batch {
-  Batch { runs: [], minutes: List.filled(class_count, List<i16>()) }
+  Batch { runs: [], minutes: List.filled(class_count, List<Time>()) }
 }
 
 // The caller adds the row's minutes.
@@ -99,7 +103,7 @@ fn as_lists(place_count: Size, class_count: Size, batches: [Batch]) -> List<Link
   }
 
   List.filled_by(class_count, class => {
-    var minutes = List<i16>()
+    var minutes = List<Time>()
     for batch in batches { minutes.extend(batch.minutes[class]) }
     var lists = Lists { starts: List.filled(place_count + 1, u32(0)), links: [] }
     lists.links.reserve(kept.size)

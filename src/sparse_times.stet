@@ -3,18 +3,18 @@
 // it, and every way out of its branch passes one of them. So its row of times comes from a few
 // rows above, apart from the times down into its own branch.
 import cpu/simd512
-import ./links { Lists, no_road }
+import ./links { Lists, Time, no_road }
 import ./time_rows { Shape, Via, combine, then }
 
 // Returns false, with nothing filled in, if the shortcuts would be too many for this to be quick.
-pub fn fill(edit times: [i16], shape: Shape, lists: Lists) -> Bool {
+pub fn fill(edit times: [Time], shape: Shape, lists: Lists) -> Bool {
   tree = take_out(neighbors_of(shape.count, lists)) else return false
   for side in 0..shape.side_count { fill_side(edit times, shape, side, tree) }
   true
 }
 
 // `minutes` has the drive there and then the drive back, so that a side of the table can pick one.
-data Neighbor { place: u32, minutes: [i16; 2] }
+data Neighbor { place: u32, minutes: [Time; 2] }
 
 fn neighbors_of(count: Size, lists: Lists) -> List<List<Neighbor>> {
   var neighbors = List.filled_by(count, _ => {
@@ -132,7 +132,7 @@ fn Tree.new(take above: List<List<Neighbor>>, order: [u32]) -> Tree {
   Tree { above, top_down, position, branch_size }
 }
 
-simd fn fill_side(edit times: [i16], shape: Shape, side: Size, tree: Tree) {
+simd fn fill_side(edit times: [Time], shape: Shape, side: Size, tree: Tree) {
   require side < 2
 
   simd512.enable()
@@ -144,7 +144,7 @@ simd fn fill_side(edit times: [i16], shape: Shape, side: Size, tree: Tree) {
     total += tree.branch_size[place]
   }
 
-  var down = List.filled(total, i16(no_road))
+  var down = List<Time>.filled(total, no_road)
   for position, place in reverse tree.top_down {
     (own, size) = (starts[position], Int(tree.branch_size[place]))
     down[own] = 0
@@ -176,7 +176,7 @@ simd fn fill_side(edit times: [i16], shape: Shape, side: Size, tree: Tree) {
   }
 }
 
-inline fn shorten(edit times: [i16], first: i16, onward: [i16]) {
+inline fn shorten(edit times: [Time], first: Time, onward: [Time]) {
   require times.size == onward.size
 
   for k in 0..times.size { times[k] = min(times[k], then(first, onward[k])) }

@@ -3,7 +3,7 @@ import masks
 import parallel
 import ./dense_times
 import ./lanes { padded, tile }
-import ./links { over_a_day }
+import ./links { Time, over_a_day }
 import ./problem { Problem, depot }
 import ./sparse_times
 import ./time_rows { Shape }
@@ -14,7 +14,7 @@ data Sides { outward: Size, inward: Size }
 // The number of places, padded with ones that have no road. No memory holds the square of more.
 type Stride = Int where 0 <= it < 1 << 28
 
-pub type Travel { stride: Stride, sides: List<Sides>, times: List<i16> }
+pub type Travel { stride: Stride, sides: List<Sides>, times: List<Time> }
 
 pub fn Travel.new(problem: Problem) -> Travel {
   shapes = problem.classes.map(class => Shape(problem.places.size, class.links.is_two_way))
@@ -28,7 +28,7 @@ pub fn Travel.new(problem: Problem) -> Travel {
     bounds.push(bounds[class] + shape.size())
   }
 
-  var times = List.filled(bounds[shapes.size], i16(0))
+  var times = List<Time>.filled(bounds[shapes.size], 0)
   parallel.parts(edit times, bounds, (class, edit table) => {
     open = problem.classes[class].links
     if open.form is :few(lists) and sparse_times.fill(edit table, shapes[class], lists) { return }
@@ -43,12 +43,12 @@ pub inline fn Travel.minutes(self, class: Size, from: Size, to: Size) -> Int {
 }
 
 // The times from `place` to every place.
-pub inline fn Travel.from(self, class: Size, place: Size) -> [i16] {
+pub inline fn Travel.from(self, class: Size, place: Size) -> [Time] {
   @times[@sides[class].outward + place * @stride..][..@stride]
 }
 
 // The times from every place to `place`.
-pub inline fn Travel.to(self, class: Size, place: Size) -> [i16] {
+pub inline fn Travel.to(self, class: Size, place: Size) -> [Time] {
   @times[@sides[class].inward + place * @stride..][..@stride]
 }
 
@@ -128,13 +128,13 @@ pub fn Travel.way(self, problem: Problem, class: Size, from: Size, to: Size) -> 
   }
 }
 
-// The places on any way that takes just `minutes`. No sum of two times wraps.
-simd fn places_between(so_far: [i16], to_go: [i16], minutes: i16) -> List<u32> {
+// The places on any way that takes just `minutes`.
+simd fn places_between(so_far: [Time], to_go: [Time], minutes: i16) -> List<u32> {
   require so_far.size == to_go.size
 
   var places = List<u32>(), at: Size = 0
   while at + tile <= so_far.size {
-    var found = u64(masks.bitmask_x32(k => so_far[at + k] +% to_go[at + k] == minutes))
+    var found = u64(masks.bitmask_x32(k => so_far[at + k] + to_go[at + k] == minutes))
     while found != 0 {
       places.push(u32(at + masks.first_set_bit(found)))
       found = masks.clear_first_set_bit(found)
