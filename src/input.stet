@@ -104,8 +104,19 @@ pub fn layout_of(opening: [u8], class_names: [Text]) -> Layout? {
 
 // Returns none if a link is listed twice.
 pub fn classes_of(place_count: Size, class_names: [Text], batches: [Batch]) -> List<Class>? {
-  var all = try links.from_rows(place_count, class_names.size, batches)
-  class_names.map(name => Class { name, links: all.remove(0) })
+  // Each class's links are just what the rows say, so one that's closed or unlisted stays closed.
+  claim if result is some(classes) {
+    classes.size == class_names.size
+      and every number, class in classes { class.links.follow(place_count, batches, number) }
+  }
+
+  all = try links.from_rows(place_count, class_names.size, batches)
+  var classes = List<Class>()
+  for number, open in take all {
+    classes.push(Class { name: class_names[number], links: open })
+  }
+
+  classes
 }
 
 fn parse_links(text: Str, names: Names, places: [Place], class_names: [Text]) -> List<Class> {

@@ -10,6 +10,12 @@ pub fn padded(size: Size) -> Size { size.round_up(2 * tile) }
 pub type Square<T> = [[T; tile]; tile]
 
 pub inline fn load_square<T: Plain>(table: [T], stride: Size, top: Size, left: Size) -> Square<T> {
+  claim every y in 0..tile {
+    every x in 0..tile {
+      identical(result[y][x], table[(top + y) * stride + left + x])
+    }
+  }
+
   var square = [[table[0]; tile]; tile]
   for y in 0..tile {
     row = table[(top + y) * stride + left..][..tile]
@@ -26,13 +32,47 @@ pub inline fn store_square<T: Plain>(
   left: Size,
   square: Square<T>,
 ) {
+  require left + tile <= stride
+  claim has_rows_of(table, old table, stride, top, left, square[..])
+
   for y in 0..tile {
-    edit row = table[(top + y) * stride + left..][..tile]
-    for x in 0..tile { row[x] = square[y][x] }
+    invariant has_rows_of(table, old table, stride, top, left, square[..y])
+
+    table[(top + y) * stride + left..][..tile].copy_from(square[y])
+    prove every row in 0..table.size {
+      every x in 0..stride {
+        at = row * stride + x
+        (0 <= at - (top + y) * stride - left < tile) == (row == top + y and left <= x < left + tile)
+      }
+    }
+  }
+}
+
+// The table is as it was before, apart from these rows.
+pub spec fn has_rows_of<T: Exact>(
+  table: [T],
+  before: [T],
+  stride: Int,
+  top: Int,
+  left: Int,
+  rows: [[T; tile]],
+) -> Bool {
+  table.size == before.size and every y in 0..table.size {
+    every x in 0..stride {
+      at = y * stride + x
+      is_inside = top <= y < top + rows.size and left <= x < left + tile
+      if at < table.size {
+        identical(table[at], if is_inside { rows[y - top][x - left] } else { before[at] })
+      }
+    }
   }
 }
 
 pub inline fn transposed<T: Plain>(square: Square<T>) -> Square<T> {
+  claim every y in 0..tile {
+    every x in 0..tile { identical(result[y][x], square[x][y]) }
+  }
+
   var turned = square
   for y in 0..tile {
     for x in 0..tile { turned[y][x] = square[x][y] }

@@ -90,16 +90,7 @@ spec fn is_on_open_links(problem: Problem, truck: Truck, sheet: [Journey]) -> Bo
 }
 
 spec fn has_link(links: Links, from: Int, to: Int, minutes: Int) -> Bool {
-  0 <= minutes < over_a_day and match links.form {
-    :few(lists) => lists.starts.get(from) is some(start)
-      and lists.starts.get(from + 1) is some(end)
-      and any at in start..end {
-        lists.links.get(at) is some(link) and link.to == to and link.minutes == minutes
-      }
-    :many(table) => to < table.stride
-      and table.minutes.get(from * table.stride + to) is some(listed)
-      and listed == minutes
-  }
+  0 <= minutes < over_a_day and links.says(from, to, minutes)
 }
 
 // Each journey runs unbroken from the depot to the depot within the day, begins after the one

@@ -15,6 +15,10 @@ pub fn to_links(grid: Grid) -> Links {
   }
 
   var built = links.from_rows(grid.size, 1, [batch]) else panic("no link is listed twice")
+
+  // The plain version reads these links too, so they had better be the grid's.
+  expected = grid.map(row => row.map(link => link.map(minutes => min(minutes, over_a_day))))
+  if of(built[0]) != expected { panic("the links aren't those that were listed") }
   built.remove(0)
 }
 
