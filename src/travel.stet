@@ -3,7 +3,7 @@ import masks
 import parallel
 import ./dense_times
 import ./lanes { padded, tile }
-import ./links { Time, over_a_day }
+import ./links { Time, no_road, over_a_day }
 import ./problem { Problem, depot }
 import ./sparse_times
 import ./time_rows { Shape }
@@ -40,6 +40,17 @@ pub fn Travel.new(problem: Problem) -> Travel {
 
 pub inline fn Travel.minutes(self, class: Size, from: Size, to: Size) -> Int {
   @times[@sides[class].outward + from * @stride + to]
+}
+
+// The same drives as `from(class, place)[other]` and `to(class, place)[other]`, for claims.
+pub spec fn Travel.drive_from(self, class: Int, place: Int, other: Int) -> Int {
+  side = @sides.get(class) else return no_road
+  @times.get(side.outward + place * @stride + other) else no_road
+}
+
+pub spec fn Travel.drive_to(self, class: Int, place: Int, other: Int) -> Int {
+  side = @sides.get(class) else return no_road
+  @times.get(side.inward + place * @stride + other) else no_road
 }
 
 // The times from `place` to every place.
