@@ -81,6 +81,37 @@ pub inline fn transposed<T: Plain>(square: Square<T>) -> Square<T> {
   turned
 }
 
+// Adds `first + k` for each bit k that's set, in order.
+pub inline fn push_lanes(edit places: List<u32>, first: Size, mask: u32) {
+  claim every place: u32 {
+    places.has(place)
+      == ((old places).has(place) or (0 <= place - first < tile and has_bit(mask, place - first)))
+  }
+
+  claim every k in 0..tile {
+    if has_bit(mask, k) {
+      any place in places { place == first + k }
+    }
+  }
+
+  var left = u64(mask)
+  spec var from = 0
+  while left != 0 {
+    invariant 0 <= from <= tile,
+      every k in 0..64 { has_bit(left, k) == (from <= k < tile and has_bit(mask, k)) }
+    invariant every place: u32 {
+      places.has(place)
+        == ((old places).has(place) or (0 <= place - first < from and has_bit(mask, place - first)))
+    }
+
+    invariant from == 0 or first + from <= 1 << 32
+
+    places.push(u32(first + masks.first_set_bit(left)))
+    spec from = masks.first_set_bit(left) + 1
+    left = masks.clear_first_set_bit(left)
+  }
+}
+
 pub data Best { lane: Size, saving: i16 }
 
 // The first lane with the largest saving, or none if no lane saves anything.

@@ -145,12 +145,11 @@ simd fn places_between(so_far: [Time], to_go: [Time], minutes: i16) -> List<u32>
 
   var places = List<u32>(), at: Size = 0
   while at + tile <= so_far.size {
-    var found = u64(masks.bitmask_x32(k => so_far[at + k] + to_go[at + k] == minutes))
-    while found != 0 {
-      places.push(u32(at + masks.first_set_bit(found)))
-      found = masks.clear_first_set_bit(found)
-    }
-
+    lanes.push_lanes(
+      edit places,
+      at,
+      masks.bitmask_x32(k => so_far[at + k] + to_go[at + k] == minutes),
+    )
     at += tile
   }
 
