@@ -3,8 +3,8 @@
 //
 // A join drives from an end of one trip to an end of another, and turns either around if it must.
 // There's a lane for each place, so all the joins from one end are scored from one row of times.
-import masks
 import cpu/simd512
+import ./join_tiles { End, Load, Tile, best_join, not_an_end, raise_bounds }
 import ./lanes { Best, tile }
 import ./links { Time, over_a_day }
 import ./problem { Capacity, Minutes, Problem, depot, max_kg }
@@ -16,17 +16,6 @@ pub data Limits { class: Size, capacity: Capacity, minutes: Minutes }
 
 // A joined trip, whose stops are those that lead back from `last`.
 pub data Trip { last: Size, kg: Int, minutes: Int, priority: Int }
-
-// The load in a lane that isn't the end of a trip, which is too much for any join.
-const not_an_end = i32(max_kg + 1)
-
-// For each place that's the end of a trip, that trip. Times of over a day aren't exact.
-data Tile {
-  kg: [i32; tile],
-  whole: [Time; tile],  // its minutes, in the direction that it's driven now
-  head: [Time; tile],   // from the start of loading until it leaves here, if this end is last
-  tail: [Time; tile],   // from arriving here until it's home, if this end is first
-}
 
 // A load. All but the first two fields count only while it's the end of a trip.
 data Node {
@@ -146,7 +135,7 @@ fn Joiner.join_mutual_bests(edit self, problem: Problem, travel: Travel, loads: 
 }
 
 inline fn Joiner.is_one_trip(self, a: Size, b: Size) -> Bool { a == b or @nodes[a].other_end == b }
-inline fn Joiner.kg(self, end: Size) -> i32 { @tiles[end / tile].kg[end % tile] }
+inline fn Joiner.kg(self, end: Size) -> Load { @tiles[end / tile].kg[end % tile] }
 
 // The ends that the trip's best join links, its own first. An end is scored again only if the join
 // that it had is gone, and was the better of the two.
@@ -258,70 +247,83 @@ inline fn Joiner.set_end(
   (ends.head[k], ends.tail[k]) = (i16(min(head, over_a_day)), i16(min(tail, over_a_day)))
 }
 
-// A trip can't be joined to itself, so its ends look too heavy while `score` runs. That's given the
-// kilograms that the trip has room for.
-inline fn Joiner.with_trip_hidden(edit self, end: Size, score: fn(Joiner, i32)) {
-  (kg, ends) = (@kg(end), [end, @nodes[end].other_end])
-  room = i32(@limits.capacity) - kg
-  if room < @lightest { return }
-  for place in ends { @tiles[place / tile].kg[place % tile] = not_an_end }
-  score(self, room)
-  for place in ends { @tiles[place / tile].kg[place % tile] = kg }
+// The minutes that it saves to drive on from the end `from` to the end `to`, or 0 if that's too
+// heavy or too long, or they're the ends of one trip.
+spec fn Joiner.saving(self, from: Int, to: Int, drive: Int) -> Int {
+  one = @tiles.get(from / tile) else return 0
+  other = @tiles.get(to / tile) else return 0
+  node = @nodes.get(from) else return 0
+  if from < 0 or to < 0 or to == from or to == node.other_end { return 0 }
+  joined = one.head[from % tile] + drive + other.tail[to % tile]
+  fits = one.kg[from % tile] + other.kg[to % tile] <= @limits.capacity and joined <= @limits.minutes
+  if fits { one.whole[from % tile] + other.whole[to % tile] - joined } else { 0 }
 }
 
-// A joined trip takes one trip's head, the drive between them and the other's tail.
+// The place is in a tile that has a load, and is no lighter than the lightest.
+spec fn Joiner.is_in_play(self, place: Int) -> Bool {
+  place >= 0
+    and (any number in @in_use { number == place / tile })
+    and @tiles.get(place / tile) is some(own)
+    and own.kg[place % tile] >= @lightest
+}
+
+// A trip can't be joined to itself, so its ends are made to look too heavy while it's scored.
+inline fn Joiner.set_load(edit self, end: Size, kg: Load) {
+  for place in [end, @nodes[end].other_end] { @tiles[place / tile].kg[place % tile] = kg }
+}
+
 inline fn Joiner.best_from(edit self, travel: Travel, end: Size) -> Best? {
-  (head, whole) = (@tiles[end / tile].head[end % tile], @tiles[end / tile].whole[end % tile])
-  (drives, time_left) = (travel.from(@limits.class, end), i16(@limits.minutes) - head)
-  var found: Best? = none
-  @with_trip_hidden(end, (joiner, room) => {
-    // Each of the 32 columns keeps its best gain, and the first tile that has it.
-    no_gain = head - whole
-    var gains = [no_gain; tile], found_in = [u16(0); tile]
-    tiles = joiner.tiles[..]
-    for number in joiner.in_use { drives.prefetch(Int(number) * tile) }
-    for number in joiner.in_use {
-      (others, drive, label) = (tiles[number], drives[Int(number) * tile..][..tile], u16(number))
-      for k in 0..tile {
-        rest = drive[k] + others.tail[k]
-        fits = (others.kg[k] <= room) & (rest <= time_left)
-        gain = if fits { others.whole[k] - rest } else { no_gain }
-        found_in[k] = if gain > gains[k] { label } else { found_in[k] }
-        gains[k] = max(gains[k], gain)
-      }
+  // The join that's found saves just what it says, and no join from this end saves more.
+  claim if result is some(best) {
+    0 < best.saving
+      and best.saving
+        == (old self).saving(end, best.lane, travel.drive_from(@limits.class, end, best.lane))
+  }
+
+  claim every to in 0..@tiles.size * tile {
+    if (old self).is_in_play(to) {
+      (old self).saving(end, to, travel.drive_from(@limits.class, end, to))
+        <= (result?.saving else 0)
     }
+  }
 
-    var most = no_gain, first = u16.max_value()
-    for k in 0..tile { most = max(most, gains[k]) }
-    if most == no_gain { return }
-    for k in 0..tile {
-      found_in[k] = if gains[k] == most { found_in[k] } else { u16.max_value() }
+  scored = @scored_end(end)
+  if scored.room < @lightest { return none }
+  kg = @kg(end)
+  @set_load(end, not_an_end)
+  found = best_join(@tiles, @in_use, travel.from(@limits.class, end), scored)
+  prove every to in 0..@tiles.size * tile {
+    drives = travel.from(@limits.class, end)
+    if (old self).is_in_play(to) {
+      join_tiles.saving_from(scored, @tiles, drives, to / tile, to % tile) <= (found?.saving else 0)
+        and drives.get(to / tile * tile + to % tile) is some(drive)
+        and drive == travel.drive_from(@limits.class, end, to)
+        and (old self).saving(end, to, drive)
+          == join_tiles.saving_from(scored, @tiles, drives, to / tile, to % tile)
     }
+  }
 
-    for k in 0..tile { first = min(first, found_in[k]) }
-    column = masks.bitmask_x32(k => found_in[k] == first).trailing_zeros()
-    found = Best { lane: Int(first) * tile + column, saving: most - no_gain }
-  })
-
+  @set_load(end, kg)
   found
 }
 
 // Every other trip has a new join, to this end.
 inline fn Joiner.raise_for_joins_to(edit self, travel: Travel, end: Size, edit bounds: [i16]) {
-  (tail, whole) = (@tiles[end / tile].tail[end % tile], @tiles[end / tile].whole[end % tile])
-  (drives, time_limit) = (travel.to(@limits.class, end), i16(@limits.minutes))
-  @with_trip_hidden(end, (joiner, room) => {
-    for number in joiner.in_use {
-      (others, drive) = (joiner.tiles[number], drives[Int(number) * tile..][..tile])
-      edit bound = bounds[Int(number) * tile..][..tile]
-      var savings = [i16(0); tile]
-      for k in 0..tile {
-        joined = others.head[k] + drive[k] + tail
-        fits = (others.kg[k] <= room) & (joined <= time_limit)
-        savings[k] = if fits { whole + others.whole[k] - joined } else { 0 }
-      }
+  scored = @scored_end(end)
+  if scored.room < @lightest { return }
+  kg = @kg(end)
+  @set_load(end, not_an_end)
+  raise_bounds(@tiles, @in_use, travel.to(@limits.class, end), scored, edit bounds)
+  @set_load(end, kg)
+}
 
-      for k in 0..tile { bound[k] = max(bound[k], savings[k]) }
-    }
-  })
+inline fn Joiner.scored_end(self, end: Size) -> End {
+  (own, k) = (@tiles[end / tile], end % tile)
+  End {
+    room: i32(@limits.capacity) - own.kg[k],
+    whole: own.whole[k],
+    head: own.head[k],
+    tail: own.tail[k],
+    time_limit: i16(@limits.minutes),
+  }
 }
