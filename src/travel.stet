@@ -53,6 +53,18 @@ pub spec fn Travel.drive_to(self, class: Int, place: Int, other: Int) -> Int {
   @times.get(side.inward + place * @stride + other) else no_road
 }
 
+// What's true of any quickest times: a drive is the same seen from either end, and going by way of
+// another place is never quicker. The hubs and the sieve rely on it, and it's only tested.
+pub spec fn Travel.is_consistent(self, class: Int, count: Int) -> Bool {
+  every from in 0..count {
+    every to in 0..count {
+      @drive_to(class, to, from) == @drive_from(class, from, to) and every via in 0..count {
+        @drive_from(class, from, to) <= @drive_from(class, from, via) + @drive_from(class, via, to)
+      }
+    }
+  }
+}
+
 // The times from `place` to every place.
 pub inline fn Travel.from(self, class: Size, place: Size) -> [Time] {
   @times[@sides[class].outward + place * @stride..][..@stride]
