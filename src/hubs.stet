@@ -22,12 +22,18 @@ pub data Site {
 }
 
 // Both lists are laid out as [place][class].
-pub type Hubs { pub readonly tick: Tick, class_count: Size, times: List<Times>, sites: List<Site> }
+pub type Hubs {
+  pub readonly tick: Tick,
+  pub readonly class_count: Size,
+  times: List<Times>,
+  sites: List<Site>,
+}
 
 // A tick is 2 to this power minutes, so that most sums of a few drives fit a byte.
 pub type Tick = Int where 0 <= it <= 4
 
 pub fn Hubs.new(problem: Problem, travel: Travel) -> Hubs {
+  claim result.class_count == problem.classes.size
   claim every class in 0..problem.classes.size {
     if travel.is_consistent(class, problem.places.size) { result.errs_low(problem, travel, class) }
   }

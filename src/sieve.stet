@@ -1,8 +1,11 @@
 // Scores a stop against a tile of 64 lanes at once, in bytes, and keeps the few lanes with which an
 // exchange might fit and save time. Every rounding is in the exchange's favor, so none is missed.
+part proofs/sieve
+
 import masks
-import ./hubs { Hubs, Times, max_hubs }
+import ./hubs { Hubs, Site, Tick, Times, in_ticks, in_ticks_up, is_in_range, max_hubs }
 import ./problem { Problem, depot }
+import ./travel { Travel }
 
 // A stop, or a round's return to the depot.
 pub data Lane {
@@ -23,6 +26,45 @@ pub data Lane {
 }
 
 pub inline fn Lane.is_only_stop(self) -> Bool { (@before | @after) == depot }
+
+// The lane's minutes are those of its places, and its truck's day has room for them.
+spec fn Lane.is_true(self, problem: Problem, travel: Travel) -> Bool {
+  count = problem.places.size
+  village = problem.places.get(@place) else return false
+  (out, home) =
+    (travel.drive_from(@class, depot, @before), travel.drive_from(@class, @after, depot))
+  @class < problem.classes.size
+    and @before < count
+    and @after < count
+    and @unloading == village.unloading
+    and @drive_in == travel.drive_from(@class, @before, @place)
+    and @visit == @drive_in + @unloading + travel.drive_from(@class, @place, @after)
+    and @time_left >= 0
+    and @room >= 0
+    and out + @visit + home + @time_left <= problem.day.length()
+}
+
+// The minutes to call at a lane's place instead, on the way from `before` to `after`.
+spec fn Lane.visit_between(self, travel: Travel, class: Int, before: Int, after: Int) -> Int {
+  travel.drive_from(class, before, @place) + @unloading + travel.drive_from(class, @place, after)
+}
+
+// The stop fits just before the other truck's lane, in load and in time, and moving it saves time.
+spec fn is_good_move(travel: Travel, own: Lane, other: Lane) -> Bool {
+  added = own.visit_between(travel, other.class, other.before, other.place) - other.drive_in
+  0 < own.kg <= other.room and added <= other.time_left and added < own.freed
+}
+
+// Each stop fits in place of the other, in load and in time, and swapping them saves time.
+spec fn is_good_swap(travel: Travel, own: Lane, other: Lane) -> Bool {
+  added_there = own.visit_between(travel, other.class, other.before, other.after) - other.visit
+  added_here = other.visit_between(travel, own.class, own.before, own.after) - own.visit
+  0 < own.kg <= other.kg + other.room
+    and 0 < other.kg <= own.kg + own.room
+    and added_there <= other.time_left
+    and added_here <= own.time_left
+    and added_there + added_here < 0
+}
 
 const width = 64
 type Row = [u8; width]
@@ -61,8 +103,13 @@ pub type Sieve {
   sites: List<List<Sites>>,         // by class, and then by tile
   newest_first: List<Change> = [],  // each tile's last
   filling: List<Size?>,             // a tile for each class
-  dropped_bits: Int where 0 <= it <= 18,
+  dropped_bits: DroppedBits,
 }
+  claim every own in @sites {
+    every seen in own { seen.depot_ticks[0] == [0; width] }
+  }
+
+type DroppedBits = Int where 0 <= it <= 18
 
 pub fn Sieve.new(problem: Problem) -> Sieve {
   largest = problem.trucks.map(truck => Int(truck.capacity)).max() else 0
@@ -76,6 +123,8 @@ pub fn Sieve.new(problem: Problem) -> Sieve {
 // Grades up to a truckload on a scale whose steps are about 3%. More never gets a lower grade, and
 // only nothing gets 0.
 inline fn Sieve.grade(self, kg: i32) -> u8 {
+  claim result == grade_of(kg, @dropped_bits)
+
   units = max(Int(kg) >> @dropped_bits, Int(kg > 0))
   exponent = (units | 63).bit_width() - 6
   u8(32 * exponent + (units >> exponent))
@@ -85,6 +134,8 @@ pub fn Sieve.slot_count(self) -> Size { @probes.size }
 
 // A lane that's not in use has no room for anything.
 pub inline fn Sieve.remove(edit self, slot: u32) {
+  claim @is_as_before(old self, except: slot)
+
   (number, k) = (slot / width, Int(slot % width))
   @usage[number].used &= ~(u64(1) << k)
   (@tiles[number].room[k], @tiles[number].kg_and_room[k]) = (0, 0)
@@ -92,6 +143,8 @@ pub inline fn Sieve.remove(edit self, slot: u32) {
 
 // The caller has to `set` it. Versions never go down.
 pub inline fn Sieve.new_slot(edit self, class: Size, version: Int) -> u32 {
+  claim @is_as_before(old self, except: result)
+
   number = match @filling[class] {
     some(open) if ~@usage[open].used != 0 => open
     else => @open_tile(class)
@@ -110,9 +163,19 @@ pub inline fn Sieve.new_slot(edit self, class: Size, version: Int) -> u32 {
 }
 
 pub inline fn Sieve.set(edit self, problem: Problem, hubs: Hubs, slot: u32, lane: Lane) {
+  claim if hubs.class_count == problem.classes.size { @holds(problem, hubs, slot, lane) }
+  claim @is_as_before(old self, except: slot)
+
   (number, k) = (slot / width, Int(slot % width))
   sites = hubs.sites_of(lane.place)
   for class, site in sites {
+    invariant @is_as_before(old self, except: slot)
+    invariant every own in @sites {
+      every seen in own { seen.depot_ticks[0] == [0; width] }
+    }
+
+    invariant every done in 0..class { @shows_site(hubs, slot, lane, done) }
+
     edit seen = @sites[class][number]
     seen.hub[k] = site.hub
     (seen.depot_ticks[1][k], seen.depot_ticks[2][k]) = (site.depot_ticks[0], site.depot_ticks[1])
@@ -145,6 +208,8 @@ pub inline fn Sieve.set(edit self, problem: Problem, hubs: Hubs, slot: u32, lane
 
 // Goes on to the class's emptiest tile, or to a new one if none has a fair share of room.
 fn Sieve.open_tile(edit self, class: Size) -> Size {
+  claim @is_as_before(old self, except: -1)
+
   var emptiest = @tiles.size, fewest = width * 3 / 4
   for number, usage in @usage {
     if usage.class == class and usage.used.count_ones() < fewest {
@@ -158,6 +223,8 @@ fn Sieve.open_tile(edit self, class: Size) -> Size {
 }
 
 fn Sieve.add_tile(edit self, class: Size) {
+  claim @is_as_before(old self, except: -1)
+
   blank: Row = [0; width]
   @newest_first.push(Change { tile: u32(@tiles.size), class: u32(class), version: 0 })
   @usage.push(Usage { class, used: 0 })
@@ -181,6 +248,29 @@ fn Sieve.add_tile(edit self, class: Size) {
   @probes.grow_by(width, Probe { kg: 0, kg_and_room: 0, move_allowance: 0, swap_allowance: 0 })
 }
 
+// The slot holds `own`, and lane k of the changed tile holds `other`. Both are true to the times,
+// which are quickest times, and the hubs were made from those.
+spec fn Sieve.has_pair(
+  self,
+  problem: Problem,
+  travel: Travel,
+  hubs: Hubs,
+  slot: Int,
+  own: Lane,
+  change: Change,
+  k: Int,
+  other: Lane,
+) -> Bool {
+  (every class in 0..problem.classes.size {
+    travel.is_consistent(class, problem.places.size) and hubs.errs_low(problem, travel, class)
+  })
+    and own.is_true(problem, travel)
+    and @holds(problem, hubs, slot, own)
+    and other.is_true(problem, travel)
+    and @holds(problem, hubs, change.tile * width + k, other)
+    and other.class == change.class
+}
+
 // Finds the lanes that one stop might move to or swap with, from the tiles that have changed after
 // version `since`. Those of its own truck may be left out.
 pub inline fn Sieve.sift(
@@ -192,19 +282,31 @@ pub inline fn Sieve.sift(
   edit moves: Finds,
   edit swaps: Finds,
 ) {
-  times = hubs.times_of(own.place)
-  Probe { kg, kg_and_room, move_allowance, swap_allowance } = @probes[slot]
-
-  (is_first, is_last) = (own.before == depot, own.after == depot)
-  at_depot = Int(is_first) + Int(is_last)
-  leave_before = hubs.times_of(own.before)[own.class].leave
-  arrive_after = hubs.times_of(own.after)[own.class].arrive
-  (keep_leave, keep_arrive) = (u8(is_first) -% 1, u8(is_last) -% 1)
-  var via_hub: Row = [0; width]
-  for k in 0..width {
-    via_hub[k] = (leave_before[k] & keep_leave).saturating_add(arrive_after[k] & keep_arrive)
+  // No move or swap is missed, with any lane that's in a recent tile.
+  claim every problem: Problem {
+    every travel: Travel {
+      every other: Lane {
+        every nth, change in @newest_first {
+          every k in 0..width {
+            if @is_recent(nth, since)
+                and @has_pair(problem, travel, hubs, slot, own, change, k, other) {
+              (if is_good_move(travel, own, other) { moves.has(change.tile, k) })
+                and if is_good_swap(travel, own, other) { swaps.has(change.tile, k) }
+            }
+          }
+        }
+      }
+    }
+  } by {
+    if @has_pair(problem, travel, hubs, slot, own, change, k, other) {
+      good_moves_pass(self, problem, travel, hubs, slot, own, change, k, other)
+      good_swaps_pass(self, problem, travel, hubs, slot, own, change, k, other)
+    }
   }
 
+  (times, probe) = (hubs.times_of(own.place), @probes[slot])
+  at_depot = Int(own.before == depot) + Int(own.after == depot)
+  via_hub = ticks_via_hubs(hubs, own)
   tiles = @tiles[..]
   all_sites = @sites[own.class][..tiles.size]
   moves.make_room(tiles.size)
@@ -212,32 +314,32 @@ pub inline fn Sieve.sift(
   edit found_moves = moves.found[..]
   edit found_swaps = swaps.found[..]
   var move_count: Size = 0, swap_count: Size = 0
-  for change in @newest_first {
-    if change.version <= since { break }
-    (tile, sites) = (tiles[change.tile], all_sites[change.tile])
-    Times { arrive, leave } = times[change.class]
-    var if_moved: Row = [0; width], move_limit: Row = [0; width], there: Row = [0; width]
-    var if_swapped: Row = [0; width], swap_limit: Row = [0; width]
-    for k in 0..width {
-      arriving = arrive[hub(tile.hub_before[k])]
-      if_moved[k] = arriving.saturating_add(leave[hub(tile.hub_here[k])])
-      move_limit[k] = min(tile.move_fits[k], tile.move_saves[k].saturating_add(move_allowance))
-      there[k] = arriving.saturating_add(leave[hub(tile.hub_after[k])])
-      if_swapped[k] = there[k]
-        .saturating_add(via_hub[hub(sites.hub[k])])
-        .saturating_add(sites.depot_ticks[at_depot][k])
-      swap_limit[k] = tile.swap_saves[k]
-        .saturating_add(swap_allowance)
-        .saturating_add(sites.offset_ticks[at_depot][k])
+  for nth, change in @newest_first {
+    invariant move_count <= found_moves.size, swap_count <= found_swaps.size
+    invariant every done in @newest_first[..nth] {
+      every k in 0..width {
+        (if @lets_move(hubs, slot, own, done, k) {
+          has_lane(found_moves[..move_count], done.tile, k)
+        })
+          and if @lets_swap(hubs, slot, own, done, k) {
+            has_lane(found_swaps[..swap_count], done.tile, k)
+          }
+      }
     }
 
-    can_move = masks.bitmask_x64(k => (kg <= tile.room[k]) & (if_moved[k] <= move_limit[k]))
-    can_swap = masks.bitmask_x64(k => {
-      (kg <= tile.kg_and_room[k])
-        & (tile.kg[k] <= kg_and_room)
-        & (there[k] <= tile.swap_fits[k])
-        & (if_swapped[k] <= swap_limit[k])
-    })
+    if change.version <= since { break }
+    (can_move, can_swap) = sift_tile(
+      tiles[change.tile],
+      all_sites[change.tile],
+      times[change.class],
+      via_hub,
+      at_depot,
+      probe,
+    )
+    prove every k in 0..width {
+      (if @lets_move(hubs, slot, own, change, k) { has_bit(can_move, k) })
+        and if @lets_swap(hubs, slot, own, change, k) { has_bit(can_swap, k) }
+    }
 
     found_moves[move_count] = Found { tile: change.tile, mask: can_move }
     found_swaps[swap_count] = Found { tile: change.tile, mask: can_swap }
@@ -248,12 +350,79 @@ pub inline fn Sieve.sift(
   (moves.count, swaps.count) = (move_count, swap_count)
 }
 
+// For each hub, the drives from the place before a stop and on to the place after it, by that hub.
+// A drive from or to the depot is left out.
+inline fn ticks_via_hubs(hubs: Hubs, own: Lane) -> Row {
+  claim every number in 0..width { result[number] == via(hubs, own, number) }
+
+  leave_before = hubs.times_of(own.before)[own.class].leave
+  arrive_after = hubs.times_of(own.after)[own.class].arrive
+  keep_leave: u8 = if own.before == depot { 0 } else { 255 }
+  keep_arrive: u8 = if own.after == depot { 0 } else { 255 }
+  var via_hub: Row = [0; width]
+  for k in 0..width {
+    via_hub[k] = (leave_before[k] & keep_leave).saturating_add(arrive_after[k] & keep_arrive)
+  }
+
+  via_hub
+}
+
+// Returns masks of the lanes that a stop might move to, and of those that it might swap with.
+inline fn sift_tile(
+  tile: Tile,
+  sites: Sites,
+  times: Times,
+  via_hub: Row,
+  at_depot: Size,
+  probe: Probe,
+) -> (u64, u64) {
+  require at_depot <= 2
+  claim every k in 0..width {
+    has_bit(result.0, k) == passes_for_move(tile, k, times, probe)
+      and has_bit(result.1, k)
+        == passes_for_swap(tile, sites, k, times, via_hub[hub(sites.hub[k])], at_depot, probe)
+  }
+
+  Probe { kg, kg_and_room, move_allowance, swap_allowance } = probe
+  Times { arrive, leave } = times
+  var if_moved: Row = [0; width], move_limit: Row = [0; width], there: Row = [0; width]
+  var if_swapped: Row = [0; width], swap_limit: Row = [0; width]
+  for k in 0..width {
+    arriving = arrive[hub(tile.hub_before[k])]
+    if_moved[k] = arriving.saturating_add(leave[hub(tile.hub_here[k])])
+    move_limit[k] = min(tile.move_fits[k], tile.move_saves[k].saturating_add(move_allowance))
+    there[k] = arriving.saturating_add(leave[hub(tile.hub_after[k])])
+    if_swapped[k] = there[k]
+      .saturating_add(via_hub[hub(sites.hub[k])])
+      .saturating_add(sites.depot_ticks[at_depot][k])
+    swap_limit[k] = tile.swap_saves[k]
+      .saturating_add(swap_allowance)
+      .saturating_add(sites.offset_ticks[at_depot][k])
+  }
+
+  can_move = masks.bitmask_x64(k => (kg <= tile.room[k]) & (if_moved[k] <= move_limit[k]))
+  can_swap = masks.bitmask_x64(k => {
+    (kg <= tile.kg_and_room[k])
+      & (tile.kg[k] <= kg_and_room)
+      & (there[k] <= tile.swap_fits[k])
+      & (if_swapped[k] <= swap_limit[k])
+  })
+
+  (can_move, can_swap)
+}
+
 inline fn hub(number: u8) -> Int { Int(number % max_hubs) }
 
 data Found { tile: u32, mask: u64 }
 
 // The slots that were kept, a tile at a time. No mask that counts is 0.
 pub type Finds { found: List<Found> = [], count: Size = 0 }
+
+spec fn Finds.has(self, tile: Int, k: Int) -> Bool { has_lane(@found.first_items(@count), tile, k) }
+
+spec fn has_lane(found: [Found], tile: Int, k: Int) -> Bool {
+  any each in found { each.tile == tile and has_bit(each.mask, k) }
+}
 
 pub fn Finds.new() -> Finds { Finds {} }
 
