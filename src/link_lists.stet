@@ -58,6 +58,10 @@ fn as_lists(place_count: Size, class_count: Size, batches: [Batch]) -> List<Link
   }
 
   var entries = entries_of(batches)
+  if entries.any(entry => max(entry.from, entry.to) >= place_count) {
+    panic("a row has an unknown place")
+  }
+
   put_in_order(edit entries, place_count)
   var both_ways = List<(Entry, Entry)>()
   kept = try first_of_each(entries, edit both_ways)
@@ -138,7 +142,8 @@ inline fn add_entries(edit entries: List<Entry>, run: Run, batch: u32, first_row
 }
 
 fn put_in_order(edit entries: [Entry], place_count: Size) {
-  require place_count < 1 << 28, every entry in entries { entry.to < place_count }
+  require place_count < 1 << 28
+  proved require every entry in entries { entry.to < place_count }
   claim is_permutation(entries, old entries), are_in_order(entries)
 
   entries.sort_by_int(entry => entry.key(place_count))
@@ -213,7 +218,7 @@ spec fn Lists.hold(self, entries: [Entry], batches: [Batch], class: Int) -> Bool
 }
 
 fn lists_of(place_count: Size, entries: [Entry], batches: [Batch], class: Size) -> Lists {
-  require every entry in entries { entry.from < place_count }
+  proved require every entry in entries { entry.from < place_count }
   proved require are_distinct_and_in_order(entries)
   claim result.starts.size == place_count + 1, result.hold(entries, batches, class)
 
