@@ -21,6 +21,23 @@ pub type Demand {
   pub readonly wanted_at: List<Size>,  // for each rank, the number of villages that are wanted
   pub readonly admitted: Size,         // the number of ranks
 }
+  claim @unloading.size == @ranks.size, @waiting.size <= @ranks.size
+
+  // A rank that has a village that's wanted is never counted as having none.
+  claim every rank, count in @wanted_at { count >= wanted_count(@ranks, @unloading, rank) }
+  claim every place, minutes in @unloading {
+    minutes == not_wanted or (place < @waiting.size and @ranks[place] < @wanted_at.size)
+  }
+
+spec fn wanted_count(ranks: [Rank], unloading: [Unloading], rank: Int) -> Int {
+  range_list(0, min(ranks.size, unloading.size))
+    .count(place => ranks[place] == rank and unloading[place] != not_wanted)
+}
+
+pub proof fn wanted_is_counted(demand: Demand, place: Int) {
+  require 0 <= place < demand.unloading.size, demand.unloading[place] != not_wanted
+  claim demand.wanted_at[demand.ranks[place]] > 0
+}
 
 pub fn Demand.new(problem: Problem) -> Demand {
   var needy = List.filled_by(problem.places.size, place => place)
@@ -48,6 +65,15 @@ pub inline fn Demand.is_wanted(self, place: Size) -> Bool { @unloading[place] !=
 pub fn Demand.admit(edit self, problem: Problem, count: Size) {
   before = replace(edit @admitted, count)
   for place, rank in @ranks[..@waiting.size] {
+    invariant @unloading.size == @ranks.size, @wanted_at.size == old @wanted_at.size
+    invariant every other, wanted in @wanted_at {
+      wanted >= wanted_count(@ranks, @unloading, other)
+    }
+
+    invariant every other, minutes in @unloading {
+      minutes == not_wanted or (other < @waiting.size and @ranks[other] < @wanted_at.size)
+    }
+
     if before <= rank < count and @waiting[place] > 0 {
       @unloading[place] = i16(problem.places[place].unloading)
       @wanted_at[rank] += 1
@@ -61,6 +87,14 @@ pub inline fn Demand.deliver(edit self, problem: Problem, place: Size, kg: Int) 
   is_wanted = @waiting[place] > 0 and @ranks[place] < @admitted
   @wanted_at[@ranks[place]] += Int(is_wanted) - Int(@is_wanted(place))
   @unloading[place] = i16(if is_wanted { problem.places[place].unloading } else { not_wanted })
+  prove every rank in 0..@wanted_at.size {
+    wanted_count(@ranks, @unloading, rank) - wanted_count(@ranks, old @unloading, rank)
+      == if rank == @ranks[place] {
+        Int(is_wanted) - Int((old @unloading)[place] != not_wanted)
+      } else {
+        0
+      }
+  }
 }
 
 // For each rank, the kilograms that are unmet.

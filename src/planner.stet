@@ -56,7 +56,11 @@ fn plan_by(
   var plan = Plan(problem, needs), board = Board(problem), joiner = Joiner(problem)
   kinds = kinds_of_truck(approach, problem)
   last_stage = needs.rank_count()
-  for stage in 1..=last_stage {
+  for stage in 1..last_stage + 1 {
+    invariant last_stage == 0
+      or stage <= last_stage
+      or shortfalls.are_made_up(problem, travel, plan)
+
     if stage < last_stage and not approach.is_staged { continue }
     plan.admit(problem, stage)
     var searches = 0
@@ -87,6 +91,13 @@ fn plan_by(
       }
     }
   }
+
+  if last_stage == 0 { plan } else { finish(problem, travel, plan) }
+}
+
+// Whatever the searches did, and however soon they were stopped, shortfalls had the last word.
+fn finish(problem: Problem, travel: Travel, take plan: Plan) -> Plan {
+  proved require shortfalls.are_made_up(problem, travel, plan)
 
   plan.put_in_passing_order(problem, travel)
   plan

@@ -1,11 +1,11 @@
 // Has the last word on who is left short. The searches keep a round's stops in whichever order they
 // found, but this goes by each truck's sheet as it will be printed.
 import ./calls { Call }
-import ./demand { Demand }
+import ./demand { Demand, Rank, not_wanted, wanted_is_counted }
 import ./plan { Plan, fold }
 import ./problem { Problem, Truck }
 import ./travel { Travel }
-import ./trips { Stop, in_passing_order, load_of, minutes_of }
+import ./trips { Stop, exact_minutes, in_passing_order, load_of, minutes_of }
 
 // One truck's rounds, each with its stops in their printed order.
 type Sheet = List<List<Stop>>
@@ -14,38 +14,120 @@ type Sheet = List<List<Stop>>
 // even by striking its less urgent drops. Returns false if there were none. That comes in the end,
 // since each call delivers more at some priority and no less at those above it.
 pub fn make_up(problem: Problem, travel: Travel, edit plan: Plan) -> Bool {
-  before = plan.version
+  claim if not result { are_made_up(problem, travel, plan) }
+
+  var has_added = false
   for truck in 0..problem.trucks.size {
+    invariant has_added
+      or every done in 0..truck { better_sheet(problem, travel, plan, done) is none }
+
+    spec (before, had_added) = (plan, has_added)
     while better_sheet(problem, travel, plan, truck) is some(sheet) {
+      invariant has_added or (identical(plan, before) and not had_added)
+
       plan.replace_rounds(problem, travel, truck, sheet)
+      has_added = true
     }
   }
 
-  plan.version > before
+  has_added
 }
 
-// The truck's sheet with one more call, at the most urgent village that it can serve, and with no
-// drop that's less urgent than that. Later calls fill whatever room and time this leaves.
+pub spec fn are_made_up(problem: Problem, travel: Travel, plan: Plan) -> Bool {
+  every truck in 0..problem.trucks.size { better_sheet(problem, travel, plan, truck) is none }
+}
+
 fn better_sheet(problem: Problem, travel: Travel, plan: Plan, number: Size) -> Sheet? {
-  demand = plan.demand
-  var rank = try demand.wanted_at.find_where(count => count > 0)
+  if plan.demand.wanted_at.all(count => count == 0) { return none }
   truck = problem.trucks[number]
   sheet = plan.numbers_of[number].map(round => {
     in_passing_order(problem, travel, truck.class, plan.by_number[round].stops)
   })
 
+  with_one_more_call(problem, travel, plan.demand, truck, sheet)
+}
+
+// The sheet without its drops of a later rank than this, or any round that this empties.
+spec fn struck(sheet: [List<Stop>], ranks: [Rank], rank: Int) -> [[Stop]] {
+  sheet
+    .map(stops => stops.filter(stop => (ranks.get(stop.place) else 0) <= rank))
+    .filter(stops => stops.size > 0)
+}
+
+// The truck has room and time to call at the village, on this one of its rounds or, if it's the
+// number of rounds, on a new one.
+spec fn could_call_on(
+  problem: Problem,
+  travel: Travel,
+  demand: Demand,
+  truck: Truck,
+  sheet: [[Stop]],
+  round: Int,
+  place: Int,
+) -> Bool {
+  time_left =
+    problem.day.length() - sheet.sum(stops => exact_minutes(problem, travel, truck.class, stops))
+  stops: [Stop] = sheet.get(round) else []
+  spare = if stops.size == 0 { time_left - problem.day.loading } else { time_left }
+  stops.sum(stop => stop.kg) < truck.capacity
+    and calls.could_call(travel, truck.class, stops, spare, demand, place)
+    and not calls.has_shortcut(travel, truck.class, stops, place)
+}
+
+spec fn could_bring_more(
+  problem: Problem,
+  travel: Travel,
+  demand: Demand,
+  truck: Truck,
+  sheet: [[Stop]],
+  place: Int,
+) -> Bool {
+  any round in 0..sheet.size + 1 {
+    could_call_on(problem, travel, demand, truck, sheet, round, place)
+  }
+}
+
+// The truck's sheet with one more call, at the most urgent village that it can serve, and with no
+// drop that's less urgent than that. Later calls fill whatever room and time this leaves.
+fn with_one_more_call(
+  problem: Problem,
+  travel: Travel,
+  demand: Demand,
+  truck: Truck,
+  sheet: Sheet,
+) -> Sheet? {
+  // It gives up only if the truck could bring no village more, even by striking less urgent drops.
+  claim if result is none {
+    every place, rank in demand.ranks {
+      not could_bring_more(problem, travel, demand, truck, struck(sheet, demand.ranks, rank), place)
+    }
+  }
+
+  prove every place, minutes in demand.unloading {
+    if minutes != not_wanted { demand.wanted_at[demand.ranks[place]] > 0 }
+  } by {
+    wanted_is_counted(demand, place)
+  }
+
+  var rank = try demand.wanted_at.find_where(count => count > 0)
+
   // Ranks that would strike the same drops are tried together.
   loop {
-    var kept = copy sheet, first_struck = demand.rank_count()
-    for edit stops in kept {
-      stops.retain(stop => {
-        own = demand.ranks[stop.place]
-        if own > rank { first_struck = min(first_struck, own) }
-        own <= rank
-      })
+    invariant every place, own in demand.ranks {
+      if own < rank {
+        not could_bring_more(
+          problem,
+          travel,
+          demand,
+          truck,
+          struck(sheet, demand.ranks, own),
+          place,
+        )
+      }
     }
 
-    kept.retain(stops => not stops.is_empty())
+    (found, first_struck) = strike(sheet, demand, rank)
+    var kept = found
     if best_call(problem, travel, demand, truck, kept) is some((round, call))
         and call.rank < first_struck {
       if round == kept.size { kept.push([]) }
@@ -55,8 +137,62 @@ fn better_sheet(problem: Problem, travel: Travel, plan: Plan, number: Size) -> S
       return kept
     }
 
+    prove every place, own in demand.ranks {
+      if own < first_struck {
+        not could_bring_more(
+          problem,
+          travel,
+          demand,
+          truck,
+          struck(sheet, demand.ranks, own),
+          place,
+        )
+      }
+    }
+
     rank = first_struck + try demand.wanted_at[first_struck..].find_where(count => count > 0)
   }
+}
+
+// Returns the sheet as it's struck for this rank, and the first rank that would keep more of it.
+fn strike(sheet: Sheet, demand: Demand, rank: Size) -> (Sheet, Size) {
+  claim every later in rank..result.1 { result.0 == struck(sheet, demand.ranks, later) }
+
+  var first_struck = demand.rank_count()
+  for nth, stops in sheet {
+    invariant every done in sheet[..nth] {
+      every stop in done { is_outside(demand.ranks, stop, rank, first_struck) }
+    }
+
+    for at, stop in stops {
+      invariant every done in sheet[..nth] {
+        every earlier in done { is_outside(demand.ranks, earlier, rank, first_struck) }
+      }
+
+      invariant every earlier in stops[..at] {
+        is_outside(demand.ranks, earlier, rank, first_struck)
+      }
+
+      own = demand.ranks[stop.place]
+      if own > rank { first_struck = min(first_struck, own) }
+    }
+  }
+
+  var kept = sheet.map(stops => stops.filter(stop => demand.ranks[stop.place] <= rank))
+  prove every later in rank..first_struck {
+    kept == sheet.map(stops => stops.filter(stop => (demand.ranks.get(stop.place) else 0) <= later))
+  } by {
+    prove every nth, stops in sheet {
+      kept[nth] == stops.filter(stop => (demand.ranks.get(stop.place) else 0) <= later)
+    }
+  }
+
+  kept.retain(stops => stops.size > 0)
+  (kept, first_struck)
+}
+
+spec fn is_outside(ranks: [Rank], stop: Stop, low: Int, high: Int) -> Bool {
+  ranks.get(stop.place) is some(rank) and not low < rank < high
 }
 
 // The most urgent call that the truck has room and time for, on one of these rounds or on a new one
@@ -68,10 +204,24 @@ fn best_call(
   truck: Truck,
   sheet: Sheet,
 ) -> (Size, Call)? {
+  claim every place, rank in demand.ranks {
+    if could_bring_more(problem, travel, demand, truck, sheet, place) {
+      result is some((_, call)) and call.rank <= rank
+    }
+  }
+
   time_left =
     problem.day.length() - sheet.sum(stops => minutes_of(problem, travel, truck.class, stops))
   var best: (Size, Call)? = none
-  for round in 0..=sheet.size {
+  for round in 0..sheet.size + 1 {
+    invariant every done in 0..round {
+      every place, rank in demand.ranks {
+        if could_call_on(problem, travel, demand, truck, sheet, done, place) {
+          best is some((_, known)) and known.rank <= rank
+        }
+      }
+    }
+
     stops: [Stop] = if round < sheet.size { sheet[round] } else { [] }
     if load_of(stops) == truck.capacity { continue }
     loading = if stops.is_empty() { problem.day.loading } else { 0 }

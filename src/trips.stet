@@ -6,10 +6,30 @@ pub data Stop { place: Size, kg: Kg }
 
 pub fn load_of(stops: [Stop]) -> Int { stops.sum(stop => stop.kg) }
 
+pub spec fn exact_minutes(problem: Problem, travel: Travel, class: Int, stops: [Stop]) -> Int {
+  problem.day.loading
+    + minutes_until(problem, travel, class, stops)
+    + travel.drive_from(class, stops.last()?.place else depot, depot)
+}
+
+// From leaving the depot until leaving the last of these stops.
+spec fn minutes_until(problem: Problem, travel: Travel, class: Int, stops: [Stop]) -> Int {
+  last = stops.last() else return 0
+  earlier = stops[..stops.size - 1]
+  minutes_until(problem, travel, class, earlier)
+    + travel.drive_from(class, earlier.last()?.place else depot, last.place)
+    + (problem.places.get(last.place)?.unloading else 0)
+}
+
 // Loading, driving and unloading. It's more than a day if the class can't drive some part.
 pub fn minutes_of(problem: Problem, travel: Travel, class: Size, stops: [Stop]) -> Int {
+  claim result == exact_minutes(problem, travel, class, stops)
+
   var minutes: Int = problem.day.loading, at: Size = depot
-  for stop in stops {
+  for nth, stop in stops {
+    invariant minutes == problem.day.loading + minutes_until(problem, travel, class, stops[..nth])
+    invariant at == (stops[..nth].last()?.place else depot)
+
     minutes += travel.minutes(class, at, stop.place) + problem.places[stop.place].unloading
     at = stop.place
   }
