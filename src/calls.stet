@@ -72,7 +72,6 @@ pub simd fn best(travel: Travel, class: Size, stops: [Stop], spare: Int, demand:
   // More for a village that's on the round already is unloaded with the rest.
   var least = Int(i32.max_value()), place: Size = 0
   for nth, stop in stops {
-    invariant least == i32.max_value() or could_call(travel, class, stops, spare, demand, place)
     invariant least <= i32.max_value() and every done in stops[..nth] {
       done.place < demand.ranks.size
         and if demand.unloading[done.place] != not_wanted {
@@ -179,11 +178,6 @@ pub simd fn places_within(
   simd512.enable()
   var places = List<u32>(), gaps = List<Gap>()
   for number in 0..unloading.size / tile {
-    invariant gaps.is_empty() or are_gaps_of(gaps, travel, class, stops)
-    invariant every place in places {
-      place < unloading.size and is_within(travel, class, stops, place, spare - unloading[place])
-    }
-
     invariant every place, minutes in unloading[..number * tile] {
       if minutes <= spare and is_within(travel, class, stops, place, spare - minutes) {
         any found in places { found == place }

@@ -34,11 +34,6 @@ spec fn wanted_count(ranks: [Rank], unloading: [Unloading], rank: Int) -> Int {
     .count(place => ranks[place] == rank and unloading[place] != not_wanted)
 }
 
-pub proof fn wanted_is_counted(demand: Demand, place: Int) {
-  require 0 <= place < demand.unloading.size, demand.unloading[place] != not_wanted
-  claim demand.wanted_at[demand.ranks[place]] > 0
-}
-
 pub fn Demand.new(problem: Problem) -> Demand {
   var needy = List.filled_by(problem.places.size, place => place)
   needy.retain(place => problem.places[place].need > 0)

@@ -202,12 +202,6 @@ simd fn choose(problem: Problem, travel: Travel, class: Size) -> Choice {
   count = problem.places.size
   var offsets = List.filled(count, i16(-1)), longest_trip = 0
   for place in 0..count {
-    invariant offsets.size == count and every done in 0..place {
-      if is_in_range(problem, travel, class, done) {
-        is_near_hub(travel, class, count, [depot], 0, done, offsets[done])
-      }
-    }
-
     (there, back) = (travel.from(class, depot)[place], travel.to(class, depot)[place])
     if Int(there) + Int(back) <= problem.day.length() {
       offsets[place] = max(there, back)
@@ -428,16 +422,6 @@ inline fn store_half(
   }
 
   for at in 0..count {
-    invariant differs_only_in(class, class_count, count, times, old times)
-    invariant every other in 0..count {
-      index = other * class_count + class
-      if other < at {
-        has_half(times.get(index), (old times).get(index), half, arrive[other], leave[other])
-      } else {
-        identical(times.get(index), (old times).get(index))
-      }
-    }
-
     set_half(edit times[at * class_count + class], half, arrive[at], leave[at])
   }
 }
@@ -487,11 +471,6 @@ inline fn fill_sites(
 
   (there, back) = (travel.from(class, depot)[first..], travel.to(class, depot)[first..])
   for at in 0..count {
-    invariant differs_only_in(class, class_count, count, sites, old sites)
-    invariant every done in 0..at {
-      is_site_of(sites.get(done * class_count + class), travel, choice, tick, class, first + done)
-    }
-
     offset = max(choice.offsets[first + at], 0)
     sites[at * class_count + class] = Site {
       hub: choice.hub_of[first + at],

@@ -91,17 +91,7 @@ pub inline fn best_join(tiles: [Tile], in_use: [u32], drives: [Time], end: End) 
     }
 
     (others, drive, label) = (tiles[number], drives[Int(number) * tile..][..tile], u16(number))
-    spec (old_gains, old_found_in) = (gains, found_in)
     for k in 0..tile {
-      invariant every lane in 0..tile {
-        saving = saving_from(end, tiles, drives, number, lane)
-        if lane < k and saving > old_gains[lane] - no_gain {
-          gains[lane] - no_gain == saving and found_in[lane] == number
-        } else {
-          gains[lane] == old_gains[lane] and found_in[lane] == old_found_in[lane]
-        }
-      }
-
       rest = drive[k] + others.tail[k]
       fits = (others.kg[k] <= end.room) & (rest <= time_left)
       gain = if fits { others.whole[k] - rest } else { no_gain }

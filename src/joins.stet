@@ -292,16 +292,6 @@ inline fn Joiner.best_from(edit self, travel: Travel, end: Size) -> Best? {
   kg = @kg(end)
   @set_load(end, not_an_end)
   found = best_join(@tiles, @in_use, travel.from(@limits.class, end), scored)
-  prove every to in 0..@tiles.size * tile {
-    drives = travel.from(@limits.class, end)
-    if (old self).is_in_play(to) {
-      join_tiles.saving_from(scored, @tiles, drives, to / tile, to % tile) <= (found?.saving else 0)
-        and drives.get(to / tile * tile + to % tile) is some(drive)
-        and drive == travel.drive_from(@limits.class, end, to)
-        and (old self).saving(end, to, drive)
-          == join_tiles.saving_from(scored, @tiles, drives, to / tile, to % tile)
-    }
-  }
 
   @set_load(end, kg)
   found

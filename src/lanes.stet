@@ -36,15 +36,7 @@ pub inline fn store_square<T: Plain>(
   claim has_rows_of(table, old table, stride, top, left, square[..])
 
   for y in 0..tile {
-    invariant has_rows_of(table, old table, stride, top, left, square[..y])
-
     table[(top + y) * stride + left..][..tile].copy_from(square[y])
-    prove every row in 0..table.size {
-      every x in 0..stride {
-        at = row * stride + x
-        (0 <= at - (top + y) * stride - left < tile) == (row == top + y and left <= x < left + tile)
-      }
-    }
   }
 }
 

@@ -92,24 +92,13 @@ fn entries_of(batches: [Batch]) -> List<Entry> {
 
   var entries = List<Entry>()
   for number, batch in batches {
-    invariant every entry in entries { entry.is_in(batches) }
-    invariant every done in batches[..number] {
-      every run in done.runs { has_both_ways(entries, run) }
-    }
-
     var row: u32 = 0
     for nth, run in batch.runs {
       invariant every entry in entries { entry.is_in(batches) }
-      invariant every done in batches[..number] {
-        every earlier in done.runs { has_both_ways(entries, earlier) }
-      }
 
-      invariant every earlier in batch.runs[..nth] { has_both_ways(entries, earlier) }
       invariant row == batch.runs[..nth].sum(earlier => earlier.count)
 
-      spec before = entries
       add_entries(edit entries, run, u32(number), row)
-      prove every entry in entries[before.size..] { entry.is_in(batches) }
       row += run.count
     }
   }
@@ -125,16 +114,6 @@ inline fn add_entries(edit entries: List<Entry>, run: Run, batch: u32, first_row
   }
 
   for nth in 0..run.count {
-    invariant (old entries).is_prefix_of(entries)
-    invariant every to in run.to..run.to + nth {
-      has_entry(entries, run.from, to, true) and has_entry(entries, to, run.from, false)
-    }
-
-    invariant every entry in entries[old entries.size..] {
-      (from, to) = if entry.is_way_back { (entry.to, entry.from) } else { (entry.from, entry.to) }
-      entry.batch == batch and run.covers(from, to) and entry.row == first_row + to - run.to
-    }
-
     (to, row) = (run.to + u32(nth), first_row + u32(nth))
     entries.push(Entry { from: run.from, to, batch, row, is_way_back: false })
     entries.push(Entry { from: to, to: run.from, batch, row, is_way_back: true })
@@ -147,22 +126,10 @@ fn put_in_order(edit entries: [Entry], place_count: Size) {
   claim is_permutation(entries, old entries), are_in_order(entries)
 
   entries.sort_by_int(entry => entry.key(place_count))
-  prove every j in 0..entries.size {
-    every i in 0..j { entries[i].may_precede(entries[j]) }
-  } by {
-    keys_give_the_order(entries[i], entries[j], place_count)
-  }
 }
 
 inline fn Entry.key(self, place_count: Size) -> Int {
   2 * (Int(@from) * place_count + Int(@to)) + Int(@is_way_back)
-}
-
-proof fn keys_give_the_order(a: Entry, b: Entry, place_count: Int) {
-  require a.to < place_count, b.to < place_count
-  require 2 * (a.from * place_count + a.to) + Int(a.is_way_back)
-    <= 2 * (b.from * place_count + b.to) + Int(b.is_way_back)
-  claim a.may_precede(b)
 }
 
 // Returns none if a drive has two rows of its own. If it has one for its way back too, that pair is
@@ -178,9 +145,6 @@ fn first_of_each(entries: [Entry], edit both_ways: List<(Entry, Entry)>) -> List
   var kept = List<Entry>()
   for at, entry in entries {
     invariant are_distinct_and_in_order(kept), every first in kept { entries[..at].has(first) }
-    invariant every done in entries[..at] {
-      has_entry(kept, done.from, done.to, not done.is_way_back)
-    }
 
     if kept.last() is some(last) and last.from == entry.from and last.to == entry.to {
       if not entry.is_way_back { return none }
@@ -228,27 +192,12 @@ fn lists_of(place_count: Size, entries: [Entry], batches: [Batch], class: Size) 
     invariant lists.starts.size == from + 1,
       lists.starts[from] == lists.links.size,
       next <= entries.size
-    invariant every start in lists.starts { start <= lists.links.size }
     invariant every at, entry in entries { (at < next) == (entry.from < from) }
     invariant lists.hold(entries[..next], batches, class)
 
     spec (before, first) = (lists, next)
     while entries.get(next) is some(entry) and entry.from == from {
-      invariant lists.starts == before.starts,
-        before.links.is_prefix_of(lists.links),
-        first <= next <= entries.size
       invariant every at in first..next { entries[at].from == from }
-      invariant every at in before.links.size..lists.links.size {
-        any nth in first..next {
-          entries[nth].to == lists.links[at].to
-            and minutes_in(batches, class, entries[nth]) == Int(lists.links[at].minutes)
-        }
-      }
-
-      invariant every nth in first..next {
-        minutes_in(batches, class, entries[nth]) == no_road
-          or any at in before.links.size..lists.links.size { lists.links[at].to == entries[nth].to }
-      }
 
       minutes = entry.minutes(batches, class)
       if minutes != no_road { lists.links.push(Link { to: entry.to, minutes }) }
@@ -289,10 +238,7 @@ proof fn entry_follows(entries: [Entry], batches: [Batch], class: Int, entry: En
     rows_say(batches, class, entry.from, entry.to, minutes)
   }
 
-  prove entry.is_in(batches)
   prove if is_listed(batches, entry.from, entry.to) {
     has_entry(entries, entry.from, entry.to, true)
   }
-
-  prove is_listed(batches, entry.from, entry.to) == not entry.is_way_back
 }

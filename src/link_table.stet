@@ -70,11 +70,6 @@ inline fn own_rows(stride: Size, class: Size, batches: [Batch]) -> List<i16> {
 
   var minutes = List.filled(stride * stride, i16(unlisted))
   for number, batch in batches {
-    invariant minutes.size == stride * stride, has_only_rows(minutes, stride, batches, class)
-    invariant every done in batches[..number] {
-      every run in done.runs { has_all_of(minutes, stride, run) }
-    }
-
     var row: Size = 0
     for nth, run in batch.runs {
       invariant minutes.size == stride * stride, has_only_rows(minutes, stride, batches, class)
@@ -82,14 +77,9 @@ inline fn own_rows(stride: Size, class: Size, batches: [Batch]) -> List<i16> {
         every earlier in done.runs { has_all_of(minutes, stride, earlier) }
       }
 
-      invariant every earlier in batch.runs[..nth] { has_all_of(minutes, stride, earlier) }
       invariant row == batch.runs[..nth].sum(earlier => earlier.count)
 
       copy_run(edit minutes, stride, run, batch.minutes[class][row..row + run.count])
-      prove every to in run.to..run.to + run.count {
-        batch.has_row(row + to - run.to, run.from, to)
-          and has_row_with(batches, class, run.from, to, batch.minutes[class][row + to - run.to])
-      }
 
       row += run.count
     }
@@ -143,8 +133,6 @@ inline fn add_ways_back(edit table: [i16], stride: Size) -> Bool {
 
   var differences: i16 = 0
   for down in 0..stride / tile {
-    invariant is_mirrored_before(table, old table, stride, down * tile, 0)
-
     for across in 0..down + 1 {
       invariant is_mirrored_before(table, old table, stride, down * tile, across * tile)
 

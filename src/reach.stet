@@ -98,8 +98,6 @@ simd fn has_no_shortcut(open: Links, outward: [Time], inward: [Time]) -> Bool {
 
   simd512.enable()
   for from in 0..outward.size {
-    invariant every done in 0..from { is_settled_at(open, outward, inward, done) }
-
     (out, home) = (outward[from], inward[from])
     var shortcuts: u16 = 0
     match open.form {

@@ -40,12 +40,6 @@ pub fn explain(problem: Problem, travel: Travel, plan: Plan) -> List<Reason?> {
 
   var most_left = List<Int?>.filled(problem.classes.size, none)
   for number, truck in problem.trucks {
-    invariant most_left.size == problem.classes.size,
-      has_each_class(most_left, problem.trucks[..number])
-    invariant every class, left in most_left {
-      if left is not none { problem.trucks.any(other => other.class == class) }
-    }
-
     most_left[truck.class] = max(most_left[truck.class] else 0, plan.time_left[number])
   }
 
@@ -94,8 +88,6 @@ fn confirm_depot_times(problem: Problem, travel: Travel) {
 
   count = problem.places.size
   for number, class in problem.classes {
-    invariant every done in 0..number { are_confirmed(problem, travel, done) }
-
     (outward, inward) = (travel.from(number, depot)[..count], travel.to(number, depot)[..count])
     if not reach.confirm(class.links, outward, inward) {
       panic("the search for quickest times has a bug, and missed a way")

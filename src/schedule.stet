@@ -130,10 +130,6 @@ proof fn round_trips_run_forward(problem: Problem, journey: Journey) {
 
   legs = journey.legs
   prove every at in 0..legs.size { journey.loads_at <= legs[at].departs }
-  prove every back in 0..legs.size { legs[legs.size - 1 - back].arrives <= problem.day.deadline }
-  prove every at in 0..legs.size {
-    legs[legs.size - 1 - (legs.size - 1 - at)].arrives <= problem.day.deadline
-  }
 }
 
 spec fn delivered(sheets: [List<Journey>], place: Int) -> Int {
@@ -180,7 +176,13 @@ fn check_sheet(problem: Problem, truck: Truck, sheet: [Journey]) {
     every journey in sheet { runs_forward(problem.day, journey) }
   }
 
-  for journey in sheet {
+  for nth, journey in sheet {
+    // These spare the prover a long search.
+    invariant is_within_load(truck, sheet[..nth]), is_on_open_links(problem, truck, sheet[..nth])
+    invariant every done in sheet[..nth] {
+      is_round_trip(problem, done) and runs_forward(problem.day, done)
+    }
+
     if journey.load() > truck.capacity { fail Breach.overloaded }
     for leg in journey.legs {
       links = problem.classes[truck.class].links
@@ -193,6 +195,9 @@ fn check_sheet(problem: Problem, truck: Truck, sheet: [Journey]) {
   }
 
   for at in 1..sheet.size {
+    // So does this.
+    invariant is_home_in_time(problem, sheet[..min(at, sheet.size)])
+
     legs = sheet[at - 1].legs
     if sheet[at].loads_at < legs[legs.size - 1].arrives { fail Breach.bad_timing }
   }

@@ -1,7 +1,7 @@
 // Has the last word on who is left short. The searches keep a round's stops in whichever order they
 // found, but this goes by each truck's sheet as it will be printed.
 import ./calls { Call }
-import ./demand { Demand, Rank, not_wanted, wanted_is_counted }
+import ./demand { Demand, Rank, not_wanted }
 import ./plan { Plan, fold }
 import ./problem { Problem, Truck }
 import ./travel { Travel }
@@ -18,9 +18,6 @@ pub fn make_up(problem: Problem, travel: Travel, edit plan: Plan) -> Bool {
 
   var has_added = false
   for truck in 0..problem.trucks.size {
-    invariant has_added
-      or every done in 0..truck { better_sheet(problem, travel, plan, done) is none }
-
     spec (before, had_added) = (plan, has_added)
     while better_sheet(problem, travel, plan, truck) is some(sheet) {
       invariant has_added or (identical(plan, before) and not had_added)
@@ -105,8 +102,6 @@ fn with_one_more_call(
 
   prove every place, minutes in demand.unloading {
     if minutes != not_wanted { demand.wanted_at[demand.ranks[place]] > 0 }
-  } by {
-    wanted_is_counted(demand, place)
   }
 
   var rank = try demand.wanted_at.find_where(count => count > 0)
@@ -137,19 +132,6 @@ fn with_one_more_call(
       return kept
     }
 
-    prove every place, own in demand.ranks {
-      if own < first_struck {
-        not could_bring_more(
-          problem,
-          travel,
-          demand,
-          truck,
-          struck(sheet, demand.ranks, own),
-          place,
-        )
-      }
-    }
-
     rank = first_struck + try demand.wanted_at[first_struck..].find_where(count => count > 0)
   }
 }
@@ -164,15 +146,7 @@ fn strike(sheet: Sheet, demand: Demand, rank: Size) -> (Sheet, Size) {
       every stop in done { is_outside(demand.ranks, stop, rank, first_struck) }
     }
 
-    for at, stop in stops {
-      invariant every done in sheet[..nth] {
-        every earlier in done { is_outside(demand.ranks, earlier, rank, first_struck) }
-      }
-
-      invariant every earlier in stops[..at] {
-        is_outside(demand.ranks, earlier, rank, first_struck)
-      }
-
+    for stop in stops {
       own = demand.ranks[stop.place]
       if own > rank { first_struck = min(first_struck, own) }
     }

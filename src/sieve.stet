@@ -336,10 +336,6 @@ pub inline fn Sieve.sift(
       at_depot,
       probe,
     )
-    prove every k in 0..width {
-      (if @lets_move(hubs, slot, own, change, k) { has_bit(can_move, k) })
-        and if @lets_swap(hubs, slot, own, change, k) { has_bit(can_swap, k) }
-    }
 
     found_moves[move_count] = Found { tile: change.tile, mask: can_move }
     found_swaps[swap_count] = Found { tile: change.tile, mask: can_swap }

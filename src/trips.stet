@@ -27,7 +27,6 @@ pub fn minutes_of(problem: Problem, travel: Travel, class: Size, stops: [Stop]) 
 
   var minutes: Int = problem.day.loading, at: Size = depot
   for nth, stop in stops {
-    invariant minutes == problem.day.loading + minutes_until(problem, travel, class, stops[..nth])
     invariant at == (stops[..nth].last()?.place else depot)
 
     minutes += travel.minutes(class, at, stop.place) + problem.places[stop.place].unloading

@@ -198,23 +198,16 @@ pub proof fn other_lanes_are_kept(
     slot != changed,
     before.holds(problem, hubs, slot, lane)
   claim now.holds(problem, hubs, slot, lane)
-
-  prove now.shows_lane(hubs, slot, lane)
-  prove now.shows_probe(problem, hubs, slot, lane)
 }
 
 proof fn ticks_add_up(a: Int, b: Int, total: Int, tick: Tick) {
   require 0 <= a, 0 <= b, a + b <= total
   claim min(in_ticks(a, tick) + in_ticks(b, tick), 255) <= in_ticks(total, tick)
-
-  prove min(in_ticks(a, tick) + in_ticks(b, tick), 255) <= in_ticks(total, tick) by { cases tick }
 }
 
 proof fn ticks_split(total: Int, a: Int, b: Int, tick: Tick) {
   require 0 <= a, 0 <= b, total <= a + b
   claim in_ticks(total, tick) <= in_ticks(a, tick) + in_ticks_up(b, tick)
-
-  prove in_ticks(total, tick) <= in_ticks(a, tick) + in_ticks_up(b, tick) by { cases tick }
 }
 
 // A place that's called at on a way from the depot and back, within the day, is in range.
@@ -238,15 +231,6 @@ proof fn stays_in_range(
   claim is_in_range(problem, travel, class, before),
     is_in_range(problem, travel, class, place),
     is_in_range(problem, travel, class, after)
-
-  prove travel.drive_from(class, depot, place)
-    <= travel.drive_from(class, depot, before) + travel.drive_from(class, before, place)
-  prove travel.drive_from(class, depot, after)
-    <= travel.drive_from(class, depot, place) + travel.drive_from(class, place, after)
-  prove travel.drive_from(class, place, depot)
-    <= travel.drive_from(class, place, after) + travel.drive_from(class, after, depot)
-  prove travel.drive_from(class, before, depot)
-    <= travel.drive_from(class, before, place) + travel.drive_from(class, place, depot)
 }
 
 spec fn offset_of(hubs: Hubs, class: Int, place: Int) -> Int {
@@ -350,7 +334,8 @@ proof fn swap_here_errs_low(
     travel.drive_to(own.class, depot, other.place),
   )
   total = leaving + arriving + unloading
-  prove in_ticks_up(0, hubs.tick) == 0 by { cases hubs.tick }
+
+  // Each case rounds down the two parts that `sift` adds up.
   if own.before == depot and own.after == depot {
     ticks_add_up(there + back, 0, total, hubs.tick)
   } else if own.before == depot {
