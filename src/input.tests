@@ -36,6 +36,12 @@ test "takes a spreadsheet's marks, spaces, quotes and extra columns" {
   expect parse(villages, trucks, exported, day) == parse(villages, trucks, link_rows, day)
 }
 
+test "a row may be longer than a piece of the scan" {
+  note = "x".repeat(piece_size + 1)
+  rows = "from,to,light,heavy,note\ndepot,Asha,20,30,{note}\nAsha,Bori,7,closed,\n"
+  expect parse(villages, trucks, rows, day) == parse(villages, trucks, link_rows, day)
+}
+
 fn with_village(row: Str) -> Text { complaint(villages + row, trucks, link_rows) }
 fn with_truck(row: Str) -> Text { complaint(villages, trucks + row, link_rows) }
 fn with_link(row: Str) -> Text { complaint(villages, trucks, link_rows + row) }

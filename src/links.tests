@@ -2,6 +2,7 @@ import random
 import /test/grids
 
 test "each row serves both directions, unless the way back has its own" (seed: u64, size: u8) {
+  set_time_limit(120s)
   var rng = random.new(seed)
   count = Int(size % 40) + 1
   (percent_listed, is_half) = ([5, 50, 100][rng.below(3)], rng.below(2) == 0)

@@ -101,10 +101,12 @@ pub fn loss_to_most_urgent(problem: Problem) -> Int {
   max(unmet - planner.plan(urgent_only, travel).demand.waiting.sum(), 0)
 }
 
-// The first village whose reason is untrue, or that has a reason and no unmet need or the reverse.
+// The first village whose reason isn't the first that's true, or that has a reason and no unmet
+// need or the reverse.
 pub fn Audit.misreported_village(self) -> Text? {
   @first_village(place => match @reasons[place] {
-    some(reason) => @unmet[place] == 0 or not @is_true(reason, place)
+    some(reason) =>
+      @unmet[place] == 0 or Reason.all.first_where(other => @is_true(other, place)) != reason
     none => @unmet[place] > 0
   })
 }
