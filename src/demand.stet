@@ -34,6 +34,12 @@ spec fn wanted_count(ranks: [Rank], unloading: [Unloading], rank: Int) -> Int {
     .count(place => ranks[place] == rank and unloading[place] != not_wanted)
 }
 
+pub proof fn wanted_are_counted(demand: Demand) {
+  claim every place, minutes in demand.unloading {
+    if minutes != not_wanted { demand.wanted_at[demand.ranks[place]] > 0 }
+  }
+}
+
 pub fn Demand.new(problem: Problem) -> Demand {
   var needy = List.filled_by(problem.places.size, place => place)
   needy.retain(place => problem.places[place].need > 0)

@@ -292,7 +292,6 @@ inline fn Joiner.best_from(edit self, travel: Travel, end: Size) -> Best? {
   kg = @kg(end)
   @set_load(end, not_an_end)
   found = best_join(@tiles, @in_use, travel.from(@limits.class, end), scored)
-
   @set_load(end, kg)
   found
 }

@@ -53,6 +53,8 @@ fn plan_by(
   hubs: Hubs,
   needs: Demand,
 ) -> Plan {
+  claim if needs.rank_count() > 0 { finish called }
+
   var plan = Plan(problem, needs), board = Board(problem), joiner = Joiner(problem)
   kinds = kinds_of_truck(approach, problem)
   last_stage = needs.rank_count()

@@ -1,7 +1,7 @@
 // Has the last word on who is left short. The searches keep a round's stops in whichever order they
 // found, but this goes by each truck's sheet as it will be printed.
 import ./calls { Call }
-import ./demand { Demand, Rank, not_wanted }
+import ./demand { Demand, Rank, not_wanted, wanted_are_counted }
 import ./plan { Plan, fold }
 import ./problem { Problem, Truck }
 import ./travel { Travel }
@@ -30,18 +30,48 @@ pub fn make_up(problem: Problem, travel: Travel, edit plan: Plan) -> Bool {
   has_added
 }
 
+// No truck could bring more to a village that's wanted, even by striking less urgent drops.
 pub spec fn are_made_up(problem: Problem, travel: Travel, plan: Plan) -> Bool {
-  every truck in 0..problem.trucks.size { better_sheet(problem, travel, plan, truck) is none }
+  every truck in 0..problem.trucks.size { is_made_up(problem, travel, plan, truck) }
+}
+
+spec fn is_made_up(problem: Problem, travel: Travel, plan: Plan, number: Size) -> Bool {
+  (every minutes in plan.demand.unloading { minutes == not_wanted })
+    or (problem.trucks.get(number) is some(truck)
+      and can_do_no_more(
+        problem,
+        travel,
+        plan.demand,
+        truck,
+        printed_sheet(problem, travel, plan, number),
+      ))
+}
+
+spec fn can_do_no_more(
+  problem: Problem,
+  travel: Travel,
+  demand: Demand,
+  truck: Truck,
+  sheet: [List<Stop>],
+) -> Bool {
+  every place, rank in demand.ranks {
+    not could_bring_more(problem, travel, demand, truck, struck(sheet, demand.ranks, rank), place)
+  }
 }
 
 fn better_sheet(problem: Problem, travel: Travel, plan: Plan, number: Size) -> Sheet? {
-  if plan.demand.wanted_at.all(count => count == 0) { return none }
-  truck = problem.trucks[number]
-  sheet = plan.numbers_of[number].map(round => {
-    in_passing_order(problem, travel, truck.class, plan.by_number[round].stops)
-  })
+  claim if result is none { is_made_up(problem, travel, plan, number) }
 
-  with_one_more_call(problem, travel, plan.demand, truck, sheet)
+  proof wanted_are_counted(plan.demand)
+  if plan.demand.wanted_at.all(count => count == 0) { return none }
+  sheet = printed_sheet(problem, travel, plan, number)
+  with_one_more_call(problem, travel, plan.demand, problem.trucks[number], sheet)
+}
+
+fn printed_sheet(problem: Problem, travel: Travel, plan: Plan, number: Size) -> Sheet {
+  plan.numbers_of[number].map(round => {
+    in_passing_order(problem, travel, problem.trucks[number].class, plan.by_number[round].stops)
+  })
 }
 
 // The sheet without its drops of a later rank than this, or any round that this empties.
@@ -93,17 +123,9 @@ fn with_one_more_call(
   truck: Truck,
   sheet: Sheet,
 ) -> Sheet? {
-  // It gives up only if the truck could bring no village more, even by striking less urgent drops.
-  claim if result is none {
-    every place, rank in demand.ranks {
-      not could_bring_more(problem, travel, demand, truck, struck(sheet, demand.ranks, rank), place)
-    }
-  }
+  claim if result is none { can_do_no_more(problem, travel, demand, truck, sheet) }
 
-  prove every place, minutes in demand.unloading {
-    if minutes != not_wanted { demand.wanted_at[demand.ranks[place]] > 0 }
-  }
-
+  proof wanted_are_counted(demand)
   var rank = try demand.wanted_at.find_where(count => count > 0)
 
   // Ranks that would strike the same drops are tried together.
