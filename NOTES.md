@@ -2,7 +2,10 @@
 
 ## Open questions
 
-There are none.
+- Is a limit on the search acceptable? The spec doesn't say how long it may take. Without one, a truck
+  of 1 kg beside one of 1,000,000,000 kg could keep it going for a billion searches for exchanges. So
+  the planner and the plain version both stop at 200 for each priority, where ordinary districts need
+  fewer than 20. The rules below hold either way, but such a fleet may get other rounds.
 
 ## Rules that must always hold
 

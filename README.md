@@ -64,6 +64,9 @@ room that's left (src/top_ups.stet). Last, it goes over each truck's sheet as it
 adds any call that still fits, striking less urgent drops to make way for a more urgent village
 (src/shortfalls.stet).
 
+It searches for exchanges at most 200 times for each priority, and after that only fills the room
+that's left. Ordinary districts need fewer than 20 searches.
+
 It plans the day in four ways and keeps the one that leaves the fewest kilograms unmet, most urgent
 first, and then the one with the fewest truck minutes. That's a good plan, but not always the best
 possible.
@@ -89,31 +92,67 @@ up to twice as long.
 - links.csv is scanned with vectors (src/link_scan.stet). One with quotes or blank lines among its
   rows goes to the general reader, and then a list of every pair takes about 50 ms.
 
+**Inputs that are slow.** A search for exchanges grows with the square of the number of rounds, so a
+day of tens of thousands of rounds is slow. To make one, link 200 villages to the depot in 0 minutes,
+have each need 1,000,000,000 kg and unload in a minute, and plan for 40 trucks of 1,000,000 kg with
+`--start 00:00 --deadline 24:00 --loading 0`. That's 57,600 rounds, and takes about 10 seconds. If
+each village has its own priority and half of the trucks carry 1 kg, it takes a minute.
+
 `slow/time_load.py tmp/old tmp/main` times builds side by side, and checks that they print the same.
 Builds use the profile in src/main.counts. After rewriting the busiest code, take it again with
-`stet build --profile -- slow/time_load.py tmp/main`, which needs several minutes.
+`stet build --profile -- slow/time_load.py tmp/main`, which needs over ten minutes.
 
 ## What's proved, checked and tested
 
-**Checked on every run, by a check that's proved** (src/schedule.stet). Nothing is printed unless the
-schedule passes, and any schedule that passes keeps these rules:
+A proof covers the calls that return. None shows that the program can't stop with a panic, or that
+its search ends.
+
+**Checked on every run, by checks that are proved.** If one fails, the program stops with no sheets.
+
+Any schedule that passes src/schedule.stet keeps these rules, and none that keeps them is refused:
 
 - No round carries more than its truck's capacity.
 - Every leg is a link that's open to the truck's class, and is given that link's minutes. The check
-  goes by the links as they were read, and not by the planner's quickest times.
+  goes by the links, and not by the planner's quickest times.
 - A truck's rounds don't overlap, run unbroken from the depot to the depot, leave time to load and
-  unload, and end by the deadline.
+  unload, and end by the deadline. No leg arrives before it departs.
 - For each village, delivered and unmet kilograms add up to its need, and neither is negative.
+
+The times from and to the depot are confirmed against the links (src/reach.stet). So "no road" is
+given only if no truck has any way there and back, and "too far" only if every such way is too long
+for the day. "Closed links" is given only if some truck has no way. What a reason says of the time
+and room on the sheets is only tested.
+
+**Proved:**
+
+| What | Where the proof stops |
+|-|-|
+| Each link has the minutes of its own row, or else of the row for its way back, and is otherwise closed (src/links.stet). | It starts from rows of numbers. Getting those from the text, refusing a repeat, and noticing that every link is two-way are only tested. |
+| The scoring of joins finds the one that saves most from an end of a trip, within the load and the time (src/join_tiles.stet). | It goes by the minutes and loads that are recorded for each end. Keeping those, and the order in which trips are joined, are only tested. |
+| No drive looks longer by the hubs than it is, once the offsets are allowed for (src/hubs.stet). | It takes the times to be the same from either end, and never quicker by way of another place. That's only tested. |
+| The sieve misses no move or swap with another truck that fits and saves time, in the tiles that it's asked about (src/sieve.stet). | It takes the same of the times, and that each slot holds its lane. Setting a slot is proved to make it so. That the board does that and asks about the right tiles, and the choice among what the sieve keeps, are only tested. |
+| The search for one more call overlooks no waiting village that fits, and takes none that doesn't (src/calls.stet). | It goes by the planner's times and its record of who is waiting, and takes no detour to be a shortcut. Where in the round the call goes is only tested. |
+| A plan is finished only when no truck could bring a waiting village more, even by striking less urgent drops (src/shortfalls.stet). | It goes by those too. That the planner's sheets are the ones that are printed, and that its ranks follow the priorities, are only tested. |
+
+**No time wraps in a vector loop.** Times have a type with a range, and are added with ordinary
+arithmetic, which the compiler proves to fit or else checks as it runs. Only the scan of digits in
+links.csv uses wrapping operators.
 
 **Only tested:**
 
-- That the planner's rounds pass that check. If they didn't, the program would stop with no sheets.
-- That they're exactly the rounds of the plain version in test/plain.stet, on generated districts of
-  up to 500 villages. The quickest times are compared with its own too.
-- That no truck, going by its sheet, could bring more to a village that's left short, even by
-  striking its less urgent drops, and that each reason is true of the sheets. test/audit.stet reads
-  the sheets of about 7,000 generated districts of up to 400 villages.
-- That less urgent needs don't reduce the most urgent villages' total.
+- That the planner's rounds pass the check.
+- That the quickest times are exact. They're compared with the plain version's, for every pair.
+- That the rounds are exactly those of the plain version in test/plain.stet. It runs as it's written
+  on up to 500 villages. For extreme districts and those of 600 to 3,000 villages, its slowest steps
+  are replaced by those in test/brisk.stet, and the two are compared on the smaller ones.
+- That rules 6 and 8 of NOTES.md hold of the sheets as they're printed, that each reason is the first
+  that's true, and that less urgent needs don't reduce the most urgent villages' total.
+  test/audit.stet checks those on about 7,700 generated districts of up to 3,000 villages.
+- That the search ends in reasonable time on all of those. 700 of them come from test/extremes.stet,
+  which draws each part from the ends of its range: no trucks, 1 kg beside 1,000,000,000, a day of a
+  minute, links that take no time.
 - Reading the files and printing the sheets. The vector scan is compared with the general reader, and
   the report with test/plain_report.stet. test/full_size.py follows the printed sheets for 900 and
   3,000 villages, line by line, against the input files.
+
+`stet run slow/many_districts.stet` tries more and larger districts, and needs about six minutes.
