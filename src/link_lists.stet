@@ -94,8 +94,6 @@ fn entries_of(batches: [Batch]) -> List<Entry> {
   for number, batch in batches {
     var row: u32 = 0
     for nth, run in batch.runs {
-      invariant every entry in entries { entry.is_in(batches) }
-
       invariant row == batch.runs[..nth].sum(earlier => earlier.count)
 
       add_entries(edit entries, run, u32(number), row)
@@ -195,10 +193,7 @@ fn lists_of(place_count: Size, entries: [Entry], batches: [Batch], class: Size) 
     invariant every at, entry in entries { (at < next) == (entry.from < from) }
     invariant lists.hold(entries[..next], batches, class)
 
-    spec (before, first) = (lists, next)
     while entries.get(next) is some(entry) and entry.from == from {
-      invariant every at in first..next { entries[at].from == from }
-
       minutes = entry.minutes(batches, class)
       if minutes != no_road { lists.links.push(Link { to: entry.to, minutes }) }
       next += 1

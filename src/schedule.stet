@@ -177,11 +177,12 @@ fn check_sheet(problem: Problem, truck: Truck, sheet: [Journey]) {
   }
 
   for nth, journey in sheet {
-    // These spare the prover a long search.
-    invariant is_within_load(truck, sheet[..nth]), is_on_open_links(problem, truck, sheet[..nth])
-    invariant every done in sheet[..nth] {
-      is_round_trip(problem, done) and runs_forward(problem.day, done)
-    }
+    // The journeys so far keep the rules. Saying so spares the prover a long search.
+    invariant is_within_load(truck, sheet[..nth]),
+      is_on_open_links(problem, truck, sheet[..nth]),
+      every done in sheet[..nth] {
+        is_round_trip(problem, done) and runs_forward(problem.day, done)
+      }
 
     if journey.load() > truck.capacity { fail Breach.overloaded }
     for leg in journey.legs {
@@ -195,7 +196,7 @@ fn check_sheet(problem: Problem, truck: Truck, sheet: [Journey]) {
   }
 
   for at in 1..sheet.size {
-    // So does this.
+    // They follow one another, up to here.
     invariant is_home_in_time(problem, sheet[..min(at, sheet.size)])
 
     legs = sheet[at - 1].legs

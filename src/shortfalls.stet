@@ -18,10 +18,7 @@ pub fn make_up(problem: Problem, travel: Travel, edit plan: Plan) -> Bool {
 
   var has_added = false
   for truck in 0..problem.trucks.size {
-    spec (before, had_added) = (plan, has_added)
     while better_sheet(problem, travel, plan, truck) is some(sheet) {
-      invariant has_added or (identical(plan, before) and not had_added)
-
       plan.replace_rounds(problem, travel, truck, sheet)
       has_added = true
     }

@@ -26,9 +26,7 @@ pub fn minutes_of(problem: Problem, travel: Travel, class: Size, stops: [Stop]) 
   claim result == exact_minutes(problem, travel, class, stops)
 
   var minutes: Int = problem.day.loading, at: Size = depot
-  for nth, stop in stops {
-    invariant at == (stops[..nth].last()?.place else depot)
-
+  for stop in stops {
     minutes += travel.minutes(class, at, stop.place) + problem.places[stop.place].unloading
     at = stop.place
   }
