@@ -1,4 +1,5 @@
 // Why a need is unmet, once the planner has found nothing more to deliver.
+import parallel
 import ./calls
 import ./demand { not_wanted }
 import ./links { no_road }
@@ -86,13 +87,19 @@ spec fn are_confirmed(problem: Problem, travel: Travel, class: Size) -> Bool {
 fn confirm_depot_times(problem: Problem, travel: Travel) {
   claim every class in 0..problem.classes.size { are_confirmed(problem, travel, class) }
 
-  count = problem.places.size
-  for number, class in problem.classes {
-    (outward, inward) = (travel.from(number, depot)[..count], travel.to(number, depot)[..count])
-    if not reach.confirm(class.links, outward, inward) {
-      panic("the search for quickest times has a bug, and missed a way")
-    }
+  verdicts =
+    parallel.filled_by(problem.classes.size, class => confirm_class(problem, travel, class))
+  if verdicts.has(false) {
+    panic("the search for quickest times has a bug, and missed a way")
   }
+}
+
+fn confirm_class(problem: Problem, travel: Travel, class: Size) -> Bool {
+  claim if result { are_confirmed(problem, travel, class) }
+
+  count = problem.places.size
+  (outward, inward) = (travel.from(class, depot)[..count], travel.to(class, depot)[..count])
+  reach.confirm(problem.classes[class].links, outward, inward)
 }
 
 spec fn has_each_class(most_left: [Int?], trucks: [Truck]) -> Bool {
