@@ -155,4 +155,5 @@ links.csv uses wrapping operators.
   the report with test/plain_report.stet. test/full_size.py follows the printed sheets for 900 and
   3,000 villages, line by line, against the input files.
 
-`stet run slow/many_districts.stet` tries more and larger districts, and needs about six minutes.
+`stet build slow/many_districts.stet -o tmp/many && tmp/many` tries more and larger districts, and
+needs about four minutes.

@@ -1,5 +1,5 @@
-// More and larger districts than the gate has time for. Run it by
-// `stet run slow/many_districts.stet`.
+// More and larger districts than the gate has time for. Build it with `stet build`, since
+// `stet run` is several times slower.
 import /test/districts
 import /test/extremes
 import /test/verdicts { check_all, check_promises, check_rounds }
