@@ -72,6 +72,16 @@ test with_link {
   "depot,Bori,-1,1"    => "links.csv:4: light must be closed, or whole minutes from 0 to 65,535"
 }
 
+// Names that were pasted from a web page or a report often end in a no-break space.
+test "any kind of space around a cell is ignored" {
+  space = each("\u{a0}", "\u{202f}", "\u{3000}")
+  expect with_truck("T1{space},Cy,light,1") == "trucks.csv:4: truck T1 is listed twice"
+  expect with_village("{space}Asha,1,1,1") == "villages.csv:4: village Asha is listed twice"
+  expect with_village("{space},1,1,1") == "villages.csv:4: village is blank"
+  spaced = link_rows.replace(",", "{space},{space}")
+  expect parse(villages, trucks, spaced, day) == parse(villages, trucks, link_rows, day)
+}
+
 test "refuses a file that's empty, ragged or has two columns for one class" {
   expect complaint("", trucks, link_rows) == "villages.csv:1: there's no column named village"
   expect with_link("depot,Bori,1").starts_with("links.csv:4: ")
