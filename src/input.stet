@@ -1,5 +1,6 @@
 // Reads the planners' three CSV files. Anything doubtful is refused, and never guessed at.
 import csv
+import unicode
 import ./link_scan { Layout, Names }
 import ./links { Batch, Pairs, Run, Time }
 import ./problem { Class, Day, Place, Problem, Truck, depot, max_kg, minutes_per_day }
@@ -160,17 +161,17 @@ fn Rows.bad(self, message: Str) -> BadInput {
 }
 
 fn Rows.column(self, name: Str) -> Size {
-  column = @reader.names.find_where(heading => heading.trim() == name)
+  column = @reader.names.find_where(heading => unicode.trim(heading) == name)
     else fail @bad("there's no column named {name}")
-  if @reader.names[column + 1..].any(heading => heading.trim() == name) {
+  if @reader.names[column + 1..].any(heading => unicode.trim(heading) == name) {
     fail @bad("two columns are named {name}")
   }
 
   column
 }
 
-fn Rows.heading(self, column: Size) -> Str { @reader.names[column].trim() }
-fn Rows.cell(self, column: Size) -> Str { @reader.row[column].trim() }
+fn Rows.heading(self, column: Size) -> Str { unicode.trim(@reader.names[column]) }
+fn Rows.cell(self, column: Size) -> Str { unicode.trim(@reader.row[column]) }
 
 fn Rows.name(self, column: Size) -> Text {
   if @cell(column).is_empty() { fail @bad("{@heading(column)} is blank") }

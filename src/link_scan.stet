@@ -1,6 +1,7 @@
 // A quick reader for the rows of links.csv, which can be a million. It takes rows that have no
-// quotes, no blank lines, one kind of line ending and no mistake. For anything else it returns
-// none, and the file is left to the general reader, which also words the errors.
+// quotes, no blank lines, one kind of line ending, only ASCII spaces around cells and no mistake.
+// For anything else it returns none, and the file is left to the general reader, which also words
+// the errors.
 import masks
 import cpu/simd512
 import ./links { Batch, Time, no_road, over_a_day }
