@@ -36,6 +36,11 @@ test "takes a spreadsheet's marks, spaces, quotes and extra columns" {
   expect parse(villages, trucks, exported, day) == parse(villages, trucks, link_rows, day)
 }
 
+test "two columns that aren't read may have the same name" {
+  noted = "from,to,light,note,heavy,note\ndepot,Asha,20,wet,30,\nAsha,Bori,7,,closed,weak bridge\n"
+  expect parse(villages, trucks, noted, day) == parse(villages, trucks, link_rows, day)
+}
+
 test "a row may be longer than a piece of the scan" {
   note = "x".repeat(piece_size + 1)
   rows = "from,to,light,heavy,note\ndepot,Asha,20,30,{note}\nAsha,Bori,7,closed,\n"
