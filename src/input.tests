@@ -1,4 +1,5 @@
 import random
+import /test/districts
 import /test/grids
 
 const day = Day { start: 360, deadline: 1080, loading: 30 }
@@ -174,5 +175,90 @@ test "scanning reads what the general reader does, and takes nothing that it ref
     accepted = scanned(edit rng, damaged, places, classes) else continue
     expect damaged.utf8() is some(valid)
       and accepted == parse_links(valid, Names(places), places, classes)
+  }
+}
+
+const spaces: List<Str> = ["", " ", "\t", "\u{a0}"]
+const other_headings: List<Str> = ["note", "Village", "", "tanker"]
+const other_cells: List<Str> = ["", "7", "closed", "depot", "wet,\nand \"slow\""]
+
+// Writes the rows as any spreadsheet might: among other columns and in any order of columns, and
+// perhaps with spaces around the cells.
+fn exported(edit rng: random.Rng, take rows: List<List<Text>>) -> Text {
+  for _ in 0..rng.below(4) {
+    cell_kinds = rng.between(1, other_cells.size)
+    rows[0].push(other_headings[rng.below(other_headings.size)])
+    for edit row in rows[1..] { row.push(other_cells[rng.below(cell_kinds)]) }
+  }
+
+  var order = List.filled_by(rows[0].size, column => column)
+  rng.shuffle(edit order)
+  space_kinds = rng.between(1, spaces.size)
+  var out = csv.Writer.for_programs(',', if rng.below(2) == 0 { :lf } else { :crlf })
+  for row in rows {
+    for column in order {
+      (before, after) = (spaces[rng.below(space_kinds)], spaces[rng.below(space_kinds)])
+      out.write_cell("{before}{row[column]}{after}")
+    }
+
+    out.end_row()
+  }
+
+  out.take_text()
+}
+
+fn village_table(district: Problem) -> List<List<Text>> {
+  var rows: List<List<Text>> = [["village", "need_kg", "priority", "unload_minutes"]]
+  for place in district.places[1..] {
+    rows.push([place.name, "{place.need}", "{place.priority}", "{place.unloading}"])
+  }
+
+  rows
+}
+
+fn truck_table(district: Problem) -> List<List<Text>> {
+  var rows: List<List<Text>> = [["truck", "driver", "class", "capacity_kg"]]
+  for truck in district.trucks {
+    rows.push([truck.name, truck.driver, district.classes[truck.class].name, "{truck.capacity}"])
+  }
+
+  rows
+}
+
+// Has a row for each drive that's open to some class, and for its way back if that differs.
+fn link_table(district: Problem) -> List<List<Text>> {
+  open = district.classes.map(class => grids.of(class.links))
+  var rows: List<List<Text>> = [["from", "to"]]
+  for class in district.classes { rows[0].push(class.name) }
+  for from, one in district.places {
+    for to, other in district.places {
+      (there, back) = (open.map(grid => grid[from][to]), open.map(grid => grid[to][from]))
+      if there == back and (to < from or there.all(link => link is none)) { continue }
+      var row: List<Text> = [one.name, other.name]
+      for link in there {
+        row.push(if link is some(minutes) { "{minutes}" } else { "closed" })
+      }
+
+      rows.push(row)
+    }
+  }
+
+  rows
+}
+
+test "a district is read as it was written, whatever else its files hold" (seed: u64, size: u8) {
+  var rng = random.new(seed)
+  district = districts.awkward(seed, size % 10)
+  found = parse(
+    exported(edit rng, village_table(district)),
+    exported(edit rng, truck_table(district)),
+    exported(edit rng, link_table(district)),
+    district.day,
+  )
+
+  expect found.places == district.places and truck_table(found) == truck_table(district)
+  for number, truck in found.trucks {
+    expect grids.of(found.classes[truck.class].links)
+      == grids.of(district.classes[district.trucks[number].class].links)
   }
 }
