@@ -93,7 +93,7 @@ pub fn layout_of(opening: [u8], class_names: [Text]) -> Layout? {
     Layout {
       start: header.size,
       ending: if header.ends_with("\r\n") { "\r\n" } else { "\n" },
-      columns: rows.reader.names.size,
+      columns: rows.headings.size,
       from: rows.column("from"),
       to: rows.column("to"),
       classes: class_names.map(name => rows.column(name)),
@@ -140,16 +140,24 @@ fn parse_links(text: Str, names: Names, places: [Place], class_names: [Text]) ->
   classes_of(places.size, class_names, [batch]) else panic("no link is listed twice")
 }
 
-// A CSV file whose failures name the file and the line.
-type Rows { file: Str, reader: csv.Reader }
+// A CSV file whose failures name the file and the line. It keeps the headings itself, since a named
+// reader would refuse a repeat among the columns that aren't read.
+type Rows { file: Str, reader: csv.Reader, headings: List<Text> }
 
 fn Rows.new(file: Str, text: Str) -> Rows {
-  reader = csv.named_reader(text, ',') catch e { fail not_csv(file, e) }
-  Rows { file, reader }
+  var reader = csv.reader(text, ',')
+  _ = reader.next() catch e { fail not_csv(file, e) }
+  headings = reader.row.map(heading => copy unicode.trim(heading))
+  Rows { file, reader, headings }
 }
 
 fn Rows.next(edit self) -> Bool {
-  @reader.next() catch e { fail not_csv(@file, e) }
+  has_row = @reader.next() catch e { fail not_csv(@file, e) }
+  if has_row and @reader.row.size != @headings.size {
+    fail @bad("a row has a different number of cells than the header")
+  }
+
+  has_row
 }
 
 fn not_csv(file: Str, error: csv.ParseError) -> BadInput {
@@ -161,26 +169,21 @@ fn Rows.bad(self, message: Str) -> BadInput {
 }
 
 fn Rows.column(self, name: Str) -> Size {
-  column = @reader.names.find_where(heading => unicode.trim(heading) == name)
-    else fail @bad("there's no column named {name}")
-  if @reader.names[column + 1..].any(heading => unicode.trim(heading) == name) {
-    fail @bad("two columns are named {name}")
-  }
-
+  column = @headings.find(name) else fail @bad("there's no column named {name}")
+  if @headings[column + 1..].has(name) { fail @bad("two columns are named {name}") }
   column
 }
 
-fn Rows.heading(self, column: Size) -> Str { unicode.trim(@reader.names[column]) }
 fn Rows.cell(self, column: Size) -> Str { unicode.trim(@reader.row[column]) }
 
 fn Rows.name(self, column: Size) -> Text {
-  if @cell(column).is_empty() { fail @bad("{@heading(column)} is blank") }
+  if @cell(column).is_empty() { fail @bad("{@headings[column]} is blank") }
   @cell(column)
 }
 
 fn Rows.unique_name(self, column: Size, edit seen: Set<Text>) -> Text {
   name = @name(column)
-  if seen.has(name) { fail @bad("{@heading(column)} {name} is listed twice") }
+  if seen.has(name) { fail @bad("{@headings[column]} {name} is listed twice") }
   seen.add(name)
   name
 }
@@ -188,7 +191,7 @@ fn Rows.unique_name(self, column: Size, edit seen: Set<Text>) -> Text {
 fn Rows.number(self, column: Size, low: Int, high: Int) -> Int {
   if @cell(column).to_int() is some(number) and low <= number <= high { return number }
   range = if high == Int.max_value() { "{low} up" } else { "{low} to {high.with_commas()}" }
-  fail @bad("{@heading(column)} must be a whole number from {range}")
+  fail @bad("{@headings[column]} must be a whole number from {range}")
 }
 
 fn Rows.place(self, column: Size, names: Names) -> u32 {
@@ -198,5 +201,5 @@ fn Rows.place(self, column: Size, names: Names) -> u32 {
 
 fn Rows.link_minutes(self, column: Size) -> Time {
   link_scan.minutes_in(@cell(column))
-    else fail @bad("{@heading(column)} must be closed, or whole minutes from 0 to 65,535")
+    else fail @bad("{@headings[column]} must be closed, or whole minutes from 0 to 65,535")
 }

@@ -90,8 +90,9 @@ test "any kind of space around a cell is ignored" {
 
 test "refuses a file that's empty, ragged or has two columns for one class" {
   expect complaint("", trucks, link_rows) == "villages.csv:1: there's no column named village"
-  expect with_link("depot,Bori,1").starts_with("links.csv:4: ")
-  expect complaint(villages, trucks, "from,to,light,heavy, heavy\n")
+  expect with_link(each("depot,Bori,1", "depot,Bori,1,1,1"))
+    == "links.csv:4: a row has a different number of cells than the header"
+  expect complaint(villages, trucks, "from,to,light,heavy,{each("heavy", " heavy")}\n")
     == "links.csv:1: two columns are named heavy"
 }
 
