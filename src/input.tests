@@ -96,6 +96,14 @@ test "refuses a file that's empty, ragged or has two columns for one class" {
     == "links.csv:1: two columns are named heavy"
 }
 
+const numbered_villages = "village,need_kg,priority,unload_minutes\n1,900,1,10\n2,50,2,5\n"
+
+test "a class can't take the villages' numbers for its minutes" {
+  fleet = "truck,driver,class,capacity_kg\nT1,Ann,to,5000\n"
+  expect complaint(numbered_villages, fleet, "from,to\ndepot,1\n1,2\n")
+    == "trucks.csv:2: a class can't be named to, since links.csv has that column for places"
+}
+
 test "damaged input is read or refused, and never panics" (position: u8, byte: u8?) {
   var files = [villages, trucks, link_rows].map(text => copy text.bytes)
   edit damaged = files[each(0..3)]
