@@ -271,3 +271,26 @@ test "a district is read as it was written, whatever else its files hold" (seed:
       == grids.of(district.classes[district.trucks[number].class].links)
   }
 }
+
+fn complaint_about(tables: [List<List<Text>>]) -> Text {
+  texts = tables.map(rows => rows.map(row => row.join(",")).join("\n"))
+  complaint(texts[0], texts[1], texts[2])
+}
+
+// Every cell is one that another column could hold too, so only the headings can tell.
+test "no file is accepted without one of its columns, whatever a class is named" {
+  var tables: List<List<List<Text>>> = [
+    [["village", "need_kg", "priority", "unload_minutes"], ["1", "1", "1", "1"]],
+    [["truck", "driver", "class", "capacity_kg"], ["1", "1", "1", "1"]],
+    [["from", "to", "1"], ["1", "1", "1"]],
+  ]
+
+  expect complaint_about(tables) == "accepted"
+  headings = tables.flat_map(rows => copy rows[0])
+  class = headings[each(0..headings.size)]
+  (tables[1][1][2], tables[2][0][2]) = (class, class)
+  file = each(0..tables.size)
+  column = each(0..tables[file][0].size)
+  for edit row in tables[file] { _ = row.remove(column) }
+  expect complaint_about(tables) != "accepted"
+}
