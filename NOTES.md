@@ -42,9 +42,10 @@
 - The first loading begins at `--start`. The day can't run past 24:00, and a truck that's back exactly
   at the deadline is on time.
 - The same files always give the same sheets. Ties are settled by the order of the rows.
-- Names are compared exactly, apart from spaces around them. A repeated village, truck, driver or
-  link is refused, and so is a blank cell or a link to an unknown place. A link from a place to
-  itself is ignored.
+- Names are compared exactly, apart from spaces of any kind around them. A repeated village, truck,
+  driver or link is refused, and so is a blank cell or a link to an unknown place. A link from a
+  place to itself is ignored.
+- A village can't be named `depot`, nor a class `from` or `to`.
 - A need or a capacity is at most 1,000,000,000 kg, and a link at most 65,535 minutes. Unloading takes
   at least a minute.
 - Unmet needs are listed by priority, and then in the order of villages.csv.

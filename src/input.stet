@@ -49,7 +49,14 @@ pub fn parse_trucks(text: Str) -> (List<Truck>, List<Text>) {
   var trucks = List<Truck>(), names = Set<Text>(), drivers = Set<Text>()
   var classes = Map<Text, Size>()
   while rows.next() {
-    class = classes.get_or_insert(rows.name(class_column), classes.size)
+    class_name = rows.name(class_column)
+    if class_name == "from" or class_name == "to" {
+      fail rows.bad(
+        "a class can't be named {class_name}, since links.csv has that column for places"
+      )
+    }
+
+    class = classes.get_or_insert(class_name, classes.size)
     trucks.push(Truck {
       name: rows.unique_name(name_column, edit names),
       driver: rows.unique_name(driver_column, edit drivers),
