@@ -215,7 +215,7 @@ simd fn choose(problem: Problem, travel: Travel, class: Size) -> Choice {
 
     var farthest: i16 = 0
     for offset in offsets { farthest = max(farthest, offset) }
-    hub = offsets.find(farthest) else break
+    hub = offsets.find(farthest) else panic("the depot has an offset of 0")
     (from, to, number) =
       (travel.from(class, hub)[..count], travel.to(class, hub)[..count], u8(hubs.size))
     for place in 0..count {

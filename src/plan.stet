@@ -118,7 +118,7 @@ pub fn Plan.swap_stops(edit self, problem: Problem, travel: Travel, a: Spot, b: 
 
 // A second stop at one place is folded into the first, which never takes longer.
 pub fn fold(edit stops: List<Stop>, place: Size) {
-  first = stops.find_where(stop => stop.place == place) else return
+  first = stops.find_where(stop => stop.place == place) else panic("the round stops there")
   if stops.find_last_where(stop => stop.place == place) is some(last) and last != first {
     second = stops.remove(last)
     stops[first].kg += second.kg
