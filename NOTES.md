@@ -2,10 +2,23 @@
 
 ## Open questions
 
+- Should the order of trucks.csv decide whether a village is served? Take a light and a heavy truck
+  of 1,000 kg, with time for one round each, and two villages that need 1,000 kg. The second is behind
+  a weak bridge. If the heavy truck is listed first, both are served. If the light one is, it goes to
+  the open village, the heavy one stays at the depot, and the other village gets nothing, for "closed
+  links". No rule below is broken, since each is about one truck. Instead, of trucks that carry the
+  same, the one that can reach the fewest villages could choose first. That would change some plans,
+  here and in the plain version.
 - Is a limit on the search acceptable? The spec doesn't say how long it may take. Without one, a truck
   of 1 kg beside one of 1,000,000,000 kg could keep it going for a billion searches for exchanges. So
   the planner and the plain version both stop at 200 for each priority, where ordinary districts need
   fewer than 20. The rules below hold either way, but such a fleet may get other rounds.
+- Must every input be planned quickly? That limit doesn't cover the exchanges within one search, so a
+  few odd inputs take minutes (README.md has them). A limit on the day's exchanges would cut that, but
+  would leave some of them unmade.
+- Should names that only look alike count as repeats? Two that differ by an invisible mark, or in how
+  an accent was typed, are now two villages or trucks that print the same. A name of nothing but
+  invisible marks prints as nothing. Both could be refused instead.
 
 ## Rules that must always hold
 
@@ -45,6 +58,7 @@
 - Names are compared exactly, apart from spaces of any kind around them. A repeated village, truck,
   driver or link is refused, and so is a blank cell or a link to an unknown place. A link from a
   place to itself is ignored.
+- The three files have to be in the folder itself. A symbolic link that leads out of it is refused.
 - A village can't be named `depot`, nor a class `from` or `to`.
 - A need or a capacity is at most 1,000,000,000 kg, and a link at most 65,535 minutes. Unloading takes
   at least a minute.

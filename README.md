@@ -22,7 +22,8 @@ That prints [example/sheets.txt](example/sheets.txt), which begins:
     11:05                    depot
 
 Each round begins with 30 minutes of loading, which `--loading MINUTES` changes. The exit code is 0
-for a plan, even with unmet needs, 2 for a mistake in the input, and 3 if the output was lost.
+for a plan, even with unmet needs, 2 for a mistake in the input, and 3 if the output was lost. A
+closed pipe gives 141, and a bug that stops the program gives 101.
 
 ## The input
 
@@ -69,7 +70,8 @@ that's left. Ordinary districts need fewer than 20 searches.
 
 It plans the day in four ways and keeps the one that leaves the fewest kilograms unmet, most urgent
 first, and then the one with the fewest truck minutes. That's a good plan, but not always the best
-possible.
+possible. If a truck has no rounds while a village is short for "closed links", try listing that
+truck first in trucks.csv. Of trucks that carry the same, the earlier one chooses its trips first.
 
 ## Speed
 
@@ -98,6 +100,12 @@ have each need 1,000,000,000 kg and unload in a minute, and plan for 40 trucks o
 `--start 00:00 --deadline 24:00 --loading 0`. That's 57,600 rounds, and takes about 10 seconds. If
 each village has its own priority and half of the trucks carry 1 kg, it takes a minute.
 
+The rounds needn't be on the sheets. Tiny trucks beside huge ones can be given that many for each
+priority, which exchanges then merge. Link 900 villages to the depot in 1 minute, each with its own
+priority, needing 5,000,000 kg and unloading in a minute. With 30 trucks of 1 kg, 30 of 1,000,000,000
+kg and the same options, that takes over 7 minutes, or 15 seconds with the usual loading. A town of
+900 priorities with 60 bikes of 20 kg and 20 trucks of 9,000 kg takes about a second.
+
 `slow/time_load.py tmp/old tmp/main` times builds side by side, and checks that they print the same.
 Builds use the profile in src/main.counts. After rewriting the busiest code, take it again with
 `stet build --profile -- slow/time_load.py tmp/main`, which needs over ten minutes.
@@ -108,6 +116,7 @@ A proof covers the calls that return. None shows that the program can't stop wit
 its search ends.
 
 **Checked on every run, by checks that are proved.** If one fails, the program stops with no sheets.
+They go by the hours, needs, trucks and links as they were read, and reading those is only tested.
 
 Any schedule that passes src/schedule.stet keeps these rules, and none that keeps them is refused:
 
@@ -130,9 +139,9 @@ and room on the sheets is only tested.
 | Each link has the minutes of its own row, or else of the row for its way back, and is otherwise closed (src/links.stet). | It starts from rows of numbers. Getting those from the text, refusing a repeat, and noticing that every link is two-way are only tested. |
 | The scoring of joins finds the one that saves most from an end of a trip, within the load and the time (src/join_tiles.stet). | It goes by the minutes and loads that are recorded for each end. Keeping those, and the order in which trips are joined, are only tested. |
 | No drive looks longer by the hubs than it is, once the offsets are allowed for (src/hubs.stet). | It takes the times to be the same from either end, and never quicker by way of another place. That's only tested. |
-| The sieve misses no move or swap with another truck that fits and saves time, in the tiles that it's asked about (src/sieve.stet). | It takes the same of the times, and that each slot holds its lane. Setting a slot is proved to make it so. That the board does that and asks about the right tiles, and the choice among what the sieve keeps, are only tested. |
+| The sieve misses no move or swap with another truck that fits and saves time, in the tiles that it's asked about (src/sieve.stet). | It takes the same of the times, and that each slot holds its lane. Setting a slot is proved to make it so. It goes by each lane's record of its load, its truck's room and time, and the minutes that moving it would free. That the board keeps those, sets the slots and asks about the right tiles, and the choice among what the sieve keeps, are only tested. |
 | The search for one more call overlooks no waiting village that fits, and takes none that doesn't (src/calls.stet). | It goes by the planner's times and its record of who is waiting, and takes no detour to be a shortcut. Where in the round the call goes is only tested. |
-| A plan is finished only when no truck could bring a waiting village more, even by striking less urgent drops (src/shortfalls.stet). | It goes by those too. That the planner's sheets are the ones that are printed, and that its ranks follow the priorities, are only tested. |
+| A plan is finished only when no truck could bring a waiting village more, even by striking less urgent drops (src/shortfalls.stet). | It goes by those too. That the planner's sheets are the ones that are printed, that its ranks follow the priorities, and that it has come to every priority by then, are only tested. |
 
 **No time wraps in a vector loop.** Times have a type with a range, and are added with ordinary
 arithmetic, which the compiler proves to fit or else checks as it runs. Only the scan of digits in
@@ -151,9 +160,10 @@ links.csv uses wrapping operators.
 - That the search ends in reasonable time on all of those. 700 of them come from test/extremes.stet,
   which draws each part from the ends of its range: no trucks, 1 kg beside 1,000,000,000, a day of a
   minute, links that take no time.
-- Reading the files and printing the sheets. The vector scan is compared with the general reader, and
-  the report with test/plain_report.stet. test/full_size.py follows the printed sheets for 900 and
-  3,000 villages, line by line, against the input files.
+- Reading the files and printing the sheets. Generated districts are written out and read back, the
+  vector scan is compared with the general reader, and the report with test/plain_report.stet.
+  test/full_size.py follows the printed sheets for 900 and 3,000 villages, line by line, against the
+  input files.
 
 `stet build slow/many_districts.stet -o tmp/many && tmp/many` tries more and larger districts, and
 needs about four minutes.
