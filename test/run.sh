@@ -20,4 +20,6 @@ grep -q 'no such file or folder' err
 if [ -e /dev/full ]; then
   expect_exit 3 "$example" > /dev/full
   grep -q 'the output is incomplete' err
+  expect_exit 3 --help > /dev/full
+  grep -q 'the output is incomplete' err
 fi
