@@ -60,8 +60,21 @@ fn report_error(exit_code: u8, message: Str) -> u8 {
   io.report(exit_code, "convoy: {system.unquoted_line(message)}")
 }
 
+// Everything that's printed goes through here, so that lost output always gives the same exit code.
+fn print(pieces: [List<u8>]) -> u8 {
+  io.with_stdout(add => for piece in pieces { add(piece) }) catch e {
+    return report_error(3, "the output is incomplete: {e}")
+  }
+
+  0
+}
+
 fn main() -> u8 {
-  options = cli.read<Options>("convoy") catch e { return cli.report(e) }
+  options = cli.read<Options>("convoy", prints_help: false) catch e {
+    if e.reason is not :help { return cli.report(e) }
+    return print(e.help.map(line => "{line}\n".into_bytes()))
+  }
+
   warm_up()
   problem = read_problem(options) catch e {
     return match e {
@@ -70,10 +83,5 @@ fn main() -> u8 {
     }
   }
 
-  output = plan_the_day(problem)
-  io.with_stdout(add => for piece in output { add(piece) }) catch e {
-    return report_error(3, "the output is incomplete: {e}")
-  }
-
-  0
+  print(plan_the_day(problem))
 }

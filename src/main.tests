@@ -105,9 +105,27 @@ test "the hours have to be given, and make sense" with scenarios {
   })
 }
 
-test "a reader that goes away ends the tool with 141" with scenarios {
+test "the help gives the usage and each option" with scenarios {
+  expected = """
+    usage: convoy [options] FOLDER
+    Plans a day's relief rounds, and prints a sheet for each driver and a list of unmet needs.
+      FOLDER             holds villages.csv, trucks.csv and links.csv
+      --start HH:MM      when the first loading begins (required)
+      --deadline HH:MM   when every truck has to be back at the depot (required)
+      --loading MINUTES  how long loading takes, before each round (0 to 1440) (30 by default)
+      -h, --help
+
+    """
+
   with_tool(() => {
-    process = start_command("in {hours}")
+    expect run_command("--help") == CommandResult { stdout: expected }
+  })
+}
+
+test "a reader that goes away ends the tool with 141" with scenarios {
+  command: Text = each("in {hours}", "--help")
+  with_tool(() => {
+    process = start_command(command)
     process.close_output()
     expect process.wait_for_exit(1m) == 141
   })
