@@ -383,3 +383,55 @@ test "a less urgent village gets none of the time that a more urgent one needs" 
     expected,
   )
 }
+
+// Bori is behind a weak bridge, and each truck has time for one round.
+const bridge_villages = "Asha,1000,1,10\nBori,1000,2,10\n"
+const bridge_links = "from,to,heavy,light\ndepot,Asha,60,60\ndepot,Bori,closed,60\n"
+
+test "both villages are served, whichever truck is listed first" with scenarios {
+  ann = """
+    == Ann: truck L1, light, 1,000 kg ==
+
+    Round 1: load 1,000 kg at 06:00
+    Arrive  Leave    Unload  Place
+            06:30            depot
+    07:30   07:40  1,000 kg  Bori
+    08:40                    depot
+
+
+    """
+
+  bo = """
+    == Bo: truck H1, heavy, 1,000 kg ==
+
+    Round 1: load 1,000 kg at 06:00
+    Arrive  Leave    Unload  Place
+            06:30            depot
+    07:30   07:40  1,000 kg  Asha
+    08:40                    depot
+
+
+    """
+
+  rest = """
+    == Unmet needs ==
+
+    None.
+
+    == Totals ==
+
+    Needed kg      2,000
+    Delivered kg   2,000
+    Unmet kg           0
+    Rounds             2
+    Truck minutes    320
+
+    """
+
+  (trucks, sheets) = each(
+    ("L1,Ann,light,1000\nH1,Bo,heavy,1000\n", ann + bo),
+    ("H1,Bo,heavy,1000\nL1,Ann,light,1000\n", bo + ann),
+  )
+
+  expect_sheets(bridge_villages, trucks, bridge_links, "09:00", sheets + rest)
+}
