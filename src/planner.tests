@@ -85,6 +85,11 @@ test "every plan passes the check" (seed: u64, size: u8) {
   expect approved.unmet == chosen.demand.waiting.map(kg => Int(kg))
 }
 
+test "the order of the trucks changes nothing that a village gets" (seed: u64, size: u8) {
+  expect not audit.depends_on_order(districts.awkward(seed, size % 30), seed)
+  expect not audit.depends_on_order(districts.weak_bridges(seed, size % 30), seed)
+}
+
 test "less urgent needs never take from the most urgent" (seed: u64, size: u8) {
   expect audit.loss_to_most_urgent(districts.awkward(seed, size % 40)) == 0
   expect audit.loss_to_most_urgent(districts.road_map(seed, size % 40)) == 0

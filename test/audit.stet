@@ -1,8 +1,9 @@
 // Plans a district, and then reads the sheets as a planner would, looking for a broken promise. It
 // goes by the sheets and the plain version's travel times, and trusts none of the real one's sums.
+import random
 import /src/links { no_road, over_a_day }
 import /src/planner
-import /src/problem { Problem, Truck }
+import /src/problem { Class, Problem, Truck }
 import /src/reasons { Reason }
 import /src/schedule { Journey }
 import /src/timetable
@@ -99,6 +100,39 @@ pub fn loss_to_most_urgent(problem: Problem) -> Int {
   }
 
   max(unmet - planner.plan(urgent_only, travel).demand.waiting.sum(), 0)
+}
+
+// Whether shuffling the rows of trucks.csv changes anything but which of several like trucks gets
+// which sheet. The classes are numbered afresh, as they are when that file is read.
+pub fn depends_on_order(problem: Problem, seed: u64) -> Bool {
+  var rng = random.new(seed), trucks = copy problem.trucks, numbers = Map<Size, Size>()
+  rng.shuffle(edit trucks)
+  for edit truck in trucks {
+    truck.class = numbers.get_or_insert(truck.class, numbers.size)
+  }
+
+  classes: List<Class> = numbers.keys().map(class => copy problem.classes[class])
+  outcome(problem) != outcome(Problem { ..problem, classes, trucks })
+}
+
+// The sheets of each class and capacity, the unmet kilograms and their reasons.
+data Outcome {
+  sheets: Map<(Text, Int), List<List<Journey>>>,
+  unmet: List<Int>,
+  reasons: List<Reason?>,
+}
+
+fn outcome(problem: Problem) -> Outcome {
+  travel = Travel(problem)
+  plan = planner.plan(problem, travel)
+  approved = schedule.approve(problem, timetable.sheets(problem, travel, plan.rounds()))
+  var sheets = Map<(Text, Int), List<List<Journey>>>()
+  for number, truck in problem.trucks {
+    kind: (Text, Int) = (problem.classes[truck.class].name, truck.capacity)
+    sheets.get_or_insert(kind, []).push(approved.sheets[number])
+  }
+
+  Outcome { sheets, unmet: approved.unmet, reasons: reasons.explain(problem, travel, plan) }
 }
 
 // The first village whose reason isn't the first that's true, or that has a reason and no unmet

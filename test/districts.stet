@@ -130,6 +130,33 @@ pub fn road_map(seed: u64, village_count: Size) -> Problem {
   }
 }
 
+// A road map with a quarter of its links closed to road trucks, and too few trucks. A third of them
+// are 4x4s, which are listed first, and all carry the same.
+pub fn weak_bridges(seed: u64, village_count: Size) -> Problem {
+  var problem = road_map(seed, village_count), rng = random.new(seed)
+  for edit place in problem.places[1..] { place.priority = rng.between(1, 3) }
+  var open = grids.of(problem.classes[0].links)
+  problem.classes[0].name = "4x4"
+  for from in 0..open.size {
+    for to in 0..from {
+      if open[from][to] is not none and rng.below(4) == 0 {
+        (open[from][to], open[to][from]) = (none, none)
+      }
+    }
+  }
+
+  problem.classes[1] = Class { name: "road", links: grids.to_links(open) }
+  count = max(village_count / 10, 3)
+  problem.trucks = List.filled_by(count, number => Truck {
+    name: "T{number}",
+    driver: "D{number}",
+    class: Int(number >= count / 3),
+    capacity: 4000,
+  })
+
+  problem
+}
+
 // The same roads and needs, with a longer day and enough trucks to serve nearly everyone.
 pub fn well_served(take problem: Problem) -> Problem {
   problem.trucks = problem.trucks.repeat(2)
