@@ -2,13 +2,6 @@
 
 ## Open questions
 
-- Should the order of trucks.csv decide whether a village is served? Take a light and a heavy truck
-  of 1,000 kg, with time for one round each, and two villages that need 1,000 kg. The second is behind
-  a weak bridge. If the heavy truck is listed first, both are served. If the light one is, it goes to
-  the open village, the heavy one stays at the depot, and the other village gets nothing, for "closed
-  links". No rule below is broken, since each is about one truck. Instead, of trucks that carry the
-  same, the one that can reach the fewest villages could choose first. That would change some plans,
-  here and in the plain version.
 - Is a limit on the search acceptable? The spec doesn't say how long it may take. Without one, a truck
   of 1 kg beside one of 1,000,000,000 kg could keep it going for a billion searches for exchanges. So
   the planner and the plain version both stop at 200 for each priority, where ordinary districts need
@@ -37,6 +30,9 @@
    from its sheet every drop at a less urgent village, and any round that this empties, and keep the
    other stops in their printed order, by the quickest open ways. The truck is still unable to bring
    that village more. Room and time that the more urgent can't use go to the less urgent.
+9. The order of trucks.csv never changes what a village gets, the reasons or the totals. It only
+   decides the order of the sheets, and which of several trucks of one class and capacity gets which
+   rounds.
 
 ## Other rules that a user would notice
 
@@ -54,7 +50,8 @@
 - A truck unloads at a stop the first time that it passes it. Driving through a place takes no time.
 - The first loading begins at `--start`. The day can't run past 24:00, and a truck that's back exactly
   at the deadline is on time.
-- The same files always give the same sheets. Ties are settled by the order of the rows.
+- The same files always give the same sheets. Ties are settled by the order of villages.csv, and
+  between classes by their names.
 - Names are compared exactly, apart from spaces of any kind around them. A repeated village, truck,
   driver or link is refused, and so is a blank cell or a link to an unknown place. A link from a
   place to itself is ignored.

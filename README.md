@@ -70,8 +70,12 @@ that's left. Ordinary districts need fewer than 20 searches.
 
 It plans the day in four ways and keeps the one that leaves the fewest kilograms unmet, most urgent
 first, and then the one with the fewest truck minutes. That's a good plan, but not always the best
-possible. If a truck has no rounds while a village is short for "closed links", try listing that
-truck first in trucks.csv. Of trucks that carry the same, the earlier one chooses its trips first.
+possible.
+
+Trucks choose their trips by capacity, and then by how long their class takes to reach the villages
+(src/fleet.stet). If two classes have trucks that carry the same, each gets to go first, which adds a
+fifth way. The order of trucks.csv only decides the order of the sheets, and which of several trucks
+of one class and capacity gets which rounds.
 
 ## Speed
 

@@ -4,6 +4,7 @@ import ./board { Board }
 import ./calls
 import ./demand { Demand }
 import ./exchanges
+import ./fleet
 import ./hubs { Hubs }
 import ./joins { Joiner, Trip }
 import ./plan { Plan, Round }
@@ -18,11 +19,18 @@ import ./trips { Stop }
 // - `small_first` has the small trucks choose first, so that a parcel can't tie up a large one.
 // - `long_first` hands out long trips first, which packs the day better. Otherwise it's those that
 //   deliver the most in a minute.
-table Approach      | is_staged: Bool | small_first: Bool | long_first: Bool {
-  short_of_time     | true            | false             | false
-  just_enough_time  | true            | false             | true
-  short_of_capacity | true            | true              | false
-  plenty            | false           | false             | true
+// - `open_first` has the class with more access choose first, of trucks that carry the same. It's
+//   quicker to the most urgent, but is then missed where nothing else can go.
+table Approach      | is_staged: Bool | small_first: Bool | long_first: Bool | open_first: Bool {
+  short_of_time     | true            | false             | false            | false
+  just_enough_time  | true            | false             | true             | false
+  short_of_capacity | true            | true              | false            | true
+  plenty            | false           | false             | true             | false
+  long_detours      | true            | false             | true             | true
+}
+
+fn Approach.order(self, problem: Problem, travel: Travel) -> List<Size> {
+  fleet.in_order(problem, travel, @small_first, @open_first)
 }
 
 pub fn approach_count() -> Size { Approach.all.size }
@@ -30,8 +38,12 @@ pub fn approach_count() -> Size { Approach.all.size }
 // Of equally good plans, the earlier approach's is kept. Its stops are in their printed order.
 pub fn plan(problem: Problem, travel: Travel) -> Plan {
   (hubs, needs) = (Hubs(problem, travel), Demand(problem))
-  var plans =
-    parallel.map(Approach.all, approach => plan_by(approach, problem, travel, hubs, needs))
+
+  // The last approach repeats another, unless two classes have trucks that carry the same.
+  is_repeat =
+    Approach.long_detours.order(problem, travel) == Approach.just_enough_time.order(problem, travel)
+  approaches = Approach.all.filter(approach => approach != :long_detours or not is_repeat)
+  var plans = parallel.map(approaches, approach => plan_by(approach, problem, travel, hubs, needs))
   best = plans.find_min_by(plan => shortcomings(problem, plan)) else panic("there's an approach")
   plans.swap_remove(best)
 }
@@ -56,7 +68,8 @@ fn plan_by(
   claim if needs.rank_count() > 0 { finish called }
 
   var plan = Plan(problem, needs), board = Board(problem), joiner = Joiner(problem)
-  kinds = kinds_of_truck(approach, problem)
+  order = approach.order(problem, travel)
+  kinds = fleet.kinds(problem.trucks, order)
   last_stage = needs.rank_count()
   for stage in 1..last_stage + 1 {
     invariant last_stage == 0
@@ -85,7 +98,7 @@ fn plan_by(
 
     // The first stage needs this too, or the most urgent could get less than they would alone.
     if stage == 1 or stage == last_stage {
-      while shortfalls.make_up(problem, travel, edit plan) {
+      while shortfalls.make_up(problem, travel, order, edit plan) {
         searches += 1
         if searches <= max_searches {
           exchanges.improve(problem, travel, hubs, edit board, edit plan)
@@ -103,17 +116,6 @@ fn finish(problem: Problem, travel: Travel, take plan: Plan) -> Plan {
 
   plan.put_in_passing_order(problem, travel)
   plan
-}
-
-// Groups the trucks that have the same class and capacity, in the order in which they choose trips.
-fn kinds_of_truck(approach: Approach, problem: Problem) -> List<List<Size>> {
-  var kinds = Map<(Int, Int), List<Size>>()
-  for number, truck in problem.trucks {
-    kinds.get_or_insert((truck.class, truck.capacity), []).push(number)
-  }
-
-  direction = if approach.small_first { 1 } else { -1 }
-  kinds.values().sorted_by(kind => direction * problem.trucks[kind[0]].capacity)
 }
 
 // Joins what's waiting into trips for one kind of truck, and hands out those that there's time for.

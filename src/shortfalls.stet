@@ -2,6 +2,7 @@
 // found, but this goes by each truck's sheet as it will be printed.
 import ./calls { Call }
 import ./demand { Demand, Rank, not_wanted, wanted_are_counted }
+import ./fleet
 import ./plan { Plan, fold }
 import ./problem { Problem, Truck }
 import ./travel { Travel }
@@ -13,11 +14,12 @@ type Sheet = List<List<Stop>>
 // Gives each truck in turn more calls, until it could bring no more to any village that's wanted,
 // even by striking its less urgent drops. Returns false if there were none. That comes in the end,
 // since each call delivers more at some priority and no less at those above it.
-pub fn make_up(problem: Problem, travel: Travel, edit plan: Plan) -> Bool {
+pub fn make_up(problem: Problem, travel: Travel, order: [Size], edit plan: Plan) -> Bool {
+  proved require fleet.has_every_truck(problem, order)
   claim if not result { are_made_up(problem, travel, plan) }
 
   var has_added = false
-  for truck in 0..problem.trucks.size {
+  for truck in order {
     while better_sheet(problem, travel, plan, truck) is some(sheet) {
       plan.replace_rounds(problem, travel, truck, sheet)
       has_added = true

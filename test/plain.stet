@@ -385,10 +385,10 @@ fn Planner.add_call(edit self, truck: Size, priorities: [Int]) -> Bool {
   false
 }
 
-fn Planner.make_up_shortfalls(edit self, priorities: [Int]) {
+fn Planner.make_up_shortfalls(edit self, turns: [Size], priorities: [Int]) {
   loop {
     before = copy @rounds
-    for truck in 0..@problem.trucks.size {
+    for truck in turns {
       while @add_call(truck, priorities) {}
     }
 
@@ -402,16 +402,42 @@ fn priorities_in(problem: Problem) -> List<Int> {
   Set.of(needy.map(place => Int(place.priority))).keys().sorted()
 }
 
-fn attempt(take planner: Planner, stages: [Int], small_first: Bool, long_first: Bool) -> Planner {
+// The minutes from the depot to each place and back, or the whole day if that's less.
+fn Planner.all_round_trips(self, class: Size) -> Int {
+  var total = 0
+  for place in 0..@problem.places.size {
+    minutes = (@times[class][0][place] else endless) + (@times[class][place][0] else endless)
+    total += min(minutes, @problem.day.length())
+  }
+
+  total
+}
+
+// The order in which the trucks take turns. Of those that carry the same, the class whose round
+// trips are longest is first, and then the one whose name is earlier. `open_first` reverses both.
+fn Planner.turns(self, small_first: Bool, open_first: Bool) -> List<Size> {
+  var turns = List<Size>.filled_by(@problem.trucks.size, number => number)
+  turns.sort_with((a, b) => {
+    (one, other) = (@problem.trucks[a], @problem.trucks[b])
+    if one.capacity != other.capacity { return (one.capacity < other.capacity) == small_first }
+    if one.class == other.class { return a < b }
+    (own, others) = (@all_round_trips(one.class), @all_round_trips(other.class))
+    if own != others { return (own < others) == open_first }
+    (@problem.classes[one.class].name > @problem.classes[other.class].name) == open_first
+  })
+
+  turns
+}
+
+fn attempt(take planner: Planner, stages: [Int], turns: [Size], long_first: Bool) -> Planner {
   problem = copy planner.problem
   var first_of_kinds = List<Size>()
-  for truck in 0..problem.trucks.size {
+  for truck in turns {
     if not first_of_kinds.any(first => planner.are_alike(first, truck)) {
       first_of_kinds.push(truck)
     }
   }
 
-  first_of_kinds.sort_by(truck => problem.trucks[truck].capacity * if small_first { 1 } else { -1 })
   for lowest in stages {
     planner.searches = 0
     loop {
@@ -426,7 +452,10 @@ fn attempt(take planner: Planner, stages: [Int], small_first: Bool, long_first: 
     }
 
     if lowest == stages[0] or lowest == stages[stages.size - 1] {
-      planner.make_up_shortfalls(priorities_in(problem).filter(priority => priority <= lowest))
+      planner.make_up_shortfalls(
+        turns,
+        priorities_in(problem).filter(priority => priority <= lowest),
+      )
     }
   }
 
@@ -451,11 +480,23 @@ fn Planner.minutes_worked(self) -> Int {
 pub fn rounds(problem: Problem, pace: Pace = :obvious) -> List<Round> {
   empty = Planner(problem, pace)
   priorities = priorities_in(problem)
-  attempts = parallel.filled_by(4, number => match number {
-    0 => attempt(empty, priorities, small_first: false, long_first: false)
-    1 => attempt(empty, priorities, small_first: false, long_first: true)
-    2 => attempt(empty, priorities, small_first: true, long_first: false)
-    else => attempt(empty, [Int.max_value()], small_first: false, long_first: true)
+  usual = empty.turns(small_first: false, open_first: false)
+  attempts = parallel.filled_by(5, number => match number {
+    0 => attempt(empty, priorities, usual, long_first: false)
+    1 => attempt(empty, priorities, usual, long_first: true)
+    2 => attempt(
+      empty,
+      priorities,
+      empty.turns(small_first: true, open_first: true),
+      long_first: false,
+    )
+    3 => attempt(empty, [Int.max_value()], usual, long_first: true)
+    else => attempt(
+      empty,
+      priorities,
+      empty.turns(small_first: false, open_first: true),
+      long_first: true,
+    )
   })
 
   attempts.sorted_by(planner => {
