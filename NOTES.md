@@ -33,6 +33,12 @@
 9. The order of trucks.csv never changes what a village gets, the reasons or the totals. It only
    decides the order of the sheets, and which of several trucks of one class and capacity gets which
    rounds.
+10. No village is left short while another truck could take over one round, and so free a truck to
+    bring it more. A truck can take a round over if it can carry the whole load, and has time left for
+    it as a further round: loading, and the same stops in their printed order, by its own quickest open
+    ways. Strike such a round from its own truck's sheet. That truck is still unable to bring any short
+    village more, as rule 6 judges it. This is asked of one whole round at a time, and not of part of a
+    round, a swap or a chain of them.
 
 ## Other rules that a user would notice
 

@@ -109,3 +109,8 @@ test "no truck could bring a village more by striking less urgent drops" (seed: 
   expect Audit(districts.awkward(seed, size % 30)).passed_over_village() == none
   expect Audit(districts.road_map(seed, size % 30)).passed_over_village() == none
 }
+
+test "no truck could bring a village more if another took over a round" (seed: u64, size: u8) {
+  expect Audit(districts.awkward(seed, size % 30)).stranded_village() == none
+  expect Audit(districts.weak_bridges(seed, size % 60)).stranded_village() == none
+}

@@ -80,8 +80,32 @@ fn Audit.struck(self, sheet: Sheet, priority: Int) -> Sheet {
   rounds = sheet.rounds
     .map(round => round.filter(stop => @problem.places[stop.place].priority <= priority))
     .filter(round => not round.is_empty())
-  minutes = rounds.sum(round => @clock.minutes(sheet.truck.class, round))
-  Sheet { truck: sheet.truck, rounds, time_left: @problem.day.length() - minutes }
+  @sheet_of(sheet.truck, rounds)
+}
+
+fn Audit.sheet_of(self, truck: Truck, take rounds: List<List<Stop>>) -> Sheet {
+  minutes = rounds.sum(round => @clock.minutes(truck.class, round))
+  Sheet { truck, rounds, time_left: @problem.day.length() - minutes }
+}
+
+// The first village that's left short though a truck could bring it more, if another took over one
+// of its rounds.
+pub fn Audit.stranded_village(self) -> Text? {
+  var freed = List<Sheet>()
+  for number, sheet in @sheets {
+    for nth, round in sheet.rounds {
+      if any other in 0..@sheets.size { other != number and @can_take(@sheets[other], round) } {
+        freed.push(@sheet_of(sheet.truck, sheet.rounds[..nth] + sheet.rounds[nth + 1..]))
+      }
+    }
+  }
+
+  @first_village(place => @unmet[place] > 0 and freed.any(sheet => @could_bring_more(sheet, place)))
+}
+
+fn Audit.can_take(self, sheet: Sheet, round: [Stop]) -> Bool {
+  round.sum(stop => stop.kg) <= sheet.truck.capacity
+    and @clock.minutes(sheet.truck.class, round) <= sheet.time_left
 }
 
 // The kilograms that the most urgent villages would gain in all, if nobody else were waiting.

@@ -13,6 +13,10 @@ fn main() {
     check_promises("awkward district {seed}", districts.awkward(u64(seed), seed % 40))
   }
 
+  for seed in 0..500 {
+    check_promises("map with weak bridges {seed}", districts.weak_bridges(u64(seed), seed % 100))
+  }
+
   for seed in 0..700 {
     check_promises("extreme district {seed}", extremes.district(u64(seed), extremes.size_for(seed)))
   }

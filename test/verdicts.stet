@@ -27,6 +27,10 @@ pub fn check_promises(name: Str, problem: Problem) {
     panic("in {name}, less urgent villages take what {village} needs")
   }
 
+  if sheets.stranded_village() is some(village) {
+    panic("in {name}, a truck could be freed to bring {village} more")
+  }
+
   if sheets.misreported_village() is some(village) {
     panic("in {name}, the reason for {village} is wrong")
   }
