@@ -65,6 +65,12 @@ room that's left (src/top_ups.stet). Last, it goes over each truck's sheet as it
 adds any call that still fits, striking less urgent drops to make way for a more urgent village
 (src/shortfalls.stet).
 
+If a village is still short, it looks for a round that another truck can take over, and so free the
+first truck to bring that village more (src/takeovers.stet). The other truck has to carry the whole
+load, and have time left for a further round with the same stops in their printed order. This is asked
+of one whole round at a time. So a village may still be short where moving part of a round, swapping
+two rounds or a chain of takeovers would have helped.
+
 It searches for exchanges at most 200 times for each priority, and after that only fills the room
 that's left. Ordinary districts need fewer than 20 searches.
 

@@ -10,6 +10,7 @@ import ./joins { Joiner, Trip }
 import ./plan { Plan, Round }
 import ./problem { Minutes, Problem, Truck }
 import ./shortfalls
+import ./takeovers
 import ./top_ups
 import ./travel { Travel }
 import ./trips { Stop }
@@ -72,9 +73,7 @@ fn plan_by(
   kinds = fleet.kinds(problem.trucks, order)
   last_stage = needs.rank_count()
   for stage in 1..last_stage + 1 {
-    invariant last_stage == 0
-      or stage <= last_stage
-      or shortfalls.are_made_up(problem, travel, plan)
+    invariant last_stage == 0 or stage <= last_stage or is_settled(problem, travel, plan)
 
     if stage < last_stage and not approach.is_staged { continue }
     plan.admit(problem, stage)
@@ -98,7 +97,8 @@ fn plan_by(
 
     // The first stage needs this too, or the most urgent could get less than they would alone.
     if stage == 1 or stage == last_stage {
-      while shortfalls.make_up(problem, travel, order, edit plan) {
+      while shortfalls.make_up(problem, travel, order, edit plan)
+          or takeovers.free_trucks(problem, travel, order, edit plan) {
         searches += 1
         if searches <= max_searches {
           exchanges.improve(problem, travel, hubs, edit board, edit plan)
@@ -110,9 +110,14 @@ fn plan_by(
   if last_stage == 0 { plan } else { finish(problem, travel, plan) }
 }
 
-// Whatever the searches did, and however soon they were stopped, shortfalls had the last word.
+spec fn is_settled(problem: Problem, travel: Travel, plan: Plan) -> Bool {
+  shortfalls.are_made_up(problem, travel, plan) and takeovers.none_would_help(problem, travel, plan)
+}
+
+// Whatever the searches did, and however soon they were stopped, shortfalls and takeovers had the
+// last word.
 fn finish(problem: Problem, travel: Travel, take plan: Plan) -> Plan {
-  proved require shortfalls.are_made_up(problem, travel, plan)
+  proved require is_settled(problem, travel, plan)
 
   plan.put_in_passing_order(problem, travel)
   plan

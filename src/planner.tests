@@ -72,7 +72,12 @@ test "a district of several tiles may have no trucks, and so no classes" {
 }
 
 test "the rounds are the plain version's" (seed: u64, size: u8) {
-  for problem in [districts.awkward(seed, size % 24), districts.road_map(seed, size % 24)] {
+  count = size % 24
+  for problem in [
+    districts.awkward(seed, count),
+    districts.road_map(seed, count),
+    districts.weak_bridges(seed, count),
+  ] {
     expect plan(problem, Travel(problem)).rounds() == plain.rounds(problem)
   }
 }

@@ -9,7 +9,7 @@ import ./travel { Travel }
 import ./trips { Stop, exact_minutes, in_passing_order, load_of, minutes_of }
 
 // One truck's rounds, each with its stops in their printed order.
-type Sheet = List<List<Stop>>
+pub type Sheet = List<List<Stop>>
 
 // Gives each truck in turn more calls, until it could bring no more to any village that's wanted,
 // even by striking its less urgent drops. Returns false if there were none. That comes in the end,
@@ -19,11 +19,24 @@ pub fn make_up(problem: Problem, travel: Travel, order: [Size], edit plan: Plan)
   claim if not result { are_made_up(problem, travel, plan) }
 
   var has_added = false
-  for truck in order {
-    while better_sheet(problem, travel, plan, truck) is some(sheet) {
-      plan.replace_rounds(problem, travel, truck, sheet)
-      has_added = true
-    }
+  for nth, truck in order {
+    invariant has_added or every done in order[..nth] { is_made_up(problem, travel, plan, done) }
+
+    if make_up_truck(problem, travel, truck, edit plan) { has_added = true }
+  }
+
+  has_added
+}
+
+pub fn make_up_truck(problem: Problem, travel: Travel, truck: Size, edit plan: Plan) -> Bool {
+  claim if not result {
+    identical(plan, old plan) and is_made_up(problem, travel, plan, truck)
+  }
+
+  var has_added = false
+  while better_sheet(problem, travel, plan, truck) is some(sheet) {
+    plan.replace_rounds(problem, travel, truck, sheet)
+    has_added = true
   }
 
   has_added
@@ -67,7 +80,7 @@ fn better_sheet(problem: Problem, travel: Travel, plan: Plan, number: Size) -> S
   with_one_more_call(problem, travel, plan.demand, problem.trucks[number], sheet)
 }
 
-fn printed_sheet(problem: Problem, travel: Travel, plan: Plan, number: Size) -> Sheet {
+pub fn printed_sheet(problem: Problem, travel: Travel, plan: Plan, number: Size) -> Sheet {
   plan.numbers_of[number].map(round => {
     in_passing_order(problem, travel, problem.trucks[number].class, plan.by_number[round].stops)
   })
@@ -100,7 +113,7 @@ spec fn could_call_on(
     and not calls.has_shortcut(travel, truck.class, stops, place)
 }
 
-spec fn could_bring_more(
+pub spec fn could_bring_more(
   problem: Problem,
   travel: Travel,
   demand: Demand,
@@ -142,19 +155,29 @@ fn with_one_more_call(
       }
     }
 
-    (found, first_struck) = strike(sheet, demand, rank)
-    var kept = found
+    (kept, first_struck) = strike(sheet, demand, rank)
     if best_call(problem, travel, demand, truck, kept) is some((round, call))
         and call.rank < first_struck {
-      if round == kept.size { kept.push([]) }
-      kg = min(truck.capacity - load_of(kept[round]), demand.waiting[call.place])
-      kept[round].insert(call.position, Stop { place: call.place, kg })
-      fold(edit kept[round], call.place)
-      return kept
+      return with_call(demand, truck, kept, round, call)
     }
 
     rank = first_struck + try demand.wanted_at[first_struck..].find_where(count => count > 0)
   }
+}
+
+// Adds a call that `best_call` found, with as much as the village needs and the round has room for.
+pub fn with_call(
+  demand: Demand,
+  truck: Truck,
+  take sheet: Sheet,
+  round: Size,
+  call: Call,
+) -> Sheet {
+  if round == sheet.size { sheet.push([]) }
+  kg = min(truck.capacity - load_of(sheet[round]), demand.waiting[call.place])
+  sheet[round].insert(call.position, Stop { place: call.place, kg })
+  fold(edit sheet[round], call.place)
+  sheet
 }
 
 // Returns the sheet as it's struck for this rank, and the first rank that would keep more of it.
@@ -192,7 +215,7 @@ spec fn is_outside(ranks: [Rank], stop: Stop, low: Int, high: Int) -> Bool {
 
 // The most urgent call that the truck has room and time for, on one of these rounds or on a new one
 // after them. Of such calls, it's the quickest, and then the one on the earliest round.
-fn best_call(
+pub fn best_call(
   problem: Problem,
   travel: Travel,
   demand: Demand,

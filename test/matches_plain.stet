@@ -14,6 +14,10 @@ fn main() {
   compare("500 villages and too few trucks", districts.scattered(1, 500, 21))
   compare("300 villages and plenty of trucks", districts.scattered(2, 300, 45))
   compare("a road map of 300 villages", districts.road_map(3, 300))
+  for seed in 0..10 {
+    compare("300 villages with weak bridges {seed}", districts.weak_bridges(u64(seed), 300))
+  }
+
   for seed in 0..300 {
     compare("road map {seed}", districts.road_map(u64(seed), seed % 70))
     compare("awkward district {seed}", districts.awkward(u64(seed), seed % 70))

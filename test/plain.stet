@@ -364,10 +364,19 @@ fn Planner.calls(
   options
 }
 
+fn Planner.sheet(self, truck: Size) -> List<List<Stop>> {
+  @rounds.filter(round => round.truck == truck).map(round => @as_printed(round))
+}
+
+fn Planner.set_sheet(edit self, truck: Size, sheet: [List<Stop>]) {
+  @rounds.retain(round => round.truck != truck)
+  for stops in sheet { @rounds.push(Round { truck, stops }) }
+}
+
 // Finds the most urgent village that this truck could bring more to if it struck every less urgent
 // drop, and any round that this empties. If there is one, it does that, by the quickest call.
 fn Planner.add_call(edit self, truck: Size, priorities: [Int]) -> Bool {
-  sheet = @rounds.filter(round => round.truck == truck).map(round => @as_printed(round))
+  sheet = @sheet(truck)
   for priority in priorities {
     var kept = copy sheet
     for edit stops in kept {
@@ -377,12 +386,77 @@ fn Planner.add_call(edit self, truck: Size, priorities: [Int]) -> Bool {
     kept.retain(stops => not stops.is_empty())
     options = @calls(@problem.trucks[truck], kept, priority)
     (_, rounds) = options.min_by(((minutes, _)) => minutes) else continue
-    @rounds.retain(round => round.truck != truck)
-    for stops in rounds { @rounds.push(Round { truck, stops }) }
+    @set_sheet(truck, rounds)
     return true
   }
 
   false
+}
+
+// New sheets for a truck that gives up a round, and for the one that takes it over.
+data Takeover {
+  priority: Int,
+  givers_sheet: List<List<Stop>>,
+  taker: Size,
+  takers_sheet: List<List<Stop>>,
+}
+
+// Each round of this truck's that another could take over, and so let it bring a village more. The
+// quickest such truck takes it, and the freed one makes its most urgent call, by the quickest way.
+fn Planner.takeovers(
+  self,
+  turns: [Size],
+  sheets: [List<List<Stop>>],
+  giver: Size,
+  priorities: [Int],
+) -> List<Takeover> {
+  var takeovers = List<Takeover>()
+  for number, stops in sheets[giver] {
+    takers = turns.filter(other => {
+      Truck { class, capacity, .. } = @problem.trucks[other]
+      minutes = sheets[other].sum(each => @minutes(class, each)) + @minutes(class, stops)
+      other != giver and weight(stops) <= capacity and minutes <= @problem.day.length()
+    })
+
+    taker = takers.min_by(other => @minutes(@problem.trucks[other].class, stops)) else continue
+    var kept = copy sheets[giver]
+    _ = kept.remove(number)
+    for priority in priorities {
+      options = @calls(@problem.trucks[giver], kept, priority)
+      (_, givers_sheet) = options.min_by(((minutes, _)) => minutes) else continue
+      takeovers.push(Takeover {
+        priority,
+        givers_sheet,
+        taker,
+        takers_sheet: sheets[taker] + [stops],
+      })
+
+      break
+    }
+  }
+
+  takeovers
+}
+
+// Finds the most urgent priority that a takeover would help. Each truck that it would free for that
+// priority gives up rounds while that helps, and makes every call that it can after each.
+fn Planner.free_trucks(edit self, turns: [Size], priorities: [Int]) -> Bool {
+  var sheets = List.filled_by(turns.size, truck => @sheet(truck))
+  offers = turns.map(giver => @takeovers(turns, sheets, giver, priorities))
+  most_urgent = offers.join([]).map(offer => offer.priority).min() else return false
+  for nth, giver in turns {
+    if not offers[nth].any(offer => offer.priority == most_urgent) { continue }
+    loop {
+      options = @takeovers(turns, sheets, giver, priorities)
+      best = options.first_where(option => option.priority <= most_urgent) else break
+      @set_sheet(giver, best.givers_sheet)
+      @set_sheet(best.taker, best.takers_sheet)
+      while @add_call(giver, priorities) {}
+      for truck in [giver, best.taker] { sheets[truck] = @sheet(truck) }
+    }
+  }
+
+  true
 }
 
 fn Planner.make_up_shortfalls(edit self, turns: [Size], priorities: [Int]) {
@@ -390,6 +464,10 @@ fn Planner.make_up_shortfalls(edit self, turns: [Size], priorities: [Int]) {
     before = copy @rounds
     for truck in turns {
       while @add_call(truck, priorities) {}
+    }
+
+    if @rounds == before {
+      while @free_trucks(turns, priorities) {}
     }
 
     if @rounds == before { return }
