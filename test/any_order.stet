@@ -1,5 +1,8 @@
-// Plans each district again with its trucks shuffled.
+// Plans each district again with its trucks shuffled, and checks that a fixed order costs the
+// villages nothing.
+import /src/planner
 import /src/problem { Problem }
+import /src/travel { Travel }
 import ./audit
 import ./districts
 import ./extremes
@@ -9,6 +12,11 @@ fn compare(name: Str, seed: Size, problem: Problem) {
     panic("in {name} {seed}, the order of the trucks changes the plan")
   }
 }
+
+// The kilograms that the 40 maps with weak bridges leave unmet at each priority, if the trucks
+// choose in the order of their rows, and each map has the better of the 4x4s first and the 4x4s
+// last.
+const unmet_by_better_order: List<Int> = [98_978, 443_453, 993_978]
 
 fn main() {
   for seed in 0..1000 {
@@ -20,7 +28,12 @@ fn main() {
     compare("extreme district", seed, extremes.district(u64(seed), extremes.size_for(seed)))
   }
 
+  var unmet = List.filled(3, 0)
   for seed in 0..40 {
-    compare("map with weak bridges", seed, districts.weak_bridges(u64(seed), 300))
+    problem = districts.weak_bridges(u64(seed), 300)
+    compare("map with weak bridges", seed, problem)
+    for rank, kg in planner.plan(problem, Travel(problem)).demand.unmet() { unmet[rank] += kg }
   }
+
+  if unmet > unmet_by_better_order { panic("maps with weak bridges are served worse: {unmet}") }
 }
