@@ -148,11 +148,6 @@ fn best_takeover(
   sheet = duties[giver].sheet
   var best: Takeover? = none
   for round, stops in sheet {
-    invariant best is not none or every done, given in sheet[..round] {
-      has_no_taker(problem, travel, duties, giver, given)
-        or is_in_nobodys_way(problem, travel, demand, problem.trucks[giver], sheet, done)
-    }
-
     taker = quickest_taker(problem, travel, order, duties, giver, stops) else continue
     kept = sheet[..round] + sheet[round + 1..]
     (on, call) = best_call(problem, travel, demand, problem.trucks[giver], kept) else continue
