@@ -9,6 +9,7 @@ import /src/schedule { Journey }
 import /src/timetable
 import /src/travel { Travel }
 import /src/trips { Stop }
+import ./districts
 import ./plain
 
 // Each round's drops, in their printed order.
@@ -124,6 +125,13 @@ pub fn loss_to_most_urgent(problem: Problem) -> Int {
   }
 
   max(unmet - planner.plan(urgent_only, travel).demand.waiting.sum(), 0)
+}
+
+// Whether the most urgent villages get less in all, once less urgent ones are added to the map.
+pub fn loses_to_outposts(problem: Problem, open_to: Size) -> Bool {
+  larger = districts.with_outposts(problem, open_to)
+  unmet = planner.plan(problem, Travel(problem)).demand.unmet().first() else return false
+  planner.plan(larger, Travel(larger)).demand.unmet()[0] > unmet
 }
 
 // Whether shuffling the rows of trucks.csv changes anything but which of several like trucks gets

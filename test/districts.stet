@@ -157,6 +157,33 @@ pub fn weak_bridges(seed: u64, village_count: Size) -> Problem {
   problem
 }
 
+// Adds as many villages again, which are the least urgent. Each has just a road from the depot,
+// which is open to one class.
+pub fn with_outposts(take problem: Problem, open_to: Size) -> Problem {
+  count = problem.places.size
+  for number in count..2 * count {
+    problem.places.push(Place {
+      name: "V{number}",
+      need: 1,
+      priority: Int.max_value(),
+      unloading: 1,
+    })
+  }
+
+  for number, edit class in problem.classes {
+    var links = grids.of(class.links)
+    links.grow_to(2 * count, [])
+    for edit row in links { row.grow_to(2 * count, none) }
+    if number == open_to {
+      for outpost in count..2 * count { (links[0][outpost], links[outpost][0]) = (1, 1) }
+    }
+
+    class.links = grids.to_links(links)
+  }
+
+  problem
+}
+
 // The same roads and needs, with a longer day and enough trucks to serve nearly everyone.
 pub fn well_served(take problem: Problem) -> Problem {
   problem.trucks = problem.trucks.repeat(2)

@@ -1,5 +1,6 @@
 // Audits the sheets of many small road maps, and of a few at real size. A missed delivery takes a
 // close call, which the few districts that a test draws seldom have.
+import ./audit
 import ./districts
 import ./extremes
 import ./verdicts { check_promises }
@@ -15,6 +16,12 @@ fn main() {
 
   for seed in 0..500 {
     check_promises("map with weak bridges {seed}", districts.weak_bridges(u64(seed), seed % 100))
+  }
+
+  for seed in 0..2000 {
+    if audit.loses_to_outposts(districts.awkward(u64(seed), seed % 40), seed % 2) {
+      panic("in awkward district {seed}, the most urgent get less because others are on the map")
+    }
   }
 
   for seed in 0..700 {
