@@ -62,6 +62,13 @@ pub fn Demand.new(problem: Problem) -> Demand {
 pub fn Demand.rank_count(self) -> Size { @wanted_at.size }
 pub inline fn Demand.is_wanted(self, place: Size) -> Bool { @unloading[place] != not_wanted }
 
+// The villages that are waiting for something, and whose ranks are below `count`.
+pub fn Demand.waiting_below(self, count: Size) -> List<Size> {
+  List<Size>
+    .filled_by(@waiting.size, place => place)
+    .filter(place => @waiting[place] > 0 and @ranks[place] < count)
+}
+
 // Admits the ranks below `count`.
 pub fn Demand.admit(edit self, problem: Problem, count: Size) {
   before = replace(edit @admitted, count)

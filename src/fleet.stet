@@ -1,20 +1,26 @@
 // The order in which the trucks take their turns. It goes by what they are and never by their rows,
 // except among trucks of one class and capacity.
-import ./problem { Problem, Truck, depot }
+import ./problem { Problem, Truck }
 import ./travel { Travel }
 
-// The trucks' numbers, by capacity and then by access. The large come first unless it's
-// `small_first`, and those with the least access unless it's `open_first`.
+// The trucks' numbers, by capacity and then by access to these villages. The large come first
+// unless it's `small_first`, and those with the least access unless it's `open_first`.
 pub fn in_order(
   problem: Problem,
   travel: Travel,
+  villages: [Size],
   small_first: Bool,
   open_first: Bool,
 ) -> List<Size> {
   claim has_every_truck(problem, result)
 
   var classes = List<Size>.filled_by(problem.classes.size, class => class)
-  remoteness = classes.map(class => total_driving(problem, travel, class))
+
+  // The minutes to each village and back, counting at most the whole day for one.
+  remoteness = classes.map(class => {
+    villages.sum(place => min(travel.round_trip(class, place), problem.day.length()))
+  })
+
   classes.sort_by(class => (-remoteness[class], problem.classes[class].name[..]))
   if open_first { classes.reverse() }
   keys = problem.trucks.map(truck => {
@@ -29,17 +35,6 @@ pub spec fn has_every_truck(problem: Problem, order: [Size]) -> Bool {
   every truck in 0..problem.trucks.size {
     any number in order { number == truck }
   }
-}
-
-// The minutes to each place and back, counting at most the whole day for one. It doesn't go by the
-// needs, or the less urgent could change what the most urgent get.
-fn total_driving(problem: Problem, travel: Travel, class: Size) -> Int {
-  var total = 0
-  for place in depot + 1..problem.places.size {
-    total += min(travel.round_trip(class, place), problem.day.length())
-  }
-
-  total
 }
 
 // Groups the trucks that have the same class and capacity, which `in_order` has put side by side.

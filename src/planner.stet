@@ -30,8 +30,8 @@ table Approach      | is_staged: Bool | small_first: Bool | long_first: Bool | o
   long_detours      | true            | false             | true             | true
 }
 
-fn Approach.order(self, problem: Problem, travel: Travel) -> List<Size> {
-  fleet.in_order(problem, travel, @small_first, @open_first)
+fn Approach.order(self, problem: Problem, travel: Travel, villages: [Size]) -> List<Size> {
+  fleet.in_order(problem, travel, villages, @small_first, @open_first)
 }
 
 pub fn approach_count() -> Size { Approach.all.size }
@@ -41,8 +41,8 @@ pub fn plan(problem: Problem, travel: Travel) -> Plan {
   (hubs, needs) = (Hubs(problem, travel), Demand(problem))
 
   // The last approach repeats another, unless two classes have trucks that carry the same.
-  is_repeat =
-    Approach.long_detours.order(problem, travel) == Approach.just_enough_time.order(problem, travel)
+  is_repeat = Approach.long_detours.order(problem, travel, [])
+    == Approach.just_enough_time.order(problem, travel, [])
   approaches = Approach.all.filter(approach => approach != :long_detours or not is_repeat)
   var plans = parallel.map(approaches, approach => plan_by(approach, problem, travel, hubs, needs))
   best = plans.find_min_by(plan => shortcomings(problem, plan)) else panic("there's an approach")
@@ -69,14 +69,19 @@ fn plan_by(
   claim if needs.rank_count() > 0 { finish called }
 
   var plan = Plan(problem, needs), board = Board(problem), joiner = Joiner(problem)
-  order = approach.order(problem, travel)
-  kinds = fleet.kinds(problem.trucks, order)
   last_stage = needs.rank_count()
+
+  // The first stage goes by the most urgent villages alone, or the others could change what they
+  // get.
+  first_order = approach.order(problem, travel, needs.waiting_below(1))
+  later_order = approach.order(problem, travel, needs.waiting_below(last_stage))
   for stage in 1..last_stage + 1 {
     invariant last_stage == 0 or stage <= last_stage or is_settled(problem, travel, plan)
 
     if stage < last_stage and not approach.is_staged { continue }
     plan.admit(problem, stage)
+    order = if stage == 1 { first_order } else { later_order }
+    kinds = fleet.kinds(problem.trucks, order)
     var searches = 0
 
     // Exchanges save time, which may be enough to deliver more.

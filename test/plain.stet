@@ -480,10 +480,12 @@ fn priorities_in(problem: Problem) -> List<Int> {
   Set.of(needy.map(place => Int(place.priority))).keys().sorted()
 }
 
-// The minutes from the depot to each place and back, or the whole day if that's less.
-fn Planner.all_round_trips(self, class: Size) -> Int {
+// The minutes to each village that has a need, down to this priority, and back. One counts for at
+// most the whole day.
+fn Planner.all_round_trips(self, class: Size, lowest: Int) -> Int {
   var total = 0
-  for place in 0..@problem.places.size {
+  for place, village in @problem.places {
+    if village.need == 0 or village.priority > lowest { continue }
     minutes = (@times[class][0][place] else endless) + (@times[class][place][0] else endless)
     total += min(minutes, @problem.day.length())
   }
@@ -493,13 +495,14 @@ fn Planner.all_round_trips(self, class: Size) -> Int {
 
 // The order in which the trucks take turns. Of those that carry the same, the class whose round
 // trips are longest is first, and then the one whose name is earlier. `open_first` reverses both.
-fn Planner.turns(self, small_first: Bool, open_first: Bool) -> List<Size> {
+fn Planner.turns(self, lowest: Int, small_first: Bool, open_first: Bool) -> List<Size> {
+  totals = List.filled_by(@problem.classes.size, class => @all_round_trips(class, lowest))
   var turns = List<Size>.filled_by(@problem.trucks.size, number => number)
   turns.sort_with((a, b) => {
     (one, other) = (@problem.trucks[a], @problem.trucks[b])
     if one.capacity != other.capacity { return (one.capacity < other.capacity) == small_first }
     if one.class == other.class { return a < b }
-    (own, others) = (@all_round_trips(one.class), @all_round_trips(other.class))
+    (own, others) = (totals[one.class], totals[other.class])
     if own != others { return (own < others) == open_first }
     (@problem.classes[one.class].name > @problem.classes[other.class].name) == open_first
   })
@@ -507,16 +510,28 @@ fn Planner.turns(self, small_first: Bool, open_first: Bool) -> List<Size> {
   turns
 }
 
-fn attempt(take planner: Planner, stages: [Int], turns: [Size], long_first: Bool) -> Planner {
+fn attempt(
+  take planner: Planner,
+  stages: [Int],
+  small_first: Bool,
+  long_first: Bool,
+  open_first: Bool,
+) -> Planner {
   problem = copy planner.problem
-  var first_of_kinds = List<Size>()
-  for truck in turns {
-    if not first_of_kinds.any(first => planner.are_alike(first, truck)) {
-      first_of_kinds.push(truck)
-    }
-  }
-
   for lowest in stages {
+    // In the first stage, only its own villages count toward the order.
+    turns = planner.turns(
+      if lowest == stages[0] { lowest } else { Int.max_value() },
+      small_first,
+      open_first,
+    )
+    var first_of_kinds = List<Size>()
+    for truck in turns {
+      if not first_of_kinds.any(first => planner.are_alike(first, truck)) {
+        first_of_kinds.push(truck)
+      }
+    }
+
     planner.searches = 0
     loop {
       before = copy planner.rounds
@@ -558,23 +573,12 @@ fn Planner.minutes_worked(self) -> Int {
 pub fn rounds(problem: Problem, pace: Pace = :obvious) -> List<Round> {
   empty = Planner(problem, pace)
   priorities = priorities_in(problem)
-  usual = empty.turns(small_first: false, open_first: false)
   attempts = parallel.filled_by(5, number => match number {
-    0 => attempt(empty, priorities, usual, long_first: false)
-    1 => attempt(empty, priorities, usual, long_first: true)
-    2 => attempt(
-      empty,
-      priorities,
-      empty.turns(small_first: true, open_first: true),
-      long_first: false,
-    )
-    3 => attempt(empty, [Int.max_value()], usual, long_first: true)
-    else => attempt(
-      empty,
-      priorities,
-      empty.turns(small_first: false, open_first: true),
-      long_first: true,
-    )
+    0 => attempt(empty, priorities, small_first: false, long_first: false, open_first: false)
+    1 => attempt(empty, priorities, small_first: false, long_first: true, open_first: false)
+    2 => attempt(empty, priorities, small_first: true, long_first: false, open_first: true)
+    3 => attempt(empty, [Int.max_value()], small_first: false, long_first: true, open_first: false)
+    else => attempt(empty, priorities, small_first: false, long_first: true, open_first: true)
   })
 
   attempts.sorted_by(planner => {
