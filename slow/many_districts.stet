@@ -14,6 +14,11 @@ fn main() {
     check_all("well served road map {seed}", districts.well_served(problem))
   }
 
+  for seed in 0..3 {
+    check_all("large map with weak bridges {seed}", districts.weak_bridges(u64(seed), 900))
+    check_all("large map with many bridges {seed}", districts.many_bridges(u64(seed), 600))
+  }
+
   for seed in 0..40 {
     check_promises("large extreme district {seed}", extremes.district(u64(seed), 600 + 10 * seed))
   }

@@ -117,5 +117,6 @@ test "no truck could bring a village more by striking less urgent drops" (seed: 
 
 test "no truck could bring a village more if another took over a round" (seed: u64, size: u8) {
   expect Audit(districts.awkward(seed, size % 30)).stranded_village() == none
+  expect Audit(districts.many_bridges(seed, size % 30)).stranded_village() == none
   expect Audit(districts.weak_bridges(seed, size % 60)).stranded_village() == none
 }

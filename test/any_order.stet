@@ -21,6 +21,7 @@ const unmet_by_better_order: List<Int> = [98_978, 443_453, 993_978]
 fn main() {
   for seed in 0..1000 {
     compare("awkward district", seed, districts.awkward(u64(seed), seed % 40))
+    compare("map with many bridges", seed, districts.many_bridges(u64(seed), seed % 60))
     compare("road map", seed, districts.road_map(u64(seed), seed % 100))
   }
 

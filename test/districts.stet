@@ -157,6 +157,42 @@ pub fn weak_bridges(seed: u64, village_count: Size) -> Problem {
   problem
 }
 
+// Each village has one road to it, which may be closed to three of the four classes. The trucks
+// carry much the same, so about a third of these districts need a takeover, where few others do.
+pub fn many_bridges(seed: u64, village_count: Size) -> Problem {
+  var rng = random.new(seed)
+  var places: List<Place> = [Place { name: "depot", need: 0, priority: 1, unloading: 0 }]
+  var links =
+    List.filled(4, List.filled(village_count + 1, List<u16?>.filled(village_count + 1, none)))
+  for number in 1..=village_count {
+    (need, priority) = (one_of(edit rng, [300, 1000, 1000, 2000]), rng.between(1, 4))
+    places.push(Place { name: "V{number}", need, priority, unloading: 10 })
+    (to, distance) = (if rng.below(4) == 0 { rng.below(number) } else { 0 }, rng.between(2, 12))
+    for class, edit grid in links {
+      minutes = u16(5 * (distance + rng.below(2)))
+      if rng.below(5) >= class { (grid[number][to], grid[to][number]) = (minutes, minutes) }
+    }
+  }
+
+  trucks = List.filled_by(2 + village_count / 2, number => Truck {
+    name: "T{number}",
+    driver: "D{number}",
+    class: one_of(edit rng, [0, 1, 2, 2, 3, 3, 3, 3]),
+    capacity: one_of(edit rng, [1000, 1000, 1200]),
+  })
+
+  classes = List.filled_by(links.size, class => {
+    Class { name: "C{class}", links: grids.to_links(links[class]) }
+  })
+
+  Problem {
+    places,
+    classes,
+    trucks,
+    day: Day { start: 360, deadline: 60 * rng.between(9, 12), loading: 30 },
+  }
+}
+
 // Adds as many villages again, which are the least urgent. Each has just a road from the depot,
 // which is open to one class.
 pub fn with_outposts(take problem: Problem, open_to: Size) -> Problem {

@@ -16,6 +16,7 @@ fn main() {
 
   for seed in 0..500 {
     check_promises("map with weak bridges {seed}", districts.weak_bridges(u64(seed), seed % 100))
+    check_promises("map with many bridges {seed}", districts.many_bridges(u64(seed), seed % 60))
   }
 
   for seed in 0..2000 {

@@ -20,6 +20,7 @@ fn main() {
 
   for seed in 0..300 {
     compare("road map {seed}", districts.road_map(u64(seed), seed % 70))
+    compare("map with many bridges {seed}", districts.many_bridges(u64(seed), seed % 40))
     compare("awkward district {seed}", districts.awkward(u64(seed), seed % 70))
   }
 }
