@@ -2,16 +2,7 @@
 
 ## Open questions
 
-- Is a limit on the search acceptable? The spec doesn't say how long it may take. Without one, a truck
-  of 1 kg beside one of 1,000,000,000 kg could keep it going for a billion searches for exchanges. So
-  the planner and the plain version both stop at 200 for each priority, where ordinary districts need
-  fewer than 20. The rules below hold either way, but such a fleet may get other rounds.
-- Must every input be planned quickly? That limit doesn't cover the exchanges within one search, so a
-  few odd inputs take minutes (README.md has them). A limit on the day's exchanges would cut that, but
-  would leave some of them unmade.
-- Should names that only look alike count as repeats? Two that differ by an invisible mark, or in how
-  an accent was typed, are now two villages or trucks that print the same. A name of nothing but
-  invisible marks prints as nothing. Both could be refused instead.
+None.
 
 ## Rules that must always hold
 
@@ -61,6 +52,10 @@
 - Names are compared exactly, apart from spaces of any kind around them. A repeated village, truck,
   driver or link is refused, and so is a blank cell or a link to an unknown place. A link from a
   place to itself is ignored.
+- Names that differ by an invisible mark, or in how an accent was typed, are different names, and
+  aren't refused.
+- The planner and the plain version both search for exchanges at most 200 times for each priority.
+- There's no limit on the day's exchanges. Odd inputs may be slow, and README.md says which.
 - The three files have to be in the folder itself. A symbolic link that leads out of it is refused.
 - A village can't be named `depot`, nor a class `from` or `to`.
 - A need or a capacity is at most 1,000,000,000 kg, and a link at most 65,535 minutes. Unloading takes

@@ -40,6 +40,9 @@ has its own row. List just the roads, or every pair: trucks take the quickest op
 villages if need be. So close a weak bridge on *every* row that crosses it. To add a junction, list it
 as a village that needs 0 kg.
 
+Names are compared exactly, apart from spaces around them. Two that differ by an invisible mark, or in
+how an accent was typed, are different names and aren't refused, though they print alike.
+
 ## Why a need is unmet
 
 The first of these that applies is given.
