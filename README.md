@@ -22,8 +22,8 @@ That prints [example/sheets.txt](example/sheets.txt), which begins:
     11:05                    depot
 
 Each round begins with 30 minutes of loading, which `--loading MINUTES` changes. The exit code is 0
-for a plan, even with unmet needs, 2 for a mistake in the input, and 3 if the output was lost. A
-closed pipe gives 141, and a bug that stops the program gives 101.
+for a plan, even with unmet needs, 2 for a mistake in the input, and 3 if a plan or the help was lost.
+A closed pipe gives 141, and a bug that stops the program gives 101.
 
 ## The input
 
@@ -75,7 +75,7 @@ of one whole round at a time. So a village may still be short where moving part 
 two rounds or a chain of takeovers would have helped.
 
 It searches for exchanges at most 200 times for each priority, and after that only fills the room
-that's left. Ordinary districts need fewer than 20 searches.
+that's left. Districts of several hundred villages seldom need more than 25.
 
 It plans the day in four ways and keeps the one that leaves the fewest kilograms unmet, most urgent
 first, and then the one with the fewest truck minutes. That's a good plan, but not always the best
@@ -99,6 +99,9 @@ up to twice as long.
 | 900 villages, each with its own priority | 70 ms | 14 MB |
 | 3,000 villages on a road map | 100 ms | 70 MB |
 
+Too few trucks, in two classes that carry the same, need the fifth way and more takeovers. With a
+quarter of the links closed to one class, 300 villages take 7 ms, 900 take 30 ms and 3,000 take 300 ms.
+
 - Each class's quickest times are one table of 16-bit minutes, which is most of the memory. It's
   filled by taking places out and putting them back (src/sparse_times.stet, src/dense_times.stet).
 - Joins and top-ups are scored in SIMD tiles of 32. Exchanges are sifted in tiles of 64, on a coarse
@@ -118,6 +121,10 @@ priority, which exchanges then merge. Link 900 villages to the depot in 1 minute
 priority, needing 5,000,000 kg and unloading in a minute. With 30 trucks of 1 kg, 30 of 1,000,000,000
 kg and the same options, that takes over 7 minutes, or 15 seconds with the usual loading. A town of
 900 priorities with 60 bikes of 20 kg and 20 trucks of 9,000 kg takes about a second.
+
+Takeovers grow with at least the square of one truck's rounds, so 1,440 rounds that another truck takes
+over one by one add about a second. And 3,000 villages, each with its own priority, take 5 seconds if
+there are 600 trucks and a third of the links are closed to most of them.
 
 `slow/time_load.py tmp/old tmp/main` times builds side by side, and checks that they print the same.
 Builds use the profile in src/main.counts. After rewriting the busiest code, take it again with
@@ -155,6 +162,7 @@ and room on the sheets is only tested.
 | The sieve misses no move or swap with another truck that fits and saves time, in the tiles that it's asked about (src/sieve.stet). | It takes the same of the times, and that each slot holds its lane. Setting a slot is proved to make it so. It goes by each lane's record of its load, its truck's room and time, and the minutes that moving it would free. That the board keeps those, sets the slots and asks about the right tiles, and the choice among what the sieve keeps, are only tested. |
 | The search for one more call overlooks no waiting village that fits, and takes none that doesn't (src/calls.stet). | It goes by the planner's times and its record of who is waiting, and takes no detour to be a shortcut. Where in the round the call goes is only tested. |
 | A plan is finished only when no truck could bring a waiting village more, even by striking less urgent drops (src/shortfalls.stet). | It goes by those too. That the planner's sheets are the ones that are printed, that its ranks follow the priorities, and that it has come to every priority by then, are only tested. |
+| A plan is finished only when no truck could bring a waiting village more, if another took over one of its rounds (src/takeovers.stet). | It stops where the one above does. Which takeover is made, and that making it loses no drop, are only tested. |
 
 **No time wraps in a vector loop.** Times have a type with a range, and are added with ordinary
 arithmetic, which the compiler proves to fit or else checks as it runs. Only the scan of digits in
@@ -167,12 +175,15 @@ links.csv uses wrapping operators.
 - That the rounds are exactly those of the plain version in test/plain.stet. It runs as it's written
   on up to 500 villages. For extreme districts and those of 600 to 3,000 villages, its slowest steps
   are replaced by those in test/brisk.stet, and the two are compared on the smaller ones.
-- That rules 6 and 8 of NOTES.md hold of the sheets as they're printed, that each reason is the first
-  that's true, and that less urgent needs don't reduce the most urgent villages' total.
-  test/audit.stet checks those on about 7,700 generated districts of up to 3,000 villages.
+- That rules 6, 8 and 10 of NOTES.md hold of the sheets as they're printed, that each reason is the
+  first that's true, and that less urgent needs don't reduce the most urgent villages' total.
+  test/audit.stet checks those on about 8,700 generated districts of up to 3,000 villages.
 - That the search ends in reasonable time on all of those. 700 of them come from test/extremes.stet,
   which draws each part from the ends of its range: no trucks, 1 kg beside 1,000,000,000, a day of a
   minute, links that take no time.
+- That the order of trucks.csv changes nothing that a village gets. test/any_order.stet shuffles the
+  trucks of about 3,300 districts. On 40 maps with weak bridges, it also checks that no more goes unmet,
+  most urgent first, than if the trucks chose by their rows in the better order.
 - Reading the files and printing the sheets. Generated districts are written out and read back, the
   vector scan is compared with the general reader, and the report with test/plain_report.stet.
   test/full_size.py follows the printed sheets for 900 and 3,000 villages, line by line, against the

@@ -56,7 +56,7 @@ fn shortcomings(problem: Problem, plan: Plan) -> (List<Int>, Int) {
 
 // A search for exchanges can move a tiny truck's load onto a large one, which frees the tiny one to
 // fetch as little again. That could go on a billion times, so a stage makes only this many searches
-// and then just fills the room that's left. Ordinary districts need fewer than 20.
+// and then just fills the room that's left. Ordinary districts seldom need more than 25.
 const max_searches = 200
 
 fn plan_by(
