@@ -72,7 +72,8 @@ If a village is still short, it looks for a round that another truck can take ov
 first truck to bring that village more (src/takeovers.stet). The other truck has to carry the whole
 load, and have time left for a further round with the same stops in their printed order. This is asked
 of one whole round at a time. So a village may still be short where moving part of a round, swapping
-two rounds or a chain of takeovers would have helped.
+two rounds or a chain of takeovers would have helped. Where takeovers compete for a truck's time, the
+one for the more urgent village is made first.
 
 It searches for exchanges at most 200 times for each priority, and after that only fills the room
 that's left. Districts of several hundred villages seldom need more than 25.
@@ -82,9 +83,9 @@ first, and then the one with the fewest truck minutes. That's a good plan, but n
 possible.
 
 Trucks choose their trips by capacity, and then by how long their class takes to reach the villages
-(src/fleet.stet). If two classes have trucks that carry the same, each gets to go first, which adds a
-fifth way. The order of trucks.csv only decides the order of the sheets, and which of several trucks
-of one class and capacity gets which rounds.
+(src/fleet.stet). If classes have trucks that carry the same, they're tried in the reverse order too,
+which adds a fifth way. The order of trucks.csv only decides the order of the sheets, and which of
+several trucks of one class and capacity gets which rounds.
 
 ## Speed
 
