@@ -30,18 +30,34 @@ None.
     ways. Strike such a round from its own truck's sheet. That truck is still unable to bring any short
     village more, as rule 6 judges it. This is asked of one whole round at a time, and not of part of a
     round, a swap or a chain of them.
+11. With `--stock`, the trucks never load more than the stock in all, and the kilograms delivered and
+    left add up exactly to it.
+12. A village's *share* is what it gets if the stock is dealt out a kilogram at a time, each to the
+    short village with the *best claim*: the most urgent, then the one with the smallest fraction of
+    its need so far, compared exactly, then the one listed first. Villages that are out of reach are
+    dealt nothing. The first of these applies:
+    - If the stock is more than the plan without `--stock` delivers, the rounds are that plan's.
+    - If a plan without `--stock`, with each need cut to its share, leaves nothing unmet, every
+      village gets exactly its share.
+    - Otherwise the kilograms at each priority are no worse, most urgent first, than those of the plan
+      without `--stock`, cut down to the stock from the least urgent up.
+13. While any stock is left, rules 6, 8 and 10 hold of every short village. Once none is left, take a
+    kilogram back from any village. They hold of each village that then has a better claim to it, and
+    no round that unloads at the first has time to call at such a village, even if it's full.
+14. The reason "stock" is given just when no stock is left and a short village that's within reach
+    gets at least its share, even a share of 0.
 
 ## Other rules that a user would notice
 
 - Priority is strict: a kilogram at priority 1 counts for more than any amount at 2. So a truck may
   spend its day on one small, urgent and remote village.
 - A truck may reload and go out again, as often as daylight allows. Drivers' breaks and fuel aren't
-  planned, any number of trucks can load at once, and the depot never runs out.
+  planned, and any number of trucks can load at once. Without `--stock`, the depot never runs out.
 - A need may be split at any whole kilogram, and between any trucks. Part of a need is taken to be
   better than none, however small.
 - A weak bridge is a link that's `closed` to a class. A truck's class doesn't change as it empties.
-- Within a priority, kilograms count and villages don't, so one village may get everything while its
-  neighbor gets nothing.
+- Unless the stock is short, kilograms count within a priority and villages don't, so one village may
+  get everything while its neighbor gets nothing.
 - Priority decides who is served, and the order of one truck's rounds. It doesn't promise that an
   urgent village is reached before every less urgent one.
 - A truck unloads at a stop the first time that it passes it. Driving through a place takes no time.
