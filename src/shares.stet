@@ -1,0 +1,50 @@
+// Deals a stock out as if a kilogram at a time, each to the short village with the best claim.
+import ./problem { Kg, Place, Priority }
+
+// A village's claim to one more kilogram, when it has `kg` so far.
+pub data Claim { place: Size, priority: Priority, kg: Kg, need: Kg }
+
+pub fn Claim.new(places: [Place], place: Size, kg: Kg) -> Claim {
+  Claim { place, priority: places[place].priority, kg, need: places[place].need }
+}
+
+// The more urgent wins, then the one with the smaller fraction of its need, then the earlier row.
+pub fn Claim.beats(self, other: Claim) -> Bool {
+  (@priority, @kg * other.need, @place) < (other.priority, other.kg * @need, other.place)
+}
+
+// The claim that it would have if a kilogram were taken back.
+pub fn Claim.less_one(self) -> Claim { Claim { ..self, kg: @kg - 1 } }
+
+// Returns what each of these villages is dealt, most urgent first. They all need something.
+pub fn deal(places: [Place], villages: [Size], stock: Kg) -> List<Claim> {
+  var claims = villages.map(place => Claim(places, place, 0)), dealt = List<Claim>(), left = stock
+  claims.sort_by_int(village => village.priority)
+  for equals in claims.chunks_by(village => village.priority) {
+    kg = min(left, equals.sum(village => village.need))
+    dealt.append(in_proportion(equals, kg))
+    left -= kg
+  }
+
+  dealt
+}
+
+// Rounding each part up deals every kilogram whose claim is below one fraction. That's too many by
+// less than one for each village, so those that would have been dealt last are taken back.
+fn in_proportion(equals: [Claim], kg: Kg) -> List<Claim> {
+  needed = equals.sum(village => village.need)
+  parts = equals.map(village => Claim { ..village, kg: (kg * village.need).ceil_div(needed) })
+  excess = parts.sum(village => village.kg) - kg
+  if excess == 0 { return parts }
+
+  var served = Heap.of(parts, was_dealt_later)
+  var emptied = List<Claim>()
+  for _ in 0..excess {
+    last = (served.pop(was_dealt_later) else panic("somebody has the excess")).less_one()
+    if last.kg == 0 { emptied.push(last) } else { served.push(last, was_dealt_later) }
+  }
+
+  (served.into_list() + emptied).sorted_by(village => village.place)
+}
+
+fn was_dealt_later(one: Claim, other: Claim) -> Bool { other.less_one().beats(one.less_one()) }
