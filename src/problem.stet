@@ -1,4 +1,4 @@
-// What the planners provide: places, trucks, links and the hours of daylight.
+// What the planners provide: places, trucks, links, the hours of daylight and the depot's stock.
 import ./links { Links }
 
 // A thousand times more than any truck carries. The sum of two still fits a 32-bit lane.
@@ -24,4 +24,10 @@ pub data Day { start: Minutes, deadline: Minutes, loading: Minutes }
 
 pub fn Day.length(self) -> Int { @deadline - @start }
 
-pub data Problem { places: List<Place>, classes: List<Class>, trucks: List<Truck>, day: Day }
+pub data Problem {
+  places: List<Place>,
+  classes: List<Class>,
+  trucks: List<Truck>,
+  day: Day,
+  stock: Kg? = none,  // none if the depot never runs out
+}

@@ -190,13 +190,14 @@ fn totals(problem: Problem, schedule: Schedule) -> Text {
     journey.legs[journey.legs.size - 1].arrives - journey.loads_at
   }))
 
-  rows: List<List<Text>> = [
+  var rows: List<List<Text>> = [
     ["Needed kg", problem.places.sum(place => place.need).with_commas()],
     ["Delivered kg", delivered.with_commas()],
     ["Unmet kg", schedule.unmet.sum().with_commas()],
-    ["Rounds", schedule.sheets.sum(journeys => journeys.size).with_commas()],
-    ["Truck minutes", minutes.with_commas()],
   ]
 
+  if schedule.stock_left is some(kg) { rows.push(["Stock left kg", kg.with_commas()]) }
+  rows.push(["Rounds", schedule.sheets.sum(journeys => journeys.size).with_commas()])
+  rows.push(["Truck minutes", minutes.with_commas()])
   heading("Totals") + unicode.format_table(rows, [:left, :right])
 }

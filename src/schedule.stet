@@ -12,9 +12,10 @@ pub data Journey { loads_at: Minutes, legs: List<Leg> }
 pub type Schedule {
   pub readonly sheets: List<List<Journey>>,  // for each truck
   pub readonly unmet: List<Int>,             // for each place, in kilograms
+  pub readonly stock_left: Int?,             // none if the depot never runs out
 }
 
-pub type Breach = wrong_trucks | overloaded | closed_link | bad_timing | oversupplied
+pub type Breach = wrong_trucks | overloaded | closed_link | bad_timing | oversupplied | out_of_stock
 
 pub fn approve(problem: Problem, take sheets: List<List<Journey>>) -> Schedule {
   claim if succeeds {
@@ -48,6 +49,15 @@ pub fn approve(problem: Problem, take sheets: List<List<Journey>>) -> Schedule {
     }
   }
 
+  // The trucks load no more than the stock, and what they load and what's left add up to it.
+  claim if succeeds {
+    match problem.stock {
+      some(stock) =>
+        result.stock_left is some(left) and left >= 0 and loaded(result.sheets) + left == stock
+      none => result.stock_left is none
+    }
+  }
+
   if sheets.size != problem.trucks.size { fail Breach.wrong_trucks }
   for number, sheet in sheets { check_sheet(problem, problem.trucks[number], sheet) }
   var unmet = problem.places.map(place => Int(place.need))
@@ -60,13 +70,21 @@ pub fn approve(problem: Problem, take sheets: List<List<Journey>>) -> Schedule {
   }
 
   if unmet.any(kg => kg < 0) { fail Breach.oversupplied }
-  Schedule { sheets, unmet }
+  stock_left =
+    problem.stock.map(stock => stock - sheets.sum(sheet => sheet.sum(journey => journey.load())))
+  if stock_left is some(left) and left < 0 { fail Breach.out_of_stock }
+  Schedule { sheets, unmet, stock_left }
 }
 
 spec fn keeps_the_rules(problem: Problem, sheets: [List<Journey>]) -> Bool {
   sheets.size == problem.trucks.size
     and (every number, sheet in sheets { can_be_driven(problem, problem.trucks[number], sheet) })
-    and every number, place in problem.places { delivered(sheets, number) <= place.need }
+    and (every number, place in problem.places { delivered(sheets, number) <= place.need })
+    and if problem.stock is some(stock) { loaded(sheets) <= stock }
+}
+
+spec fn loaded(sheets: [List<Journey>]) -> Int {
+  sheets.sum(sheet => sheet.sum(journey => journey.legs.sum(leg => leg.kg)))
 }
 
 spec fn can_be_driven(problem: Problem, truck: Truck, sheet: [Journey]) -> Bool {

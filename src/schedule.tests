@@ -66,6 +66,13 @@ test "a kilogram too many is refused" {
   expect breach_after((edit _, edit sheet) => { sheet[1].legs[0].kg += 1 }) == :oversupplied
 }
 
+test "the trucks may load all of the stock, and not a kilogram more" {
+  expect approve(district(), [good_sheet()]).stock_left == none
+  expect approve(Problem { ..district(), stock: 1307 }, [good_sheet()]).stock_left == 7
+  expect approve(Problem { ..district(), stock: 1300 }, [good_sheet()]).stock_left == 0
+  expect approve(Problem { ..district(), stock: 1299 }, [good_sheet()]) fails :out_of_stock
+}
+
 test "a closed link is refused, even in one direction" {
   expect breach_after((edit problem, edit _) => relink(edit problem, 2, 1, none)) == :closed_link
 }

@@ -85,13 +85,17 @@ fn totals(problem: Problem, schedule: Schedule) -> Text {
     journey.legs[journey.legs.size - 1].arrives - journey.loads_at
   }))
 
-  rows: List<List<Text>> = [
+  var rows: List<List<Text>> = [
     ["Needed kg", problem.places.sum(place => place.need).with_commas()],
     ["Delivered kg", delivered.with_commas()],
     ["Unmet kg", schedule.unmet.sum().with_commas()],
     ["Rounds", schedule.sheets.sum(journeys => journeys.size).with_commas()],
     ["Truck minutes", minutes.with_commas()],
   ]
+
+  if problem.stock is some(stock) {
+    rows.insert(3, ["Stock left kg", (stock - delivered).with_commas()])
+  }
 
   heading("Totals") + unicode.format_table(rows, [:left, :right])
 }
