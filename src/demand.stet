@@ -41,8 +41,15 @@ pub proof fn wanted_are_counted(demand: Demand) {
 }
 
 pub fn Demand.new(problem: Problem) -> Demand {
+  Demand.of(problem, problem.places.map(place => place.need))
+}
+
+// As if these were the places' needs.
+pub fn Demand.of(problem: Problem, take needs: List<Kg>) -> Demand {
+  require needs.size == problem.places.size
+
   var needy = List.filled_by(problem.places.size, place => place)
-  needy.retain(place => problem.places[place].need > 0)
+  needy.retain(place => needs[place] > 0)
   needy.sort_by_int(place => problem.places[place].priority)
   groups = needy.chunks_by(place => problem.places[place].priority)
   var ranks = List<Rank>.filled(padded(problem.places.size), 0)
@@ -51,7 +58,7 @@ pub fn Demand.new(problem: Problem) -> Demand {
   }
 
   Demand {
-    waiting: problem.places.map(place => place.need),
+    waiting: needs,
     ranks,
     unloading: List<Unloading>.filled(ranks.size, not_wanted),
     wanted_at: List.filled(groups.size, 0),

@@ -36,6 +36,19 @@ pub fn Plan.new(problem: Problem, take demand: Demand) -> Plan {
   }
 }
 
+// A plan that has these rounds already, and in which every rank is admitted.
+pub fn Plan.of(
+  problem: Problem,
+  travel: Travel,
+  take needs: Demand,
+  take rounds: List<Round>,
+) -> Plan {
+  var plan = Plan(problem, needs)
+  for round in take rounds { plan.add_round(problem, travel, round) }
+  plan.admit(problem, plan.demand.rank_count())
+  plan
+}
+
 pub fn Plan.rounds(self) -> List<Round> { @numbers.map(number => copy @by_number[number]) }
 
 pub fn Plan.admit(edit self, problem: Problem, rank_count: Size) {

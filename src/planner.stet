@@ -36,17 +36,31 @@ fn Approach.order(self, problem: Problem, travel: Travel, villages: [Size]) -> L
 
 pub fn approach_count() -> Size { Approach.all.size }
 
-// Of equally good plans, the earlier approach's is kept. Its stops are in their printed order.
+// The plan for the whole needs, if the depot never runs out.
 pub fn plan(problem: Problem, travel: Travel) -> Plan {
-  (hubs, needs) = (Hubs(problem, travel), Demand(problem))
+  plan_for(problem, travel, Hubs(problem, travel), Demand(problem))
+}
 
+// Of equally good plans, the earlier approach's is kept. Its stops are in their printed order.
+pub fn plan_for(problem: Problem, travel: Travel, hubs: Hubs, needs: Demand) -> Plan {
   // The last approach repeats another, unless two classes have trucks that carry the same.
   is_repeat = Approach.long_detours.order(problem, travel, [])
     == Approach.just_enough_time.order(problem, travel, [])
   approaches = Approach.all.filter(approach => approach != :long_detours or not is_repeat)
-  var plans = parallel.map(approaches, approach => plan_by(approach, problem, travel, hubs, needs))
+  var plans = parallel.map(approaches, approach => {
+    plan_by(approach, problem, travel, hubs, Plan(problem, needs), Board(problem))
+  })
+
   best = plans.find_min_by(plan => shortcomings(problem, plan)) else panic("there's an approach")
   plans.swap_remove(best)
+}
+
+// Shortens a plan's rounds, and then delivers what more it can. If that's nothing, no village's
+// kilograms change. Otherwise the most urgent priority that changes only gains.
+pub fn carry_on(problem: Problem, travel: Travel, hubs: Hubs, take plan: Plan) -> Plan {
+  var board = Board(problem)
+  exchanges.improve(problem, travel, hubs, edit board, edit plan)
+  plan_by(:plenty, problem, travel, hubs, plan, board)
 }
 
 // The unmet kilograms at each priority, most urgent first, and then the minutes that are worked.
@@ -64,17 +78,18 @@ fn plan_by(
   problem: Problem,
   travel: Travel,
   hubs: Hubs,
-  needs: Demand,
+  take plan: Plan,
+  take board: Board,
 ) -> Plan {
-  claim if needs.rank_count() > 0 { finish called }
+  claim if (old plan).demand.rank_count() > 0 { finish called }
 
-  var plan = Plan(problem, needs), board = Board(problem), joiner = Joiner(problem)
-  last_stage = needs.rank_count()
+  var joiner = Joiner(problem)
+  last_stage = plan.demand.rank_count()
 
   // The first stage goes by the most urgent villages alone, or the others could change what they
   // get.
-  first_order = approach.order(problem, travel, needs.waiting_below(1))
-  later_order = approach.order(problem, travel, needs.waiting_below(last_stage))
+  first_order = approach.order(problem, travel, plan.demand.waiting_below(1))
+  later_order = approach.order(problem, travel, plan.demand.waiting_below(last_stage))
   for stage in 1..last_stage + 1 {
     invariant last_stage == 0 or stage <= last_stage or is_settled(problem, travel, plan)
 

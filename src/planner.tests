@@ -59,6 +59,15 @@ test "a tiny truck doesn't fill a huge one a kilogram at a time" {
   expect chosen.rounds() == plain.rounds(problem)
 }
 
+test "carrying on merges light rounds, and uses the time that this frees" {
+  problem = two_roads("Asha,30,1,10\nBori,100,2,10", "L1,Ann,light,100", 4, loading: 0)
+  travel = Travel(problem)
+  light = Round { truck: 0, stops: [Stop { place: 1, kg: 15 }] }
+  begun = Plan.of(problem, travel, Demand(problem), [light, light])
+  expect begun.time_left == [0]
+  expect carry_on(problem, travel, Hubs(problem, travel), begun).demand.waiting == [0, 0, 0]
+}
+
 test "there may be no trucks, no needs or no time" {
   expect rounds_for("Asha,1,1,10\nBori,1,1,10", "", 9) == []
   expect rounds_for("Asha,0,1,10\nBori,0,1,10", "L1,Ann,light,100", 9) == []
