@@ -140,7 +140,7 @@ inline fn least_key(
   (lowest, masks.bitmask_x32(k => keys[k] == lowest).trailing_zeros())
 }
 
-fn best_position(travel: Travel, class: Size, stops: [Stop], place: Size) -> Size {
+pub fn best_position(travel: Travel, class: Size, stops: [Stop], place: Size) -> Size {
   if stops.find_where(stop => stop.place == place) is some(at) { return at + 1 }
   var before: Size = depot, position: Size = 0, least = Int.max_value()
   for at in 0..=stops.size {

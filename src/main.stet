@@ -1,4 +1,4 @@
-// convoy FOLDER --start HH:MM --deadline HH:MM [--loading MINUTES]
+// convoy FOLDER --start HH:MM --deadline HH:MM [--loading MINUTES] [--stock KG]
 import cli
 import cores
 import io
@@ -8,7 +8,8 @@ import ./clock { ClockTime }
 import ./folder
 import ./input
 import ./planner
-import ./problem { Day, Minutes, Problem }
+import ./problem { Day, Kg, Minutes, Problem }
+import ./rationing
 import ./reasons
 import ./report
 import ./schedule
@@ -21,26 +22,31 @@ data Options {
   start: ClockTime,       // when the first loading begins
   deadline: ClockTime,    // when every truck has to be back at the depot
   loading: Minutes = 30,  // how long loading takes, before each round
+  stock: Kg?,             // what the depot holds for the day, if it may run out
 } where start.minutes < deadline.minutes, "--deadline must be later than --start"
 
 Options is cli.Cli {
   folder as "FOLDER",
   start as "--start HH:MM",
   deadline as "--deadline HH:MM",
-  loading as "--loading MINUTES"
+  loading as "--loading MINUTES",
+  stock as "--stock KG"
 }
 
 fn read_problem(options: Options) -> Problem {
-  folder.read(options.folder.path(), Day {
+  var problem = folder.read(options.folder.path(), Day {
     start: options.start.minutes,
     deadline: options.deadline.minutes,
     loading: options.loading,
   })
+
+  problem.stock = options.stock
+  problem
 }
 
 fn plan_the_day(problem: Problem) -> List<List<u8>> {
   travel = Travel(problem)
-  plan = planner.plan(problem, travel)
+  plan = rationing.plan(problem, travel)
   sheets = timetable.sheets(problem, travel, plan.rounds())
   approved = schedule.approve(problem, sheets) catch breach {
     panic("the planner has a bug, and its rounds were refused: {breach}")

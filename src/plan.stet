@@ -1,6 +1,6 @@
 // The rounds that are planned so far, and the time and needs that they leave.
 import ./demand { Demand }
-import ./problem { Problem }
+import ./problem { Kg, Problem }
 import ./travel { Travel }
 import ./trips { Stop, in_passing_order, minutes_of }
 
@@ -50,6 +50,18 @@ pub fn Plan.of(
 }
 
 pub fn Plan.rounds(self) -> List<Round> { @numbers.map(number => copy @by_number[number]) }
+
+// The kilograms for each place.
+pub fn Plan.delivered(self) -> List<Kg> { delivered_by(@by_number, @demand.waiting.size) }
+
+pub fn delivered_by(rounds: [Round], place_count: Size) -> List<Kg> {
+  var got = List<Kg>.filled(place_count, 0)
+  for round in rounds {
+    for stop in round.stops { got[stop.place] += stop.kg }
+  }
+
+  got
+}
 
 pub fn Plan.admit(edit self, problem: Problem, rank_count: Size) {
   @demand.admit(problem, rank_count)
@@ -109,6 +121,16 @@ pub fn Plan.add_stop(edit self, problem: Problem, travel: Travel, at: Spot, stop
   @by_number[at.round].stops.insert(at.position, stop)
   fold(edit @by_number[at.round].stops, stop.place)
   @retime(problem, travel, at.round)
+}
+
+// A stop that's left with nothing to unload is struck.
+pub fn Plan.take_back(edit self, problem: Problem, travel: Travel, number: Size, part: Stop) {
+  @demand.deliver(problem, part.place, -part.kg)
+  edit stops = @by_number[number].stops
+  at = stops.find_where(stop => stop.place == part.place) else panic("the round stops there")
+  stops[at].kg -= part.kg
+  if stops[at].kg == 0 { _ = stops.remove(at) }
+  @retime(problem, travel, number)
 }
 
 // Moves a stop to just before whatever is at `to` now.

@@ -64,7 +64,7 @@ pub fn carry_on(problem: Problem, travel: Travel, hubs: Hubs, take plan: Plan) -
 }
 
 // The unmet kilograms at each priority, most urgent first, and then the minutes that are worked.
-fn shortcomings(problem: Problem, plan: Plan) -> (List<Int>, Int) {
+pub fn shortcomings(problem: Problem, plan: Plan) -> (List<Int>, Int) {
   (plan.demand.unmet(), plan.time_left.sum(left => problem.day.length() - left))
 }
 

@@ -6,6 +6,7 @@ import ./links { no_road }
 import ./plan { Plan, Round }
 import ./problem { Problem, Truck, depot }
 import ./reach
+import ./shares
 import ./travel { Travel }
 
 // The first that applies is the one that's given.
@@ -13,6 +14,7 @@ pub table Reason | words: Str {
   no_trucks      | "no trucks: the fleet is empty"
   no_road        | "no road: no truck has open links there and back"
   too_far        | "too far: even a trip of its own is longer than the day"
+  stock          | "stock: the depot has no more for it"
   closed_links   | "closed links: a truck has time left, but no open road there and back"
   load           | "load: the rounds that have time to call are full"
   daylight       | "daylight: no truck that can get there has the time left"
@@ -44,10 +46,28 @@ pub fn explain(problem: Problem, travel: Travel, plan: Plan) -> List<Reason?> {
     most_left[truck.class] = max(most_left[truck.class] else 0, plan.time_left[number])
   }
 
+  rationed = limited_by_stock(problem, travel, plan)
   List.filled_by(problem.places.size, place => {
     if plan.demand.waiting[place] == 0 { return none }
-    reason(problem, travel, most_left, place, could_be_called_at: unloading[place] == not_wanted)
+    reason(
+      problem,
+      travel,
+      most_left,
+      place,
+      could_be_called_at: unloading[place] == not_wanted,
+      is_rationed: rationed[place],
+    )
   })
+}
+
+// For each place, whether no stock is left and it gets at least its share.
+fn limited_by_stock(problem: Problem, travel: Travel, plan: Plan) -> List<Bool> {
+  if problem.stock is some(stock) and plan.delivered().sum() == stock {
+    (got, due) = (plan.delivered(), shares.of(problem, travel, stock))
+    return List.filled_by(problem.places.size, place => got[place] >= due[place])
+  }
+
+  List.filled(problem.places.size, false)
 }
 
 // What a reason says of the fleet and its links. What it says of the sheets is only tested.
@@ -70,6 +90,7 @@ spec fn is_borne_out(problem: Problem, place: Int, reason: Reason) -> Bool {
       problem.classes.get(truck.class) is some(class)
         and reach.is_cut_off(class.links, count, place)
     }
+    :stock => not problem.trucks.is_empty() and problem.stock is not none
     :load | :daylight => not problem.trucks.is_empty()
   }
 }
@@ -115,6 +136,7 @@ fn reason(
   most_left: [Int?],
   place: Size,
   could_be_called_at: Bool,
+  is_rationed: Bool,
 ) -> Reason {
   proved require most_left.size == problem.classes.size, has_each_class(most_left, problem.trucks)
   proved require every class, left in most_left {
@@ -122,7 +144,7 @@ fn reason(
   }
 
   proved require every class in 0..problem.classes.size { are_confirmed(problem, travel, class) }
-  proved require place < problem.places.size
+  proved require place < problem.places.size, if is_rationed { problem.stock is not none }
   claim is_borne_out(problem, place, result)
 
   if problem.trucks.is_empty() { return :no_trucks }
@@ -151,6 +173,7 @@ fn reason(
   driving = least_driving else return :no_road
   quickest = problem.day.loading + driving + problem.places[place].unloading
   if quickest > problem.day.length() { return :too_far }
+  if is_rationed { return :stock }
   if most_spare is some(spare) and spare >= quickest { return :closed_links }
   if could_be_called_at { :load } else { :daylight }
 }

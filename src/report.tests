@@ -1,5 +1,5 @@
 import random
-import ./planner
+import ./rationing
 import ./reasons
 import ./schedule
 import ./timetable
@@ -25,8 +25,9 @@ test "the report is the plain version's" (seed: u64, size: u8) {
   }
 
   problem.trucks = problem.trucks.repeat(rng.between(0, 5))
+  if rng.below(2) == 0 { problem.stock = rng.below(1 << rng.below(30)) }
   travel = Travel(problem)
-  plan = planner.plan(problem, travel)
+  plan = rationing.plan(problem, travel)
   approved = schedule.approve(problem, timetable.sheets(problem, travel, plan.rounds()))
   why = reasons.explain(problem, travel, plan)
   expect pieces(problem, approved, why).flatten().utf8_lossy()

@@ -1,5 +1,6 @@
 // Deals a stock out as if a kilogram at a time, each to the short village with the best claim.
-import ./problem { Kg, Place, Priority }
+import ./problem { Kg, Place, Priority, Problem }
+import ./travel { Travel }
 
 // A village's claim to one more kilogram, when it has `kg` so far.
 pub data Claim { place: Size, priority: Priority, kg: Kg, need: Kg }
@@ -14,7 +15,56 @@ pub fn Claim.beats(self, other: Claim) -> Bool {
 }
 
 // The claim that it would have if a kilogram were taken back.
-pub fn Claim.less_one(self) -> Claim { Claim { ..self, kg: @kg - 1 } }
+fn Claim.less_one(self) -> Claim { Claim { ..self, kg: @kg - 1 } }
+
+pub fn best(claims: [Claim]) -> Claim? {
+  var found = try claims.first()
+  for other in claims {
+    if other.beats(found) { found = other }
+  }
+
+  found
+}
+
+pub fn weakest(claims: [Claim]) -> Claim? {
+  var found = try claims.first()
+  for other in claims {
+    if found.beats(other) { found = other }
+  }
+
+  found
+}
+
+// The kilograms that it can be given, before its need is met or the other claim beats it.
+pub fn Claim.kg_to_match(self, other: Claim) -> Kg { @kg_to_close_gap(other, other.need) }
+
+// The same, if each one is taken from the other village.
+pub fn Claim.kg_to_level(self, other: Claim) -> Kg { @kg_to_close_gap(other, other.need + @need) }
+
+// The gap is between the two fractions, each multiplied by both needs.
+fn Claim.kg_to_close_gap(self, other: Claim, closed_by_a_kg: Int) -> Kg {
+  if @priority != other.priority {
+    return if @priority < other.priority { @need - @kg } else { 0 }
+  }
+
+  gap = other.kg * @need - @kg * other.need + Int(@place <= other.place)
+  min(gap.ceil_div(closed_by_a_kg), @need - @kg)
+}
+
+// Each place's share of the stock.
+pub fn of(problem: Problem, travel: Travel, stock: Kg) -> List<Kg> {
+  villages = List<Size>
+    .filled_by(problem.places.size, place => place)
+    .filter(place => problem.places[place].need > 0 and is_in_reach(problem, travel, place))
+  var kg = List<Kg>.filled(problem.places.size, 0)
+  for village in deal(problem.places, villages, stock) { kg[village.place] = village.kg }
+  kg
+}
+
+fn is_in_reach(problem: Problem, travel: Travel, place: Size) -> Bool {
+  most_driving = problem.day.length() - problem.day.loading - problem.places[place].unloading
+  problem.trucks.any(truck => travel.round_trip(truck.class, place) <= most_driving)
+}
 
 // Returns what each of these villages is dealt, most urgent first. They all need something.
 pub fn deal(places: [Place], villages: [Size], stock: Kg) -> List<Claim> {

@@ -31,3 +31,13 @@ test "the shares are those of dealing a kilogram at a time" (seed: u64, size: u8
 
   expect shares_of(places.map(place => (place.need, place.priority)), stock) == dealt
 }
+
+test "a claim takes kilograms for just as long as it's the better" (needs: [u8; 2], kg: u8) {
+  other = Claim { place: 1, priority: 2, kg: min(kg, needs[1]), need: Int(needs[1]) + 1 }
+  own = Claim { place: each(0, 2), priority: each(1, 2, 3), kg: 0, need: needs[0] }
+  amounts = List<Kg>.filled_by(own.need, so_far => so_far)
+  expect own.kg_to_match(other) == amounts.count(so_far => Claim { ..own, kg: so_far }.beats(other))
+  expect min(own.kg_to_level(other), other.kg + 1) == amounts.count(moved => {
+    moved <= other.kg and Claim { ..own, kg: moved }.beats(Claim { ..other, kg: other.kg - moved })
+  })
+}

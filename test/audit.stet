@@ -4,6 +4,7 @@ import random
 import /src/links { no_road, over_a_day }
 import /src/planner
 import /src/problem { Class, Problem, Truck }
+import /src/rationing
 import /src/reasons { Reason }
 import /src/schedule { Journey }
 import /src/timetable
@@ -33,15 +34,20 @@ pub type Audit {
   sheets: List<Sheet>,
   unmet: List<Int>,
   reasons: List<Reason?>,
+  got: List<Int>,
+  shares: List<Int>,  // empty if the depot never runs out
 }
 
 pub fn Audit.new(problem: Problem) -> Audit {
   travel = Travel(problem)
-  plan = planner.plan(problem, travel)
+  plan = rationing.plan(problem, travel)
   approved = schedule.approve(problem, timetable.sheets(problem, travel, plan.rounds()))
+  clock = plain.Planner(problem, :brisk)
   Audit {
     problem,
-    clock: plain.Planner(problem, :brisk),
+    got: List.filled_by(problem.places.size, at => problem.places[at].need - approved.unmet[at]),
+    shares: problem.stock.map(stock => clock.shares(stock)) else [],
+    clock,
     sheets: List.filled_by(problem.trucks.size, number => {
       Sheet(problem, problem.trucks[number], approved.sheets[number])
     }),
@@ -156,7 +162,7 @@ data Outcome {
 
 fn outcome(problem: Problem) -> Outcome {
   travel = Travel(problem)
-  plan = planner.plan(problem, travel)
+  plan = rationing.plan(problem, travel)
   approved = schedule.approve(problem, timetable.sheets(problem, travel, plan.rounds()))
   var sheets = Map<(Text, Int), List<List<Journey>>>()
   for number, truck in problem.trucks {
@@ -185,6 +191,8 @@ fn Audit.first_village(self, is_wronged: fn(Size) -> Bool) -> Text? {
   none
 }
 
+fn Audit.has_run_out(self) -> Bool { @problem.stock is some(stock) and @got.sum() == stock }
+
 fn Audit.minutes_alone(self, sheet: Sheet, place: Size) -> Int {
   @clock.minutes(sheet.truck.class, [Stop { place, kg: 1 }])
 }
@@ -212,6 +220,7 @@ fn Audit.is_true(self, reason: Reason, place: Size) -> Bool {
     :no_trucks => false
     :no_road => quickest >= plain.endless
     :too_far => @problem.day.length() < quickest < plain.endless
+    :stock => @has_run_out() and @got[place] >= @shares[place]
     :closed_links => @sheets.any(sheet => {
       @minutes_alone(sheet, place) >= plain.endless and sheet.time_left >= quickest
     })

@@ -1,6 +1,6 @@
 // The plain version of the planner, which the tests compare the real one with. It's slow and
 // obvious on purpose, and calls none of the real one's code.
-part brisk
+part brisk, plain_stock
 
 import parallel
 import /src/plan { Round }

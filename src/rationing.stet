@@ -1,0 +1,125 @@
+// Plans a day on which the depot may run out.
+import parallel
+import ./calls
+import ./demand { Demand }
+import ./hubs { Hubs }
+import ./loads
+import ./plan { Plan, Round, Spot, delivered_by }
+import ./planner
+import ./problem { Kg, Problem, max_kg }
+import ./shares { Claim }
+import ./travel { Travel }
+import ./trips { Stop }
+
+// Whatever the stock, the plan's demand goes by each village's whole need.
+pub fn plan(problem: Problem, travel: Travel) -> Plan {
+  stock = problem.stock else return planner.plan(problem, travel)
+  (hubs, needs) = (Hubs(problem, travel), Demand(problem))
+  unlimited = planner.plan_for(problem, travel, hubs, needs)
+  if stock > unlimited.delivered().sum() { return unlimited }
+
+  due = shares.of(problem, travel, stock)
+  for_shares = planner.plan_for(problem, travel, hubs, Demand.of(problem, due))
+  if for_shares.delivered() == due { return Plan.of(problem, travel, needs, for_shares.rounds()) }
+
+  // The rounds for the shares usually end nearer to them. But only the others are sure to serve the
+  // more urgent as well as they would be without a limit.
+  var plans = parallel.map([for_shares.rounds(), unlimited.rounds()], rounds => {
+    Plan.of(problem, travel, needs, settle(problem, travel, hubs, stock, rounds))
+  })
+
+  most_unmet = unmet_if_cut(unlimited, needs, stock)
+  plans.retain(plan => plan.demand.unmet() <= most_unmet)
+  best = plans.find_min_by(plan => shortcomings(problem, due, plan))
+    else panic("settling never serves the more urgent worse")
+  plans.swap_remove(best)
+}
+
+// What's unmet at each rank, if the plan is cut down to the stock from the least urgent up.
+fn unmet_if_cut(plan: Plan, needs: Demand, stock: Kg) -> List<Int> {
+  var unmet = needs.unmet(), left = Int(stock)
+  for rank, kg in plan.demand.unmet() {
+    kept = min(unmet[rank] - kg, left)
+    unmet[rank] -= kept
+    left -= kept
+  }
+
+  unmet
+}
+
+// The kilograms by which villages fall short of their shares, those unmet at each priority, the
+// billionths of its need that the weakest claim has, and the minutes that are worked.
+fn shortcomings(problem: Problem, due: [Kg], plan: Plan) -> (Int, List<Int>, Int, Int) {
+  got = plan.delivered()
+  below_shares = List.filled_by(due.size, place => max(due[place] - got[place], 0)).sum()
+  fullest = weakest_of_all(problem, got).map(last => last.kg * max_kg / last.need) else 0
+  (unmet, minutes) = planner.shortcomings(problem, plan)
+  (below_shares, unmet, fullest, minutes)
+}
+
+// Fits the rounds to the stock, and changes them until it's shared fairly. Stock aside, each pass
+// brings more to the villages that are entitled to it, and the next shares the stock out again.
+// That comes to an end, since a kilogram is only ever given up for one with a better claim.
+fn settle(
+  problem: Problem,
+  travel: Travel,
+  hubs: Hubs,
+  stock: Kg,
+  take rounds: List<Round>,
+) -> List<Round> {
+  loop {
+    rounds = loads.share_out(problem, rounds, stock)
+    got = delivered_by(rounds, problem.places.size)
+    entitled = Demand.of(problem, entitlements(problem, got, stock))
+    var plan = planner.carry_on(problem, travel, hubs, Plan.of(problem, travel, entitled, rounds))
+    var now = plan.delivered()
+    for number in copy plan.numbers {
+      while pass_on(problem, travel, number, edit now, edit plan) {}
+    }
+
+    rounds = plan.rounds()
+    if now == got { return rounds }
+  }
+}
+
+// How much each place has to get, before it has no better claim than any kilogram that's delivered.
+fn entitlements(problem: Problem, got: [Kg], stock: Kg) -> List<Kg> {
+  if got.sum() < stock { return problem.places.map(place => place.need) }
+  last = weakest_of_all(problem, got) else return got
+  List.filled_by(got.size, place => Claim(problem.places, place, 0).kg_to_match(last))
+}
+
+fn weakest_of_all(problem: Problem, got: [Kg]) -> Claim? {
+  served = List<Size>.filled_by(got.size, place => place).filter(place => got[place] > 0)
+  shares.weakest(served.map(place => Claim(problem.places, place, got[place] - 1)))
+}
+
+// Passes part of a round's load from the weakest claim on it to the best that it has time to call
+// at. Returns true only if that adds a call. Among the calls that it makes already, going on in
+// pairs could take a step for each kilogram, so the rest is left to `loads.share_out`.
+fn pass_on(
+  problem: Problem,
+  travel: Travel,
+  number: Size,
+  edit got: List<Kg>,
+  edit plan: Plan,
+) -> Bool {
+  Round { truck, stops } = plan.by_number[number]
+  (class, called_at) = (problem.trucks[truck].class, stops.map(stop => stop.place))
+  giver = shares.weakest(called_at.map(place => Claim(problem.places, place, got[place] - 1)))
+    else panic("a round has a stop")
+  near = calls.places_within(travel, class, stops, plan.time_left[truck], plan.demand.unloading)
+  wanted = called_at.filter(place => plan.demand.is_wanted(place)) + near.map(place => Size(place))
+  taker =
+    shares.best(wanted.map(place => Claim(problem.places, place, got[place]))) else return false
+  if not taker.beats(giver) { return false }
+
+  on_board = stops.sum(stop => if stop.place == giver.place { stop.kg } else { 0 })
+  kg = min(taker.kg_to_level(giver), min(on_board, plan.demand.waiting[taker.place]))
+  spot = Spot { round: number, position: calls.best_position(travel, class, stops, taker.place) }
+  plan.add_stop(problem, travel, spot, Stop { place: taker.place, kg })
+  plan.take_back(problem, travel, number, Stop { place: giver.place, kg })
+  got[giver.place] -= kg
+  got[taker.place] += kg
+  not called_at.has(taker.place)
+}
