@@ -67,10 +67,60 @@ pub fn Audit.mistimed_place(self) -> Text? {
   })
 }
 
+// The village is short, and stock is left or it has a better claim to another's last kilogram.
+fn Audit.is_owed(self, place: Size) -> Bool {
+  @unmet[place] > 0
+    and (not @has_run_out() or any other in 0..@got.size { @has_claim_on(place, other) })
+}
+
+fn Audit.has_claim_on(self, place: Size, other: Size) -> Bool {
+  @unmet[place] > 0 and @got[other] > 0 and @clock.beats(place, @got[place], other, @got[other] - 1)
+}
+
+// The first village that a round has time to call at, though it unloads for a weaker claim.
+pub fn Audit.slighted_village(self) -> Text? {
+  if not @has_run_out() { return none }
+  @first_village(place => @sheets.any(sheet => sheet.rounds.any(round => {
+    round.any(stop => @has_claim_on(place, stop.place)) and @has_time_to_call(sheet, round, place)
+  })))
+}
+
+// Which part of rule 12 of NOTES.md the plan breaks, if any.
+pub fn Audit.broken_stock_rule(self) -> Text? {
+  stock = try @problem.stock
+  if @got.sum() > stock { return "more than the stock is loaded" }
+  var other = Problem { ..@problem, stock: none }
+  unlimited = planner.plan(other, @travel)
+  would_get = List.filled_by(@got.size, at => other.places[at].need - unlimited.demand.waiting[at])
+  if stock > would_get.sum() {
+    if rationing.plan(@problem, @travel).rounds() == unlimited.rounds() { return none }
+    return "an ample stock changes the rounds"
+  }
+
+  for number, edit place in other.places { place.need = @shares[number] }
+  if planner.plan(other, @travel).demand.waiting.sum() == 0 and @got != @shares {
+    return "the shares could be delivered, but aren't"
+  }
+
+  var least = @by_priority(would_get), excess = would_get.sum() - stock
+  for edit kg in reverse least {
+    cut = min(kg, excess)
+    (kg, excess) = (kg - cut, excess - cut)
+  }
+
+  if @by_priority(@got) < least { return "the more urgent get less than without a limit" }
+  none
+}
+
+fn Audit.by_priority(self, kg: [Int]) -> List<Int> {
+  in_order = List.filled_by(kg.size, at => at).sorted_by(at => @problem.places[at].priority)
+  in_order.chunks_by(at => @problem.places[at].priority).map(equals => equals.sum(at => kg[at]))
+}
+
 // The first village that's left short though a truck could bring it more.
 pub fn Audit.missed_village(self) -> Text? {
   @first_village(place => {
-    @unmet[place] > 0 and @sheets.any(sheet => @could_bring_more(sheet, place))
+    @is_owed(place) and @sheets.any(sheet => @could_bring_more(sheet, place))
   })
 }
 
@@ -79,7 +129,7 @@ pub fn Audit.missed_village(self) -> Text? {
 pub fn Audit.passed_over_village(self) -> Text? {
   @first_village(place => {
     priority = @problem.places[place].priority
-    @unmet[place] > 0 and @sheets.any(sheet => @could_bring_more(@struck(sheet, priority), place))
+    @is_owed(place) and @sheets.any(sheet => @could_bring_more(@struck(sheet, priority), place))
   })
 }
 
@@ -107,7 +157,7 @@ pub fn Audit.stranded_village(self) -> Text? {
     }
   }
 
-  @first_village(place => @unmet[place] > 0 and freed.any(sheet => @could_bring_more(sheet, place)))
+  @first_village(place => @is_owed(place) and freed.any(sheet => @could_bring_more(sheet, place)))
 }
 
 fn Audit.can_take(self, sheet: Sheet, round: [Stop]) -> Bool {
@@ -126,11 +176,11 @@ pub fn loss_to_most_urgent(problem: Problem) -> Int {
 
   travel = Travel(problem)
   var unmet = 0
-  for place, kg in planner.plan(problem, travel).demand.waiting {
+  for place, kg in rationing.plan(problem, travel).demand.waiting {
     if problem.places[place].priority == top { unmet += kg }
   }
 
-  max(unmet - planner.plan(urgent_only, travel).demand.waiting.sum(), 0)
+  max(unmet - rationing.plan(urgent_only, travel).demand.waiting.sum(), 0)
 }
 
 // Whether the most urgent villages get less in all, once less urgent ones are added to the map.

@@ -1,6 +1,8 @@
 // Problems for the tests to plan.
 import random
+import /src/planner
 import /src/problem { Class, Day, Place, Problem, Truck, max_kg }
+import /src/travel { Travel }
 import ./grids
 
 pub fn one_of(edit rng: random.Rng, choices: [Int]) -> Int { choices[rng.below(choices.size)] }
@@ -224,5 +226,21 @@ pub fn with_outposts(take problem: Problem, open_to: Size) -> Problem {
 pub fn well_served(take problem: Problem) -> Problem {
   problem.trucks = problem.trucks.repeat(2)
   problem.day.deadline = 1080
+  problem
+}
+
+// Gives the depot a stock of a few kilograms, of part of what the trucks would load, or of just
+// about all of that.
+pub fn with_stock(take problem: Problem, seed: u64) -> Problem {
+  var rng = random.new(~seed)
+  loaded = planner.plan(problem, Travel(problem)).delivered().sum()
+  kg = match rng.below(8) {
+    0 => rng.below(2 * problem.places.size)
+    1 => rng.between(max(loaded - 1, 0), loaded + 1)
+    2 | 3 => rng.between(loaded * 4 / 5, loaded)
+    else => rng.between(0, min(loaded, max_kg))
+  }
+
+  problem.stock = min(kg, max_kg)
   problem
 }

@@ -31,6 +31,11 @@ pub fn check_promises(name: Str, problem: Problem) {
     panic("in {name}, a truck could be freed to bring {village} more")
   }
 
+  if sheets.slighted_village() is some(village) {
+    panic("in {name}, a round passes {village} over for a weaker claim")
+  }
+
+  if sheets.broken_stock_rule() is some(fault) { panic("in {name}, {fault}") }
   if sheets.misreported_village() is some(village) {
     panic("in {name}, the reason for {village} is wrong")
   }

@@ -1,0 +1,31 @@
+// Audits the sheets of many districts whose depots have a limited stock.
+import /src/problem { Problem }
+import ./audit
+import ./districts
+import ./extremes
+import ./verdicts { check_promises }
+
+fn check(kind: Str, seed: Size, district: Problem) {
+  (name, problem) = ("{kind} {seed} with a stock", districts.with_stock(district, u64(seed)))
+  check_promises(name, problem)
+  if audit.depends_on_order(problem, u64(seed)) {
+    panic("in {name}, the order of the trucks changes the plan")
+  }
+}
+
+fn main() {
+  for seed in 0..1000 {
+    check("road map", seed, districts.road_map(u64(seed), seed % 70))
+    check("awkward district", seed, districts.awkward(u64(seed), seed % 40))
+  }
+
+  for seed in 0..400 {
+    check("map with weak bridges", seed, districts.weak_bridges(u64(seed), seed % 100))
+    check("map with many bridges", seed, districts.many_bridges(u64(seed), seed % 60))
+    check("extreme district", seed, extremes.district(u64(seed), extremes.size_for(seed)))
+  }
+
+  for seed in 0..5 {
+    check("road map of 900", seed, districts.road_map(u64(seed), 900))
+  }
+}
