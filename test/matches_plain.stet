@@ -22,5 +22,7 @@ fn main() {
     compare("road map {seed}", districts.road_map(u64(seed), seed % 70))
     compare("map with many bridges {seed}", districts.many_bridges(u64(seed), seed % 40))
     compare("awkward district {seed}", districts.awkward(u64(seed), seed % 70))
+    stocked = districts.with_stock(districts.road_map(u64(seed), seed % 70), u64(seed))
+    compare("road map {seed} with a stock", stocked)
   }
 }

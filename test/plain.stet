@@ -4,7 +4,7 @@ part brisk, plain_stock
 
 import parallel
 import /src/plan { Round }
-import /src/problem { Problem, Truck }
+import /src/problem { Kg, Problem, Truck }
 import /src/trips { Stop }
 import ./grids { Grid }
 
@@ -480,12 +480,12 @@ fn priorities_in(problem: Problem) -> List<Int> {
   Set.of(needy.map(place => Int(place.priority))).keys().sorted()
 }
 
-// The minutes to each village that has a need, down to this priority, and back. One counts for at
+// The minutes to each village that's `waiting`, down to this priority, and back. One counts for at
 // most the whole day.
-fn Planner.all_round_trips(self, class: Size, lowest: Int) -> Int {
+fn Planner.all_round_trips(self, class: Size, waiting: [Int], lowest: Int) -> Int {
   var total = 0
   for place, village in @problem.places {
-    if village.need == 0 or village.priority > lowest { continue }
+    if waiting[place] == 0 or village.priority > lowest { continue }
     minutes = (@times[class][0][place] else endless) + (@times[class][place][0] else endless)
     total += min(minutes, @problem.day.length())
   }
@@ -495,8 +495,14 @@ fn Planner.all_round_trips(self, class: Size, lowest: Int) -> Int {
 
 // The order in which the trucks take turns. Of those that carry the same, the class whose round
 // trips are longest is first, and then the one whose name is earlier. `open_first` reverses both.
-fn Planner.turns(self, lowest: Int, small_first: Bool, open_first: Bool) -> List<Size> {
-  totals = List.filled_by(@problem.classes.size, class => @all_round_trips(class, lowest))
+fn Planner.turns(
+  self,
+  waiting: [Int],
+  lowest: Int,
+  small_first: Bool,
+  open_first: Bool,
+) -> List<Size> {
+  totals = List.filled_by(@problem.classes.size, class => @all_round_trips(class, waiting, lowest))
   var turns = List<Size>.filled_by(@problem.trucks.size, number => number)
   turns.sort_with((a, b) => {
     (one, other) = (@problem.trucks[a], @problem.trucks[b])
@@ -517,10 +523,11 @@ fn attempt(
   long_first: Bool,
   open_first: Bool,
 ) -> Planner {
-  problem = copy planner.problem
+  (problem, waiting_at_first) = (copy planner.problem, planner.waiting())
   for lowest in stages {
     // In the first stage, only its own villages count toward the order.
     turns = planner.turns(
+      waiting_at_first,
       if lowest == stages[0] { lowest } else { Int.max_value() },
       small_first,
       open_first,
@@ -570,9 +577,8 @@ fn Planner.minutes_worked(self) -> Int {
   @rounds.sum(round => @minutes(@problem.trucks[round.truck].class, round.stops))
 }
 
-pub fn rounds(problem: Problem, pace: Pace = :obvious) -> List<Round> {
-  empty = Planner(problem, pace)
-  priorities = priorities_in(problem)
+fn best_attempt(empty: Planner) -> Planner {
+  priorities = priorities_in(empty.problem)
   attempts = parallel.filled_by(5, number => match number {
     0 => attempt(empty, priorities, small_first: false, long_first: false, open_first: false)
     1 => attempt(empty, priorities, small_first: false, long_first: true, open_first: false)
@@ -583,5 +589,11 @@ pub fn rounds(problem: Problem, pace: Pace = :obvious) -> List<Round> {
 
   attempts.sorted_by(planner => {
     priorities.map(priority => planner.unmet_at(priority)) + [planner.minutes_worked()]
-  })[0].rounds
+  })[0]
+}
+
+pub fn rounds(problem: Problem, pace: Pace = :obvious) -> List<Round> {
+  empty = Planner(problem, pace)
+  stock = problem.stock else return best_attempt(empty).rounds
+  rationed_rounds(empty, stock)
 }

@@ -1,13 +1,13 @@
-// Audits the sheets of many districts whose depots have a limited stock.
+// Audits districts that have a limited stock, and compares their rounds with the plain version's.
 import /src/problem { Problem }
 import ./audit
 import ./districts
 import ./extremes
-import ./verdicts { check_promises }
+import ./verdicts { check_all }
 
 fn check(kind: Str, seed: Size, district: Problem) {
   (name, problem) = ("{kind} {seed} with a stock", districts.with_stock(district, u64(seed)))
-  check_promises(name, problem)
+  check_all(name, problem)
   if audit.depends_on_order(problem, u64(seed)) {
     panic("in {name}, the order of the trucks changes the plan")
   }

@@ -1,12 +1,12 @@
 // What the scripts check of each district. A failure stops the script, and names the district.
-import /src/planner
 import /src/problem { Problem }
+import /src/rationing
 import /src/travel { Travel }
 import ./audit { Audit }
 import ./plain { Pace }
 
 pub fn check_rounds(name: Str, problem: Problem, pace: Pace) {
-  if planner.plan(problem, Travel(problem)).rounds() != plain.rounds(problem, pace) {
+  if rationing.plan(problem, Travel(problem)).rounds() != plain.rounds(problem, pace) {
     panic("the rounds differ for {name}, at the {pace} pace")
   }
 }
