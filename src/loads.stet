@@ -35,6 +35,9 @@ type Loader {
   room: List<Int>,             // for each round
   calls_at: List<List<Spot>>,  // for each place
   is_open: List<Bool>,         // for each place, until it's found that no room can be made for it
+  searches: Int = 0,
+  place_seen_in: List<Int>,  // the last search that came to each
+  round_seen_in: List<Int>,
 }
 
 fn Loader.new(problem: Problem, take rounds: List<Round>) -> Loader {
@@ -47,7 +50,15 @@ fn Loader.new(problem: Problem, take rounds: List<Round>) -> Loader {
   }
 
   room = rounds.map(round => Int(problem.trucks[round.truck].capacity))
-  Loader { rounds, room, calls_at, is_open: List.filled(problem.places.size, false) }
+  round_seen_in = List.filled(rounds.size, 0)
+  Loader {
+    rounds,
+    room,
+    calls_at,
+    is_open: List.filled(problem.places.size, false),
+    place_seen_in: List.filled(problem.places.size, 0),
+    round_seen_in,
+  }
 }
 
 fn Loader.kg_at(self, spot: Spot) -> Int { @rounds[spot.round].stops[spot.position].kg }
@@ -80,14 +91,15 @@ data Step { place: Size, relief: Relief? }
 // rounds, and returns how much. If there's none, every village that it came to is stuck.
 fn Loader.bring(edit self, place: Size, owed: Int) -> Int {
   var steps: List<Step> = [Step { place, relief: none }], at: Size = 0
-  var seen_places = Set<Size>(), seen_rounds = Set<Size>()
+  @searches += 1
+  @place_seen_in[place] = @searches
   while steps.get(at)?.place is some(here) {
     if @calls_at[here].any(spot => @room[spot.round] > 0) { return @shift(steps, at, owed) }
     for gains in @calls_at[here] {
-      if not seen_rounds.add(gains.round) { continue }
+      if replace(edit @round_seen_in[gains.round], @searches) == @searches { continue }
       for position, stop in @rounds[gains.round].stops {
-        if stop.kg == 0 or stop.place == place or not @is_open[stop.place] { continue }
-        if not seen_places.add(stop.place) { continue }
+        if stop.kg == 0 or not @is_open[stop.place] { continue }
+        if replace(edit @place_seen_in[stop.place], @searches) == @searches { continue }
         gives = Spot { round: gains.round, position }
         steps.push(Step { place: stop.place, relief: Relief { step: at, gives, gains } })
       }

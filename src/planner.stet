@@ -55,11 +55,20 @@ pub fn plan_for(problem: Problem, travel: Travel, hubs: Hubs, needs: Demand) -> 
   plans.swap_remove(best)
 }
 
-// Shortens a plan's rounds, and then delivers what more it can. If that's nothing, no village's
-// kilograms change. Otherwise the most urgent priority that changes only gains.
-pub fn carry_on(problem: Problem, travel: Travel, hubs: Hubs, take plan: Plan) -> Plan {
+// Delivers what more it can, and may shorten the rounds first. If that's nothing, no village's
+// kilograms change. Otherwise the villages of the most urgent priority that changes only gain.
+pub fn carry_on(
+  problem: Problem,
+  travel: Travel,
+  hubs: Hubs,
+  take plan: Plan,
+  shortens_first: Bool,
+) -> Plan {
   var board = Board(problem)
-  exchanges.improve(problem, travel, hubs, edit board, edit plan)
+  if shortens_first {
+    exchanges.improve(problem, travel, hubs, edit board, edit plan)
+  }
+
   plan_by(:plenty, problem, travel, hubs, plan, board)
 }
 

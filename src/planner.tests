@@ -65,7 +65,8 @@ test "carrying on merges light rounds, and uses the time that this frees" {
   light = Round { truck: 0, stops: [Stop { place: 1, kg: 15 }] }
   begun = Plan.of(problem, travel, Demand(problem), [light, light])
   expect begun.time_left == [0]
-  expect carry_on(problem, travel, Hubs(problem, travel), begun).demand.waiting == [0, 0, 0]
+  done = carry_on(problem, travel, Hubs(problem, travel), begun, shortens_first: true)
+  expect done.demand.waiting == [0, 0, 0]
 }
 
 test "there may be no trucks, no needs or no time" {

@@ -57,6 +57,10 @@ fn shortcomings(problem: Problem, due: [Kg], plan: Plan) -> (Int, List<Int>, Int
   (below_shares, unmet, fullest, minutes)
 }
 
+// Cutting the loads down leaves much to merge at first. Later passes seldom do, and thousands of
+// rounds can need a hundred of them.
+const passes_that_shorten = 8
+
 // Fits the rounds to the stock, and changes them until it's shared fairly. Stock aside, each pass
 // brings more to the villages that are entitled to it, and the next shares the stock out again.
 // That comes to an end, since a kilogram is only ever given up for one with a better claim.
@@ -67,11 +71,14 @@ fn settle(
   stock: Kg,
   take rounds: List<Round>,
 ) -> List<Round> {
+  var passes = 0
   loop {
+    passes += 1
     rounds = loads.share_out(problem, rounds, stock)
     got = delivered_by(rounds, problem.places.size)
     entitled = Demand.of(problem, entitlements(problem, got, stock))
-    var plan = planner.carry_on(problem, travel, hubs, Plan.of(problem, travel, entitled, rounds))
+    var plan = Plan.of(problem, travel, entitled, rounds)
+    plan = planner.carry_on(problem, travel, hubs, plan, passes <= passes_that_shorten)
     var now = plan.delivered()
     for number in copy plan.numbers {
       while pass_on(problem, travel, number, edit now, edit plan) {}

@@ -220,13 +220,15 @@ fn Planner.with_needs(self, needs: [Int]) -> Planner {
 }
 
 fn Planner.settle(edit self, stock: Int) {
+  var passes = 0
   loop {
+    passes += 1
     @share_out(@every_place().filter(place => not @rounds_at(place).is_empty()), stock)
     for edit round in @rounds { round.stops.retain(stop => stop.kg > 0) }
     @rounds.retain(round => not round.stops.is_empty())
     (before, entitled) = (@got(), @entitlements(stock))
     @searches = 0
-    @improve()
+    if passes <= 8 { @improve() }
     @rounds = attempt(
       @with_needs(entitled),
       [Int.max_value()],
