@@ -89,7 +89,7 @@ def drive(text, truck, links, villages, free_at, delivered):
     return now
 
 
-def audit(folder, output):
+def audit(folder, output, stock):
     """Returns the unmet kilograms."""
     villages = {row["village"]: row for row in read(f"{folder}/villages.csv")}
     links = {(row["from"], row["to"]): row for row in read(f"{folder}/links.csv")}
@@ -112,22 +112,27 @@ def audit(folder, output):
         assert delivered[name] + unmet[name] == int(village["need_kg"]), name
 
     expected = [sum(kgs.values()) for kgs in (delivered + unmet, delivered, unmet)]
+    if stock is not None:
+        assert expected[1] <= stock, totals
+        expected.append(stock - expected[1])
     assert [number(kg) for kg in re.findall(r" kg +(\S+)", totals)] == expected, totals
     return expected[2]
 
 
-def plan(folder):
+def plan(folder, stock=None):
     command = [os.environ["PROGRAM"], folder, "--start", "06:00", "--deadline", "18:00"]
+    if stock is not None:
+        command += ["--stock", str(stock)]
     done = subprocess.run(command, capture_output=True, text=True, timeout=PATIENCE)
     return done.returncode, done.stdout, done.stderr
 
 
-def unmet_in(folder):
+def unmet_in(folder, stock=None):
     began = time.monotonic()
-    code, output, errors = plan(folder)
-    print(f"{folder}: {time.monotonic() - began:.2f} s")
+    code, output, errors = plan(folder, stock)
+    print(f"{folder}, stock {stock}: {time.monotonic() - began:.2f} s")
     assert code == 0, errors
-    return audit(folder, output)
+    return audit(folder, output, stock)
 
 
 def run(folder, villages=900, **shape):
@@ -145,6 +150,26 @@ def check_lopsided_fleet(folder):
         [f"T{n}", f"D{n}", "light", 1 if n % 2 else 10**9] for n in range(6)
     ])
     assert unmet_in(folder) > 0
+
+
+def check_stocks(folder):
+    """Tries stocks from nothing to more than the trucks can deliver."""
+    needed = sum(int(row["need_kg"]) for row in read(f"{folder}/villages.csv"))
+    most = needed - unmet_in(folder)
+    for stock in [0, 500, most * 6 // 10, most * 9 // 10, most, most + 1]:
+        unmet_in(folder, min(stock, 10**9))
+
+
+def check_huge_needs(folder, capacity):
+    """Every round is full, so the stock is evened out along chains of them."""
+    make_district(folder, villages=900, trucks=0, neighbors=4)
+    write(f"{folder}/villages.csv", ["village", "need_kg", "priority", "unload_minutes"], [
+        [f"V{n}", 10**9 - n, 1, 1 + n % 5] for n in range(900)
+    ])
+    write(f"{folder}/trucks.csv", ["truck", "driver", "class", "capacity_kg"], [
+        [f"T{n}", f"D{n}", "light", capacity] for n in range(150)
+    ])
+    check_stocks(folder)
 
 
 def check_last_row(folder):
@@ -171,3 +196,7 @@ if __name__ == "__main__":
     assert run("every-pair-and-no-trucks", villages=300, trucks=0, neighbors=300) > 0
     check_last_row("every-pair-listed")
     check_lopsided_fleet("lopsided-fleet")
+    for folder in ["enough-trucks", "too-few-trucks", "ranked-one-by-one", "3000-villages", "lopsided-fleet"]:
+        check_stocks(folder)
+    check_huge_needs("huge-needs", capacity=4000)
+    check_huge_needs("huge-needs-and-trucks", capacity=1_000_000)
