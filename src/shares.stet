@@ -3,7 +3,7 @@ import ./problem { Kg, Place, Priority, Problem }
 import ./travel { Travel }
 
 // A village's claim to one more kilogram, when it has `kg` so far.
-pub data Claim { place: Size, priority: Priority, kg: Kg, need: Kg }
+pub data Claim { place: Size, priority: Priority, kg: Kg, need: Kg } where kg <= need
 
 pub fn Claim.new(places: [Place], place: Size, kg: Kg) -> Claim {
   Claim { place, priority: places[place].priority, kg, need: places[place].need }
@@ -36,7 +36,18 @@ pub fn weakest(claims: [Claim]) -> Claim? {
 }
 
 // The kilograms that it can be given, before its need is met or the other claim beats it.
-pub fn Claim.kg_to_match(self, other: Claim) -> Kg { @kg_to_close_gap(other, other.need) }
+pub fn Claim.kg_to_match(self, other: Claim) -> Kg {
+  require other.need > 0
+  claim every so_far in @kg..@need {
+    if @place != other.place {
+      (so_far < @kg + result) == Claim { ..self, kg: so_far }.beats(other)
+    }
+  }
+
+  claim @kg + result <= @need
+
+  @kg_to_close_gap(other, other.need)
+}
 
 // The same, if each one is taken from the other village.
 pub fn Claim.kg_to_level(self, other: Claim) -> Kg { @kg_to_close_gap(other, other.need + @need) }
@@ -68,9 +79,13 @@ fn is_in_reach(problem: Problem, travel: Travel, place: Size) -> Bool {
 
 // Returns what each of these villages is dealt, most urgent first. They all need something.
 pub fn deal(places: [Place], villages: [Size], stock: Kg) -> List<Claim> {
+  claim result.sum(village => village.kg) <= stock
+
   var claims = villages.map(place => Claim(places, place, 0)), dealt = List<Claim>(), left = stock
   claims.sort_by_int(village => village.priority)
   for equals in claims.chunks_by(village => village.priority) {
+    invariant dealt.sum(village => village.kg) + left == stock
+
     kg = min(left, equals.sum(village => village.need))
     dealt.append(in_proportion(equals, kg))
     left -= kg
@@ -82,14 +97,25 @@ pub fn deal(places: [Place], villages: [Size], stock: Kg) -> List<Claim> {
 // Rounding each part up deals every kilogram whose claim is below one fraction. That's too many by
 // less than one for each village, so those that would have been dealt last are taken back.
 fn in_proportion(equals: [Claim], kg: Kg) -> List<Claim> {
+  require kg <= equals.sum(village => village.need)
+  claim result.sum(village => village.kg) == kg
+
   needed = equals.sum(village => village.need)
   parts = equals.map(village => Claim { ..village, kg: (kg * village.need).ceil_div(needed) })
   excess = parts.sum(village => village.kg) - kg
+  prove every count in 0..equals.size + 1 {
+    parts[..count].sum(village => village.kg) * needed
+      >= kg * equals[..count].sum(village => village.need)
+  }
+
   if excess == 0 { return parts }
 
   var served = Heap.of(parts, was_dealt_later)
   var emptied = List<Claim>()
-  for _ in 0..excess {
+  for taken in 0..excess {
+    invariant served.items().sum(village => village.kg) + emptied.sum(village => village.kg) + taken
+      == kg + excess
+
     last = (served.pop(was_dealt_later) else panic("somebody has the excess")).less_one()
     if last.kg == 0 { emptied.push(last) } else { served.push(last, was_dealt_later) }
   }
