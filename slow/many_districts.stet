@@ -26,4 +26,20 @@ fn main() {
   for seed in 700..4000 {
     check_promises("extreme district {seed}", extremes.district(u64(seed), extremes.size_for(seed)))
   }
+
+  for seed in 1000..4000 {
+    for kind, district in [
+      districts.road_map(u64(seed), seed % 150),
+      districts.awkward(u64(seed), seed % 40),
+      districts.many_bridges(u64(seed), seed % 60),
+    ] {
+      check_all(
+        "district {seed} of kind {kind}, with a stock",
+        districts.with_stock(district, u64(seed)),
+      )
+    }
+
+    extreme = extremes.district(u64(seed), extremes.size_for(seed))
+    check_promises("extreme district {seed} with a stock", districts.with_stock(extreme, u64(seed)))
+  }
 }
