@@ -2,7 +2,11 @@
 
 ## Open questions
 
-None.
+- How should "as near to the shares as you can" be measured? For now it's the kilograms by which
+  villages fall short of their shares, added up over all priorities. So of two plans that both keep
+  rule 12, the one that's printed may give a more urgent priority less than the other would.
+- Should "stock" be the reason for a village that the trucks couldn't serve even if there were more?
+  For now it is, as rule 14 says, so more goods alone may not help every village that's marked so.
 
 ## Rules that must always hold
 
@@ -71,6 +75,9 @@ None.
 - Names that differ by an invisible mark, or in how an accent was typed, are different names, and
   aren't refused.
 - The planner and the plain version both search for exchanges at most 200 times for each priority.
+  Evening out a stock starts that count afresh on each of its passes.
+- Of two plans that are equally near to the shares, the one that leaves less unmet is kept, most urgent
+  first. Then it's the one whose weakest claim has the smaller fraction, and then the quicker.
 - There's no limit on the day's exchanges. Odd inputs may be slow, and README.md says which.
 - The three files have to be in the folder itself. A symbolic link that leads out of it is refused.
 - A village can't be named `depot`, nor a class `from` or `to`.

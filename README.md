@@ -43,6 +43,32 @@ as a village that needs 0 kg.
 Names are compared exactly, apart from spaces around them. Two that differ by an invisible mark, or in
 how an accent was typed, are different names and aren't refused, though they print alike.
 
+## When the depot is short
+
+`--stock KG` says what the depot holds for the day, from 0 to 1,000,000,000. Without it, the depot
+never runs out. With it, the totals have a line for "Stock left kg".
+
+Picture dealing the stock out a kilogram at a time. Each goes to the short village with the *best
+claim*: the most urgent, then the one with the smallest fraction of its need so far, then the one
+listed first. Villages that are out of reach are dealt nothing. What a village is dealt is its *share*.
+
+**A share may be only a few kilograms,** and a truck is still sent with it. So read the sheets before
+you hand them out, if the stock only just reaches a priority that has many villages.
+
+The first of these applies:
+
+1. If the stock is more than the plan without `--stock` delivers, the rounds are the same.
+2. If a plan with each need cut to its share leaves nothing unmet, every village gets just its share.
+3. Otherwise, what can't be delivered of one share passes to other villages. The kilograms at each
+   priority are no worse, most urgent first, than those of the plan without `--stock`, cut down to the
+   stock from the least urgent up. Subject to that, it keeps near to the shares, though not always as
+   near as is possible.
+
+No stock stays at the depot while a truck could bring it to a short village. Once none is left, trucks
+may have room and time to spare. But take a kilogram back from any village. If another then has a
+better claim to it, no truck could bring that one more, and no round that unloads at the first has time
+to call there, even if it's full.
+
 ## Why a need is unmet
 
 The first of these that applies is given.
@@ -52,6 +78,7 @@ The first of these that applies is given.
 | no trucks | The fleet is empty. |
 | no road | No truck has open links there and back. |
 | too far | Even a trip of its own takes longer than the day. |
+| stock | No stock is left, and the village gets at least its share, even a share of 0. |
 | closed links | A truck has as much time left as the quickest class would need, but no open road. |
 | load | A round stops there or has time to, but it's full, and no truck has time for another. |
 | daylight | No truck that can get there has time for a detour or another round. |
@@ -87,6 +114,11 @@ Trucks choose their trips by capacity, and then by how long their class takes to
 which adds a fifth way. The order of trucks.csv only decides the order of the sheets, and which of
 several trucks of one class and capacity gets which rounds.
 
+If the shares can't all be delivered, it starts both from the plan for the shares and from the one
+without `--stock` (src/rationing.stet). It shares the stock out among their calls (src/loads.stet),
+adds calls for better claims, and repeats that until none can be added. Of those that serve the more
+urgent well enough, it keeps the one that falls short of the shares by the fewest kilograms.
+
 ## Speed
 
 On four cores with AVX-512, a day from 06:00 to 18:00 takes about this much. With only AVX2, it takes
@@ -102,6 +134,11 @@ up to twice as long.
 
 Too few trucks, in two classes that carry the same, need the fifth way and more takeovers. With a
 quarter of the links closed to one class, 300 villages take 7 ms, 900 take 30 ms and 3,000 take 300 ms.
+
+With `--stock`, the day is planned up to twice and then evened out. 900 villages on a road map
+typically take 20 ms, and 3,000 up to 200 ms. The slowest of 1,200 districts of 900 took 0.8 seconds:
+every village needed about 1,000,000,000 kg, and 400 trucks made thousands of full rounds. The inputs
+that are listed as slow below are slow with a stock too.
 
 - Each class's quickest times are one table of 16-bit minutes, which is most of the memory. It's
   filled by taking places out and putting them back (src/sparse_times.stet, src/dense_times.stet).
@@ -137,7 +174,7 @@ A proof covers the calls that return. None shows that the program can't stop wit
 its search ends.
 
 **Checked on every run, by checks that are proved.** If one fails, the program stops with no sheets.
-They go by the hours, needs, trucks and links as they were read, and reading those is only tested.
+They go by the hours, stock, needs, trucks and links as they were read, and reading those is only tested.
 
 Any schedule that passes src/schedule.stet keeps these rules, and none that keeps them is refused:
 
@@ -147,11 +184,12 @@ Any schedule that passes src/schedule.stet keeps these rules, and none that keep
 - A truck's rounds don't overlap, run unbroken from the depot to the depot, leave time to load and
   unload, and end by the deadline. No leg arrives before it departs.
 - For each village, delivered and unmet kilograms add up to its need, and neither is negative.
+- The trucks load no more than the stock in all, and what they load and what's left add up to it.
 
 The times from and to the depot are confirmed against the links (src/reach.stet). So "no road" is
 given only if no truck has any way there and back, and "too far" only if every such way is too long
 for the day. "Closed links" is given only if some truck has no way. What a reason says of the time
-and room on the sheets is only tested.
+and room on the sheets, or of the stock, is only tested.
 
 **Proved:**
 
@@ -162,8 +200,9 @@ and room on the sheets is only tested.
 | No drive looks longer by the hubs than it is, once the offsets are allowed for (src/hubs.stet). | It takes the times to be the same from either end, and never quicker by way of another place. That's only tested. |
 | The sieve misses no move or swap with another truck that fits and saves time, in the tiles that it's asked about (src/sieve.stet). | It takes the same of the times, and that each slot holds its lane. Setting a slot is proved to make it so. It goes by each lane's record of its load, its truck's room and time, and the minutes that moving it would free. That the board keeps those, sets the slots and asks about the right tiles, and the choice among what the sieve keeps, are only tested. |
 | The search for one more call overlooks no waiting village that fits, and takes none that doesn't (src/calls.stet). | It goes by the planner's times and its record of who is waiting, and takes no detour to be a shortcut. Where in the round the call goes is only tested. |
-| A plan is finished only when no truck could bring a waiting village more, even by striking less urgent drops (src/shortfalls.stet). | It goes by those too. That the planner's sheets are the ones that are printed, that its ranks follow the priorities, and that it has come to every priority by then, are only tested. |
+| A plan is finished only when no truck could bring a waiting village more, even by striking less urgent drops (src/shortfalls.stet). | It goes by those too. With a stock, a village only waits for what it has a claim to. That the planner's sheets are the ones that are printed, that its ranks follow the priorities, and that it has come to every priority by then, are only tested. |
 | A plan is finished only when no truck could bring a waiting village more, if another took over one of its rounds (src/takeovers.stet). | It stops where the one above does. Which takeover is made, and that making it loses no drop, are only tested. |
+| Dealing gives out no more than the stock (src/shares.stet). | That it gives out all that's needed, and who gets which kilogram, are only tested. |
 
 **No time wraps in a vector loop.** Times have a type with a range, and are added with ordinary
 arithmetic, which the compiler proves to fit or else checks as it runs. Only the scan of digits in
@@ -185,10 +224,14 @@ links.csv uses wrapping operators.
 - That the order of trucks.csv changes nothing that a village gets. test/any_order.stet shuffles the
   trucks of about 3,300 districts. On 40 maps with weak bridges, it also checks that no more goes unmet,
   most urgent first, than if the trucks chose by their rows in the better order.
+- That a stock is shared as rules 12 to 14 of NOTES.md say. test/shares_fairly.stet audits the sheets of
+  3,200 districts with a stock for those and the rules above, shuffles their trucks, and compares their
+  rounds with the plain version's. On small cases, the shares and the loads are also compared with
+  dealing a kilogram at a time.
 - Reading the files and printing the sheets. Generated districts are written out and read back, the
   vector scan is compared with the general reader, and the report with test/plain_report.stet.
   test/full_size.py follows the printed sheets for 900 and 3,000 villages, line by line, against the
-  input files.
+  input files, with and without a stock.
 
 `stet build slow/many_districts.stet -o tmp/many && tmp/many` tries more and larger districts, and
 needs about four minutes.
