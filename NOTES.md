@@ -2,11 +2,9 @@
 
 ## Open questions
 
-- How should "as near to the shares as you can" be measured? For now it's the kilograms by which
-  villages fall short of their shares, added up over all priorities. So of two plans that both keep
-  rule 12, the one that's printed may give a more urgent priority less than the other would.
-- Should "stock" be the reason for a village that the trucks couldn't serve even if there were more?
-  For now it is, as rule 14 says, so more goods alone may not help every village that's marked so.
+- Should `--urgent-first` turn a round even where that breaks an older rule? Where a link is slower or
+  closed one way, a turned round may bring its truck home late, or leave it time to bring a short
+  village more, which the option may not add. For now such a round stays as it is, as rule 16 says.
 
 ## Rules that must always hold
 
@@ -49,7 +47,14 @@
     kilogram back from any village. They hold of each village that then has a better claim to it, and
     no round that unloads at the first has time to call at such a village, even if it's full.
 14. The reason "stock" is given just when no stock is left and a short village that's within reach
-    gets at least its share, even a share of 0.
+    gets at least its share, even a share of 0, and even if the trucks couldn't have brought it more.
+15. With `--urgent-first`, every village gets the same kilograms, from the same rounds of the same
+    trucks, as without it. Each truck's rounds keep their order.
+16. A round's *urgent stops* are those with the most urgent priority on it. `--urgent-first` turns a
+    round, to make the same drops in reverse order, if it would then arrive at those stops sooner on
+    average after leaving the depot. A tie stays, and so does a round whose stops all have one
+    priority. So no round takes longer on average to reach them. The one exception is a turn that would
+    break rule 3, 6, 8, 10 or 13 on the printed sheets, which isn't made.
 
 ## Other rules that a user would notice
 
@@ -64,7 +69,13 @@
   get everything while its neighbor gets nothing.
 - Priority decides who is served, and the order of one truck's rounds. It doesn't promise that an
   urgent village is reached before every less urgent one.
-- A truck unloads at a stop the first time that it passes it. Driving through a place takes no time.
+- A truck unloads at a stop the first time that it passes it, except on a round that's turned. There it
+  arrives at a stop when it comes to unload. Driving through a place takes no time.
+- If the turns can't all be made, the trucks are taken by capacity, largest first, and then by the name
+  of their class. Each makes all of its turns if it can. Otherwise it tries them one at a time: first
+  those that add no time, and then the others, each in the order of its sheet. That's repeated until no
+  more can be made.
+- The reasons go by the sheets as they're printed, so a turn may change one.
 - The first loading begins at `--start`. The day can't run past 24:00, and a truck that's back exactly
   at the deadline is on time.
 - The same files always give the same sheets. Ties are settled by the order of villages.csv, and
@@ -76,6 +87,9 @@
   aren't refused.
 - The planner and the plain version both search for exchanges at most 200 times for each priority.
   Evening out a stock starts that count afresh on each of its passes.
+- Nearness to the shares is the kilograms by which villages fall short of them, added up over all
+  priorities. So of two plans that both keep rule 12, the one that's printed may give a more urgent
+  priority less than the other would.
 - Of two plans that are equally near to the shares, the one that leaves less unmet is kept, most urgent
   first. Then it's the one whose weakest claim has the smaller fraction, and then the quicker.
 - There's no limit on the day's exchanges. Odd inputs may be slow, and README.md says which.
