@@ -62,7 +62,7 @@ The first of these applies:
 3. Otherwise, what can't be delivered of one share passes to other villages. The kilograms at each
    priority are no worse, most urgent first, than those of the plan without `--stock`, cut down to the
    stock from the least urgent up. Subject to that, it keeps near to the shares, though not always as
-   near as is possible.
+   near as is possible. Nearness is the kilograms short of the shares, added up over all priorities.
 
 No stock stays at the depot while a truck could bring it to a short village. Once none is left, trucks
 may have room and time to spare. But take a kilogram back from any village. If another then has a
@@ -82,6 +82,9 @@ The first of these that applies is given.
 | closed links | A truck has as much time left as the quickest class would need, but no open road. |
 | load | A round stops there or has time to, but it's full, and no truck has time for another. |
 | daylight | No truck that can get there has time for a detour or another round. |
+
+**More goods alone may not help a village that's marked "stock".** That reason is given even where the
+trucks couldn't have brought it more.
 
 Time is judged by the sheets as they're printed. A round has time to call at a village if the call
 fits the truck's time left between two of its stops in their printed order, counting the depot at
