@@ -10,7 +10,7 @@ import ./travel { Travel }
 import ./trips { Stop, exact_minutes, load_of, minutes_of }
 
 // A truck's printed rounds, and the time that they leave it.
-data Duty { sheet: Sheet, time_left: Int }
+pub data Duty { sheet: Sheet, time_left: Int }
 
 // Once `taker` has a truck's `round`, the truck can make `call`, on round `on` of those it keeps.
 data Takeover { round: Size, taker: Size, on: Size, call: Call }

@@ -1,0 +1,73 @@
+import ./input
+import ./problem { Day }
+
+// The day starts at 0, and loading takes no time. Each truck's class has a column of links.
+fn district(villages: Str, trucks: Str, links: Str, deadline: Int) -> Problem {
+  input.parse(
+    "village,need_kg,priority,unload_minutes\n{villages}",
+    "truck,driver,class,capacity_kg\n{trucks}",
+    links,
+    Day { start: 0, deadline, loading: 0 },
+  )
+}
+
+// Takes each round as its truck's number and the initials of its stops, which get 10 kg each.
+// Returns the initials as they are afterward.
+fn after_turning(problem: Problem, given: [(Int, Str)]) -> List<Text> {
+  rounds = given.map(((truck, initials)) => Round {
+    truck,
+    stops: initials.chars.map(initial => {
+      place = problem.places.find_where(place => place.name.starts_with("{initial}"))
+      Stop { place: place else panic("there's such a village"), kg: 10 }
+    }),
+  })
+
+  turn(problem, Travel(problem), rounds).map(round => {
+    round.stops.map(stop => problem.places[stop.place].name[..1]).join("")
+  })
+}
+
+const one_truck = "T1,Ann,light,20"
+const asha_and_bori = "Asha,10,2,10\nBori,10,1,10\n"
+
+// Bori is reached after 30 minutes by way of Asha, and the round takes 50.
+const loop_links = "from,to,light\ndepot,Asha,10\nAsha,Bori,10\nBori,depot,10\n"
+
+// Bori waits 40 minutes either way, unless the road from Cole is a minute shorter.
+test "a round is turned if that's a minute sooner, and not if it's a tie" {
+  (minutes, expected) = each((9, "CBA"), (10, "ABC"))
+  links = "from,to,light\ndepot,Asha,20\nAsha,Bori,10\nBori,Cole,{minutes}\nCole,depot,20\n"
+  problem = district(asha_and_bori + "Cole,10,2,10\n", "T1,Ann,light,30", links, 600)
+  expect after_turning(problem, [(0, "ABC")]) == [expected]
+}
+
+test "a round isn't turned if its truck would be a minute late" {
+  (deadline, expected) = each((55, "BA"), (54, "AB"))
+  problem = district(asha_and_bori, one_truck, loop_links + "Asha,depot,15\n", deadline)
+  expect after_turning(problem, [(0, "AB")]) == [expected]
+}
+
+test "a round isn't turned if one-way roads would make it longer than the day" {
+  links = "from,to,light\ndepot,Asha,400\nAsha,Bori,400\nBori,depot,400\n"
+    + "Asha,depot,closed\nBori,Asha,65535\ndepot,Bori,1\n"
+  expect after_turning(district(asha_and_bori, one_truck, links, 1440), [(0, "AB")]) == ["AB"]
+}
+
+// Each of three loops takes 50 minutes. Turned, Asha's and Esk's take 55, and Cole's 45.
+fn three_loops(deadline: Int) -> Problem {
+  district(
+    asha_and_bori + "Cole,10,4,10\nDara,10,2,10\nEsk,10,4,10\nFarr,10,3,10\n",
+    one_truck,
+    loop_links
+      + "Asha,depot,15\n"
+      + "depot,Cole,10\nCole,Dara,10\nDara,depot,10\nCole,depot,5\n"
+      + "depot,Esk,10\nEsk,Farr,10\nFarr,depot,10\nEsk,depot,15\n",
+    deadline,
+  )
+}
+
+test "time that one turn saves goes to the most urgent of the others" {
+  rounds: List<(Int, Str)> = [(0, "EF"), (0, "AB"), (0, "CD")]
+  expect after_turning(three_loops(154), rounds) == ["EF", "BA", "DC"]
+  expect after_turning(three_loops(155), rounds) == ["FE", "BA", "DC"]
+}
