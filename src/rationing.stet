@@ -90,7 +90,7 @@ fn settle(
 }
 
 // How much each place has to get, before it has no better claim than any kilogram that's delivered.
-fn entitlements(problem: Problem, got: [Kg], stock: Kg) -> List<Kg> {
+pub fn entitlements(problem: Problem, got: [Kg], stock: Kg) -> List<Kg> {
   if got.sum() < stock { return problem.places.map(place => place.need) }
   last = weakest_of_all(problem, got) else return got
   List.filled_by(got.size, place => Claim(problem.places, place, 0).kg_to_match(last))
@@ -99,6 +99,25 @@ fn entitlements(problem: Problem, got: [Kg], stock: Kg) -> List<Kg> {
 fn weakest_of_all(problem: Problem, got: [Kg]) -> Claim? {
   served = List<Size>.filled_by(got.size, place => place).filter(place => got[place] > 0)
   shares.weakest(served.map(place => Claim(problem.places, place, got[place] - 1)))
+}
+
+// The weakest claim on a round and the best that it has time to call at, if that one is the better.
+pub fn rival_claims(
+  problem: Problem,
+  travel: Travel,
+  entitled: Demand,
+  got: [Kg],
+  class: Size,
+  stops: [Stop],
+  time_left: Int,
+) -> (Claim, Claim)? {
+  called_at = stops.map(stop => stop.place)
+  giver = shares.weakest(called_at.map(place => Claim(problem.places, place, got[place] - 1)))
+    else panic("a round has a stop")
+  near = calls.places_within(travel, class, stops, time_left, entitled.unloading)
+  wanted = called_at.filter(place => entitled.is_wanted(place)) + near.map(place => Size(place))
+  taker = try shares.best(wanted.map(place => Claim(problem.places, place, got[place])))
+  if taker.beats(giver) { (giver, taker) } else { none }
 }
 
 // Passes part of a round's load from the weakest claim on it to the best that it has time to call
@@ -112,15 +131,17 @@ fn pass_on(
   edit plan: Plan,
 ) -> Bool {
   Round { truck, stops } = plan.by_number[number]
-  (class, called_at) = (problem.trucks[truck].class, stops.map(stop => stop.place))
-  giver = shares.weakest(called_at.map(place => Claim(problem.places, place, got[place] - 1)))
-    else panic("a round has a stop")
-  near = calls.places_within(travel, class, stops, plan.time_left[truck], plan.demand.unloading)
-  wanted = called_at.filter(place => plan.demand.is_wanted(place)) + near.map(place => Size(place))
-  taker =
-    shares.best(wanted.map(place => Claim(problem.places, place, got[place]))) else return false
-  if not taker.beats(giver) { return false }
-
+  class = problem.trucks[truck].class
+  (giver, taker) = rival_claims(
+    problem,
+    travel,
+    plan.demand,
+    got,
+    class,
+    stops,
+    plan.time_left[truck],
+  ) else return false
+  is_new_call = stops.all(stop => stop.place != taker.place)
   on_board = stops.sum(stop => if stop.place == giver.place { stop.kg } else { 0 })
   kg = min(taker.kg_to_level(giver), min(on_board, plan.demand.waiting[taker.place]))
   spot = Spot { round: number, position: calls.best_position(travel, class, stops, taker.place) }
@@ -128,5 +149,5 @@ fn pass_on(
   plan.take_back(problem, travel, number, Stop { place: giver.place, kg })
   got[giver.place] -= kg
   got[taker.place] += kg
-  not called_at.has(taker.place)
+  is_new_call
 }

@@ -128,7 +128,7 @@ pub spec fn could_bring_more(
 
 // The truck's sheet with one more call, at the most urgent village that it can serve, and with no
 // drop that's less urgent than that. Later calls fill whatever room and time this leaves.
-fn with_one_more_call(
+pub fn with_one_more_call(
   problem: Problem,
   travel: Travel,
   demand: Demand,

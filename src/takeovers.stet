@@ -118,6 +118,20 @@ fn duty_of(problem: Problem, travel: Travel, plan: Plan, truck: Size) -> Duty {
   Duty { sheet, time_left: problem.day.length() - minutes }
 }
 
+// Whether this truck could bring a village more, if another took over one of its rounds.
+pub fn could_be_freed(
+  problem: Problem,
+  travel: Travel,
+  demand: Demand,
+  order: [Size],
+  duties: [Duty],
+  giver: Size,
+) -> Bool {
+  proved require fleet.has_every_truck(problem, order)
+
+  best_takeover(problem, travel, demand, order, duties, giver, demand.rank_count()) is not none
+}
+
 // The takeover that frees this truck for its most urgent call, and then that of its earliest round.
 // It looks no further once it has a call whose rank is urgent `enough`.
 fn best_takeover(

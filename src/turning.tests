@@ -71,3 +71,67 @@ test "time that one turn saves goes to the most urgent of the others" {
   expect after_turning(three_loops(154), rounds) == ["EF", "BA", "DC"]
   expect after_turning(three_loops(155), rounds) == ["FE", "BA", "DC"]
 }
+
+// Turned, the round takes 45 minutes in place of 50. A round for Cole alone takes 20.
+const quicker_links = loop_links + "Asha,depot,5\ndepot,Cole,5\n"
+
+test "a round isn't turned if its truck would then have time for a short village" {
+  (deadline, expected) = each((64, "BA"), (65, "AB"))
+  problem = district(asha_and_bori + "Cole,10,3,10\n", one_truck, quicker_links, deadline)
+  expect after_turning(problem, [(0, "AB")]) == [expected]
+}
+
+test "a village that has no claim to the stock doesn't stop a turn" {
+  (stock, expected) = each((20, "BA"), (21, "AB"))
+  problem = district(asha_and_bori + "Cole,10,3,10\n", one_truck, quicker_links, 65)
+  expect after_turning(Problem { ..problem, stock }, [(0, "AB")]) == [expected]
+}
+
+// Once the first round is turned, only Dara's 15 minutes are in the way of a round for Cole.
+test "a round isn't turned if striking a less urgent drop would then serve a short village" {
+  (priority, expected) = each((3, "BA"), (4, "AB"))
+  villages = asha_and_bori + "Cole,10,3,10\nDara,10,{priority},5\n"
+  problem = district(villages, one_truck, quicker_links + "depot,Dara,5\n", 65)
+  expect after_turning(problem, [(0, "AB"), (0, "D")]) == [expected, "D"]
+}
+
+// Alone, one would leave time for Cole, and the other would make the truck late.
+test "turns that each break a rule are made if together they keep them all" {
+  links = loop_links
+    + "Asha,depot,5\ndepot,Cole,0\n"
+    + "depot,Dara,10\nDara,Esk,10\nEsk,depot,10\nDara,depot,20\n"
+  villages = asha_and_bori + "Cole,10,3,10\nDara,10,2,10\nEsk,10,1,10\n"
+  problem = district(villages, one_truck, links, 109)
+  expect after_turning(problem, [(0, "AB"), (0, "DE")]) == ["BA", "ED"]
+}
+
+// Only the 4x4 can reach Cole, which takes it 60 minutes.
+fn two_classes(links: Str, deadline: Int) -> Problem {
+  district(
+    asha_and_bori + "Cole,10,3,10\nDara,10,3,10\n",
+    "X,Ann,4x4,20\nR,Bo,road,20",
+    "from,to,4x4,road\ndepot,Cole,25,closed\ndepot,Asha,10,10\nAsha,Bori,10,10\nBori,depot,10,10\n"
+      + links,
+    deadline,
+  )
+}
+
+test "a round isn't turned if another truck could then take it over" {
+  (minutes, expected) = each((6, "BA"), (5, "AB"))
+  problem = two_classes("depot,Dara,closed,15\nAsha,depot,10,{minutes}\n", 85)
+  expect after_turning(problem, [(0, "AB"), (1, "D")]) == [expected, "D"]
+}
+
+test "a round isn't turned if its truck could then take over another's" {
+  (deadline, expected) = each((84, "BA"), (85, "AB"))
+  problem = two_classes("depot,Dara,15,15\nAsha,depot,closed,5\n", deadline)
+  expect after_turning(problem, [(0, "D"), (1, "AB")]) == ["D", expected]
+}
+
+// Cole has a better claim than Asha, and lies on the road from Bori to Asha only.
+test "a full round isn't turned if it would then pass over a better claim" {
+  (stock, expected) = each((21, "BA"), (20, "AB"))
+  links = loop_links + "Bori,Cole,5\nCole,Bori,closed\nCole,Asha,5\nAsha,Cole,closed\n"
+  problem = district(asha_and_bori + "Cole,10,2,10\n", one_truck, links, 60)
+  expect after_turning(Problem { ..problem, stock }, [(0, "AB")]) == [expected]
+}
