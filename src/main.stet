@@ -1,4 +1,4 @@
-// convoy FOLDER --start HH:MM --deadline HH:MM [--loading MINUTES] [--stock KG]
+// convoy FOLDER --start HH:MM --deadline HH:MM [--loading MINUTES] [--stock KG] [--urgent-first]
 import cli
 import cores
 import io
@@ -15,6 +15,7 @@ import ./report
 import ./schedule
 import ./timetable
 import ./travel { Travel }
+import ./turning
 
 // Plans a day's relief rounds, and prints a sheet for each driver and a list of unmet needs.
 data Options {
@@ -23,6 +24,7 @@ data Options {
   deadline: ClockTime,    // when every truck has to be back at the depot
   loading: Minutes = 30,  // how long loading takes, before each round
   stock: Kg?,             // what the depot holds for the day, if it may run out
+  urgent_first: Bool,     // turn a round around if that reaches its most urgent stops sooner
 } where start.minutes < deadline.minutes, "--deadline must be later than --start"
 
 Options is cli.Cli {
@@ -30,7 +32,8 @@ Options is cli.Cli {
   start as "--start HH:MM",
   deadline as "--deadline HH:MM",
   loading as "--loading MINUTES",
-  stock as "--stock KG"
+  stock as "--stock KG",
+  urgent_first as "--urgent-first"
 }
 
 fn read_problem(options: Options) -> Problem {
@@ -44,9 +47,10 @@ fn read_problem(options: Options) -> Problem {
   problem
 }
 
-fn plan_the_day(problem: Problem) -> List<List<u8>> {
+fn plan_the_day(problem: Problem, urgent_first: Bool) -> List<List<u8>> {
   travel = Travel(problem)
-  plan = rationing.plan(problem, travel)
+  var plan = rationing.plan(problem, travel)
+  if urgent_first { plan = turning.urgent_first(problem, travel, plan) }
   sheets = timetable.sheets(problem, travel, plan.rounds())
   approved = schedule.approve(problem, sheets) catch breach {
     panic("the planner has a bug, and its rounds were refused: {breach}")
@@ -89,5 +93,5 @@ fn main() -> u8 {
     }
   }
 
-  print(plan_the_day(problem))
+  print(plan_the_day(problem, options.urgent_first))
 }
