@@ -1,5 +1,8 @@
 import ./input
 import ./problem { Day }
+import /test/audit
+import /test/districts
+import /test/plain_turns
 
 // The day starts at 0, and loading takes no time. Each truck's class has a column of links.
 fn district(villages: Str, trucks: Str, links: Str, deadline: Int) -> Problem {
@@ -134,4 +137,13 @@ test "a full round isn't turned if it would then pass over a better claim" {
   links = loop_links + "Bori,Cole,5\nCole,Bori,closed\nCole,Asha,5\nAsha,Cole,closed\n"
   problem = district(asha_and_bori + "Cole,10,2,10\n", one_truck, links, 60)
   expect after_turning(Problem { ..problem, stock }, [(0, "AB")]) == [expected]
+}
+
+test "the turns are the plain version's, and keep their promises" (seed: u64, size: u8) {
+  hilly = districts.with_hills(districts.road_map(seed, size % 16), seed)
+  for problem in [districts.awkward(seed, size % 16), districts.with_stock(hilly, seed)] {
+    rounds = audit.plan_of(problem, Travel(problem), urgent_first: true).rounds()
+    expect rounds == plain_turns.rounds(problem, :obvious)
+    expect audit.broken_turn_rule(problem) == none
+  }
 }

@@ -2,6 +2,7 @@
 // goes by the sheets and the plain version's travel times, and trusts none of the real one's sums.
 import random
 import /src/links { no_road, over_a_day }
+import /src/plan { Plan, Round }
 import /src/planner
 import /src/problem { Class, Problem, Truck }
 import /src/rationing
@@ -10,6 +11,7 @@ import /src/schedule { Journey }
 import /src/timetable
 import /src/travel { Travel }
 import /src/trips { Stop }
+import /src/turning
 import ./districts
 import ./plain
 
@@ -17,10 +19,7 @@ import ./plain
 type Sheet { truck: Truck, rounds: List<List<Stop>>, time_left: Int }
 
 fn Sheet.new(problem: Problem, truck: Truck, journeys: [Journey]) -> Sheet {
-  rounds = journeys.map(journey => {
-    journey.legs.filter(leg => leg.kg > 0).map(leg => Stop { place: leg.to, kg: leg.kg })
-  })
-
+  rounds = journeys.map(journey => drops(journey))
   back_at = journeys.last()?.legs.last()?.arrives else problem.day.start
   Sheet { truck, rounds, time_left: problem.day.deadline - back_at }
 }
@@ -38,9 +37,14 @@ pub type Audit {
   shares: List<Int>,  // empty if the depot never runs out
 }
 
-pub fn Audit.new(problem: Problem) -> Audit {
-  travel = Travel(problem)
+pub fn plan_of(problem: Problem, travel: Travel, urgent_first: Bool) -> Plan {
   plan = rationing.plan(problem, travel)
+  if urgent_first { turning.urgent_first(problem, travel, plan) } else { plan }
+}
+
+pub fn Audit.new(problem: Problem, urgent_first: Bool = false) -> Audit {
+  travel = Travel(problem)
+  plan = plan_of(problem, travel, urgent_first)
   approved = schedule.approve(problem, timetable.sheets(problem, travel, plan.rounds()))
   clock = plain.Planner(problem, :brisk)
   Audit {
@@ -165,6 +169,58 @@ fn Audit.can_take(self, sheet: Sheet, round: [Stop]) -> Bool {
     and @clock.minutes(sheet.truck.class, round) <= sheet.time_left
 }
 
+// Puts the same drops in another order, and says whether rules 3, 6, 8, 10 and 13 then hold.
+pub fn Audit.passes_with(edit self, rounds: [Round]) -> Bool {
+  @sheets = List.filled_by(@sheets.size, number => {
+    own = rounds.filter(round => round.truck == number).map(round => copy round.stops)
+    @sheet_of(@problem.trucks[number], own)
+  })
+
+  @sheets.all(sheet => sheet.time_left >= 0)
+    and @missed_village() is none
+    and @passed_over_village() is none
+    and @stranded_village() is none
+    and @slighted_village() is none
+}
+
+// What `--urgent-first` promised and didn't keep, going by the times on the sheets.
+pub fn broken_turn_rule(problem: Problem) -> Text? {
+  travel = Travel(problem)
+  [usual, urgent_first] = [false, true].map(is_on => {
+    timetable.sheets(problem, travel, plan_of(problem, travel, is_on).rounds())
+  }) else panic("there are two")
+
+  for truck, sheet in usual {
+    if urgent_first[truck].size != sheet.size { return "a truck makes other rounds" }
+    for nth, before in sheet {
+      after = urgent_first[truck][nth]
+      if drops(after) == drops(before) {
+        if urgent_wait(problem, after) != urgent_wait(problem, before) {
+          return "a round that isn't turned is driven another way"
+        }
+      } else if drops(after) != drops(before).reversed() {
+        return "a round makes other drops"
+      } else if urgent_wait(problem, after) >= urgent_wait(problem, before) {
+        return "a round is turned, and is no sooner"
+      }
+    }
+  }
+
+  none
+}
+
+fn drops(journey: Journey) -> List<Stop> {
+  journey.legs.filter(leg => leg.kg > 0).map(leg => Stop { place: leg.to, kg: leg.kg })
+}
+
+fn urgent_wait(problem: Problem, journey: Journey) -> Int {
+  stops = journey.legs.filter(leg => leg.kg > 0)
+  top = stops.map(leg => problem.places[leg.to].priority).min()
+  stops
+    .filter(leg => problem.places[leg.to].priority == top)
+    .sum(leg => leg.arrives - journey.legs[0].departs)
+}
+
 // The kilograms that the most urgent villages would gain in all, if nobody else were waiting.
 pub fn loss_to_most_urgent(problem: Problem) -> Int {
   top = problem.places.filter(place => place.need > 0).map(place => place.priority).min()
@@ -192,7 +248,7 @@ pub fn loses_to_outposts(problem: Problem, open_to: Size) -> Bool {
 
 // Whether shuffling the rows of trucks.csv changes anything but which of several like trucks gets
 // which sheet. The classes are numbered afresh, as they are when that file is read.
-pub fn depends_on_order(problem: Problem, seed: u64) -> Bool {
+pub fn depends_on_order(problem: Problem, seed: u64, urgent_first: Bool = false) -> Bool {
   var rng = random.new(seed), trucks = copy problem.trucks, numbers = Map<Size, Size>()
   rng.shuffle(edit trucks)
   for edit truck in trucks {
@@ -200,7 +256,7 @@ pub fn depends_on_order(problem: Problem, seed: u64) -> Bool {
   }
 
   classes: List<Class> = numbers.keys().map(class => copy problem.classes[class])
-  outcome(problem) != outcome(Problem { ..problem, classes, trucks })
+  outcome(problem, urgent_first) != outcome(Problem { ..problem, classes, trucks }, urgent_first)
 }
 
 // The sheets of each class and capacity, the unmet kilograms and their reasons.
@@ -210,9 +266,9 @@ data Outcome {
   reasons: List<Reason?>,
 }
 
-fn outcome(problem: Problem) -> Outcome {
+fn outcome(problem: Problem, urgent_first: Bool) -> Outcome {
   travel = Travel(problem)
-  plan = rationing.plan(problem, travel)
+  plan = plan_of(problem, travel, urgent_first)
   approved = schedule.approve(problem, timetable.sheets(problem, travel, plan.rounds()))
   var sheets = Map<(Text, Int), List<List<Journey>>>()
   for number, truck in problem.trucks {

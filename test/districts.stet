@@ -229,6 +229,26 @@ pub fn well_served(take problem: Problem) -> Problem {
   problem
 }
 
+// Makes about half of the links a little slower one way, and closes a few one way.
+pub fn with_hills(take problem: Problem, seed: u64) -> Problem {
+  var rng = random.new(seed +% 1)
+  steepest = one_of(edit rng, [1, 5, 20])
+  for edit class in problem.classes {
+    var links = grids.of(class.links)
+    for edit row in links {
+      for edit link in row {
+        minutes = link else continue
+        if rng.below(4) == 0 { link = minutes + u16(rng.between(1, steepest)) }
+        if rng.below(60) == 0 { link = none }
+      }
+    }
+
+    class.links = grids.to_links(links)
+  }
+
+  problem
+}
+
 // Gives the depot a stock of a few kilograms, of part of what the trucks would load, or of just
 // about all of that.
 pub fn with_stock(take problem: Problem, seed: u64) -> Problem {

@@ -4,6 +4,7 @@ import /src/rationing
 import /src/travel { Travel }
 import ./audit { Audit }
 import ./plain { Pace }
+import ./plain_turns
 
 pub fn check_rounds(name: Str, problem: Problem, pace: Pace) {
   if rationing.plan(problem, Travel(problem)).rounds() != plain.rounds(problem, pace) {
@@ -48,4 +49,20 @@ pub fn check_promises(name: Str, problem: Problem) {
 pub fn check_all(name: Str, problem: Problem) {
   check_promises(name, problem)
   check_rounds(name, problem, :brisk)
+}
+
+// With `--urgent-first`, the older rules still hold, and the rounds are the plain version's.
+pub fn check_turns(name: Str, problem: Problem, seed: u64) {
+  if audit.broken_turn_rule(problem) is some(fault) { panic("in {name}, {fault}") }
+  var sheets = Audit(problem, urgent_first: true)
+  if sheets.misreported_village() is some(village) {
+    panic("in {name}, the reason for {village} is wrong after the turns")
+  }
+
+  rounds = audit.plan_of(problem, Travel(problem), urgent_first: true).rounds()
+  if not sheets.passes_with(rounds) { panic("in {name}, the turns break an older rule") }
+  if rounds != plain_turns.rounds(problem, :brisk) { panic("the turns differ for {name}") }
+  if audit.depends_on_order(problem, seed, urgent_first: true) {
+    panic("in {name}, the order of the trucks changes the turns")
+  }
 }
