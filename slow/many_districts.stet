@@ -2,7 +2,7 @@
 // `stet run` is several times slower.
 import /test/districts
 import /test/extremes
-import /test/verdicts { check_all, check_promises, check_rounds }
+import /test/verdicts { check_all, check_promises, check_rounds, check_turns }
 
 fn main() {
   check_rounds("a road map of 900, by the obvious way", districts.road_map(1, 900), :obvious)
@@ -41,5 +41,12 @@ fn main() {
 
     extreme = extremes.district(u64(seed), extremes.size_for(seed))
     check_promises("extreme district {seed} with a stock", districts.with_stock(extreme, u64(seed)))
+  }
+
+  for seed in 2000..20_000 {
+    problem = districts.close_calls(u64(seed))
+    stocked = districts.with_stock(problem, u64(seed))
+    check_turns("close calls {seed}", problem, u64(seed))
+    check_turns("close calls {seed} with a stock", stocked, u64(seed))
   }
 }

@@ -108,6 +108,17 @@ test "turns that each break a rule are made if together they keep them all" {
   expect after_turning(problem, [(0, "AB"), (0, "DE")]) == ["BA", "ED"]
 }
 
+// The first turn would leave time for Cole, until the second has used some. The third never fits.
+test "a turn that was refused is tried again once another is made" {
+  links = loop_links
+    + "Asha,depot,5\ndepot,Cole,0\n"
+    + "depot,Dara,10\nDara,Esk,10\nEsk,depot,10\nDara,depot,15\n"
+    + "depot,Farr,10\nFarr,Gul,10\nGul,depot,10\nFarr,depot,30\nGul,Farr,20\n"
+  villages = asha_and_bori + "Cole,10,3,10\nDara,10,2,10\nEsk,10,1,10\nFarr,10,2,10\nGul,10,1,10\n"
+  rounds: List<(Int, Str)> = [(0, "AB"), (0, "DE"), (0, "FG")]
+  expect after_turning(district(villages, one_truck, links, 159), rounds) == ["BA", "ED", "FG"]
+}
+
 // Only the 4x4 can reach Cole, which takes it 60 minutes.
 fn two_classes(links: Str, deadline: Int) -> Problem {
   district(
@@ -129,6 +140,17 @@ test "a round isn't turned if its truck could then take over another's" {
   (deadline, expected) = each((84, "BA"), (85, "AB"))
   problem = two_classes("depot,Dara,15,15\nAsha,depot,closed,5\n", deadline)
   expect after_turning(problem, [(0, "D"), (1, "AB")]) == ["D", expected]
+}
+
+// Each truck has 50 minutes left. Turned, a round takes its own truck 10 more, but the other truck
+// 45 in place of 55. So either turn alone lets a truck be freed, for Cole or for Farr.
+test "two trucks' turns that each break a rule are made if together they keep them all" {
+  links = "from,to,4x4,road\ndepot,Cole,25,closed\ndepot,Farr,closed,25\n"
+    + "depot,Asha,10,15\nAsha,Bori,10,10\nBori,depot,10,10\nAsha,depot,20,5\n"
+    + "depot,Dara,15,10\nDara,Esk,10,10\nEsk,depot,10,10\nDara,depot,5,20\n"
+  villages = asha_and_bori + "Cole,10,3,10\nDara,10,2,10\nEsk,10,1,10\nFarr,10,3,10\n"
+  problem = district(villages, "X,Ann,4x4,20\nR,Bo,road,20", links, 100)
+  expect after_turning(problem, [(0, "AB"), (1, "DE")]) == ["BA", "ED"]
 }
 
 // Cole has a better claim than Asha, and lies on the road from Bori to Asha only.

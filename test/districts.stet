@@ -249,6 +249,39 @@ pub fn with_hills(take problem: Problem, seed: u64) -> Problem {
   problem
 }
 
+// A few rounds of a few stops for each truck, in a short day, on links that differ a little by
+// direction. A minute more or less often decides whether another call or a takeover fits.
+pub fn close_calls(seed: u64) -> Problem {
+  var rng = random.new(seed)
+  var places: List<Place> = [Place { name: "depot", need: 0, priority: 1, unloading: 0 }]
+  for number in 1..=rng.between(4, 14) {
+    (need, priority, unloading) = (rng.between(3, 6), rng.between(1, 4), rng.between(1, 6))
+    places.push(Place { name: "V{number}", need, priority, unloading })
+  }
+
+  classes = List.filled_by(2, class => {
+    var links = List.filled(places.size, List<u16?>.filled(places.size, none))
+    for from in 0..places.size {
+      if from > 0 and rng.below(5) == 0 { continue }
+      for to in 0..places.size {
+        if rng.below(2) == 0 { links[from][to] = u16(rng.between(1, 8)) }
+      }
+    }
+
+    Class { name: "C{class}", links: grids.to_links(links) }
+  })
+
+  trucks = List.filled_by(rng.between(1, 3), number => Truck {
+    name: "T{number}",
+    driver: "D{number}",
+    class: number % 2,
+    capacity: one_of(edit rng, [8, 10, 14]),
+  })
+
+  day = Day { start: 0, deadline: rng.between(25, 80), loading: rng.below(6) }
+  Problem { places, classes, trucks, day }
+}
+
 // Gives the depot a stock of a few kilograms, of part of what the trucks would load, or of just
 // about all of that.
 pub fn with_stock(take problem: Problem, seed: u64) -> Problem {

@@ -12,6 +12,10 @@ fn check(kind: Str, seed: u64, problem: Problem) {
 }
 
 fn main() {
+  for number in 0..2000 {
+    check("close calls", u64(number), districts.close_calls(u64(number)))
+  }
+
   for number in 0..1000 {
     seed = u64(number)
     check("hilly road map", seed, with_hills(districts.road_map(seed, number % 70), seed))
