@@ -13,7 +13,7 @@ pub spec fn exact_minutes(problem: Problem, travel: Travel, class: Int, stops: [
 }
 
 // From leaving the depot until leaving the last of these stops.
-spec fn minutes_until(problem: Problem, travel: Travel, class: Int, stops: [Stop]) -> Int {
+pub spec fn minutes_until(problem: Problem, travel: Travel, class: Int, stops: [Stop]) -> Int {
   last = stops.last() else return 0
   earlier = stops[..stops.size - 1]
   minutes_until(problem, travel, class, earlier)
