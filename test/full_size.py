@@ -119,8 +119,8 @@ def audit(folder, output, stock):
     return expected[2]
 
 
-def plan(folder, stock=None):
-    command = [os.environ["PROGRAM"], folder, "--start", "06:00", "--deadline", "18:00"]
+def plan(folder, stock=None, *options):
+    command = [os.environ["PROGRAM"], folder, "--start", "06:00", "--deadline", "18:00", *options]
     if stock is not None:
         command += ["--stock", str(stock)]
     done = subprocess.run(command, capture_output=True, text=True, timeout=PATIENCE)
@@ -160,6 +160,48 @@ def check_stocks(folder):
         unmet_in(folder, min(stock, 10**9))
 
 
+def rounds_in(output):
+    """Each printed round's truck and number, with (village, kg, minutes out) for each of its drops."""
+    for sheet in re.split(r"^== ", output, flags=re.M)[1:-2]:
+        heading, *rounds = sheet.strip().split("\n\n")
+        for text in rounds if rounds != ["No rounds today."] else []:
+            title, _, first, *rows = text.split("\n")
+            drops = [row.split() for row in rows if " kg " in row]
+            yield (heading, title.split(" at ")[0]), [
+                (place, kg, minutes(arrives) - minutes(first.split()[0]))
+                for arrives, _, kg, _, place in drops
+            ]
+
+
+def turned_rounds(folder, stock=None):
+    """Each round is as it was, or makes its drops in reverse and reaches the urgent sooner."""
+    priority = {row["village"]: int(row["priority"]) for row in read(f"{folder}/villages.csv")}
+
+    def urgent_wait(drops):
+        most = min(priority[place] for place, _, _ in drops)
+        return sum(wait for place, _, wait in drops if priority[place] == most)
+
+    _, usual, _ = plan(folder, stock)
+    code, output, errors = plan(folder, stock, "--urgent-first")
+    assert code == 0, errors
+    audit(folder, output, stock)
+    before, after = dict(rounds_in(usual)), dict(rounds_in(output))
+    assert list(before) == list(after) and before != after
+    for name, drops in after.items():
+        if drops != before[name]:
+            assert [drop[:2] for drop in reversed(drops)] == [drop[:2] for drop in before[name]], name
+            assert urgent_wait(drops) < urgent_wait(before[name]), name
+    return after
+
+
+def check_turns(folder):
+    """Tries no stock, a short one and an ample one, which changes nothing."""
+    rounds = turned_rounds(folder)
+    most = sum(number(kg) for drops in rounds.values() for _, kg, _ in drops)
+    turned_rounds(folder, most * 9 // 10)
+    assert turned_rounds(folder, most + 1) == rounds
+
+
 def check_huge_needs(folder, capacity):
     """Every round is full, so the stock is evened out along chains of them."""
     make_district(folder, villages=900, trucks=0, neighbors=4)
@@ -194,6 +236,8 @@ if __name__ == "__main__":
     assert run("3000-villages", villages=3000, trucks=100, neighbors=4) > 0
     assert run("every-pair-listed", trucks=45, neighbors=900) > 0
     assert run("every-pair-and-no-trucks", villages=300, trucks=0, neighbors=300) > 0
+    for folder in ["enough-trucks", "too-few-trucks", "ranked-one-by-one", "3000-villages", "every-pair-listed"]:
+        check_turns(folder)
     check_last_row("every-pair-listed")
     check_lopsided_fleet("lopsided-fleet")
     for folder in ["enough-trucks", "too-few-trucks", "ranked-one-by-one", "3000-villages", "lopsided-fleet"]:
