@@ -69,6 +69,32 @@ may have room and time to spare. But take a kilogram back from any village. If a
 better claim to it, no truck could bring that one more, and no round that unloads at the first has time
 to call there, even if it's full.
 
+## Reaching the urgent sooner
+
+`--urgent-first` drives a round the other way if that reaches its *urgent stops* sooner, on average,
+after leaving the depot. Those are the stops with the most urgent priority on that round, and one of
+them may be reached later. A tie stays as it is, and so does a round whose stops all have one priority.
+
+Every village gets the same kilograms, from the same rounds of the same trucks, with or without
+`--stock`. A turned round makes its drops in reverse order, by the quickest open ways. So it may drive
+through a village and unload there on the way back, as here, where Bori is more urgent than Asha:
+
+    Round 1: load 900 kg at 06:00
+    Arrive  Leave  Unload  Place
+            06:30          depot
+    06:50                    via Asha
+    07:00   07:10  300 kg  Bori
+    07:20   07:50  600 kg  Asha
+    08:10                  depot
+
+Each truck's rounds keep their order. Where a link is slower or closed one way, a turned round may take
+more or less time, which moves the truck's later rounds and the total of truck minutes. The reasons for
+unmet needs go by the turned sheets, so one may change.
+
+**On such links, a round may stay as it is though turning it would be sooner.** It isn't turned if its
+truck would be home late, or if a short village that's owed more could then be brought it, since the
+option may change no drop. NOTES.md says which turns are made when they can't all be.
+
 ## Why a need is unmet
 
 The first of these that applies is given.
@@ -122,6 +148,9 @@ without `--stock` (src/rationing.stet). It shares the stock out among their call
 adds calls for better claims, and repeats that until none can be added. Of those that serve the more
 urgent well enough, it keeps the one that falls short of the shares by the fewest kilograms.
 
+With `--urgent-first`, it then turns the rounds of the finished plan (src/turning.stet), apart from any
+whose turn would break another rule (src/turn_limits.stet).
+
 ## Speed
 
 On four cores with AVX-512, a day from 06:00 to 18:00 takes about this much. With only AVX2, it takes
@@ -142,6 +171,9 @@ With `--stock`, the day is planned up to twice and then evened out. 900 villages
 typically take 20 ms, and 3,000 up to 200 ms. The slowest of 1,200 districts of 900 took 0.8 seconds:
 every village needed about 1,000,000,000 kg, and 400 trucks made thousands of full rounds. The inputs
 that are listed as slow below are slow with a stock too.
+
+`--urgent-first` adds a few percent at most to those times. It can add up to half to a run that's slow
+already, where each truck makes hundreds of rounds on links that differ by direction.
 
 - Each class's quickest times are one table of 16-bit minutes, which is most of the memory. It's
   filled by taking places out and putting them back (src/sparse_times.stet, src/dense_times.stet).
@@ -206,6 +238,10 @@ and room on the sheets, or of the stock, is only tested.
 | A plan is finished only when no truck could bring a waiting village more, even by striking less urgent drops (src/shortfalls.stet). | It goes by those too. With a stock, a village only waits for what it has a claim to. That the planner's sheets are the ones that are printed, that its ranks follow the priorities, and that it has come to every priority by then, are only tested. |
 | A plan is finished only when no truck could bring a waiting village more, if another took over one of its rounds (src/takeovers.stet). | It stops where the one above does. Which takeover is made, and that making it loses no drop, are only tested. |
 | Dealing gives out no more than the stock (src/shares.stet). | That it gives out all that's needed, and who gets which kilogram, are only tested. |
+| Turning keeps each round's truck and drops. It reverses them only if that reaches the round's most urgent stops sooner on average (src/turning.stet). | It goes by the planner's times. That those rounds and times are the ones that are printed, and that a round is turned whenever it should be, are only tested. |
+
+With `--urgent-first`, the two proofs of when a plan is finished are about the plan before it's turned.
+It's the turned sheets that go through the check on every run.
 
 **No time wraps in a vector loop.** Times have a type with a range, and are added with ordinary
 arithmetic, which the compiler proves to fit or else checks as it runs. Only the scan of digits in
@@ -231,10 +267,15 @@ links.csv uses wrapping operators.
   3,200 districts with a stock for those and the rules above, shuffles their trucks, and compares their
   rounds with the plain version's. On small cases, the shares and the loads are also compared with
   dealing a kilogram at a time.
+- That `--urgent-first` turns just the rounds that rule 16 of NOTES.md says, and that rules 6, 8, 9, 10
+  and 13 and the reasons hold of the turned sheets. test/turns_safely.stet audits those on 5,200
+  districts, each with and without a stock, and compares their rounds with test/plain_turns.stet.
+  Generated districts seldom have a turn that rule 10 forbids, or turns that depend on each other, so
+  those rest on the cases in src/turning.tests.
 - Reading the files and printing the sheets. Generated districts are written out and read back, the
   vector scan is compared with the general reader, and the report with test/plain_report.stet.
   test/full_size.py follows the printed sheets for 900 and 3,000 villages, line by line, against the
-  input files, with and without a stock.
+  input files, with and without a stock or `--urgent-first`.
 
 `stet build slow/many_districts.stet -o tmp/many && tmp/many` tries more and larger districts, and
 needs about four minutes.
