@@ -205,13 +205,14 @@ Builds use the profile in src/main.counts. After rewriting the busiest code, tak
 
 ## What's proved, checked and tested
 
-A proof covers the calls that return. None shows that the program can't stop with a panic, or that
-its search ends.
+No proof shows that the program finishes, or that it can't stop with an error of its own.
 
-**Checked on every run, by checks that are proved.** If one fails, the program stops with no sheets.
-They go by the hours, stock, needs, trucks and links as they were read, and reading those is only tested.
+**Checked on every run, by checks that are proved.** If a check fails, the program stops with no
+sheets. The checks go by the hours, stock, needs, trucks and links as they were read. Reading those,
+and printing the checked sheets, are only tested.
 
-Any schedule that passes src/schedule.stet keeps these rules, and none that keeps them is refused:
+The sheets pass src/schedule.stet if they keep these rules, and only then. That's so with `--stock` and
+`--urgent-first` too.
 
 - No round carries more than its truck's capacity.
 - Every leg is a link that's open to the truck's class, and is given that link's minutes. The check
@@ -221,31 +222,39 @@ Any schedule that passes src/schedule.stet keeps these rules, and none that keep
 - For each village, delivered and unmet kilograms add up to its need, and neither is negative.
 - The trucks load no more than the stock in all, and what they load and what's left add up to it.
 
-The times from and to the depot are confirmed against the links (src/reach.stet). So "no road" is
+These rules don't say how much is delivered, or to whom. Even empty sheets keep them.
+
+The times from and to the depot are checked against the links too (src/reach.stet). So "no road" is
 given only if no truck has any way there and back, and "too far" only if every such way is too long
 for the day. "Closed links" is given only if some truck has no way. What a reason says of the time
 and room on the sheets, or of the stock, is only tested.
 
-**Proved:**
+**Proved of single steps.** These proofs rely on what the planner has worked out: the quickest times,
+who is still short and how urgent they are, and each round's load and minutes. It's only tested that
+those are right, and that the planner's rounds are the ones that are printed.
 
-| What | Where the proof stops |
+| Proved | Only tested |
 |-|-|
-| Each link has the minutes of its own row, or else of the row for its way back, and is otherwise closed (src/links.stet). | It starts from rows of numbers. Getting those from the text, refusing a repeat, and noticing that every link is two-way are only tested. |
-| The scoring of joins finds the one that saves most from an end of a trip, within the load and the time (src/join_tiles.stet). | It goes by the minutes and loads that are recorded for each end. Keeping those, and the order in which trips are joined, are only tested. |
-| No drive looks longer by the hubs than it is, once the offsets are allowed for (src/hubs.stet). | It takes the times to be the same from either end, and never quicker by way of another place. That's only tested. |
-| The sieve misses no move or swap with another truck that fits and saves time, in the tiles that it's asked about (src/sieve.stet). | It takes the same of the times, and that each slot holds its lane. Setting a slot is proved to make it so. It goes by each lane's record of its load, its truck's room and time, and the minutes that moving it would free. That the board keeps those, sets the slots and asks about the right tiles, and the choice among what the sieve keeps, are only tested. |
-| The search for one more call overlooks no waiting village that fits, and takes none that doesn't (src/calls.stet). | It goes by the planner's times and its record of who is waiting, and takes no detour to be a shortcut. Where in the round the call goes is only tested. |
-| A plan is finished only when no truck could bring a waiting village more, even by striking less urgent drops (src/shortfalls.stet). | It goes by those too. With a stock, a village only waits for what it has a claim to. That the planner's sheets are the ones that are printed, that its ranks follow the priorities, and that it has come to every priority by then, are only tested. |
-| A plan is finished only when no truck could bring a waiting village more, if another took over one of its rounds (src/takeovers.stet). | It stops where the one above does. Which takeover is made, and that making it loses no drop, are only tested. |
-| Dealing gives out no more than the stock (src/shares.stet). | That it gives out all that's needed, and who gets which kilogram, are only tested. |
-| Turning keeps each round's truck and drops. It reverses them only if that reaches the round's most urgent stops sooner on average (src/turning.stet). | It goes by the planner's times. That those rounds and times are the ones that are printed, and that a round is turned whenever it should be, are only tested. |
+| Each link has the minutes of its own row, or else of the row for its way back, and is otherwise closed (src/links.stet). | Turning the text into rows of numbers, refusing a repeat, and noticing that every link is two-way. |
+| From either end of a trip, the planner finds the join that saves the most time, within the load and the day (src/join_tiles.stet). | That it's offered every other trip, and the order in which trips are joined. |
+| The quick first look at exchanges rules out no move or swap with another truck that fits and saves time (src/hubs.stet, src/sieve.stet). | That it's shown every stop that it should be, and which exchange is then made. |
+| The search for one more call on a round overlooks no short village that there's time for, and takes none that there isn't (src/calls.stet). | Where in the round the call goes, and how much it unloads. |
+| The planner doesn't stop while a truck could bring a short village more, on one of its rounds or a new one, even by striking less urgent drops (src/shortfalls.stet). | That it has come to every priority by then. |
+| Nor does it stop while a truck could do that if another took one whole round off it (src/takeovers.stet). | Which takeover is made, and that making it loses no drop. |
+| The shares add up to no more than the stock (src/shares.stet). | That all of the stock that's needed is dealt out, and who gets which kilogram. |
+| `--urgent-first` keeps each round's truck and drops. It reverses a round only if that reaches its most urgent stops sooner on average (src/turning.stet). | That a round is turned whenever it should be. |
 
-With `--urgent-first`, the two proofs of when a plan is finished are about the plan before it's turned.
-It's the turned sheets that go through the check on every run.
+The two proofs of when the planner stops have these limits:
 
-**No time wraps in a vector loop.** Times have a type with a range, and are added with ordinary
-arithmetic, which the compiler proves to fit or else checks as it runs. Only the scan of digits in
-links.csv uses wrapping operators.
+- They're about adding one call, with the other stops kept in their order. A different plan may still
+  deliver more, even to the most urgent.
+- With `--stock`, they're about needs that are cut down to what each village has a claim to, and loads
+  may be moved between villages afterward. So it's only tested that the stock is shared fairly, and that
+  none stays at the depot while a truck could deliver it.
+- With `--urgent-first`, they're about the plan before it's turned.
+
+**No time wraps around in a vector loop.** The compiler proves that each sum of minutes fits, or else
+checks it as the program runs. Only the scan of digits in links.csv uses arithmetic that may wrap.
 
 **Only tested:**
 
