@@ -87,3 +87,84 @@ truck of 1,000 kg, the day starts at 06:00, loading takes 30 minutes and unloadi
      digit from `Asha,Bori,10` makes that link take 1 minute, and a truck could then be home late.
    - Ditto marks (`"`) in a column of notes, on two rows of trucks.csv, are read as one quoted cell, as CSV
      has it. The second truck is left out of the plan.
+
+## 2027-01-08, of 3e49cc8
+
+This one looked where the first didn't. I found no wrong answer and no panic, and one more kind of input
+that's far too slow. The program hasn't changed, so the bug above is still open.
+
+### What I tried
+
+- About 7,700 generated districts, of which 2,600 had 260 to 900 villages. They had valleys, clusters,
+  rings, junctions, one-way links, up to 12 classes and a capacity for each truck. Each ran with and without
+  `--stock` and `--urgent-first`. A checker of my own followed the printed sheets against the files, for
+  links, times, loads, totals, the order of rounds and unloading at the first pass.
+- Rule 5, on 5,400 of those, 346 of them large. The rounds were the plain version's, turned or not, and
+  passed test/audit.stet. Two in three had a stock.
+- 2,700 districts on one core, and 650 of them without AVX-512, under valgrind. The sheets were the same.
+- Those 2,700 written another way: columns and links shuffled, long names that are nearly alike, ways back
+  spelled out, and closed links added. A thousand had a links.csv that's large enough to be read on all
+  cores. Only the names on the sheets changed.
+- Names that resemble the program's words (`via Asha`, `Depot`, `closed`, `== Totals ==`), other scripts,
+  bare CRs, odd folder names, a named pipe, and a closed output.
+- A links.csv that's replaced or rewritten during 2,000 runs. Each gave the old plan, the new one or an error.
+- Road maps of 5,000 and 15,000 places, mostly junctions, which took under a second.
+- 37,800 districts of 2 to 4 villages, each again with one more truck, a larger truck and more stock.
+  Neither one more truck nor more stock ever brought the most urgent less.
+
+### Bug: close drop points with every pair listed take nearly a minute
+
+This writes 900 drop points along a strip that's 20 minutes long, such as a camp beside a road. Every pair
+is listed, to the nearest minute, so 4% of the links take 0 minutes. There's one truck, and no stock.
+
+```python
+import math, os, random
+X, Y, NEED, PRIORITIES, UNLOAD, TRUCKS, KG, whole = 10, 0.3, 20, 10, 1, 1, 20000, round
+r = random.Random(0)
+os.makedirs("strip", exist_ok=True)
+def write(name, head, rows): open(f"strip/{name}.csv", "w").write("\n".join([head, *rows, ""]))
+names = ["depot"] + [f"V{i}" for i in range(1, 901)]
+at = [(0, 0)] + [(r.uniform(-X, X), r.uniform(-Y, Y)) for _ in names[1:]]
+write("villages", "village,need_kg,priority,unload_minutes",
+      [f"{v},{NEED},{r.randint(1, PRIORITIES)},{UNLOAD}" for v in names[1:]])
+write("trucks", "truck,driver,class,capacity_kg", [f"T{i},D{i},lorry,{KG}" for i in range(TRUCKS)])
+write("links", "from,to,lorry",
+      [f"{names[i]},{names[j]},{whole(math.dist(at[i], at[j]))}" for i in range(901) for j in range(i)])
+```
+
+Run `tmp/main strip --start 06:00 --deadline 20:00`.
+
+| The script's second line | Rounds | Time on four cores |
+|-|-|-|
+| as it is | 1 | **55 s** |
+| with `math.ceil` for `round` | 1 | 0.04 s |
+| a square camp: `2, 2, 20, 10, 1, 1, 20000, round` | 1 | **40 s** |
+| three trucks: `10, 0.3, 100, 10, 3, 3, 8000, round` | 9 | **12 s** |
+
+**The right answer** is a plan within a second or so. README.md allows every pair to be listed, and gives
+20 ms for 900 villages. Its slow inputs have over a thousand rounds, or hundreds of priorities.
+
+It's milder than the first review's bug, and I couldn't push it past about a minute. It needs hundreds of
+places, with neighbors under half a minute apart. A few trucks and short stops make it worst.
+
+### For the owner to decide
+
+The documents allow each of these, but they could hurt. They're numbered on from the first review's.
+
+7. **Rounded minutes can bring trucks home after dark.** Where every pair is listed, the quickest way
+   strings together the links that happened to be rounded down, and the sheet counts on those savings.
+   Nothing tells planners to round up. Run the script with `20, 20, 500, 3, 10, 10, 4000, round` and a
+   deadline of 18:00, and drive the sheets by the unrounded minutes. Nine of the ten trucks are late, by up
+   to 25 minutes. With `int`, which drops the fractions, all are late by 134 to 208 minutes, and the sheets
+   have 1,756 "via" lines for about 440 drops. With `math.ceil`, none is late and there's no "via". The
+   strip's sheet makes 810 drops with no driving time at all.
+8. **A larger truck can deliver much less.** Asha needs 3,000 kg, Bori 2,000 and Chisa 500, all at
+   priority 1. They're 70, 70 and 40 minutes from the depot, unloading takes 10, and the day is 06:00 to
+   12:00. One truck of 3,000 kg delivers 5,000. One of 4,000 kg delivers 3,500, and Bori gets nothing, for
+   "daylight", though the smaller truck's plan still fits. A larger truck brought the most urgent less in
+   119 of the 37,800 tiny districts.
+9. **One more kilogram of stock can cost a village its whole delivery.** Asha needs 2,000 kg and Bori 500,
+   both at priority 1. They're 90 and 40 minutes from the depot, unloading takes 10, the truck carries
+   500 kg, and the day is 06:00 to 11:00. With `--stock 500`, Asha gets it all. With `--stock 501`, Bori gets
+   500 and Asha nothing. That's rule 12, which stops going by the shares once the stock is more than the
+   fleet delivers. At that edge, a village went from 500 kg or more to nothing in 6% of the tiny districts.
