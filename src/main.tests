@@ -91,6 +91,78 @@ test "a missing or mistaken file gives 2, and no sheets" with scenarios {
   })
 }
 
+const ditto = "a quote stands alone, like a ditto mark, so write the cell out in full"
+
+test "ditto marks don't hide a closed link" with scenarios {
+  with_tool(() => {
+    write_file(
+      "in/villages.csv",
+      "village,need_kg,priority,unload_minutes\nAsha,600,1,10\nBori,300,2,10\n",
+    )
+    write_file("in/trucks.csv", "truck,driver,class,capacity_kg\nL1,Ann,light,1000\n")
+    write_file(
+      "in/links.csv",
+      "from,to,light,notes\ndepot,Asha,20,seen Monday\nAsha,Bori,10,\"\nBori,Asha,closed,\"\n",
+    )
+    expect run_command("in --start 06:00 --deadline 08:00 --loading 30")
+      == refused("links.csv, line 3: {ditto}")
+  })
+}
+
+test "ditto marks don't join two trucks" with scenarios {
+  with_tool(() => {
+    write_file(
+      "in/villages.csv",
+      "village,need_kg,priority,unload_minutes\nAsha,600,1,10\nBori,300,2,10\n",
+    )
+    write_file(
+      "in/trucks.csv",
+      "truck,driver,notes,class,capacity_kg\nL1,Ann,hired,light,1000\nL2,Ben,\",light,500\nL3,Cal,\",light,3000\n",
+    )
+    write_file("in/links.csv", "from,to,light\ndepot,Asha,20\nAsha,Bori,10\n")
+    expect run_command("in --start 06:00 --deadline 08:00 --loading 30")
+      == refused("trucks.csv, line 3: {ditto}")
+  })
+}
+
+test "a quoted note may run over several lines" with scenarios {
+  expected = """
+    == Ann: truck L1, light, 1,000 kg ==
+
+    Round 1: load 900 kg at 06:00
+    Arrive  Leave  Unload  Place
+            06:30          depot
+    06:50   07:00  600 kg  Asha
+    07:10   07:20  300 kg  Bori
+    07:30                    via Asha
+    07:50                  depot
+
+    == Unmet needs ==
+
+    None.
+
+    == Totals ==
+
+    Needed kg      900
+    Delivered kg   900
+    Unmet kg         0
+    Rounds           1
+    Truck minutes  110
+
+    """
+
+  with_tool(() => {
+    write_file(
+      "in/villages.csv",
+      "village,need_kg,priority,unload_minutes,notes\nAsha,600,1,10,\"ask at the school,\nby the \"\"new\"\" well\"\nBori,300,2,10,\"\"\"\"\n",
+    )
+    write_file("in/trucks.csv", "truck,driver,class,capacity_kg\nL1,Ann,light,1000\n")
+    write_file("in/links.csv", "from,to,light\ndepot,Asha,20\nAsha,Bori,10\n")
+    expect run_command("in --start 06:00 --deadline 08:00 --loading 30")
+      == CommandResult { stdout: expected }
+  })
+}
+
 test "the hours have to be given, and make sense" with scenarios {
   (options, complaint) = each(
     ("--start 06:00", "--deadline"),
