@@ -294,3 +294,59 @@ test "no file is accepted without one of its columns, whatever a class is named"
   for edit row in tables[file] { _ = row.remove(column) }
   expect complaint_about(tables) != "accepted"
 }
+
+const quoted_notes: List<Str> = [
+  "", "wet", "\"\"", "\"\"\"\"", "\", wet\"", "\" \"", "\"wet,\n\"", "\"\"\",\n\"\"\n\"",
+]
+
+// Types the rows out by hand, with two more columns of notes. If `has_dittos`, some cells in one of
+// those are ditto marks. Returns the text, and the offset of the first.
+fn typed(edit rng: random.Rng, rows: [List<Text>], has_dittos: Bool) -> (Text, Int?) {
+  (notes_at, dittos_at) = (rng.between(0, rows[0].size), rng.between(0, rows[0].size + 1))
+  ending = if rng.below(2) == 0 { "\n" } else { "\r\n" }
+  var text: Text = "\u{feff}".repeat(rng.below(2)), first: Int? = none
+  for row in rows {
+    var cells = copy row
+    for at in [notes_at, dittos_at] { cells.insert(at, quoted_notes[rng.below(quoted_notes.size)]) }
+    if has_dittos and rng.below(2) == 0 {
+      cells[dittos_at] = "\"" + spaces[rng.below(spaces.size)].repeat(rng.below(3))
+      if first is none {
+        first = text.size + cells[..dittos_at].sum(cell => cell.size + 1)
+      }
+    }
+
+    text.add(cells.join(",") + ending.repeat(rng.between(1, 2)))
+  }
+
+  (text, first)
+}
+
+test "every row that was typed is read, or the first ditto mark is refused" (seed: u64, size: u8) {
+  var rng = random.new(seed)
+  district = districts.awkward(seed, size % 5)
+  tables = [village_table(district), truck_table(district), link_table(district)]
+  marked = each(0..3)
+  files = List.filled_by(3, file => typed(edit rng, tables[file], has_dittos: false).0)
+  bare = tables.map(rows => rows.map(row => row.join(",")).join("\n"))
+  expect parse(files[0], files[1], files[2], day) == parse(bare[0], bare[1], bare[2], day)
+
+  (text, some(first)) = typed(edit rng, tables[marked], has_dittos: true) else return
+  slipped = files[..marked] + [text] + files[marked + 1..]
+  found = complaint(slipped[0], slipped[1], slipped[2])
+  file = ["villages.csv", "trucks.csv", "links.csv"][marked]
+  line = 1 + text[..first].count("\n")
+
+  // A later quote on its line may close the cell, which leaves some other mistake.
+  if text[first + 1..].cut('\n').0.has('"') {
+    expect found.starts_with("{file}:")
+  } else {
+    expect found.starts_with("{file}:{line}: a quote stands alone")
+  }
+}
+
+test "a mistake that comes before a ditto mark is the one that's named" {
+  expect with_truck("T1,Cy,light,1\nT4,Di,\",1\n") == "trucks.csv:4: truck T1 is listed twice"
+  row = each("T3,C\"y,light,1", "T3,\"C\"y,light,1", "T3,Cy, \",1")
+  expect with_truck("{row}\nT4,Di,\",1\n") == with_truck(row)
+  expect with_truck(row).starts_with("trucks.csv:4: ")
+}
