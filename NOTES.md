@@ -55,6 +55,9 @@
     average after leaving the depot. A tie stays, and so does a round whose stops all have one
     priority. So no round takes longer on average to reach them. The one exception is a turn that would
     break rule 3, 6, 8, 10 or 13 on the printed sheets, which isn't made.
+17. A ditto mark never hides a row, or joins two. In all three files, a quoted cell that runs past the
+    end of its line is refused if its opening quote stands alone: only spaces of any kind, or nothing,
+    come before the next comma or the line's end. The error names the line where it opens.
 
 ## Other rules that a user would notice
 

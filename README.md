@@ -40,6 +40,13 @@ has its own row. List just the roads, or every pair: trucks take the quickest op
 villages if need be. So close a weak bridge on *every* row that crosses it. To add a junction, list it
 as a village that needs 0 kg.
 
+**Don't use ditto marks (`"`).** In CSV a quote opens a cell, which would swallow the rows up to the next
+quote. So a quoted cell that runs past the end of its line is refused if its opening quote stands alone,
+with only spaces, or nothing, before the next comma or the line's end. The error names the file and the
+line where it opens. That also refuses a real note of several lines that begins with a comma or a line
+break. Other quoted cells may run over several lines. So a stray quote with text after it, such as
+`" as above`, can still hide rows with no warning, if a later cell ends with a quote.
+
 Names are compared exactly, apart from spaces around them. Two that differ by an invisible mark, or in
 how an accent was typed, are different names and aren't refused, though they print alike.
 

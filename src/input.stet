@@ -149,17 +149,42 @@ fn parse_links(text: Str, names: Names, places: [Place], class_names: [Text]) ->
 
 // A CSV file whose failures name the file and the line. It keeps the headings itself, since a named
 // reader would refuse a repeat among the columns that aren't read.
-type Rows { file: Str, reader: csv.Reader, headings: List<Text> }
+type Rows { file: Str, reader: csv.Reader, ditto_line: Int?, headings: List<Text> = [] }
 
 fn Rows.new(file: Str, text: Str) -> Rows {
-  var reader = csv.reader(text, ',')
-  _ = reader.next() catch e { fail not_csv(file, e) }
-  headings = reader.row.map(heading => copy unicode.trim(heading))
-  Rows { file, reader, headings }
+  // The reader gets nothing after a ditto mark, so it fails there, or at an earlier mistake.
+  ditto = find_ditto_mark(text)
+  reader = csv.reader(text.first_bytes(ditto.map(at => at + 1) else text.size), ',')
+  var rows = Rows { file, reader, ditto_line: ditto.map(at => 1 + text[..at].count("\n")) }
+  _ = rows.read_row()
+  rows.headings = rows.reader.row.map(heading => copy unicode.trim(heading))
+  rows
+}
+
+// The first quote that stands alone, and opens a cell that runs past the end of its line. As CSV,
+// that cell would swallow all the rows up to the next quote.
+fn find_ditto_mark(text: Str) -> Size? {
+  var opening = try text.find('"')
+  loop {
+    cell = quoted_cell(text[opening + 1..])
+    if cell.cut('\n') is (line, some(_)) and unicode.trim(line.cut(',').0).is_empty() {
+      return opening
+    }
+
+    end = opening + cell.size + 2
+    opening = end + try (try text.slice(end, text.size)).find('"')
+  }
+}
+
+// The text up to the first quote that isn't doubled, or all of it if there's none.
+fn quoted_cell(text: Str) -> Str {
+  var end = text.find_or_end('"')
+  while text.get(end + 1) == '"' { end += 2 + text[end + 2..].find_or_end('"') }
+  text[..end]
 }
 
 fn Rows.next(edit self) -> Bool {
-  has_row = @reader.next() catch e { fail not_csv(@file, e) }
+  has_row = @read_row()
   if has_row and @reader.row.size != @headings.size {
     fail @bad("a row has a different number of cells than the header")
   }
@@ -167,8 +192,15 @@ fn Rows.next(edit self) -> Bool {
   has_row
 }
 
-fn not_csv(file: Str, error: csv.ParseError) -> BadInput {
-  BadInput { file, line: error.line, message: "{error.kind.message()}" }
+fn Rows.read_row(edit self) -> Bool {
+  @reader.next() catch e {
+    if e.kind is :unclosed_quote and @ditto_line is some(line) {
+      message = "a quote stands alone, like a ditto mark, so write the cell out in full"
+      fail BadInput { file: @file, line, message }
+    }
+
+    fail BadInput { file: @file, line: e.line, message: "{e.kind.message()}" }
+  }
 }
 
 fn Rows.bad(self, message: Str) -> BadInput {
