@@ -58,6 +58,12 @@
 17. A ditto mark never hides a row, or joins two. In all three files, a quoted cell that runs past the
     end of its line is refused if its opening quote stands alone: only spaces of any kind, or nothing,
     come before the next comma or the line's end. The error names the line where it opens.
+18. No truck could give up one drop and bring an equally urgent village more in its place. Take any
+    short village, and any one drop at a village of the same priority, itself included. Strike that drop
+    from its truck's sheet, along with every less urgent drop and any round that this empties, as rule 8
+    does. The truck is then unable to bring the short village more kilograms than that drop held, in one
+    call, as rule 6 judges it. A village whose own drop is struck needs those kilograms again. This is
+    asked of the plan without `--stock` or `--urgent-first`, which is the one that rules 12 and 15 go by.
 
 ## Other rules that a user would notice
 

@@ -130,3 +130,9 @@ test "no truck could bring a village more if another took over a round" (seed: u
   expect Audit(districts.many_bridges(seed, size % 30)).stranded_village() == none
   expect Audit(districts.weak_bridges(seed, size % 60)).stranded_village() == none
 }
+
+test "no truck could bring a village more in place of one drop" (seed: u64, size: u8) {
+  expect Audit(districts.awkward(seed, size % 30)).blocked_village() == none
+  expect Audit(districts.road_map(seed, size % 30)).blocked_village() == none
+  expect Audit(districts.many_bridges(seed, size % 30)).blocked_village() == none
+}

@@ -24,7 +24,7 @@ fn Sheet.new(problem: Problem, truck: Truck, journeys: [Journey]) -> Sheet {
   Sheet { truck, rounds, time_left: problem.day.deadline - back_at }
 }
 
-fn Sheet.has_room(self, round: [Stop]) -> Bool { round.sum(stop => stop.kg) < @truck.capacity }
+fn Sheet.room(self, round: [Stop]) -> Int { @truck.capacity - round.sum(stop => stop.kg) }
 
 pub type Audit {
   problem: Problem,
@@ -135,6 +135,32 @@ pub fn Audit.passed_over_village(self) -> Text? {
     priority = @problem.places[place].priority
     @is_owed(place) and @sheets.any(sheet => @could_bring_more(@struck(sheet, priority), place))
   })
+}
+
+// The first village that's left short though a truck could bring it more than one equally urgent
+// drop holds, if it struck that drop and every less urgent one.
+pub fn Audit.blocked_village(self) -> Text? {
+  for sheet in @sheets {
+    for nth, round in sheet.rounds {
+      for position, drop in round {
+        var rest = copy sheet
+        _ = rest.rounds[nth].remove(position)
+        priority = @problem.places[drop.place].priority
+        freed = @struck(rest, priority)
+        blocked = @first_village(place => {
+          short_by = @unmet[place] + if place == drop.place { drop.kg } else { 0 }
+          @unmet[place] > 0
+            and @problem.places[place].priority == priority
+            and short_by > drop.kg
+            and @could_bring_more(freed, place, than: drop.kg)
+        })
+
+        if blocked is not none { return blocked }
+      }
+    }
+  }
+
+  none
 }
 
 fn Audit.struck(self, sheet: Sheet, priority: Int) -> Sheet {
@@ -311,9 +337,9 @@ fn Audit.has_time_to_call(self, sheet: Sheet, round: [Stop], place: Size) -> Boo
   }
 }
 
-fn Audit.could_bring_more(self, sheet: Sheet, place: Size) -> Bool {
-  @minutes_alone(sheet, place) <= sheet.time_left
-    or sheet.rounds.any(round => sheet.has_room(round) and @has_time_to_call(sheet, round, place))
+fn Audit.could_bring_more(self, sheet: Sheet, place: Size, than: Int = 0) -> Bool {
+  (sheet.room([]) > than and @minutes_alone(sheet, place) <= sheet.time_left)
+    or sheet.rounds.any(round => sheet.room(round) > than and @has_time_to_call(sheet, round, place))
 }
 
 fn Audit.is_true(self, reason: Reason, place: Size) -> Bool {

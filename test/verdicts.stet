@@ -32,6 +32,10 @@ pub fn check_promises(name: Str, problem: Problem) {
     panic("in {name}, a truck could be freed to bring {village} more")
   }
 
+  if problem.stock is none and sheets.blocked_village() is some(village) {
+    panic("in {name}, a small drop blocks a larger one for {village}")
+  }
+
   if sheets.slighted_village() is some(village) {
     panic("in {name}, a round passes {village} over for a weaker claim")
   }
