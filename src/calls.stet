@@ -192,6 +192,18 @@ pub simd fn places_within(
   places
 }
 
+// The villages that are wanted, and that the round stops at already or has `spare` minutes for.
+pub fn wanted_within(
+  travel: Travel,
+  class: Size,
+  stops: [Stop],
+  spare: Int,
+  demand: Demand,
+) -> List<Size> {
+  stops.map(stop => stop.place).filter(place => demand.is_wanted(place))
+    + places_within(travel, class, stops, spare, demand.unloading).map(place => Size(place))
+}
+
 // Two drives, less the one that they replace.
 type Detour = i16 where -no_road <= it <= 2 * no_road
 

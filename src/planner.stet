@@ -12,6 +12,7 @@ import ./problem { Minutes, Problem, Truck }
 import ./shortfalls
 import ./takeovers
 import ./top_ups
+import ./trades
 import ./travel { Travel }
 import ./trips { Stop }
 
@@ -48,15 +49,28 @@ pub fn plan_for(problem: Problem, travel: Travel, hubs: Hubs, needs: Demand) -> 
     == Approach.just_enough_time.order(problem, travel, [])
   approaches = Approach.all.filter(approach => approach != :long_detours or not is_repeat)
   var plans = parallel.map(approaches, approach => {
-    plan_by(approach, problem, travel, hubs, Plan(problem, needs), Board(problem))
+    plan_by(
+      approach,
+      problem,
+      travel,
+      hubs,
+      Plan(problem, needs),
+      Board(problem),
+      may_trade: approach.is_staged,
+    )
   })
 
   best = plans.find_min_by(plan => shortcomings(problem, plan)) else panic("there's an approach")
-  plans.swap_remove(best)
+  if approaches[best].is_staged { return plans.swap_remove(best) }
+
+  // With too few trucks, the unstaged plan needs many trades and is seldom kept. So it only makes
+  // them once it has been chosen.
+  plan_by(:plenty, problem, travel, hubs, plans.swap_remove(best), Board(problem), may_trade: true)
 }
 
 // Delivers what more it can, and may shorten the rounds first. If that's nothing, no village's
 // kilograms change. Otherwise the villages of the most urgent priority that changes only gain.
+// So it trades no drops, which would undo the sharing of a stock.
 pub fn carry_on(
   problem: Problem,
   travel: Travel,
@@ -69,7 +83,7 @@ pub fn carry_on(
     exchanges.improve(problem, travel, hubs, edit board, edit plan)
   }
 
-  plan_by(:plenty, problem, travel, hubs, plan, board)
+  plan_by(:plenty, problem, travel, hubs, plan, board, may_trade: false)
 }
 
 // The unmet kilograms at each priority, most urgent first, and then the minutes that are worked.
@@ -89,6 +103,7 @@ fn plan_by(
   hubs: Hubs,
   take plan: Plan,
   take board: Board,
+  may_trade: Bool,
 ) -> Plan {
   claim if (old plan).demand.rank_count() > 0 { finish called }
 
@@ -127,7 +142,8 @@ fn plan_by(
     // The first stage needs this too, or the most urgent could get less than they would alone.
     if stage == 1 or stage == last_stage {
       while shortfalls.make_up(problem, travel, order, edit plan)
-          or takeovers.free_trucks(problem, travel, order, edit plan) {
+          or takeovers.free_trucks(problem, travel, order, edit plan)
+          or (may_trade and trades.trade_up(problem, travel, order, edit plan)) {
         searches += 1
         if searches <= max_searches {
           exchanges.improve(problem, travel, hubs, edit board, edit plan)

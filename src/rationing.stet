@@ -111,11 +111,9 @@ pub fn rival_claims(
   stops: [Stop],
   time_left: Int,
 ) -> (Claim, Claim)? {
-  called_at = stops.map(stop => stop.place)
-  giver = shares.weakest(called_at.map(place => Claim(problem.places, place, got[place] - 1)))
+  giver = shares.weakest(stops.map(stop => Claim(problem.places, stop.place, got[stop.place] - 1)))
     else panic("a round has a stop")
-  near = calls.places_within(travel, class, stops, time_left, entitled.unloading)
-  wanted = called_at.filter(place => entitled.is_wanted(place)) + near.map(place => Size(place))
+  wanted = calls.wanted_within(travel, class, stops, time_left, entitled)
   taker = try shares.best(wanted.map(place => Claim(problem.places, place, got[place])))
   if taker.beats(giver) { (giver, taker) } else { none }
 }

@@ -181,7 +181,7 @@ pub fn with_call(
 }
 
 // Returns the sheet as it's struck for this rank, and the first rank that would keep more of it.
-fn strike(sheet: Sheet, demand: Demand, rank: Size) -> (Sheet, Size) {
+pub fn strike(sheet: Sheet, demand: Demand, rank: Size) -> (Sheet, Size) {
   claim every later in rank..result.1 { result.0 == struck(sheet, demand.ranks, later) }
 
   var first_struck = demand.rank_count()

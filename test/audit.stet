@@ -339,7 +339,9 @@ fn Audit.has_time_to_call(self, sheet: Sheet, round: [Stop], place: Size) -> Boo
 
 fn Audit.could_bring_more(self, sheet: Sheet, place: Size, than: Int = 0) -> Bool {
   (sheet.room([]) > than and @minutes_alone(sheet, place) <= sheet.time_left)
-    or sheet.rounds.any(round => sheet.room(round) > than and @has_time_to_call(sheet, round, place))
+    or sheet.rounds.any(
+      round => sheet.room(round) > than and @has_time_to_call(sheet, round, place)
+    )
 }
 
 fn Audit.is_true(self, reason: Reason, place: Size) -> Bool {

@@ -342,8 +342,8 @@ fn Planner.calls(
   truck: Truck,
   sheet: [List<Stop>],
   priority: Int,
+  waiting: [Int],
 ) -> List<(Int, List<List<Stop>>)> {
-  waiting = @waiting()
   var options = List<(Int, List<List<Stop>>)>()
   time_left = @problem.day.length() - sheet.sum(each => @minutes(truck.class, each))
   for number in 0..=sheet.size {
@@ -373,18 +373,20 @@ fn Planner.set_sheet(edit self, truck: Size, sheet: [List<Stop>]) {
   for stops in sheet { @rounds.push(Round { truck, stops }) }
 }
 
+fn Planner.struck(self, take sheet: List<List<Stop>>, priority: Int) -> List<List<Stop>> {
+  for edit stops in sheet {
+    stops.retain(stop => @problem.places[stop.place].priority <= priority)
+  }
+
+  sheet.filter(stops => not stops.is_empty())
+}
+
 // Finds the most urgent village that this truck could bring more to if it struck every less urgent
 // drop, and any round that this empties. If there is one, it does that, by the quickest call.
 fn Planner.add_call(edit self, truck: Size, priorities: [Int]) -> Bool {
   sheet = @sheet(truck)
   for priority in priorities {
-    var kept = copy sheet
-    for edit stops in kept {
-      stops.retain(stop => @problem.places[stop.place].priority <= priority)
-    }
-
-    kept.retain(stops => not stops.is_empty())
-    options = @calls(@problem.trucks[truck], kept, priority)
+    options = @calls(@problem.trucks[truck], @struck(sheet, priority), priority, @waiting())
     (_, rounds) = options.min_by(((minutes, _)) => minutes) else continue
     @set_sheet(truck, rounds)
     return true
@@ -422,7 +424,7 @@ fn Planner.takeovers(
     var kept = copy sheets[giver]
     _ = kept.remove(number)
     for priority in priorities {
-      options = @calls(@problem.trucks[giver], kept, priority)
+      options = @calls(@problem.trucks[giver], kept, priority, @waiting())
       (_, givers_sheet) = options.min_by(((minutes, _)) => minutes) else continue
       takeovers.push(Takeover {
         priority,
@@ -459,7 +461,40 @@ fn Planner.free_trucks(edit self, turns: [Size], priorities: [Int]) -> Bool {
   true
 }
 
-fn Planner.make_up_shortfalls(edit self, turns: [Size], priorities: [Int]) {
+// Finds the most urgent drop, and then the smallest, that the truck could give up for a call that
+// brings more at the same priority. It makes the largest such call, and then the quickest.
+fn Planner.traded(self, truck: Truck, sheet: List<List<Stop>>) -> List<List<Stop>>? {
+  var drops = List<(Int, Int, Size, Size)>(), waiting = @waiting()
+  for number, stops in sheet {
+    for position, stop in stops {
+      drops.push((@problem.places[stop.place].priority, stop.kg, number, position))
+    }
+  }
+
+  for (priority, kg, number, position) in drops.sorted() {
+    if kg == truck.capacity { continue }
+    var rest = copy sheet
+    place = rest[number].remove(position).place
+    kept = @struck(rest, priority)
+    waiting[place] += kg
+    options = @calls(truck, kept, priority, waiting)
+    waiting[place] -= kg
+    (_, best) = options.min_by(((minutes, rounds)) => (-rounds.sum(weight), minutes)) else continue
+    if best.sum(weight) > kept.sum(weight) + kg { return best }
+  }
+
+  none
+}
+
+fn Planner.trade(edit self, truck: Size) {
+  var sheet = @sheet(truck)
+  loop {
+    sheet = @traded(@problem.trucks[truck], sheet) else return
+    @set_sheet(truck, sheet)
+  }
+}
+
+fn Planner.make_up_shortfalls(edit self, turns: [Size], priorities: [Int], may_trade: Bool) {
   loop {
     before = copy @rounds
     for truck in turns {
@@ -468,6 +503,10 @@ fn Planner.make_up_shortfalls(edit self, turns: [Size], priorities: [Int]) {
 
     if @rounds == before {
       while @free_trucks(turns, priorities) {}
+    }
+
+    if @rounds == before and may_trade {
+      for truck in turns { @trade(truck) }
     }
 
     if @rounds == before { return }
@@ -522,6 +561,7 @@ fn attempt(
   small_first: Bool,
   long_first: Bool,
   open_first: Bool,
+  may_trade: Bool = true,
 ) -> Planner {
   (problem, waiting_at_first) = (copy planner.problem, planner.waiting())
   for lowest in stages {
@@ -555,12 +595,24 @@ fn attempt(
       planner.make_up_shortfalls(
         turns,
         priorities_in(problem).filter(priority => priority <= lowest),
+        may_trade,
       )
     }
   }
 
   planner.rounds = planner.rounds.map(round => Round { ..round, stops: planner.as_printed(round) })
   planner
+}
+
+fn all_at_once(take planner: Planner, may_trade: Bool) -> Planner {
+  attempt(
+    planner,
+    [Int.max_value()],
+    small_first: false,
+    long_first: true,
+    open_first: false,
+    may_trade,
+  )
 }
 
 fn Planner.unmet_at(self, priority: Int) -> Int {
@@ -583,13 +635,15 @@ fn best_attempt(empty: Planner) -> Planner {
     0 => attempt(empty, priorities, small_first: false, long_first: false, open_first: false)
     1 => attempt(empty, priorities, small_first: false, long_first: true, open_first: false)
     2 => attempt(empty, priorities, small_first: true, long_first: false, open_first: true)
-    3 => attempt(empty, [Int.max_value()], small_first: false, long_first: true, open_first: false)
+    3 => all_at_once(empty, may_trade: false)
     else => attempt(empty, priorities, small_first: false, long_first: true, open_first: true)
   })
 
-  attempts.sorted_by(planner => {
+  best = attempts.find_min_by(planner => {
     priorities.map(priority => planner.unmet_at(priority)) + [planner.minutes_worked()]
-  })[0]
+  }) else panic("there's an attempt")
+
+  if best == 3 { all_at_once(attempts[best], may_trade: true) } else { attempts[best] }
 }
 
 pub fn rounds(problem: Problem, pace: Pace = :obvious) -> List<Round> {

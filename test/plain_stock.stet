@@ -229,13 +229,7 @@ fn Planner.settle(edit self, stock: Int) {
     (before, entitled) = (@got(), @entitlements(stock))
     @searches = 0
     if passes <= 8 { @improve() }
-    @rounds = attempt(
-      @with_needs(entitled),
-      [Int.max_value()],
-      small_first: false,
-      long_first: true,
-      open_first: false,
-    ).rounds
+    @rounds = all_at_once(@with_needs(entitled), may_trade: false).rounds
     for number in 0..@rounds.size {
       while @pass_on(number, entitled) {}
     }
