@@ -200,6 +200,13 @@ pub fn wanted_within(
   spare: Int,
   demand: Demand,
 ) -> List<Size> {
+  claim every place in 0..demand.unloading.size {
+    if could_call(travel, class, stops, spare, demand, place)
+        and not has_shortcut(travel, class, stops, place) {
+      any found in result { found == place }
+    }
+  }
+
   stops.map(stop => stop.place).filter(place => demand.is_wanted(place))
     + places_within(travel, class, stops, spare, demand.unloading).map(place => Size(place))
 }

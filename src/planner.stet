@@ -115,7 +115,7 @@ fn plan_by(
   first_order = approach.order(problem, travel, plan.demand.waiting_below(1))
   later_order = approach.order(problem, travel, plan.demand.waiting_below(last_stage))
   for stage in 1..last_stage + 1 {
-    invariant last_stage == 0 or stage <= last_stage or is_settled(problem, travel, plan)
+    invariant last_stage == 0 or stage <= last_stage or is_settled(problem, travel, plan, may_trade)
 
     if stage < last_stage and not approach.is_staged { continue }
     plan.admit(problem, stage)
@@ -152,17 +152,19 @@ fn plan_by(
     }
   }
 
-  if last_stage == 0 { plan } else { finish(problem, travel, plan) }
+  if last_stage == 0 { plan } else { finish(problem, travel, plan, may_trade) }
 }
 
-spec fn is_settled(problem: Problem, travel: Travel, plan: Plan) -> Bool {
-  shortfalls.are_made_up(problem, travel, plan) and takeovers.none_would_help(problem, travel, plan)
+spec fn is_settled(problem: Problem, travel: Travel, plan: Plan, may_trade: Bool) -> Bool {
+  shortfalls.are_made_up(problem, travel, plan)
+    and takeovers.none_would_help(problem, travel, plan)
+    and (not may_trade or trades.none_would_help(problem, travel, plan))
 }
 
-// Whatever the searches did, and however soon they were stopped, shortfalls and takeovers had the
-// last word.
-fn finish(problem: Problem, travel: Travel, take plan: Plan) -> Plan {
-  proved require is_settled(problem, travel, plan)
+// Whatever the searches did, and however soon they were stopped, shortfalls, takeovers and any
+// trades had the last word.
+fn finish(problem: Problem, travel: Travel, take plan: Plan, may_trade: Bool) -> Plan {
+  proved require is_settled(problem, travel, plan, may_trade)
 
   plan.put_in_passing_order(problem, travel)
   plan

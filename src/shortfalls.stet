@@ -87,7 +87,7 @@ pub fn printed_sheet(problem: Problem, travel: Travel, plan: Plan, number: Size)
 }
 
 // The sheet without its drops of a later rank than this, or any round that this empties.
-spec fn struck(sheet: [List<Stop>], ranks: [Rank], rank: Int) -> [[Stop]] {
+pub spec fn struck(sheet: [List<Stop>], ranks: [Rank], rank: Int) -> [[Stop]] {
   sheet
     .map(stops => stops.filter(stop => (ranks.get(stop.place) else 0) <= rank))
     .filter(stops => stops.size > 0)
@@ -95,7 +95,7 @@ spec fn struck(sheet: [List<Stop>], ranks: [Rank], rank: Int) -> [[Stop]] {
 
 // The truck has room and time to call at the village, on this one of its rounds or, if it's the
 // number of rounds, on a new one.
-spec fn could_call_on(
+pub spec fn could_call_on(
   problem: Problem,
   travel: Travel,
   demand: Demand,

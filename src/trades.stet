@@ -1,28 +1,136 @@
 // Has a truck give up one drop, where it can then bring an equally urgent village more than that
 // drop held. Like shortfalls, this goes by the sheets as they will be printed.
 import ./calls
-import ./demand { Demand }
+import ./demand { Demand, not_wanted, wanted_are_counted }
+import ./fleet
 import ./plan { Plan, Spot, fold }
 import ./problem { Problem, Truck }
-import ./shortfalls { Sheet, printed_sheet }
+import ./shortfalls { Sheet, could_call_on, printed_sheet, struck }
 import ./travel { Travel }
 import ./trips { Stop, load_of, minutes_of }
 
 // Each truck in turn trades until it can't. Returns false if none could. That comes in the end,
 // since each trade delivers more at some priority and no less at those above it.
 pub fn trade_up(problem: Problem, travel: Travel, order: [Size], edit plan: Plan) -> Bool {
+  proved require fleet.has_every_truck(problem, order)
+  claim if not result {
+    identical(plan, old plan) and none_would_help(problem, travel, plan)
+  }
+
+  proof wanted_are_counted(plan.demand)
+  if plan.demand.wanted_at.all(count => count == 0) { return false }
   var has_traded = false
-  for number in order {
-    if plan.demand.wanted_at.all(count => count == 0) { break }
-    var sheet = printed_sheet(problem, travel, plan, number)
-    while with_a_trade(problem, travel, plan.demand, problem.trucks[number], sheet)
-        is some(better) {
-      plan.replace_rounds(problem, travel, number, better)
-      (sheet, has_traded) = (better, true)
-    }
+  for nth, truck in order {
+    invariant has_traded or identical(plan, old plan)
+    invariant has_traded or every done in order[..nth] { has_no_trade(problem, travel, plan, done) }
+
+    if trade_up_truck(problem, travel, truck, edit plan) { has_traded = true }
   }
 
   has_traded
+}
+
+fn trade_up_truck(problem: Problem, travel: Travel, number: Size, edit plan: Plan) -> Bool {
+  claim if not result {
+    identical(plan, old plan) and has_no_trade(problem, travel, plan, number)
+  }
+
+  truck = problem.trucks[number]
+  printed = printed_sheet(problem, travel, plan, number)
+  var sheet = with_a_trade(problem, travel, plan.demand, truck, printed) else return false
+  loop {
+    plan.replace_rounds(problem, travel, number, sheet)
+    sheet = with_a_trade(problem, travel, plan.demand, truck, sheet) else return true
+  }
+}
+
+// No truck could give up one drop, and bring an equally urgent village more in its place.
+pub spec fn none_would_help(problem: Problem, travel: Travel, plan: Plan) -> Bool {
+  (every minutes in plan.demand.unloading { minutes == not_wanted })
+    or every truck in 0..problem.trucks.size { has_no_trade(problem, travel, plan, truck) }
+}
+
+spec fn has_no_trade(problem: Problem, travel: Travel, plan: Plan, number: Size) -> Bool {
+  problem.trucks.get(number) is some(truck)
+    and blocks_nobody(
+      problem,
+      travel,
+      plan.demand,
+      truck,
+      printed_sheet(problem, travel, plan, number),
+    )
+}
+
+spec fn blocks_nobody(
+  problem: Problem,
+  travel: Travel,
+  demand: Demand,
+  truck: Truck,
+  sheet: [List<Stop>],
+) -> Bool {
+  every round, stops in sheet {
+    every position in 0..stops.size {
+      not could_trade(problem, travel, demand, truck, sheet, round, position)
+    }
+  }
+}
+
+spec fn could_trade(
+  problem: Problem,
+  travel: Travel,
+  demand: Demand,
+  truck: Truck,
+  sheet: [List<Stop>],
+  round: Int,
+  position: Int,
+) -> Bool {
+  drop = sheet.get(round)?.get(position) else return false
+  rank = demand.ranks.get(drop.place) else return false
+  kept = struck(without(sheet, round, position), demand.ranks, rank)
+  could_outdo(problem, travel, demand, truck, kept, drop)
+}
+
+spec fn without(sheet: [List<Stop>], round: Int, position: Int) -> [List<Stop>] {
+  stops = sheet.get(round) else return sheet
+  if not 0 <= position < stops.size { return sheet }
+  sheet[..round] + [stops[..position] + stops[position + 1..]] + sheet[round + 1..]
+}
+
+// With these rounds, the truck could bring an equally urgent village more than the drop held.
+spec fn could_outdo(
+  problem: Problem,
+  travel: Travel,
+  demand: Demand,
+  truck: Truck,
+  kept: [[Stop]],
+  drop: Stop,
+) -> Bool {
+  any round in 0..kept.size + 1 {
+    could_outdo_on(problem, travel, demand, truck, kept, round, drop)
+  }
+}
+
+spec fn could_outdo_on(
+  problem: Problem,
+  travel: Travel,
+  demand: Demand,
+  truck: Truck,
+  kept: [[Stop]],
+  round: Int,
+  drop: Stop,
+) -> Bool {
+  stops: [Stop] = kept.get(round) else []
+  truck.capacity - stops.sum(stop => stop.kg) > drop.kg and any place in 0..demand.waiting.size {
+    needs_more_than(demand, place, drop)
+      and could_call_on(problem, travel, demand, truck, kept, round, place)
+  }
+}
+
+// The village is as urgent as the drop's, and would be short of more than it if it were struck.
+spec fn needs_more_than(demand: Demand, place: Int, drop: Stop) -> Bool {
+  demand.waiting.get(place) is some(kg)
+    and demand.ranks.get(place) == demand.ranks.get(drop.place)
+    and (kg > drop.kg or (kg > 0 and place == drop.place))
 }
 
 // Trades the most urgent drop that it can, then the smallest, and then the earliest. Later calls
@@ -34,13 +142,15 @@ fn with_a_trade(
   truck: Truck,
   sheet: Sheet,
 ) -> Sheet? {
+  claim if result is none { blocks_nobody(problem, travel, demand, truck, sheet) }
+
   var spots = List<Spot>()
   for round, stops in sheet {
-    for position, drop in stops {
-      if drop.kg < truck.capacity and demand.wanted_at[demand.ranks[drop.place]] > 0 {
-        spots.push(Spot { round, position })
-      }
+    invariant every done, earlier in sheet[..round] {
+      every position in 0..earlier.size { spots.has(Spot { round: done, position }) }
     }
+
+    spots.append(List.filled_by(stops.size, position => Spot { round, position }))
   }
 
   spots.sort_by(spot => {
@@ -48,16 +158,39 @@ fn with_a_trade(
     (demand.ranks[drop.place], drop.kg)
   })
 
-  for spot in spots {
-    var rest = copy sheet
-    drop = rest[spot.round].remove(spot.position)
-    (kept, _) = shortfalls.strike(rest, demand, demand.ranks[drop.place])
-    if with_larger_call(problem, travel, demand, truck, kept, drop) is some(better) {
-      return better
+  for nth, spot in spots {
+    invariant every done in spots[..nth] {
+      not could_trade(problem, travel, demand, truck, sheet, done.round, done.position)
     }
+
+    if in_place_of(problem, travel, demand, truck, sheet, spot) is some(better) { return better }
   }
 
   none
+}
+
+fn in_place_of(
+  problem: Problem,
+  travel: Travel,
+  demand: Demand,
+  truck: Truck,
+  sheet: Sheet,
+  spot: Spot,
+) -> Sheet? {
+  claim if result is none {
+    not could_trade(problem, travel, demand, truck, sheet, spot.round, spot.position)
+  }
+
+  proof wanted_are_counted(demand)
+  drop = sheet[spot.round][spot.position]
+  rank = demand.ranks[drop.place]
+  if drop.kg == truck.capacity or demand.wanted_at[rank] == 0 { return none }
+  var rest = copy sheet
+  _ = rest[spot.round].remove(spot.position)
+  prove rest == without(sheet, spot.round, spot.position)
+  (kept, _) = shortfalls.strike(rest, demand, rank)
+  prove kept == struck(without(sheet, spot.round, spot.position), demand.ranks, rank)
+  with_larger_call(problem, travel, demand, truck, kept, drop)
 }
 
 // Adds the largest call that can take the drop's place, then the quickest, and then the one on the
@@ -70,15 +203,28 @@ fn with_larger_call(
   take kept: Sheet,
   drop: Stop,
 ) -> Sheet? {
+  claim if result is none {
+    not could_outdo(problem, travel, demand, truck, old kept, drop)
+  }
+
   time_left =
     problem.day.length() - kept.sum(stops => minutes_of(problem, travel, truck.class, stops))
   var best: ((Int, Int, Size, Size), List<Stop>)? = none
   for round in 0..kept.size + 1 {
+    invariant best is not none or every done in 0..round {
+      not could_outdo_on(problem, travel, demand, truck, kept, done, drop)
+    }
+
     stops: [Stop] = if round < kept.size { kept[round] } else { [] }
     room = truck.capacity - load_of(stops)
     if room <= drop.kg { continue }
     spare = if stops.is_empty() { time_left - problem.day.loading } else { time_left }
-    for place in calls.wanted_within(travel, truck.class, stops, spare, demand) {
+    near = calls.wanted_within(travel, truck.class, stops, spare, demand)
+    spec had_none = best is none
+    for nth, place in near {
+      invariant best is not none
+        or (had_none and every done in near[..nth] { not needs_more_than(demand, done, drop) })
+
       kg = min(room, demand.waiting[place] + if place == drop.place { drop.kg } else { 0 })
       if demand.ranks[place] != demand.ranks[drop.place] or kg <= drop.kg { continue }
       if best is some((known, _)) and -known.0 > kg { continue }

@@ -373,12 +373,10 @@ fn Planner.set_sheet(edit self, truck: Size, sheet: [List<Stop>]) {
   for stops in sheet { @rounds.push(Round { truck, stops }) }
 }
 
-fn Planner.struck(self, take sheet: List<List<Stop>>, priority: Int) -> List<List<Stop>> {
-  for edit stops in sheet {
-    stops.retain(stop => @problem.places[stop.place].priority <= priority)
-  }
-
-  sheet.filter(stops => not stops.is_empty())
+fn Planner.struck(self, sheet: [List<Stop>], priority: Int) -> List<List<Stop>> {
+  sheet
+    .map(stops => stops.filter(stop => @problem.places[stop.place].priority <= priority))
+    .filter(stops => not stops.is_empty())
 }
 
 // Finds the most urgent village that this truck could bring more to if it struck every less urgent
