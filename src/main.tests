@@ -181,6 +181,7 @@ test "the help gives the usage and each option" with scenarios {
   expected = """
     usage: convoy [options] FOLDER
     Plans a day's relief rounds, and prints a sheet for each driver and a list of unmet needs.
+    Round minutes up in the files, or trucks may come home after the deadline.
       FOLDER             holds villages.csv, trucks.csv and links.csv
       --start HH:MM      when the first loading begins (required)
       --deadline HH:MM   when every truck has to be back at the depot (required)
