@@ -40,6 +40,12 @@ has its own row. List just the roads, or every pair: trucks take the quickest op
 villages if need be. So close a weak bridge on *every* row that crosses it. To add a junction, list it
 as a village that needs 0 kg.
 
+**Round minutes up,** and never to the nearest or down. Trucks take the quickest way by your numbers, so
+they string together the links that were rounded down, and the sheets count on time that isn't there.
+It's worst where every pair is listed. In one such district, rounding to the nearest minute made nine of
+ten trucks late, by up to 25 minutes. Dropping the fractions made all of them over two hours late.
+Rounded up, none was late. The files can't show how they were rounded, so the program can't warn you.
+
 **Don't use ditto marks (`"`).** In CSV a quote opens a cell, which would swallow the rows up to the next
 quote. So a quoted cell that runs past the end of its line is refused if its opening quote stands alone,
 with only spaces, or nothing, before the next comma or the line's end. The error names the file and the

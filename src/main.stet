@@ -18,6 +18,7 @@ import ./travel { Travel }
 import ./turning
 
 // Plans a day's relief rounds, and prints a sheet for each driver and a list of unmet needs.
+// Round minutes up in the files, or trucks may come home after the deadline.
 data Options {
   folder: cli.File,       // holds villages.csv, trucks.csv and links.csv
   start: ClockTime,       // when the first loading begins
