@@ -65,17 +65,17 @@ def number(text):
     return int(text.replace(",", ""))
 
 
-def drive(text, truck, links, villages, free_at, delivered):
+def drive(text, truck, links, villages, free_at, delivered, deadline, loading):
     """Follows one printed round, and returns when it ends."""
     title, _, first, *rows, last = text.split("\n")
     load, loads_at = re.fullmatch(r"Round \d+: load (\S+) kg at (\S+)", title).groups()
     assert number(load) <= int(truck["capacity_kg"]) and minutes(loads_at) >= free_at, text
     leaves, at = first.split()
     now, on_board = minutes(leaves), number(load)
-    assert at == "depot" and now == minutes(loads_at) + LOADING, text
+    assert at == "depot" and now == minutes(loads_at) + loading, text
     for row in rows + [last]:
         arrives, *middle, place = row.split()
-        link = links[at, place][truck["class"]]
+        link = (links.get((at, place)) or links[place, at])[truck["class"]]
         assert link != "closed" and minutes(arrives) == now + int(link), text
         at, now = place, minutes(arrives)
         if middle not in ([], ["via"]):
@@ -85,11 +85,11 @@ def drive(text, truck, links, villages, free_at, delivered):
             delivered[place] += number(kg)
             on_board -= number(kg)
 
-    assert at == "depot" and now <= DEADLINE and on_board == 0, text
+    assert at == "depot" and now <= deadline and on_board == 0, text
     return now
 
 
-def audit(folder, output, stock):
+def audit(folder, output, stock, deadline=DEADLINE, loading=LOADING):
     """Returns the unmet kilograms."""
     villages = {row["village"]: row for row in read(f"{folder}/villages.csv")}
     links = {(row["from"], row["to"]): row for row in read(f"{folder}/links.csv")}
@@ -102,7 +102,7 @@ def audit(folder, output, stock):
         assert heading.startswith(f"{truck['driver']}: truck {truck['truck']},")
         free_at = START
         for text in rounds if rounds != ["No rounds today."] else []:
-            free_at = drive(text, truck, links, villages, free_at, delivered)
+            free_at = drive(text, truck, links, villages, free_at, delivered, deadline, loading)
 
     for row in unmet_list.strip().split("\n")[3:]:
         name, _, _, kg, _reason = row.split(maxsplit=4)

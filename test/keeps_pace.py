@@ -1,0 +1,65 @@
+#!/usr/bin/env python3
+"""Times the built program on awkward districts. Each is allowed some multiple of the processor time that
+an easy one of its size takes, so that the limits hold on a slow or busy machine."""
+import math
+import os
+import random
+import resource
+import signal
+import subprocess
+
+from full_size import audit, write
+
+DEADLINE = 20 * 60
+
+
+def seconds_used():
+    usage = resource.getrusage(resource.RUSAGE_CHILDREN)
+    return usage.ru_utime + usage.ru_stime
+
+
+def plan(folder, loading=30, stock=None, limit=600):
+    """Audits the sheets, and returns the unmet kilograms and the processor's seconds."""
+    command = [os.environ["PROGRAM"], folder, "--start", "06:00", "--deadline", "20:00", "--loading", str(loading)]
+    if stock is not None:
+        command += ["--stock", str(stock)]
+    before, limit = seconds_used(), math.ceil(limit)
+    done = subprocess.run(command, capture_output=True, text=True,
+                          preexec_fn=lambda: resource.setrlimit(resource.RLIMIT_CPU, (limit, limit)))
+    seconds = seconds_used() - before
+    print(f"{folder}, stock {stock}: {seconds:.2f} s of {limit}")
+    assert done.returncode != -signal.SIGKILL, f"{folder} was stopped after {seconds:.0f} s"
+    assert done.returncode == 0, done.stderr
+    return audit(folder, done.stdout, stock, DEADLINE, loading), seconds
+
+
+def write_district(folder, villages, trucks, classes, links):
+    names = ["depot"] + [f"V{n}" for n in range(1, len(villages) + 1)]
+    os.makedirs(folder)
+    write(f"{folder}/villages.csv", ["village", "need_kg", "priority", "unload_minutes"],
+          [[name, *village] for name, village in zip(names[1:], villages)])
+    write(f"{folder}/trucks.csv", ["truck", "driver", "class", "capacity_kg"],
+          [[f"T{n}", f"D{n}", *truck] for n, truck in enumerate(trucks)])
+    write(f"{folder}/links.csv", ["from", "to", *classes], [[names[a], names[b], *cells] for a, b, cells in links])
+
+
+def check_town(seed, villages=300, need=1_000_000, priorities=3, carts=200, capacities=(100,), percent=95):
+    """Carts make thousands of rounds, and the stock is just under what they could deliver. Each capacity
+    is a class of its own, which takes a minute longer on each link than the one before."""
+    folder, rng = f"town-{seed}", random.Random(seed)
+    spots = [(0.5, 0.5)] + [(rng.random(), rng.random()) for _ in range(villages)]
+    kinds = [(f"cart{kg}", kg) for kg in capacities]
+    write_district(
+        folder,
+        [(need, rng.randint(1, priorities), rng.randint(1, 10)) for _ in range(villages)],
+        [kinds[n % len(kinds)] for n in range(carts)],
+        [name for name, _ in kinds],
+        [(b, a, [1 + n + int(10 * math.dist(spot, spots[b])) for n in range(len(kinds))])
+         for a, spot in enumerate(spots) for b in sorted(range(a), key=lambda b: math.dist(spot, spots[b]))[:2]],
+    )
+    unmet, seconds = plan(folder, loading=10)
+    plan(folder, loading=10, stock=(villages * need - unmet) * percent // 100, limit=25 * seconds)
+
+
+if __name__ == "__main__":
+    check_town(seed=18)
