@@ -63,3 +63,10 @@ def check_town(seed, villages=300, need=1_000_000, priorities=3, carts=200, capa
 
 if __name__ == "__main__":
     check_town(seed=18)
+    for seed in range(10):
+        check_town(seed)
+    for seed in range(100, 108):
+        choose = random.Random(seed).choice
+        check_town(seed, villages=choose([30, 100, 300, 600]), need=choose([10**5, 10**6, 10**9]),
+                   priorities=choose([1, 3, 10]), carts=choose([100, 200]),
+                   capacities=choose([[20], [100], [100, 130], [50, 100, 300]]), percent=choose([90, 95, 99, 100]))
