@@ -9,7 +9,7 @@ import ./planner
 import ./problem { Kg, Problem, max_kg }
 import ./shares { Claim }
 import ./travel { Travel }
-import ./trips { Stop }
+import ./trips { Stop, load_of, minutes_of }
 
 // Whatever the stock, the plan's demand goes by each village's whole need.
 pub fn plan(problem: Problem, travel: Travel) -> Plan {
@@ -57,8 +57,9 @@ fn shortcomings(problem: Problem, due: [Kg], plan: Plan) -> (Int, List<Int>, Int
   (below_shares, unmet, fullest, minutes)
 }
 
-// Cutting the loads down leaves much to merge at first. Later passes seldom do, and thousands of
-// rounds can need a hundred of them.
+// Cutting the loads down leaves much to merge at first, and most days are settled in this many
+// passes. One that isn't may be moving a single load on each, so later passes redirect drops
+// instead.
 const passes_that_shorten = 8
 
 // Fits the rounds to the stock, and changes them until it's shared fairly. Stock aside, each pass
@@ -78,10 +79,12 @@ fn settle(
     got = delivered_by(rounds, problem.places.size)
     entitled = Demand.of(problem, entitlements(problem, got, stock))
     var plan = Plan.of(problem, travel, entitled, rounds)
-    plan = planner.carry_on(problem, travel, hubs, plan, passes <= passes_that_shorten)
+    is_early = passes <= passes_that_shorten
+    plan = planner.carry_on(problem, travel, hubs, plan, shortens_first: is_early)
     var now = plan.delivered()
     for number in copy plan.numbers {
       while pass_on(problem, travel, number, edit now, edit plan) {}
+      if not is_early { redirect(problem, travel, number, edit now, edit plan) }
     }
 
     rounds = plan.rounds()
@@ -101,6 +104,11 @@ fn weakest_of_all(problem: Problem, got: [Kg]) -> Claim? {
   shares.weakest(served.map(place => Claim(problem.places, place, got[place] - 1)))
 }
 
+fn weakest_on(problem: Problem, got: [Kg], stops: [Stop]) -> Claim {
+  shares.weakest(stops.map(stop => Claim(problem.places, stop.place, got[stop.place] - 1)))
+    else panic("a round has a stop")
+}
+
 // The weakest claim on a round and the best that it has time to call at, if that one is the better.
 pub fn rival_claims(
   problem: Problem,
@@ -111,8 +119,7 @@ pub fn rival_claims(
   stops: [Stop],
   time_left: Int,
 ) -> (Claim, Claim)? {
-  giver = shares.weakest(stops.map(stop => Claim(problem.places, stop.place, got[stop.place] - 1)))
-    else panic("a round has a stop")
+  giver = weakest_on(problem, got, stops)
   wanted = calls.wanted_within(travel, class, stops, time_left, entitled)
   taker = try shares.best(wanted.map(place => Claim(problem.places, place, got[place])))
   if taker.beats(giver) { (giver, taker) } else { none }
@@ -143,9 +150,41 @@ fn pass_on(
   on_board = stops.sum(stop => if stop.place == giver.place { stop.kg } else { 0 })
   kg = min(taker.kg_to_level(giver), min(on_board, plan.demand.waiting[taker.place]))
   spot = Spot { round: number, position: calls.best_position(travel, class, stops, taker.place) }
-  plan.add_stop(problem, travel, spot, Stop { place: taker.place, kg })
-  plan.take_back(problem, travel, number, Stop { place: giver.place, kg })
-  got[giver.place] -= kg
-  got[taker.place] += kg
+  move_kg(problem, travel, giver.place, spot, Stop { place: taker.place, kg }, edit got, edit plan)
   is_new_call
+}
+
+// Sends the whole drop of a round's weakest claim elsewhere. It goes to the best claim of those
+// that beat it for every kilogram, and that the round has time to call at without it.
+fn redirect(problem: Problem, travel: Travel, number: Size, edit got: List<Kg>, edit plan: Plan) {
+  Round { truck, stops } = plan.by_number[number]
+  (class, giver) = (problem.trucks[truck].class, weakest_on(problem, got, stops))
+  others = stops.filter(stop => stop.place != giver.place)
+  kg = load_of(stops) - load_of(others)
+  saved = minutes_of(problem, travel, class, stops) - minutes_of(problem, travel, class, others)
+  rivals = calls.wanted_within(travel, class, others, plan.time_left[truck] + saved, plan.demand)
+    .filter(place => plan.demand.waiting[place] >= kg)
+    .map(place => Claim(problem.places, place, got[place]))
+    .filter(rival => rival.beats(giver) and rival.kg_to_level(giver) >= kg)
+  taker = shares.best(rivals) else return
+  among_others = calls.best_position(travel, class, others, taker.place)
+  is_after_giver = stops[..among_others].any(stop => stop.place == giver.place)
+  spot = Spot { round: number, position: among_others + Int(is_after_giver) }
+  move_kg(problem, travel, giver.place, spot, Stop { place: taker.place, kg }, edit got, edit plan)
+}
+
+// Adds a stop to a round, with kilograms that the round was bringing to `giver`.
+fn move_kg(
+  problem: Problem,
+  travel: Travel,
+  giver: Size,
+  spot: Spot,
+  stop: Stop,
+  edit got: List<Kg>,
+  edit plan: Plan,
+) {
+  plan.add_stop(problem, travel, spot, stop)
+  plan.take_back(problem, travel, spot.round, Stop { place: giver, kg: stop.kg })
+  got[giver] -= stop.kg
+  got[stop.place] += stop.kg
 }

@@ -229,6 +229,17 @@ pub fn well_served(take problem: Problem) -> Problem {
   problem
 }
 
+// The same roads, with carts that bring each village many loads. A stock that's nearly enough then
+// takes many passes to even out, as in few other districts.
+pub fn by_cart(take problem: Problem) -> Problem {
+  for edit place in problem.places { place.need *= 100 }
+  for edit truck in problem.trucks { truck.capacity = 100 + truck.capacity / 100 }
+  problem.trucks = problem.trucks.repeat(10)
+  problem.day = Day { start: 0, deadline: 1440, loading: 10 }
+  problem.stock = planner.plan(problem, Travel(problem)).delivered().sum() * 95 / 100
+  problem
+}
+
 // Makes about half of the links a little slower one way, and closes a few one way.
 pub fn with_hills(take problem: Problem, seed: u64) -> Problem {
   var rng = random.new(seed +% 1)

@@ -180,26 +180,32 @@ fn Planner.entitlements(self, stock: Int) -> List<Int> {
   )
 }
 
-// The round with more for the village, by the quickest call, if it has time for one.
-fn Planner.with_call(self, number: Size, time_left: Int, added: Stop) -> List<Stop>? {
-  Round { truck, stops } = @rounds[number]
-  class = @problem.trucks[truck].class
-  if @is_out_of_reach(class, stops, added.place, time_left) { return none }
+// These stops with more for the village, by the quickest call, if they then take at most `limit`.
+fn Planner.with_call(self, class: Size, stops: [Stop], limit: Int, added: Stop) -> List<Stop>? {
+  if @is_out_of_reach(class, stops, added.place, limit - @minutes(class, stops)) { return none }
   options = List.filled_by(stops.size + 1, position => with_stop(stops, position, added))
   quickest = try options.min_by(longer => @minutes(class, longer))
-  if @minutes(class, quickest) > @minutes(class, stops) + time_left { return none }
+  if @minutes(class, quickest) > limit { return none }
   quickest
+}
+
+// The class of the round's truck, and the most minutes that the round could take.
+fn Planner.allowance(self, number: Size) -> (Size, Int) {
+  Round { truck, stops } = @rounds[number]
+  class = @problem.trucks[truck].class
+  (class, @minutes(class, stops) + @time_left(truck))
 }
 
 // Moves kilograms from the round's weakest claim to the best that it has time to call at, for as
 // long as that one is the better. Returns true if that adds a call.
 fn Planner.pass_on(edit self, number: Size, entitled: [Int]) -> Bool {
-  (got, time_left) = (@got(), @time_left(@rounds[number].truck))
-  giver = @weakest_claim(@rounds[number].stops.map(stop => stop.place), got) else return false
+  (got, stops) = (@got(), copy @rounds[number].stops)
+  (class, limit) = @allowance(number)
+  giver = @weakest_claim(stops.map(stop => stop.place), got) else return false
   rivals = @every_place().filter(place => {
     got[place] < entitled[place]
       and @beats(place, got[place], giver, got[giver] - 1)
-      and @with_call(number, time_left, Stop { place, kg: 0 }) is not none
+      and @with_call(class, stops, limit, Stop { place, kg: 0 }) is not none
   })
 
   taker = @best_claim(rivals, got) else return false
@@ -207,10 +213,29 @@ fn Planner.pass_on(edit self, number: Size, entitled: [Int]) -> Bool {
   kg = count_while(most, moved => @beats(taker, got[taker] + moved, giver, got[giver] - moved - 1))
   is_new = @drop(number, taker) is none
   @rounds[number].stops =
-    @with_call(number, time_left, Stop { place: taker, kg }) else panic("it has time")
+    @with_call(class, stops, limit, Stop { place: taker, kg }) else panic("it has time")
   @add_kg(number, giver, -kg)
   @rounds[number].stops.retain(stop => stop.kg > 0)
   is_new
+}
+
+// Strikes the drop of the round's weakest claim, if it can then call at a village that has a better
+// claim to all of it. Of those, the best claim gets it.
+fn Planner.redirect(edit self, number: Size, entitled: [Int]) {
+  var stops = copy @rounds[number].stops
+  (got, (class, limit)) = (@got(), @allowance(number))
+  giver = @weakest_claim(stops.map(stop => stop.place), got) else return
+  kg = @drop(number, giver) else 0
+  stops.retain(stop => stop.place != giver)
+  rivals = @every_place().filter(place => {
+    got[place] + kg <= entitled[place]
+      and @beats(place, got[place] + kg - 1, giver, got[giver] - kg)
+      and @with_call(class, stops, limit, Stop { place, kg }) is not none
+  })
+
+  taker = @best_claim(rivals, got) else return
+  @rounds[number].stops =
+    @with_call(class, stops, limit, Stop { place: taker, kg }) else panic("it has time")
 }
 
 fn Planner.with_needs(self, needs: [Int]) -> Planner {
@@ -232,6 +257,7 @@ fn Planner.settle(edit self, stock: Int) {
     @rounds = all_at_once(@with_needs(entitled), may_trade: false).rounds
     for number in 0..@rounds.size {
       while @pass_on(number, entitled) {}
+      if passes > 8 { @redirect(number, entitled) }
     }
 
     if @got() == before { return }

@@ -6,7 +6,10 @@ import ./extremes
 import ./verdicts { check_all }
 
 fn check(kind: Str, seed: Size, district: Problem) {
-  (name, problem) = ("{kind} {seed} with a stock", districts.with_stock(district, u64(seed)))
+  check_stocked("{kind} {seed} with a stock", seed, districts.with_stock(district, u64(seed)))
+}
+
+fn check_stocked(name: Str, seed: Size, problem: Problem) {
   check_all(name, problem)
   if audit.depends_on_order(problem, u64(seed)) {
     panic("in {name}, the order of the trucks changes the plan")
@@ -23,6 +26,11 @@ fn main() {
     check("map with weak bridges", seed, districts.weak_bridges(u64(seed), seed % 100))
     check("map with many bridges", seed, districts.many_bridges(u64(seed), seed % 60))
     check("extreme district", seed, extremes.district(u64(seed), extremes.size_for(seed)))
+  }
+
+  for seed in 0..60 {
+    problem = districts.by_cart(districts.road_map(u64(seed), seed % 30))
+    check_stocked("road map {seed} with carts", seed, problem)
   }
 
   for seed in 0..5 {
