@@ -61,6 +61,24 @@ def check_town(seed, villages=300, need=1_000_000, priorities=3, carts=200, capa
     plan(folder, loading=10, stock=(villages * need - unmet) * percent // 100, limit=25 * seconds)
 
 
+def check_camp(seed, x, y, needs=(20,), priorities=10, unloading=1, trucks=1, kg=20_000, whole=round, reach=math.inf):
+    """There are 900 drop points, and many links take no time. Every pair within `reach` minutes is listed.
+    The easy district is the same, with its minutes rounded up."""
+    rng = random.Random(seed)
+    spots = [(0, 0)] + [(rng.uniform(-x, x), rng.uniform(-y, y)) for _ in range(900)]
+    villages = [(needs[n % len(needs)], rng.randint(1, priorities), unloading) for n in range(900)]
+    pairs = [(a, b, math.dist(spots[a], spots[b])) for a in range(len(spots)) for b in range(a)]
+
+    def rounded_by(rounding):
+        folder = f"camp-{seed}-{x}-by-{y}-{trucks}-{rounding.__name__}"
+        links = [(a, b, [rounding(minutes)]) for a, b, minutes in pairs if minutes <= reach]
+        write_district(folder, villages, [("lorry", kg)] * trucks, ["lorry"], links)
+        return folder
+
+    _, seconds = plan(rounded_by(math.ceil))
+    plan(rounded_by(whole), limit=50 * seconds)
+
+
 if __name__ == "__main__":
     check_town(seed=18)
     for seed in range(10):
@@ -70,3 +88,7 @@ if __name__ == "__main__":
         check_town(seed, villages=choose([30, 100, 300, 600]), need=choose([10**5, 10**6, 10**9]),
                    priorities=choose([1, 3, 10]), carts=choose([100, 200]),
                    capacities=choose([[20], [100], [100, 130], [50, 100, 300]]), percent=choose([90, 95, 99, 100]))
+
+    check_camp(seed=0, x=10, y=0.3)
+    check_camp(seed=0, x=2, y=2)
+    check_camp(seed=0, x=10, y=0.3, needs=[100], unloading=3, trucks=3, kg=8000)
