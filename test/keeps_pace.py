@@ -92,3 +92,8 @@ if __name__ == "__main__":
     check_camp(seed=0, x=10, y=0.3)
     check_camp(seed=0, x=2, y=2)
     check_camp(seed=0, x=10, y=0.3, needs=[100], unloading=3, trucks=3, kg=8000)
+    for seed in range(1, 11):
+        choose = random.Random(seed).choice
+        check_camp(seed, *choose([(10, 0.3), (20, 0.1), (2, 2), (4, 4)]), needs=choose([[20], range(5, 40)]),
+                   priorities=choose([1, 3, 10, 100]), trucks=choose([1, 1, 2]), whole=choose([round, int]),
+                   reach=0.6 if seed % 2 else math.inf)
