@@ -138,51 +138,62 @@ pub fn Travel.way(self, problem: Problem, class: Size, from: Size, to: Size) -> 
     :many(table) => {
       if from != to and table.from(from)[to] == so_far[to] { return [to] }
       var unseen = places_between(so_far, to_go, to_go[from])
-      unseen.retain(other => other != from)
+      unseen[from / tile] &= ~(u32(1) << (from % tile))
       search(from, to, (place, edit queue) => {
-        row = table.from(place)
-        unseen.retain(other => {
-          loses_no_time = Int(row[other]) + Int(to_go[other]) == to_go[place]
-          if loses_no_time { queue.push(other) }
-          not loses_no_time
-        })
+        queue_next(table.from(place), to_go, to_go[place], edit unseen, edit queue)
       })
     }
   }
 }
 
-// The places on any way that takes just `minutes`.
+// For each tile, a bit for each place that's on any way that takes just `minutes`.
 simd fn places_between(so_far: [Time], to_go: [Time], minutes: i16) -> List<u32> {
   require so_far.size == to_go.size
 
   var places = List<u32>(), at: Size = 0
   while at + tile <= so_far.size {
-    lanes.push_lanes(
-      edit places,
-      at,
-      masks.bitmask_x32(k => so_far[at + k] + to_go[at + k] == minutes),
-    )
+    places.push(masks.bitmask_x32(k => so_far[at + k] + to_go[at + k] == minutes))
     at += tile
   }
 
   places
 }
 
+// Queues the unseen places that a row of links reaches with no time lost, from `minutes` away. If
+// links take no time, nearly every place may be on some quickest way.
+simd fn queue_next(
+  row: [i16],
+  to_go: [Time],
+  minutes: Time,
+  edit unseen: [u32],
+  edit queue: List<u32>,
+) {
+  for number, edit places in unseen {
+    if places == 0 { continue }
+    at = number * tile
+    (links, onward) = (row[at..][..tile], to_go[at..][..tile])
+    reached = places & masks.bitmask_x32(k => links[k] == minutes - onward[k])
+    places ^= reached
+    lanes.push_lanes(edit queue, at, reached)
+  }
+}
+
 // A breadth-first search. `add_next` queues the new places that a place's links reach with no time
 // lost.
 inline fn search(from: Size, to: Size, add_next: fn(Size, edit List<u32>)) -> List<Size> {
-  var queue: List<u32> = [u32(from)], came_from: List<u32> = [0], head: Size = 0
-  while queue[head] != to {
+  var queue: List<u32> = [u32(from)], came_from: List<u32> = [0], head: Size = 0, newest: Size = 0
+  while not queue[newest..].has(u32(to)) {
     place = queue[head]
+    newest = queue.size
     add_next(place, edit queue)
     came_from.grow_to(queue.size, u32(head))
     head += 1
   }
 
-  var places = List<Size>()
-  while head != 0 {
-    places.push(queue[head])
-    head = came_from[head]
+  var places = List<Size>(), at = queue.find(u32(to)) else panic("it has just been queued")
+  while at != 0 {
+    places.push(queue[at])
+    at = came_from[at]
   }
 
   places.reverse()
