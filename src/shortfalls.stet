@@ -35,11 +35,21 @@ pub fn make_up_truck(problem: Problem, travel: Travel, truck: Size, edit plan: P
 
   var has_added = false
   while better_sheet(problem, travel, plan, truck) is some(sheet) {
-    plan.replace_rounds(problem, travel, truck, sheet)
+    fill_sheet(problem, travel, truck, sheet, edit plan)
     has_added = true
   }
 
   has_added
+}
+
+// Gives the truck this sheet, and every further call that fits it. The stops aren't put in their
+// printed order after each, since that may take a search of the whole map for every stop.
+fn fill_sheet(problem: Problem, travel: Travel, truck: Size, take sheet: Sheet, edit plan: Plan) {
+  loop {
+    plan.replace_rounds(problem, travel, truck, sheet)
+    sheet =
+      with_one_more_call(problem, travel, plan.demand, problem.trucks[truck], sheet) else return
+  }
 }
 
 // No truck could bring more to a village that's wanted, even by striking less urgent drops.

@@ -381,16 +381,29 @@ fn Planner.struck(self, sheet: [List<Stop>], priority: Int) -> List<List<Stop>> 
 
 // Finds the most urgent village that this truck could bring more to if it struck every less urgent
 // drop, and any round that this empties. If there is one, it does that, by the quickest call.
-fn Planner.add_call(edit self, truck: Size, priorities: [Int]) -> Bool {
-  sheet = @sheet(truck)
+fn Planner.with_one_more_call(
+  self,
+  truck: Truck,
+  sheet: [List<Stop>],
+  priorities: [Int],
+) -> List<List<Stop>>? {
   for priority in priorities {
-    options = @calls(@problem.trucks[truck], @struck(sheet, priority), priority, @waiting())
-    (_, rounds) = options.min_by(((minutes, _)) => minutes) else continue
-    @set_sheet(truck, rounds)
-    return true
+    options = @calls(truck, @struck(sheet, priority), priority, @waiting())
+    if options.min_by(((minutes, _)) => minutes) is some((_, rounds)) { return rounds }
   }
 
-  false
+  none
+}
+
+// Adds every call that fits the truck's printed sheet. It's printed again only after the last.
+fn Planner.add_calls(edit self, truck: Size, priorities: [Int]) -> Bool {
+  var sheet = @sheet(truck), has_added = false
+  while @with_one_more_call(@problem.trucks[truck], sheet, priorities) is some(longer) {
+    @set_sheet(truck, longer)
+    (sheet, has_added) = (longer, true)
+  }
+
+  has_added
 }
 
 // New sheets for a truck that gives up a round, and for the one that takes it over.
@@ -451,7 +464,7 @@ fn Planner.free_trucks(edit self, turns: [Size], priorities: [Int]) -> Bool {
       best = options.first_where(option => option.priority <= most_urgent) else break
       @set_sheet(giver, best.givers_sheet)
       @set_sheet(best.taker, best.takers_sheet)
-      while @add_call(giver, priorities) {}
+      while @add_calls(giver, priorities) {}
       for truck in [giver, best.taker] { sheets[truck] = @sheet(truck) }
     }
   }
@@ -496,7 +509,7 @@ fn Planner.make_up_shortfalls(edit self, turns: [Size], priorities: [Int], may_t
   loop {
     before = copy @rounds
     for truck in turns {
-      while @add_call(truck, priorities) {}
+      while @add_calls(truck, priorities) {}
     }
 
     if @rounds == before {
