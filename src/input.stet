@@ -164,15 +164,23 @@ fn Rows.new(file: Str, text: Str) -> Rows {
 // The first quote that stands alone, and opens a cell that runs past the end of its line. As CSV,
 // that cell would swallow all the rows up to the next quote.
 fn find_ditto_mark(text: Str) -> Size? {
-  var opening = try text.find('"')
+  var at: Size = 0, line_end: Size = 0
   loop {
+    opening = at + try (try text.slice(at, text.size)).find('"')
+
+    // Most lines close every cell that they open, and are passed over whole.
+    if opening >= line_end {
+      line_end = opening + text[opening..].find_or_end('\n')
+      at = line_end
+      if text.bytes[opening..line_end].count(byte => byte == '"') % 2 == 0 { continue }
+    }
+
     cell = quoted_cell(text[opening + 1..])
     if cell.cut('\n') is (line, some(_)) and unicode.trim(line.cut(',').0).is_empty() {
       return opening
     }
 
-    end = opening + cell.size + 2
-    opening = end + try (try text.slice(end, text.size)).find('"')
+    at = opening + cell.size + 2
   }
 }
 
