@@ -2,9 +2,9 @@
 
 ## Open questions
 
-- Should `--urgent-first` turn a round even where that breaks an older rule? Where a link is slower or
-  closed one way, a turned round may bring its truck home late, or leave it time to bring a short
-  village more, which the option may not add. For now such a round stays as it is, as rule 16 says.
+- Does rule 7 only compare a plan with the one for the most urgent villages alone? That's what the
+  planner ensures. They may get more than that by luck when others are waiting, and adding still less
+  urgent villages can take the luck away. That happens in about 1 of 20,000 awkward districts.
 
 ## Rules that must always hold
 
@@ -54,7 +54,7 @@
     round, to make the same drops in reverse order, if it would then arrive at those stops sooner on
     average after leaving the depot. A tie stays, and so does a round whose stops all have one
     priority. So no round takes longer on average to reach them. The one exception is a turn that would
-    break rule 3, 6, 8, 10 or 13 on the printed sheets, which isn't made.
+    break rule 3, 6, 8, 10 or 13 on the printed sheets, which isn't made or marked.
 17. A ditto mark never hides a row, or joins two. In all three files, a quoted cell that runs past the
     end of its line is refused if its opening quote stands alone: only spaces of any kind, or nothing,
     come before the next comma or the line's end. The error names the line where it opens.

@@ -54,7 +54,11 @@ break. Other quoted cells may run over several lines. So a stray quote with text
 `" as above`, can still hide rows with no warning, if a later cell ends with a quote.
 
 Names are compared exactly, apart from spaces around them. Two that differ by an invisible mark, or in
-how an accent was typed, are different names and aren't refused, though they print alike.
+how an accent was typed, are different names and aren't refused, though they print alike. So a truck's row
+that's repeated with such a mark in its name and its driver's is planned as a second truck.
+
+**A file that's cut short may be read as whole,** if it ends at the end of a row or within its last number.
+`Asha,Bori,10` without its last digit is a link of 1 minute, and a truck could then be home late.
 
 ## When the depot is short
 
@@ -65,8 +69,9 @@ Picture dealing the stock out a kilogram at a time. Each goes to the short villa
 claim*: the most urgent, then the one with the smallest fraction of its need so far, then the one
 listed first. Villages that are out of reach are dealt nothing. What a village is dealt is its *share*.
 
-**A share may be only a few kilograms,** and a truck is still sent with it. So read the sheets before
-you hand them out, if the stock only just reaches a priority that has many villages.
+**A share may be only a few kilograms,** and a truck is still sent with it. It may drive for hours with
+1 kg, and its sheet won't warn of that. So read the sheets before you hand them out, if the stock only
+just reaches a priority.
 
 The first of these applies:
 
@@ -76,6 +81,10 @@ The first of these applies:
    priority are no worse, most urgent first, than those of the plan without `--stock`, cut down to the
    stock from the least urgent up. Subject to that, it keeps near to the shares, though not always as
    near as is possible. Nearness is the kilograms short of the shares, added up over all priorities.
+
+**One more kilogram of stock can cost a village its whole delivery.** The shares stop counting once the
+stock is more than the fleet delivers. If a truck has time for one load of 500 kg, `--stock 500` may send
+it to one village, and `--stock 501` to another.
 
 No stock stays at the depot while a truck could bring it to a short village. Once none is left, trucks
 may have room and time to spare. But take a kilogram back from any village. If another then has a
@@ -106,7 +115,8 @@ unmet needs go by the turned sheets, so one may change.
 
 **On such links, a round may stay as it is though turning it would be sooner.** It isn't turned if its
 truck would be home late, or if a short village that's owed more could then be brought it, since the
-option may change no drop. NOTES.md says which turns are made when they can't all be.
+option may change no drop. Nothing on the sheet marks such a round. When turns compete, the largest trucks
+go first, and not the most urgent stops. NOTES.md has the whole order.
 
 ## Why a need is unmet
 
@@ -144,12 +154,25 @@ of one whole round at a time. So a village may still be short where moving part 
 two rounds or a chain of takeovers would have helped. Where takeovers compete for a truck's time, the
 one for the more urgent village is made first.
 
+Then it trades small drops for larger ones (src/trades.stet). A truck gives up one drop, and its less
+urgent ones, if it can then bring a short village of the same priority more than that drop held, in one
+call. That may be the drop's own village. A more urgent drop never gives way, however small. This goes on
+until no truck can trade. It's promised only without `--stock` or `--urgent-first`, which start from that
+plan and keep their own rules.
+
 It searches for exchanges at most 200 times for each priority, and after that only fills the room
 that's left. Districts of several hundred villages seldom need more than 25.
 
 It plans the day in four ways and keeps the one that leaves the fewest kilograms unmet, most urgent
 first, and then the one with the fewest truck minutes. That's a good plan, but not always the best
-possible.
+possible:
+
+- **Only the most urgent priority is protected from the less urgent.** It gets at least what it would if
+  nobody else were waiting. But a need at priority 3 can change the plan so that a village at priority 2
+  loses everything, and may get nothing itself.
+- **Two trucks never swap whole rounds,** even where that would let one bring a short village more.
+- **A trade is one drop for one call.** Several small drops together can still block a larger one, so a
+  longer day or a larger truck may still deliver less.
 
 Trucks choose their trips by capacity, and then by how long their class takes to reach the villages
 (src/fleet.stet). If classes have trucks that carry the same, they're tried in the reverse order too,
@@ -158,8 +181,9 @@ several trucks of one class and capacity gets which rounds.
 
 If the shares can't all be delivered, it starts both from the plan for the shares and from the one
 without `--stock` (src/rationing.stet). It shares the stock out among their calls (src/loads.stet),
-adds calls for better claims, and repeats that until none can be added. Of those that serve the more
-urgent well enough, it keeps the one that falls short of the shares by the fewest kilograms.
+adds calls for better claims, and repeats that until none can be added. After eight passes, it also sends
+whole drops to better claims. Of the plans that serve the more urgent well enough, it keeps the one
+that falls short of the shares by the fewest kilograms.
 
 With `--urgent-first`, it then turns the rounds of the finished plan (src/turning.stet), apart from any
 whose turn would break another rule (src/turn_limits.stet).
@@ -180,10 +204,16 @@ up to twice as long.
 Too few trucks, in two classes that carry the same, need the fifth way and more takeovers. With a
 quarter of the links closed to one class, 300 villages take 7 ms, 900 take 30 ms and 3,000 take 300 ms.
 
+Trades only cost time when villages are left short. They add up to a quarter for 900 villages, and
+3,000 with too few trucks take 120 to 350 ms in all.
+
 With `--stock`, the day is planned up to twice and then evened out. 900 villages on a road map
-typically take 20 ms, and 3,000 up to 200 ms. The slowest of 1,200 districts of 900 took 0.8 seconds:
-every village needed about 1,000,000,000 kg, and 400 trucks made thousands of full rounds. The inputs
-that are listed as slow below are slow with a stock too.
+typically take 20 ms, and 3,000 up to 600 ms. The slowest of 1,200 districts of 900 took 0.8 seconds:
+every village needed about 1,000,000,000 kg, and 400 trucks made thousands of full rounds. A town whose
+200 carts make 9,000 rounds takes 1 to 2 seconds, with a stock just under what they can deliver. The
+inputs that are listed as slow below are slow with a stock too.
+
+900 drop points whose neighbors are 0 minutes apart take about half a second, with every pair listed.
 
 `--urgent-first` adds a few percent at most to those times. It can add up to half to a run that's slow
 already, where each truck makes hundreds of rounds on links that differ by direction.
@@ -254,16 +284,17 @@ those are right, and that the planner's rounds are the ones that are printed.
 | The search for one more call on a round overlooks no short village that there's time for, and takes none that there isn't (src/calls.stet). | Where in the round the call goes, and how much it unloads. |
 | The planner doesn't stop while a truck could bring a short village more, on one of its rounds or a new one, even by striking less urgent drops (src/shortfalls.stet). | That it has come to every priority by then. |
 | Nor does it stop while a truck could do that if another took one whole round off it (src/takeovers.stet). | Which takeover is made, and that making it loses no drop. |
+| Nor does it stop trading while a truck could give up one drop, and bring an equally urgent village more in its place (src/trades.stet). | That the plan that's kept is one that traded, and which trade is made. |
 | The shares add up to no more than the stock (src/shares.stet). | That all of the stock that's needed is dealt out, and who gets which kilogram. |
 | `--urgent-first` keeps each round's truck and drops. It reverses a round only if that reaches its most urgent stops sooner on average (src/turning.stet). | That a round is turned whenever it should be. |
 
-The two proofs of when the planner stops have these limits:
+The three proofs of when the planner stops have these limits:
 
 - They're about adding one call, with the other stops kept in their order. A different plan may still
   deliver more, even to the most urgent.
 - With `--stock`, they're about needs that are cut down to what each village has a claim to, and loads
   may be moved between villages afterward. So it's only tested that the stock is shared fairly, and that
-  none stays at the depot while a truck could deliver it.
+  none stays at the depot while a truck could deliver it. Evening out a stock makes no trades.
 - With `--urgent-first`, they're about the plan before it's turned.
 
 **No time wraps around in a vector loop.** The compiler proves that each sum of minutes fits, or else
@@ -276,12 +307,13 @@ checks it as the program runs. Only the scan of digits in links.csv uses arithme
 - That the rounds are exactly those of the plain version in test/plain.stet. It runs as it's written
   on up to 500 villages. For extreme districts and those of 600 to 3,000 villages, its slowest steps
   are replaced by those in test/brisk.stet, and the two are compared on the smaller ones.
-- That rules 6, 8 and 10 of NOTES.md hold of the sheets as they're printed, that each reason is the
-  first that's true, and that less urgent needs don't reduce the most urgent villages' total.
+- That rules 6, 8, 10 and 18 of NOTES.md hold of the sheets as they're printed, that each reason is the
+  first that's true, and that the most urgent villages get as much in all as they would alone.
   test/audit.stet checks those on about 8,700 generated districts of up to 3,000 villages.
 - That the search ends in reasonable time on all of those. 700 of them come from test/extremes.stet,
   which draws each part from the ends of its range: no trucks, 1 kg beside 1,000,000,000, a day of a
-  minute, links that take no time.
+  minute, links that take no time. test/keeps_pace.py times towns with a stock that's nearly enough, and
+  camps of close drop points.
 - That the order of trucks.csv changes nothing that a village gets. test/any_order.stet shuffles the
   trucks of about 3,300 districts. On 40 maps with weak bridges, it also checks that no more goes unmet,
   most urgent first, than if the trucks chose by their rows in the better order.
@@ -294,8 +326,9 @@ checks it as the program runs. Only the scan of digits in links.csv uses arithme
   districts, each with and without a stock, and compares their rounds with test/plain_turns.stet.
   Generated districts seldom have a turn that rule 10 forbids, or turns that depend on each other, so
   those rest on the cases in src/turning.tests.
-- Reading the files and printing the sheets. Generated districts are written out and read back, the
-  vector scan is compared with the general reader, and the report with test/plain_report.stet.
+- Reading the files and printing the sheets. Generated districts are written out and read back, or
+  refused once ditto marks are put in. The vector scan is compared with the general reader, and the
+  report with test/plain_report.stet.
   test/full_size.py follows the printed sheets for 900 and 3,000 villages, line by line, against the
   input files, with and without a stock or `--urgent-first`.
 

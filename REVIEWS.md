@@ -1,5 +1,8 @@
 # Reviews
 
+Each review is of the commit that it names. Both bugs have been mended since, as have the cases in items 1
+and 8, and the ditto marks in item 6. The owner has accepted the other items, and README.md states them.
+
 ## 2027-01-07, of aa96c7a
 
 I found no wrong answer and no panic, and one kind of input that's far too slow.
