@@ -208,7 +208,7 @@ Trades only cost time when villages are left short. They add up to a quarter for
 3,000 with too few trucks take 120 to 350 ms in all.
 
 With `--stock`, the day is planned up to twice and then evened out. 900 villages on a road map
-typically take 20 ms, and 3,000 up to 600 ms. The slowest of 1,200 districts of 900 took 0.8 seconds:
+typically take 20 ms, and 3,000 up to 700 ms. The slowest of 1,200 districts of 900 took 0.8 seconds:
 every village needed about 1,000,000,000 kg, and 400 trucks made thousands of full rounds. A town whose
 200 carts make 9,000 rounds takes 1 to 2 seconds, with a stock just under what they can deliver. The
 inputs that are listed as slow below are slow with a stock too.
@@ -241,6 +241,9 @@ kg and the same options, that takes over 7 minutes, or 15 seconds with the usual
 Takeovers grow with at least the square of one truck's rounds, so 1,440 rounds that another truck takes
 over one by one add about a second. And 3,000 villages, each with its own priority, take 5 seconds if
 there are 600 trucks and a third of the links are closed to most of them.
+
+Trades grow with the square of one truck's drops. A truck that makes about 1,000 of them, while other
+villages are short, adds up to half a second among 900 villages, or 3 seconds among 3,000.
 
 `slow/time_load.py tmp/old tmp/main` times builds side by side, and checks that they print the same.
 Builds use the profile in src/main.counts. After rewriting the busiest code, take it again with

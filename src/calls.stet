@@ -141,7 +141,18 @@ inline fn least_key(
 }
 
 pub fn best_position(travel: Travel, class: Size, stops: [Stop], place: Size) -> Size {
-  if stops.find_where(stop => stop.place == place) is some(at) { return at + 1 }
+  quickest_call(travel, class, stops, place, 0).0
+}
+
+// The position at which a call adds the fewest minutes, and those minutes.
+pub fn quickest_call(
+  travel: Travel,
+  class: Size,
+  stops: [Stop],
+  place: Size,
+  unloading: Int,
+) -> (Size, Int) {
+  if stops.find_where(stop => stop.place == place) is some(at) { return (at + 1, 0) }
   var before: Size = depot, position: Size = 0, least = Int.max_value()
   for at in 0..=stops.size {
     after = stops.get(at)?.place else depot
@@ -152,7 +163,7 @@ pub fn best_position(travel: Travel, class: Size, stops: [Stop], place: Size) ->
     before = after
   }
 
-  position
+  (position, least + unloading)
 }
 
 // The places at which a new stop adds at most `spare` minutes, in order. `unloading` is as

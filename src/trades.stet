@@ -9,6 +9,12 @@ import ./shortfalls { Sheet, could_call_on, printed_sheet, struck }
 import ./travel { Travel }
 import ./trips { Stop, load_of, minutes_of }
 
+// Drops are offered in the order of their ranks, and then of their kilograms.
+type DropKey = (Int, Int)
+
+// A truck's sheet after a trade, and the key of the drop that it gave up.
+data Trade { sheet: Sheet, key: DropKey }
+
 // Each truck in turn trades until it can't. Returns false if none could. That comes in the end,
 // since each trade delivers more at some priority and no less at those above it.
 pub fn trade_up(problem: Problem, travel: Travel, order: [Size], edit plan: Plan) -> Bool {
@@ -37,10 +43,10 @@ fn trade_up_truck(problem: Problem, travel: Travel, number: Size, edit plan: Pla
 
   truck = problem.trucks[number]
   printed = printed_sheet(problem, travel, plan, number)
-  var sheet = with_a_trade(problem, travel, plan.demand, truck, printed) else return false
+  var trade = next_trade(problem, travel, plan.demand, truck, printed, (0, 0)) else return false
   loop {
-    plan.replace_rounds(problem, travel, number, sheet)
-    sheet = with_a_trade(problem, travel, plan.demand, truck, sheet) else return true
+    plan.replace_rounds(problem, travel, number, trade.sheet)
+    trade = next_trade(problem, travel, plan.demand, truck, trade.sheet, trade.key) else return true
   }
 }
 
@@ -133,15 +139,16 @@ spec fn needs_more_than(demand: Demand, place: Int, drop: Stop) -> Bool {
     and (kg > drop.kg or (kg > 0 and place == drop.place))
 }
 
-// Trades the most urgent drop that it can, then the smallest, and then the earliest. Later calls
-// fill whatever room and time this leaves.
-fn with_a_trade(
+// Trades the first drop that it can. Those before `start` have just been tried, so they come last.
+// Later calls fill whatever room and time this leaves.
+fn next_trade(
   problem: Problem,
   travel: Travel,
   demand: Demand,
   truck: Truck,
   sheet: Sheet,
-) -> Sheet? {
+  start: DropKey,
+) -> Trade? {
   claim if result is none { blocks_nobody(problem, travel, demand, truck, sheet) }
 
   var spots = List<Spot>()
@@ -155,7 +162,8 @@ fn with_a_trade(
 
   spots.sort_by(spot => {
     drop = sheet[spot.round][spot.position]
-    (demand.ranks[drop.place], drop.kg)
+    key: DropKey = (demand.ranks[drop.place], drop.kg)
+    (key < start, key)
   })
 
   for nth, spot in spots {
@@ -163,7 +171,9 @@ fn with_a_trade(
       not could_trade(problem, travel, demand, truck, sheet, done.round, done.position)
     }
 
-    if in_place_of(problem, travel, demand, truck, sheet, spot) is some(better) { return better }
+    better = in_place_of(problem, travel, demand, truck, sheet, spot) else continue
+    drop = sheet[spot.round][spot.position]
+    return Trade { sheet: better, key: (demand.ranks[drop.place], drop.kg) }
   }
 
   none
@@ -193,8 +203,13 @@ fn in_place_of(
   with_larger_call(problem, travel, demand, truck, kept, drop)
 }
 
-// Adds the largest call that can take the drop's place, then the quickest, and then the one on the
-// earliest round and at the earliest place.
+// A call that could take a drop's place, and the minutes that it adds.
+data Offer { spot: Spot, stop: Stop, minutes: Int }
+
+// The largest wins, then the quickest, and then the earliest round and place.
+fn Offer.rank(self) -> (Int, Int, Int, Int) { (-@stop.kg, @minutes, @spot.round, @stop.place) }
+
+// Adds the best call that brings an equally urgent village more than the drop held.
 fn with_larger_call(
   problem: Problem,
   travel: Travel,
@@ -209,7 +224,7 @@ fn with_larger_call(
 
   time_left =
     problem.day.length() - kept.sum(stops => minutes_of(problem, travel, truck.class, stops))
-  var best: ((Int, Int, Size, Size), List<Stop>)? = none
+  var best: Offer? = none
   for round in 0..kept.size + 1 {
     invariant best is not none or every done in 0..round {
       not could_outdo_on(problem, travel, demand, truck, kept, done, drop)
@@ -217,9 +232,9 @@ fn with_larger_call(
 
     stops: [Stop] = if round < kept.size { kept[round] } else { [] }
     room = truck.capacity - load_of(stops)
-    if room <= drop.kg { continue }
-    spare = if stops.is_empty() { time_left - problem.day.loading } else { time_left }
-    near = calls.wanted_within(travel, truck.class, stops, spare, demand)
+    if room <= drop.kg or (best is some(known) and known.stop.kg > room) { continue }
+    loading = if stops.is_empty() { problem.day.loading } else { 0 }
+    near = calls.wanted_within(travel, truck.class, stops, time_left - loading, demand)
     spec had_none = best is none
     for nth, place in near {
       invariant best is not none
@@ -227,19 +242,23 @@ fn with_larger_call(
 
       kg = min(room, demand.waiting[place] + if place == drop.place { drop.kg } else { 0 })
       if demand.ranks[place] != demand.ranks[drop.place] or kg <= drop.kg { continue }
-      if best is some((known, _)) and -known.0 > kg { continue }
-      var longer = copy stops
-      longer.insert(calls.best_position(travel, truck.class, stops, place), Stop { place, kg })
-      fold(edit longer, place)
-      var added = minutes_of(problem, travel, truck.class, longer)
-      if not stops.is_empty() { added -= minutes_of(problem, travel, truck.class, stops) }
-      key: (Int, Int, Size, Size) = (-kg, added, round, place)
-      if best is some((known, _)) and known < key { continue }
-      best = (key, longer)
+      if best is some(known) and known.stop.kg > kg { continue }
+      (position, added) =
+        calls.quickest_call(travel, truck.class, stops, place, demand.unloading[place])
+      offer = Offer {
+        spot: Spot { round, position },
+        stop: Stop { place, kg },
+        minutes: loading + added,
+      }
+
+      if best is some(known) and known.rank() < offer.rank() { continue }
+      best = offer
     }
   }
 
-  ((_, _, on, _), chosen) = try best
-  if on == kept.size { kept.push(chosen) } else { kept[on] = chosen }
+  Offer { spot, stop, .. } = try best
+  if spot.round == kept.size { kept.push([]) }
+  kept[spot.round].insert(spot.position, stop)
+  fold(edit kept[spot.round], stop.place)
   kept
 }

@@ -473,8 +473,14 @@ fn Planner.free_trucks(edit self, turns: [Size], priorities: [Int]) -> Bool {
 }
 
 // Finds the most urgent drop, and then the smallest, that the truck could give up for a call that
-// brings more at the same priority. It makes the largest such call, and then the quickest.
-fn Planner.traded(self, truck: Truck, sheet: List<List<Stop>>) -> List<List<Stop>>? {
+// brings more at the same priority. It makes the largest such call, and then the quickest. It goes
+// on from the priority and kilograms of the `last` drop that was traded, and then starts again.
+fn Planner.traded(
+  self,
+  truck: Truck,
+  sheet: List<List<Stop>>,
+  edit last: (Int, Int),
+) -> List<List<Stop>>? {
   var drops = List<(Int, Int, Size, Size)>(), waiting = @waiting()
   for number, stops in sheet {
     for position, stop in stops {
@@ -482,7 +488,8 @@ fn Planner.traded(self, truck: Truck, sheet: List<List<Stop>>) -> List<List<Stop
     }
   }
 
-  for (priority, kg, number, position) in drops.sorted() {
+  drops.sort_by(drop => ((drop.0, drop.1) < last, drop))
+  for (priority, kg, number, position) in drops {
     if kg == truck.capacity { continue }
     var rest = copy sheet
     place = rest[number].remove(position).place
@@ -491,16 +498,19 @@ fn Planner.traded(self, truck: Truck, sheet: List<List<Stop>>) -> List<List<Stop
     options = @calls(truck, kept, priority, waiting)
     waiting[place] -= kg
     (_, best) = options.min_by(((minutes, rounds)) => (-rounds.sum(weight), minutes)) else continue
-    if best.sum(weight) > kept.sum(weight) + kg { return best }
+    if best.sum(weight) > kept.sum(weight) + kg {
+      last = (priority, kg)
+      return best
+    }
   }
 
   none
 }
 
 fn Planner.trade(edit self, truck: Size) {
-  var sheet = @sheet(truck)
+  var sheet = @sheet(truck), last = (0, 0)
   loop {
-    sheet = @traded(@problem.trucks[truck], sheet) else return
+    sheet = @traded(@problem.trucks[truck], sheet, edit last) else return
     @set_sheet(truck, sheet)
   }
 }
