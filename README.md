@@ -310,7 +310,7 @@ checks it as the program runs. Only the scan of digits in links.csv uses arithme
 - That the rounds are exactly those of the plain version in test/plain.stet. It runs as it's written
   on up to 500 villages. For extreme districts and those of 600 to 3,000 villages, its slowest steps
   are replaced by those in test/brisk.stet, and the two are compared on the smaller ones.
-- That rules 6, 8, 10 and 18 of NOTES.md hold of the sheets as they're printed, that each reason is the
+- That rules 6, 8 and 9 of NOTES.md hold of the sheets as they're printed, that each reason is the
   first that's true, and that the most urgent villages get as much in all as they would alone.
   test/audit.stet checks those on about 8,700 generated districts of up to 3,000 villages.
 - That the search ends in reasonable time on all of those. 700 of them come from test/extremes.stet,
@@ -324,10 +324,10 @@ checks it as the program runs. Only the scan of digits in links.csv uses arithme
   3,200 districts with a stock for those and the rules above, shuffles their trucks, and compares their
   rounds with the plain version's. On small cases, the shares and the loads are also compared with
   dealing a kilogram at a time.
-- That `--urgent-first` turns just the rounds that rule 16 of NOTES.md says, and that rules 6, 8, 9, 10
+- That `--urgent-first` turns just the rounds that rule 15 of NOTES.md says, and that rules 6, 8, 10
   and 13 and the reasons hold of the turned sheets. test/turns_safely.stet audits those on 5,200
   districts, each with and without a stock, and compares their rounds with test/plain_turns.stet.
-  Generated districts seldom have a turn that rule 10 forbids, or turns that depend on each other, so
+  Generated districts seldom have a turn that rule 8 forbids, or turns that depend on each other, so
   those rest on the cases in src/turning.tests.
 - Reading the files and printing the sheets. Generated districts are written out and read back, or
   refused once ditto marks are put in. The vector scan is compared with the general reader, and the

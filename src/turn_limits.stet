@@ -135,7 +135,7 @@ fn Draft.has_time_for(self, truck: Size, turns: [Turn]) -> Bool {
   turns.sum(turn => turn.added) <= @duties[truck].time_left
 }
 
-// Rules 6 and 8, and the end of rule 13.
+// Rule 6, and the end of rule 13.
 fn Draft.slights_nobody(self, number: Size) -> Bool {
   truck = @problem.trucks[number]
   Duty { sheet, time_left } = @duties[number]
@@ -146,13 +146,13 @@ fn Draft.slights_nobody(self, number: Size) -> Bool {
     }))
 }
 
-// Rule 10, for the truck that would give a round up.
+// Rule 8, for the truck that would give a round up.
 fn Draft.could_be_freed(self, giver: Size) -> Bool {
   @owed.wanted_at.any(count => count > 0)
     and takeovers.could_be_freed(@problem, @travel, @owed, @order, @duties, giver)
 }
 
-// Rule 10, for the rounds that this truck has gained the time to take over.
+// Rule 8, for the rounds that this truck has gained the time to take over.
 fn Draft.frees_another(self, taker: Size, had_left: Int) -> Bool {
   Truck { class, capacity, .. } = @problem.trucks[taker]
   time_left = @duties[taker].time_left

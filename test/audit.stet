@@ -195,7 +195,7 @@ fn Audit.can_take(self, sheet: Sheet, round: [Stop]) -> Bool {
     and @clock.minutes(sheet.truck.class, round) <= sheet.time_left
 }
 
-// Puts the same drops in another order, and says whether rules 3, 6, 8, 10 and 13 then hold.
+// Puts the same drops in another order, and says whether rules 3, 6, 8 and 13 then hold.
 pub fn Audit.passes_with(edit self, rounds: [Round]) -> Bool {
   @sheets = List.filled_by(@sheets.size, number => {
     own = rounds.filter(round => round.truck == number).map(round => copy round.stops)
