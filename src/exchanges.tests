@@ -1,7 +1,6 @@
 import ./demand { Demand }
-import ./input
+import ./fixtures
 import ./plan { Round }
-import ./problem { Day }
 import ./trips { Stop }
 
 // Two valleys, with Asha and Bori in one and Cole and Dara in the other. Each stop is for 10 kg.
@@ -13,11 +12,12 @@ fn improved(
   deadline: Int = 600,
   reissues: Int = 0,
 ) -> List<List<Int>> {
-  problem = input.parse(
-    "village,need_kg,priority,unload_minutes\nAsha,20,1,5\nBori,20,1,5\nCole,20,1,5\nDara,20,1,5\n",
-    "truck,driver,class,capacity_kg\n{trucks}",
+  problem = fixtures.district(
+    "Asha,20,1,5\nBori,20,1,5\nCole,20,1,5\nDara,20,1,5\n",
+    trucks,
     "from,to,light,heavy\ndepot,Asha,30,30\nAsha,Bori,10,10\ndepot,Cole,50,50\nCole,Dara,10,closed\n",
-    Day { start: 0, deadline, loading: 10 },
+    deadline,
+    loading: 10,
   )
 
   travel = Travel(problem)

@@ -1,10 +1,11 @@
 import random
+import ./fixtures { truck_headings, village_headings }
 import /test/districts
 import /test/grids
 
 const day = Day { start: 360, deadline: 1080, loading: 30 }
-const villages = "village,need_kg,priority,unload_minutes\nAsha,900,1,10\nBori,0,2,5\n"
-const trucks = "truck,driver,class,capacity_kg\nT1,Ann,heavy,5000\nT2,Bo,light,800\n"
+const villages = "{village_headings}\nAsha,900,1,10\nBori,0,2,5\n"
+const trucks = "{truck_headings}\nT1,Ann,heavy,5000\nT2,Bo,light,800\n"
 const link_rows = "from,to,light,heavy\ndepot,Asha,20,30\nAsha,Bori,7,closed\n"
 
 fn complaint(village_text: Str, truck_text: Str, link_text: Str) -> Text {
@@ -96,10 +97,10 @@ test "refuses a file that's empty, ragged or has two columns for one class" {
     == "links.csv:1: two columns are named heavy"
 }
 
-const numbered_villages = "village,need_kg,priority,unload_minutes\n1,900,1,10\n2,50,2,5\n"
+const numbered_villages = "{village_headings}\n1,900,1,10\n2,50,2,5\n"
 
 test "a class can't take the villages' numbers for its minutes" {
-  fleet = "truck,driver,class,capacity_kg\nT1,Ann,to,5000\n"
+  fleet = "{truck_headings}\nT1,Ann,to,5000\n"
   expect complaint(numbered_villages, fleet, "from,to\ndepot,1\n1,2\n")
     == "trucks.csv:2: a class can't be named to, since links.csv has that column for places"
 }

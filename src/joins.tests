@@ -1,5 +1,5 @@
-import ./input
-import ./problem { Day, Truck }
+import ./fixtures
+import ./problem { Truck }
 import /test/districts
 import /test/extremes
 import /test/plain
@@ -12,12 +12,13 @@ fn join(problem: Problem, travel: Travel, limits: Limits, loads: [Stop]) -> List
 
 // Asha and Bori are neighbors, as are Cole and Dara, but Dara to Cole is the quicker way round.
 fn joined(capacity: Capacity, minutes: Minutes) -> List<List<Int>> {
-  problem = input.parse(
-    "village,need_kg,priority,unload_minutes\nAsha,1,1,5\nBori,1,1,5\nCole,1,1,5\nDara,1,1,5\n",
-    "truck,driver,class,capacity_kg\nT1,Ann,any,9\n",
+  problem = fixtures.district(
+    "Asha,1,1,5\nBori,1,1,5\nCole,1,1,5\nDara,1,1,5\n",
+    "T1,Ann,any,9\n",
     "from,to,any\ndepot,Asha,30\ndepot,Bori,30\nAsha,Bori,10\n"
       + "depot,Cole,50\ndepot,Dara,50\nCole,Dara,10\nDara,Cole,8\n",
-    Day { start: 0, deadline: 600, loading: 10 },
+    deadline: 600,
+    loading: 10,
   )
 
   loads = [1, 2, 3, 4].map(place => Stop { place, kg: 1 })

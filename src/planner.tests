@@ -1,5 +1,4 @@
-import ./input
-import ./problem { Day }
+import ./fixtures
 import ./schedule
 import ./timetable
 import /test/audit { Audit }
@@ -8,20 +7,18 @@ import /test/plain
 
 // Every village is an hour from the depot, by a road of its own, counting half of its unloading.
 fn two_roads(villages: Str, trucks: Str, hours: Int, loading: Minutes) -> Problem {
-  input.parse(
-    "village,need_kg,priority,unload_minutes\n{villages}",
-    "truck,driver,class,capacity_kg\n{trucks}",
+  fixtures.district(
+    villages,
+    trucks,
     "from,to,heavy,light\ndepot,Asha,55,55\ndepot,Bori,closed,55\n",
-    Day { start: 0, deadline: 60 * hours, loading },
+    deadline: 60 * hours,
+    loading,
   )
 }
 
 fn rounds_for(villages: Str, trucks: Str, hours: Int, loading: Minutes = 0) -> List<Text> {
   problem = two_roads(villages, trucks, hours, loading)
-  plan(problem, Travel(problem)).rounds().map(round => {
-    stops = round.stops.map(stop => "{problem.places[stop.place].name} {stop.kg}")
-    "{problem.trucks[round.truck].name}: {stops.join(", ")}"
-  })
+  fixtures.in_words(problem, plan(problem, Travel(problem)).rounds())
 }
 
 test "a large need is split between rounds, and the trucks take turns" {

@@ -1,5 +1,4 @@
-import ./input
-import ./problem { Day }
+import ./fixtures
 import /test/audit { Audit }
 import /test/districts
 import /test/plain
@@ -25,11 +24,11 @@ test "with a stock, the rounds are the plain version's" (seed: u64, size: u8) {
 
 // The cart has four rounds to Asha, which take 80 minutes. One to Bori takes 2 minutes longer.
 fn redirected(deadline: Int) -> List<Kg> {
-  problem = input.parse(
-    "village,need_kg,priority,unload_minutes\nAsha,1000,1,10\nBori,1000,1,10\n",
-    "truck,driver,class,capacity_kg\nT1,Ann,cart,100\n",
+  problem = fixtures.district(
+    "Asha,1000,1,10\nBori,1000,1,10\n",
+    "T1,Ann,cart,100\n",
     "from,to,cart\ndepot,Asha,5\ndepot,Bori,6\n",
-    Day { start: 0, deadline, loading: 0 },
+    deadline,
   )
 
   travel = Travel(problem)

@@ -1,18 +1,17 @@
-import ./input
+import ./fixtures
 import ./planner
-import ./problem { Day }
 import /test/audit { Audit }
 import /test/districts
 
 // A trip to Asha takes 70 minutes. A weak bridge keeps the heavy truck from Bori, which takes 130.
 // There's a way down to Cole, but none back up.
 fn reasons_for(trucks: Str, deadline: Int) -> List<Reason?> {
-  problem = input.parse(
-    "village,need_kg,priority,unload_minutes\nAsha,150,1,10\nBori,50,2,10\nCole,1,1,10\n",
-    "truck,driver,class,capacity_kg\n{trucks}",
+  problem = fixtures.district(
+    "Asha,150,1,10\nBori,50,2,10\nCole,1,1,10\n",
+    trucks,
     "from,to,heavy,light\ndepot,Asha,30,30\ndepot,Bori,closed,60\n"
       + "depot,Cole,5,5\nCole,depot,closed,closed\n",
-    Day { start: 0, deadline, loading: 0 },
+    deadline,
   )
 
   travel = Travel(problem)

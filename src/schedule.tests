@@ -1,15 +1,16 @@
-import ./input
+import ./fixtures
 import ./links { Table, no_road }
-import ./problem { Day }
 import /test/grids
 
 // The bridge between the depot and Bori won't take the truck, so it goes through Asha.
 fn district() -> Problem {
-  input.parse(
-    "village,need_kg,priority,unload_minutes\nAsha,300,1,10\nBori,1500,1,5\n",
-    "truck,driver,class,capacity_kg\nT1,Ann,heavy,1000\n",
+  fixtures.district(
+    "Asha,300,1,10\nBori,1500,1,5\n",
+    "T1,Ann,heavy,1000\n",
     "from,to,heavy\ndepot,Asha,20\nAsha,Bori,7\ndepot,Bori,closed\n",
-    Day { start: 100, deadline: 269, loading: 30 },
+    deadline: 269,
+    loading: 30,
+    start: 100,
   )
 }
 

@@ -1,17 +1,16 @@
-import ./input
+import ./fixtures
 import ./plan { Round }
-import ./problem { Day }
 
 // Each truck has time for one round. Only the pickup can reach Bori, and only the 4x4 Cole. A trip
 // takes 130 minutes, but the road truck's to Asha takes 140. The first trucks are given these loads
 // for Asha, who needs no more.
 fn freed(trucks: Str, loads: [Int], deadline: Int = 140) -> List<Text> {
-  problem = input.parse(
-    "village,need_kg,priority,unload_minutes\nAsha,{loads.sum()},1,10\nBori,5,3,10\nCole,7,2,10\n",
-    "truck,driver,class,capacity_kg\n{trucks}",
+  problem = fixtures.district(
+    "Asha,{loads.sum()},1,10\nBori,5,3,10\nCole,7,2,10\n",
+    trucks,
     "from,to,pickup,4x4,road\ndepot,Asha,60,60,65\n"
       + "depot,Bori,60,closed,closed\ndepot,Cole,closed,60,closed\n",
-    Day { start: 0, deadline, loading: 0 },
+    deadline,
   )
 
   travel = Travel(problem)
@@ -23,10 +22,7 @@ fn freed(trucks: Str, loads: [Int], deadline: Int = 140) -> List<Text> {
 
   order = List<Size>.filled_by(problem.trucks.size, number => number)
   _ = free_trucks(problem, travel, order, edit plan)
-  plan.rounds().sorted_by(round => round.truck).map(round => {
-    stops = round.stops.map(stop => "{problem.places[stop.place].name} {stop.kg}")
-    "{problem.trucks[round.truck].name}: {stops.join(", ")}"
-  })
+  fixtures.in_words(problem, plan.rounds().sorted_by(round => round.truck))
 }
 
 test "a round is taken over if it fits the other truck's load and time exactly" {

@@ -1,17 +1,16 @@
 import ./demand { Demand }
-import ./input
+import ./fixtures
 import ./plan { Plan }
 import ./planner
-import ./problem { Day }
 import /test/districts
 
 // The only road to Bori runs through Asha.
 fn journeys(rounds: [Round]) -> List<Journey> {
-  problem = input.parse(
-    "village,need_kg,priority,unload_minutes\nAsha,9,2,10\nBori,9,1,20\n",
-    "truck,driver,class,capacity_kg\nT1,Ann,light,100\n",
+  problem = fixtures.district(
+    "Asha,9,2,10\nBori,9,1,20\n",
+    "T1,Ann,light,100\n",
     "from,to,light\ndepot,Asha,30\nAsha,Bori,5\n",
-    Day { start: 0, deadline: 600, loading: 0 },
+    deadline: 600,
   )
 
   travel = Travel(problem)

@@ -1,18 +1,7 @@
-import ./input
-import ./problem { Day }
+import ./fixtures { district }
 import /test/audit
 import /test/districts
 import /test/plain_turns
-
-// The day starts at 0, and loading takes no time. Each truck's class has a column of links.
-fn district(villages: Str, trucks: Str, links: Str, deadline: Int) -> Problem {
-  input.parse(
-    "village,need_kg,priority,unload_minutes\n{villages}",
-    "truck,driver,class,capacity_kg\n{trucks}",
-    links,
-    Day { start: 0, deadline, loading: 0 },
-  )
-}
 
 // Takes each round as its truck's number and the initials of its stops, which get 10 kg each.
 // Returns the initials as they are afterward.
