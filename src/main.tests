@@ -1,23 +1,58 @@
 // These tests run the real main on a simulated machine.
-import server/scenarios { CommandResult, run_command, start_command, write_file }
+import server/scenarios { CommandResult, run_command, start_command }
+import ./fixtures { truck_headings, village_headings }
 
-const hours = "--start 06:00 --deadline 18:00"
+// The whole text of each file in the folder `in`.
+pub data Files { villages: Text, trucks: Text, links: Text }
 
-fn with_tool(scene: fn()) {
+// Takes just the rows of the villages and the trucks.
+pub fn Files.new(villages: Str, trucks: Str, links: Str) -> Files {
+  Files { villages: "{village_headings}\n{villages}", trucks: "{truck_headings}\n{trucks}", links }
+}
+
+fn with_files(files: Files, scene: fn()) {
   scenarios.run(
     main,
     autostart: false,
     files: [
-      (
-        "in/villages.csv",
-        "village,need_kg,priority,unload_minutes\nAsha,900,2,10\nBori,1000,1,20\nCole,40,3,5\n",
-      ),
-      ("in/trucks.csv", "truck,driver,class,capacity_kg\nT1,Ann,light,1000\nT2,Bo,heavy,5000\n"),
-      ("in/links.csv", "from,to,light,heavy\ndepot,Asha,20,closed\nAsha,Bori,15,25\n"),
+      ("in/villages.csv", files.villages),
+      ("in/trucks.csv", files.trucks),
+      ("in/links.csv", files.links),
     ],
     scene,
   )
 }
+
+pub fn convoy(files: Files, arguments: Str) -> CommandResult {
+  var outcome: CommandResult? = none
+  with_files(files, () => { outcome = run_command(arguments) })
+  outcome else panic("the scene has run")
+}
+
+// Plans a district's day from 06:00, and expects exactly this output.
+pub fn expect_sheets(
+  villages: Str,
+  trucks: Str,
+  links: Str,
+  deadline: Str,
+  expected: Str,
+  stock: Int? = none,
+  urgent_first: Bool = false,
+) {
+  var arguments = "in --start 06:00 --deadline {deadline} --loading 30"
+  if stock is some(kg) { arguments.add(" --stock {kg}") }
+  if urgent_first { arguments.add(" --urgent-first") }
+  expect convoy(Files(villages, trucks, links), arguments) == CommandResult { stdout: expected }
+}
+
+pub const hours = "--start 06:00 --deadline 18:00"
+
+// The heavy truck can't leave the depot, and no road leads to Cole.
+pub const three_villages = Files(
+  "Asha,900,2,10\nBori,1000,1,20\nCole,40,3,5\n",
+  "T1,Ann,light,1000\nT2,Bo,heavy,5000\n",
+  "from,to,light,heavy\ndepot,Asha,20,closed\nAsha,Bori,15,25\n",
+)
 
 test "prints a sheet for each driver, the unmet needs and the totals" with scenarios {
   expected = """
@@ -56,26 +91,19 @@ test "prints a sheet for each driver, the unmet needs and the totals" with scena
 
     """
 
-  with_tool(() => {
-    expect run_command("in {hours}") == CommandResult { stdout: expected }
-  })
+  expect convoy(three_villages, "in {hours}") == CommandResult { stdout: expected }
 }
 
 test "says so when nothing is unmet" with scenarios {
-  with_tool(() => {
-    write_file(
-      "in/links.csv",
-      "from,to,light,heavy\ndepot,Asha,1,1\ndepot,Bori,1,1\ndepot,Cole,1,1\n",
-    )
-    expect run_command("in {hours}").stdout.contains("== Unmet needs ==\n\nNone.\n")
-  })
+  links = "from,to,light,heavy\ndepot,Asha,1,1\ndepot,Bori,1,1\ndepot,Cole,1,1\n"
+  sheets = convoy(Files { ..three_villages, links }, "in {hours}").stdout
+  expect sheets.contains("== Unmet needs ==\n\nNone.\n")
 }
 
 test "a name can't send control characters to the terminal" with scenarios {
-  with_tool(() => {
-    write_file("in/trucks.csv", "truck,driver,class,capacity_kg\nT1,\"A\u{1b}\nn\",light,1000\n")
-    expect run_command("in {hours}").stdout.starts_with("== A\u{fffd}\u{fffd}n: truck T1")
-  })
+  trucks = "{truck_headings}\nT1,\"A\u{1b}\nn\",light,1000\n"
+  sheets = convoy(Files { ..three_villages, trucks }, "in {hours}").stdout
+  expect sheets.starts_with("== A\u{fffd}\u{fffd}n: truck T1")
 }
 
 fn refused(message: Str) -> CommandResult {
@@ -83,46 +111,33 @@ fn refused(message: Str) -> CommandResult {
 }
 
 test "a missing or mistaken file gives 2, and no sheets" with scenarios {
-  with_tool(() => {
-    expect run_command("x {hours}") == refused("\"x/villages.csv\": no such file or folder")
-    write_file("in/links.csv", "from,to,light,heavy\ndepot,Asha,soon,1\n")
-    expect run_command("in {hours}")
-      == refused("links.csv, line 2: light must be closed, or whole minutes from 0 to 65,535")
-  })
+  expect convoy(three_villages, "x {hours}")
+    == refused("\"x/villages.csv\": no such file or folder")
+  links = "from,to,light,heavy\ndepot,Asha,soon,1\n"
+  expect convoy(Files { ..three_villages, links }, "in {hours}")
+    == refused("links.csv, line 2: light must be closed, or whole minutes from 0 to 65,535")
 }
 
+const two_villages = Files(
+  "Asha,600,1,10\nBori,300,2,10\n",
+  "L1,Ann,light,1000\n",
+  "from,to,light\ndepot,Asha,20\nAsha,Bori,10\n",
+)
+
+const two_hours = "--start 06:00 --deadline 08:00 --loading 30"
 const ditto = "a quote stands alone, like a ditto mark, so write the cell out in full"
 
 test "ditto marks don't hide a closed link" with scenarios {
-  with_tool(() => {
-    write_file(
-      "in/villages.csv",
-      "village,need_kg,priority,unload_minutes\nAsha,600,1,10\nBori,300,2,10\n",
-    )
-    write_file("in/trucks.csv", "truck,driver,class,capacity_kg\nL1,Ann,light,1000\n")
-    write_file(
-      "in/links.csv",
-      "from,to,light,notes\ndepot,Asha,20,seen Monday\nAsha,Bori,10,\"\nBori,Asha,closed,\"\n",
-    )
-    expect run_command("in --start 06:00 --deadline 08:00 --loading 30")
-      == refused("links.csv, line 3: {ditto}")
-  })
+  links = "from,to,light,notes\ndepot,Asha,20,seen Monday\nAsha,Bori,10,\"\nBori,Asha,closed,\"\n"
+  expect convoy(Files { ..two_villages, links }, "in {two_hours}")
+    == refused("links.csv, line 3: {ditto}")
 }
 
 test "ditto marks don't join two trucks" with scenarios {
-  with_tool(() => {
-    write_file(
-      "in/villages.csv",
-      "village,need_kg,priority,unload_minutes\nAsha,600,1,10\nBori,300,2,10\n",
-    )
-    write_file(
-      "in/trucks.csv",
-      "truck,driver,notes,class,capacity_kg\nL1,Ann,hired,light,1000\nL2,Ben,\",light,500\nL3,Cal,\",light,3000\n",
-    )
-    write_file("in/links.csv", "from,to,light\ndepot,Asha,20\nAsha,Bori,10\n")
-    expect run_command("in --start 06:00 --deadline 08:00 --loading 30")
-      == refused("trucks.csv, line 3: {ditto}")
-  })
+  trucks = "truck,driver,notes,class,capacity_kg\n"
+    + "L1,Ann,hired,light,1000\nL2,Ben,\",light,500\nL3,Cal,\",light,3000\n"
+  expect convoy(Files { ..two_villages, trucks }, "in {two_hours}")
+    == refused("trucks.csv, line 3: {ditto}")
 }
 
 test "a quoted note may run over several lines" with scenarios {
@@ -151,16 +166,10 @@ test "a quoted note may run over several lines" with scenarios {
 
     """
 
-  with_tool(() => {
-    write_file(
-      "in/villages.csv",
-      "village,need_kg,priority,unload_minutes,notes\nAsha,600,1,10,\"ask at the school,\nby the \"\"new\"\" well\"\nBori,300,2,10,\"\"\"\"\n",
-    )
-    write_file("in/trucks.csv", "truck,driver,class,capacity_kg\nL1,Ann,light,1000\n")
-    write_file("in/links.csv", "from,to,light\ndepot,Asha,20\nAsha,Bori,10\n")
-    expect run_command("in --start 06:00 --deadline 08:00 --loading 30")
-      == CommandResult { stdout: expected }
-  })
+  villages = "{village_headings},notes\n"
+    + "Asha,600,1,10,\"ask at the school,\nby the \"\"new\"\" well\"\nBori,300,2,10,\"\"\"\"\n"
+  expect convoy(Files { ..two_villages, villages }, "in {two_hours}")
+    == CommandResult { stdout: expected }
 }
 
 test "the hours have to be given, and make sense" with scenarios {
@@ -171,10 +180,8 @@ test "the hours have to be given, and make sense" with scenarios {
     ("{hours} --loading 1441", "--loading"),
   )
 
-  with_tool(() => {
-    result = run_command("in {options}")
-    expect result.exit_code == 2 and result.stdout == "" and result.stderr.contains(complaint)
-  })
+  result = convoy(three_villages, "in {options}")
+  expect result.exit_code == 2 and result.stdout == "" and result.stderr.contains(complaint)
 }
 
 test "the help gives the usage and each option" with scenarios {
@@ -192,38 +199,15 @@ test "the help gives the usage and each option" with scenarios {
 
     """
 
-  with_tool(() => {
-    expect run_command("--help") == CommandResult { stdout: expected }
-  })
+  expect convoy(three_villages, "--help") == CommandResult { stdout: expected }
 }
 
 test "a reader that goes away ends the tool with 141" with scenarios {
   command: Text = each("in {hours}", "--help")
-  with_tool(() => {
+  with_files(three_villages, () => {
     process = start_command(command)
     process.close_output()
     expect process.wait_for_exit(1m) == 141
-  })
-}
-
-// Plans a district's day from 06:00, and expects exactly this output.
-fn expect_sheets(
-  villages: Str,
-  trucks: Str,
-  links: Str,
-  deadline: Str,
-  expected: Str,
-  stock: Int? = none,
-  urgent_first: Bool = false,
-) {
-  var options: Text = stock.map(kg => " --stock {kg}") else ""
-  if urgent_first { options.add(" --urgent-first") }
-  with_tool(() => {
-    write_file("in/villages.csv", "village,need_kg,priority,unload_minutes\n{villages}")
-    write_file("in/trucks.csv", "truck,driver,class,capacity_kg\n{trucks}")
-    write_file("in/links.csv", links)
-    expect run_command("in --start 06:00 --deadline {deadline} --loading 30{options}")
-      == CommandResult { stdout: expected }
   })
 }
 
@@ -1037,10 +1021,8 @@ test "an empty depot is the reason for every village that's within reach" with s
 
 test "the stock has to be a whole number from 0 to a billion" with scenarios {
   kg = each("1000000001", "-1", "1.5", "1,000", "1e3", "plenty", "99999999999999999999", "")
-  with_tool(() => {
-    result = run_command("in {hours} --stock {kg}")
-    expect result.exit_code == 2 and result.stdout == "" and result.stderr.contains("--stock")
-  })
+  result = convoy(three_villages, "in {hours} --stock {kg}")
+  expect result.exit_code == 2 and result.stdout == "" and result.stderr.contains("--stock")
 }
 
 test "a turned round drives through a village, and unloads there on the way back" with scenarios {
@@ -1309,19 +1291,14 @@ test "rounds are turned with a limited stock too" with scenarios {
 // Unturned, the round is 5 minutes quicker, and a call at Cole would fit but for the load.
 test "a reason goes by the turned sheet" with scenarios {
   (option, reason) = each(("", "load"), (" --urgent-first", "daylight"))
-  with_tool(() => {
-    write_file(
-      "in/villages.csv",
-      "village,need_kg,priority,unload_minutes\nAsha,600,2,10\nBori,400,1,10\nCole,50,3,5\n",
-    )
-    write_file("in/trucks.csv", "truck,driver,class,capacity_kg\nT1,Maya,light,1000\n")
-    write_file(
-      "in/links.csv",
-      "from,to,light\ndepot,Asha,10\nAsha,Bori,10\nBori,depot,10\nAsha,depot,15\nAsha,Cole,1\n",
-    )
-    sheets = run_command("in --start 06:00 --deadline 07:30{option}").stdout
-    expect sheets.contains("Cole            3       50        50  {reason}: ")
-  })
+  files = Files(
+    "Asha,600,2,10\nBori,400,1,10\nCole,50,3,5\n",
+    "T1,Maya,light,1000\n",
+    "from,to,light\ndepot,Asha,10\nAsha,Bori,10\nBori,depot,10\nAsha,depot,15\nAsha,Cole,1\n",
+  )
+
+  sheets = convoy(files, "in --start 06:00 --deadline 07:30{option}").stdout
+  expect sheets.contains("Cole            3       50        50  {reason}: ")
 }
 
 test "a small drop gives way to a larger one on the same round" with scenarios {
@@ -1530,13 +1507,11 @@ test "a stock is shared no worse than the plan in which the small drop gave way"
 
 test "a larger truck doesn't spend its day on a small drop" with scenarios {
   capacity = each(3000, 4000)
-  with_tool(() => {
-    write_file(
-      "in/villages.csv",
-      "village,need_kg,priority,unload_minutes\nAsha,3000,1,10\nBori,2000,1,10\nChisa,500,1,10\n",
-    )
-    write_file("in/trucks.csv", "truck,driver,class,capacity_kg\nT1,Maya,light,{capacity}\n")
-    write_file("in/links.csv", "from,to,light\ndepot,Asha,70\ndepot,Bori,70\ndepot,Chisa,40\n")
-    expect run_command("in --start 06:00 --deadline 12:00").stdout.contains("Delivered kg   5,000")
-  })
+  files = Files(
+    "Asha,3000,1,10\nBori,2000,1,10\nChisa,500,1,10\n",
+    "T1,Maya,light,{capacity}\n",
+    "from,to,light\ndepot,Asha,70\ndepot,Bori,70\ndepot,Chisa,40\n",
+  )
+
+  expect convoy(files, "in --start 06:00 --deadline 12:00").stdout.contains("Delivered kg   5,000")
 }
