@@ -95,6 +95,64 @@ test "prints a sheet for each driver, the unmet needs and the totals" with scena
   expect convoy(three_villages, "in {hours}") == CommandResult { stdout: expected }
 }
 
+test "an empty fleet gets no sheets, and is the reason for every need" with scenarios {
+  expected = """
+    == Unmet needs ==
+
+    Village  Priority  Need kg  Unmet kg  Reason
+    Bori            1      400       400  no trucks: the fleet is empty
+    Asha            2      300       300  no trucks: the fleet is empty
+
+    == Totals ==
+
+    Needed kg      700
+    Delivered kg     0
+    Unmet kg       700
+    Rounds           0
+    Truck minutes    0
+
+    """
+
+  links = "from,to,light\ndepot,Asha,20\nAsha,Bori,10\n"
+  expect_sheets("Asha,300,2,10\nBori,400,1,10\n", "", links, "18:00", expected)
+}
+
+test "loading may take no time, and the day may end at midnight" with scenarios {
+  expected = """
+    == Ann: truck L1, light, 1,000 kg ==
+
+    Round 1: load 500 kg at 22:30
+    Arrive  Leave  Unload  Place
+            22:30          depot
+    22:45                    via Fork
+    23:10   23:20  500 kg  Asha
+    23:45                    via Fork
+    24:00                  depot
+
+    == Unmet needs ==
+
+    None.
+
+    == Totals ==
+
+    Needed kg      500
+    Delivered kg   500
+    Unmet kg         0
+    Rounds           1
+    Truck minutes   90
+
+    """
+
+  files = Files(
+    "Fork,0,1,5\nAsha,500,1,10\n",
+    "L1,Ann,light,1000\n",
+    "from,to,light\ndepot,Fork,15\nFork,Asha,25\n",
+  )
+
+  expect convoy(files, "in --start 22:30 --deadline 24:00 --loading 0")
+    == CommandResult { stdout: expected }
+}
+
 test "says so when nothing is unmet" with scenarios {
   links = "from,to,light,heavy\ndepot,Asha,1,1\ndepot,Bori,1,1\ndepot,Cole,1,1\n"
   sheets = convoy(Files { ..three_villages, links }, "in {hours}").stdout

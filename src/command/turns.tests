@@ -185,6 +185,41 @@ test "a round stays as it is if its stops all have one priority" with scenarios 
   )
 }
 
+test "a round stays as it is if turning it would bring its truck home late" with scenarios {
+  expected = """
+    == Ann: truck L1, light, 1,000 kg ==
+
+    Round 1: load 900 kg at 06:00
+    Arrive  Leave  Unload  Place
+            06:30          depot
+    06:50   07:20  600 kg  Asha
+    07:30   07:40  300 kg  Bori
+    08:00                  depot
+
+    == Unmet needs ==
+
+    None.
+
+    == Totals ==
+
+    Needed kg      900
+    Delivered kg   900
+    Unmet kg         0
+    Rounds           1
+    Truck minutes  120
+
+    """
+
+  expect_sheets(
+    "Asha,600,3,30\nBori,300,1,10\n",
+    "L1,Ann,light,1000\n",
+    "from,to,light\ndepot,Asha,20\nAsha,Bori,10\nBori,depot,20\ndepot,Bori,30\n",
+    "08:00",
+    expected,
+    urgent_first: true,
+  )
+}
+
 test "a turned round that takes longer moves the later rounds and the total" with scenarios {
   expected = """
     == Maya: truck T1, light, 1,000 kg ==
