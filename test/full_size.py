@@ -1,27 +1,16 @@
 #!/usr/bin/env python3
 """Runs the built program on large districts, and drives the printed sheets against the input files."""
-import csv
 import math
 import os
 import random
 import re
-import subprocess
 import time
-from collections import Counter
 
-START, DEADLINE, LOADING = 6 * 60, 18 * 60, 30
+from harness import Day, audit, minutes, number, plan, read, write_links, write_trucks, write_villages
+
+DAY = Day("06:00", "18:00")
 PATIENCE = 20  # seconds, where no district here takes more than 1
 CLASSES = {"heavy": (9000, 1.3), "medium": (4000, 1.1), "light": (1200, 1.0)}  # kg, slowness
-
-
-def write(path, header, rows):
-    with open(path, "w", newline="") as file:
-        csv.writer(file).writerows([header] + rows)
-
-
-def read(path):
-    with open(path, newline="") as file:
-        return list(csv.DictReader(file))
 
 
 def make_district(folder, villages, trucks, neighbors, priorities=3, seed=1):
@@ -46,93 +35,21 @@ def make_district(folder, villages, trucks, neighbors, priorities=3, seed=1):
         links.append([names[a], names[b]] + cells)
 
     os.makedirs(folder)
-    write(f"{folder}/links.csv", ["from", "to", *CLASSES], links)
-    write(f"{folder}/villages.csv", ["village", "need_kg", "priority", "unload_minutes"], [
+    write_links(folder, CLASSES, links)
+    write_villages(folder, [
         [name, int(rng.lognormvariate(6, 0.9)), rng.randint(1, priorities), rng.randint(5, 15)]
         for name in names[1:]
     ])
     fleet = [list(CLASSES)[n % 3] for n in range(trucks)]
-    write(f"{folder}/trucks.csv", ["truck", "driver", "class", "capacity_kg"], [
-        [f"T{n}", f"D{n}", kind, CLASSES[kind][0]] for n, kind in enumerate(fleet)
-    ])
-
-
-def minutes(clock):
-    return int(clock[:2]) * 60 + int(clock[3:])
-
-
-def number(text):
-    return int(text.replace(",", ""))
-
-
-def drive(text, truck, links, villages, free_at, delivered, deadline, loading):
-    """Follows one printed round, and returns when it ends."""
-    title, _, first, *rows, last = text.split("\n")
-    load, loads_at = re.fullmatch(r"Round \d+: load (\S+) kg at (\S+)", title).groups()
-    assert number(load) <= int(truck["capacity_kg"]) and minutes(loads_at) >= free_at, text
-    leaves, at = first.split()
-    now, on_board = minutes(leaves), number(load)
-    assert at == "depot" and now == minutes(loads_at) + loading, text
-    for row in rows + [last]:
-        arrives, *middle, place = row.split()
-        link = (links.get((at, place)) or links[place, at])[truck["class"]]
-        assert link != "closed" and minutes(arrives) == now + int(link), text
-        at, now = place, minutes(arrives)
-        if middle not in ([], ["via"]):
-            leaves, kg, _ = middle
-            now += int(villages[place]["unload_minutes"])
-            assert minutes(leaves) == now, text
-            delivered[place] += number(kg)
-            on_board -= number(kg)
-
-    assert at == "depot" and now <= deadline and on_board == 0, text
-    return now
-
-
-def audit(folder, output, stock, deadline=DEADLINE, loading=LOADING):
-    """Returns the unmet kilograms."""
-    villages = {row["village"]: row for row in read(f"{folder}/villages.csv")}
-    links = {(row["from"], row["to"]): row for row in read(f"{folder}/links.csv")}
-    trucks = read(f"{folder}/trucks.csv")
-    *sheets, unmet_list, totals = re.split(r"^== ", output, flags=re.M)[1:]
-    assert len(sheets) == len(trucks)
-    delivered, unmet = Counter(), Counter()
-    for truck, sheet in zip(trucks, sheets):
-        heading, *rounds = sheet.strip().split("\n\n")
-        assert heading.startswith(f"{truck['driver']}: truck {truck['truck']},")
-        free_at = START
-        for text in rounds if rounds != ["No rounds today."] else []:
-            free_at = drive(text, truck, links, villages, free_at, delivered, deadline, loading)
-
-    for row in unmet_list.strip().split("\n")[3:]:
-        name, _, _, kg, _reason = row.split(maxsplit=4)
-        unmet[name] += number(kg)
-
-    for name, village in villages.items():
-        assert delivered[name] + unmet[name] == int(village["need_kg"]), name
-
-    expected = [sum(kgs.values()) for kgs in (delivered + unmet, delivered, unmet)]
-    if stock is not None:
-        assert expected[1] <= stock, totals
-        expected.append(stock - expected[1])
-    assert [number(kg) for kg in re.findall(r" kg +(\S+)", totals)] == expected, totals
-    return expected[2]
-
-
-def plan(folder, stock=None, *options):
-    command = [os.environ["PROGRAM"], folder, "--start", "06:00", "--deadline", "18:00", *options]
-    if stock is not None:
-        command += ["--stock", str(stock)]
-    done = subprocess.run(command, capture_output=True, text=True, timeout=PATIENCE)
-    return done.returncode, done.stdout, done.stderr
+    write_trucks(folder, [(kind, CLASSES[kind][0]) for kind in fleet])
 
 
 def unmet_in(folder, stock=None):
     began = time.monotonic()
-    code, output, errors = plan(folder, stock)
+    code, output, errors = plan(folder, DAY, stock, patience=PATIENCE)
     print(f"{folder}, stock {stock}: {time.monotonic() - began:.2f} s")
     assert code == 0, errors
-    return audit(folder, output, stock)
+    return audit(folder, output, DAY, stock)
 
 
 def run(folder, villages=900, **shape):
@@ -143,12 +60,10 @@ def run(folder, villages=900, **shape):
 def check_lopsided_fleet(folder):
     """Trucks of 1 kg could fill those of a million tonnes by way of exchanges, a kilogram at a time."""
     make_district(folder, villages=200, trucks=0, neighbors=4)
-    write(f"{folder}/villages.csv", ["village", "need_kg", "priority", "unload_minutes"], [
+    write_villages(folder, [
         [f"V{n}", 1 if n % 2 else 10**9 - n, 2 - n % 2, 5] for n in range(200)
     ])
-    write(f"{folder}/trucks.csv", ["truck", "driver", "class", "capacity_kg"], [
-        [f"T{n}", f"D{n}", "light", 1 if n % 2 else 10**9] for n in range(6)
-    ])
+    write_trucks(folder, [("light", 10**9), ("light", 1)] * 3)
     assert unmet_in(folder) > 0
 
 
@@ -181,10 +96,10 @@ def turned_rounds(folder, stock=None):
         most = min(priority[place] for place, _, _ in drops)
         return sum(wait for place, _, wait in drops if priority[place] == most)
 
-    _, usual, _ = plan(folder, stock)
-    code, output, errors = plan(folder, stock, "--urgent-first")
+    _, usual, _ = plan(folder, DAY, stock, patience=PATIENCE)
+    code, output, errors = plan(folder, DAY, stock, "--urgent-first", patience=PATIENCE)
     assert code == 0, errors
-    audit(folder, output, stock)
+    audit(folder, output, DAY, stock)
     before, after = dict(rounds_in(usual)), dict(rounds_in(output))
     assert list(before) == list(after) and before != after
     for name, drops in after.items():
@@ -205,12 +120,10 @@ def check_turns(folder):
 def check_huge_needs(folder, capacity):
     """Every round is full, so the stock is evened out along chains of them."""
     make_district(folder, villages=900, trucks=0, neighbors=4)
-    write(f"{folder}/villages.csv", ["village", "need_kg", "priority", "unload_minutes"], [
+    write_villages(folder, [
         [f"V{n}", 10**9 - n, 1, 1 + n % 5] for n in range(900)
     ])
-    write(f"{folder}/trucks.csv", ["truck", "driver", "class", "capacity_kg"], [
-        [f"T{n}", f"D{n}", "light", capacity] for n in range(150)
-    ])
+    write_trucks(folder, [("light", capacity)] * 150)
     check_stocks(folder)
 
 
@@ -222,7 +135,7 @@ def check_last_row(folder):
     def plan_with(last_row):
         with open(f"{folder}/links.csv", "wb") as file:
             file.writelines(lines[:-1] + [last_row])
-        return plan(folder)
+        return plan(folder, DAY, patience=PATIENCE)
 
     assert plan_with(lines[-1]) == plan_with(b'"' + lines[-1].replace(b",", b'",', 1))
     repeated = f"convoy: links.csv, line {len(lines)}: the link from depot to V0 is listed twice\n"

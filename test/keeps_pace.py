@@ -5,12 +5,11 @@ import math
 import os
 import random
 import resource
-import signal
-import subprocess
 
-from full_size import audit, write
+from harness import Day, audit, plan, write_links, write_trucks, write_villages
 
-DEADLINE = 20 * 60
+TOWN_DAY = Day("06:00", "20:00", loading=10)
+CAMP_DAY = Day("06:00", "20:00")
 
 
 def seconds_used():
@@ -18,29 +17,22 @@ def seconds_used():
     return usage.ru_utime + usage.ru_stime
 
 
-def plan(folder, loading=30, stock=None, limit=600):
+def timed(folder, day, stock=None, limit=600):
     """Audits the sheets, and returns the unmet kilograms and the processor's seconds."""
-    command = [os.environ["PROGRAM"], folder, "--start", "06:00", "--deadline", "20:00", "--loading", str(loading)]
-    if stock is not None:
-        command += ["--stock", str(stock)]
-    before, limit = seconds_used(), math.ceil(limit)
-    done = subprocess.run(command, capture_output=True, text=True,
-                          preexec_fn=lambda: resource.setrlimit(resource.RLIMIT_CPU, (limit, limit)))
+    before = seconds_used()
+    code, output, errors = plan(folder, day, stock, cpu_limit=limit)
     seconds = seconds_used() - before
-    print(f"{folder}, stock {stock}: {seconds:.2f} s of {limit}")
-    assert done.returncode != -signal.SIGKILL, f"{folder} was stopped after {seconds:.0f} s"
-    assert done.returncode == 0, done.stderr
-    return audit(folder, done.stdout, stock, DEADLINE, loading), seconds
+    print(f"{folder}, stock {stock}: {seconds:.2f} s of {limit:.0f}")
+    assert code == 0, errors
+    return audit(folder, output, day, stock), seconds
 
 
 def write_district(folder, villages, trucks, classes, links):
     names = ["depot"] + [f"V{n}" for n in range(1, len(villages) + 1)]
     os.makedirs(folder)
-    write(f"{folder}/villages.csv", ["village", "need_kg", "priority", "unload_minutes"],
-          [[name, *village] for name, village in zip(names[1:], villages)])
-    write(f"{folder}/trucks.csv", ["truck", "driver", "class", "capacity_kg"],
-          [[f"T{n}", f"D{n}", *truck] for n, truck in enumerate(trucks)])
-    write(f"{folder}/links.csv", ["from", "to", *classes], [[names[a], names[b], *cells] for a, b, cells in links])
+    write_villages(folder, [[name, *village] for name, village in zip(names[1:], villages)])
+    write_trucks(folder, trucks)
+    write_links(folder, classes, [[names[a], names[b], *cells] for a, b, cells in links])
 
 
 def check_town(seed, villages=300, need=1_000_000, priorities=3, carts=200, capacities=(100,), percent=95):
@@ -57,8 +49,8 @@ def check_town(seed, villages=300, need=1_000_000, priorities=3, carts=200, capa
         [(b, a, [1 + n + int(10 * math.dist(spot, spots[b])) for n in range(len(kinds))])
          for a, spot in enumerate(spots) for b in sorted(range(a), key=lambda b: math.dist(spot, spots[b]))[:2]],
     )
-    unmet, seconds = plan(folder, loading=10)
-    plan(folder, loading=10, stock=(villages * need - unmet) * percent // 100, limit=25 * seconds)
+    unmet, seconds = timed(folder, TOWN_DAY)
+    timed(folder, TOWN_DAY, stock=(villages * need - unmet) * percent // 100, limit=25 * seconds)
 
 
 def check_camp(seed, x, y, needs=(20,), priorities=10, unloading=1, trucks=1, kg=20_000, whole=round, reach=math.inf):
@@ -75,8 +67,8 @@ def check_camp(seed, x, y, needs=(20,), priorities=10, unloading=1, trucks=1, kg
         write_district(folder, villages, [("lorry", kg)] * trucks, ["lorry"], links)
         return folder
 
-    _, seconds = plan(rounded_by(math.ceil))
-    plan(rounded_by(whole), limit=50 * seconds)
+    _, seconds = timed(rounded_by(math.ceil), CAMP_DAY)
+    timed(rounded_by(whole), CAMP_DAY, limit=50 * seconds)
 
 
 if __name__ == "__main__":
