@@ -4,6 +4,7 @@ import ./timetable
 import /test/audit { Audit }
 import /test/districts
 import /test/plain
+import /test/replans
 
 // Every village is an hour from the depot, by a road of its own, counting half of its unloading.
 fn two_roads(villages: Str, trucks: Str, hours: Int, loading: Minutes) -> Problem {
@@ -98,18 +99,18 @@ test "every plan passes the check" (seed: u64, size: u8) {
 }
 
 test "the order of the trucks changes nothing that a village gets" (seed: u64, size: u8) {
-  expect not audit.depends_on_order(districts.awkward(seed, size % 30), seed)
-  expect not audit.depends_on_order(districts.weak_bridges(seed, size % 30), seed)
+  expect not replans.depends_on_order(districts.awkward(seed, size % 30), seed)
+  expect not replans.depends_on_order(districts.weak_bridges(seed, size % 30), seed)
 }
 
 test "less urgent needs never take from the most urgent" (seed: u64, size: u8) {
-  expect audit.loss_to_most_urgent(districts.awkward(seed, size % 40)) == 0
-  expect audit.loss_to_most_urgent(districts.road_map(seed, size % 40)) == 0
+  expect replans.loss_to_most_urgent(districts.awkward(seed, size % 40)) == 0
+  expect replans.loss_to_most_urgent(districts.road_map(seed, size % 40)) == 0
 }
 
 // Such districts are rare. This one fails if only the last stage makes up shortfalls.
 test "the most urgent get their last call before the less urgent are planned" {
-  expect audit.loss_to_most_urgent(districts.road_map(110_434, 34)) == 0
+  expect replans.loss_to_most_urgent(districts.road_map(110_434, 34)) == 0
 }
 
 test "no village is left short while a truck's sheet could take more" (seed: u64, size: u8) {

@@ -2,6 +2,7 @@ import ./fixtures { district }
 import /test/audit
 import /test/districts
 import /test/plain_turns
+import /test/replans
 
 // Takes each round as its truck's number and the initials of its stops, which get 10 kg each.
 // Returns the initials as they are afterward.
@@ -155,6 +156,6 @@ test "the turns are the plain version's, and keep their promises" (seed: u64, si
   for problem in [districts.awkward(seed, size % 16), districts.with_stock(hilly, seed)] {
     rounds = audit.plan_of(problem, Travel(problem), urgent_first: true).rounds()
     expect rounds == plain_turns.rounds(problem, :obvious)
-    expect audit.broken_turn_rule(problem) == none
+    expect replans.broken_turn_rule(problem) == none
   }
 }

@@ -3,12 +3,12 @@
 import /src/planner
 import /src/problem { Problem }
 import /src/travel { Travel }
-import ./audit
 import ./districts
 import ./extremes
+import ./replans
 
 fn compare(name: Str, seed: Size, problem: Problem) {
-  if audit.depends_on_order(problem, u64(seed)) {
+  if replans.depends_on_order(problem, u64(seed)) {
     panic("in {name} {seed}, the order of the trucks changes the plan")
   }
 }

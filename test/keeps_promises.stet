@@ -1,8 +1,8 @@
 // Audits the sheets of many small road maps, and of a few at real size. A missed delivery takes a
 // close call, which the few districts that a test draws seldom have.
-import ./audit
 import ./districts
 import ./extremes
+import ./replans
 import ./verdicts { check_promises }
 
 fn main() {
@@ -20,7 +20,7 @@ fn main() {
   }
 
   for seed in 0..2000 {
-    if audit.loses_to_outposts(districts.awkward(u64(seed), seed % 40), seed % 2) {
+    if replans.loses_to_outposts(districts.awkward(u64(seed), seed % 40), seed % 2) {
       panic("in awkward district {seed}, the most urgent get less because others are on the map")
     }
   }

@@ -1,8 +1,8 @@
 // Audits districts that have a limited stock, and compares their rounds with the plain version's.
 import /src/problem { Problem }
-import ./audit
 import ./districts
 import ./extremes
+import ./replans
 import ./verdicts { check_all }
 
 fn check(kind: Str, seed: Size, district: Problem) {
@@ -11,7 +11,7 @@ fn check(kind: Str, seed: Size, district: Problem) {
 
 fn check_stocked(name: Str, seed: Size, problem: Problem) {
   check_all(name, problem)
-  if audit.depends_on_order(problem, u64(seed)) {
+  if replans.depends_on_order(problem, u64(seed)) {
     panic("in {name}, the order of the trucks changes the plan")
   }
 }

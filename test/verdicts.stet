@@ -5,6 +5,7 @@ import /src/travel { Travel }
 import ./audit { Audit }
 import ./plain { Pace }
 import ./plain_turns
+import ./replans
 
 pub fn check_rounds(name: Str, problem: Problem, pace: Pace) {
   if rationing.plan(problem, Travel(problem)).rounds() != plain.rounds(problem, pace) {
@@ -40,12 +41,12 @@ pub fn check_promises(name: Str, problem: Problem) {
     panic("in {name}, a round passes {village} over for a weaker claim")
   }
 
-  if sheets.broken_stock_rule() is some(fault) { panic("in {name}, {fault}") }
+  if replans.broken_share_rule(sheets) is some(fault) { panic("in {name}, {fault}") }
   if sheets.misreported_village() is some(village) {
     panic("in {name}, the reason for {village} is wrong")
   }
 
-  if audit.loss_to_most_urgent(problem) > 0 {
+  if replans.loss_to_most_urgent(problem) > 0 {
     panic("in {name}, the most urgent get less because others are waiting")
   }
 }
@@ -57,7 +58,7 @@ pub fn check_all(name: Str, problem: Problem) {
 
 // With `--urgent-first`, the older rules still hold, and the rounds are the plain version's.
 pub fn check_turns(name: Str, problem: Problem, seed: u64) {
-  if audit.broken_turn_rule(problem) is some(fault) { panic("in {name}, {fault}") }
+  if replans.broken_turn_rule(problem) is some(fault) { panic("in {name}, {fault}") }
   var sheets = Audit(problem, urgent_first: true)
   if sheets.misreported_village() is some(village) {
     panic("in {name}, the reason for {village} is wrong after the turns")
@@ -66,7 +67,7 @@ pub fn check_turns(name: Str, problem: Problem, seed: u64) {
   rounds = audit.plan_of(problem, Travel(problem), urgent_first: true).rounds()
   if not sheets.passes_with(rounds) { panic("in {name}, the turns break an older rule") }
   if rounds != plain_turns.rounds(problem, :brisk) { panic("the turns differ for {name}") }
-  if audit.depends_on_order(problem, seed, urgent_first: true) {
+  if replans.depends_on_order(problem, seed, urgent_first: true) {
     panic("in {name}, the order of the trucks changes the turns")
   }
 }
