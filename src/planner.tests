@@ -114,23 +114,23 @@ test "the most urgent get their last call before the less urgent are planned" {
 }
 
 test "no village is left short while a truck's sheet could take more" (seed: u64, size: u8) {
-  expect Audit(districts.awkward(seed, size % 30)).missed_village() == none
-  expect Audit(districts.road_map(seed, size % 30)).missed_village() == none
+  expect Audit(districts.awkward(seed, size % 30)).broken_call_rule() == none
+  expect Audit(districts.road_map(seed, size % 30)).broken_call_rule() == none
 }
 
 test "no truck could bring a village more by striking less urgent drops" (seed: u64, size: u8) {
-  expect Audit(districts.awkward(seed, size % 30)).passed_over_village() == none
-  expect Audit(districts.road_map(seed, size % 30)).passed_over_village() == none
+  expect Audit(districts.awkward(seed, size % 30)).broken_priority_rule() == none
+  expect Audit(districts.road_map(seed, size % 30)).broken_priority_rule() == none
 }
 
 test "no truck could bring a village more if another took over a round" (seed: u64, size: u8) {
-  expect Audit(districts.awkward(seed, size % 30)).stranded_village() == none
-  expect Audit(districts.many_bridges(seed, size % 30)).stranded_village() == none
-  expect Audit(districts.weak_bridges(seed, size % 60)).stranded_village() == none
+  expect Audit(districts.awkward(seed, size % 30)).broken_takeover_rule() == none
+  expect Audit(districts.many_bridges(seed, size % 30)).broken_takeover_rule() == none
+  expect Audit(districts.weak_bridges(seed, size % 60)).broken_takeover_rule() == none
 }
 
 test "no truck could bring a village more in place of one drop" (seed: u64, size: u8) {
-  expect Audit(districts.awkward(seed, size % 30)).blocked_village() == none
-  expect Audit(districts.road_map(seed, size % 30)).blocked_village() == none
-  expect Audit(districts.many_bridges(seed, size % 30)).blocked_village() == none
+  expect Audit(districts.awkward(seed, size % 30)).broken_trade_rule() == none
+  expect Audit(districts.road_map(seed, size % 30)).broken_trade_rule() == none
+  expect Audit(districts.many_bridges(seed, size % 30)).broken_trade_rule() == none
 }

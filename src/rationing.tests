@@ -8,11 +8,11 @@ test "a limited stock is shared fairly, and none is left that could go" (seed: u
   for district in [districts.awkward(seed, size % 16), districts.many_bridges(seed, size % 16)] {
     sheets = Audit(districts.with_stock(district, seed))
     expect replans.broken_share_rule(sheets) == none
-    expect sheets.missed_village() == none
-    expect sheets.passed_over_village() == none
-    expect sheets.stranded_village() == none
-    expect sheets.slighted_village() == none
-    expect sheets.misreported_village() == none
+    expect sheets.broken_call_rule() == none
+    expect sheets.broken_priority_rule() == none
+    expect sheets.broken_takeover_rule() == none
+    expect sheets.broken_claim_rule() == none
+    expect sheets.broken_reason_rule() == none
   }
 }
 

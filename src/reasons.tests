@@ -29,6 +29,6 @@ test reasons_for {
 }
 
 test "each unmet need has a reason, and its words are true of the sheets" (seed: u64, size: u8) {
-  expect Audit(districts.awkward(seed, size % 24)).misreported_village() == none
-  expect Audit(districts.road_map(seed, size % 24)).misreported_village() == none
+  expect Audit(districts.awkward(seed, size % 24)).broken_reason_rule() == none
+  expect Audit(districts.road_map(seed, size % 24)).broken_reason_rule() == none
 }

@@ -7,15 +7,18 @@ import ./audit { Audit }
 import ./plain { Pace, Planner }
 
 pub fn rounds(problem: Problem, pace: Pace) -> List<Round> {
-  (usual, clock) = (plain.rounds(problem, pace), Planner(problem, pace))
+  (usual, planner) = (plain.rounds(problem, pace), Planner(problem, pace))
   var sheets = Audit(problem), rounds = copy usual
   wanted = List<Size>
     .filled_by(usual.size, number => number)
-    .filter(number => is_wanted(problem, clock, usual[number]))
+    .filter(number => is_wanted(problem, planner, usual[number]))
     .sorted_by(number => {
       Round { truck, stops } = usual[number]
       class = problem.trucks[truck].class
-      (clock.minutes(class, stops.reversed()) > clock.minutes(class, stops), top(problem, stops))
+      (
+        planner.minutes(class, stops.reversed()) > planner.minutes(class, stops),
+        top(problem, stops),
+      )
     })
 
   if try_turning(edit sheets, edit rounds, wanted) { return rounds }
@@ -41,7 +44,8 @@ pub fn rounds(problem: Problem, pace: Pace) -> List<Round> {
 fn try_turning(edit sheets: Audit, edit rounds: List<Round>, numbers: [Size]) -> Bool {
   var turned = copy rounds
   for number in numbers { turned[number].stops.reverse() }
-  if not sheets.passes_with(turned) { return false }
+  sheets.replace_sheets(turned)
+  if not sheets.keeps_rules_that_limit_turns() { return false }
   rounds = turned
   true
 }
@@ -50,23 +54,25 @@ fn top(problem: Problem, stops: [Stop]) -> Int {
   stops.map(stop => problem.places[stop.place].priority).sorted()[0]
 }
 
-fn is_wanted(problem: Problem, clock: Planner, round: Round) -> Bool {
+fn is_wanted(problem: Problem, planner: Planner, round: Round) -> Bool {
   (class, turned) = (problem.trucks[round.truck].class, round.stops.reversed())
   Set.of(turned.map(stop => Int(problem.places[stop.place].priority))).size > 1
-    and clock.minutes(class, turned) <= problem.day.length()
-    and average_wait(problem, clock, class, turned)
-      < average_wait(problem, clock, class, round.stops)
+    and planner.minutes(class, turned) <= problem.day.length()
+    and average_wait(problem, planner, class, turned)
+      < average_wait(problem, planner, class, round.stops)
 }
 
-fn average_wait(problem: Problem, clock: Planner, class: Size, stops: [Stop]) -> F64 {
+fn average_wait(problem: Problem, planner: Planner, class: Size, stops: [Stop]) -> F64 {
   var waits = List<Int>()
   for nth, stop in stops {
     village = problem.places[stop.place]
     if village.priority != top(problem, stops) { continue }
 
     // A round that ended here, less what comes before leaving and after arriving.
-    home = clock.quickest(class, stop.place, 0) else plain.endless
-    waits.push(clock.minutes(class, stops[..=nth]) - problem.day.loading - village.unloading - home)
+    home = planner.quickest(class, stop.place, 0) else plain.endless
+    waits.push(
+      planner.minutes(class, stops[..=nth]) - problem.day.loading - village.unloading - home
+    )
   }
 
   F64(waits.sum()) / F64(waits.size)
