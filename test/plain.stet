@@ -418,14 +418,14 @@ data Takeover {
 // quickest such truck takes it, and the freed one makes its most urgent call, by the quickest way.
 fn Planner.takeovers(
   self,
-  turns: [Size],
+  order: [Size],
   sheets: [List<List<Stop>>],
   giver: Size,
   priorities: [Int],
 ) -> List<Takeover> {
   var takeovers = List<Takeover>()
   for number, stops in sheets[giver] {
-    takers = turns.filter(other => {
+    takers = order.filter(other => {
       Truck { class, capacity, .. } = @problem.trucks[other]
       minutes = sheets[other].sum(each => @minutes(class, each)) + @minutes(class, stops)
       other != giver and weight(stops) <= capacity and minutes <= @problem.day.length()
@@ -453,14 +453,14 @@ fn Planner.takeovers(
 
 // Finds the most urgent priority that a takeover would help. Each truck that it would free for that
 // priority gives up rounds while that helps, and makes every call that it can after each.
-fn Planner.free_trucks(edit self, turns: [Size], priorities: [Int]) -> Bool {
-  var sheets = List.filled_by(turns.size, truck => @sheet(truck))
-  offers = turns.map(giver => @takeovers(turns, sheets, giver, priorities))
+fn Planner.free_trucks(edit self, order: [Size], priorities: [Int]) -> Bool {
+  var sheets = List.filled_by(order.size, truck => @sheet(truck))
+  offers = order.map(giver => @takeovers(order, sheets, giver, priorities))
   most_urgent = offers.join([]).map(offer => offer.priority).min() else return false
-  for nth, giver in turns {
+  for nth, giver in order {
     if not offers[nth].any(offer => offer.priority == most_urgent) { continue }
     loop {
-      options = @takeovers(turns, sheets, giver, priorities)
+      options = @takeovers(order, sheets, giver, priorities)
       best = options.first_where(option => option.priority <= most_urgent) else break
       @set_sheet(giver, best.givers_sheet)
       @set_sheet(best.taker, best.takers_sheet)
@@ -515,19 +515,19 @@ fn Planner.trade(edit self, truck: Size) {
   }
 }
 
-fn Planner.make_up_shortfalls(edit self, turns: [Size], priorities: [Int], may_trade: Bool) {
+fn Planner.make_up_shortfalls(edit self, order: [Size], priorities: [Int], may_trade: Bool) {
   loop {
     before = copy @rounds
-    for truck in turns {
+    for truck in order {
       while @add_calls(truck, priorities) {}
     }
 
     if @rounds == before {
-      while @free_trucks(turns, priorities) {}
+      while @free_trucks(order, priorities) {}
     }
 
     if @rounds == before and may_trade {
-      for truck in turns { @trade(truck) }
+      for truck in order { @trade(truck) }
     }
 
     if @rounds == before { return }
@@ -553,9 +553,9 @@ fn Planner.all_round_trips(self, class: Size, waiting: [Int], lowest: Int) -> In
   total
 }
 
-// The order in which the trucks take turns. Of those that carry the same, the class whose round
+// The order in which the trucks choose. Of those that carry the same, the class whose round
 // trips are longest is first, and then the one whose name is earlier. `open_first` reverses both.
-fn Planner.turns(
+fn Planner.truck_order(
   self,
   waiting: [Int],
   lowest: Int,
@@ -563,8 +563,8 @@ fn Planner.turns(
   open_first: Bool,
 ) -> List<Size> {
   totals = List.filled_by(@problem.classes.size, class => @all_round_trips(class, waiting, lowest))
-  var turns = List<Size>.filled_by(@problem.trucks.size, number => number)
-  turns.sort_with((a, b) => {
+  var order = List<Size>.filled_by(@problem.trucks.size, number => number)
+  order.sort_with((a, b) => {
     (one, other) = (@problem.trucks[a], @problem.trucks[b])
     if one.capacity != other.capacity { return (one.capacity < other.capacity) == small_first }
     if one.class == other.class { return a < b }
@@ -573,7 +573,7 @@ fn Planner.turns(
     (@problem.classes[one.class].name > @problem.classes[other.class].name) == open_first
   })
 
-  turns
+  order
 }
 
 fn attempt(
@@ -587,14 +587,14 @@ fn attempt(
   (problem, waiting_at_first) = (copy planner.problem, planner.waiting())
   for lowest in stages {
     // In the first stage, only its own villages count toward the order.
-    turns = planner.turns(
+    order = planner.truck_order(
       waiting_at_first,
       if lowest == stages[0] { lowest } else { Int.max_value() },
       small_first,
       open_first,
     )
     var first_of_kinds = List<Size>()
-    for truck in turns {
+    for truck in order {
       if not first_of_kinds.any(first => planner.are_alike(first, truck)) {
         first_of_kinds.push(truck)
       }
@@ -614,7 +614,7 @@ fn attempt(
 
     if lowest == stages[0] or lowest == stages[stages.size - 1] {
       planner.make_up_shortfalls(
-        turns,
+        order,
         priorities_in(problem).filter(priority => priority <= lowest),
         may_trade,
       )
@@ -650,21 +650,29 @@ fn Planner.minutes_worked(self) -> Int {
   @rounds.sum(round => @minutes(@problem.trucks[round.truck].class, round.stops))
 }
 
+// Of equally good attempts, the earlier is kept.
+type Attempt = fullest_first | longest_first | small_trucks_first | all_at_once | open_classes_first
+
 fn best_attempt(empty: Planner) -> Planner {
   priorities = priorities_in(empty.problem)
-  attempts = parallel.filled_by(5, number => match number {
-    0 => attempt(empty, priorities, small_first: false, long_first: false, open_first: false)
-    1 => attempt(empty, priorities, small_first: false, long_first: true, open_first: false)
-    2 => attempt(empty, priorities, small_first: true, long_first: false, open_first: true)
-    3 => all_at_once(empty, may_trade: false)
-    else => attempt(empty, priorities, small_first: false, long_first: true, open_first: true)
+  attempts = parallel.map(Attempt.all, kind => match kind {
+    :fullest_first =>
+      attempt(empty, priorities, small_first: false, long_first: false, open_first: false)
+    :longest_first =>
+      attempt(empty, priorities, small_first: false, long_first: true, open_first: false)
+    :small_trucks_first =>
+      attempt(empty, priorities, small_first: true, long_first: false, open_first: true)
+    :all_at_once => all_at_once(empty, may_trade: false)
+    :open_classes_first =>
+      attempt(empty, priorities, small_first: false, long_first: true, open_first: true)
   })
 
   best = attempts.find_min_by(planner => {
     priorities.map(priority => planner.unmet_at(priority)) + [planner.minutes_worked()]
   }) else panic("there's an attempt")
 
-  if best == 3 { all_at_once(attempts[best], may_trade: true) } else { attempts[best] }
+  has_yet_to_trade = Attempt.all[best] == :all_at_once
+  if has_yet_to_trade { all_at_once(attempts[best], may_trade: true) } else { attempts[best] }
 }
 
 pub fn rounds(problem: Problem, pace: Pace = :obvious) -> List<Round> {
