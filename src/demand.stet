@@ -18,8 +18,8 @@ pub type Demand {
   pub readonly ranks: List<Rank>,  // a lane for each place
   // a lane for each place, which is `not_wanted` if it isn't
   pub readonly unloading: List<Unloading>,
-  pub readonly wanted_at: List<Size>,  // for each rank, the number of villages that are wanted
-  pub readonly admitted: Size,         // the number of ranks
+  wanted_at: List<Size>,        // for each rank, the number of villages that are wanted
+  pub readonly admitted: Size,  // the number of ranks
 }
   claim @unloading.size == @ranks.size, @waiting.size <= @ranks.size
 
@@ -34,7 +34,7 @@ spec fn wanted_count(ranks: [Rank], unloading: [Unloading], rank: Int) -> Int {
     .count(place => ranks[place] == rank and unloading[place] != not_wanted)
 }
 
-pub proof fn wanted_are_counted(demand: Demand) {
+proof fn wanted_are_counted(demand: Demand) {
   claim every place, minutes in demand.unloading {
     if minutes != not_wanted { demand.wanted_at[demand.ranks[place]] > 0 }
   }
@@ -68,6 +68,37 @@ pub fn Demand.of(problem: Problem, take needs: List<Kg>) -> Demand {
 
 pub fn Demand.rank_count(self) -> Size { @wanted_at.size }
 pub inline fn Demand.is_wanted(self, place: Size) -> Bool { @unloading[place] != not_wanted }
+
+pub fn Demand.is_anyone_wanted(self) -> Bool {
+  claim if not result { @wants_nobody() }
+
+  @first_wanted_rank(from: 0) is not none
+}
+
+pub spec fn Demand.wants_nobody(self) -> Bool {
+  every minutes in @unloading { minutes == not_wanted }
+}
+
+pub fn Demand.is_anyone_wanted_at(self, rank: Size) -> Bool {
+  claim if not result {
+    every place, minutes in @unloading { minutes == not_wanted or @ranks[place] != rank }
+  }
+
+  proof wanted_are_counted(self)
+  @wanted_at[rank] > 0
+}
+
+// The most urgent rank at which a village is wanted, from this one on.
+pub fn Demand.first_wanted_rank(self, from: Size) -> Size? {
+  claim every place, minutes in @unloading {
+    if minutes != not_wanted and @ranks[place] >= from {
+      result is some(rank) and rank <= @ranks[place]
+    }
+  }
+
+  proof wanted_are_counted(self)
+  from + try @wanted_at[from..].find_where(count => count > 0)
+}
 
 // The villages that are waiting for something, and whose ranks are below `count`.
 pub fn Demand.waiting_below(self, count: Size) -> List<Size> {

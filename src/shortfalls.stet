@@ -1,7 +1,7 @@
 // Has the last word on who is left short. The searches keep a round's stops in whichever order they
 // found, but this goes by each truck's sheet as it will be printed.
 import ./calls { Call }
-import ./demand { Demand, Rank, not_wanted, wanted_are_counted }
+import ./demand { Demand, Rank }
 import ./fleet
 import ./plan { Plan, fold }
 import ./problem { Problem, Truck }
@@ -58,7 +58,7 @@ pub spec fn are_made_up(problem: Problem, travel: Travel, plan: Plan) -> Bool {
 }
 
 spec fn is_made_up(problem: Problem, travel: Travel, plan: Plan, number: Size) -> Bool {
-  (every minutes in plan.demand.unloading { minutes == not_wanted })
+  plan.demand.wants_nobody()
     or (problem.trucks.get(number) is some(truck)
       and can_do_no_more(
         problem,
@@ -84,8 +84,7 @@ spec fn can_do_no_more(
 fn better_sheet(problem: Problem, travel: Travel, plan: Plan, number: Size) -> Sheet? {
   claim if result is none { is_made_up(problem, travel, plan, number) }
 
-  proof wanted_are_counted(plan.demand)
-  if plan.demand.wanted_at.all(count => count == 0) { return none }
+  if not plan.demand.is_anyone_wanted() { return none }
   sheet = printed_sheet(problem, travel, plan, number)
   with_one_more_call(problem, travel, plan.demand, problem.trucks[number], sheet)
 }
@@ -147,8 +146,7 @@ pub fn with_one_more_call(
 ) -> Sheet? {
   claim if result is none { can_do_no_more(problem, travel, demand, truck, sheet) }
 
-  proof wanted_are_counted(demand)
-  var rank = try demand.wanted_at.find_where(count => count > 0)
+  var rank = try demand.first_wanted_rank(from: 0)
 
   // Ranks that would strike the same drops are tried together.
   loop {
@@ -171,7 +169,7 @@ pub fn with_one_more_call(
       return with_call(demand, truck, kept, round, call)
     }
 
-    rank = first_struck + try demand.wanted_at[first_struck..].find_where(count => count > 0)
+    rank = try demand.first_wanted_rank(from: first_struck)
   }
 }
 

@@ -1,7 +1,7 @@
 // Frees a truck for a village that's left short, by having another take over one of its rounds.
 // Like shortfalls, this goes by the sheets as they will be printed.
 import ./calls { Call }
-import ./demand { Demand, not_wanted, wanted_are_counted }
+import ./demand { Demand }
 import ./fleet
 import ./plan { Plan }
 import ./problem { Problem, Truck }
@@ -31,23 +31,22 @@ pub fn free_trucks(problem: Problem, travel: Travel, order: [Size], edit plan: P
 
 // No truck could bring more to a village that's wanted, if another took over one of its rounds.
 pub spec fn none_would_help(problem: Problem, travel: Travel, plan: Plan) -> Bool {
-  (every minutes in plan.demand.unloading { minutes == not_wanted })
-    or every giver, truck in problem.trucks {
-      sheet = printed_sheet(problem, travel, plan, giver)
-      every round, stops in sheet {
-        is_in_nobodys_way(problem, travel, plan.demand, truck, sheet, round)
-          or every taker, other in problem.trucks {
-            taker == giver
-              or not can_take_over(
-                problem,
-                travel,
-                other,
-                printed_sheet(problem, travel, plan, taker),
-                stops,
-              )
-          }
-      }
+  plan.demand.wants_nobody() or every giver, truck in problem.trucks {
+    sheet = printed_sheet(problem, travel, plan, giver)
+    every round, stops in sheet {
+      is_in_nobodys_way(problem, travel, plan.demand, truck, sheet, round)
+        or every taker, other in problem.trucks {
+          taker == giver
+            or not can_take_over(
+              problem,
+              travel,
+              other,
+              printed_sheet(problem, travel, plan, taker),
+              stops,
+            )
+        }
     }
+  }
 }
 
 // The truck could bring no village more, even without this round.
@@ -85,8 +84,7 @@ fn free_for_most_urgent(problem: Problem, travel: Travel, order: [Size], edit pl
     identical(plan, old plan) and none_would_help(problem, travel, plan)
   }
 
-  proof wanted_are_counted(plan.demand)
-  top_rank = plan.demand.wanted_at.find_where(count => count > 0) else return false
+  top_rank = plan.demand.first_wanted_rank(from: 0) else return false
   var duties = List.filled_by(problem.trucks.size, truck => duty_of(problem, travel, plan, truck))
   ranks = List.filled_by(problem.trucks.size, giver => {
     best_takeover(problem, travel, plan.demand, order, duties, giver, top_rank)?.call.rank

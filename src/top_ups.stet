@@ -9,7 +9,7 @@ import ./trips { Stop, load_of }
 // adds the least time, until it's full. Returns false if nothing was added.
 pub fn top_up(problem: Problem, travel: Travel, edit plan: Plan) -> Bool {
   before = plan.version
-  if plan.demand.wanted_at.all(count => count == 0) { return false }
+  if not plan.demand.is_anyone_wanted() { return false }
   for number in copy plan.numbers {
     while topping_up(problem, travel, plan, number) is some((spot, stop)) {
       plan.add_stop(problem, travel, spot, stop)

@@ -1,7 +1,7 @@
 // Has a truck give up one drop, where it can then bring an equally urgent village more than that
 // drop held. Like shortfalls, this goes by the sheets as they will be printed.
 import ./calls
-import ./demand { Demand, not_wanted, wanted_are_counted }
+import ./demand { Demand }
 import ./fleet
 import ./plan { Plan, Spot, fold }
 import ./problem { Problem, Truck }
@@ -23,8 +23,7 @@ pub fn trade_up(problem: Problem, travel: Travel, order: [Size], edit plan: Plan
     identical(plan, old plan) and none_would_help(problem, travel, plan)
   }
 
-  proof wanted_are_counted(plan.demand)
-  if plan.demand.wanted_at.all(count => count == 0) { return false }
+  if not plan.demand.is_anyone_wanted() { return false }
   var has_traded = false
   for nth, truck in order {
     invariant has_traded or identical(plan, old plan)
@@ -52,7 +51,7 @@ fn trade_up_truck(problem: Problem, travel: Travel, number: Size, edit plan: Pla
 
 // No truck could give up one drop, and bring an equally urgent village more in its place.
 pub spec fn none_would_help(problem: Problem, travel: Travel, plan: Plan) -> Bool {
-  (every minutes in plan.demand.unloading { minutes == not_wanted })
+  plan.demand.wants_nobody()
     or every truck in 0..problem.trucks.size { has_no_trade(problem, travel, plan, truck) }
 }
 
@@ -191,10 +190,9 @@ fn in_place_of(
     not could_trade(problem, travel, demand, truck, sheet, spot.round, spot.position)
   }
 
-  proof wanted_are_counted(demand)
   drop = sheet[spot.round][spot.position]
   rank = demand.ranks[drop.place]
-  if drop.kg == truck.capacity or demand.wanted_at[rank] == 0 { return none }
+  if drop.kg == truck.capacity or not demand.is_anyone_wanted_at(rank) { return none }
   var rest = copy sheet
   _ = rest[spot.round].remove(spot.position)
   prove rest == without(sheet, spot.round, spot.position)

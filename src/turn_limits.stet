@@ -148,7 +148,7 @@ fn Draft.slights_nobody(self, number: Size) -> Bool {
 
 // Rule 8, for the truck that would give a round up.
 fn Draft.could_be_freed(self, giver: Size) -> Bool {
-  @owed.wanted_at.any(count => count > 0)
+  @owed.is_anyone_wanted()
     and takeovers.could_be_freed(@problem, @travel, @owed, @order, @duties, giver)
 }
 
