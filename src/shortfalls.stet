@@ -1,15 +1,12 @@
 // Has the last word on who is left short. The searches keep a round's stops in whichever order they
 // found, but this goes by each truck's sheet as it will be printed.
-import ./calls { Call }
-import ./demand { Demand, Rank }
+import ./demand { Demand }
 import ./fleet
-import ./plan { Plan, fold }
+import ./plan { Plan }
 import ./problem { Problem, Truck }
+import ./sheets { Sheet, could_bring_more, printed_sheet, struck }
 import ./travel { Travel }
-import ./trips { Stop, exact_minutes, in_passing_order, load_of, minutes_of }
-
-// One truck's rounds, each with its stops in their printed order.
-pub type Sheet = List<List<Stop>>
+import ./trips { Stop }
 
 // Gives each truck in turn more calls, until it could bring no more to any village that's wanted,
 // even by striking its less urgent drops. Returns false if there were none. That comes in the end,
@@ -89,52 +86,6 @@ fn better_sheet(problem: Problem, travel: Travel, plan: Plan, number: Size) -> S
   with_one_more_call(problem, travel, plan.demand, problem.trucks[number], sheet)
 }
 
-pub fn printed_sheet(problem: Problem, travel: Travel, plan: Plan, number: Size) -> Sheet {
-  plan.numbers_of[number].map(round => {
-    in_passing_order(problem, travel, problem.trucks[number].class, plan.by_number[round].stops)
-  })
-}
-
-// The sheet without its drops of a later rank than this, or any round that this empties.
-pub spec fn struck(sheet: [List<Stop>], ranks: [Rank], rank: Int) -> [[Stop]] {
-  sheet
-    .map(stops => stops.filter(stop => (ranks.get(stop.place) else 0) <= rank))
-    .filter(stops => stops.size > 0)
-}
-
-// The truck has room and time to call at the village, on this one of its rounds or, if it's the
-// number of rounds, on a new one.
-pub spec fn could_call_on(
-  problem: Problem,
-  travel: Travel,
-  demand: Demand,
-  truck: Truck,
-  sheet: [[Stop]],
-  round: Int,
-  place: Int,
-) -> Bool {
-  time_left =
-    problem.day.length() - sheet.sum(stops => exact_minutes(problem, travel, truck.class, stops))
-  stops: [Stop] = sheet.get(round) else []
-  spare = if stops.size == 0 { time_left - problem.day.loading } else { time_left }
-  stops.sum(stop => stop.kg) < truck.capacity
-    and calls.could_call(travel, truck.class, stops, spare, demand, place)
-    and not calls.has_shortcut(travel, truck.class, stops, place)
-}
-
-pub spec fn could_bring_more(
-  problem: Problem,
-  travel: Travel,
-  demand: Demand,
-  truck: Truck,
-  sheet: [[Stop]],
-  place: Int,
-) -> Bool {
-  any round in 0..sheet.size + 1 {
-    could_call_on(problem, travel, demand, truck, sheet, round, place)
-  }
-}
-
 // The truck's sheet with one more call, at the most urgent village that it can serve, and with no
 // drop that's less urgent than that. Later calls fill whatever room and time this leaves.
 pub fn with_one_more_call(
@@ -163,102 +114,12 @@ pub fn with_one_more_call(
       }
     }
 
-    (kept, first_struck) = strike(sheet, demand, rank)
-    if best_call(problem, travel, demand, truck, kept) is some((round, call))
+    (kept, first_struck) = sheets.strike(sheet, demand, rank)
+    if sheets.best_call(problem, travel, demand, truck, kept) is some((round, call))
         and call.rank < first_struck {
-      return with_call(demand, truck, kept, round, call)
+      return sheets.with_call(demand, truck, kept, round, call)
     }
 
     rank = try demand.first_wanted_rank(from: first_struck)
   }
-}
-
-// Adds a call that `best_call` found, with as much as the village needs and the round has room for.
-pub fn with_call(
-  demand: Demand,
-  truck: Truck,
-  take sheet: Sheet,
-  round: Size,
-  call: Call,
-) -> Sheet {
-  if round == sheet.size { sheet.push([]) }
-  kg = min(truck.capacity - load_of(sheet[round]), demand.waiting[call.place])
-  sheet[round].insert(call.position, Stop { place: call.place, kg })
-  fold(edit sheet[round], call.place)
-  sheet
-}
-
-// Returns the sheet as it's struck for this rank, and the first rank that would keep more of it.
-pub fn strike(sheet: Sheet, demand: Demand, rank: Size) -> (Sheet, Size) {
-  claim every later in rank..result.1 { result.0 == struck(sheet, demand.ranks, later) }
-
-  var first_struck = demand.rank_count()
-  for nth, stops in sheet {
-    invariant every done in sheet[..nth] {
-      every stop in done { is_outside(demand.ranks, stop, rank, first_struck) }
-    }
-
-    for stop in stops {
-      own = demand.ranks[stop.place]
-      if own > rank { first_struck = min(first_struck, own) }
-    }
-  }
-
-  var kept = sheet.map(stops => stops.filter(stop => demand.ranks[stop.place] <= rank))
-  prove every later in rank..first_struck {
-    kept == sheet.map(stops => stops.filter(stop => (demand.ranks.get(stop.place) else 0) <= later))
-  } by {
-    prove every nth, stops in sheet {
-      kept[nth] == stops.filter(stop => (demand.ranks.get(stop.place) else 0) <= later)
-    }
-  }
-
-  kept.retain(stops => stops.size > 0)
-  (kept, first_struck)
-}
-
-spec fn is_outside(ranks: [Rank], stop: Stop, low: Int, high: Int) -> Bool {
-  ranks.get(stop.place) is some(rank) and not low < rank < high
-}
-
-// The most urgent call that the truck has room and time for, on one of these rounds or on a new one
-// after them. Of such calls, it's the quickest, and then the one on the earliest round.
-pub fn best_call(
-  problem: Problem,
-  travel: Travel,
-  demand: Demand,
-  truck: Truck,
-  sheet: Sheet,
-) -> (Size, Call)? {
-  claim every place, rank in demand.ranks {
-    if could_bring_more(problem, travel, demand, truck, sheet, place) {
-      result is some((_, call)) and call.rank <= rank
-    }
-  }
-
-  time_left =
-    problem.day.length() - sheet.sum(stops => minutes_of(problem, travel, truck.class, stops))
-  var best: (Size, Call)? = none
-  for round in 0..sheet.size + 1 {
-    invariant every done in 0..round {
-      every place, rank in demand.ranks {
-        if could_call_on(problem, travel, demand, truck, sheet, done, place) {
-          best is some((_, known)) and known.rank <= rank
-        }
-      }
-    }
-
-    stops: [Stop] = if round < sheet.size { sheet[round] } else { [] }
-    if load_of(stops) == truck.capacity { continue }
-    loading = if stops.is_empty() { problem.day.loading } else { 0 }
-    var call = calls.best(travel, truck.class, stops, time_left - loading, demand) else continue
-    call.minutes += loading
-    if best is some((_, known)) and (known.rank, known.minutes) <= (call.rank, call.minutes) {
-      continue
-    }
-
-    best = (round, call)
-  }
-
-  best
 }

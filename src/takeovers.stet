@@ -5,7 +5,8 @@ import ./demand { Demand }
 import ./fleet
 import ./plan { Plan }
 import ./problem { Problem, Truck }
-import ./shortfalls { Sheet, best_call, could_bring_more, printed_sheet }
+import ./sheets { Sheet, best_call, could_bring_more, printed_sheet }
+import ./shortfalls
 import ./travel { Travel }
 import ./trips { Stop, exact_minutes, load_of, minutes_of }
 
@@ -220,7 +221,7 @@ fn hand_over(
   Takeover { round, taker, on, call } = takeover
   var kept = copy duties[giver].sheet
   given = kept.remove(round)
-  sheet = shortfalls.with_call(plan.demand, problem.trucks[giver], kept, on, call)
+  sheet = sheets.with_call(plan.demand, problem.trucks[giver], kept, on, call)
   plan.replace_rounds(problem, travel, giver, sheet)
   plan.replace_rounds(problem, travel, taker, duties[taker].sheet + [given])
   _ = shortfalls.make_up_truck(problem, travel, giver, edit plan)

@@ -5,7 +5,7 @@ import ./demand { Demand }
 import ./fleet
 import ./plan { Plan, Spot, fold }
 import ./problem { Problem, Truck }
-import ./shortfalls { Sheet, could_call_on, printed_sheet, struck }
+import ./sheets { Sheet, could_call_on, printed_sheet, struck }
 import ./travel { Travel }
 import ./trips { Stop, load_of, minutes_of }
 
@@ -196,7 +196,7 @@ fn in_place_of(
   var rest = copy sheet
   _ = rest[spot.round].remove(spot.position)
   prove rest == without(sheet, spot.round, spot.position)
-  (kept, _) = shortfalls.strike(rest, demand, rank)
+  (kept, _) = sheets.strike(rest, demand, rank)
   prove kept == struck(without(sheet, spot.round, spot.position), demand.ranks, rank)
   with_larger_call(problem, travel, demand, truck, kept, drop)
 }
