@@ -16,6 +16,20 @@ pub fn printed_sheet(problem: Problem, travel: Travel, plan: Plan, number: Size)
   })
 }
 
+pub fn time_left(problem: Problem, travel: Travel, class: Size, sheet: Sheet) -> Int {
+  claim result
+    == problem.day.length() - sheet.sum(stops => exact_minutes(problem, travel, class, stops))
+
+  problem.day.length() - sheet.sum(stops => minutes_of(problem, travel, class, stops))
+}
+
+// A truck's printed rounds, and the time that they leave it.
+pub data Duty { sheet: Sheet, time_left: Int }
+
+pub fn Duty.new(problem: Problem, travel: Travel, class: Size, take sheet: Sheet) -> Duty {
+  Duty { time_left: time_left(problem, travel, class, sheet), sheet }
+}
+
 // The truck has room and time to call at the village, on this one of its rounds or, if it's the
 // number of rounds, on a new one.
 pub spec fn could_call_on(
@@ -27,10 +41,10 @@ pub spec fn could_call_on(
   round: Int,
   place: Int,
 ) -> Bool {
-  time_left =
+  minutes_left =
     problem.day.length() - sheet.sum(stops => exact_minutes(problem, travel, truck.class, stops))
   stops: [Stop] = sheet.get(round) else []
-  spare = if stops.size == 0 { time_left - problem.day.loading } else { time_left }
+  spare = if stops.size == 0 { minutes_left - problem.day.loading } else { minutes_left }
   stops.sum(stop => stop.kg) < truck.capacity
     and calls.could_call(travel, truck.class, stops, spare, demand, place)
     and not calls.has_shortcut(travel, truck.class, stops, place)
@@ -64,8 +78,7 @@ pub fn best_call(
     }
   }
 
-  time_left =
-    problem.day.length() - sheet.sum(stops => minutes_of(problem, travel, truck.class, stops))
+  minutes_left = time_left(problem, travel, truck.class, sheet)
   var best: (Size, Call)? = none
   for round in 0..sheet.size + 1 {
     invariant every done in 0..round {
@@ -79,7 +92,7 @@ pub fn best_call(
     stops: [Stop] = if round < sheet.size { sheet[round] } else { [] }
     if load_of(stops) == truck.capacity { continue }
     loading = if stops.is_empty() { problem.day.loading } else { 0 }
-    var call = calls.best(travel, truck.class, stops, time_left - loading, demand) else continue
+    var call = calls.best(travel, truck.class, stops, minutes_left - loading, demand) else continue
     call.minutes += loading
     if best is some((_, known)) and (known.rank, known.minutes) <= (call.rank, call.minutes) {
       continue

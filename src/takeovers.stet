@@ -5,13 +5,10 @@ import ./demand { Demand }
 import ./fleet
 import ./plan { Plan }
 import ./problem { Problem, Truck }
-import ./sheets { Sheet, best_call, could_bring_more, printed_sheet }
+import ./sheets { Duty, best_call, could_bring_more, printed_sheet }
 import ./shortfalls
 import ./travel { Travel }
 import ./trips { Stop, exact_minutes, load_of, minutes_of }
-
-// A truck's printed rounds, and the time that they leave it.
-pub data Duty { sheet: Sheet, time_left: Int }
 
 // Once `taker` has a truck's `round`, the truck can make `call`, on round `on` of those it keeps.
 data Takeover { round: Size, taker: Size, on: Size, call: Call }
@@ -112,9 +109,7 @@ fn duty_of(problem: Problem, travel: Travel, plan: Plan, truck: Size) -> Duty {
       stops => exact_minutes(problem, travel, problem.trucks[truck].class, stops)
     )
 
-  sheet = printed_sheet(problem, travel, plan, truck)
-  minutes = sheet.sum(stops => minutes_of(problem, travel, problem.trucks[truck].class, stops))
-  Duty { sheet, time_left: problem.day.length() - minutes }
+  Duty(problem, travel, problem.trucks[truck].class, printed_sheet(problem, travel, plan, truck))
 }
 
 // Whether this truck could bring a village more, if another took over one of its rounds.

@@ -220,8 +220,7 @@ fn with_larger_call(
     not could_outdo(problem, travel, demand, truck, old kept, drop)
   }
 
-  time_left =
-    problem.day.length() - kept.sum(stops => minutes_of(problem, travel, truck.class, stops))
+  time_left = sheets.time_left(problem, travel, truck.class, kept)
   var best: Offer? = none
   for round in 0..kept.size + 1 {
     invariant best is not none or every done in 0..round {

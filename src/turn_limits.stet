@@ -6,8 +6,9 @@ import ./fleet
 import ./plan { Round, delivered_by }
 import ./problem { Kg, Problem, Truck }
 import ./rationing
+import ./sheets { Duty, Sheet }
 import ./shortfalls
-import ./takeovers { Duty }
+import ./takeovers
 import ./travel { Travel }
 import ./trips { load_of, minutes_of, priority_of }
 
@@ -80,10 +81,10 @@ fn turns_by_truck(
 }
 
 fn Draft.new(problem: Problem, travel: Travel, rounds: [Round]) -> Draft {
-  var duties = List.filled(problem.trucks.size, Duty { sheet: [], time_left: problem.day.length() })
-  for Round { truck, stops } in rounds {
-    duties[truck].sheet.push(stops)
-    duties[truck].time_left -= minutes_of(problem, travel, problem.trucks[truck].class, stops)
+  var sheet_of = List<Sheet>.filled(problem.trucks.size, []), duties = List<Duty>()
+  for Round { truck, stops } in rounds { sheet_of[truck].push(stops) }
+  for truck, sheet in take sheet_of {
+    duties.push(Duty(problem, travel, problem.trucks[truck].class, sheet))
   }
 
   got = delivered_by(rounds, problem.places.size)
