@@ -4,12 +4,42 @@ import cpu/simd512
 import ./demand { Demand, Rank, Unloading, not_wanted }
 import ./lanes { tile }
 import ./links { Time, no_road }
+import ./plan { Spot }
 import ./problem { depot, minutes_per_day }
 import ./travel { Travel }
 import ./trips { Stop }
 
-// A call adds `minutes` to its round, if it comes just before the stop that's now at `position`.
-pub data Call { place: Size, position: Size, rank: Int, minutes: Int }
+// The round with this number has `room` for more kilograms, and `spare` minutes for one more call.
+// If it's a new round, its `loading` has been taken from those already.
+pub data Opening {
+  round: Size,
+  class: Size,
+  stops: [Stop],
+  room: Int,
+  spare: Int,
+  loading: Int = 0,
+}
+
+// A stop that comes just before whatever is at `spot` now, and adds `minutes` to its truck's day.
+pub data Call { spot: Spot, stop: Stop, rank: Int, minutes: Int }
+
+// The quickest call that makes this drop, at a village that's wanted.
+pub fn Opening.call_for(self, travel: Travel, demand: Demand, stop: Stop) -> Call {
+  (position, added) = match just_after(@stops, stop.place) {
+    some(position) => (position, 0)
+    none => {
+      (position, driving) = shortest_detour(travel, @class, @stops, stop.place)
+      (position, driving + demand.unloading[stop.place])
+    }
+  }
+
+  Call {
+    spot: Spot { round: @round, position },
+    stop,
+    rank: demand.ranks[stop.place],
+    minutes: @loading + added,
+  }
+}
 
 // Orders calls by rank and then by minutes.
 const rank_weight = minutes_per_day + 1
@@ -49,24 +79,27 @@ pub spec fn could_call(
       or is_within(travel, class, stops, place, spare - unloading))
 }
 
-// The most urgent call that adds at most `spare` minutes. Of those it's the quickest, and then the
-// one at the earliest place and position.
-pub simd fn best(travel: Travel, class: Size, stops: [Stop], spare: Int, demand: Demand) -> Call? {
-  require spare <= minutes_per_day,
+// The most urgent call that there's time for, with as much as the village needs and the round has
+// room for. Of those it's the quickest, and then the one at the earliest place and position.
+pub simd fn best(travel: Travel, opening: Opening, demand: Demand) -> Call? {
+  require opening.spare <= minutes_per_day,
     demand.unloading.size % tile == 0,
     demand.ranks.size == demand.unloading.size
 
-  claim if result is some(call) { could_call(travel, class, stops, spare, demand, call.place) }
+  claim if result is some(call) {
+    could_call(travel, opening.class, opening.stops, opening.spare, demand, call.stop.place)
+  }
 
   // No village that the round could call at is overlooked, or passed over for a less urgent one.
   claim every place, rank in demand.ranks {
-    if could_call(travel, class, stops, spare, demand, place)
-        and not has_shortcut(travel, class, stops, place) {
+    if could_call(travel, opening.class, opening.stops, opening.spare, demand, place)
+        and not has_shortcut(travel, opening.class, opening.stops, place) {
       result is some(call) and call.rank <= rank
     }
   }
 
   simd512.enable()
+  Opening { class, stops, spare, .. } = opening
   if spare < 0 { return none }
 
   // More for a village that's on the round already is unloaded with the rest.
@@ -106,8 +139,10 @@ pub simd fn best(travel: Travel, class: Size, stops: [Stop], spare: Int, demand:
   }
 
   if least == i32.max_value() { return none }
-  position = best_position(travel, class, stops, place)
-  Call { place, position, rank: least / rank_weight, minutes: least % rank_weight }
+  drop = Stop { place, kg: min(opening.room, demand.waiting[place]) }
+
+  // This is the village's own rank, but the claim is proved from the key.
+  Call { ..opening.call_for(travel, demand, drop), rank: least / rank_weight }
 }
 
 // The least key of a call that fits, and the first lane that has it, if it's below `to_beat`.
@@ -141,18 +176,16 @@ inline fn least_key(
 }
 
 pub fn best_position(travel: Travel, class: Size, stops: [Stop], place: Size) -> Size {
-  quickest_call(travel, class, stops, place, 0).0
+  just_after(stops, place) else shortest_detour(travel, class, stops, place).0
 }
 
-// The position at which a call adds the fewest minutes, and those minutes.
-pub fn quickest_call(
-  travel: Travel,
-  class: Size,
-  stops: [Stop],
-  place: Size,
-  unloading: Int,
-) -> (Size, Int) {
-  if stops.find_where(stop => stop.place == place) is some(at) { return (at + 1, 0) }
+// A call at a place where the round stops already goes just after that stop, and is folded into it.
+fn just_after(stops: [Stop], place: Size) -> Size? {
+  1 + try stops.find_where(stop => stop.place == place)
+}
+
+// The position at which a new stop adds the least driving, and the minutes of that.
+fn shortest_detour(travel: Travel, class: Size, stops: [Stop], place: Size) -> (Size, Int) {
   var before: Size = depot, position: Size = 0, least = Int.max_value()
   for at in 0..=stops.size {
     after = stops.get(at)?.place else depot
@@ -163,7 +196,7 @@ pub fn quickest_call(
     before = after
   }
 
-  (position, least + unloading)
+  (position, least)
 }
 
 // The places at which a new stop adds at most `spare` minutes, in order. `unloading` is as

@@ -1,8 +1,8 @@
 // One truck's sheet as it will be printed, and how calls are added to it and drops struck from it.
 // Shortfalls, takeovers and trades all work on these.
-import ./calls { Call }
+import ./calls { Call, Opening }
 import ./demand { Demand, Rank }
-import ./plan { Plan, fold }
+import ./plan { Plan, Spot, fold }
 import ./problem { Problem, Truck }
 import ./travel { Travel }
 import ./trips { Stop, exact_minutes, in_passing_order, load_of, minutes_of }
@@ -63,6 +63,17 @@ pub spec fn could_bring_more(
   }
 }
 
+// An opening for each of the sheet's rounds, and then one for a new round.
+pub fn openings(problem: Problem, travel: Travel, truck: Truck, sheet: Sheet) -> List<Opening> {
+  spare = time_left(problem, travel, truck.class, sheet)
+  List.filled_by(sheet.size + 1, round => {
+    stops: [Stop] = if round < sheet.size { sheet[round] } else { [] }
+    loading = if stops.is_empty() { problem.day.loading } else { 0 }
+    room = truck.capacity - load_of(stops)
+    Opening { round, class: truck.class, stops, room, spare: spare - loading, loading }
+  })
+}
+
 // The most urgent call that the truck has room and time for, on one of these rounds or on a new one
 // after them. Of such calls, it's the quickest, and then the one on the earliest round.
 pub fn best_call(
@@ -71,51 +82,37 @@ pub fn best_call(
   demand: Demand,
   truck: Truck,
   sheet: Sheet,
-) -> (Size, Call)? {
+) -> Call? {
   claim every place, rank in demand.ranks {
     if could_bring_more(problem, travel, demand, truck, sheet, place) {
-      result is some((_, call)) and call.rank <= rank
+      result is some(call) and call.rank <= rank
     }
   }
 
-  minutes_left = time_left(problem, travel, truck.class, sheet)
-  var best: (Size, Call)? = none
-  for round in 0..sheet.size + 1 {
+  var best: Call? = none
+  for round, opening in openings(problem, travel, truck, sheet) {
     invariant every done in 0..round {
       every place, rank in demand.ranks {
         if could_call_on(problem, travel, demand, truck, sheet, done, place) {
-          best is some((_, known)) and known.rank <= rank
+          best is some(known) and known.rank <= rank
         }
       }
     }
 
-    stops: [Stop] = if round < sheet.size { sheet[round] } else { [] }
-    if load_of(stops) == truck.capacity { continue }
-    loading = if stops.is_empty() { problem.day.loading } else { 0 }
-    var call = calls.best(travel, truck.class, stops, minutes_left - loading, demand) else continue
-    call.minutes += loading
-    if best is some((_, known)) and (known.rank, known.minutes) <= (call.rank, call.minutes) {
-      continue
-    }
-
-    best = (round, call)
+    if opening.room == 0 { continue }
+    call = calls.best(travel, opening, demand) else continue
+    if best is some(known) and (known.rank, known.minutes) <= (call.rank, call.minutes) { continue }
+    best = call
   }
 
   best
 }
 
-// Adds a call that `best_call` found, with as much as the village needs and the round has room for.
-pub fn with_call(
-  demand: Demand,
-  truck: Truck,
-  take sheet: Sheet,
-  round: Size,
-  call: Call,
-) -> Sheet {
+pub fn with_call(take sheet: Sheet, call: Call) -> Sheet {
+  Spot { round, position } = call.spot
   if round == sheet.size { sheet.push([]) }
-  kg = min(truck.capacity - load_of(sheet[round]), demand.waiting[call.place])
-  sheet[round].insert(call.position, Stop { place: call.place, kg })
-  fold(edit sheet[round], call.place)
+  sheet[round].insert(position, call.stop)
+  fold(edit sheet[round], call.stop.place)
   sheet
 }
 

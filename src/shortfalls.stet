@@ -115,9 +115,9 @@ pub fn with_one_more_call(
     }
 
     (kept, first_struck) = sheets.strike(sheet, demand, rank)
-    if sheets.best_call(problem, travel, demand, truck, kept) is some((round, call))
+    if sheets.best_call(problem, travel, demand, truck, kept) is some(call)
         and call.rank < first_struck {
-      return sheets.with_call(demand, truck, kept, round, call)
+      return sheets.with_call(kept, call)
     }
 
     rank = try demand.first_wanted_rank(from: first_struck)

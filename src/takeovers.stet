@@ -10,8 +10,8 @@ import ./shortfalls
 import ./travel { Travel }
 import ./trips { Stop, exact_minutes, load_of, minutes_of }
 
-// Once `taker` has a truck's `round`, the truck can make `call`, on round `on` of those it keeps.
-data Takeover { round: Size, taker: Size, on: Size, call: Call }
+// Once `taker` has a truck's `round`, the truck can make `call` with the rounds that it keeps.
+data Takeover { round: Size, taker: Size, call: Call }
 
 // Makes takeovers until none would help, and those for the most urgent villages first, since they
 // use up the takers' time. Returns false if there were none. That comes in the end, since each one
@@ -158,9 +158,9 @@ fn best_takeover(
   for round, stops in sheet {
     taker = quickest_taker(problem, travel, order, duties, giver, stops) else continue
     kept = sheet[..round] + sheet[round + 1..]
-    (on, call) = best_call(problem, travel, demand, problem.trucks[giver], kept) else continue
+    call = best_call(problem, travel, demand, problem.trucks[giver], kept) else continue
     if best is some(known) and known.call.rank <= call.rank { continue }
-    best = Takeover { round, taker, on, call }
+    best = Takeover { round, taker, call }
     if call.rank <= enough { break }
   }
 
@@ -213,11 +213,10 @@ fn hand_over(
   takeover: Takeover,
   edit plan: Plan,
 ) {
-  Takeover { round, taker, on, call } = takeover
+  Takeover { round, taker, call } = takeover
   var kept = copy duties[giver].sheet
   given = kept.remove(round)
-  sheet = sheets.with_call(plan.demand, problem.trucks[giver], kept, on, call)
-  plan.replace_rounds(problem, travel, giver, sheet)
+  plan.replace_rounds(problem, travel, giver, sheets.with_call(kept, call))
   plan.replace_rounds(problem, travel, taker, duties[taker].sheet + [given])
   _ = shortfalls.make_up_truck(problem, travel, giver, edit plan)
 }

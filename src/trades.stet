@@ -1,13 +1,13 @@
 // Has a truck give up one drop, where it can then bring an equally urgent village more than that
 // drop held. Like shortfalls, this goes by the sheets as they will be printed.
-import ./calls
+import ./calls { Call, Opening }
 import ./demand { Demand }
 import ./fleet
-import ./plan { Plan, Spot, fold }
+import ./plan { Plan, Spot }
 import ./problem { Problem, Truck }
 import ./sheets { Sheet, could_call_on, printed_sheet, struck }
 import ./travel { Travel }
-import ./trips { Stop, load_of, minutes_of }
+import ./trips { Stop }
 
 // Drops are offered in the order of their ranks, and then of their kilograms.
 type DropKey = (Int, Int)
@@ -198,40 +198,30 @@ fn in_place_of(
   prove rest == without(sheet, spot.round, spot.position)
   (kept, _) = sheets.strike(rest, demand, rank)
   prove kept == struck(without(sheet, spot.round, spot.position), demand.ranks, rank)
-  with_larger_call(problem, travel, demand, truck, kept, drop)
+  call = try larger_call(problem, travel, demand, truck, kept, drop)
+  sheets.with_call(kept, call)
 }
 
-// A call that could take a drop's place, and the minutes that it adds.
-data Offer { spot: Spot, stop: Stop, minutes: Int }
-
-// The largest wins, then the quickest, and then the earliest round and place.
-fn Offer.rank(self) -> (Int, Int, Int, Int) { (-@stop.kg, @minutes, @spot.round, @stop.place) }
-
-// Adds the best call that brings an equally urgent village more than the drop held.
-fn with_larger_call(
+// The best call that brings an equally urgent village more than the drop held.
+fn larger_call(
   problem: Problem,
   travel: Travel,
   demand: Demand,
   truck: Truck,
-  take kept: Sheet,
+  kept: Sheet,
   drop: Stop,
-) -> Sheet? {
-  claim if result is none {
-    not could_outdo(problem, travel, demand, truck, old kept, drop)
-  }
+) -> Call? {
+  claim if result is none { not could_outdo(problem, travel, demand, truck, kept, drop) }
 
-  time_left = sheets.time_left(problem, travel, truck.class, kept)
-  var best: Offer? = none
-  for round in 0..kept.size + 1 {
+  var best: Call? = none
+  for round, opening in sheets.openings(problem, travel, truck, kept) {
     invariant best is not none or every done in 0..round {
       not could_outdo_on(problem, travel, demand, truck, kept, done, drop)
     }
 
-    stops: [Stop] = if round < kept.size { kept[round] } else { [] }
-    room = truck.capacity - load_of(stops)
+    Opening { class, stops, room, spare, .. } = opening
     if room <= drop.kg or (best is some(known) and known.stop.kg > room) { continue }
-    loading = if stops.is_empty() { problem.day.loading } else { 0 }
-    near = calls.wanted_within(travel, truck.class, stops, time_left - loading, demand)
+    near = calls.wanted_within(travel, class, stops, spare, demand)
     spec had_none = best is none
     for nth, place in near {
       invariant best is not none
@@ -240,22 +230,16 @@ fn with_larger_call(
       kg = min(room, demand.waiting[place] + if place == drop.place { drop.kg } else { 0 })
       if demand.ranks[place] != demand.ranks[drop.place] or kg <= drop.kg { continue }
       if best is some(known) and known.stop.kg > kg { continue }
-      (position, added) =
-        calls.quickest_call(travel, truck.class, stops, place, demand.unloading[place])
-      offer = Offer {
-        spot: Spot { round, position },
-        stop: Stop { place, kg },
-        minutes: loading + added,
-      }
-
-      if best is some(known) and known.rank() < offer.rank() { continue }
-      best = offer
+      call = opening.call_for(travel, demand, Stop { place, kg })
+      if best is some(known) and preference(known) < preference(call) { continue }
+      best = call
     }
   }
 
-  Offer { spot, stop, .. } = try best
-  if spot.round == kept.size { kept.push([]) }
-  kept[spot.round].insert(spot.position, stop)
-  fold(edit kept[spot.round], stop.place)
-  kept
+  best
+}
+
+// The largest call wins, then the quickest, and then the earliest round and place.
+fn preference(call: Call) -> (Int, Int, Int, Int) {
+  (-call.stop.kg, call.minutes, call.spot.round, call.stop.place)
 }
