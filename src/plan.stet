@@ -51,6 +51,10 @@ pub fn Plan.of(
 
 pub fn Plan.rounds(self) -> List<Round> { @numbers.map(number => copy @by_number[number]) }
 
+pub fn Plan.minutes_worked(self, problem: Problem) -> Int {
+  @time_left.sum(left => problem.day.length() - left)
+}
+
 // The kilograms for each place.
 pub fn Plan.delivered(self) -> List<Kg> { delivered_by(@by_number, @demand.waiting.size) }
 

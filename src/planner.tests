@@ -1,6 +1,9 @@
 import ./fixtures
+import ./plan { Round }
+import ./problem { Minutes }
 import ./schedule
 import ./timetable
+import ./trips { Stop }
 import /test/audit { Audit }
 import /test/districts
 import /test/plain
@@ -63,8 +66,10 @@ test "carrying on merges light rounds, and uses the time that this frees" {
   light = Round { truck: 0, stops: [Stop { place: 1, kg: 15 }] }
   begun = Plan.of(problem, travel, Demand(problem), [light, light])
   expect begun.time_left == [0]
-  done = carry_on(problem, travel, Hubs(problem, travel), begun, shortens_first: true)
-  expect done.demand.waiting == [0, 0, 0]
+  hubs = Hubs(problem, travel)
+  var search = Search(problem, travel, hubs, begun)
+  search.shorten()
+  expect deliver_the_rest(search).demand.waiting == [0, 0, 0]
 }
 
 test "there may be no trucks, no needs or no time" {

@@ -7,6 +7,7 @@ import ./loads
 import ./plan { Plan, Round, Spot, delivered_by }
 import ./planner
 import ./problem { Kg, Problem, max_kg }
+import ./search { Search }
 import ./shares { Claim }
 import ./travel { Travel }
 import ./trips { Stop, load_of, minutes_of }
@@ -53,8 +54,7 @@ fn shortcomings(problem: Problem, due: [Kg], plan: Plan) -> (Int, List<Int>, Int
   got = plan.delivered()
   below_shares = List.filled_by(due.size, place => max(due[place] - got[place], 0)).sum()
   fullest = weakest_of_all(problem, got).map(last => last.kg * max_kg / last.need) else 0
-  (unmet, minutes) = planner.shortcomings(problem, plan)
-  (below_shares, unmet, fullest, minutes)
+  (below_shares, plan.demand.unmet(), fullest, plan.minutes_worked(problem))
 }
 
 // Cutting the loads down leaves much to merge at first, and most days are settled in this many
@@ -78,9 +78,10 @@ fn settle(
     rounds = loads.share_out(problem, rounds, stock)
     got = delivered_by(rounds, problem.places.size)
     entitled = Demand.of(problem, entitlements(problem, got, stock))
-    var plan = Plan.of(problem, travel, entitled, rounds)
+    var search = Search(problem, travel, hubs, Plan.of(problem, travel, entitled, rounds))
     is_early = passes <= passes_that_shorten
-    plan = planner.carry_on(problem, travel, hubs, plan, shortens_first: is_early)
+    if is_early { search.shorten() }
+    var plan = planner.deliver_the_rest(search)
     var now = plan.delivered()
     for number in copy plan.numbers {
       while pass_on(problem, travel, number, edit now, edit plan) {}
