@@ -14,6 +14,7 @@ pub type Rank = i32 where 0 <= it < 1 << 20
 // A village is wanted while it's waiting for something, once its rank has been admitted. Ranks
 // number the priorities of the villages that need anything, from 0 for the most urgent.
 pub type Demand {
+  needs: List<Kg>,                 // for each place
   pub readonly waiting: List<Kg>,  // for each place
   pub readonly ranks: List<Rank>,  // a lane for each place
   // a lane for each place, which is `not_wanted` if it isn't
@@ -58,7 +59,8 @@ pub fn Demand.of(problem: Problem, take needs: List<Kg>) -> Demand {
   }
 
   Demand {
-    waiting: needs,
+    waiting: copy needs,
+    needs,
     ranks,
     unloading: List<Unloading>.filled(ranks.size, not_wanted),
     wanted_at: List.filled(groups.size, 0),
@@ -68,6 +70,9 @@ pub fn Demand.of(problem: Problem, take needs: List<Kg>) -> Demand {
 
 pub fn Demand.rank_count(self) -> Size { @wanted_at.size }
 pub inline fn Demand.is_wanted(self, place: Size) -> Bool { @unloading[place] != not_wanted }
+
+// The kilograms that have been delivered to the place.
+pub fn Demand.got(self, place: Size) -> Kg { @needs[place] - @waiting[place] }
 
 pub fn Demand.is_anyone_wanted(self) -> Bool {
   claim if not result { @wants_nobody() }

@@ -82,14 +82,13 @@ fn settle(
     is_early = passes <= passes_that_shorten
     if is_early { search.shorten() }
     var plan = planner.deliver_the_rest(search)
-    var now = plan.delivered()
     for number in copy plan.numbers {
-      while pass_on(problem, travel, number, edit now, edit plan) {}
-      if not is_early { redirect(problem, travel, number, edit now, edit plan) }
+      while pass_on(problem, travel, number, edit plan) {}
+      if not is_early { redirect(problem, travel, number, edit plan) }
     }
 
     rounds = plan.rounds()
-    if now == got { return rounds }
+    if plan.delivered() == got { return rounds }
   }
 }
 
@@ -105,8 +104,8 @@ fn weakest_of_all(problem: Problem, got: [Kg]) -> Claim? {
   shares.weakest(served.map(place => Claim(problem.places, place, got[place] - 1)))
 }
 
-fn weakest_on(problem: Problem, got: [Kg], stops: [Stop]) -> Claim {
-  shares.weakest(stops.map(stop => Claim(problem.places, stop.place, got[stop.place] - 1)))
+fn weakest_on(problem: Problem, demand: Demand, stops: [Stop]) -> Claim {
+  shares.weakest(stops.map(stop => Claim(problem.places, stop.place, demand.got(stop.place) - 1)))
     else panic("a round has a stop")
 }
 
@@ -115,77 +114,53 @@ pub fn rival_claims(
   problem: Problem,
   travel: Travel,
   entitled: Demand,
-  got: [Kg],
   class: Size,
   stops: [Stop],
   time_left: Int,
 ) -> (Claim, Claim)? {
-  giver = weakest_on(problem, got, stops)
+  giver = weakest_on(problem, entitled, stops)
   wanted = calls.wanted_within(travel, class, stops, time_left, entitled)
-  taker = try shares.best(wanted.map(place => Claim(problem.places, place, got[place])))
+  taker = try shares.best(wanted.map(place => Claim(problem.places, place, entitled.got(place))))
   if taker.beats(giver) { (giver, taker) } else { none }
 }
 
 // Passes part of a round's load from the weakest claim on it to the best that it has time to call
 // at. Returns true only if that adds a call. Among the calls that it makes already, going on in
 // pairs could take a step for each kilogram, so the rest is left to `loads.share_out`.
-fn pass_on(
-  problem: Problem,
-  travel: Travel,
-  number: Size,
-  edit got: List<Kg>,
-  edit plan: Plan,
-) -> Bool {
+fn pass_on(problem: Problem, travel: Travel, number: Size, edit plan: Plan) -> Bool {
   Round { truck, stops } = plan.by_number[number]
   class = problem.trucks[truck].class
-  (giver, taker) = rival_claims(
-    problem,
-    travel,
-    plan.demand,
-    got,
-    class,
-    stops,
-    plan.time_left[truck],
-  ) else return false
+  (giver, taker) = rival_claims(problem, travel, plan.demand, class, stops, plan.time_left[truck])
+    else return false
   is_new_call = stops.all(stop => stop.place != taker.place)
   on_board = stops.sum(stop => if stop.place == giver.place { stop.kg } else { 0 })
   kg = min(taker.kg_to_level(giver), min(on_board, plan.demand.waiting[taker.place]))
   spot = Spot { round: number, position: calls.best_position(travel, class, stops, taker.place) }
-  move_kg(problem, travel, giver.place, spot, Stop { place: taker.place, kg }, edit got, edit plan)
+  move_kg(problem, travel, giver.place, spot, Stop { place: taker.place, kg }, edit plan)
   is_new_call
 }
 
 // Sends the whole drop of a round's weakest claim elsewhere. It goes to the best claim of those
 // that beat it for every kilogram, and that the round has time to call at without it.
-fn redirect(problem: Problem, travel: Travel, number: Size, edit got: List<Kg>, edit plan: Plan) {
+fn redirect(problem: Problem, travel: Travel, number: Size, edit plan: Plan) {
   Round { truck, stops } = plan.by_number[number]
-  (class, giver) = (problem.trucks[truck].class, weakest_on(problem, got, stops))
+  (class, giver) = (problem.trucks[truck].class, weakest_on(problem, plan.demand, stops))
   others = stops.filter(stop => stop.place != giver.place)
   kg = load_of(stops) - load_of(others)
   saved = minutes_of(problem, travel, class, stops) - minutes_of(problem, travel, class, others)
   rivals = calls.wanted_within(travel, class, others, plan.time_left[truck] + saved, plan.demand)
     .filter(place => plan.demand.waiting[place] >= kg)
-    .map(place => Claim(problem.places, place, got[place]))
+    .map(place => Claim(problem.places, place, plan.demand.got(place)))
     .filter(rival => rival.beats(giver) and rival.kg_to_level(giver) >= kg)
   taker = shares.best(rivals) else return
   among_others = calls.best_position(travel, class, others, taker.place)
   is_after_giver = stops[..among_others].any(stop => stop.place == giver.place)
   spot = Spot { round: number, position: among_others + Int(is_after_giver) }
-  move_kg(problem, travel, giver.place, spot, Stop { place: taker.place, kg }, edit got, edit plan)
+  move_kg(problem, travel, giver.place, spot, Stop { place: taker.place, kg }, edit plan)
 }
 
 // Adds a stop to a round, with kilograms that the round was bringing to `giver`.
-fn move_kg(
-  problem: Problem,
-  travel: Travel,
-  giver: Size,
-  spot: Spot,
-  stop: Stop,
-  edit got: List<Kg>,
-  edit plan: Plan,
-) {
+fn move_kg(problem: Problem, travel: Travel, giver: Size, spot: Spot, stop: Stop, edit plan: Plan) {
   plan.add_stop(problem, travel, spot, stop)
   plan.take_back(problem, travel, spot.round, Stop { place: giver, kg: stop.kg })
-  got[giver] -= stop.kg
-  got[stop.place] += stop.kg
 }

@@ -34,8 +34,9 @@ fn redirected(deadline: Int) -> List<Kg> {
 
   travel = Travel(problem)
   rounds = List.filled(4, Round { truck: 0, stops: [Stop { place: 1, kg: 100 }] })
-  var plan = Plan.of(problem, travel, Demand(problem), rounds), got = plan.delivered()
-  for number in 0..4 { redirect(problem, travel, number, edit got, edit plan) }
+  var plan = Plan.of(problem, travel, Demand(problem), rounds)
+  for number in 0..4 { redirect(problem, travel, number, edit plan) }
+  got = List.filled_by(problem.places.size, place => plan.demand.got(place))
   expect got == plan.delivered()
   got
 }

@@ -4,7 +4,7 @@
 import ./demand { Demand }
 import ./fleet
 import ./plan { Round, delivered_by }
-import ./problem { Kg, Problem, Truck }
+import ./problem { Problem, Truck }
 import ./rationing
 import ./sheets { Duty, Sheet }
 import ./shortfalls
@@ -21,8 +21,7 @@ type Draft {
   travel: read Travel,
   order: List<Size>,  // of the trucks, which their rows mustn't decide
   duties: List<Duty>,
-  got: List<Kg>,  // for each place
-  owed: Demand,   // what the villages are short of, and have a claim to
+  owed: Demand,  // what the villages are short of, and have a claim to
   has_run_out: Bool,
 }
   claim fleet.has_every_truck(@problem, @order)
@@ -104,7 +103,6 @@ fn Draft.new(problem: Problem, travel: Travel, rounds: [Round]) -> Draft {
     order: fleet.in_order(problem, travel, [], small_first: false, open_first: false),
     duties,
     has_run_out: problem.stock is some(stock) and got.sum() == stock,
-    got,
     owed,
   }
 }
@@ -142,8 +140,7 @@ fn Draft.slights_nobody(self, number: Size) -> Bool {
   Duty { sheet, time_left } = @duties[number]
   shortfalls.with_one_more_call(@problem, @travel, @owed, truck, sheet) is none
     and not (@has_run_out and sheet.any(stops => {
-      rationing.rival_claims(@problem, @travel, @owed, @got, truck.class, stops, time_left)
-        is not none
+      rationing.rival_claims(@problem, @travel, @owed, truck.class, stops, time_left) is not none
     }))
 }
 
