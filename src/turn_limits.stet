@@ -1,11 +1,11 @@
 // Finds the turns that can't be made. Where a link is slower or closed one way, a turned round may
 // take longer, and bring its truck home late. Or it may leave time to bring a short village more,
 // which a turn isn't allowed to add. The rules are those of NOTES.md.
+import ./claims
 import ./demand { Demand }
 import ./fleet
 import ./plan { Round, delivered_by }
 import ./problem { Problem, Truck }
-import ./rationing
 import ./sheets { Duty, Sheet }
 import ./shortfalls
 import ./takeovers
@@ -88,7 +88,7 @@ fn Draft.new(problem: Problem, travel: Travel, rounds: [Round]) -> Draft {
 
   got = delivered_by(rounds, problem.places.size)
   var owed = match problem.stock {
-    some(stock) => Demand.of(problem, rationing.entitlements(problem, got, stock))
+    some(stock) => Demand.of(problem, claims.entitlements(problem, got, stock))
     none => Demand(problem)
   }
 
@@ -140,7 +140,7 @@ fn Draft.slights_nobody(self, number: Size) -> Bool {
   Duty { sheet, time_left } = @duties[number]
   shortfalls.with_one_more_call(@problem, @travel, @owed, truck, sheet) is none
     and not (@has_run_out and sheet.any(stops => {
-      rationing.rival_claims(@problem, @travel, @owed, truck.class, stops, time_left) is not none
+      claims.rivals(@problem, @travel, @owed, truck.class, stops, time_left) is not none
     }))
 }
 
