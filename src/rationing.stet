@@ -29,7 +29,7 @@ pub fn plan(problem: Problem, travel: Travel) -> Plan {
 
   most_unmet = unmet_if_cut(unlimited, needs, stock)
   plans.retain(plan => plan.demand.unmet() <= most_unmet)
-  best = plans.find_min_by(plan => shortcomings(problem, due, plan))
+  best = plans.find_min_by(plan => Shortcomings(problem, due, plan))
     else panic("settling never serves the more urgent worse")
   plans.swap_remove(best)
 }
@@ -46,11 +46,23 @@ fn unmet_if_cut(plan: Plan, needs: Demand, stock: Kg) -> List<Int> {
   unmet
 }
 
-// The kilograms by which villages fall short of their shares, those unmet at each priority, the
-// billionths of its need that the weakest claim has, and the minutes that are worked.
-fn shortcomings(problem: Problem, due: [Kg], plan: Plan) -> (Int, List<Int>, Int, Int) {
+// Plans are compared by these fields in order, and the least is kept.
+data Shortcomings {
+  kg_below_shares: Int,
+  unmet: List<Int>,              // at each priority, most urgent first
+  weakest_claims_fraction: Int,  // of its need, in billionths
+  minutes_worked: Int,
+}
+
+Shortcomings is Ordered
+
+fn Shortcomings.new(problem: Problem, due: [Kg], plan: Plan) -> Shortcomings {
   got = plan.delivered()
-  below_shares = List.filled_by(due.size, place => max(due[place] - got[place], 0)).sum()
-  fullest = claims.weakest_of_all(problem, got).map(last => last.kg * max_kg / last.need) else 0
-  (below_shares, plan.demand.unmet(), fullest, plan.minutes_worked(problem))
+  weakest = claims.weakest_of_all(problem, got)
+  Shortcomings {
+    kg_below_shares: List.filled_by(due.size, place => max(due[place] - got[place], 0)).sum(),
+    unmet: plan.demand.unmet(),
+    weakest_claims_fraction: weakest.map(last => last.kg * max_kg / last.need) else 0,
+    minutes_worked: plan.minutes_worked(problem),
+  }
 }
