@@ -1,3 +1,4 @@
+import csv
 import random
 import ./fixtures { truck_headings, village_headings }
 import /test/districts

@@ -5,8 +5,8 @@ import io
 import parallel
 import system
 import ./clock { ClockTime }
+import ./csv_rows { BadInput }
 import ./folder
-import ./input
 import ./planner
 import ./problem { Day, Kg, Minutes, Problem }
 import ./rationing
@@ -89,7 +89,7 @@ fn main() -> u8 {
   warm_up()
   problem = read_problem(options) catch e {
     return match e {
-      input.BadInput(bad) => report_error(2, "{bad.file}, line {bad.line}: {bad.message}")
+      BadInput(bad) => report_error(2, "{bad.file}, line {bad.line}: {bad.message}")
       io.Error(unreadable) => report_error(2, "{unreadable}")
     }
   }
