@@ -4,41 +4,30 @@
 // the errors.
 import masks
 import cpu/simd512
+import ./columns { LinkColumns, Names, minutes_in }
 import ./links { Batch, Time, no_road, over_a_day }
-import ./problem { Place }
 
 // What the header says. The rows begin at the offset `start`.
-pub data Layout {
-  start: Size,
-  ending: Text,
-  columns: Size,
-  from: Size,
-  to: Size,
-  classes: List<Size>,
-}
+pub data Layout { start: Size, ending: Text, columns: LinkColumns }
 
 // Holds all of a name of up to 16 bytes.
 data Key { size: Size, first: u64, last: u64 }
 
-pub type Names { numbers: Map<[u8], u32>, names: List<[u8]>, keys: List<Key> }
+// The names, with a key for each, by which a guess at a cell's place is checked without a lookup.
+pub type KeyedNames { names: read Names, keys: List<Key> }
 
-pub fn Names.new(places: [Place]) -> Names {
-  var numbers = Map<[u8], u32>(), names = List<[u8]>(), keys = List<Key>(), padded = List<u8>()
-  numbers.reserve(places.size)
-  for number, place in places {
-    numbers[place.name.bytes] = u32(number)
-    names.push(place.name.bytes)
+pub fn KeyedNames.new(names: Names) -> KeyedNames {
+  var padded = List<u8>()
+  keys = names.places.map(place => {
     padded.clear()
     padded.grow_by(margin, 0)
     padded.extend(place.name)
     padded.grow_by(margin, 0)
-    keys.push(key_of(padded, margin, margin + place.name.size))
-  }
+    key_of(padded, margin, margin + place.name.size)
+  })
 
-  Names { numbers, names, keys }
+  KeyedNames { names, keys }
 }
-
-pub fn Names.find(self, name: [u8]) -> u32? { @numbers.get(name) }
 
 // Bytes that are kept free on each side of the text, so that a load can overhang it.
 const margin = 64
@@ -52,24 +41,18 @@ inline fn key_of(text: [u8], start: Size, end: Size) -> Key {
   Key { size, first: text.load_le64(start), last: text.load_le64(end - 8) }
 }
 
-// Returns none if the cell isn't the word closed or a link's minutes.
-pub fn minutes_in(cell: [u8]) -> Time? {
-  if cell.equals_no_case_ascii("closed") { return i16(no_road) }
-  i16(min(try u16.of(try cell.to_int()), over_a_day))
-}
-
 // Reads the rows that begin in `first..end`, of a file with `size` bytes, by pieces of at most
 // `piece_size`. `read` fills a buffer from an offset.
 pub fn scan<E>(
   layout: Layout,
-  names: Names,
+  names: KeyedNames,
   size: Size,
   first: Size,
   end: Size,
   piece_size: Size,
   read: fn(Size, edit [u8]) fails E,
 ) -> Batch? {
-  var scanner = Scanner { batch: Batch(layout.classes.size) }
+  var scanner = Scanner { batch: Batch(layout.columns.classes.size) }
   var buffer = List.filled(min(piece_size, size) + 3 * margin, u8(0))
 
   // A row begins after a line feed, so each piece begins at one, or before the first that counts.
@@ -118,7 +101,7 @@ fn Scanner.reserve(edit self, pieces: Size) {
 simd fn Scanner.add_rows(
   edit self,
   layout: Layout,
-  names: Names,
+  names: KeyedNames,
   text: [u8],
   opening: Size,
   closing: Size,
@@ -129,16 +112,16 @@ simd fn Scanner.add_rows(
   @tos.grow_to(count, 0)
   @words.grow_to(count, 0)
   @sizes.grow_to(count, 0)
-  cells = Cells { layout, text, ends: @ends[..count * layout.columns + 1] }
+  cells = Cells { layout, text, ends: @ends[..count * layout.columns.count + 1] }
   edit froms = @froms[..count]
   edit tos = @tos[..count]
-  if not (cells.read_places(layout.from, names, edit froms)
-      and cells.read_places(layout.to, names, edit tos)) {
+  if not (cells.read_places(layout.columns.from, names, edit froms)
+      and cells.read_places(layout.columns.to, names, edit tos)) {
     return false
   }
 
   @batch.add_rows(froms, tos)
-  for class, column in layout.classes {
+  for class, column in layout.columns.classes {
     edit minutes = @batch.minutes[class]
     minutes.grow_by(count, 0)
     if not cells.read_minutes(
@@ -194,9 +177,9 @@ inline fn find_cells(
   body = text[opening..closing]
   if odd != 0 and (body.has('"') or body.utf8() is none) { return none }
   has_returns = layout.ending.size == 2
-  if count != rows * layout.columns + 1 or returns != rows * Int(has_returns) { return none }
+  if count != rows * layout.columns.count + 1 or returns != rows * Int(has_returns) { return none }
   for row in 1..=rows {
-    end = ends[row * layout.columns]
+    end = ends[row * layout.columns.count]
     if text[end] != '\n' or (has_returns and text[end - 1] != '\r') { return none }
   }
 
@@ -207,23 +190,23 @@ data Cells { layout: read Layout, text: [u8], ends: [u32] }
 
 // Visits each of a column's cells, with its row and where it starts and ends.
 inline fn Cells.each(self, column: Size, rows: Size, visit: fn(Size, Size, Size)) {
-  ending = if column == @layout.columns - 1 { @layout.ending.size - 1 } else { 0 }
+  ending = if column == @layout.columns.count - 1 { @layout.ending.size - 1 } else { 0 }
   var at = column
   for row in 0..rows {
     visit(row, Int(@ends[at]) + 1, Int(@ends[at + 1]) - ending)
-    at += @layout.columns
+    at += @layout.columns.count
   }
 }
 
 // A column tends to repeat one place, or to count through them, so that's tried before a lookup.
-inline fn Cells.read_places(self, column: Size, names: Names, edit places: [u32]) -> Bool {
+inline fn Cells.read_places(self, column: Size, keyed: KeyedNames, edit places: [u32]) -> Bool {
   var last: Size = 0, step: Size = 0, are_known = true
-  keys = names.keys[..]
+  (names, keys) = (keyed.names, keyed.keys[..])
   @each(column, places.size, (row, start, end) => {
     guess = last + step
     if guess < keys.size
         and keys[guess] == key_of(@text, start, end)
-        and (end - start <= 16 or names.names[guess] == @text[start..end]) {
+        and (end - start <= 16 or names.places[guess].name.bytes == @text[start..end]) {
       last = guess
     } else if names.find(@text[start..end].trim()) is some(place) {
       (last, step) = (place, Int(place != last))
@@ -275,7 +258,7 @@ inline fn Cells.read_minutes(
 
     while others != 0 {
       row = first + masks.first_set_bit(others)
-      start = @ends[row * @layout.columns + column] + 1
+      start = @ends[row * @layout.columns.count + column] + 1
       minutes[row] = minutes_in(@text[start..start + sizes[row]].trim()) else return false
       others = masks.clear_first_set_bit(others)
     }

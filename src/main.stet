@@ -6,7 +6,7 @@ import parallel
 import system
 import ./clock { ClockTime }
 import ./csv_rows { BadInput }
-import ./folder
+import ./input
 import ./planner
 import ./problem { Day, Kg, Minutes, Problem }
 import ./rationing
@@ -38,7 +38,7 @@ Options is cli.Cli {
 }
 
 fn read_problem(options: Options) -> Problem {
-  var problem = folder.read(options.folder.path(), Day {
+  var problem = input.read(options.folder.path(), Day {
     start: options.start.minutes,
     deadline: options.deadline.minutes,
     loading: options.loading,
