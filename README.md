@@ -1,8 +1,15 @@
 # Relief Convoy Rounds
 
-`convoy` plans a day's delivery rounds from one depot, within each truck's load, the links that are
-open to it and the hours of daylight. It prints a sheet for each driver, and a list of unmet needs
-with the reason for each.
+`convoy` plans a day's deliveries of relief supplies from one depot to as many as a few thousand villages.
+You give it the villages, the trucks and the roads. It keeps each truck within its load, the roads that are
+open to it and the hours of daylight. It prints a sheet for each driver, and a list of unmet needs with the
+reason for each.
+
+Read [Limits](#limits) before you hand out the sheets.
+
+## Planning a day
+
+Build the program, and give it a folder of files and the hours of the day:
 
     stet build -o tmp/convoy
     tmp/convoy example --start 06:00 --deadline 17:00
@@ -22,105 +29,43 @@ That prints [example/sheets.txt](example/sheets.txt), which begins:
     11:05                    depot
 
 Each round begins with 30 minutes of loading, which `--loading MINUTES` changes. The exit code is 0
-for a plan, even with unmet needs, 2 for a mistake in the input, and 3 if a plan or the help was lost.
-A closed pipe gives 141, and a bug that stops the program gives 101.
+for a plan, even with unmet needs, 2 for a mistake in the input, and 3 if a plan or the help couldn't be
+written. A closed pipe gives 141, and a bug that stops the program gives 101.
 
-## The input
+### The three files
 
 The folder holds three CSV files in UTF-8. Numbers are whole, and other columns are ignored.
 
-| File | Columns |
-|-|-|
-| villages.csv | `village`, `need_kg`, `priority` (1 is the most urgent), `unload_minutes` (for each stop) |
-| trucks.csv | `truck`, `driver`, `class`, `capacity_kg` |
-| links.csv | `from`, `to`, and one named for each class, with its minutes or `closed` |
+[villages.csv](example/villages.csv) says what each village needs, and how long each stop there takes.
+Priority 1 is the most urgent.
 
-A link joins two villages, or a village and `depot`. It serves both directions, unless the way back
-has its own row. List just the roads, or every pair: trucks take the quickest open way, through other
-villages if need be. So close a weak bridge on *every* row that crosses it. To add a junction, list it
-as a village that needs 0 kg.
+    village,need_kg,priority,unload_minutes
+    Amlia,2200,2,25
+    Bhatar,1500,1,20
+    Chisa,900,2,15
 
-**Round minutes up,** and never to the nearest or down. Trucks take the quickest way by your numbers, so
-they string together the links that were rounded down, and the sheets count on time that isn't there.
-It's worst where every pair is listed. In one such district, rounding to the nearest minute made nine of
-ten trucks late, by up to 25 minutes. Dropping the fractions made all of them over two hours late.
-Rounded up, none was late. The files can't show how they were rounded, so the program can't warn you.
+[trucks.csv](example/trucks.csv) lists the fleet. Trucks of one class use the same roads at the same speed.
 
-**Don't use ditto marks (`"`).** In CSV a quote opens a cell, which would swallow the rows up to the next
-quote. So a quoted cell that runs past the end of its line is refused if its opening quote stands alone,
-with only spaces, or nothing, before the next comma or the line's end. The error names the file and the
-line where it opens. That also refuses a real note of several lines that begins with a comma or a line
-break. Other quoted cells may run over several lines. So a stray quote with text after it, such as
-`" as above`, can still hide rows with no warning, if a later cell ends with a quote.
+    truck,driver,class,capacity_kg
+    H1,Maya,heavy,6000
+    P1,Tenzin,pickup,1000
 
-Names are compared exactly, apart from spaces around them. Two that differ by an invisible mark, or in
-how an accent was typed, are different names and aren't refused, though they print alike. So a truck's row
-that's repeated with such a mark in its name and its driver's is planned as a second truck.
+[links.csv](example/links.csv) lists the roads. It has a column for each class, with the minutes that the
+link takes or the word `closed`. **Round the minutes up.**
 
-**A file that's cut short may be read as whole,** if it ends at the end of a row or within its last number.
-`Asha,Bori,10` without its last digit is a link of 1 minute, and a truck could then be home late.
+    from,to,heavy,pickup,note
+    depot,Amlia,35,25,
+    Amlia,Dhunge,closed,30,weak bridge
+    Chisa,Gaira,40,30,
+    Gaira,Chisa,30,25,downhill
 
-## When the depot is short
+A link joins two villages, or a village and `depot`. It serves both directions, unless the way back has its
+own row. You can list just the roads, or every pair of places, since trucks take the quickest open way,
+through other villages if need be. To add a junction, list it as a village that needs 0 kg.
 
-`--stock KG` says what the depot holds for the day, from 0 to 1,000,000,000. Without it, the depot
-never runs out. With it, the totals have a line for "Stock left kg".
+### Why a need is unmet
 
-Picture dealing the stock out a kilogram at a time. Each goes to the short village with the *best
-claim*: the most urgent, then the one with the smallest fraction of its need so far, then the one
-listed first. Villages that are out of reach are dealt nothing. What a village is dealt is its *share*.
-
-**A share may be only a few kilograms,** and a truck is still sent with it. It may drive for hours with
-1 kg, and its sheet won't warn of that. So read the sheets before you hand them out, if the stock only
-just reaches a priority.
-
-The first of these applies:
-
-1. If the stock is more than the plan without `--stock` delivers, the rounds are the same.
-2. If a plan with each need cut to its share leaves nothing unmet, every village gets just its share.
-3. Otherwise, what can't be delivered of one share passes to other villages. The kilograms at each
-   priority are no worse, most urgent first, than those of the plan without `--stock`, cut down to the
-   stock from the least urgent up. Subject to that, it keeps near to the shares, though not always as
-   near as is possible. Nearness is the kilograms short of the shares, added up over all priorities.
-
-**One more kilogram of stock can cost a village its whole delivery.** The shares stop counting once the
-stock is more than the fleet delivers. If a truck has time for one load of 500 kg, `--stock 500` may send
-it to one village, and `--stock 501` to another.
-
-No stock stays at the depot while a truck could bring it to a short village. Once none is left, trucks
-may have room and time to spare. But take a kilogram back from any village. If another then has a
-better claim to it, no truck could bring that one more, and no round that unloads at the first has time
-to call there, even if it's full.
-
-## Reaching the urgent sooner
-
-`--urgent-first` drives a round the other way if that reaches its *urgent stops* sooner, on average,
-after leaving the depot. Those are the stops with the most urgent priority on that round, and one of
-them may be reached later. A tie stays as it is, and so does a round whose stops all have one priority.
-
-Every village gets the same kilograms, from the same rounds of the same trucks, with or without
-`--stock`. A turned round makes its drops in reverse order, by the quickest open ways. So it may drive
-through a village and unload there on the way back, as here, where Bori is more urgent than Asha:
-
-    Round 1: load 900 kg at 06:00
-    Arrive  Leave  Unload  Place
-            06:30          depot
-    06:50                    via Asha
-    07:00   07:10  300 kg  Bori
-    07:20   07:50  600 kg  Asha
-    08:10                  depot
-
-Each truck's rounds keep their order. Where a link is slower or closed one way, a turned round may take
-more or less time, which moves the truck's later rounds and the total of truck minutes. The reasons for
-unmet needs go by the turned sheets, so one may change.
-
-**On such links, a round may stay as it is though turning it would be sooner.** It isn't turned if its
-truck would be home late, or if a short village that's owed more could then be brought it, since the
-option may change no drop. Nothing on the sheet marks such a round. When turns compete, the largest trucks
-go first, and not the most urgent stops. NOTES.md has the whole order.
-
-## Why a need is unmet
-
-The first of these that applies is given.
+The list gives the first of these reasons that's true of the printed sheets.
 
 | Reason | Meaning |
 |-|-|
@@ -132,152 +77,192 @@ The first of these that applies is given.
 | load | A round stops there or has time to, but it's full, and no truck has time for another. |
 | daylight | No truck that can get there has time for a detour or another round. |
 
-**More goods alone may not help a village that's marked "stock".** That reason is given even where the
-trucks couldn't have brought it more.
+### When the depot is short
 
-Time is judged by the sheets as they're printed. A round has time to call at a village if the call
-fits the truck's time left between two of its stops in their printed order, counting the depot at
-each end, by the quickest open ways.
+`--stock KG` says what the depot holds for the day, from 0 to 1,000,000,000. Without it, the depot never
+runs out.
 
-## How it plans
+    tmp/convoy example --start 06:00 --deadline 17:00 --stock 5000
 
-It joins trips where that saves the most time (src/joins.stet), hands them to trucks
-(src/planner.stet), moves and swaps stops while that saves time (src/exchanges.stet), and fills the
-room that's left (src/top_ups.stet). Last, it goes over each truck's sheet as it will be printed, and
-adds any call that still fits, striking less urgent drops to make way for a more urgent village
-(src/shortfalls.stet).
+The stock goes to the most urgent villages that are within reach, and to those of one priority in
+proportion to their needs. What that gives a village is its *share*. Here Amlia and Chisa each get 55%:
 
-If a village is still short, it looks for a round that another truck can take over, and so free the
-first truck to bring that village more (src/takeovers.stet). The other truck has to carry the whole
-load, and have time left for a further round with the same stops in their printed order. This is asked
-of one whole round at a time. So a village may still be short where moving part of a round, swapping
-two rounds or a chain of takeovers would have helped. Where takeovers compete for a truck's time, the
-one for the more urgent village is made first.
+    Village  Priority  Need kg  Unmet kg  Reason
+    Himal           1      300       300  too far: even a trip of its own is longer than the day
+    Amlia           2    2,200       994  stock: the depot has no more for it
+    Chisa           2      900       406  stock: the depot has no more for it
 
-Then it trades small drops for larger ones (src/trades.stet). A truck gives up one drop, and its less
-urgent ones, if it can then bring a short village of the same priority more than that drop held, in one
-call. That may be the drop's own village. A more urgent drop never gives way, however small. This goes on
-until no truck can trade. It's promised only without `--stock` or `--urgent-first`, which start from that
-plan and keep their own rules.
+What the trucks can't deliver of one share passes to other villages, so no stock stays at the depot while
+a truck could bring it to a short village. A stock that's more than the trucks would deliver anyway changes
+no round. Rules 11 to 13 of [NOTES.md](NOTES.md) have the details.
 
-It searches for exchanges at most 200 times for each priority, and after that only fills the room
-that's left. Districts of several hundred villages seldom need more than 25.
+### Reaching the urgent sooner
 
-It plans the day in four ways and keeps the one that leaves the fewest kilograms unmet, most urgent
-first, and then the one with the fewest truck minutes. That's a good plan, but not always the best
-possible:
+`--urgent-first` drives a round the other way if that reaches its most urgent stops sooner on average. Every
+village still gets the same kilograms, from the same rounds of the same trucks. In
+[example/turned](example/turned), Bori is more urgent than Asha, and lies beyond it.
+
+    tmp/convoy example/turned --start 06:00 --deadline 18:00
+
+Without the option, the truck unloads at Asha as it passes, and reaches Bori at 07:30:
+
+    06:50   07:20  600 kg  Asha
+    07:30   07:40  300 kg  Bori
+    07:50                    via Asha
+    08:10                  depot
+
+Now add the option:
+
+    tmp/convoy example/turned --start 06:00 --deadline 18:00 --urgent-first
+
+The round is *turned*, so the truck reaches Bori at 07:00, and unloads at Asha on the way back:
+
+    06:50                    via Asha
+    07:00   07:10  300 kg  Bori
+    07:20   07:50  600 kg  Asha
+    08:10                  depot
+
+## Limits
+
+### Mistakes in the files that it can't catch
+
+- **Minutes that aren't rounded up can bring trucks home late.** Trucks take the quickest way by your
+  numbers, so they string together the links that were rounded down. It's worst where every pair is listed.
+  In one such district, rounding to the nearest minute made nine of ten trucks late, by up to 25 minutes,
+  and dropping the fractions made all of them over two hours late. Rounded up, none was late.
+- **A weak bridge has to be closed on every row that crosses it,** or trucks may be sent by another row.
+- **A stray quote can hide rows.** In CSV a quote opens a cell, which swallows the rows up to the next
+  quote, so don't use ditto marks (`"`). One that stands alone is refused, with its file and line, and so
+  is a real note of several lines that begins with a comma or a line break. But a quote with text after it,
+  such as `" as above`, hides rows with no warning if a later cell ends with a quote.
+- **Names that print alike may be different.** They're compared exactly, apart from spaces around them. If
+  a truck's row is repeated with an invisible mark in its name and its driver's, or an accent that was typed
+  another way, it's planned as a second truck.
+- **A file that's cut short may be read as whole,** if it ends at the end of a row or within its last
+  number. `Asha,Bori,10` without its last digit is a link of 1 minute, and a truck could then be home late.
+
+### The plan is good, but not always the best possible
 
 - **Only the most urgent priority is protected from the less urgent.** It gets at least what it would if
   nobody else were waiting. But a need at priority 3 can change the plan so that a village at priority 2
   loses everything, and may get nothing itself.
-- **Two trucks never swap whole rounds,** even where that would let one bring a short village more.
-- **A trade is one drop for one call.** Several small drops together can still block a larger one, so a
-  longer day or a larger truck may still deliver less.
+- **A truck is only freed by having another take over one whole round.** A village may stay short where
+  moving part of a round, swapping two rounds or a chain of takeovers would have helped.
+- **Small drops can block a larger one.** A truck trades one drop for a larger one that's just as urgent,
+  but never several at once, so a longer day or a larger truck may deliver less. Even that trade is only
+  promised without `--stock` or `--urgent-first`. A more urgent drop never gives way, however small.
 
-Trucks choose their trips by capacity, and then by how long their class takes to reach the villages
-(src/fleet.stet). If classes have trucks that carry the same, they're tried in the reverse order too,
-which adds a fifth way. The order of trucks.csv only decides the order of the sheets, and which of
-several trucks of one class and capacity gets which rounds.
+### With `--stock`
 
-If the shares can't all be delivered, it starts both from the plan for the shares and from the one
-without `--stock` (src/rationing.stet). It shares the stock out among their calls (src/loads.stet),
-adds calls for better claims, and repeats that until none can be added. After eight passes, it also sends
-whole drops to better claims. Of the plans that serve the more urgent well enough, it keeps the one
-that falls short of the shares by the fewest kilograms.
+- **A share may be only a few kilograms,** and a truck is still sent with it. It may drive for hours with
+  1 kg, and its sheet won't warn of that. So read the sheets if the stock only just reaches a priority.
+- **One more kilogram of stock can cost a village its whole delivery,** since the shares stop counting once
+  the stock is more than the fleet delivers. If a truck has time for one load of 500 kg, `--stock 500` may
+  send it to one village, and `--stock 501` to another.
+- **More goods alone may not help a village that's marked "stock".** That reason is given even where the
+  trucks couldn't have brought it more.
+- **If the shares can't all be delivered, the plan isn't always as near to them as is possible.** Nearness is
+  the kilograms short of the shares, added up over all priorities. Once the stock is gone, trucks may have
+  room and time to spare.
 
-With `--urgent-first`, it then turns the rounds of the finished plan (src/turning.stet), apart from any
-whose turn would break another rule (src/turn_limits.stet).
+### With `--urgent-first`
 
-## Speed
+- **One urgent stop may be reached later,** since it's the average that counts. A round stays as it is in a
+  tie, or if its stops all have one priority.
+- **A turn may change the times and the reasons.** Where a link is slower or closed one way, a turned round
+  may take more or less time, which moves its truck's later rounds and the total of truck minutes.
+- **On such links, a round may stay as it is though turning it would be sooner,** and nothing on the sheet
+  marks it. It isn't turned if its truck would be home late, or if that would leave time to bring more to a
+  short village that's owed it. When turns compete, the largest trucks go first, and not the most urgent stops.
 
-On four cores with AVX-512, a day from 06:00 to 18:00 takes about this much. With only AVX2, it takes
-up to twice as long.
+### Districts that are slow to plan
 
-| District | Time | Memory |
-|-|-|-|
-| 8 villages | 1.3 ms | 3 MB |
-| 600 to 900 villages on a road map | 11 ms | 13 MB |
-| The same, with every pair listed | 20 ms | 22 MB |
-| 900 villages, each with its own priority | 70 ms | 14 MB |
-| 3,000 villages on a road map | 100 ms | 70 MB |
+Most districts take well under a second. These unusual ones take longer, with or without a stock.
 
-Too few trucks, in two classes that carry the same, need the fifth way and more takeovers. With a
-quarter of the links closed to one class, 300 villages take 7 ms, 900 take 30 ms and 3,000 take 300 ms.
+| District | Time |
+|-|-|
+| A town of 900 priorities, with 60 bikes of 20 kg and 20 trucks of 9,000 kg | about 1 s |
+| A truck's 1,440 rounds, which another takes over one by one | about 1 s more |
+| 200 carts that make 9,000 rounds, with a stock just under what they can deliver | 1 to 2 s |
+| One truck that makes about 1,000 drops, while villages are short | up to 0.5 s more among 900 villages, or 3 s among 3,000 |
+| 3,000 priorities and 600 trucks, with a third of the links closed to most of them | 5 s |
+| 57,600 rounds, made by 40 trucks in 24 hours with no time for loading or driving | 10 s, or a minute with 200 priorities and half of the trucks carrying 1 kg |
+| 900 priorities a minute from the depot, served for 24 hours by 30 trucks of 1 kg and 30 of 1,000,000,000 kg | 15 s, or over 7 minutes with `--loading 0` |
 
-Trades only cost time when villages are left short. They add up to a quarter for 900 villages, and
-3,000 with too few trucks take 120 to 350 ms in all.
+`--urgent-first` can add up to half to such a run, if each truck makes hundreds of rounds on links that
+differ by direction.
 
-With `--stock`, the day is planned up to twice and then evened out. 900 villages on a road map
-typically take 20 ms, and 3,000 up to 700 ms. The slowest of 1,200 districts of 900 took 0.8 seconds:
-every village needed about 1,000,000,000 kg, and 400 trucks made thousands of full rounds. A town whose
-200 carts make 9,000 rounds takes 1 to 2 seconds, with a stock just under what they can deliver. The
-inputs that are listed as slow below are slow with a stock too.
+## What's proved, and what's only tested
 
-900 drop points whose neighbors are 0 minutes apart take about half a second, with every pair listed.
-
-`--urgent-first` adds a few percent at most to those times. It can add up to half to a run that's slow
-already, where each truck makes hundreds of rounds on links that differ by direction.
-
-- Each class's quickest times are one table of 16-bit minutes, which is most of the memory. It's
-  filled by taking places out and putting them back (src/sparse_times.stet, src/dense_times.stet).
-- Joins and top-ups are scored in SIMD tiles of 32. Exchanges are sifted in tiles of 64, on a coarse
-  map that errs only in their favor, and the few that are left are worked out exactly
-  (src/hubs.stet, src/sieve.stet).
-- links.csv is scanned with vectors (src/link_scan.stet). One with quotes or blank lines among its
-  rows goes to the general reader, and then a list of every pair takes about 50 ms.
-
-**Inputs that are slow.** A search for exchanges grows with the square of the number of rounds, so a
-day of tens of thousands of rounds is slow. To make one, link 200 villages to the depot in 0 minutes,
-have each need 1,000,000,000 kg and unload in a minute, and plan for 40 trucks of 1,000,000 kg with
-`--start 00:00 --deadline 24:00 --loading 0`. That's 57,600 rounds, and takes about 10 seconds. If
-each village has its own priority and half of the trucks carry 1 kg, it takes a minute.
-
-The rounds needn't be on the sheets. Tiny trucks beside huge ones can be given that many for each
-priority, which exchanges then merge. Link 900 villages to the depot in 1 minute, each with its own
-priority, needing 5,000,000 kg and unloading in a minute. With 30 trucks of 1 kg, 30 of 1,000,000,000
-kg and the same options, that takes over 7 minutes, or 15 seconds with the usual loading. A town of
-900 priorities with 60 bikes of 20 kg and 20 trucks of 9,000 kg takes about a second.
-
-Takeovers grow with at least the square of one truck's rounds, so 1,440 rounds that another truck takes
-over one by one add about a second. And 3,000 villages, each with its own priority, take 5 seconds if
-there are 600 trucks and a third of the links are closed to most of them.
-
-Trades grow with the square of one truck's drops. A truck that makes about 1,000 of them, while other
-villages are short, adds up to half a second among 900 villages, or 3 seconds among 3,000.
-
-`slow/time_load.py tmp/old tmp/main` times builds side by side, and checks that they print the same.
-Builds use the profile in src/main.counts. After rewriting the busiest code, take it again with
-`stet build --profile -- slow/time_load.py tmp/main`, which needs over ten minutes.
-
-## What's proved, checked and tested
-
-No proof shows that the program finishes, or that it can't stop with an error of its own.
-
-**Checked on every run, by checks that are proved.** If a check fails, the program stops with no
-sheets. The checks go by the hours, stock, needs, trucks and links as they were read. Reading those,
-and printing the checked sheets, are only tested.
-
-The sheets pass src/schedule.stet if they keep these rules, and only then. That's so with `--stock` and
-`--urgent-first` too.
+**The sheets are checked on every run, and the check is proved** to pass just those that keep the rules
+below. If they don't pass, the program stops and prints none. That's so with every option.
 
 - No round carries more than its truck's capacity.
-- Every leg is a link that's open to the truck's class, and is given that link's minutes. The check
-  goes by the links, and not by the planner's quickest times.
+- Every leg is a link that's open to the truck's class, and is given that link's minutes.
 - A truck's rounds don't overlap, run unbroken from the depot to the depot, leave time to load and
   unload, and end by the deadline. No leg arrives before it departs.
-- For each village, delivered and unmet kilograms add up to its need, and neither is negative.
+- For each village, the delivered and unmet kilograms add up to its need, and neither is negative.
 - The trucks load no more than the stock in all, and what they load and what's left add up to it.
 
 These rules don't say how much is delivered, or to whom. Even empty sheets keep them.
 
-The times from and to the depot are checked against the links too (src/reach.stet). So "no road" is
-given only if no truck has any way there and back, and "too far" only if every such way is too long
-for the day. "Closed links" is given only if some truck has no way. What a reason says of the time
-and room on the sheets, or of the stock, is only tested.
+Three of the reasons rest on another proved check, which also runs every time. "No road" is given only if no
+truck has any way there and back, "too far" only if every such way is too long for the day, and "closed
+links" only if some truck has no way.
 
-**Proved of single steps.** These proofs rely on what the planner has worked out: the quickest times,
-who is still short and how urgent they are, and each round's load and minutes. It's only tested that
-those are right, and that the planner's rounds are the ones that are printed.
+**Single steps of the planner are proved too,** such as that it doesn't stop while a truck could add a call
+at a short village. Those proofs rely on figures that are only tested, and are [listed below](#the-proofs).
+
+**Everything else is only tested,** mostly on thousands of generated districts:
+
+- The files are read correctly, and the checked sheets are printed correctly. The checks go by what was read.
+- The program finishes in good time, and its rounds pass the check. No proof shows that it finishes, or
+  that it can't stop with an error of its own.
+- The quickest ways are exact, and the rounds are those of a slow, plain version of the planner.
+- The printed sheets put the urgent first, and leave out no call, takeover or trade that they should have.
+- Each reason is the first that's true, including what it says of time, room and the stock.
+- The stock is shared fairly, and none stays at the depot while a truck could deliver it.
+- `--urgent-first` turns every round that it should.
+- The order of trucks.csv changes nothing that a village gets.
+
+## For programmers
+
+[NOTES.md](NOTES.md) has the exact rules. After a change, run `stet prove --thorough`, and then
+`stet test --thorough --scripts`.
+
+### How it plans
+
+src/input.stet reads the files. It tries a vector scan of links.csv (src/quick_links.stet), and leaves quotes,
+blank lines and mistakes to the general reader (src/csv_rows.stet). src/travel.stet then finds each class's
+quickest times, which are tables of 16-bit minutes and most of the memory.
+
+A plan goes through these steps (src/search.stet):
+
+1. Trips are joined where that saves the most time (src/joins.stet), and handed to trucks
+   (src/handouts.stet). The room that's left is topped up (src/top_ups.stet).
+2. Each truck's sheet, as it will be printed (src/sheets.stet), is given any call that still fits, even in
+   place of less urgent drops (src/shortfalls.stet).
+3. Trucks take over rounds to free others, for the most urgent villages first (src/takeovers.stet).
+4. Small drops are traded for larger ones (src/trades.stet).
+
+Whenever a step delivers more, stops are moved and swapped while that saves time (src/exchanges.stet). That
+search is made at most 200 times for each priority, and ordinary districts seldom need more than 25. Joins
+and calls are scored in SIMD tiles of 32. Exchanges are sifted in tiles of 64, on a coarse map that errs only
+in their favor, and the few that are left are worked out exactly (src/hubs.stet, src/sieve.stet).
+
+src/planner.stet plans the day in four ways, or five if two classes have trucks that carry the same. It keeps
+the plan that leaves the fewest kilograms unmet, most urgent first, and then has the fewest truck minutes.
+Trucks choose their trips by capacity, and then by how long their class takes to reach the villages.
+
+With a stock, src/rationing.stet also plans for the shares. If those can't all be delivered, it evens out
+both plans (src/evening_out.stet), and chooses between them. Last, src/turning.stet makes any turns that
+src/turn_limits.stet allows, and src/schedule.stet and src/reach.stet make the proved checks.
+
+### The proofs
+
+The proofs of single steps rely on what the planner has worked out: the quickest times, who is still short
+and how urgent they are, and each round's load and minutes. It's only tested that those are right, and that
+the planner's rounds are the ones that are printed.
 
 | Proved | Only tested |
 |-|-|
@@ -303,37 +288,49 @@ The three proofs of when the planner stops have these limits:
 **No time wraps around in a vector loop.** The compiler proves that each sum of minutes fits, or else
 checks it as the program runs. Only the scan of digits in links.csv uses arithmetic that may wrap.
 
-**Only tested:**
+### The tests
 
-- That the planner's rounds pass the check.
-- That the quickest times are exact. They're compared with the plain version's, for every pair.
-- That the rounds are exactly those of the plain version in test/plain.stet. It runs as it's written
-  on up to 500 villages. For extreme districts and those of 600 to 3,000 villages, its slowest steps
-  are replaced by those in test/brisk.stet, and the two are compared on the smaller ones.
-- That rules 6, 8 and 9 of NOTES.md hold of the sheets as they're printed, that each reason is the
-  first that's true, and that the most urgent villages get as much in all as they would alone.
-  test/audit.stet checks those on about 8,700 generated districts of up to 3,000 villages.
-- That the search ends in reasonable time on all of those. 700 of them come from test/extremes.stet,
-  which draws each part from the ends of its range: no trucks, 1 kg beside 1,000,000,000, a day of a
-  minute, links that take no time. test/keeps_pace.py times towns with a stock that's nearly enough, and
-  camps of close drop points.
-- That the order of trucks.csv changes nothing that a village gets. test/any_order.stet shuffles the
-  trucks of about 3,300 districts. On 40 maps with weak bridges, it also checks that no more goes unmet,
-  most urgent first, than if the trucks chose by their rows in the better order.
-- That a stock is shared as rules 12 to 14 of NOTES.md say. test/shares_fairly.stet audits the sheets of
-  3,200 districts with a stock for those and the rules above, shuffles their trucks, and compares their
-  rounds with the plain version's. On small cases, the shares and the loads are also compared with
-  dealing a kilogram at a time.
-- That `--urgent-first` turns just the rounds that rule 15 of NOTES.md says, and that rules 6, 8, 10
-  and 13 and the reasons hold of the turned sheets. test/turns_safely.stet audits those on 5,200
-  districts, each with and without a stock, and compares their rounds with test/plain_turns.stet.
-  Generated districts seldom have a turn that rule 8 forbids, or turns that depend on each other, so
-  those rest on the cases in src/turning.tests.
-- Reading the files and printing the sheets. Generated districts are written out and read back, or
-  refused once ditto marks are put in. The vector scan is compared with the general reader, and the
-  report with test/plain_report.stet.
-  test/full_size.py follows the printed sheets for 900 and 3,000 villages, line by line, against the
-  input files, with and without a stock or `--urgent-first`.
+| Where | What it does |
+|-|-|
+| src/main.tests, src/command/ | These run the whole command on small cases, and compare what it prints. |
+| src/input.tests, src/quick_links.tests, src/report.tests | These write generated districts out and read them back, and compare the scan with the general reader and the report with a plain one. |
+| test/plain.stet, test/plain_turns.stet | These are the plain version. It runs as it's written on up to 500 villages. For larger or extreme districts, test/brisk.stet replaces its slowest steps, and the two are compared on the smaller ones. |
+| test/audit.stet, test/replans.stet | These check rules 6 to 15. The first reads one plan's sheets, and the second plans again and compares. The .stet scripts in test/ run them on districts of up to 3,000 villages, some drawn from the ends of every range. |
+| test/full_size.py | This follows the printed sheets for 900 and 3,000 villages, line by line, against the input files. |
+| test/keeps_pace.py | This times towns with a stock that's nearly enough, and camps of close drop points. |
+| test/readme.py | This runs the examples on this page. |
 
-`stet build slow/many_districts.stet -o tmp/many && tmp/many` tries more and larger districts, and
-needs about four minutes.
+Generated districts seldom have a turn that rule 8 forbids, or turns that depend on each other, so those
+rest on the cases in src/turning.tests. This tries more and larger districts, and needs about four minutes:
+
+    stet build slow/many_districts.stet -o tmp/many && tmp/many
+
+### Speed
+
+These times are for a day from 06:00 to 18:00, on four cores with AVX-512. With only AVX2, it takes up to
+twice as long. `--urgent-first` adds a few percent at most.
+
+| District | Time | Memory |
+|-|-|-|
+| 8 villages | 1.3 ms | 3 MB |
+| 600 to 900 villages on a road map | 11 ms | 13 MB |
+| The same, with every pair listed | 20 ms, or 50 ms with quotes or blank lines | 22 MB |
+| 900 villages, each with its own priority | 70 ms | 14 MB |
+| 3,000 villages on a road map | 100 ms, or up to 350 ms with too few trucks | 70 MB |
+
+With too few trucks and many weak bridges, 900 villages take 30 ms. With a stock, 900 typically take 20 ms,
+and 3,000 take up to 700 ms. The slowest of 1,200 such districts of 900 took 0.8 seconds. A camp of 900 drop
+points whose neighbors are 0 minutes apart takes half a second, with every pair listed.
+
+The slow districts under Limits have three causes. Exchanges grow with the square of the number of rounds,
+including those that are merged before they're printed. Takeovers grow with at least the square of one truck's
+rounds, and trades with the square of its drops.
+
+slow/time_load.py times the builds that it's given side by side, and checks that they print the same:
+
+    slow/time_load.py tmp/convoy
+
+Builds use the profile in src/main.counts. After you rewrite or move the busiest code, take it again, which
+needs over ten minutes:
+
+    stet build --profile -- slow/time_load.py tmp/main

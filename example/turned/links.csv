@@ -1,0 +1,3 @@
+from,to,light
+depot,Asha,20
+Asha,Bori,10
