@@ -91,6 +91,9 @@ def districts():
     yield "(8 villages)", dict(villages=8, per_truck=4)
     yield "(no two trucks alike)", dict(villages=900, per_truck=5, odd_capacities=True)
     yield "(quoted, every pair)", dict(villages=750, per_truck=10, every_pair=True, name='"Village, {}"')
+    yield "(a short stock)", dict(villages=900, per_truck=20, options=["--stock", "300000"])
+    yield "(a stock, and turns)", dict(villages=900, per_truck=20, ways_back=0.5,
+                                       options=["--stock", "300000", "--urgent-first"])
 
 
 def measure(command):
@@ -110,9 +113,10 @@ if __name__ == "__main__":
     results = defaultdict(list)
     for seed, (group, shape) in enumerate(districts()):
         folder = f"{FOLDER}/{seed}"
+        arguments = [folder, "--start", "06:00", "--deadline", "18:00", *shape.pop("options", [])]
         if not os.path.exists(folder):
             make_district(folder, seed, **shape)
-        runs = [measure([program, folder, "--start", "06:00", "--deadline", "18:00"]) for program in programs]
+        runs = [measure([program, *arguments]) for program in programs]
         assert all(output == runs[0][0] for output, _, _ in runs), f"the sheets differ for {folder}"
         for name in [group] if group.startswith("(") else ["the load", group]:
             results[name].append(runs)
