@@ -1,5 +1,5 @@
-// The order in which the trucks take their turns. It goes by what they are and never by their rows,
-// except among trucks of one class and capacity.
+// The order in which the trucks choose. It goes by what they are and never by their rows, except
+// among trucks of one class and capacity.
 import ./problem { Problem, Truck }
 import ./travel { Travel }
 
