@@ -124,8 +124,8 @@ pub spec fn struck(sheet: [List<Stop>], ranks: [Rank], rank: Int) -> [[Stop]] {
 }
 
 // Returns the sheet as it's struck for this rank, and the first rank that would keep more of it.
-pub fn strike(sheet: Sheet, demand: Demand, rank: Size) -> (Sheet, Size) {
-  claim every later in rank..result.1 { result.0 == struck(sheet, demand.ranks, later) }
+pub fn strike(take sheet: Sheet, demand: Demand, rank: Size) -> (Sheet, Size) {
+  claim every later in rank..result.1 { result.0 == struck(old sheet, demand.ranks, later) }
 
   var first_struck = demand.rank_count()
   for nth, stops in sheet {
@@ -139,17 +139,31 @@ pub fn strike(sheet: Sheet, demand: Demand, rank: Size) -> (Sheet, Size) {
     }
   }
 
-  var kept = sheet.map(stops => stops.filter(stop => demand.ranks[stop.place] <= rank))
+  spec given = sheet
+  for nth, edit stops in sheet {
+    invariant sheet.size == given.size and every at, now in sheet {
+      now
+        == if at < nth {
+          given[at].filter(stop => (demand.ranks.get(stop.place) else 0) <= rank)
+        } else {
+          given[at]
+        }
+    }
+
+    stops.retain(stop => demand.ranks[stop.place] <= rank)
+  }
+
   prove every later in rank..first_struck {
-    kept == sheet.map(stops => stops.filter(stop => (demand.ranks.get(stop.place) else 0) <= later))
+    sheet
+      == given.map(stops => stops.filter(stop => (demand.ranks.get(stop.place) else 0) <= later))
   } by {
-    prove every nth, stops in sheet {
-      kept[nth] == stops.filter(stop => (demand.ranks.get(stop.place) else 0) <= later)
+    prove every nth, stops in given {
+      sheet[nth] == stops.filter(stop => (demand.ranks.get(stop.place) else 0) <= later)
     }
   }
 
-  kept.retain(stops => stops.size > 0)
-  (kept, first_struck)
+  sheet.retain(stops => stops.size > 0)
+  (sheet, first_struck)
 }
 
 spec fn is_outside(ranks: [Rank], stop: Stop, low: Int, high: Int) -> Bool {

@@ -114,7 +114,7 @@ pub fn with_one_more_call(
       }
     }
 
-    (kept, first_struck) = sheets.strike(sheet, demand, rank)
+    (kept, first_struck) = sheets.strike(copy sheet, demand, rank)
     if sheets.best_call(problem, travel, demand, truck, kept) is some(call)
         and call.rank < first_struck {
       return sheets.with_call(kept, call)
