@@ -44,17 +44,19 @@ def roads(rng, spots):
 
 
 def make_district(folder, seed, villages, per_truck, every_pair=False, ways_back=0.0,
-                  winding=(1.0, 1.2), priorities=3, odd_capacities=False, name="Village {}"):
-    """`ways_back` is the share of links whose way back has a row of its own."""
+                  winding=(1.0, 1.2), priorities=3, odd_capacities=False, name="Village {}",
+                  width=260, least_minutes=1, unloading=(10, 25), kg=None):
+    """`ways_back` is the share of links whose way back has a row of its own. `width` is the district's,
+    in minutes. With `kg`, every truck carries that much."""
     rng = random.Random(seed)
     names = ["depot"] + [name.format(n) for n in range(1, villages + 1)]
-    polar = [(130 * math.sqrt(rng.random()), rng.uniform(0, math.tau)) for _ in range(villages)]
+    polar = [(width / 2 * math.sqrt(rng.random()), rng.uniform(0, math.tau)) for _ in range(villages)]
     spots = [(0, 0)] + [(radius * math.cos(angle), radius * math.sin(angle)) for radius, angle in polar]
     pairs = [(a, b) for b in range(len(spots)) for a in range(b)] if every_pair else roads(rng, spots)
     links = []
     for a, b in sorted(pairs + [(b, a) for a, b in pairs if rng.random() < ways_back]):
         minutes = math.dist(spots[a], spots[b]) * rng.uniform(*winding)
-        cells = [max(1, round(minutes * slowness)) for slowness, _ in CLASSES.values()]
+        cells = [max(least_minutes, round(minutes * slowness)) for slowness, _ in CLASSES.values()]
         links.append([names[a], names[b], *cells[:2], "closed" if rng.random() < 0.1 else cells[2]])
 
     def need():
@@ -67,10 +69,10 @@ def make_district(folder, seed, villages, per_truck, every_pair=False, ways_back
     os.makedirs(folder)
     write(f"{folder}/links.csv", ["from", "to", *CLASSES], links)
     write(f"{folder}/villages.csv", ["village", "need_kg", "priority", "unload_minutes"], [
-        [village, need(), rng.randint(1, priorities), rng.randint(10, 25)] for village in names[1:]
+        [village, need(), rng.randint(1, priorities), rng.randint(*unloading)] for village in names[1:]
     ])
     write(f"{folder}/trucks.csv", ["truck", "driver", "class", "capacity_kg"], [
-        [f"T{n}", f"Driver {n}", kind, capacity(kind)] for n, kind in enumerate(fleet)
+        [f"T{n}", f"Driver {n}", kind, kg or capacity(kind)] for n, kind in enumerate(fleet)
     ])
 
 
@@ -94,6 +96,10 @@ def districts():
     yield "(a short stock)", dict(villages=900, per_truck=20, options=["--stock", "300000"])
     yield "(a stock, and turns)", dict(villages=900, per_truck=20, ways_back=0.5,
                                        options=["--stock", "300000", "--urgent-first"])
+    yield "(a camp)", dict(villages=900, per_truck=900, every_pair=True, priorities=10, width=4,
+                           least_minutes=0, unloading=(1, 1), kg=10**7)
+    yield "(a town of carts)", dict(villages=600, per_truck=4, width=10, unloading=(1, 10), kg=100,
+                                    options=["--loading", "10", "--stock", "270000"])
 
 
 def measure(command):
