@@ -126,6 +126,7 @@ pub spec fn struck(sheet: [List<Stop>], ranks: [Rank], rank: Int) -> [[Stop]] {
 // Returns the sheet as it's struck for this rank, and the first rank that would keep more of it.
 pub fn strike(take sheet: Sheet, demand: Demand, rank: Size) -> (Sheet, Size) {
   claim every later in rank..result.1 { result.0 == struck(old sheet, demand.ranks, later) }
+  claim if rank < demand.rank_count() { rank < result.1 }
 
   var first_struck = demand.rank_count()
   for nth, stops in sheet {
