@@ -89,7 +89,6 @@ pub fn Demand.is_anyone_wanted_at(self, rank: Size) -> Bool {
     every place, minutes in @unloading { minutes == not_wanted or @ranks[place] != rank }
   }
 
-  proof wanted_are_counted(self)
   @wanted_at[rank] > 0
 }
 

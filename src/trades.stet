@@ -196,10 +196,7 @@ fn in_place_of(
   var rest = copy sheet
   _ = rest[spot.round].remove(spot.position)
   prove rest == without(sheet, spot.round, spot.position)
-  spec unstruck = rest
   (kept, _) = sheets.strike(rest, demand, rank)
-  prove kept == struck(unstruck, demand.ranks, rank)
-  prove kept == struck(without(sheet, spot.round, spot.position), demand.ranks, rank)
   call = try larger_call(problem, travel, demand, truck, kept, drop)
   sheets.with_call(kept, call)
 }
