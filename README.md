@@ -301,7 +301,7 @@ checks it as the program runs. Only the scan of digits in links.csv uses arithme
 | test/readme.py | This runs the examples on this page. |
 
 Generated districts seldom have a turn that rule 8 forbids, or turns that depend on each other, so those
-rest on the cases in src/turning.tests. This tries more and larger districts, and needs about four minutes:
+rest on the cases in src/turning.tests. This tries more and larger districts, and needs four to six minutes:
 
     stet build slow/many_districts.stet -o tmp/many && tmp/many
 
